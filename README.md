@@ -1,0 +1,3 @@
+# leastsq
+
+Fits a parametric model to observations by Levenberg-Marquardt. SPEC.md describes it.
