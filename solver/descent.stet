@@ -1,0 +1,151 @@
+// The Levenberg-Marquardt iteration.
+
+import math
+import ./linear { Derivative, Linear }
+import ./problem { Options, Point, Problem }
+
+// Damping is relative to the square of each parameter's scale.
+const first_damping = 1e-3
+const least_damping = 1e-30
+
+// Each rejection at least doubles the damping. Long before this many, a step is too short to count.
+const max_trials = 200
+
+// Where no step helps, a promise of less than this share of the loss is put down to noise.
+const noise_share = 1e-6
+
+pub table Stop     | is_converged: Bool | reason: Str {
+  within_tolerance | true               | "another step would gain less than the tolerance"
+  precision_limit  | true               | "what's left to gain is lost in rounding"
+  stalled          | false              | "no step lowers the loss, though the derivatives say that one should"
+  iteration_limit  | false              | "it reached max_iterations"
+}
+
+// The best point so far, and what's known about its surroundings.
+pub type Descent {
+  pub readonly point: Point,
+  pub readonly linear: Linear,
+  pub readonly iterations: Int = 0,
+
+  // The largest norm that each derivative has had (Moré, 1978). A parameter whose derivative fades
+  // would otherwise take ever longer steps.
+  scales: List<F64>,
+  damping: F64 = first_damping,
+}
+
+fn linearize(problem: Problem, point: Point, gradient: fn([F64], Int, edit [F64])) -> Linear {
+  var derivatives = List<Derivative>()
+  for column in take problem.derivatives(point.parameters, gradient) {
+    derivatives.push(Derivative { column })
+  }
+
+  Linear.new(derivatives, point.residuals)
+}
+
+pub fn Descent.new(
+  problem: Problem,
+  start: [F64],
+  residual: fn([F64], Int) -> F64,
+  gradient: fn([F64], Int, edit [F64]),
+) -> Descent {
+  point = problem.evaluate(start, residual)
+  linear = linearize(problem, point, gradient)
+  Descent { point, scales: linear.norms, linear }
+}
+
+// Takes steps until there's a reason to stop.
+pub fn Descent.run(
+  edit self,
+  problem: Problem,
+  options: Options,
+  residual: fn([F64], Int) -> F64,
+  gradient: fn([F64], Int, edit [F64]),
+) -> Stop {
+  loop {
+    // A parameter that adds nothing to the others sits this step out. Its step would be noise
+    // divided by noise.
+    separated = @linear.separate(List.filled_by(@point.parameters.size, j => j))
+    moving = separated.order[..separated.rank]
+
+    // Convergence is judged by the undamped step, since a damped one can be short anywhere.
+    reachable = separated.target[..separated.rank]
+    if math.dot(reachable, reachable) <= options.tolerance * @point.loss {
+      return :within_tolerance
+    }
+
+    if @iterations >= options.max_iterations { return :iteration_limit }
+    if not @step(problem, moving, residual, gradient) {
+      // The damping or the scales may have been too large for any step to register.
+      @damping = least_damping
+      @scales = @linear.norms
+      if not @step(problem, moving, residual, gradient) {
+        return if @is_level(moving) { :precision_limit } else { :stalled }
+      }
+    }
+
+    @iterations += 1
+  }
+}
+
+// Raises the damping until a step is accepted, or returns false if none is.
+fn Descent.step(
+  edit self,
+  problem: Problem,
+  moving: [Int],
+  residual: fn([F64], Int) -> F64,
+  gradient: fn([F64], Int, edit [F64]),
+) -> Bool {
+  var growth = 2.0
+  for _ in 0..max_trials {
+    step = @linear.damped_step(moving, @damping, @scales)
+    trial = List.filled_by(step.size, j => @point.parameters[j] + step[j])
+    promise = @linear.promise(step)
+    loss = @point.loss
+    if trial == @point.parameters or promise <= F64.epsilon() * loss { return false }
+
+    if @try_move(problem, trial, residual, gradient) {
+      @damping = next_damping(@damping, (loss - @point.loss) / promise)
+      return true
+    }
+
+    @damping *= growth
+    growth = min(2.0 * growth, 16.0)
+  }
+
+  false
+}
+
+// Nielsen's schedule (1999), given the share of its promise that an accepted step delivered.
+fn next_damping(damping: F64, delivered: F64) -> F64 {
+  miss = 2.0 * delivered.clamp(0.0, 1.0) - 1.0
+  max(damping * max(1.0 - miss * miss * miss, 0.1), least_damping)
+}
+
+// Moves to the trial only if it lowers the loss, and everything about it is finite.
+fn Descent.try_move(
+  edit self,
+  problem: Problem,
+  trial: [F64],
+  residual: fn([F64], Int) -> F64,
+  gradient: fn([F64], Int, edit [F64]),
+) -> Bool {
+  if not trial.all(x => x.is_finite()) { return false }
+  point = problem.evaluate(trial, residual) catch _ { return false }
+  if point.loss >= @point.loss { return false }
+  @linear = linearize(problem, point, gradient) catch _ { return false }
+  @point = point
+  for j, norm in @linear.norms { @scales[j] = max(@scales[j], norm) }
+  true
+}
+
+// Says whether no parameter promises more by itself than noise could hide.
+fn Descent.is_level(self, moving: [Int]) -> Bool {
+  // Rounding moves the residuals about as much as changing the parameters' last few bits would.
+  var rounding = 0.0
+  for j, value in @point.parameters {
+    rounding += 16.0 * F64.epsilon() * value.abs() * @linear.norms[j]
+  }
+
+  noise = noise_share * @point.loss + rounding * (rounding + 2.0 * @point.loss.sqrt())
+  moving.all(j => @linear.pull(j) * @linear.pull(j) <= noise)
+}

@@ -1,0 +1,80 @@
+// The linear approximation of the residuals around a point, and the steps that it suggests.
+
+import math
+import ./problem { FitError }
+import ./qr { Column, Pivoted }
+
+// Even an exact derivative is blurred by rounding, in the model and in the factorization.
+const least_relative_error = 1e-12
+
+// A column only counts as information if it stands out from its own error by this factor.
+pub const error_margin = 10.0
+
+// The derivatives of all the residuals by one parameter, and the likely norm of their error.
+pub data Derivative { column: Column, error: F64 = 0.0 }
+
+// After a step, the residuals are about `columns * (norms * step) - target`, up to a rotation.
+// Each column has length 1 or 0, so that nothing here depends on the parameters' units.
+pub type Linear {
+  columns: List<Column>,
+  target: Column,
+  pub readonly norms: List<F64>,
+  pub readonly relative_errors: List<F64>,
+}
+
+pub fn Linear.new(take derivatives: List<Derivative>, residuals: [F64]) -> Linear {
+  var columns = List<Column>(), norms = List<F64>(), relative_errors = List<F64>()
+  for j, derivative in take derivatives {
+    var column = take derivative.column
+    norm = qr.norm(column)
+    if not norm.is_finite() { fail FitError.derivative_not_finite(j) }
+    if norm > 0.0 {
+      for edit x in column { x /= norm }
+    }
+
+    relative_error = if derivative.error < norm { derivative.error / norm } else { 1.0 }
+    relative_errors.push(max(relative_error, least_relative_error))
+    norms.push(norm)
+    columns.push(column)
+  }
+
+  var target = residuals.map(r => -r)
+  qr.triangularize(edit columns, edit target)
+  Linear { columns, target, norms, relative_errors }
+}
+
+// Sorts the given parameters into those that the derivatives can tell apart, and the rest. The
+// result's order holds parameter indexes, and each of its columns is in units of its own error.
+pub fn Linear.separate(self, parameters: [Int]) -> Pivoted {
+  columns = parameters.map(j => @columns[j].map(x => x / @relative_errors[j]))
+  var pivoted = qr.pivot(columns, @target, error_margin)
+  pivoted.order = pivoted.order.map(k => parameters[k])
+  pivoted
+}
+
+// The rate at which the residuals' length falls as parameter j rises, times that length, in the
+// units of the column. Its square is the most that moving j alone could take off the loss.
+pub fn Linear.pull(self, j: Int) -> F64 { math.dot(@columns[j], @target) }
+
+// How much the loss should fall after a step.
+pub fn Linear.promise(self, step: [F64]) -> F64 {
+  change = @change(step)
+  2.0 * math.dot(change, @target) - math.dot(change, change)
+}
+
+fn Linear.change(self, step: [F64]) -> Column {
+  var change = List.filled(@target.size, 0.0)
+  for j, column in @columns { qr.add_multiple(edit change, step[j] * @norms[j], column) }
+  change
+}
+
+// The Levenberg-Marquardt step in the `moving` parameters. It minimizes the approximate loss plus
+// `damping * sum((scales[j] * step[j])^2)`.
+pub fn Linear.damped_step(self, moving: [Int], damping: F64, scales: [F64]) -> List<F64> {
+  penalties = moving.map(j => damping.sqrt() * (scales[j] / @norms[j]))
+  solution = qr.solve_damped(moving.map(j => @columns[j]), @target, penalties)
+
+  var step = List.filled(@norms.size, 0.0)
+  for k, j in moving { step[j] = solution[k] / @norms[j] }
+  step
+}
