@@ -3,7 +3,7 @@
 pub module
 
 import ./solver/descent { Descent }
-import ./solver/problem { Problem }
+import ./solver/problem { Derivatives, Problem }
 
 pub type FitError = problem.FitError
 pub type Options = problem.Options
@@ -20,7 +20,25 @@ pub data Fit {
   iterations: Int,  // How many steps were accepted.
 }
 
-// Looks for the parameters that minimize the loss, beginning at `start`.
+// Looks for the parameters that minimize the loss, beginning at `start`. A residual is usually the
+// model's prediction minus what was measured. Its derivatives are estimated by finite differences.
+pub fn fit<T: Any>(
+  observations: [T],
+  start: [F64],
+  residual: fn([F64], T) -> F64,
+  options: Options = Options {},
+) -> Fit fails FitError {
+  solve(
+    observations.size,
+    start,
+    options,
+    :estimated,
+    (parameters, i) => residual(parameters, observations[i]),
+    (_, _, edit _slopes) => panic("estimated derivatives need no gradient"),
+  )
+}
+
+// The same as `fit`, with exact derivatives, which are faster and can separate closer parameters.
 //
 // `gradient` is given a slice of zeros, and sets item j to the derivative of the observation's
 // residual by parameter j.
@@ -30,11 +48,12 @@ pub fn fit_with_derivatives<T: Any>(
   residual: fn([F64], T) -> F64,
   gradient: fn([F64], T, edit [F64]),
   options: Options = Options {},
-) -> Fit fails problem.FitError {
+) -> Fit fails FitError {
   solve(
     observations.size,
     start,
     options,
+    :supplied,
     (parameters, i) => residual(parameters, observations[i]),
     (parameters, i, edit slopes) => gradient(parameters, observations[i], edit slopes),
   )
@@ -44,10 +63,11 @@ fn solve(
   observation_count: Size,
   start: [F64],
   options: Options,
+  derivatives: Derivatives,
   residual: fn([F64], Int) -> F64,
   gradient: fn([F64], Int, edit [F64]),
 ) -> Fit {
-  task = Problem.new(observation_count, start, options)
+  task = Problem.new(observation_count, start, options, derivatives)
   var search = Descent.new(task, start, residual, gradient)
   start_loss = search.point.loss
   stop = search.run(task, options, residual, gradient)

@@ -1,8 +1,9 @@
 // The Levenberg-Marquardt iteration.
 
 import math
+import ./differences { Precedent }
 import ./linear { Derivative, Linear }
-import ./problem { Options, Point, Problem }
+import ./problem { FitError, Options, Point, Problem }
 
 // Damping is relative to the square of each parameter's scale.
 const first_damping = 1e-3
@@ -33,10 +34,22 @@ pub type Descent {
   damping: F64 = first_damping,
 }
 
-fn linearize(problem: Problem, point: Point, gradient: fn([F64], Int, edit [F64])) -> Linear {
+fn linearize(
+  problem: Problem,
+  point: Point,
+  precedents: [Precedent],
+  residual: fn([F64], Int) -> F64,
+  gradient: fn([F64], Int, edit [F64]),
+) -> Linear {
   var derivatives = List<Derivative>()
-  for column in take problem.derivatives(point.parameters, gradient) {
-    derivatives.push(Derivative { column })
+  match problem.derivatives {
+    :supplied => for j, column in take problem.jacobian(point.parameters, gradient) {
+      derivatives.push(Derivative.of(column) else fail FitError.derivative_not_finite(j))
+    }
+    :estimated => for j in 0..point.parameters.size {
+      estimate = differences.estimate(problem, point, j, precedents.get(j), residual)
+      derivatives.push(estimate else fail FitError.derivative_not_finite(j))
+    }
   }
 
   Linear.new(derivatives, point.residuals)
@@ -49,7 +62,7 @@ pub fn Descent.new(
   gradient: fn([F64], Int, edit [F64]),
 ) -> Descent {
   point = problem.evaluate(start, residual)
-  linear = linearize(problem, point, gradient)
+  linear = linearize(problem, point, [], residual, gradient)
   Descent { point, scales: linear.norms, linear }
 }
 
@@ -67,28 +80,45 @@ pub fn Descent.run(
     separated = @linear.separate(List.filled_by(@point.parameters.size, j => j))
     moving = separated.order[..separated.rank]
 
+    resting = separated.order[separated.rank..]
+
     // Convergence is judged by the undamped step, since a damped one can be short anywhere.
     reachable = separated.target[..separated.rank]
-    if math.dot(reachable, reachable) <= options.tolerance * @point.loss {
-      return :within_tolerance
+    least_gain = options.tolerance * @point.loss
+    is_settled = math.dot(reachable, reachable) <= least_gain
+    if @iterations >= options.max_iterations {
+      return if is_settled { :within_tolerance } else { :iteration_limit }
     }
 
-    if @iterations >= options.max_iterations { return :iteration_limit }
-    if not @step(problem, moving, residual, gradient) {
-      // The damping or the scales may have been too large for any step to register.
-      @damping = least_damping
-      @scales = @linear.norms
-      if not @step(problem, moving, residual, gradient) {
-        return if @is_level(moving) { :precision_limit } else { :stalled }
-      }
+    has_stepped = not is_settled and @step(problem, moving, residual, gradient)
+    if not has_stepped and not @nudge(problem, resting, least_gain, residual, gradient) {
+      if is_settled { return :within_tolerance }
+      return if @is_level(moving) { :precision_limit } else { :stalled }
     }
 
     @iterations += 1
   }
 }
 
-// Raises the damping until a step is accepted, or returns false if none is.
+// Takes a step in the `moving` parameters, or returns false if no damping gives one that helps.
 fn Descent.step(
+  edit self,
+  problem: Problem,
+  moving: [Int],
+  residual: fn([F64], Int) -> F64,
+  gradient: fn([F64], Int, edit [F64]),
+) -> Bool {
+  if @damp_until_accepted(problem, moving, residual, gradient) { return true }
+
+  // The damping or the scales may have been too large for any step to register.
+  @damping = least_damping
+  @scales = @linear.norms
+  if @damp_until_accepted(problem, moving, residual, gradient) { return true }
+  @damping = first_damping
+  false
+}
+
+fn Descent.damp_until_accepted(
   edit self,
   problem: Problem,
   moving: [Int],
@@ -103,7 +133,7 @@ fn Descent.step(
     loss = @point.loss
     if trial == @point.parameters or promise <= F64.epsilon() * loss { return false }
 
-    if @try_move(problem, trial, residual, gradient) {
+    if @try_move(problem, trial, 0.0, residual, gradient) {
       @damping = next_damping(@damping, (loss - @point.loss) / promise)
       return true
     }
@@ -121,18 +151,50 @@ fn next_damping(damping: F64, delivered: F64) -> F64 {
   max(damping * max(1.0 - miss * miss * miss, 0.1), least_damping)
 }
 
-// Moves to the trial only if it lowers the loss, and everything about it is finite.
+// At a kink, such as |x| or sqrt(x) at 0, differences give no usable slope although the loss may
+// fall to one side. So this tries each resting parameter one difference step either way.
+fn Descent.nudge(
+  edit self,
+  problem: Problem,
+  resting: [Int],
+  least_gain: F64,
+  residual: fn([F64], Int) -> F64,
+  gradient: fn([F64], Int, edit [F64]),
+) -> Bool {
+  if problem.derivatives is :supplied { return false }
+
+  // A gain that's only rounding would keep a redundant parameter wandering.
+  needed_gain = max(least_gain, @rounding_in_loss())
+  for j in resting {
+    for direction in [1.0, -1.0] {
+      var trial = copy @point.parameters
+      trial[j] += direction * @linear.difference_steps[j]
+      if @try_move(problem, trial, needed_gain, residual, gradient) { return true }
+    }
+  }
+
+  false
+}
+
+// Moves to the trial only if it lowers the loss by more than `needed_gain`, and everything about
+// it is finite.
 fn Descent.try_move(
   edit self,
   problem: Problem,
   trial: [F64],
+  needed_gain: F64,
   residual: fn([F64], Int) -> F64,
   gradient: fn([F64], Int, edit [F64]),
 ) -> Bool {
   if not trial.all(x => x.is_finite()) { return false }
   point = problem.evaluate(trial, residual) catch _ { return false }
-  if point.loss >= @point.loss { return false }
-  @linear = linearize(problem, point, gradient) catch _ { return false }
+  if point.loss >= @point.loss or @point.loss - point.loss <= needed_gain { return false }
+  precedents = List.filled_by(trial.size, j => Precedent {
+    step: @linear.difference_steps[j],
+    relative_error: @linear.relative_errors[j],
+  })
+
+  @linear = linearize(problem, point, precedents, residual, gradient) catch _ { return false }
   @point = point
   for j, norm in @linear.norms { @scales[j] = max(@scales[j], norm) }
   true
@@ -140,12 +202,16 @@ fn Descent.try_move(
 
 // Says whether no parameter promises more by itself than noise could hide.
 fn Descent.is_level(self, moving: [Int]) -> Bool {
-  // Rounding moves the residuals about as much as changing the parameters' last few bits would.
-  var rounding = 0.0
+  noise = noise_share * @point.loss + @rounding_in_loss()
+  moving.all(j => @linear.pull(j) * @linear.pull(j) <= noise)
+}
+
+// Rounding moves the residuals about as much as changing the parameters' last few bits would.
+fn Descent.rounding_in_loss(self) -> F64 {
+  var shift = 0.0
   for j, value in @point.parameters {
-    rounding += 16.0 * F64.epsilon() * value.abs() * @linear.norms[j]
+    shift += 16.0 * F64.epsilon() * value.abs() * @linear.norms[j]
   }
 
-  noise = noise_share * @point.loss + rounding * (rounding + 2.0 * @point.loss.sqrt())
-  moving.all(j => @linear.pull(j) * @linear.pull(j) <= noise)
+  shift * (shift + 2.0 * @point.loss.sqrt())
 }

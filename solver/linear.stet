@@ -1,7 +1,6 @@
 // The linear approximation of the residuals around a point, and the steps that it suggests.
 
 import math
-import ./problem { FitError }
 import ./qr { Column, Pivoted }
 
 // Even an exact derivative is blurred by rounding, in the model and in the factorization.
@@ -10,8 +9,23 @@ const least_relative_error = 1e-12
 // A column only counts as information if it stands out from its own error by this factor.
 pub const error_margin = 10.0
 
-// The derivatives of all the residuals by one parameter, and the likely norm of their error.
-pub data Derivative { column: Column, error: F64 = 0.0 }
+pub fn is_informative(relative_error: F64) -> Bool { relative_error * error_margin < 1.0 }
+
+// The derivatives of all the residuals by one parameter.
+pub type Derivative {
+  column: Column,
+  pub readonly norm: F64,
+  pub readonly relative_error: F64,  // At most 1, which says that nothing is known.
+  pub readonly step: F64,            // The finite difference that it came from, or else 0.
+}
+
+// Takes the likely norm of the column's error. Returns none if anything isn't finite.
+pub fn Derivative.of(take column: Column, error: F64 = 0.0, step: F64 = 0.0) -> Derivative? {
+  norm = qr.norm(column)
+  if not norm.is_finite() or not error.is_finite() { return none }
+  relative_error = if error < norm { max(error / norm, least_relative_error) } else { 1.0 }
+  Derivative { column, norm, relative_error, step }
+}
 
 // After a step, the residuals are about `columns * (norms * step) - target`, up to a rotation.
 // Each column has length 1 or 0, so that nothing here depends on the parameters' units.
@@ -20,27 +34,26 @@ pub type Linear {
   target: Column,
   pub readonly norms: List<F64>,
   pub readonly relative_errors: List<F64>,
+  pub readonly difference_steps: List<F64>,
 }
 
 pub fn Linear.new(take derivatives: List<Derivative>, residuals: [F64]) -> Linear {
-  var columns = List<Column>(), norms = List<F64>(), relative_errors = List<F64>()
+  norms = derivatives.map(derivative => derivative.norm)
+  relative_errors = derivatives.map(derivative => derivative.relative_error)
+  difference_steps = derivatives.map(derivative => derivative.step)
+  var columns = List<Column>()
   for j, derivative in take derivatives {
     var column = take derivative.column
-    norm = qr.norm(column)
-    if not norm.is_finite() { fail FitError.derivative_not_finite(j) }
-    if norm > 0.0 {
-      for edit x in column { x /= norm }
+    if norms[j] > 0.0 {
+      for edit x in column { x /= norms[j] }
     }
 
-    relative_error = if derivative.error < norm { derivative.error / norm } else { 1.0 }
-    relative_errors.push(max(relative_error, least_relative_error))
-    norms.push(norm)
     columns.push(column)
   }
 
   var target = residuals.map(r => -r)
   qr.triangularize(edit columns, edit target)
-  Linear { columns, target, norms, relative_errors }
+  Linear { columns, target, norms, relative_errors, difference_steps }
 }
 
 // Sorts the given parameters into those that the derivatives can tell apart, and the rest. The

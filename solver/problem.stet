@@ -33,7 +33,9 @@ FitError is Shown {
   }
 }
 
-pub type Problem { rows: Int }
+pub type Derivatives = supplied | estimated
+
+pub type Problem { rows: Int, pub readonly derivatives: Derivatives }
 
 // Parameters at which the model has been evaluated.
 pub type Point {
@@ -42,14 +44,19 @@ pub type Point {
   pub readonly loss: F64,
 }
 
-pub fn Problem.new(observation_count: Int, start: [F64], options: Options) -> Problem {
+pub fn Problem.new(
+  observation_count: Int,
+  start: [F64],
+  options: Options,
+  derivatives: Derivatives,
+) -> Problem {
   if observation_count == 0 { fail FitError.no_observations }
   if not (0.0 <= options.tolerance < 1.0) { fail FitError.invalid_tolerance }
   for j, value in start {
     if not value.is_finite() { fail FitError.start_not_finite(j) }
   }
 
-  Problem { rows: observation_count }
+  Problem { rows: observation_count, derivatives }
 }
 
 pub fn Problem.residuals(self, parameters: [F64], residual: fn([F64], Int) -> F64) -> Column {
@@ -57,7 +64,7 @@ pub fn Problem.residuals(self, parameters: [F64], residual: fn([F64], Int) -> F6
 }
 
 // The derivatives of the residuals, with a column for each parameter.
-pub fn Problem.derivatives(
+pub fn Problem.jacobian(
   self,
   parameters: [F64],
   gradient: fn([F64], Int, edit [F64]),

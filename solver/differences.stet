@@ -1,0 +1,122 @@
+// Derivatives by finite differences.
+//
+// No fixed rule for the step suits every model: an offset may be 1e-17 and a peak of width 1 may be
+// at 1e9. So each derivative is estimated twice, and the step is adjusted until the two agree. What
+// disagreement remains is the derivative's error, which decides what the data can determine.
+
+import ./linear { Derivative }
+import ./problem { Point, Problem }
+import ./qr { Column }
+
+// Near the cube root of epsilon, which balances rounding against curvature in a well-scaled model.
+const relative_step = 6e-6
+
+// The best that a difference usually achieves. Closer agreement than this may be luck.
+const target_error = 1e-10
+
+// How many steps are tried in each direction. They span up to 24 powers of ten.
+const max_rungs = 12
+
+// Where to probe, in units of the step: on both sides if possible, or else on one. The spacing is
+// uneven, since evenly spaced probes can round alike and agree on a wrong slope.
+const stencils = [[1.0, -0.618, 0.382], [1.0, 0.618, 0.382], [-1.0, -0.618, -0.382]]
+
+// How a derivative came out at the previous point.
+pub data Precedent { step: F64, relative_error: F64 }
+
+// Estimates the derivatives of the residuals by parameter j.
+pub fn estimate(
+  problem: Problem,
+  point: Point,
+  j: Int,
+  precedent: Precedent?,
+  residual: fn([F64], Int) -> F64,
+) -> Derivative? {
+  value = point.parameters[j]
+  var first_step = default_step(value), good_enough = target_error
+  if precedent is some(earlier) and linear.is_informative(earlier.relative_error) {
+    // Don't search again for an accuracy that the last search didn't find.
+    first_step = earlier.step
+    good_enough = min(4.0 * earlier.relative_error, 1e-6)
+  }
+
+  var best = with_step(problem, point, j, first_step, residual)
+  for is_growing in [false, true] {
+    var step = best?.step else first_step, is_flat = best?.norm == 0.0
+    for _ in 0..max_rungs {
+      best_error = best?.relative_error else 1.0
+      if best_error <= good_enough { return best }
+      if is_flat and not is_growing { break }
+
+      is_close = linear.is_informative(best_error)
+      factor = if is_close { 10.0 } else { 100.0 }
+      step = if is_growing { step * factor } else { step / factor }
+      trial = with_step(problem, point, j, step, residual) else {
+        if is_growing { break }
+        continue
+      }
+
+      is_flat = trial.norm == 0.0
+      is_better = linear.is_informative(trial.relative_error) and trial.relative_error < best_error
+      if is_better or best is none { best = trial } else if is_close { break }
+    }
+  }
+
+  best
+}
+
+fn default_step(value: F64) -> F64 {
+  // From the lower limit, the search can still climb to a step that suits a value near 1.
+  relative_step * if value == 0.0 { 1.0 } else { max(value.abs(), 1e-20) }
+}
+
+// Uses the first stencil that gives finite values.
+fn with_step(
+  problem: Problem,
+  point: Point,
+  j: Int,
+  wanted_step: F64,
+  residual: fn([F64], Int) -> F64,
+) -> Derivative? {
+  // A shorter step than this would round the probes together.
+  step = max(wanted_step, 16.0 * F64.epsilon() * point.parameters[j].abs())
+  for stencil in stencils {
+    far = secant(problem, point, j, step * stencil[0], residual) else continue
+    middle = secant(problem, point, j, step * stencil[1], residual) else continue
+    near = secant(problem, point, j, step * stencil[2], residual) else continue
+
+    column = extrapolate(far, middle)
+    var disagreement = extrapolate(near, middle)
+    qr.add_multiple(edit disagreement, -1.0, column)
+    error = max(qr.norm(disagreement), target_error * qr.norm(column))
+    if Derivative.of(column, error, step) is some(derivative) { return derivative }
+  }
+
+  none
+}
+
+// The residuals' average slopes between the point and a probe.
+data Secant { offset: F64, slopes: Column }
+
+fn secant(
+  problem: Problem,
+  point: Point,
+  j: Int,
+  wanted_offset: F64,
+  residual: fn([F64], Int) -> F64,
+) -> Secant? {
+  var probe = copy point.parameters
+  probe[j] += wanted_offset
+  if not probe[j].is_finite() { return none }
+
+  offset = probe[j] - point.parameters[j]  // The sum was rounded.
+  var slopes = problem.residuals(probe, residual)
+  for i, base in point.residuals { slopes[i] = (slopes[i] - base) / offset }
+  if slopes.all(x => x.is_finite()) { Secant { offset, slopes } } else { none }
+}
+
+// The slopes at an offset of zero, which are exact for a parabola.
+fn extrapolate(a: Secant, b: Secant) -> Column {
+  share = a.offset / (b.offset - a.offset)
+  List.filled_by(a.slopes.size, i => a.slopes[i] + (a.slopes[i] - b.slopes[i]) * share)
+}
