@@ -2,9 +2,11 @@
 
 pub module
 
+import ./solver/bounds
 import ./solver/descent { Descent }
 import ./solver/problem { Derivatives, Problem }
 
+pub type Bound = bounds.Bound
 pub type FitError = problem.FitError
 pub type Options = problem.Options
 pub type Stop = descent.Stop

@@ -12,6 +12,9 @@ const least_damping = 1e-30
 // Each rejection at least doubles the damping. Long before this many, a step is too short to count.
 const max_trials = 200
 
+// How often one trial is solved for as it meets bounds. A fixed limit keeps an iteration cubic.
+const max_passes = 4
+
 // Where no step helps, a promise of less than this share of the loss is put down to noise.
 const noise_share = 1e-6
 
@@ -77,7 +80,7 @@ pub fn Descent.run(
   loop {
     // A parameter that adds nothing to the others sits this step out. Its step would be noise
     // divided by noise.
-    separated = @linear.separate(List.filled_by(@point.parameters.size, j => j))
+    separated = @linear.separate(@unblocked(problem))
     moving = separated.order[..separated.rank]
 
     resting = separated.order[separated.rank..]
@@ -93,11 +96,24 @@ pub fn Descent.run(
     has_stepped = not is_settled and @step(problem, moving, residual, gradient)
     if not has_stepped and not @nudge(problem, resting, least_gain, residual, gradient) {
       if is_settled { return :within_tolerance }
-      return if @is_level(moving) { :precision_limit } else { :stalled }
+      return if @is_level(problem, moving) { :precision_limit } else { :stalled }
     }
 
     @iterations += 1
   }
+}
+
+// The parameters that the loss isn't pressing against a bound.
+fn Descent.unblocked(self, problem: Problem) -> List<Int> {
+  List.filled_by(@point.parameters.size, j => j).filter(j => {
+    pull = @linear.pull(j)
+    is_unknown = not linear.is_informative(@linear.relative_errors[j])
+    not problem.bounds[j].is_fixed() and (is_unknown or @room(problem, j, pull) > 0.0)
+  })
+}
+
+fn Descent.room(self, problem: Problem, j: Int, sign: F64) -> F64 {
+  problem.bounds[j].room(@point.parameters[j], sign)
 }
 
 // Takes a step in the `moving` parameters, or returns false if no damping gives one that helps.
@@ -127,15 +143,16 @@ fn Descent.damp_until_accepted(
 ) -> Bool {
   var growth = 2.0
   for _ in 0..max_trials {
-    step = @linear.damped_step(moving, @damping, @scales)
-    trial = List.filled_by(step.size, j => @point.parameters[j] + step[j])
-    promise = @linear.promise(step)
     loss = @point.loss
-    if trial == @point.parameters or promise <= F64.epsilon() * loss { return false }
-
-    if @try_move(problem, trial, 0.0, residual, gradient) {
-      @damping = next_damping(@damping, (loss - @point.loss) / promise)
-      return true
+    if @propose(problem, moving) is some(trial) {
+      if trial.promise > F64.epsilon() * loss {
+        if @try_move(problem, trial.parameters, 0.0, residual, gradient) {
+          @damping = next_damping(@damping, (loss - @point.loss) / trial.promise)
+          return true
+        }
+      } else if not trial.meets_bound {
+        return false  // More damping would promise even less.
+      }
     }
 
     @damping *= growth
@@ -143,6 +160,33 @@ fn Descent.damp_until_accepted(
   }
 
   false
+}
+
+data Trial { parameters: List<F64>, promise: F64, meets_bound: Bool }
+
+// The damped step, kept within the bounds, or none if it isn't finite. Cutting one parameter short
+// spoils the others' steps, so it's pinned at its bound and they're solved for again.
+fn Descent.propose(self, problem: Problem, moving: [Int]) -> Trial? {
+  here = @point.parameters
+  var free = copy moving, step = here.map(_ => 0.0), wanted = copy here
+  var best: Trial? = none
+  for _ in 0..max_passes {
+    @linear.complete_step(edit step, free, @damping, @scales)
+    for j in free { wanted[j] = here[j] + step[j] }
+    parameters = problem.confine(wanted) else break
+    step = List.filled_by(here.size, j => parameters[j] - here[j])
+
+    free_count = free.size
+    free.retain(j => parameters[j] == wanted[j])
+    promise = @linear.promise(step)
+    if best is none or promise > (best?.promise else promise) {
+      best = Trial { parameters, promise, meets_bound: free.size < moving.size }
+    }
+
+    if free.size == free_count { break }
+  }
+
+  best
 }
 
 // Nielsen's schedule (1999), given the share of its promise that an accepted step delivered.
@@ -167,8 +211,9 @@ fn Descent.nudge(
   needed_gain = max(least_gain, @rounding_in_loss())
   for j in resting {
     for direction in [1.0, -1.0] {
-      var trial = copy @point.parameters
-      trial[j] += direction * @linear.difference_steps[j]
+      var wanted = copy @point.parameters
+      wanted[j] += direction * @linear.difference_steps[j]
+      trial = problem.confine(wanted) else continue
       if @try_move(problem, trial, needed_gain, residual, gradient) { return true }
     }
   }
@@ -186,7 +231,6 @@ fn Descent.try_move(
   residual: fn([F64], Int) -> F64,
   gradient: fn([F64], Int, edit [F64]),
 ) -> Bool {
-  if not trial.all(x => x.is_finite()) { return false }
   point = problem.evaluate(trial, residual) catch _ { return false }
   if point.loss >= @point.loss or @point.loss - point.loss <= needed_gain { return false }
   precedents = List.filled_by(trial.size, j => Precedent {
@@ -201,9 +245,13 @@ fn Descent.try_move(
 }
 
 // Says whether no parameter promises more by itself than noise could hide.
-fn Descent.is_level(self, moving: [Int]) -> Bool {
+fn Descent.is_level(self, problem: Problem, moving: [Int]) -> Bool {
   noise = noise_share * @point.loss + @rounding_in_loss()
-  moving.all(j => @linear.pull(j) * @linear.pull(j) <= noise)
+  moving.all(j => {
+    pull = @linear.pull(j)
+    distance = min(pull.abs(), @room(problem, j, pull) * @linear.norms[j])
+    distance * (2.0 * pull.abs() - distance) <= noise
+  })
 }
 
 // Rounding moves the residuals about as much as changing the parameters' last few bits would.

@@ -57,8 +57,10 @@ pub fn estimate(
       }
 
       is_flat = trial.norm == 0.0
+      is_cramped = trial.step < step
       is_better = linear.is_informative(trial.relative_error) and trial.relative_error < best_error
       if is_better or best is none { best = trial } else if is_close { break }
+      if is_growing and is_cramped { break }
     }
   }
 
@@ -70,7 +72,8 @@ fn default_step(value: F64) -> F64 {
   relative_step * if value == 0.0 { 1.0 } else { max(value.abs(), 1e-20) }
 }
 
-// Uses the first stencil that gives finite values.
+// Uses the first stencil that fits the bounds and gives finite values. A parameter that has no room
+// to move has no effect, so its derivative is zero.
 fn with_step(
   problem: Problem,
   point: Point,
@@ -78,9 +81,17 @@ fn with_step(
   wanted_step: F64,
   residual: fn([F64], Int) -> F64,
 ) -> Derivative? {
-  // A shorter step than this would round the probes together.
-  step = max(wanted_step, 16.0 * F64.epsilon() * point.parameters[j].abs())
+  value = point.parameters[j]
+  bound = problem.bounds[j]
+
+  // Any shorter step would round the probes together.
+  shortest = max(16.0 * F64.epsilon() * value.abs(), F64.smallest_normal())
+  longest = max(bound.room(value, 1.0), bound.room(value, -1.0))
+  if longest <= shortest { return Derivative.of(point.residuals.map(_ => 0.0)) }
+
+  step = wanted_step.clamp(shortest, longest)
   for stencil in stencils {
+    if stencil.any(offset => step * offset.abs() > bound.room(value, offset)) { continue }
     far = secant(problem, point, j, step * stencil[0], residual) else continue
     middle = secant(problem, point, j, step * stencil[1], residual) else continue
     near = secant(problem, point, j, step * stencil[2], residual) else continue
@@ -105,10 +116,9 @@ fn secant(
   wanted_offset: F64,
   residual: fn([F64], Int) -> F64,
 ) -> Secant? {
-  var probe = copy point.parameters
-  probe[j] += wanted_offset
-  if not probe[j].is_finite() { return none }
-
+  var wanted = copy point.parameters
+  wanted[j] += wanted_offset
+  probe = try problem.confine(wanted)
   offset = probe[j] - point.parameters[j]  // The sum was rounded.
   var slopes = problem.residuals(probe, residual)
   for i, base in point.residuals { slopes[i] = (slopes[i] - base) / offset }

@@ -81,13 +81,14 @@ fn Linear.change(self, step: [F64]) -> Column {
   change
 }
 
-// The Levenberg-Marquardt step in the `moving` parameters. It minimizes the approximate loss plus
-// `damping * sum((scales[j] * step[j])^2)`.
-pub fn Linear.damped_step(self, moving: [Int], damping: F64, scales: [F64]) -> List<F64> {
-  penalties = moving.map(j => damping.sqrt() * (scales[j] / @norms[j]))
-  solution = qr.solve_damped(moving.map(j => @columns[j]), @target, penalties)
+// Sets the `moving` parameters' part of the Levenberg-Marquardt step, given the rest of it. That
+// minimizes the approximate loss plus `damping * sum((scales[j] * step[j])^2)`.
+pub fn Linear.complete_step(self, edit step: [F64], moving: [Int], damping: F64, scales: [F64]) {
+  for j in moving { step[j] = 0.0 }
+  var target = copy @target
+  qr.add_multiple(edit target, -1.0, @change(step))
 
-  var step = List.filled(@norms.size, 0.0)
+  penalties = moving.map(j => damping.sqrt() * (scales[j] / @norms[j]))
+  solution = qr.solve_damped(moving.map(j => @columns[j]), target, penalties)
   for k, j in moving { step[j] = solution[k] / @norms[j] }
-  step
 }

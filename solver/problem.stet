@@ -1,9 +1,13 @@
 // What the caller asked for, and the only calls of the caller's model.
 
 import math
+import ./bounds { Bound }
 import ./qr { Column }
 
 pub data Options {
+  // One for each parameter, or an empty list if none is bounded.
+  bounds: List<Bound> = [],
+
   // The most steps to take. With 0, the result describes the starting guess.
   max_iterations: Size = 1000,
 
@@ -15,7 +19,10 @@ pub data Options {
 pub type FitError =
   | no_observations
   | invalid_tolerance
+  | wrong_bound_count
+  | invalid_bound(Int)
   | start_not_finite(Int)
+  | start_out_of_bounds(Int)
   | residual_not_finite(Int)
   | loss_not_finite
   | derivative_not_finite(Int)
@@ -25,6 +32,9 @@ FitError is Shown {
     match self {
       :no_observations => "there are no observations to fit"
       :invalid_tolerance => "the tolerance must be at least 0 and less than 1"
+      :wrong_bound_count => "there must be one bound for each parameter, or none at all"
+      :invalid_bound(j) => "the bound on parameter {j} has a NaN, or its low is above its high"
+      :start_out_of_bounds(j) => "the starting guess for parameter {j} is outside its bound"
       :start_not_finite(j) => "the starting guess for parameter {j} isn't finite"
       :residual_not_finite(i) => "the residual of observation {i} isn't finite at the start"
       :loss_not_finite => "the loss overflows at the start"
@@ -35,7 +45,11 @@ FitError is Shown {
 
 pub type Derivatives = supplied | estimated
 
-pub type Problem { rows: Int, pub readonly derivatives: Derivatives }
+pub type Problem {
+  rows: Int,
+  pub readonly bounds: List<Bound>,
+  pub readonly derivatives: Derivatives,
+}
 
 // Parameters at which the model has been evaluated.
 pub type Point {
@@ -52,18 +66,35 @@ pub fn Problem.new(
 ) -> Problem {
   if observation_count == 0 { fail FitError.no_observations }
   if not (0.0 <= options.tolerance < 1.0) { fail FitError.invalid_tolerance }
+
+  bounds = if options.bounds.is_empty() { start.map(_ => Bound {}) } else { options.bounds }
+  if bounds.size != start.size { fail FitError.wrong_bound_count }
   for j, value in start {
+    if not (bounds[j].low <= bounds[j].high) { fail FitError.invalid_bound(j) }
     if not value.is_finite() { fail FitError.start_not_finite(j) }
+    if not (bounds[j].low <= value <= bounds[j].high) { fail FitError.start_out_of_bounds(j) }
   }
 
-  Problem { rows: observation_count, derivatives }
+  Problem { rows: observation_count, bounds, derivatives }
+}
+
+// The nearest parameters within the bounds, or none if they wouldn't be finite.
+pub fn Problem.confine(self, wanted: [F64]) -> List<F64>? {
+  var confined = List<F64>()
+  for j, bound in @bounds {
+    value = wanted[j].clamp(bound.low, bound.high)
+    if not value.is_finite() { return none }
+    confined.push(value)
+  }
+
+  confined
 }
 
 pub fn Problem.residuals(self, parameters: [F64], residual: fn([F64], Int) -> F64) -> Column {
   List.filled_by(@rows, i => residual(parameters, i))
 }
 
-// The derivatives of the residuals, with a column for each parameter.
+// The derivatives of the residuals, with a column for each parameter. A fixed parameter's is zero.
 pub fn Problem.jacobian(
   self,
   parameters: [F64],
@@ -74,7 +105,9 @@ pub fn Problem.jacobian(
   for i in 0..@rows {
     slopes.fill(0.0)
     gradient(parameters, i, edit slopes)
-    for j, slope in slopes { columns[j][i] = slope }
+    for j, slope in slopes {
+      if not @bounds[j].is_fixed() { columns[j][i] = slope }
+    }
   }
 
   columns

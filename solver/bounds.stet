@@ -1,0 +1,13 @@
+// The range that a parameter is kept in.
+
+// Both ends are allowed. If they're equal, the parameter is held fixed.
+pub data Bound { low: F64 = -F64.infinity(), high: F64 = F64.infinity() }
+
+pub fn Bound.fixed(value: F64) -> Bound { Bound { low: value, high: value } }
+
+pub fn Bound.is_fixed(self) -> Bool { @low == @high }
+
+// How far a value can move in the direction of `sign`.
+pub fn Bound.room(self, value: F64, sign: F64) -> F64 {
+  if sign > 0.0 { @high - value } else { value - @low }
+}

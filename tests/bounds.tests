@@ -1,0 +1,129 @@
+import leastsq { Bound, Fit, Options }
+import math
+import random
+import ./models { Sample, agree, decay, decay_gradient, line, line_gradient, noisy_decay, samples }
+
+fn check_within(parameters: [F64], bounds: [Bound]) {
+  for j, bound in bounds { expect bound.low <= parameters[j] <= bound.high }
+}
+
+// Fits the decay, and checks the parameters of every call that's made of the model.
+fn watched_fit(start: [F64], bounds: [Bound], is_exact: Bool) -> Fit {
+  options = Options { bounds }
+  if not is_exact {
+    return leastsq.fit(noisy_decay(), start, (p, s) => {
+      check_within(p, bounds)
+      decay(p, s)
+    }, options)
+  }
+
+  leastsq.fit_with_derivatives(
+    noisy_decay(),
+    start,
+    (p, s) => {
+      check_within(p, bounds)
+      decay(p, s)
+    },
+    (p, s, edit slopes) => {
+      check_within(p, bounds)
+      decay_gradient(p, s, edit slopes)
+    },
+    options,
+  )
+}
+
+// The best amplitude for a given rate is a linear problem.
+fn best_amplitude(rate: F64) -> F64 {
+  shape = noisy_decay().map(s => (-rate * s.x).exp())
+  math.dot(shape, noisy_decay().map(s => s.y)) / math.dot(shape, shape)
+}
+
+test "a parameter stops exactly at its bound, and the other adapts" {
+  fit = watched_fit(
+    [1.0, each(0.0, 0.1, 0.2)],
+    [Bound {}, Bound { low: 0.0, high: 0.2 }],
+    each(false, true),
+  )
+  expect fit.parameters[1] == 0.2 and fit.stop.is_converged
+  expect fit.parameters[0].is_near(best_amplitude(0.2), 1e-6)
+}
+
+test "a start on a bound moves inward" {
+  free = leastsq.fit(noisy_decay(), [1.0, 1.0], decay)
+  bounds = [Bound { low: 0.0, high: 9.0 }, Bound { low: 0.0, high: 2.0 }]
+  fit = watched_fit([each(0.0, 9.0), each(0.0, 2.0)], bounds, each(false, true))
+  expect agree(fit.parameters, free.parameters, 1e-7) and fit.stop.is_converged
+}
+
+test "bounds may be equal, or narrower than any difference step" {
+  high = each(0.2, 0.2.nextafter(1.0), 0.2 + 1e-14, 0.2 + 1e-9)
+  fit = watched_fit([1.0, 0.2], [Bound {}, Bound { low: 0.2, high }], each(false, true))
+  expect fit.parameters[0].is_near(best_amplitude(0.2), 1e-6) and fit.stop.is_converged
+}
+
+test "a bound may be as narrow as the smallest float" {
+  fit = watched_fit([1.0, 0.0], [Bound {}, Bound { low: 0.0, high: 5e-324 }], each(false, true))
+  expect fit.parameters[0].is_near(best_amplitude(0.0), 1e-6) and fit.stop.is_converged
+}
+
+test "with every parameter fixed, the result is the start" {
+  fit = watched_fit([1.0, 0.2], [Bound.fixed(1.0), Bound.fixed(0.2)], each(false, true))
+  expect fit.parameters == [1.0, 0.2] and fit.iterations == 0 and fit.stop.is_converged
+}
+
+test "a fixed parameter's derivative is ignored" {
+  options = Options { bounds: [Bound.fixed(0.0), Bound {}] }
+  fit = leastsq.fit_with_derivatives(
+    samples(3, x => 2.0 * x),
+    [0.0, 0.0],
+    line,
+    (p, s, edit slopes) => {
+      line_gradient(p, s, edit slopes)
+      slopes[0] = F64.nan()
+    },
+    options,
+  )
+  expect agree(fit.parameters, [0.0, 2.0], 1e-12)
+}
+
+data Row { factors: List<F64>, y: F64 }
+
+fn row_residual(p: [F64], row: Row) -> F64 { math.dot(p, row.factors) - row.y }
+
+// A linear problem is convex, so a point where no parameter can go downhill is the best there is.
+test "a bounded linear fit reaches the true minimum" (seed: u32) {
+  var rng = random.new(seed)
+  count = rng.between(1, 8)
+  rows = List.filled_by(rng.between(1, 16), _ => {
+    common = 3.0 * rng.normal()
+    Row { factors: List.filled_by(count, _ => common + rng.normal()), y: 5.0 * rng.normal() }
+  })
+
+  bounds = List.filled_by(count, _ => Bound { low: -rng.float(), high: F64(rng.below(3)) })
+
+  fit = leastsq.fit(
+    rows,
+    bounds.map(_ => 0.0),
+    (p, row) => {
+      check_within(p, bounds)
+      row_residual(p, row)
+    },
+    Options { bounds },
+  )
+
+  expect fit.stop.is_converged
+  for j, value in fit.parameters {
+    slope = math.sum_of(rows, row => row.factors[j] * row_residual(fit.parameters, row))
+    expect slope <= 1e-4 or value == bounds[j].low
+    expect slope >= -1e-4 or value == bounds[j].high
+  }
+}
+
+fn fit_line(bounds: [Bound]) -> Fit {
+  leastsq.fit([Sample { x: 0.0, y: 0.0 }], [0.0, 0.0], line, Options { bounds })
+}
+
+expect fit_line([Bound {}]) fails :wrong_bound_count
+expect fit_line([Bound {}, Bound { low: 1.0, high: -1.0 }]) fails :invalid_bound(1)
+expect fit_line([Bound { high: F64.nan() }, Bound {}]) fails :invalid_bound(0)
+expect fit_line([Bound {}, Bound { low: 1e-300 }]) fails :start_out_of_bounds(1)
