@@ -14,7 +14,7 @@ pub type Stop = descent.Stop
 pub data Fit {
   parameters: List<F64>,
 
-  // The sum of the squared residuals, at the result and at the starting guess.
+  // The weighted sum of the squared residuals, at the result and at the starting guess.
   loss: F64,
   start_loss: F64,
 

@@ -5,6 +5,10 @@ import ./bounds { Bound }
 import ./qr { Column }
 
 pub data Options {
+  // One for each observation, or an empty list if all are 1. A weight multiplies the squared
+  // residual, so it's usually 1 / variance. An observation with weight 0 is never looked at.
+  weights: List<F64> = [],
+
   // One for each parameter, or an empty list if none is bounded.
   bounds: List<Bound> = [],
 
@@ -18,6 +22,8 @@ pub data Options {
 // Why a fit couldn't begin. A number is the index of a parameter or an observation.
 pub type FitError =
   | no_observations
+  | wrong_weight_count
+  | invalid_weight(Int)
   | invalid_tolerance
   | wrong_bound_count
   | invalid_bound(Int)
@@ -30,7 +36,9 @@ pub type FitError =
 FitError is Shown {
   fn text(self) -> Text {
     match self {
-      :no_observations => "there are no observations to fit"
+      :no_observations => "there are no observations with a weight above 0"
+      :wrong_weight_count => "there must be one weight for each observation, or none at all"
+      :invalid_weight(i) => "the weight of observation {i} is negative or isn't finite"
       :invalid_tolerance => "the tolerance must be at least 0 and less than 1"
       :wrong_bound_count => "there must be one bound for each parameter, or none at all"
       :invalid_bound(j) => "the bound on parameter {j} has a NaN, or its low is above its high"
@@ -45,8 +53,11 @@ FitError is Shown {
 
 pub type Derivatives = supplied | estimated
 
+// An observation that counts, and the square root of its weight.
+data Row { observation: Int, factor: F64 }
+
 pub type Problem {
-  rows: Int,
+  rows: List<Row>,
   pub readonly bounds: List<Bound>,
   pub readonly derivatives: Derivatives,
 }
@@ -54,17 +65,33 @@ pub type Problem {
 // Parameters at which the model has been evaluated.
 pub type Point {
   pub readonly parameters: List<F64>,
-  pub readonly residuals: Column,
+  pub readonly residuals: Column,  // Weighted, with one for each row.
   pub readonly loss: F64,
 }
 
+fn weighted_rows(observation_count: Size, weights: [F64]) -> List<Row> {
+  if weights.is_empty() {
+    return List.filled_by(observation_count, observation => Row { observation, factor: 1.0 })
+  }
+
+  if weights.size != observation_count { fail FitError.wrong_weight_count }
+  var rows = List<Row>()
+  for observation, weight in weights {
+    if weight < 0.0 or not weight.is_finite() { fail FitError.invalid_weight(observation) }
+    if weight > 0.0 { rows.push(Row { observation, factor: weight.sqrt() }) }
+  }
+
+  rows
+}
+
 pub fn Problem.new(
-  observation_count: Int,
+  observation_count: Size,
   start: [F64],
   options: Options,
   derivatives: Derivatives,
 ) -> Problem {
-  if observation_count == 0 { fail FitError.no_observations }
+  rows = weighted_rows(observation_count, options.weights)
+  if rows.is_empty() { fail FitError.no_observations }
   if not (0.0 <= options.tolerance < 1.0) { fail FitError.invalid_tolerance }
 
   bounds = if options.bounds.is_empty() { start.map(_ => Bound {}) } else { options.bounds }
@@ -75,7 +102,7 @@ pub fn Problem.new(
     if not (bounds[j].low <= value <= bounds[j].high) { fail FitError.start_out_of_bounds(j) }
   }
 
-  Problem { rows: observation_count, bounds, derivatives }
+  Problem { rows, bounds, derivatives }
 }
 
 // The nearest parameters within the bounds, or none if they wouldn't be finite.
@@ -91,7 +118,7 @@ pub fn Problem.confine(self, wanted: [F64]) -> List<F64>? {
 }
 
 pub fn Problem.residuals(self, parameters: [F64], residual: fn([F64], Int) -> F64) -> Column {
-  List.filled_by(@rows, i => residual(parameters, i))
+  @rows.map(row => row.factor * residual(parameters, row.observation))
 }
 
 // The derivatives of the residuals, with a column for each parameter. A fixed parameter's is zero.
@@ -100,13 +127,13 @@ pub fn Problem.jacobian(
   parameters: [F64],
   gradient: fn([F64], Int, edit [F64]),
 ) -> List<Column> {
-  var columns = parameters.map(_ => List.filled(@rows, 0.0))
+  var columns = parameters.map(_ => List.filled(@rows.size, 0.0))
   var slopes = List.filled(parameters.size, 0.0)
-  for i in 0..@rows {
+  for i, row in @rows {
     slopes.fill(0.0)
-    gradient(parameters, i, edit slopes)
+    gradient(parameters, row.observation, edit slopes)
     for j, slope in slopes {
-      if not @bounds[j].is_fixed() { columns[j][i] = slope }
+      if not @bounds[j].is_fixed() { columns[j][i] = row.factor * slope }
     }
   }
 
@@ -116,7 +143,7 @@ pub fn Problem.jacobian(
 pub fn Problem.evaluate(self, parameters: [F64], residual: fn([F64], Int) -> F64) -> Point {
   residuals = @residuals(parameters, residual)
   if residuals.find_where(r => not r.is_finite()) is some(i) {
-    fail FitError.residual_not_finite(i)
+    fail FitError.residual_not_finite(@rows[i].observation)
   }
 
   loss = math.dot(residuals, residuals)
