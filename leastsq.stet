@@ -4,17 +4,20 @@ pub module
 
 import ./solver/bounds
 import ./solver/descent { Descent }
+import ./solver/losses
 import ./solver/problem { Derivatives, Problem }
 
 pub type Bound = bounds.Bound
 pub type FitError = problem.FitError
+pub type Loss = losses.Loss
 pub type Options = problem.Options
 pub type Stop = descent.Stop
 
 pub data Fit {
   parameters: List<F64>,
 
-  // The weighted sum of the squared residuals, at the result and at the starting guess.
+  // The sum of the chosen loss over the weighted residuals, at the result and at the starting
+  // guess.
   loss: F64,
   start_loss: F64,
 

@@ -46,7 +46,7 @@ fn linearize(
 ) -> Linear {
   var derivatives = List<Derivative>()
   match problem.derivatives {
-    :supplied => for j, column in take problem.jacobian(point.parameters, gradient) {
+    :supplied => for j, column in take problem.jacobian(point, gradient) {
       derivatives.push(Derivative.of(column) else fail FitError.derivative_not_finite(j))
     }
     :estimated => for j in 0..point.parameters.size {
@@ -55,7 +55,7 @@ fn linearize(
     }
   }
 
-  Linear.new(derivatives, point.residuals)
+  Linear.new(derivatives, point.discounted_residuals())
 }
 
 pub fn Descent.new(
@@ -87,7 +87,7 @@ pub fn Descent.run(
 
     // Convergence is judged by the undamped step, since a damped one can be short anywhere.
     reachable = separated.target[..separated.rank]
-    least_gain = options.tolerance * @point.loss
+    least_gain = options.tolerance * @point.scatter()
     is_settled = math.dot(reachable, reachable) <= least_gain
     if @iterations >= options.max_iterations {
       return if is_settled { :within_tolerance } else { :iteration_limit }

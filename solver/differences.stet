@@ -24,7 +24,7 @@ const stencils = [[1.0, -0.618, 0.382], [1.0, 0.618, 0.382], [-1.0, -0.618, -0.3
 // How a derivative came out at the previous point.
 pub data Precedent { step: F64, relative_error: F64 }
 
-// Estimates the derivatives of the residuals by parameter j.
+// Estimates the derivatives of the discounted residuals by parameter j.
 pub fn estimate(
   problem: Problem,
   point: Point,
@@ -106,7 +106,7 @@ fn with_step(
   none
 }
 
-// The residuals' average slopes between the point and a probe.
+// The discounted residuals' average slopes between the point and a probe.
 data Secant { offset: F64, slopes: Column }
 
 fn secant(
@@ -121,7 +121,7 @@ fn secant(
   probe = try problem.confine(wanted)
   offset = probe[j] - point.parameters[j]  // The sum was rounded.
   var slopes = problem.residuals(probe, residual)
-  for i, base in point.residuals { slopes[i] = (slopes[i] - base) / offset }
+  for i, base in point.residuals { slopes[i] = point.discounts[i] * (slopes[i] - base) / offset }
   if slopes.all(x => x.is_finite()) { Secant { offset, slopes } } else { none }
 }
 

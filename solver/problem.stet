@@ -2,6 +2,7 @@
 
 import math
 import ./bounds { Bound }
+import ./losses { Loss }
 import ./qr { Column }
 
 pub data Options {
@@ -12,10 +13,13 @@ pub data Options {
   // One for each parameter, or an empty list if none is bounded.
   bounds: List<Bound> = [],
 
+  loss: Loss = :squared,
+
   // The most steps to take. With 0, the result describes the starting guess.
   max_iterations: Size = 1000,
 
   // The fit has converged once another step promises to remove less than this share of the loss.
+  // With a robust loss, an outlier counts here only as much as it pulls on the fit.
   tolerance: F64 = 1e-14,
 }
 
@@ -24,6 +28,7 @@ pub type FitError =
   | no_observations
   | wrong_weight_count
   | invalid_weight(Int)
+  | invalid_loss_scale
   | invalid_tolerance
   | wrong_bound_count
   | invalid_bound(Int)
@@ -39,6 +44,7 @@ FitError is Shown {
       :no_observations => "there are no observations with a weight above 0"
       :wrong_weight_count => "there must be one weight for each observation, or none at all"
       :invalid_weight(i) => "the weight of observation {i} is negative or isn't finite"
+      :invalid_loss_scale => "the loss's scale must be finite and above 0"
       :invalid_tolerance => "the tolerance must be at least 0 and less than 1"
       :wrong_bound_count => "there must be one bound for each parameter, or none at all"
       :invalid_bound(j) => "the bound on parameter {j} has a NaN, or its low is above its high"
@@ -59,6 +65,7 @@ data Row { observation: Int, factor: F64 }
 pub type Problem {
   rows: List<Row>,
   pub readonly bounds: List<Bound>,
+  pub readonly loss: Loss,
   pub readonly derivatives: Derivatives,
 }
 
@@ -66,6 +73,7 @@ pub type Problem {
 pub type Point {
   pub readonly parameters: List<F64>,
   pub readonly residuals: Column,  // Weighted, with one for each row.
+  pub readonly discounts: Column,  // What the loss multiplies each row by, around this point.
   pub readonly loss: F64,
 }
 
@@ -92,6 +100,7 @@ pub fn Problem.new(
 ) -> Problem {
   rows = weighted_rows(observation_count, options.weights)
   if rows.is_empty() { fail FitError.no_observations }
+  if not losses.is_valid(options.loss) { fail FitError.invalid_loss_scale }
   if not (0.0 <= options.tolerance < 1.0) { fail FitError.invalid_tolerance }
 
   bounds = if options.bounds.is_empty() { start.map(_ => Bound {}) } else { options.bounds }
@@ -102,7 +111,7 @@ pub fn Problem.new(
     if not (bounds[j].low <= value <= bounds[j].high) { fail FitError.start_out_of_bounds(j) }
   }
 
-  Problem { rows, bounds, derivatives }
+  Problem { rows, bounds, loss: options.loss, derivatives }
 }
 
 // The nearest parameters within the bounds, or none if they wouldn't be finite.
@@ -121,19 +130,17 @@ pub fn Problem.residuals(self, parameters: [F64], residual: fn([F64], Int) -> F6
   @rows.map(row => row.factor * residual(parameters, row.observation))
 }
 
-// The derivatives of the residuals, with a column for each parameter. A fixed parameter's is zero.
-pub fn Problem.jacobian(
-  self,
-  parameters: [F64],
-  gradient: fn([F64], Int, edit [F64]),
-) -> List<Column> {
+// The derivatives of the discounted residuals, with a column for each parameter. A fixed
+// parameter's is zero.
+pub fn Problem.jacobian(self, point: Point, gradient: fn([F64], Int, edit [F64])) -> List<Column> {
+  parameters = point.parameters
   var columns = parameters.map(_ => List.filled(@rows.size, 0.0))
   var slopes = List.filled(parameters.size, 0.0)
   for i, row in @rows {
     slopes.fill(0.0)
     gradient(parameters, row.observation, edit slopes)
     for j, slope in slopes {
-      if not @bounds[j].is_fixed() { columns[j][i] = row.factor * slope }
+      if not @bounds[j].is_fixed() { columns[j][i] = point.discounts[i] * row.factor * slope }
     }
   }
 
@@ -146,7 +153,18 @@ pub fn Problem.evaluate(self, parameters: [F64], residual: fn([F64], Int) -> F64
     fail FitError.residual_not_finite(@rows[i].observation)
   }
 
-  loss = math.dot(residuals, residuals)
+  loss = math.sum_of(residuals, r => losses.cost(@loss, r))
   if not loss.is_finite() { fail FitError.loss_not_finite }
-  Point { parameters, residuals, loss }
+  Point { parameters, residuals, discounts: residuals.map(r => losses.discount(@loss, r)), loss }
+}
+
+// The residuals of the plain least squares problem that stands in for the loss around this point.
+pub fn Point.discounted_residuals(self) -> Column {
+  List.filled_by(@residuals.size, i => @discounts[i] * @residuals[i])
+}
+
+// The sum of the squares of how hard each residual pulls on the fit. For a squared loss it's the
+// loss itself. For a robust one, no outlier can dominate it.
+pub fn Point.scatter(self) -> F64 {
+  math.sum_of_pairs(@residuals, @discounts, (r, discount) => (r * discount * discount).powi(2))
 }

@@ -1,0 +1,35 @@
+import leastsq { Loss, Options }
+import ./models { agree, decay, decay_gradient, noisy_decay }
+
+fn offset(p: [F64], y: F64) -> F64 { p[0] - y }
+
+test "under huber, an outlier pulls with the scale's force however far it is" {
+  // The three near values balance a pull of 3 when the fit is 1 above their mean.
+  options = Options { loss: :huber(3.0) }
+  fit = leastsq.fit([-1.0, 0.0, 1.0, each(10.0, 1e4)], [0.0], offset, options)
+  expect agree(fit.parameters, [1.0], 1e-5) and fit.stop.is_converged
+}
+
+test "the loss applies to the weighted residuals, and is the one that's reported" {
+  options = Options { loss: :huber(1.0), weights: [4.0, 0.25], max_iterations: 0 }
+  expect leastsq.fit([3.0, 1.0], [0.0], offset, options).loss == 11.25
+}
+
+test "a robust loss recovers a curve that outliers pull a squared loss away from" {
+  var points = noisy_decay()
+  points[3].y += 20.0
+  points[11].y -= 8.0
+  expect not agree(leastsq.fit(points, [1.0, 1.0], decay).parameters, [5.0, 0.3], 0.2)
+
+  options = Options { loss: each(Loss.huber(0.05), :soft_l1(0.05), :cauchy(0.05)) }
+  fit = leastsq.fit(points, [1.0, 1.0], decay, options)
+  exact = leastsq.fit_with_derivatives(points, [1.0, 1.0], decay, decay_gradient, options)
+  expect agree(fit.parameters, [5.0, 0.3], 0.03) and fit.stop.is_converged
+  expect agree(exact.parameters, fit.parameters, 1e-6) and exact.stop.is_converged
+}
+
+test "a loss's scale must be finite and above 0" {
+  scale = each(0.0, -1.0, F64.nan(), F64.infinity())
+  options = Options { loss: each(Loss.huber(scale), :soft_l1(scale), :cauchy(scale)) }
+  expect leastsq.fit([1.0], [0.0], offset, options) fails :invalid_loss_scale
+}
