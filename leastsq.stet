@@ -6,15 +6,26 @@ import ./solver/bounds
 import ./solver/descent { Descent }
 import ./solver/losses
 import ./solver/problem { Derivatives, Problem }
+import ./solver/uncertainty
+
+pub type StandardError = uncertainty.StandardError
 
 pub type Bound = bounds.Bound
 pub type FitError = problem.FitError
 pub type Loss = losses.Loss
+pub type Noise = problem.Noise
 pub type Options = problem.Options
 pub type Stop = descent.Stop
+pub type Uncertainty = uncertainty.Uncertainty
 
 pub data Fit {
   parameters: List<F64>,
+
+  // Each parameter's standard error, or else why it has none. These come from a linear
+  // approximation around the result, so trust them less near a bound, or if it hasn't converged.
+  uncertainties: List<Uncertainty>,
+
+  is_at_bound: List<Bool>,
 
   // The sum of the chosen loss over the weighted residuals, at the result and at the starting
   // guess.
@@ -23,6 +34,19 @@ pub data Fit {
 
   stop: Stop,
   iterations: Int,  // How many steps were accepted.
+}
+
+pub fn Fit.standard_error(self, parameter: Int) -> F64? {
+  require 0 <= parameter < @uncertainties.size
+
+  if @uncertainties[parameter] is :standard_error(error) { error } else { none }
+}
+
+// The indexes of the parameters that the data can't detect or separate. Their values mean little.
+pub fn Fit.undetermined(self) -> List<Int> {
+  List
+    .filled_by(@uncertainties.size, j => j)
+    .filter(j => { @uncertainties[j] is :undetectable | :inseparable })
 }
 
 // Looks for the parameters that minimize the loss, beginning at `start`. A residual is usually the
@@ -76,8 +100,11 @@ fn solve(
   var search = Descent.new(task, start, residual, gradient)
   start_loss = search.point.loss
   stop = search.run(task, options, residual, gradient)
+  parameters = search.point.parameters
   Fit {
-    parameters: search.point.parameters,
+    parameters,
+    uncertainties: uncertainty.assess(task, search.point, search.linear),
+    is_at_bound: List.filled_by(parameters.size, j => task.bounds[j].touches(parameters[j])),
     loss: search.point.loss,
     start_loss,
     stop,

@@ -7,6 +7,8 @@ pub fn Bound.fixed(value: F64) -> Bound { Bound { low: value, high: value } }
 
 pub fn Bound.is_fixed(self) -> Bool { @low == @high }
 
+pub fn Bound.touches(self, value: F64) -> Bool { value == @low or value == @high }
+
 // How far a value can move in the direction of `sign`.
 pub fn Bound.room(self, value: F64, sign: F64) -> F64 {
   if sign > 0.0 { @high - value } else { value - @low }

@@ -1,9 +1,9 @@
 // The Levenberg-Marquardt iteration.
 
-import math
 import ./differences { Precedent }
 import ./linear { Derivative, Linear }
 import ./problem { FitError, Options, Point, Problem }
+import ./qr
 
 // Damping is relative to the square of each parameter's scale.
 const first_damping = 1e-3
@@ -87,14 +87,15 @@ pub fn Descent.run(
 
     // Convergence is judged by the undamped step, since a damped one can be short anywhere.
     reachable = separated.target[..separated.rank]
-    least_gain = options.tolerance * @point.scatter()
-    is_settled = math.dot(reachable, reachable) <= least_gain
+    negligible = options.tolerance.sqrt() * @point.scatter()
+    is_settled = qr.norm(reachable) <= negligible
     if @iterations >= options.max_iterations {
       return if is_settled { :within_tolerance } else { :iteration_limit }
     }
 
     has_stepped = not is_settled and @step(problem, moving, residual, gradient)
-    if not has_stepped and not @nudge(problem, resting, least_gain, residual, gradient) {
+    if not has_stepped
+        and not @nudge(problem, resting, negligible * negligible, residual, gradient) {
       if is_settled { return :within_tolerance }
       return if @is_level(problem, moving) { :precision_limit } else { :stalled }
     }
@@ -254,12 +255,7 @@ fn Descent.is_level(self, problem: Problem, moving: [Int]) -> Bool {
   })
 }
 
-// Rounding moves the residuals about as much as changing the parameters' last few bits would.
 fn Descent.rounding_in_loss(self) -> F64 {
-  var shift = 0.0
-  for j, value in @point.parameters {
-    shift += 16.0 * F64.epsilon() * value.abs() * @linear.norms[j]
-  }
-
+  shift = @linear.rounding(@point.parameters)
   shift * (shift + 2.0 * @point.loss.sqrt())
 }

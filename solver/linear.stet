@@ -69,6 +69,11 @@ pub fn Linear.separate(self, parameters: [Int]) -> Pivoted {
 // units of the column. Its square is the most that moving j alone could take off the loss.
 pub fn Linear.pull(self, j: Int) -> F64 { math.dot(@columns[j], @target) }
 
+// How far rounding may move the residuals: as far as changing the parameters' last few bits would.
+pub fn Linear.rounding(self, parameters: [F64]) -> F64 {
+  math.sum_of_pairs(parameters, @norms, (value, norm) => 16.0 * F64.epsilon() * value.abs() * norm)
+}
+
 // How much the loss should fall after a step.
 pub fn Linear.promise(self, step: [F64]) -> F64 {
   change = @change(step)

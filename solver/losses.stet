@@ -42,3 +42,14 @@ pub fn discount(loss: Loss, residual: F64) -> F64 {
     :cauchy(scale) => scale / size.hypot(scale)
   }
 }
+
+// Half the second derivative of the cost. It's 1 for a small residual, and less for an outlier.
+pub fn curvature(loss: Loss, residual: F64) -> F64 {
+  weight = discount(loss, residual).powi(2)
+  match loss {
+    :squared => 1.0
+    :huber(scale) => if residual.abs() <= scale { 1.0 } else { 0.0 }
+    :soft_l1(_) => weight.powi(3)
+    :cauchy(_) => weight * (2.0 * weight - 1.0)
+  }
+}

@@ -19,10 +19,12 @@ test "a robust loss is finite where the square overflows" {
   expect cost(:cauchy(1.0), 1e200).is_near(400.0 * 10.0.ln(), 1e-11)
 }
 
-test "the discount matches the slope of the cost" {
+test "the discount and the curvature match the cost's derivatives" {
   r = each(-30.0, -0.5, 0.1, 1.9, 2.1, 7.0)
   for loss in all_losses(2.0) {
     slope = (cost(loss, r + 1e-5) - cost(loss, r - 1e-5)) / 2e-5
     expect slope.is_near(2.0 * r * discount(loss, r).powi(2), 1e-7)
+    bend = (cost(loss, r + 1e-3) - 2.0 * cost(loss, r) + cost(loss, r - 1e-3)) / 1e-6
+    expect bend.is_near(2.0 * curvature(loss, r), 1e-5)
   }
 }

@@ -5,6 +5,11 @@ import ./bounds { Bound }
 import ./losses { Loss }
 import ./qr { Column }
 
+// Where the standard errors get the size of the noise.
+pub type Noise =
+  | from_residuals  // The weights are only relative, and the fit's own scatter sets the size.
+  | from_weights    // Each weight is exactly 1 / variance.
+
 pub data Options {
   // One for each observation, or an empty list if all are 1. A weight multiplies the squared
   // residual, so it's usually 1 / variance. An observation with weight 0 is never looked at.
@@ -14,6 +19,7 @@ pub data Options {
   bounds: List<Bound> = [],
 
   loss: Loss = :squared,
+  noise: Noise = :from_residuals,
 
   // The most steps to take. With 0, the result describes the starting guess.
   max_iterations: Size = 1000,
@@ -66,6 +72,7 @@ pub type Problem {
   rows: List<Row>,
   pub readonly bounds: List<Bound>,
   pub readonly loss: Loss,
+  pub readonly noise: Noise,
   pub readonly derivatives: Derivatives,
 }
 
@@ -111,7 +118,7 @@ pub fn Problem.new(
     if not (bounds[j].low <= value <= bounds[j].high) { fail FitError.start_out_of_bounds(j) }
   }
 
-  Problem { rows, bounds, loss: options.loss, derivatives }
+  Problem { rows, bounds, loss: options.loss, noise: options.noise, derivatives }
 }
 
 // The nearest parameters within the bounds, or none if they wouldn't be finite.
@@ -163,8 +170,8 @@ pub fn Point.discounted_residuals(self) -> Column {
   List.filled_by(@residuals.size, i => @discounts[i] * @residuals[i])
 }
 
-// The sum of the squares of how hard each residual pulls on the fit. For a squared loss it's the
-// loss itself. For a robust one, no outlier can dominate it.
+// The norm of how hard the residuals pull on the fit. For a squared loss that's their own norm.
+// For a robust one, no outlier can dominate it.
 pub fn Point.scatter(self) -> F64 {
-  math.sum_of_pairs(@residuals, @discounts, (r, discount) => (r * discount * discount).powi(2))
+  qr.norm(List.filled_by(@residuals.size, i => @discounts[i] * (@discounts[i] * @residuals[i])))
 }

@@ -1,5 +1,7 @@
 // Models and data that several test files share.
 
+import leastsq { Fit }
+
 pub data Sample { x: F64, y: F64 }
 
 // Samples a curve at x = 0, 1, 2 and so on.
@@ -25,6 +27,11 @@ pub fn decay_gradient(p: [F64], s: Sample, edit slopes: [F64]) {
 }
 
 pub fn noisy_decay() -> List<Sample> { samples(20, x => 5.0 * (-0.3 * x).exp() + 0.05 * wobble(x)) }
+
+// NaN stands for a parameter that has none, so that it agrees with nothing.
+pub fn standard_errors(fit: Fit) -> List<F64> {
+  List.filled_by(fit.parameters.size, j => fit.standard_error(j) else F64.nan())
+}
 
 // Says whether each value is within a relative tolerance of the one expected.
 pub fn agree(values: [F64], expected: [F64], tolerance: F64) -> Bool {

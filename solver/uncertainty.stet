@@ -1,0 +1,111 @@
+// Standard errors, and the parameters that can't be given one.
+
+import math
+import ./linear { Linear, error_margin }
+import ./losses
+import ./problem { Point, Problem }
+import ./qr { Pivoted }
+
+pub type StandardError = F64 where 0.0 <= it <= F64.max_value()
+
+pub type Uncertainty =
+  | standard_error(StandardError)
+  | undetectable
+  | inseparable
+  | fixed
+  | unknown_noise
+
+pub Uncertainty is Shown {
+  fn text(self) -> Text {
+    match self {
+      :standard_error(error) => "standard error {error}"
+      :undetectable => "the data can't detect it"
+      :inseparable => "the data can't tell it from other parameters"
+      :fixed => "held fixed by its bound"
+      :unknown_noise => "too few residuals are left to estimate the noise"
+    }
+  }
+}
+
+// Returns one for each parameter. A parameter that's at a bound is treated as if it could cross it.
+pub fn assess(problem: Problem, point: Point, slopes: Linear) -> List<Uncertainty> {
+  var verdicts = problem.bounds.map(bound => {
+    if bound.is_fixed() { Uncertainty.fixed } else { :undetectable }
+  })
+
+  detected = List
+    .filled_by(verdicts.size, j => j)
+    .filter(j => { linear.is_informative(slopes.relative_errors[j]) })
+
+  separated = slopes.separate(detected)
+  noise = noise_level(problem, point, slopes, separated.rank)
+  for k, spread in spreads(separated) {
+    j = separated.order[k]
+    verdicts[j] = match (spread, noise) {
+      (none, _) => :inseparable
+      (_, none) => :unknown_noise
+      (some(amount), some(level)) => {
+        error = amount / slopes.relative_errors[j] * (level / slopes.norms[j])
+        if StandardError.of(error) is some(finite) {
+          :standard_error(finite)
+        } else {
+          :undetectable
+        }
+      }
+    }
+  }
+
+  verdicts
+}
+
+// For each column, the standard deviation of its coefficient under unit noise, or none if other
+// columns can stand in for it. An independent column's spread allows for whatever the dependent
+// ones can do together, since the pivoted columns span that too.
+fn spreads(separated: Pivoted) -> List<F64?> {
+  rank = separated.rank
+
+  // A spread is the length of a row of the triangle's inverse.
+  var variances = List.filled(rank, 0.0)
+  for k in 0..rank {
+    var unit = List.filled(k + 1, 0.0)
+    unit[k] = 1.0
+    for i, x in qr.back_substitute(separated.columns, unit) { variances[i] += x * x }
+  }
+
+  // How much each independent column is used in making up the dependent ones.
+  var shares = List.filled(rank, 0.0)
+  for dependent in separated.columns[rank..] {
+    for i, x in qr.back_substitute(separated.columns, dependent[..rank]) {
+      shares[i] = max(shares[i], x.abs())
+    }
+  }
+
+  List.filled_by(separated.columns.size, k => {
+    if k >= rank { return none }
+
+    // Each column's error has length 1, so errors alone can make a share as large as the spread.
+    // And 1 / spread is the column's distance from the span of the other independent ones.
+    spread = variances[k].sqrt()
+    if shares[k] <= error_margin * spread and error_margin * spread < 1.0 { spread } else { none }
+  })
+}
+
+// The standard deviation of a discounted residual, or none if the data can't show it.
+fn noise_level(problem: Problem, point: Point, slopes: Linear, rank: Int) -> F64? {
+  if problem.noise is :from_weights { return 1.0 }
+
+  // The fit can always bring `rank` residuals to zero, so that many say nothing about the noise.
+  count = F64(point.residuals.size)
+  spare = count - F64(rank)
+  spare_curvature = math.sum_of(point.residuals, r => losses.curvature(problem.loss, r)) - F64(rank)
+  if spare <= 0.0 or spare_curvature <= 0.0 { return none }
+
+  // Huber's (1981) variance of a robust estimate, adjusted for the discount that the derivatives
+  // already have. For a squared loss this factor is 1.
+  mean_discount = (math.dot(point.discounts, point.discounts) / count).sqrt()
+  robust_factor = mean_discount * spare / spare_curvature
+
+  // Without this floor, a perfect fit would vouch for parameters that only act through rounding.
+  scatter = max(point.scatter(), slopes.rounding(point.parameters))
+  robust_factor * scatter / spare.sqrt()
+}
