@@ -15,6 +15,12 @@ const max_trials = 200
 // How often one trial is solved for as it meets bounds. A fixed limit keeps an iteration cubic.
 const max_passes = 4
 
+// A long step can lower the loss and yet strand a parameter where it has no effect, as when a rate
+// grows until its exponential vanishes. So a step that leaves a derivative with less than this
+// share of its size is refused. The minimum may really be there, so refusals are limited.
+const collapse_share = 1e-3
+const max_refusals = 20
+
 // Where no step helps, a promise of less than this share of the loss is put down to noise.
 const noise_share = 1e-6
 
@@ -35,6 +41,7 @@ pub type Descent {
   // would otherwise take ever longer steps.
   scales: List<F64>,
   damping: F64 = first_damping,
+  refusals_left: Size = max_refusals,
 }
 
 fn linearize(
@@ -128,9 +135,22 @@ fn Descent.step(
   if @damp_until_accepted(problem, moving, residual, gradient) { return true }
 
   // The damping or the scales may have been too large for any step to register.
+  @refusals_left = 0
   @damping = least_damping
   @scales = @linear.norms
   if @damp_until_accepted(problem, moving, residual, gradient) { return true }
+
+  // Or a parameter with almost no effect may ruin every trial by leaping far away. Damping each
+  // one's relative change holds it back, and lets the others move.
+  @damping = least_damping
+  for j, value in @point.parameters {
+    if value != 0.0 {
+      @scales[j] = max(@scales[j], @point.loss.sqrt() / value.abs())
+    }
+  }
+
+  if @damp_until_accepted(problem, moving, residual, gradient) { return true }
+  @scales = @linear.norms
   @damping = first_damping
   false
 }
@@ -239,10 +259,28 @@ fn Descent.try_move(
     relative_error: @linear.relative_errors[j],
   })
 
-  @linear = linearize(problem, point, precedents, residual, gradient) catch _ { return false }
+  next = linearize(problem, point, precedents, residual, gradient) catch _ { return false }
+  if @refusals_left > 0 and has_collapsed(@linear, next) {
+    @refusals_left -= 1
+    return false
+  }
+
+  @linear = next
   @point = point
+
+  // Once the damping can fall no further, only old scales can be holding the steps back.
+  if @damping <= least_damping { @scales = @linear.norms }
   for j, norm in @linear.norms { @scales[j] = max(@scales[j], norm) }
   true
+}
+
+fn has_collapsed(before: Linear, after: Linear) -> Bool {
+  for j, norm in before.norms {
+    was_detected = linear.is_informative(before.relative_errors[j])
+    if was_detected and after.norms[j] < collapse_share * norm { return true }
+  }
+
+  false
 }
 
 // Says whether no parameter promises more by itself than noise could hide.

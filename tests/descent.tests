@@ -64,6 +64,12 @@ test "a fit that's stopped by nonfinite derivatives doesn't claim to have conver
   expect fit.stop == :stalled and 1.99 < fit.parameters[0] <= 2.0
 }
 
+test "a parameter with almost no effect doesn't hold up the others" {
+  points = samples(5, x => 5.0 * (-0.3 * x).exp())
+  fit = fit_with_derivatives(points, [1.0, 200.0], decay, decay_gradient)
+  expect fit.parameters[0].is_near(5.0, 1e-6)
+}
+
 test "derivatives with the wrong sign stall at the start" {
   fit = fit_with_derivatives([5.0], [1.0], (p, y) => p[0] - y, (_, _, edit d) => d[0] = -1.0)
   expect fit.stop == :stalled and fit.parameters == [1.0] and fit.loss == fit.start_loss
