@@ -1,7 +1,7 @@
 // The Levenberg-Marquardt iteration.
 
-import ./differences { Precedent }
-import ./linear { Derivative, Linear }
+import ./differences
+import ./linear { Derivative, Linear, Spacing }
 import ./problem { FitError, Options, Point, Problem }
 import ./qr
 
@@ -47,7 +47,7 @@ pub type Descent {
 fn linearize(
   problem: Problem,
   point: Point,
-  precedents: [Precedent],
+  spacings: [Spacing],
   residual: fn([F64], Int) -> F64,
   gradient: fn([F64], Int, edit [F64]),
 ) -> Linear {
@@ -57,7 +57,7 @@ fn linearize(
       derivatives.push(Derivative.of(column) else fail FitError.derivative_not_finite(j))
     }
     :estimated => for j in 0..point.parameters.size {
-      estimate = differences.estimate(problem, point, j, precedents.get(j), residual)
+      estimate = differences.estimate(problem, point, j, spacings.get(j), residual)
       derivatives.push(estimate else fail FitError.derivative_not_finite(j))
     }
   }
@@ -233,7 +233,7 @@ fn Descent.nudge(
   for j in resting {
     for direction in [1.0, -1.0] {
       var wanted = copy @point.parameters
-      wanted[j] += direction * @linear.difference_steps[j]
+      wanted[j] += direction * @linear.spacings[j].step
       trial = problem.confine(wanted) else continue
       if @try_move(problem, trial, needed_gain, residual, gradient) { return true }
     }
@@ -254,12 +254,7 @@ fn Descent.try_move(
 ) -> Bool {
   point = problem.evaluate(trial, residual) catch _ { return false }
   if point.loss >= @point.loss or @point.loss - point.loss <= needed_gain { return false }
-  precedents = List.filled_by(trial.size, j => Precedent {
-    step: @linear.difference_steps[j],
-    relative_error: @linear.relative_errors[j],
-  })
-
-  next = linearize(problem, point, precedents, residual, gradient) catch _ { return false }
+  next = linearize(problem, point, @linear.spacings, residual, gradient) catch _ { return false }
   if @refusals_left > 0 and has_collapsed(@linear, next) {
     @refusals_left -= 1
     return false

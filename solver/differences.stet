@@ -4,7 +4,7 @@
 // at 1e9. So each derivative is estimated twice, and the step is adjusted until the two agree. What
 // disagreement remains is the derivative's error, which decides what the data can determine.
 
-import ./linear { Derivative }
+import ./linear { Derivative, Spacing }
 import ./problem { Point, Problem }
 import ./qr { Column }
 
@@ -14,6 +14,9 @@ const relative_step = 6e-6
 // The best that a difference usually achieves. Closer agreement than this may be luck.
 const target_error = 1e-10
 
+// With more error than this, a step is searched for at every point.
+const max_reused_error = 1e-6
+
 // How many steps are tried in each direction. They span up to 24 powers of ten.
 const max_rungs = 12
 
@@ -21,31 +24,47 @@ const max_rungs = 12
 // uneven, since evenly spaced probes can round alike and agree on a wrong slope.
 const stencils = [[1.0, -0.618, 0.382], [1.0, 0.618, 0.382], [-1.0, -0.618, -0.382]]
 
-// How a derivative came out at the previous point.
-pub data Precedent { step: F64, relative_error: F64 }
-
-// Estimates the derivatives of the discounted residuals by parameter j.
+// Estimates the derivatives of the discounted residuals by parameter j, given the spacing that was
+// used at the previous point.
 pub fn estimate(
   problem: Problem,
   point: Point,
   j: Int,
-  precedent: Precedent?,
+  previous: Spacing?,
   residual: fn([F64], Int) -> F64,
 ) -> Derivative? {
-  value = point.parameters[j]
-  var first_step = default_step(value), good_enough = target_error
-  if precedent is some(earlier) and linear.is_informative(earlier.relative_error) {
-    // Don't search again for an accuracy that the last search didn't find.
-    first_step = earlier.step
-    good_enough = min(4.0 * earlier.relative_error, 1e-6)
+  if previous is some(spacing) and linear.is_informative(spacing.relative_error) {
+    // Don't search again for an accuracy that the last search didn't find. Its spacing is handed
+    // on unchanged, so that the error can't creep up from one point to the next.
+    var reused = with_step(problem, point, j, spacing.step, residual)
+    if edit reused is some(derivative) {
+      if derivative.relative_error <= min(4.0 * spacing.relative_error, max_reused_error) {
+        derivative.spacing = spacing
+        return reused
+      }
+    }
+
+    return search(problem, point, j, spacing.step, residual)
   }
 
+  search(problem, point, j, default_step(point.parameters[j]), residual)
+}
+
+// Tries shorter steps and then longer ones, for as long as that seems to help. If no step is
+// informative, the first finite estimate is returned, since it's the most local.
+fn search(
+  problem: Problem,
+  point: Point,
+  j: Int,
+  first_step: F64,
+  residual: fn([F64], Int) -> F64,
+) -> Derivative? {
   var best = with_step(problem, point, j, first_step, residual)
   for is_growing in [false, true] {
-    var step = best?.step else first_step, is_flat = best?.norm == 0.0
+    var step = best?.spacing.step else first_step, is_flat = best?.norm == 0.0, has_missed = false
     for _ in 0..max_rungs {
       best_error = best?.relative_error else 1.0
-      if best_error <= good_enough { return best }
+      if best_error <= 2.0 * target_error { return best }
       if is_flat and not is_growing { break }
 
       is_close = linear.is_informative(best_error)
@@ -56,10 +75,18 @@ pub fn estimate(
         continue
       }
 
+      error = trial.relative_error
       is_flat = trial.norm == 0.0
-      is_cramped = trial.step < step
-      is_better = linear.is_informative(trial.relative_error) and trial.relative_error < best_error
-      if is_better or best is none { best = trial } else if is_close { break }
+      is_cramped = trial.spacing.step < step
+      if best is none or (linear.is_informative(error) and error < best_error) {
+        best = trial
+        has_missed = false
+      } else if is_close {
+        // The errors are only estimates, so one narrow miss may be chance.
+        if has_missed or error > 3.0 * best_error { break }
+        has_missed = true
+      }
+
       if is_growing and is_cramped { break }
     }
   }

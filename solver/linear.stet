@@ -11,12 +11,15 @@ pub const error_margin = 10.0
 
 pub fn is_informative(relative_error: F64) -> Bool { relative_error * error_margin < 1.0 }
 
+// The step that a finite difference used, and how accurate it was when the search chose it.
+pub data Spacing { step: F64, relative_error: F64 }
+
 // The derivatives of all the residuals by one parameter.
 pub type Derivative {
   column: Column,
   pub readonly norm: F64,
   pub readonly relative_error: F64,  // At most 1, which says that nothing is known.
-  pub readonly step: F64,            // The finite difference that it came from, or else 0.
+  pub spacing: Spacing,              // Its step is 0 if it wasn't a finite difference.
 }
 
 // Takes the likely norm of the column's error. Returns none if anything isn't finite.
@@ -24,7 +27,7 @@ pub fn Derivative.of(take column: Column, error: F64 = 0.0, step: F64 = 0.0) -> 
   norm = qr.norm(column)
   if not norm.is_finite() or not error.is_finite() { return none }
   relative_error = if error < norm { max(error / norm, least_relative_error) } else { 1.0 }
-  Derivative { column, norm, relative_error, step }
+  Derivative { column, norm, relative_error, spacing: Spacing { step, relative_error } }
 }
 
 // After a step, the residuals are about `columns * (norms * step) - target`, up to a rotation.
@@ -34,13 +37,13 @@ pub type Linear {
   target: Column,
   pub readonly norms: List<F64>,
   pub readonly relative_errors: List<F64>,
-  pub readonly difference_steps: List<F64>,
+  pub readonly spacings: List<Spacing>,
 }
 
 pub fn Linear.new(take derivatives: List<Derivative>, residuals: [F64]) -> Linear {
   norms = derivatives.map(derivative => derivative.norm)
   relative_errors = derivatives.map(derivative => derivative.relative_error)
-  difference_steps = derivatives.map(derivative => derivative.step)
+  spacings = derivatives.map(derivative => derivative.spacing)
   var columns = List<Column>()
   for j, derivative in take derivatives {
     var column = take derivative.column
@@ -53,7 +56,7 @@ pub fn Linear.new(take derivatives: List<Derivative>, residuals: [F64]) -> Linea
 
   var target = residuals.map(r => -r)
   qr.triangularize(edit columns, edit target)
-  Linear { columns, target, norms, relative_errors, difference_steps }
+  Linear { columns, target, norms, relative_errors, spacings }
 }
 
 // Sorts the given parameters into those that the derivatives can tell apart, and the rest. The

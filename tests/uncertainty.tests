@@ -78,6 +78,56 @@ test "two factors of one amplitude are inseparable, and the rate keeps its stand
   expect agree([standard_errors(fit)[1], fit.loss], [standard_errors(plain)[1], plain.loss], 1e-6)
 }
 
+data Row { factors: List<F64>, y: F64 }
+
+fn check_random_dependency(seed: u32) {
+  var rng = random.new(seed)
+  count = rng.between(2, 7)
+  mix = List.filled_by(count - 1, j => if j == 0 or rng.chance(0.4) {
+    1.0 + rng.float()
+  } else {
+    0.0
+  })
+
+  units = List.filled_by(count, _ => 10.0.powi(rng.between(-6, 6)))
+  rows = List.filled_by(rng.between(count + 2, 30), _ => {
+    independent = mix.map(_ => rng.normal())
+    factors = independent + [math.dot(mix, independent)]
+    Row { factors: List.filled_by(count, j => factors[j] * units[j]), y: rng.normal() }
+  })
+
+  start = units.map(_ => 0.0)
+  fit = if rng.chance(0.5) {
+    leastsq.fit(rows, start, (p, row) => math.dot(p, row.factors) - row.y)
+  } else {
+    leastsq.fit_with_derivatives(
+      rows,
+      start,
+      (p, row) => math.dot(p, row.factors) - row.y,
+      (_, row, edit slopes) => slopes.copy_from(row.factors),
+    )
+  }
+
+  // Leaving the last column out changes nothing for the columns that it isn't made from.
+  reduced = leastsq.fit(rows, start[1..], (p, row) => math.dot(p, row.factors[..count - 1]) - row.y)
+  expect fit.stop.is_converged and fit.uncertainties[count - 1] == :inseparable
+  for j, share in mix {
+    if share > 0.0 {
+      expect fit.uncertainties[j] == :inseparable
+    } else {
+      expect agree([standard_errors(fit)[j]], [standard_errors(reduced)[j]], 1e-7)
+    }
+  }
+}
+
+test "exactly the columns that take part in a dependency are flagged, in any units" (seed: u32) {
+  check_random_dependency(seed)
+}
+
+test "one lucky error estimate doesn't end the search for a difference step" {
+  check_random_dependency(3319020517)
+}
+
 test "a line isn't determined by samples at one x" {
   points = noisy_line()[..each(1, 2, 12)].map(s => Sample { x: 3.0, y: s.y })
   fit = fit_each_way(points, [0.0, 0.0], line, line_gradient)

@@ -1,0 +1,134 @@
+// The rules in NOTES.md, tried on models, bounds and data that are as awkward as possible.
+
+import leastsq { Bound, Loss, Options }
+import random
+
+const odd_numbers = [0.0, 1.0, -1.0, 0.5, 3.0, 5e-324, 1e-300, -1e-17, 1e9, -1e150, 1e308, -1e308]
+
+fn odd_number(edit rng: random.Rng) -> F64 {
+  if rng.chance(0.7) { rng.normal() } else { odd_numbers[rng.below(odd_numbers.size)] }
+}
+
+type Shape = straight | exponential | root | logarithm | pole | kink | stairs | hole | noise | flat
+
+fn Shape.at(self, x: F64) -> F64 {
+  match self {
+    :straight => x
+    :exponential => x.exp()
+    :root => x.sqrt()
+    :logarithm => x.abs().ln()
+    :pole => 1.0 / x
+    :kink => x.abs()
+    :stairs => x.floor()
+    :hole => if x.floor_mod(1.0) > 0.8 { F64.nan() } else { x }
+    :noise => F64(x.bits() % 1009) / 1009.0
+    :flat => 1.0
+  }
+}
+
+data Observation { factors: List<F64>, y: F64 }
+
+fn residual_of(shapes: [Shape], p: [F64], observation: Observation) -> F64 {
+  var total = -observation.y
+  for j, shape in shapes { total += observation.factors[j] * shape.at(p[j]) }
+  total
+}
+
+// The losses as a textbook writes them, for a scale of 1.
+fn plain_cost(loss: Loss, r: F64) -> F64 {
+  match loss {
+    :squared => r * r
+    :huber(_) => if r.abs() <= 1.0 { r * r } else { 2.0 * r.abs() - 1.0 }
+    :soft_l1(_) => 2.0 * (r.hypot(1.0) - 1.0)
+    :cauchy(_) => 2.0 * r.hypot(1.0).ln()
+  }
+}
+
+fn plain_loss(shapes: [Shape], p: [F64], observations: [Observation], options: Options) -> F64 {
+  var total = 0.0
+  for i, weight in options.weights {
+    if weight == 0.0 { continue }
+    total += plain_cost(options.loss, weight.sqrt() * residual_of(shapes, p, observations[i]))
+  }
+
+  total
+}
+
+fn check_allowed(parameters: [F64], bounds: [Bound]) {
+  expect parameters.size == bounds.size
+  for j, value in parameters {
+    expect value.is_finite() and bounds[j].low <= value <= bounds[j].high
+  }
+}
+
+// Returns false if the fit was refused.
+fn check_random_fit(edit rng: random.Rng) -> Bool {
+  shapes = List.filled_by(rng.below(5), _ => Shape.all[rng.below(Shape.all.size)])
+  start = shapes.map(_ => odd_number(edit rng))
+  bounds = start.map(value => Bound {
+    low: if rng.chance(0.5) { value - odd_number(edit rng).abs() } else { -F64.infinity() },
+    high: if rng.chance(0.5) { value + odd_number(edit rng).abs() } else { F64.infinity() },
+  })
+
+  observations = List.filled_by(rng.between(1, 6), _ => Observation {
+    factors: shapes.map(_ => odd_number(edit rng)),
+    y: odd_number(edit rng),
+  })
+
+  options = Options {
+    bounds,
+    weights: observations.map(_ => odd_number(edit rng).abs()),
+    loss: [Loss.squared, :huber(1.0), :soft_l1(1.0), :cauchy(1.0)][rng.below(4)],
+    noise: if rng.chance(0.5) { :from_residuals } else { :from_weights },
+    max_iterations: rng.below(20),
+  }
+
+  fit = (if rng.chance(0.5) {
+    leastsq.fit(observations, start, (p, observation) => {
+      check_allowed(p, bounds)
+      residual_of(shapes, p, observation)
+    }, options)
+  } else {
+    // These derivatives are wrong for most shapes, which mustn't break any rule either.
+    leastsq.fit_with_derivatives(
+      observations,
+      start,
+      (p, observation) => {
+        check_allowed(p, bounds)
+        residual_of(shapes, p, observation)
+      },
+      (p, observation, edit slopes) => {
+        check_allowed(p, bounds)
+        for j, shape in shapes { slopes[j] = observation.factors[j] * shape.at(p[j]) }
+      },
+      options,
+    )
+  }) catch e {
+    expect e is :no_observations
+      | :residual_not_finite(_)
+      | :loss_not_finite
+      | :derivative_not_finite(_)
+    return false
+  }
+
+  check_allowed(fit.parameters, bounds)
+  expect fit.loss <= fit.start_loss and fit.iterations <= options.max_iterations
+  for (loss, parameters) in [(fit.start_loss, start), (fit.loss, fit.parameters)] {
+    expect plain_loss(shapes, parameters, observations, options).is_near(loss, 1e-13 * (1.0 + loss))
+  }
+
+  for j in 0..shapes.size {
+    if fit.standard_error(j) is some(error) { expect error.is_finite() and error >= 0.0 }
+  }
+
+  true
+}
+
+test "no model makes a fit worse, leave its bounds or give a nonfinite result" (seed: u32) {
+  var rng = random.new(seed), fitted = 0
+  for _ in 0..40 {
+    if check_random_fit(edit rng) { fitted += 1 }
+  }
+
+  expect fitted > 0
+}
