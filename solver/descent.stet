@@ -21,7 +21,8 @@ const max_passes = 4
 const collapse_share = 1e-3
 const max_refusals = 20
 
-// Where no step helps, a promise of less than this share of the loss is put down to noise.
+// Where no step helps, a promise of less than this share of the squared scatter is put down to
+// noise.
 const noise_share = 1e-6
 
 pub table Stop     | is_converged: Bool | reason: Str {
@@ -89,7 +90,6 @@ pub fn Descent.run(
     // divided by noise.
     separated = @linear.separate(@unblocked(problem))
     moving = separated.order[..separated.rank]
-
     resting = separated.order[separated.rank..]
 
     // Convergence is judged by the undamped step, since a damped one can be short anywhere.
@@ -280,7 +280,7 @@ fn has_collapsed(before: Linear, after: Linear) -> Bool {
 
 // Says whether no parameter promises more by itself than noise could hide.
 fn Descent.is_level(self, problem: Problem, moving: [Int]) -> Bool {
-  noise = noise_share * @point.loss + @rounding_in_loss()
+  noise = noise_share * @point.scatter().powi(2) + @rounding_in_loss()
   moving.all(j => {
     pull = @linear.pull(j)
     distance = min(pull.abs(), @room(problem, j, pull) * @linear.norms[j])
@@ -290,5 +290,5 @@ fn Descent.is_level(self, problem: Problem, moving: [Int]) -> Bool {
 
 fn Descent.rounding_in_loss(self) -> F64 {
   shift = @linear.rounding(@point.parameters)
-  shift * (shift + 2.0 * @point.loss.sqrt())
+  shift * (shift + 2.0 * @point.scatter())
 }

@@ -10,6 +10,16 @@ test "under huber, an outlier pulls with the scale's force however far it is" {
   expect agree(fit.parameters, [1.0], 1e-5) and fit.stop.is_converged
 }
 
+test "an outlier so far that it swamps the loss isn't mistaken for convergence" {
+  values = [-1.0, 0.0, 1.0, 9.9e37]
+  swamped =
+    leastsq.fit(values, [50.0], offset, Options { loss: each(Loss.huber(3.0), :soft_l1(3.0)) })
+  expect swamped.stop == :stalled
+
+  fit = leastsq.fit(values, [50.0], offset, Options { loss: :cauchy(3.0) })
+  expect fit.parameters[0].is_near(0.0, 1e-5) and fit.stop.is_converged
+}
+
 test "the loss applies to the weighted residuals, and is the one that's reported" {
   options = Options { loss: :huber(1.0), weights: [4.0, 0.25], max_iterations: 0 }
   expect leastsq.fit([3.0, 1.0], [0.0], offset, options).loss == 11.25
