@@ -9,6 +9,12 @@ pub fn Bound.is_fixed(self) -> Bool { @low == @high }
 
 pub fn Bound.touches(self, value: F64) -> Bool { value == @low or value == @high }
 
+pub spec fn are_within(parameters: [F64], bounds: [Bound]) -> Bool {
+  parameters.size == bounds.size and every j in 0..bounds.size {
+    parameters[j].is_finite() and bounds[j].low <= parameters[j] <= bounds[j].high
+  }
+}
+
 // How far a value can move in the direction of `sign`.
 pub fn Bound.room(self, value: F64, sign: F64) -> F64 {
   if sign > 0.0 { @high - value } else { value - @low }

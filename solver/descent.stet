@@ -1,5 +1,6 @@
 // The Levenberg-Marquardt iteration.
 
+import ./bounds { are_within }
 import ./differences
 import ./linear { Derivative, Linear, Spacing }
 import ./problem { FitError, Options, Point, Problem }
@@ -52,6 +53,8 @@ fn linearize(
   residual: fn([F64], Int) -> F64,
   gradient: fn([F64], Int, edit [F64]),
 ) -> Linear {
+  proved require are_within(point.parameters, problem.bounds)
+
   var derivatives = List<Derivative>()
   match problem.derivatives {
     :supplied => for j, column in take problem.jacobian(point, gradient) {
@@ -72,6 +75,11 @@ pub fn Descent.new(
   residual: fn([F64], Int) -> F64,
   gradient: fn([F64], Int, edit [F64]),
 ) -> Descent {
+  proved require are_within(start, problem.bounds)
+  claim if succeeds {
+    identical(result.point.parameters, start) and result.iterations == 0
+  }
+
   point = problem.evaluate(start, residual)
   linear = linearize(problem, point, [], residual, gradient)
   Descent { point, scales: linear.norms, linear }
@@ -85,7 +93,14 @@ pub fn Descent.run(
   residual: fn([F64], Int) -> F64,
   gradient: fn([F64], Int, edit [F64]),
 ) -> Stop {
+  proved require are_within(@point.parameters, problem.bounds)
+  claim are_within(@point.parameters, problem.bounds)
+  claim @point.loss <= old @point.loss
+  claim @iterations <= max(options.max_iterations, old @iterations)
+
   loop {
+    decreases options.max_iterations - @iterations
+
     // A parameter that adds nothing to the others sits this step out. Its step would be noise
     // divided by noise.
     separated = @linear.separate(@unblocked(problem))
@@ -188,6 +203,8 @@ data Trial { parameters: List<F64>, promise: F64, meets_bound: Bool }
 // The damped step, kept within the bounds, or none if it isn't finite. Cutting one parameter short
 // spoils the others' steps, so it's pinned at its bound and they're solved for again.
 fn Descent.propose(self, problem: Problem, moving: [Int]) -> Trial? {
+  claim if result is some(trial) { are_within(trial.parameters, problem.bounds) }
+
   here = @point.parameters
   var free = copy moving, step = here.map(_ => 0.0), wanted = copy here
   var best: Trial? = none
@@ -252,6 +269,13 @@ fn Descent.try_move(
   residual: fn([F64], Int) -> F64,
   gradient: fn([F64], Int, edit [F64]),
 ) -> Bool {
+  proved require are_within(trial, problem.bounds)
+  claim if result {
+    identical(@point.parameters, trial) and @point.loss < old @point.loss
+  } else {
+    identical(@point, old @point)
+  }
+
   point = problem.evaluate(trial, residual) catch _ { return false }
   if point.loss >= @point.loss or @point.loss - point.loss <= needed_gain { return false }
   next = linearize(problem, point, @linear.spacings, residual, gradient) catch _ { return false }

@@ -1,7 +1,7 @@
 // What the caller asked for, and the only calls of the caller's model.
 
 import math
-import ./bounds { Bound }
+import ./bounds { Bound, are_within }
 import ./losses { Loss }
 import ./qr { Column }
 
@@ -75,6 +75,7 @@ pub type Problem {
   pub readonly noise: Noise,
   pub readonly derivatives: Derivatives,
 }
+  claim every bound in @bounds { bound.low <= bound.high }
 
 // Parameters at which the model has been evaluated.
 pub type Point {
@@ -83,6 +84,7 @@ pub type Point {
   pub readonly discounts: Column,  // What the loss multiplies each row by, around this point.
   pub readonly loss: F64,
 }
+  claim @loss.is_finite() and every residual in @residuals { residual.is_finite() }
 
 fn weighted_rows(observation_count: Size, weights: [F64]) -> List<Row> {
   if weights.is_empty() {
@@ -105,6 +107,11 @@ pub fn Problem.new(
   options: Options,
   derivatives: Derivatives,
 ) -> Problem {
+  claim if succeeds {
+    are_within(start, result.bounds)
+      and (options.bounds.is_empty() or identical(result.bounds, options.bounds))
+  }
+
   rows = weighted_rows(observation_count, options.weights)
   if rows.is_empty() { fail FitError.no_observations }
   if not losses.is_valid(options.loss) { fail FitError.invalid_loss_scale }
@@ -123,8 +130,12 @@ pub fn Problem.new(
 
 // The nearest parameters within the bounds, or none if they wouldn't be finite.
 pub fn Problem.confine(self, wanted: [F64]) -> List<F64>? {
+  claim if result is some(parameters) { are_within(parameters, @bounds) }
+
   var confined = List<F64>()
   for j, bound in @bounds {
+    invariant are_within(confined, @bounds[..j])
+
     value = wanted[j].clamp(bound.low, bound.high)
     if not value.is_finite() { return none }
     confined.push(value)
@@ -134,12 +145,16 @@ pub fn Problem.confine(self, wanted: [F64]) -> List<F64>? {
 }
 
 pub fn Problem.residuals(self, parameters: [F64], residual: fn([F64], Int) -> F64) -> Column {
+  proved require are_within(parameters, @bounds)
+
   @rows.map(row => row.factor * residual(parameters, row.observation))
 }
 
 // The derivatives of the discounted residuals, with a column for each parameter. A fixed
 // parameter's is zero.
 pub fn Problem.jacobian(self, point: Point, gradient: fn([F64], Int, edit [F64])) -> List<Column> {
+  proved require are_within(point.parameters, @bounds)
+
   parameters = point.parameters
   var columns = parameters.map(_ => List.filled(@rows.size, 0.0))
   var slopes = List.filled(parameters.size, 0.0)
@@ -155,6 +170,9 @@ pub fn Problem.jacobian(self, point: Point, gradient: fn([F64], Int, edit [F64])
 }
 
 pub fn Problem.evaluate(self, parameters: [F64], residual: fn([F64], Int) -> F64) -> Point {
+  proved require are_within(parameters, @bounds)
+  claim if succeeds { identical(result.parameters, parameters) }
+
   residuals = @residuals(parameters, residual)
   if residuals.find_where(r => not r.is_finite()) is some(i) {
     fail FitError.residual_not_finite(@rows[i].observation)

@@ -1,0 +1,51 @@
+// The package's rules, proved of its public functions. Users don't import this file.
+
+import ./leastsq { Fit, Options }
+
+// Stands for any model. A proof assumes nothing about what a port answers, so it covers a model
+// that returns NaN, or a different answer each time.
+pub port Model {
+  residual(parameters: [F64], observation: Int) -> F64
+  slope(parameters: [F64], observation: Int, parameter: Int) -> F64
+}
+
+spec fn is_allowed(parameters: [F64], start: [F64], options: Options) -> Bool {
+  parameters.size == start.size and every j, value in parameters {
+    value.is_finite()
+      and (j >= options.bounds.size or options.bounds[j].low <= value <= options.bounds[j].high)
+  }
+}
+
+spec fn is_sound(fit: Fit, start: [F64], options: Options) -> Bool {
+  fit.loss <= fit.start_loss
+    and fit.loss.is_finite()
+    and fit.start_loss.is_finite()
+    and is_allowed(fit.parameters, start, options)
+    and fit.iterations <= options.max_iterations
+    and fit.uncertainties.size == start.size
+}
+
+pub fn fit_any_model(observations: [Int], start: [F64], options: Options) -> Fit {
+  claim before Model.residual(parameters, _) { is_allowed(parameters, start, options) }
+  claim if succeeds { is_sound(result, start, options) }
+  claim terminates
+
+  leastsq.fit(observations, start, (p, observation) => Model.residual(p, observation), options)
+}
+
+pub fn fit_any_model_with_derivatives(observations: [Int], start: [F64], options: Options) -> Fit {
+  claim before Model.residual(parameters, _) { is_allowed(parameters, start, options) }
+  claim before Model.slope(parameters, _, _) { is_allowed(parameters, start, options) }
+  claim if succeeds { is_sound(result, start, options) }
+  claim terminates
+
+  leastsq.fit_with_derivatives(
+    observations,
+    start,
+    (p, observation) => Model.residual(p, observation),
+    (p, observation, edit slopes) => {
+      for j in 0..slopes.size { slopes[j] = Model.slope(p, observation, j) }
+    },
+    options,
+  )
+}
