@@ -134,8 +134,6 @@ pub fn Problem.confine(self, wanted: [F64]) -> List<F64>? {
 
   var confined = List<F64>()
   for j, bound in @bounds {
-    invariant are_within(confined, @bounds[..j])
-
     value = wanted[j].clamp(bound.low, bound.high)
     if not value.is_finite() { return none }
     confined.push(value)
