@@ -1,0 +1,38 @@
+// Fits many observations, and many parameters, with the built package.
+
+import leastsq { Bound, Fit, Options }
+import math
+import random
+
+data Row { inputs: List<F64>, y: F64 }
+
+fn check(fit: Fit, truth: [F64]) {
+  if not fit.stop.is_converged { panic("stopped because {fit.stop.reason}") }
+  for j, value in truth {
+    error = fit.standard_error(j) else panic("parameter {j} has no standard error")
+    if not fit.parameters[j].is_near(value, 5.0 * error) or error > 0.01 {
+      panic("parameter {j} is {fit.parameters[j]} ± {error}, and should be {value}")
+    }
+  }
+}
+
+fn fit_neuron(edit rng: random.Rng, row_count: Int, parameter_count: Int) {
+  truth = List.filled_by(parameter_count, _ => rng.float() / F64(parameter_count).sqrt())
+  rows = List.filled_by(row_count, _ => {
+    inputs = truth.map(_ => rng.normal())
+    Row { y: math.dot(truth, inputs).tanh() + 0.01 * rng.normal(), inputs }
+  })
+
+  options = Options { bounds: truth.map(_ => Bound { low: 0.0 }) }
+  start = truth.map(_ => 0.0)
+  check(
+    leastsq.fit(rows, start, (p, row) => math.dot(p, row.inputs).tanh() - row.y, options),
+    truth,
+  )
+}
+
+fn main() {
+  var rng = random.new(1)
+  fit_neuron(edit rng, 1_000_000, 3)
+  fit_neuron(edit rng, 1000, 200)
+}
