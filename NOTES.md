@@ -13,3 +13,26 @@
 4. A parameter that my data can't detect, or can't tell from others, is flagged and gets no
    standard error. The other parameters keep theirs.
 5. A fit always ends, and it doesn't say that it converged when it only gave up.
+
+## Other rules
+- The loss is the plain sum over observations, with no factor of 1/2. A robust loss is applied to
+  sqrt(weight) * residual.
+- A parameter is flagged when its derivatives, or the part of them that other parameters can't
+  imitate, are within 10 times their own error. That error is at least 1e-12 of their size if
+  they're supplied. For finite differences it's measured, and is at least 1e-10.
+- A standard error too large for a float makes its parameter undetectable.
+- Inseparable parameters end at one of their equally good combinations, which is often one that
+  leaves some of them where they started.
+- The degrees of freedom are the observations with a weight above 0, less the number of independent
+  directions in the parameters. A parameter at a bound counts, and a fixed one doesn't.
+- Under a robust loss, standard errors follow Huber's variance, with outliers' derivatives
+  discounted. With `:from_weights`, only the discount is applied.
+- The noise is never estimated as less than rounding, so a perfect fit's standard errors are tiny
+  but seldom 0.
+- If a parameter seems to have no effect, finite differences probe it with ever longer steps, up to
+  about 1e19 times its size. Give it bounds if the model can't take such values.
+- With finite differences, a parameter whose bounds are only a few floats apart is undetectable.
+- An outlier so large that the rest of a Huber or soft L1 loss is lost in its rounding stalls the
+  fit. The Cauchy loss copes with it.
+- The loss is a float. Residuals above about 1e154 overflow a squared loss, and those below about
+  1e-154 stop the fit at `:precision_limit`. Weights can bring them into range.

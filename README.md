@@ -1,3 +1,99 @@
 # leastsq
+Fits any parametric model to observations by Levenberg-Marquardt, with weights, bounds, robust
+losses, standard errors, and warnings about parameters that the data can't determine.
 
-Fits a parametric model to observations by Levenberg-Marquardt. SPEC.md describes it.
+Add it to a Stet program with `stet add DIR lab/leastsq`, where DIR is this folder.
+
+```stet
+import lab/leastsq { Bound, Options }
+
+data Sample { hours: F64, level: F64 }
+
+// A residual is the model's prediction minus what was measured.
+fn decay(p: [F64], sample: Sample) -> F64 { p[0] * (-p[1] * sample.hours).exp() - sample.level }
+
+fn main() {
+  levels = [10.1, 6.0, 3.7, 2.2, 1.4, 0.8]
+  samples = List.filled_by(levels.size, i => Sample { hours: F64(i), level: levels[i] })
+
+  options = Options { bounds: [Bound {}, Bound { low: 0.0 }] }
+  fit = leastsq.fit(samples, [1.0, 1.0], decay, options)
+  if not fit.stop.is_converged { Console.print("Not converged: {fit.stop.reason}") }
+
+  for j, value in fit.parameters {
+    match fit.uncertainties[j] {
+      :standard_error(error) => Console.print("{value.to_fixed(3)} ± {error.to_fixed(3)}")
+      else => Console.print("{value.to_fixed(3)}, but {fit.uncertainties[j]}")
+    }
+  }
+}
+```
+
+That prints `10.070 ± 0.052` and `0.505 ± 0.005`. demo/main.stet has a dose-response curve with an
+outlier, and a sensor calibration that gets a warning. Build it with
+`stet build demo/main.stet -o tmp/demo`.
+
+## Calls
+- `fit(observations, start, residual, options)` estimates derivatives by finite differences. It
+  finds its own step for each parameter, so they can be in any units.
+- `fit_with_derivatives(observations, start, residual, gradient, options)` takes yours.
+  `gradient(p, observation, edit slopes)` sets `slopes[j]` to the residual's derivative by `p[j]`.
+
+Observations can be of any type. Both calls fail with a `FitError` if an option is invalid, if the
+start is outside its bounds, or if the residuals, loss or derivatives aren't finite at the start.
+
+| Option | Default | Meaning |
+|-|-|-|
+| `weights` | all 1 | One for each observation. It multiplies the squared residual, so it's usually 1 / variance. 0 leaves the observation out. |
+| `bounds` | none | One `Bound { low, high }` for each parameter. Either end can be left out, and `Bound.fixed(x)` holds a parameter still. |
+| `loss` | `:squared` | Or `:huber(s)`, `:soft_l1(s)` or `:cauchy(s)`, which resist outliers. Set s to one or two times the noise in the weighted residuals. |
+| `noise` | `:from_residuals` | Standard errors are scaled by the fit's own scatter. Use `:from_weights` if each weight is exactly 1 / variance. |
+| `max_iterations` | 1000 | The most steps to take. |
+| `tolerance` | 1e-14 | Stop once another step promises less than this share of the loss. |
+
+## The result
+A `Fit` has `parameters`, `uncertainties`, `is_at_bound`, `loss`, `start_loss`, `iterations` and
+`stop`. It may be only a local minimum, so try other starts if it looks wrong.
+
+| `stop` | Converged | Meaning |
+|-|-|-|
+| `:within_tolerance` | yes | Another step would gain less than the tolerance. |
+| `:precision_limit` | yes | What's left to gain is lost in rounding. |
+| `:stalled` | no | The derivatives promise a gain that no step delivers. Look for a wrong gradient, a kink, a noisy model or nonfinite values nearby. |
+| `:iteration_limit` | no | It took `max_iterations` steps. You can start again from its parameters. |
+
+| Uncertainty | Meaning |
+|-|-|
+| `:standard_error(e)` | A local, linear approximation. Trust it less near a bound, or if the fit hasn't converged. |
+| `:undetectable` | The derivatives show no effect of this parameter. |
+| `:inseparable` | Other parameters can cancel its effect. |
+| `:fixed` | Its bound allows only one value. |
+| `:unknown_noise` | No observations are spare, or too few are within a robust loss's scale. |
+
+`fit.standard_error(j)` returns the number or none, and `fit.undetermined()` lists the undetectable
+and inseparable parameters. A parameter that's only poorly determined gets a large standard error.
+
+## Cost
+With m observations and n parameters, an iteration takes O(mn² + n³) time and O(mn) memory. Finite
+differences add 3n passes over the observations, and more while they search for a step. On one core,
+a million observations of a four-parameter curve took 1.2 s and 120 MB. 2,000 observations with 500
+parameters took 2 s, or 0.6 s with derivatives.
+
+## What's proved, and what's tested
+**Proved** of both calls, whatever the model returns (proved.stet, with Int observations):
+- The model and its gradient are only called with finite parameters that are within the bounds, and
+  the result's parameters are like that too.
+- `loss` and `start_loss` are finite, and `loss` is never above `start_loss`. A trial is only
+  accepted if its residuals are finite and its loss is lower.
+- A fit ends if the model's calls do, and `iterations` is at most `max_iterations`.
+
+**Checked on every call:** a standard error is finite and not negative, and a trial whose
+derivatives aren't finite is rejected.
+
+**Only tested:**
+- That `loss` and `start_loss` are the chosen loss at those parameters, that valid input is
+  accepted, and that nothing panics. Random, badly behaved models try these.
+- That a fit finds a minimum and gives the right reason for stopping. It's compared with five of
+  NIST's certified fits and eight of Moré, Garbow and Hillstrom's problems.
+- The standard errors, against NIST's, textbook formulas and repeated simulated experiments.
+- Which parameters are flagged.
