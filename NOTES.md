@@ -35,4 +35,4 @@
 - An outlier so large that the rest of a Huber or soft L1 loss is lost in its rounding stalls the
   fit. The Cauchy loss copes with it.
 - The loss is a float. Residuals above about 1e154 overflow a squared loss, and those below about
-  1e-154 stop the fit at `:precision_limit`. Weights can bring them into range.
+  1e-160 stop the fit at `:precision_limit`. Weights can bring them into range.

@@ -75,6 +75,19 @@ test "derivatives with the wrong sign stall at the start" {
   expect fit.stop == :stalled and fit.parameters == [1.0] and fit.loss == fit.start_loss
 }
 
+test "residuals whose squares underflow stop the fit, and a weight revives it" {
+  tiny = fit_with_derivatives([1e-170], [0.0], (p, y) => p[0] - y, (_, _, edit d) => d[0] = 1.0)
+  expect tiny.stop == :precision_limit and tiny.iterations == 0
+
+  weighted = leastsq.fit([1e-170], [0.0], (p, y) => p[0] - y, Options { weights: [1e300] })
+  expect agree(weighted.parameters, [1e-170], 1e-12)
+}
+
+test "a model may have no parameters" {
+  fit = leastsq.fit([3.0, 4.0], [], (_, y) => y)
+  expect fit.loss == 25.0 and fit.stop.is_converged and fit.uncertainties.is_empty()
+}
+
 test "a fit that can't begin says why" {
   points = samples(3, x => x)
   expect fit_with_derivatives(points[..0], [0.0, 0.0], line, line_gradient) fails :no_observations
