@@ -130,6 +130,8 @@ pub fn Problem.new(
 
 // The nearest parameters within the bounds, or none if they wouldn't be finite.
 pub fn Problem.confine(self, wanted: [F64]) -> List<F64>? {
+  require wanted.size == @bounds.size
+
   claim if result is some(parameters) { are_within(parameters, @bounds) }
 
   var confined = List<F64>()
