@@ -20,8 +20,12 @@ pub fn cost(loss: Loss, residual: F64) -> F64 {
   size = residual.abs()
   match loss {
     :squared => size * size
-    :huber(scale) => if size <= scale { size * size } else { scale * (size + (size - scale)) }
-    :soft_l1(scale) => 2.0 * (size * (size / (size.hypot(scale) + scale) * scale))
+    :huber(scale) => if size <= scale { size * size } else { 2.0 * (scale * (size - 0.5 * scale)) }
+    :soft_l1(scale) => if size <= scale {
+      size * (size * (2.0 / ((size / scale).hypot(1.0) + 1.0)))
+    } else {
+      size * (scale * (2.0 / ((scale / size).hypot(1.0) + scale / size)))
+    }
     :cauchy(scale) => {
       ratio = size / scale
       if ratio < 1e-8 { return size * size }

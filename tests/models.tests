@@ -1,6 +1,6 @@
 // Models and data that several test files share.
 
-import leastsq { Fit }
+import leastsq { Fit, Loss }
 
 pub data Sample { x: F64, y: F64 }
 
@@ -27,6 +27,35 @@ pub fn decay_gradient(p: [F64], s: Sample, edit slopes: [F64]) {
 }
 
 pub fn noisy_decay() -> List<Sample> { samples(20, x => 5.0 * (-0.3 * x).exp() + 0.05 * wobble(x)) }
+
+pub fn all_losses(scale: F64) -> List<Loss> {
+  [:squared, :huber(scale), :soft_l1(scale), :cauchy(scale)]
+}
+
+// The losses as a textbook writes them: the scale squared, times a function of r / scale. Where
+// that ratio is extreme, this is the formula's limit, which is right to the last digit.
+pub fn textbook_cost(loss: Loss, r: F64) -> F64 {
+  scale = match loss {
+    :squared => return r * r
+    :huber(s) | :soft_l1(s) | :cauchy(s) => s
+  }
+
+  z = r.abs() / scale
+  if z < 1e-20 { return r * r }
+  if z > 1e20 {
+    if loss is :cauchy(_) { return scale * (scale * (2.0 * (r.abs().ln() - scale.ln()))) }
+    return 2.0 * (scale * r.abs())
+  }
+
+  at_scale_1 = match loss {
+    :squared => z * z
+    :huber(_) => if z <= 1.0 { z * z } else { 2.0 * z - 1.0 }
+    :soft_l1(_) => 2.0 * (0.5 * (z * z).log1p()).expm1()
+    :cauchy(_) => (z * z).log1p()
+  }
+
+  scale * (scale * at_scale_1)
+}
 
 // NaN stands for a parameter that has none, so that it agrees with nothing.
 pub fn standard_errors(fit: Fit) -> List<F64> {

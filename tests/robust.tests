@@ -1,5 +1,6 @@
 import leastsq { Loss, Options }
-import ./models { agree, decay, decay_gradient, noisy_decay }
+import random
+import ./models { agree, all_losses, decay, decay_gradient, noisy_decay, textbook_cost }
 
 fn offset(p: [F64], y: F64) -> F64 { p[0] - y }
 
@@ -23,6 +24,49 @@ test "an outlier so far that it swamps the loss isn't mistaken for convergence" 
 test "the loss applies to the weighted residuals, and is the one that's reported" {
   options = Options { loss: :huber(1.0), weights: [4.0, 0.25], max_iterations: 0 }
   expect leastsq.fit([3.0, 1.0], [0.0], offset, options).loss == 11.25
+}
+
+// The loss that a fit reports for one residual. A fit refuses a loss that overflows.
+fn reported_cost(loss: Loss, r: F64) -> F64 {
+  fit = leastsq.fit([r], [], (_, y) => y, Options { loss }) catch :loss_not_finite {
+    return F64.infinity()
+  }
+
+  fit.loss
+}
+
+fn check_costs(scale: F64, r: F64) {
+  for loss in all_losses(scale) {
+    reported = reported_cost(loss, r)
+    expected = textbook_cost(loss, r)
+    if expected.is_finite() {
+      expect reported.is_near(expected, 1e-13 * expected + 1e-320)
+    } else {
+      expect reported == expected
+    }
+  }
+}
+
+test "each loss is the textbook's, at any scale" (seed: u32) {
+  var rng = random.new(seed)
+  for _ in 0..20 {
+    scale = 10.0.pow(580.0 * rng.float() - 290.0)
+    check_costs(scale, scale * 10.0.pow(24.0 * rng.float() - 12.0))
+    check_costs(scale, -(10.0.pow(600.0 * rng.float() - 300.0)))
+  }
+}
+
+test "each loss is the textbook's at the ends of the floats" {
+  sizes = [5e-324, 1e-300, 1e-150, 1e-30, 0.5, 3.0, 1e150, 1e305, 1e308, F64.max_value()]
+  for scale in sizes {
+    for r in sizes { check_costs(scale, r) }
+    check_costs(scale, 0.0)
+  }
+}
+
+test "a soft L1 loss with a huge scale fits as a squared one does" {
+  fit = leastsq.fit([1.0, 2.0, 3.0], [1.0], offset, Options { loss: :soft_l1(1e308) })
+  expect fit.start_loss == 5.0 and agree(fit.parameters, [2.0], 1e-7) and fit.stop.is_converged
 }
 
 test "a robust loss recovers a curve that outliers pull a squared loss away from" {
