@@ -1,7 +1,8 @@
 // The rules in NOTES.md, tried on models, bounds and data that are as awkward as possible.
 
-import leastsq { Bound, Loss, Options }
+import leastsq { Bound, Options }
 import random
+import ./models { all_losses, textbook_cost }
 
 const odd_numbers = [0.0, 1.0, -1.0, 0.5, 3.0, 5e-324, 1e-300, -1e-17, 1e9, -1e150, 1e308, -1e308]
 
@@ -34,21 +35,11 @@ fn residual_of(shapes: [Shape], p: [F64], observation: Observation) -> F64 {
   total
 }
 
-// The losses as a textbook writes them, for a scale of 1.
-fn plain_cost(loss: Loss, r: F64) -> F64 {
-  match loss {
-    :squared => r * r
-    :huber(_) => if r.abs() <= 1.0 { r * r } else { 2.0 * r.abs() - 1.0 }
-    :soft_l1(_) => 2.0 * (r.hypot(1.0) - 1.0)
-    :cauchy(_) => 2.0 * r.hypot(1.0).ln()
-  }
-}
-
 fn plain_loss(shapes: [Shape], p: [F64], observations: [Observation], options: Options) -> F64 {
   var total = 0.0
   for i, weight in options.weights {
     if weight == 0.0 { continue }
-    total += plain_cost(options.loss, weight.sqrt() * residual_of(shapes, p, observations[i]))
+    total += textbook_cost(options.loss, weight.sqrt() * residual_of(shapes, p, observations[i]))
   }
 
   total
@@ -75,10 +66,11 @@ fn check_random_fit(edit rng: random.Rng) -> Bool {
     y: odd_number(edit rng),
   })
 
+  scale = max(odd_number(edit rng).abs(), 5e-324)
   options = Options {
     bounds,
     weights: observations.map(_ => odd_number(edit rng).abs()),
-    loss: [Loss.squared, :huber(1.0), :soft_l1(1.0), :cauchy(1.0)][rng.below(4)],
+    loss: all_losses(scale)[rng.below(4)],
     noise: if rng.chance(0.5) { :from_residuals } else { :from_weights },
     max_iterations: rng.below(20),
   }
@@ -114,7 +106,8 @@ fn check_random_fit(edit rng: random.Rng) -> Bool {
   check_allowed(fit.parameters, bounds)
   expect fit.loss <= fit.start_loss and fit.iterations <= options.max_iterations
   for (loss, parameters) in [(fit.start_loss, start), (fit.loss, fit.parameters)] {
-    expect plain_loss(shapes, parameters, observations, options).is_near(loss, 1e-13 * (1.0 + loss))
+    expect plain_loss(shapes, parameters, observations, options)
+      .is_near(loss, 1e-13 * loss + 1e-320)
   }
 
   for j in 0..shapes.size {
