@@ -85,14 +85,16 @@ parameters took 2 s, or 0.6 s with derivatives.
   the result's parameters are like that too.
 - `loss` and `start_loss` are finite, and `loss` is never above `start_loss`. A trial is only
   accepted if its residuals are finite and its loss is lower.
+- If the model gives the same answer whenever it's asked the same question, `loss` and `start_loss`
+  are the chosen loss of the weighted residuals, at the result and at the start. The formula of each
+  loss, and adding up its terms, are only tested.
 - A fit ends if the model's calls do, and `iterations` is at most `max_iterations`.
 
 **Checked on every call:** a standard error is finite and not negative, and a trial whose
 derivatives aren't finite is rejected.
 
 **Only tested:**
-- That `loss` and `start_loss` are the chosen loss at those parameters, that valid input is
-  accepted, and that nothing panics. Random, badly behaved models try these.
+- That valid input is accepted, and that nothing panics. Random, badly behaved models try these.
 - That a fit finds a minimum and gives the right reason for stopping. It's compared with five of
   NIST's certified fits and eight of Moré, Garbow and Hillstrom's problems.
 - The standard errors, against NIST's, textbook formulas and repeated simulated experiments.

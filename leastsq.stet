@@ -96,11 +96,18 @@ fn solve(
   residual: fn([F64], Int) -> F64,
   gradient: fn([F64], Int, edit [F64]),
 ) -> Fit {
+  claim if succeeds {
+    identical(result.start_loss, options.loss_at(observation_count, start, residual))
+      and identical(result.loss, options.loss_at(observation_count, result.parameters, residual))
+  }
+
   task = Problem.new(observation_count, start, options, derivatives)
   var search = Descent.new(task, start, residual, gradient)
   start_loss = search.point.loss
   stop = search.run(task, options, residual, gradient)
   parameters = search.point.parameters
+  proof task.keeps_loss(observation_count, options, start, residual)
+  proof task.keeps_loss(observation_count, options, parameters, residual)
   Fit {
     parameters,
     uncertainties: uncertainty.assess(task, search.point, search.linear),

@@ -1,6 +1,7 @@
 // The package's rules, proved of its public functions. Users don't import this file.
 
 import ./leastsq { Fit, Options }
+import ./solver/losses
 
 // Stands for any model. A proof assumes nothing about what a port answers, so it covers a model
 // that returns NaN, or a different answer each time.
@@ -43,6 +44,52 @@ pub fn fit_any_model_with_derivatives(observations: [Int], start: [F64], options
     observations,
     start,
     (p, observation) => Model.residual(p, observation),
+    (p, observation, edit slopes) => {
+      for j in 0..slopes.size { slopes[j] = Model.slope(p, observation, j) }
+    },
+    options,
+  )
+}
+
+// Stands for any model that gives the same answer whenever it's asked the same question. Only such
+// a model has a loss at given parameters.
+pub port Formula {
+  residual(parameters: [F64], observation: Int) pure -> F64
+}
+
+spec fn chosen_loss(observations: [Int], parameters: [F64], options: Options) -> F64 {
+  weighted_residuals = options.counted(observations.size).map(i => {
+    options.factor_of(i) * Formula.residual(parameters, observations[i])
+  })
+
+  losses.total(options.loss, weighted_residuals)
+}
+
+spec fn has_true_losses(fit: Fit, observations: [Int], start: [F64], options: Options) -> Bool {
+  identical(fit.loss, chosen_loss(observations, fit.parameters, options))
+    and identical(fit.start_loss, chosen_loss(observations, start, options))
+}
+
+pub fn fit_any_formula(observations: [Int], start: [F64], options: Options) -> Fit {
+  claim if succeeds { has_true_losses(result, observations, start, options) }
+  claim if succeeds { result.loss <= result.start_loss }
+
+  leastsq.fit(observations, start, (p, observation) => Formula.residual(p, observation), options)
+}
+
+// The gradient may still answer anything.
+pub fn fit_any_formula_with_derivatives(
+  observations: [Int],
+  start: [F64],
+  options: Options,
+) -> Fit {
+  claim if succeeds { has_true_losses(result, observations, start, options) }
+  claim if succeeds { result.loss <= result.start_loss }
+
+  leastsq.fit_with_derivatives(
+    observations,
+    start,
+    (p, observation) => Formula.residual(p, observation),
     (p, observation, edit slopes) => {
       for j in 0..slopes.size { slopes[j] = Model.slope(p, observation, j) }
     },

@@ -80,6 +80,10 @@ pub fn Descent.new(
     identical(result.point.parameters, start) and result.iterations == 0
   }
 
+  claim if succeeds {
+    identical(result.point.loss, problem.loss_at(start, residual))
+  }
+
   point = problem.evaluate(start, residual)
   linear = linearize(problem, point, [], residual, gradient)
   Descent { point, scales: linear.norms, linear }
@@ -96,6 +100,8 @@ pub fn Descent.run(
   proved require are_within(@point.parameters, problem.bounds)
   claim are_within(@point.parameters, problem.bounds)
   claim @point.loss <= old @point.loss
+  claim identical(@point, old @point)
+    or identical(@point.loss, problem.loss_at(@point.parameters, residual))
   claim @iterations <= max(options.max_iterations, old @iterations)
 
   loop {
@@ -275,6 +281,8 @@ fn Descent.try_move(
   } else {
     identical(@point, old @point)
   }
+
+  claim if result { identical(@point.loss, problem.loss_at(trial, residual)) }
 
   point = problem.evaluate(trial, residual) catch _ { return false }
   if point.loss >= @point.loss or @point.loss - point.loss <= needed_gain { return false }

@@ -1,5 +1,7 @@
 // What a residual costs.
 
+import math
+
 // A robust loss is like `squared` for residuals well under its scale, and grows more slowly beyond
 // it, so that outliers pull less. The scale is in the units of the weighted residuals.
 pub type Loss =
@@ -34,6 +36,8 @@ pub fn cost(loss: Loss, residual: F64) -> F64 {
     }
   }
 }
+
+pub fn total(loss: Loss, residuals: [F64]) -> F64 { math.sum_of(residuals, r => cost(loss, r)) }
 
 // With each residual multiplied by this, plain least squares has the same gradient as the loss.
 // It's the square root of cost'(r) / 2r.

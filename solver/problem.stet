@@ -1,6 +1,5 @@
 // What the caller asked for, and the only calls of the caller's model.
 
-import math
 import ./bounds { Bound, are_within }
 import ./losses { Loss }
 import ./qr { Column }
@@ -86,7 +85,29 @@ pub type Point {
 }
   claim @loss.is_finite() and every residual in @residuals { residual.is_finite() }
 
-fn weighted_rows(observation_count: Size, weights: [F64]) -> List<Row> {
+// The indexes, among the first `count`, of the observations that aren't left out.
+pub spec fn Options.counted(self, count: Int) -> [Int] {
+  claim every observation in result { 0 <= observation < count }
+
+  range_list(0, count).filter(observation => (@weights.get(observation) else 1.0) > 0.0)
+}
+
+// What an observation's residual is multiplied by.
+pub spec fn Options.factor_of(self, observation: Int) -> F64 {
+  if @weights.get(observation) is some(weight) { weight.sqrt() } else { 1.0 }
+}
+
+spec fn are_rows_of(rows: [Row], count: Int, options: Options) -> Bool {
+  counted = options.counted(count)
+  rows.size == counted.size and every k, row in rows {
+    row.observation == counted[k] and identical(row.factor, options.factor_of(counted[k]))
+  }
+}
+
+fn weighted_rows(observation_count: Size, options: Options) -> List<Row> {
+  claim if succeeds { are_rows_of(result, observation_count, options) }
+
+  weights = options.weights
   if weights.is_empty() {
     return List.filled_by(observation_count, observation => Row { observation, factor: 1.0 })
   }
@@ -101,6 +122,10 @@ fn weighted_rows(observation_count: Size, weights: [F64]) -> List<Row> {
   rows
 }
 
+pub spec fn Problem.is_posed_by(self, observation_count: Int, options: Options) -> Bool {
+  are_rows_of(@rows, observation_count, options) and identical(@loss, options.loss)
+}
+
 pub fn Problem.new(
   observation_count: Size,
   start: [F64],
@@ -112,7 +137,9 @@ pub fn Problem.new(
       and (options.bounds.is_empty() or identical(result.bounds, options.bounds))
   }
 
-  rows = weighted_rows(observation_count, options.weights)
+  claim if succeeds { result.is_posed_by(observation_count, options) }
+
+  rows = weighted_rows(observation_count, options)
   if rows.is_empty() { fail FitError.no_observations }
   if not losses.is_valid(options.loss) { fail FitError.invalid_loss_scale }
   if not (0.0 <= options.tolerance < 1.0) { fail FitError.invalid_tolerance }
@@ -144,6 +171,38 @@ pub fn Problem.confine(self, wanted: [F64]) -> List<F64>? {
   confined
 }
 
+// A claim that uses this only covers a model with no effects, whose answers can't change.
+pub spec fn Problem.loss_at(self, parameters: [F64], residual: fn([F64], Int) -> F64) -> F64 {
+  losses.total(@loss, @rows.map(row => row.factor * residual(parameters, row.observation)))
+}
+
+// The same, in terms of what the caller gave.
+pub spec fn Options.loss_at(
+  self,
+  count: Size,
+  parameters: [F64],
+  residual: fn([F64], Int) -> F64,
+) -> F64 {
+  losses.total(@loss, @counted(count).map(i => @factor_of(i) * residual(parameters, i)))
+}
+
+// The rows stand for the caller's weights, so both give one loss.
+pub proof fn Problem.keeps_loss(
+  self,
+  count: Size,
+  options: Options,
+  parameters: [F64],
+  residual: fn([F64], Int) -> F64,
+) {
+  require @is_posed_by(count, options)
+  claim identical(@loss_at(parameters, residual), options.loss_at(count, parameters, residual))
+
+  prove identical(
+    @rows.map(row => row.factor * residual(parameters, row.observation)),
+    options.counted(count).map(i => options.factor_of(i) * residual(parameters, i)),
+  )
+}
+
 pub fn Problem.residuals(self, parameters: [F64], residual: fn([F64], Int) -> F64) -> Column {
   proved require are_within(parameters, @bounds)
 
@@ -172,13 +231,14 @@ pub fn Problem.jacobian(self, point: Point, gradient: fn([F64], Int, edit [F64])
 pub fn Problem.evaluate(self, parameters: [F64], residual: fn([F64], Int) -> F64) -> Point {
   proved require are_within(parameters, @bounds)
   claim if succeeds { identical(result.parameters, parameters) }
+  claim if succeeds { identical(result.loss, @loss_at(parameters, residual)) }
 
   residuals = @residuals(parameters, residual)
   if residuals.find_where(r => not r.is_finite()) is some(i) {
     fail FitError.residual_not_finite(@rows[i].observation)
   }
 
-  loss = math.sum_of(residuals, r => losses.cost(@loss, r))
+  loss = losses.total(@loss, residuals)
   if not loss.is_finite() { fail FitError.loss_not_finite }
   Point { parameters, residuals, discounts: residuals.map(r => losses.discount(@loss, r)), loss }
 }
