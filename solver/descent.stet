@@ -117,13 +117,18 @@ pub fn Descent.run(
     reachable = separated.target[..separated.rank]
     negligible = options.tolerance.sqrt() * @point.scatter()
     is_settled = qr.norm(reachable) <= negligible
+    least_gain = negligible * negligible
     if @iterations >= options.max_iterations {
-      return if is_settled { :within_tolerance } else { :iteration_limit }
+      if not is_settled { return :iteration_limit }
+
+      // A kink looks settled too. No step is left, so a copy finds out whether one would help.
+      var onward = copy self
+      could_go_on = onward.nudge(problem, resting, least_gain, residual, gradient)
+      return if could_go_on { :iteration_limit } else { :within_tolerance }
     }
 
     has_stepped = not is_settled and @step(problem, moving, residual, gradient)
-    if not has_stepped
-        and not @nudge(problem, resting, negligible * negligible, residual, gradient) {
+    if not has_stepped and not @nudge(problem, resting, least_gain, residual, gradient) {
       if is_settled { return :within_tolerance }
       return if @is_level(problem, moving) { :precision_limit } else { :stalled }
     }
