@@ -33,6 +33,9 @@ pub table Stop     | is_converged: Bool | reason: Str {
   iteration_limit  | false              | "it reached max_iterations"
 }
 
+// What came of trying to move.
+type Outcome = accepted | no_gain | not_finite
+
 // The best point so far, and what's known about its surroundings.
 pub type Descent {
   pub readonly point: Point,
@@ -127,9 +130,13 @@ pub fn Descent.run(
       return if could_go_on { :iteration_limit } else { :within_tolerance }
     }
 
-    has_stepped = not is_settled and @step(problem, moving, residual, gradient)
-    if not has_stepped and not @nudge(problem, resting, least_gain, residual, gradient) {
+    outcome = if is_settled { Outcome.no_gain } else { @step(problem, moving, residual, gradient) }
+    if outcome is not :accepted and not @nudge(problem, resting, least_gain, residual, gradient) {
       if is_settled { return :within_tolerance }
+
+      // A narrow valley is level for each parameter alone, so it also takes a finite trial to show
+      // that there's nothing to gain.
+      if outcome is :not_finite { return :stalled }
       return if @is_level(problem, moving) { :precision_limit } else { :stalled }
     }
 
@@ -150,21 +157,22 @@ fn Descent.room(self, problem: Problem, j: Int, sign: F64) -> F64 {
   problem.bounds[j].room(@point.parameters[j], sign)
 }
 
-// Takes a step in the `moving` parameters, or returns false if no damping gives one that helps.
+// Takes a step in the `moving` parameters, unless no damping gives one that helps.
 fn Descent.step(
   edit self,
   problem: Problem,
   moving: [Int],
   residual: fn([F64], Int) -> F64,
   gradient: fn([F64], Int, edit [F64]),
-) -> Bool {
-  if @damp_until_accepted(problem, moving, residual, gradient) { return true }
+) -> Outcome {
+  if @damp_until_accepted(problem, moving, residual, gradient) is :accepted { return :accepted }
 
   // The damping or the scales may have been too large for any step to register.
   @refusals_left = 0
   @damping = least_damping
   @scales = @linear.norms
-  if @damp_until_accepted(problem, moving, residual, gradient) { return true }
+  outcome = @damp_until_accepted(problem, moving, residual, gradient)
+  if outcome is :accepted { return :accepted }
 
   // Or a parameter with almost no effect may ruin every trial by leaping far away. Damping each
   // one's relative change holds it back, and lets the others move.
@@ -175,30 +183,34 @@ fn Descent.step(
     }
   }
 
-  if @damp_until_accepted(problem, moving, residual, gradient) { return true }
+  if @damp_until_accepted(problem, moving, residual, gradient) is :accepted { return :accepted }
   @scales = @linear.norms
   @damping = first_damping
-  false
+  outcome
 }
 
+// If none is accepted, the outcome is that of the shortest trial that promised more than rounding.
 fn Descent.damp_until_accepted(
   edit self,
   problem: Problem,
   moving: [Int],
   residual: fn([F64], Int) -> F64,
   gradient: fn([F64], Int, edit [F64]),
-) -> Bool {
-  var growth = 2.0
+) -> Outcome {
+  var growth = 2.0, rejection = Outcome.no_gain
   for _ in 0..max_trials {
     loss = @point.loss
     if @propose(problem, moving) is some(trial) {
       if trial.promise > F64.epsilon() * loss {
-        if @try_move(problem, trial.parameters, 0.0, residual, gradient) {
+        outcome = @try_move(problem, trial.parameters, 0.0, residual, gradient)
+        if outcome is :accepted {
           @damping = next_damping(@damping, (loss - @point.loss) / trial.promise)
-          return true
+          return :accepted
         }
+
+        if outcome != rejection and trial.promise > @rounding_in_loss() { rejection = outcome }
       } else if not trial.meets_bound {
-        return false  // More damping would promise even less.
+        break  // More damping would promise even less.
       }
     }
 
@@ -206,7 +218,7 @@ fn Descent.damp_until_accepted(
     growth = min(2.0 * growth, 16.0)
   }
 
-  false
+  rejection
 }
 
 data Trial { parameters: List<F64>, promise: F64, meets_bound: Bool }
@@ -263,7 +275,7 @@ fn Descent.nudge(
       var wanted = copy @point.parameters
       wanted[j] += direction * @linear.spacings[j].step
       trial = problem.confine(wanted) else continue
-      if @try_move(problem, trial, needed_gain, residual, gradient) { return true }
+      if @try_move(problem, trial, needed_gain, residual, gradient) is :accepted { return true }
     }
   }
 
@@ -279,22 +291,25 @@ fn Descent.try_move(
   needed_gain: F64,
   residual: fn([F64], Int) -> F64,
   gradient: fn([F64], Int, edit [F64]),
-) -> Bool {
+) -> Outcome {
   proved require are_within(trial, problem.bounds)
-  claim if result {
+  claim if result is :accepted {
     identical(@point.parameters, trial) and @point.loss < old @point.loss
   } else {
     identical(@point, old @point)
   }
 
-  claim if result { identical(@point.loss, problem.loss_at(trial, residual)) }
+  claim if result is :accepted { identical(@point.loss, problem.loss_at(trial, residual)) }
 
-  point = problem.evaluate(trial, residual) catch _ { return false }
-  if point.loss >= @point.loss or @point.loss - point.loss <= needed_gain { return false }
-  next = linearize(problem, point, @linear.spacings, residual, gradient) catch _ { return false }
+  point = problem.evaluate(trial, residual) catch _ { return :not_finite }
+  if point.loss >= @point.loss or @point.loss - point.loss <= needed_gain { return :no_gain }
+  next = linearize(problem, point, @linear.spacings, residual, gradient) catch _ {
+    return :not_finite
+  }
+
   if @refusals_left > 0 and has_collapsed(@linear, next) {
     @refusals_left -= 1
-    return false
+    return :no_gain
   }
 
   @linear = next
@@ -303,7 +318,7 @@ fn Descent.try_move(
   // Once the damping can fall no further, only old scales can be holding the steps back.
   if @damping <= least_damping { @scales = @linear.norms }
   for j, norm in @linear.norms { @scales[j] = max(@scales[j], norm) }
-  true
+  :accepted
 }
 
 fn has_collapsed(before: Linear, after: Linear) -> Bool {

@@ -1,7 +1,7 @@
 // Rule 5 in NOTES.md: a fit doesn't say that it converged when it only gave up.
 
 import leastsq { Fit, Options }
-import ./models { decay, decay_gradient, noisy_decay, samples }
+import ./models { Sample, decay, decay_gradient, line, line_gradient, noisy_decay, samples }
 
 fn fit_decay(is_exact: Bool, max_iterations: Size) -> Fit {
   options = Options { max_iterations, tolerance: 1e-8 }
@@ -35,4 +35,34 @@ test "a fit that runs out of steps on a kink or a crest hasn't converged" {
 test "a kink that's a minimum has converged, even with no steps allowed" {
   fit = leastsq.fit([-1.0], [0.0], (p, y) => p[0].abs() - y, Options { max_iterations: each(0, 9) })
   expect fit.stop == :within_tolerance and fit.parameters == [0.0]
+}
+
+// Samples so far from x = 0 let the intercept all but cancel the slope. Neither parameter promises
+// anything alone, although together they could remove the whole loss.
+test "a fit that's stopped by nonfinite values in a narrow valley hasn't converged" {
+  points = samples(5, x => x).map(s => Sample { x: 1e4 + s.x, y: s.y })
+  start = [2.0, 0.0]
+  fit = match each(0..3) {
+    0 => leastsq.fit(points, start, walled_line)
+    1 => leastsq.fit_with_derivatives(points, start, walled_line, line_gradient)
+    else => leastsq.fit_with_derivatives(points, start, line, (p, s, edit slopes) => {
+      line_gradient(p, s, edit slopes)
+      if p[1] > 0.5 { slopes[1] = F64.nan() }
+    })
+  }
+
+  expect fit.stop == :stalled and 0.499 < fit.parameters[1] <= 0.5
+}
+
+fn walled_line(p: [F64], s: Sample) -> F64 {
+  if p[1] > 0.5 { F64.nan() } else { line(p, s) }
+}
+
+test "nonfinite values just beyond the minimum don't keep a fit from converging" {
+  points = samples(5, x => 0.5 * x + [1.0, -1.0, 0.0, -1.0, 1.0][x.to_int_clamped(0, 4)])
+  fit = leastsq.fit_with_derivatives(points, [0.0, 0.0], walled_line, line_gradient, Options {
+    tolerance: 0.0,
+  })
+
+  expect fit.stop.is_converged and fit.parameters[1].is_near(0.5, 1e-6)
 }
