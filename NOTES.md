@@ -17,6 +17,12 @@
 ## Other rules
 - The loss is the plain sum over observations, with no factor of 1/2. A robust loss is applied to
   sqrt(weight) * residual.
+- When no step helps, the stop is `:precision_limit` if no parameter alone promises more than a
+  millionth of the loss plus rounding, and the shortest trial that mattered was finite. Otherwise
+  it's `:stalled`. Under a robust loss, an outlier counts only as much as it pulls.
+- Convergence is judged by first derivatives, and supplied ones are believed. So a fit can converge
+  on a crest or a plateau, and a wrong gradient can make it converge at a bound or in a narrow
+  valley.
 - A parameter is flagged when its derivatives, or the part of them that other parameters can't
   imitate, are within 10 times their own error. That error is at least 1e-12 of their size if
   they're supplied. For finite differences it's measured, and is at least 1e-10.

@@ -1,6 +1,6 @@
 // Rule 5 in NOTES.md: a fit doesn't say that it converged when it only gave up.
 
-import leastsq { Fit, Options }
+import leastsq { Fit, Options, Stop }
 import ./models { Sample, decay, decay_gradient, line, line_gradient, noisy_decay, samples }
 
 fn fit_decay(is_exact: Bool, max_iterations: Size) -> Fit {
@@ -65,4 +65,30 @@ test "nonfinite values just beyond the minimum don't keep a fit from converging"
   })
 
   expect fit.stop.is_converged and fit.parameters[1].is_near(0.5, 1e-6)
+}
+
+// The mean of these values is `offset`, so a step from 0 promises about offset^2 of the loss. None
+// delivers it, since the derivative has the wrong sign.
+fn stop_when_stuck(offset: F64) -> Stop {
+  values = [offset - 1.0, offset + 1.0]
+  leastsq.fit_with_derivatives(
+    values,
+    [0.0],
+    (p, y) => p[0] - y,
+    (_, _, edit d) => d[0] = -1.0,
+  ).stop
+}
+
+test "a fit that can't get a millionth of its loss has stalled, and less than that is noise" {
+  side = each(1.0, -1.0)
+  expect stop_when_stuck(side * each(1.05e-3, 1e-2, 0.1, 10.0)) == :stalled
+  expect stop_when_stuck(side * each(0.95e-3, 1e-6)) == :precision_limit
+}
+
+test "the tolerance is a share of the loss" {
+  // From 0, a step would take the loss from 20 to 18.
+  options = Options { tolerance: 0.101 }
+  expect leastsq.fit([-2.0, 4.0], [0.0], (p, y) => p[0] - y, options).iterations == 0
+  tighter = Options { tolerance: 0.099 }
+  expect leastsq.fit([-2.0, 4.0], [0.0], (p, y) => p[0] - y, tighter).iterations == 1
 }
