@@ -89,6 +89,10 @@ parameters took 2 s, or 0.6 s with derivatives.
   are the chosen loss of the weighted residuals, at the result and at the start. The formula of each
   loss, and adding up its terms, are only tested.
 - A fit ends if the model's calls do, and `iterations` is at most `max_iterations`.
+- A fit only says that it converged if, at its result, the undamped step promises no more than the
+  tolerance, or no one parameter promises more than a millionth of the loss plus rounding. It only
+  says `:iteration_limit` after `max_iterations` steps, and `fit_with_derivatives` never says so of
+  a result that's within the tolerance. Working out those promises is only tested.
 
 **Checked on every call:** a standard error is finite and not negative, and a trial whose
 derivatives aren't finite is rejected.

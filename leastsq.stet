@@ -101,6 +101,8 @@ fn solve(
       and identical(result.loss, options.loss_at(observation_count, result.parameters, residual))
   }
 
+  claim if succeeds { last Descent.run returned reason and reason == result.stop }
+
   task = Problem.new(observation_count, start, options, derivatives)
   var search = Descent.new(task, start, residual, gradient)
   start_loss = search.point.loss

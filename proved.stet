@@ -23,6 +23,7 @@ spec fn is_sound(fit: Fit, start: [F64], options: Options) -> Bool {
     and fit.start_loss.is_finite()
     and is_allowed(fit.parameters, start, options)
     and fit.iterations <= options.max_iterations
+    and (fit.stop is not :iteration_limit or fit.iterations == options.max_iterations)
     and fit.uncertainties.size == start.size
 }
 

@@ -4,7 +4,7 @@ import ./bounds { are_within }
 import ./differences
 import ./linear { Derivative, Linear, Spacing }
 import ./problem { FitError, Options, Point, Problem }
-import ./qr
+import ./stopping { Outlook, is_level, rounding_in_loss }
 
 // Damping is relative to the square of each parameter's scale.
 const first_damping = 1e-3
@@ -22,15 +22,15 @@ const max_passes = 4
 const collapse_share = 1e-3
 const max_refusals = 20
 
-// Where no step helps, a promise of less than this share of the squared scatter is put down to
-// noise.
-const noise_share = 1e-6
-
 pub table Stop     | is_converged: Bool | reason: Str {
   within_tolerance | true               | "another step would gain less than the tolerance"
   precision_limit  | true               | "what's left to gain is lost in rounding"
   stalled          | false              | "no step lowers the loss, though the derivatives say that one should"
   iteration_limit  | false              | "it reached max_iterations"
+}
+
+claim every stop: Stop {
+  stop.is_converged == (stop is :within_tolerance | :precision_limit)
 }
 
 // What came of trying to move.
@@ -92,6 +92,24 @@ pub fn Descent.new(
   Descent { point, scales: linear.norms, linear }
 }
 
+spec fn is_true_reason(
+  stop: Stop,
+  problem: Problem,
+  point: Point,
+  slopes: Linear,
+  tolerance: F64,
+) -> Bool {
+  outlook = Outlook.new(problem, point, slopes, tolerance)
+  match stop {
+    :within_tolerance => outlook.is_settled
+    :precision_limit => not outlook.is_settled and is_level(problem, point, slopes, outlook.moving)
+    :stalled => not outlook.is_settled
+
+    // With estimated derivatives, a settled point may be a kink that a nudge could leave.
+    :iteration_limit => not outlook.is_settled or problem.derivatives is :estimated
+  }
+}
+
 // Takes steps until there's a reason to stop.
 pub fn Descent.run(
   edit self,
@@ -107,54 +125,44 @@ pub fn Descent.run(
     or identical(@point.loss, problem.loss_at(@point.parameters, residual))
   claim @iterations <= max(options.max_iterations, old @iterations)
 
+  // The reason for stopping is true of the point that it stops at.
+  claim is_true_reason(result, problem, @point, @linear, options.tolerance)
+  claim if result is :iteration_limit { @iterations >= options.max_iterations }
+
   loop {
     decreases options.max_iterations - @iterations
 
-    // A parameter that adds nothing to the others sits this step out. Its step would be noise
-    // divided by noise.
-    separated = @linear.separate(@unblocked(problem))
-    moving = separated.order[..separated.rank]
-    resting = separated.order[separated.rank..]
-
-    // Convergence is judged by the undamped step, since a damped one can be short anywhere.
-    reachable = separated.target[..separated.rank]
-    negligible = options.tolerance.sqrt() * @point.scatter()
-    is_settled = qr.norm(reachable) <= negligible
-    least_gain = negligible * negligible
+    outlook = Outlook.new(problem, @point, @linear, options.tolerance)
     if @iterations >= options.max_iterations {
-      if not is_settled { return :iteration_limit }
+      if not outlook.is_settled { return :iteration_limit }
 
       // A kink looks settled too. No step is left, so a copy finds out whether one would help.
       var onward = copy self
-      could_go_on = onward.nudge(problem, resting, least_gain, residual, gradient)
+      could_go_on = onward.nudge(problem, outlook, residual, gradient)
       return if could_go_on { :iteration_limit } else { :within_tolerance }
     }
 
-    outcome = if is_settled { Outcome.no_gain } else { @step(problem, moving, residual, gradient) }
-    if outcome is not :accepted and not @nudge(problem, resting, least_gain, residual, gradient) {
-      if is_settled { return :within_tolerance }
+    outcome = if outlook.is_settled {
+      Outcome.no_gain
+    } else {
+      @step(problem, outlook.moving, residual, gradient)
+    }
+
+    if outcome is not :accepted and not @nudge(problem, outlook, residual, gradient) {
+      if outlook.is_settled { return :within_tolerance }
 
       // A narrow valley is level for each parameter alone, so it also takes a finite trial to show
       // that there's nothing to gain.
       if outcome is :not_finite { return :stalled }
-      return if @is_level(problem, moving) { :precision_limit } else { :stalled }
+      return if is_level(problem, @point, @linear, outlook.moving) {
+        :precision_limit
+      } else {
+        :stalled
+      }
     }
 
     @iterations += 1
   }
-}
-
-// The parameters that the loss isn't pressing against a bound.
-fn Descent.unblocked(self, problem: Problem) -> List<Int> {
-  List.filled_by(@point.parameters.size, j => j).filter(j => {
-    pull = @linear.pull(j)
-    is_unknown = not linear.is_informative(@linear.relative_errors[j])
-    not problem.bounds[j].is_fixed() and (is_unknown or @room(problem, j, pull) > 0.0)
-  })
-}
-
-fn Descent.room(self, problem: Problem, j: Int, sign: F64) -> F64 {
-  problem.bounds[j].room(@point.parameters[j], sign)
 }
 
 // Takes a step in the `moving` parameters, unless no damping gives one that helps.
@@ -165,6 +173,8 @@ fn Descent.step(
   residual: fn([F64], Int) -> F64,
   gradient: fn([F64], Int, edit [F64]),
 ) -> Outcome {
+  claim result is :accepted or (identical(@point, old @point) and identical(@linear, old @linear))
+
   if @damp_until_accepted(problem, moving, residual, gradient) is :accepted { return :accepted }
 
   // The damping or the scales may have been too large for any step to register.
@@ -197,6 +207,8 @@ fn Descent.damp_until_accepted(
   residual: fn([F64], Int) -> F64,
   gradient: fn([F64], Int, edit [F64]),
 ) -> Outcome {
+  claim result is :accepted or (identical(@point, old @point) and identical(@linear, old @linear))
+
   var growth = 2.0, rejection = Outcome.no_gain
   for _ in 0..max_trials {
     loss = @point.loss
@@ -208,7 +220,9 @@ fn Descent.damp_until_accepted(
           return :accepted
         }
 
-        if outcome != rejection and trial.promise > @rounding_in_loss() { rejection = outcome }
+        if outcome != rejection and trial.promise > rounding_in_loss(@point, @linear) {
+          rejection = outcome
+        }
       } else if not trial.meets_bound {
         break  // More damping would promise even less.
       }
@@ -261,16 +275,17 @@ fn next_damping(damping: F64, delivered: F64) -> F64 {
 fn Descent.nudge(
   edit self,
   problem: Problem,
-  resting: [Int],
-  least_gain: F64,
+  outlook: Outlook,
   residual: fn([F64], Int) -> F64,
   gradient: fn([F64], Int, edit [F64]),
 ) -> Bool {
+  claim result or (identical(@point, old @point) and identical(@linear, old @linear))
+
   if problem.derivatives is :supplied { return false }
 
   // A gain that's only rounding would keep a redundant parameter wandering.
-  needed_gain = max(least_gain, @rounding_in_loss())
-  for j in resting {
+  needed_gain = max(outlook.least_gain, rounding_in_loss(@point, @linear))
+  for j in outlook.resting {
     for direction in [1.0, -1.0] {
       var wanted = copy @point.parameters
       wanted[j] += direction * @linear.spacings[j].step
@@ -296,7 +311,7 @@ fn Descent.try_move(
   claim if result is :accepted {
     identical(@point.parameters, trial) and @point.loss < old @point.loss
   } else {
-    identical(@point, old @point)
+    identical(@point, old @point) and identical(@linear, old @linear)
   }
 
   claim if result is :accepted { identical(@point.loss, problem.loss_at(trial, residual)) }
@@ -328,19 +343,4 @@ fn has_collapsed(before: Linear, after: Linear) -> Bool {
   }
 
   false
-}
-
-// Says whether no parameter promises more by itself than noise could hide.
-fn Descent.is_level(self, problem: Problem, moving: [Int]) -> Bool {
-  noise = noise_share * @point.scatter().powi(2) + @rounding_in_loss()
-  moving.all(j => {
-    pull = @linear.pull(j)
-    distance = min(pull.abs(), @room(problem, j, pull) * @linear.norms[j])
-    distance * (2.0 * pull.abs() - distance) <= noise
-  })
-}
-
-fn Descent.rounding_in_loss(self) -> F64 {
-  shift = @linear.rounding(@point.parameters)
-  shift * (shift + 2.0 * @point.scatter())
 }
