@@ -93,6 +93,8 @@ parameters took 2 s, or 0.6 s with derivatives.
   tolerance, or no one parameter promises more than a millionth of the loss plus rounding. It only
   says `:iteration_limit` after `max_iterations` steps, and `fit_with_derivatives` never says so of
   a result that's within the tolerance. Working out those promises is only tested.
+- `is_at_bound` is true of just the parameters that equal either end of their bound.
+  `undetermined()` lists just those that are `:undetectable` or `:inseparable`.
 
 **Checked on every call:** a standard error is finite and not negative, and a trial whose
 derivatives aren't finite is rejected.

@@ -39,11 +39,21 @@ pub data Fit {
 pub fn Fit.standard_error(self, parameter: Int) -> F64? {
   require 0 <= parameter < @uncertainties.size
 
+  claim match @uncertainties[parameter] {
+    :standard_error(error) => result == error
+    else => result is none
+  }
+
   if @uncertainties[parameter] is :standard_error(error) { error } else { none }
 }
 
 // The indexes of the parameters that the data can't detect or separate. Their values mean little.
 pub fn Fit.undetermined(self) -> List<Int> {
+  claim every j in result { 0 <= j < @uncertainties.size }
+  claim every j, verdict in @uncertainties {
+    result.has(j) == (verdict == :undetectable or verdict == :inseparable)
+  }
+
   List
     .filled_by(@uncertainties.size, j => j)
     .filter(j => { @uncertainties[j] is :undetectable | :inseparable })

@@ -17,6 +17,13 @@ spec fn is_allowed(parameters: [F64], start: [F64], options: Options) -> Bool {
   }
 }
 
+spec fn marks_bounds(fit: Fit, options: Options) -> Bool {
+  fit.is_at_bound.size == fit.parameters.size and every j, value in fit.parameters {
+    fit.is_at_bound[j]
+      == (options.bounds.get(j) is some(bound) and (value == bound.low or value == bound.high))
+  }
+}
+
 spec fn is_sound(fit: Fit, start: [F64], options: Options) -> Bool {
   fit.loss <= fit.start_loss
     and fit.loss.is_finite()
@@ -30,6 +37,7 @@ spec fn is_sound(fit: Fit, start: [F64], options: Options) -> Bool {
 pub fn fit_any_model(observations: [Int], start: [F64], options: Options) -> Fit {
   claim before Model.residual(parameters, _) { is_allowed(parameters, start, options) }
   claim if succeeds { is_sound(result, start, options) }
+  claim if succeeds { marks_bounds(result, options) }
   claim terminates
 
   leastsq.fit(observations, start, (p, observation) => Model.residual(p, observation), options)
@@ -39,6 +47,7 @@ pub fn fit_any_model_with_derivatives(observations: [Int], start: [F64], options
   claim before Model.residual(parameters, _) { is_allowed(parameters, start, options) }
   claim before Model.slope(parameters, _, _) { is_allowed(parameters, start, options) }
   claim if succeeds { is_sound(result, start, options) }
+  claim if succeeds { marks_bounds(result, options) }
   claim terminates
 
   leastsq.fit_with_derivatives(

@@ -137,6 +137,10 @@ pub fn Problem.new(
       and (options.bounds.is_empty() or identical(result.bounds, options.bounds))
   }
 
+  claim if succeeds and options.bounds.is_empty() {
+    every bound in result.bounds { bound == Bound {} }
+  }
+
   claim if succeeds { result.is_posed_by(observation_count, options) }
 
   rows = weighted_rows(observation_count, options)

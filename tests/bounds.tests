@@ -48,6 +48,13 @@ test "a parameter stops exactly at its bound, and the other adapts" {
   expect fit.parameters[0].is_near(best_amplitude(0.2), 1e-6)
 }
 
+test "a parameter is at its bound only if it's exactly at either end" {
+  options = Options { bounds: [Bound { low: 1.0, high: 2.0 }], max_iterations: 0 }
+  (start, expected) =
+    each((1.0, true), (2.0, true), (1.0.nextafter(2.0), false), (2.0.nextafter(1.0), false))
+  expect leastsq.fit([0.0], [start], (p, y) => p[0] - y, options).is_at_bound == [expected]
+}
+
 test "a start on a bound moves inward" {
   free = leastsq.fit(noisy_decay(), [1.0, 1.0], decay)
   bounds = [Bound { low: 0.0, high: 9.0 }, Bound { low: 0.0, high: 2.0 }]
@@ -114,6 +121,7 @@ test "a bounded linear fit reaches the true minimum" (seed: u32) {
   expect fit.stop.is_converged
   for j, value in fit.parameters {
     slope = math.sum_of(rows, row => row.factors[j] * row_residual(fit.parameters, row))
+    expect fit.is_at_bound[j] == (value == bounds[j].low or value == bounds[j].high)
     expect slope <= 1e-4 or value == bounds[j].low
     expect slope >= -1e-4 or value == bounds[j].high
   }

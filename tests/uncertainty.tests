@@ -75,6 +75,7 @@ test "two factors of one amplitude are inseparable, and the rate keeps its stand
 
   plain = leastsq.fit(noisy_decay(), [1.0, 1.0], decay)
   expect fit.uncertainties[0] == :inseparable and fit.uncertainties[2] == :inseparable
+  expect fit.undetermined() == [0, 2] and fit.standard_error(0) is none
   expect agree([standard_errors(fit)[1], fit.loss], [standard_errors(plain)[1], plain.loss], 1e-6)
 }
 
