@@ -1,0 +1,110 @@
+// The thresholds in NOTES.md for flagging a parameter, held from both sides.
+
+import leastsq { Bound, Fit, Noise, Options }
+import math
+import ./models { agree, standard_errors }
+
+// Describes a linear model at 0 under unit noise. Each row is one residual's derivatives, and
+// differences find them exactly, so their error is the least that NOTES.md allows.
+fn describe(rows: [[F64; 3]], is_exact: Bool) -> Fit {
+  options = Options { noise: :from_weights, max_iterations: 0 }
+  start = [0.0; 3]
+  if not is_exact {
+    return leastsq.fit(rows, start, (p, row) => math.dot(p, row), options)
+  }
+
+  leastsq.fit_with_derivatives(
+    rows,
+    start,
+    (p, row) => math.dot(p, row),
+    (_, row, edit slopes) => slopes.copy_from(row),
+    options,
+  )
+}
+
+// Ten times the least error of a derivative.
+fn threshold(is_exact: Bool) -> F64 {
+  if is_exact { 1e-11 } else { 1e-9 }
+}
+
+// The first two parameters' derivatives are this angle apart, and the second has its own unit.
+fn describe_pair(angle: F64, unit: F64, is_exact: Bool) -> Fit {
+  describe([[1.0, unit, 0.0], [0.0, angle * unit, 0.0], [0.0, 0.0, 4.0]], is_exact)
+}
+
+test "parameters that are close but separable get their large standard errors" {
+  is_exact = each(false, true)
+  angle = threshold(is_exact) * each(1.05, 10.0, 1e3, 1e6)
+  unit = each(1.0, 1e-30, 1e30)
+  fit = describe_pair(angle, unit, is_exact)
+  expect agree(standard_errors(fit), [1.0.hypot(1.0 / angle), 1.0 / angle / unit, 0.25], 1e-6)
+  expect fit.undetermined() == []
+}
+
+test "parameters that are any closer are inseparable, and the others keep their errors" {
+  is_exact = each(false, true)
+  fit = describe_pair(threshold(is_exact) * each(0.95, 0.1, 0.0), each(1.0, 1e-30, 1e30), is_exact)
+  expect fit.uncertainties[..2] == [:inseparable, :inseparable] and fit.undetermined() == [0, 1]
+  expect agree(standard_errors(fit)[2..], [0.25], 1e-9)
+}
+
+test "a small part in a dependency is flagged once it's beyond the derivatives' error" {
+  is_exact = each(false, true)
+  (share, flagged) = each((1.05, 3), (0.95, 2))
+
+  // The second parameter's derivatives are the first's, and this much of the third's.
+  part = share * threshold(is_exact)
+  fit = describe([[1.0, 1.0, 0.0], [0.0, part, 1.0], [0.0, 0.0, 0.0]], is_exact)
+  expect fit.undetermined() == [0, 1, 2][..flagged]
+}
+
+test "a parameter that two others can imitate together is flagged, wherever it's listed" {
+  is_exact = each(false, true)
+
+  // The blend is 0.85 thresholds from the other two, though each of them is 1.2 from the rest.
+  blend = each(0..3)
+  var rows = [[0.0; 3]; 3]
+  (rows[0][blend], rows[1][blend], rows[2][blend]) = (1.0, 1.0, 1.2 * threshold(is_exact))
+  (rows[0][(blend + 1) % 3], rows[1][(blend + 2) % 3]) = (1.0, 1.0)
+  expect describe(rows, is_exact).uncertainties[blend] == :inseparable
+}
+
+// The slope differs by twice `bend` across 0, so differences of any length disagree alike.
+fn describe_kink(bend: F64) -> Fit {
+  options = Options { noise: :from_weights, max_iterations: 0 }
+  leastsq.fit([0.0], [0.0], (p, y) => p[0] + bend * p[0].abs() - y, options)
+}
+
+test "a parameter is detected until its derivative's error is a tenth of its size" {
+  // Differences measure an error of 9.4% for the first, and 10.4% for the second.
+  expect agree(standard_errors(describe_kink(0.19)), [1.0], 0.1)
+  expect describe_kink(0.21).uncertainties == [:undetectable]
+}
+
+fn describe_faint(slope: F64, noise: Noise) -> Fit {
+  leastsq.fit_with_derivatives(
+    [-1e10, 1e10],
+    [0.0],
+    (p, y) => slope * p[0] - y,
+    (_, _, edit slopes) => slopes[0] = slope,
+    Options { noise, weights: [1e-20, 1e-20] },
+  )
+}
+
+test "a standard error too large for a float makes its parameter undetectable" {
+  noise = each(Noise.from_residuals, :from_weights)
+  largest = if noise is :from_weights { 0.5.sqrt() * 1e308 } else { 1e308 }
+  expect agree(standard_errors(describe_faint(1e-298, noise)), [largest], 1e-9)
+
+  fit = describe_faint(1e-299, noise)
+  expect fit.uncertainties == [:undetectable] and fit.undetermined() == [0]
+}
+
+fn fit_between(low: F64, high: F64) -> Fit {
+  leastsq.fit([0.0, 2.0], [low], (p, y) => p[0] - y, Options { bounds: [Bound { low, high }] })
+}
+
+test "differences can't detect a parameter whose bounds are only a few floats apart" {
+  expect fit_between(1.0, 1.0 + 1e-15).uncertainties == [:undetectable]
+  expect agree(standard_errors(fit_between(1.0, 1.0 + 1e-9)), [1.0], 1e-3)
+}
