@@ -32,7 +32,9 @@
 - The degrees of freedom are the observations with a weight above 0, less the number of independent
   directions in the parameters. A parameter at a bound counts, and a fixed one doesn't.
 - Under a robust loss, standard errors follow Huber's variance, with outliers' derivatives
-  discounted. With `:from_weights`, only the discount is applied.
+  discounted. With ψ as half the cost's slope, a squared derivative is discounted by ψ(r)/r, and the
+  noise's variance is mean(ψ(r)/r) * (m - n) * Σψ(r)² / (Σψ'(r) - n)², for m observations and n
+  independent directions. With `:from_weights`, only the discount is applied.
 - The noise is never estimated as less than rounding, so a perfect fit's standard errors are tiny
   but seldom 0.
 - If a parameter seems to have no effect, finite differences probe it with ever longer steps, up to
