@@ -95,6 +95,10 @@ parameters took 2 s, or 0.6 s with derivatives.
   a result that's within the tolerance. Working out those promises is only tested.
 - `is_at_bound` is true of just the parameters that equal either end of their bound.
   `undetermined()` lists just those that are `:undetectable` or `:inseparable`.
+- A parameter is `:fixed` just when its bound allows one value. One whose derivative is within ten
+  times its measured error gets no standard error.
+- Invalid options or starts are refused. Valid ones are only refused with `:residual_not_finite`,
+  `:loss_not_finite` or `:derivative_not_finite`.
 
 **Checked on every call:** a standard error is finite and not negative, and a trial whose
 derivatives aren't finite is rejected.

@@ -24,6 +24,12 @@ spec fn marks_bounds(fit: Fit, options: Options) -> Bool {
   }
 }
 
+spec fn marks_fixed(fit: Fit, options: Options) -> Bool {
+  every j, verdict in fit.uncertainties {
+    (verdict == :fixed) == (options.bounds.get(j) is some(bound) and bound.low == bound.high)
+  }
+}
+
 spec fn is_sound(fit: Fit, start: [F64], options: Options) -> Bool {
   fit.loss <= fit.start_loss
     and fit.loss.is_finite()
@@ -37,7 +43,15 @@ spec fn is_sound(fit: Fit, start: [F64], options: Options) -> Bool {
 pub fn fit_any_model(observations: [Int], start: [F64], options: Options) -> Fit {
   claim before Model.residual(parameters, _) { is_allowed(parameters, start, options) }
   claim if succeeds { is_sound(result, start, options) }
-  claim if succeeds { marks_bounds(result, options) }
+  claim if succeeds {
+    marks_bounds(result, options) and marks_fixed(result, options)
+  }
+
+  claim if succeeds { options.are_valid(observations.size, start) }
+  claim if fails error {
+    error.blames_model() == options.are_valid(observations.size, start)
+  }
+
   claim terminates
 
   leastsq.fit(observations, start, (p, observation) => Model.residual(p, observation), options)
@@ -47,7 +61,15 @@ pub fn fit_any_model_with_derivatives(observations: [Int], start: [F64], options
   claim before Model.residual(parameters, _) { is_allowed(parameters, start, options) }
   claim before Model.slope(parameters, _, _) { is_allowed(parameters, start, options) }
   claim if succeeds { is_sound(result, start, options) }
-  claim if succeeds { marks_bounds(result, options) }
+  claim if succeeds {
+    marks_bounds(result, options) and marks_fixed(result, options)
+  }
+
+  claim if succeeds { options.are_valid(observations.size, start) }
+  claim if fails error {
+    error.blames_model() == options.are_valid(observations.size, start)
+  }
+
   claim terminates
 
   leastsq.fit_with_derivatives(

@@ -79,6 +79,7 @@ pub fn Descent.new(
   gradient: fn([F64], Int, edit [F64]),
 ) -> Descent {
   proved require are_within(start, problem.bounds)
+  claim if fails error { error.blames_model() }
   claim if succeeds {
     identical(result.point.parameters, start) and result.iterations == 0
   }

@@ -62,6 +62,8 @@ pub fn Linear.new(take derivatives: List<Derivative>, residuals: [F64]) -> Linea
 // Sorts the given parameters into those that the derivatives can tell apart, and the rest. The
 // result's order holds parameter indexes, and each of its columns is in units of its own error.
 pub fn Linear.separate(self, parameters: [Int]) -> Pivoted {
+  claim every j in result.order { parameters.has(j) }
+
   columns = parameters.map(j => @columns[j].map(x => x / @relative_errors[j]))
   var pivoted = qr.pivot(columns, @target, error_margin)
   pivoted.order = pivoted.order.map(k => parameters[k])

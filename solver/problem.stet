@@ -43,6 +43,10 @@ pub type FitError =
   | loss_not_finite
   | derivative_not_finite(Int)
 
+pub spec fn FitError.blames_model(self) -> Bool {
+  self is :residual_not_finite(_) | :loss_not_finite | :derivative_not_finite(_)
+}
+
 FitError is Shown {
   fn text(self) -> Text {
     match self {
@@ -97,6 +101,11 @@ pub spec fn Options.factor_of(self, observation: Int) -> F64 {
   if @weights.get(observation) is some(weight) { weight.sqrt() } else { 1.0 }
 }
 
+spec fn Options.has_valid_weights(self, observation_count: Int) -> Bool {
+  (@weights.is_empty() or @weights.size == observation_count)
+    and every weight in @weights { weight >= 0.0 and weight.is_finite() }
+}
+
 spec fn are_rows_of(rows: [Row], count: Int, options: Options) -> Bool {
   counted = options.counted(count)
   rows.size == counted.size and every k, row in rows {
@@ -105,6 +114,8 @@ spec fn are_rows_of(rows: [Row], count: Int, options: Options) -> Bool {
 }
 
 fn weighted_rows(observation_count: Size, options: Options) -> List<Row> {
+  claim succeeds == options.has_valid_weights(observation_count)
+  claim if fails error { not error.blames_model() }
   claim if succeeds { are_rows_of(result, observation_count, options) }
 
   weights = options.weights
@@ -126,12 +137,34 @@ pub spec fn Problem.is_posed_by(self, observation_count: Int, options: Options) 
   are_rows_of(@rows, observation_count, options) and identical(@loss, options.loss)
 }
 
+// All that README.md asks of the options and the start.
+pub spec fn Options.are_valid(self, observation_count: Int, start: [F64]) -> Bool {
+  has_valid_scale = match @loss {
+    :squared => true
+    :huber(scale) | :soft_l1(scale) | :cauchy(scale) => 0.0 < scale < F64.infinity()
+  }
+
+  has_valid_start = if @bounds.is_empty() {
+    every value in start { value.is_finite() }
+  } else {
+    are_within(start, @bounds)
+  }
+
+  @has_valid_weights(observation_count)
+    and @counted(observation_count).size > 0
+    and has_valid_scale
+    and 0.0 <= @tolerance < 1.0
+    and has_valid_start
+}
+
 pub fn Problem.new(
   observation_count: Size,
   start: [F64],
   options: Options,
   derivatives: Derivatives,
 ) -> Problem {
+  claim succeeds == options.are_valid(observation_count, start)
+  claim if fails error { not error.blames_model() }
   claim if succeeds {
     are_within(start, result.bounds)
       and (options.bounds.is_empty() or identical(result.bounds, options.bounds))

@@ -29,13 +29,21 @@ pub Uncertainty is Shown {
 
 // Returns one for each parameter. A parameter that's at a bound is treated as if it could cross it.
 pub fn assess(problem: Problem, point: Point, slopes: Linear) -> List<Uncertainty> {
+  claim result.size == problem.bounds.size
+  claim every j, bound in problem.bounds { (result[j] == :fixed) == (bound.low == bound.high) }
+
+  // A derivative that's within ten times its own error vouches for nothing.
+  claim every j, error in slopes.relative_errors {
+    if j < result.size and not (error * 10.0 < 1.0) { result[j] is :undetectable | :fixed }
+  }
+
   var verdicts = problem.bounds.map(bound => {
     if bound.is_fixed() { Uncertainty.fixed } else { :undetectable }
   })
 
-  detected = List
-    .filled_by(verdicts.size, j => j)
-    .filter(j => { linear.is_informative(slopes.relative_errors[j]) })
+  detected = List.filled_by(verdicts.size, j => j).filter(j => {
+    not problem.bounds[j].is_fixed() and linear.is_informative(slopes.relative_errors[j])
+  })
 
   separated = slopes.separate(detected)
   noise = noise_level(problem, point, slopes, separated.rank)
