@@ -20,6 +20,8 @@
 - When no step helps, the stop is `:precision_limit` if no parameter alone promises more than a
   millionth of the loss plus rounding, and the shortest trial that mattered was finite. Otherwise
   it's `:stalled`. Under a robust loss, an outlier counts only as much as it pulls.
+- Where differences show no slope, as at a kink, the fit tries one difference step either way. It
+  goes on if that gains 1e-14 of the loss, however loose the tolerance is.
 - Convergence is judged by first derivatives, and supplied ones are believed. So a fit can converge
   on a crest or a plateau, and a wrong gradient can make it converge at a bound or in a narrow
   valley.

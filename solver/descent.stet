@@ -22,6 +22,10 @@ const max_passes = 4
 const collapse_share = 1e-3
 const max_refusals = 20
 
+// A nudge gains a tiny part of what lies beyond a kink, so a loose tolerance is no measure of it.
+// It's taken if it gains this share of the loss.
+const kink_share = 1e-14
+
 pub table Stop     | is_converged: Bool | reason: Str {
   within_tolerance | true               | "another step would gain less than the tolerance"
   precision_limit  | true               | "what's left to gain is lost in rounding"
@@ -285,8 +289,16 @@ fn Descent.nudge(
   if problem.derivatives is :supplied { return false }
 
   // A gain that's only rounding would keep a redundant parameter wandering.
-  needed_gain = max(outlook.least_gain, rounding_in_loss(@point, @linear))
+  rounding = rounding_in_loss(@point, @linear)
   for j in outlook.resting {
+    has_slope = linear.is_informative(@linear.relative_errors[j])
+    least_gain = if has_slope {
+      outlook.least_gain
+    } else {
+      min(outlook.least_gain, kink_share * @point.loss)
+    }
+
+    needed_gain = max(least_gain, rounding)
     for direction in [1.0, -1.0] {
       var wanted = copy @point.parameters
       wanted[j] += direction * @linear.spacings[j].step

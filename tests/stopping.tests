@@ -32,6 +32,30 @@ test "a fit that runs out of steps on a kink or a crest hasn't converged" {
   expect fit.stop == :iteration_limit and fit.parameters == [0.0]
 }
 
+test "a loose tolerance doesn't settle for a kink or a crest" {
+  power = each(0.5, 1.0, 2.0)
+  fit = leastsq.fit(
+    samples(5, x => 2.0 * x),
+    [0.0],
+    (p, s) => p[0].abs().pow(power) * s.x - s.y,
+    Options { tolerance: each(1e-8, 1e-2) },
+  )
+
+  expect fit.stop.is_converged and fit.loss < 1e-20
+}
+
+test "a loose tolerance still stops a fit with inseparable parameters early" {
+  options = Options { tolerance: 1e-2 }
+  fit = leastsq.fit(
+    noisy_decay(),
+    [1.0, 1.0, 1.0],
+    (p, s) => decay([p[0] * p[2], p[1]], s),
+    options,
+  )
+  tight = leastsq.fit(noisy_decay(), [1.0, 1.0, 1.0], (p, s) => decay([p[0] * p[2], p[1]], s))
+  expect fit.stop == :within_tolerance and fit.iterations < tight.iterations
+}
+
 test "a kink that's a minimum has converged, even with no steps allowed" {
   fit = leastsq.fit([-1.0], [0.0], (p, y) => p[0].abs() - y, Options { max_iterations: each(0, 9) })
   expect fit.stop == :within_tolerance and fit.parameters == [0.0]
