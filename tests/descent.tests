@@ -83,6 +83,20 @@ test "residuals whose squares underflow stop the fit, and a weight revives it" {
   expect agree(weighted.parameters, [1e-170], 1e-12)
 }
 
+test "a gradient starts from zeros, so it need only set the slopes that it has" {
+  fit = fit_with_derivatives(
+    [0, 1],
+    [0.0, 0.0],
+    (p, i) => p[i] - 3.0,
+    (_, i, edit slopes) => {
+      expect slopes == [0.0, 0.0]
+      slopes[i] = 1.0
+    },
+  )
+
+  expect agree(fit.parameters, [3.0, 3.0], 1e-12)
+}
+
 test "a model may have no parameters" {
   fit = leastsq.fit([3.0, 4.0], [], (_, y) => y)
   expect fit.loss == 25.0 and fit.stop.is_converged and fit.uncertainties.is_empty()

@@ -63,10 +63,36 @@ test "a parameter that two others can imitate together is flagged, wherever it's
 
   // The blend is 0.85 thresholds from the other two, though each of them is 1.2 from the rest.
   blend = each(0..3)
+  columns = [[1.0, 0.0, 0.0], [1.0, 1.0, 0.0], [1.0, -1.0, 1.7 * threshold(is_exact)]]
   var rows = [[0.0; 3]; 3]
-  (rows[0][blend], rows[1][blend], rows[2][blend]) = (1.0, 1.0, 1.2 * threshold(is_exact))
-  (rows[0][(blend + 1) % 3], rows[1][(blend + 2) % 3]) = (1.0, 1.0)
+  for j, column in columns {
+    for i, x in column { rows[i][(blend + j) % 3] = x }
+  }
+
   expect describe(rows, is_exact).uncertainties[blend] == :inseparable
+}
+
+test "two separate dependencies are both flagged" {
+  fit = leastsq.fit([0, 1, 2, 2], [0.0; 5], (p, i) => [p[0] + p[1], p[2] - p[3], p[4]][i] - 1.0)
+  expect fit.undetermined() == [0, 1, 2, 3] and fit.standard_error(4) is not none
+}
+
+test "inseparable parameters use one degree of freedom between them" {
+  (angle, spare) = each((0.95e-11, 2.0), (1.05e-11, 1.0))
+  rows = [
+    ([1.0, 1.0, 0.0], 0.0),
+    ([0.0, angle, 0.0], 0.0),
+    ([0.0, 0.0, 1.0], 1.0),
+    ([0.0, 0.0, 1.0], -1.0),
+  ]
+  fit = leastsq.fit_with_derivatives(
+    rows,
+    [0.0; 3],
+    (p, row) => math.dot(p, row.0) - row.1,
+    (_, row, edit slopes) => slopes.copy_from(row.0),
+  )
+
+  expect agree(standard_errors(fit)[2..], [(1.0 / spare).sqrt()], 1e-9)
 }
 
 // The slope differs by twice `bend` across 0, so differences of any length disagree alike.

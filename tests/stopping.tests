@@ -1,7 +1,7 @@
 // Rule 5 in NOTES.md: a fit doesn't say that it converged when it only gave up.
 
-import leastsq { Fit, Options, Stop }
-import ./models { Sample, decay, decay_gradient, line, line_gradient, noisy_decay, samples }
+import leastsq { Bound, Fit, Options, Stop }
+import ./models { Sample, decay, decay_gradient, line, line_gradient, noisy_decay, samples, wobble }
 
 fn fit_decay(is_exact: Bool, max_iterations: Size) -> Fit {
   options = Options { max_iterations, tolerance: 1e-8 }
@@ -56,6 +56,35 @@ test "a loose tolerance still stops a fit with inseparable parameters early" {
   expect fit.stop == :within_tolerance and fit.iterations < tight.iterations
 }
 
+test "a fit leaves a kink on whichever side is downhill, though other parameters are idle" {
+  side = each(1.0, -1.0)
+  bound = if each(false, true) {
+    Bound {}
+  } else if side > 0.0 {
+    Bound { low: 0.0 }
+  } else {
+    Bound { high: 0.0 }
+  }
+
+  fit = leastsq.fit([2.0], [0.0, 0.0], (p, y) => max(side * p[1], 0.0).powi(2) - y, Options {
+    bounds: [Bound {}, bound],
+  })
+
+  expect fit.stop.is_converged and fit.parameters[1].is_near(side * 2.0.sqrt(), 1e-12)
+}
+
+test "a parameter that only acts through rounding doesn't keep a fit going" {
+  points = samples(20, x => 3.0 * x + wobble(x))
+  fit = leastsq.fit(
+    points,
+    [1.0, each(0.3, 0.7, 1.1, 1.9, 2.3)],
+    (p, s) => p[0] * s.x * p[1] / p[1] - s.y,
+    Options { tolerance: 0.0 },
+  )
+
+  expect fit.stop.is_converged and fit.uncertainties[1] == :undetectable
+}
+
 test "a kink that's a minimum has converged, even with no steps allowed" {
   fit = leastsq.fit([-1.0], [0.0], (p, y) => p[0].abs() - y, Options { max_iterations: each(0, 9) })
   expect fit.stop == :within_tolerance and fit.parameters == [0.0]
@@ -107,6 +136,40 @@ test "a fit that can't get a millionth of its loss has stalled, and less than th
   side = each(1.0, -1.0)
   expect stop_when_stuck(side * each(1.05e-3, 1e-2, 0.1, 10.0)) == :stalled
   expect stop_when_stuck(side * each(0.95e-3, 1e-6)) == :precision_limit
+}
+
+// The model ignores its parameter, although its gradient gives this slope. So no step helps.
+fn stop_when_ignored(residuals: [F64], start: F64, slope: F64, bound: Bound = Bound {}) -> Stop {
+  options = Options { bounds: [bound] }
+  leastsq.fit_with_derivatives(
+    residuals,
+    [start],
+    (_, r) => r,
+    (_, _, edit d) => d[0] = slope,
+    options,
+  ).stop
+}
+
+test "only a parameter's last few bits are put down to rounding, in any units" {
+  unit = each(1.0, -1e-20, 1e20)
+
+  // Sixteen epsilons of the parameter move this residual by 3.6e-15.
+  expect stop_when_ignored([1e-14], unit, 1.0 / unit) == :stalled
+  expect stop_when_ignored([7e-15], unit, 1.0 / unit) == :precision_limit
+
+  // Here they move each by 3.6e-6, and the loss by 1.4e-5. A step promises twice the mean squared.
+  expect stop_when_ignored([1.003, -0.997], 1e9 * unit, 1.0 / unit) == :stalled
+  expect stop_when_ignored([1.0025, -0.9975], 1e9 * unit, 1.0 / unit) == :precision_limit
+}
+
+test "a bound only excuses the gain that lies beyond it, in any units" {
+  unit = each(1.0, 1e-20, 1e20)
+
+  // The promised way down is upward, and reaching `high` would gain 2 * high / unit of the loss.
+  expect stop_when_ignored([-1.0], 0.0, 1.0 / unit, Bound { low: 0.0, high: 1e-6 * unit })
+    == :stalled
+  expect stop_when_ignored([-1.0], 0.0, 1.0 / unit, Bound { high: 1e-7 * unit }) == :precision_limit
+  expect stop_when_ignored([-1.0], 0.0, 1.0 / unit, Bound { high: 0.0 }) == :within_tolerance
 }
 
 test "the tolerance is a share of the loss" {

@@ -88,3 +88,9 @@ test "Huber's variance is corrected for the spare observations, as worked by han
 test "exact weights under a robust loss apply only the discount" {
   expect agree(error_of_huber_mean(:from_weights), [(1.0 / 3.5).sqrt()], 1e-9)
 }
+
+test "a perfect fit's standard error is that of rounding" {
+  value = each(1.0, -1e9)
+  fit = leastsq.fit([value; 2], [value], (p, y) => p[0] - y)
+  expect agree(standard_errors(fit), [16.0 * F64.epsilon() * value.abs()], 1e-6)
+}
