@@ -135,6 +135,12 @@ pub fn Descent.run(
   claim if result is :iteration_limit { @iterations >= options.max_iterations }
 
   loop {
+    // These are written out because the prover's search for them is long, and an edit can lose it.
+    invariant are_within(@point.parameters, problem.bounds)
+    invariant @point.loss <= old @point.loss
+    invariant @iterations <= max(options.max_iterations, old @iterations)
+    invariant identical(@point, old @point)
+      or identical(@point.loss, problem.loss_at(@point.parameters, residual))
     decreases options.max_iterations - @iterations
 
     outlook = Outlook.new(problem, @point, @linear, options.tolerance)
@@ -170,6 +176,16 @@ pub fn Descent.run(
   }
 }
 
+// An attempt to move ends at a better point within the bounds, or else where it began.
+spec fn Descent.follows(self, before: Descent, has_moved: Bool, problem: Problem) -> Bool {
+  @iterations == before.iterations
+    and if has_moved {
+      are_within(@point.parameters, problem.bounds) and @point.loss < before.point.loss
+    } else {
+      identical(@point, before.point) and identical(@linear, before.linear)
+    }
+}
+
 // Takes a step in the `moving` parameters, unless no damping gives one that helps.
 fn Descent.step(
   edit self,
@@ -178,7 +194,10 @@ fn Descent.step(
   residual: fn([F64], Int) -> F64,
   gradient: fn([F64], Int, edit [F64]),
 ) -> Outcome {
-  claim result is :accepted or (identical(@point, old @point) and identical(@linear, old @linear))
+  claim @follows(old self, result is :accepted, problem)
+  claim if result is :accepted {
+    identical(@point.loss, problem.loss_at(@point.parameters, residual))
+  }
 
   if @damp_until_accepted(problem, moving, residual, gradient) is :accepted { return :accepted }
 
@@ -212,10 +231,15 @@ fn Descent.damp_until_accepted(
   residual: fn([F64], Int) -> F64,
   gradient: fn([F64], Int, edit [F64]),
 ) -> Outcome {
-  claim result is :accepted or (identical(@point, old @point) and identical(@linear, old @linear))
+  claim @follows(old self, result is :accepted, problem)
+  claim if result is :accepted {
+    identical(@point.loss, problem.loss_at(@point.parameters, residual))
+  }
 
   var growth = 2.0, rejection = Outcome.no_gain
   for _ in 0..max_trials {
+    invariant @follows(old self, false, problem)  // It hasn't moved yet.
+
     loss = @point.loss
     if @propose(problem, moving) is some(trial) {
       if trial.promise > F64.epsilon() * loss {
@@ -284,13 +308,18 @@ fn Descent.nudge(
   residual: fn([F64], Int) -> F64,
   gradient: fn([F64], Int, edit [F64]),
 ) -> Bool {
-  claim result or (identical(@point, old @point) and identical(@linear, old @linear))
+  claim @follows(old self, result, problem)
+  claim if result {
+    identical(@point.loss, problem.loss_at(@point.parameters, residual))
+  }
 
   if problem.derivatives is :supplied { return false }
 
   // A gain that's only rounding would keep a redundant parameter wandering.
   rounding = rounding_in_loss(@point, @linear)
   for j in outlook.resting {
+    invariant @follows(old self, false, problem)  // It hasn't moved yet.
+
     has_slope = linear.is_informative(@linear.relative_errors[j])
     least_gain = if has_slope {
       outlook.least_gain
@@ -300,6 +329,8 @@ fn Descent.nudge(
 
     needed_gain = max(least_gain, rounding)
     for direction in [1.0, -1.0] {
+      invariant @follows(old self, false, problem)  // It hasn't moved yet.
+
       var wanted = copy @point.parameters
       wanted[j] += direction * @linear.spacings[j].step
       trial = problem.confine(wanted) else continue
