@@ -118,8 +118,13 @@ fn solve(
   start_loss = search.point.loss
   stop = search.run(task, options, residual, gradient)
   parameters = search.point.parameters
+
+  // The search's loss is the caller's, at the start.
   proof task.keeps_loss(observation_count, options, start, residual)
+
+  // And so it is at the result.
   proof task.keeps_loss(observation_count, options, parameters, residual)
+
   Fit {
     parameters,
     uncertainties: uncertainty.assess(task, search.point, search.linear),

@@ -135,10 +135,12 @@ pub fn Descent.run(
   claim if result is :iteration_limit { @iterations >= options.max_iterations }
 
   loop {
-    // These are written out because the prover's search for them is long, and an edit can lose it.
+    // This is written out because the prover's search for it is long, and an edit can lose it.
     invariant are_within(@point.parameters, problem.bounds)
-    invariant @point.loss <= old @point.loss
-    invariant @iterations <= max(options.max_iterations, old @iterations)
+      and @point.loss <= old @point.loss
+      and @iterations <= max(options.max_iterations, old @iterations)
+
+    // The loss is the model's own at every point that it moves to.
     invariant identical(@point, old @point)
       or identical(@point.loss, problem.loss_at(@point.parameters, residual))
     decreases options.max_iterations - @iterations

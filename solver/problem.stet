@@ -233,11 +233,6 @@ pub proof fn Problem.keeps_loss(
 ) {
   require @is_posed_by(count, options)
   claim identical(@loss_at(parameters, residual), options.loss_at(count, parameters, residual))
-
-  prove identical(
-    @rows.map(row => row.factor * residual(parameters, row.observation)),
-    options.counted(count).map(i => options.factor_of(i) * residual(parameters, i)),
-  )
 }
 
 pub fn Problem.residuals(self, parameters: [F64], residual: fn([F64], Int) -> F64) -> Column {
