@@ -18,8 +18,11 @@
 - The loss is the plain sum over observations, with no factor of 1/2. A robust loss is applied to
   sqrt(weight) * residual.
 - When no step helps, the stop is `:precision_limit` if no parameter alone promises more than a
-  millionth of the loss plus rounding, and the shortest trial that mattered was finite. Otherwise
-  it's `:stalled`. Under a robust loss, an outlier counts only as much as it pulls.
+  millionth of the loss plus rounding, and the shortest trial that promised more than rounding was
+  finite. Otherwise it's `:stalled`. Under a robust loss, an outlier counts only as much as it pulls.
+- Rounding is what changing every parameter by 16 epsilons would do to all the residuals together.
+  So one huge parameter, or a robust scale below the residuals' last digit, can stop a fit at
+  `:precision_limit` while there's still something to gain.
 - Where differences show no slope, as at a kink, the fit tries one difference step either way. It
   goes on if that gains 1e-14 of the loss, however loose the tolerance is.
 - Convergence is judged by first derivatives, and supplied ones are believed. So a fit can converge

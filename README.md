@@ -58,7 +58,7 @@ A `Fit` has `parameters`, `uncertainties`, `is_at_bound`, `loss`, `start_loss`, 
 | `stop` | Converged | Meaning |
 |-|-|-|
 | `:within_tolerance` | yes | Another step would gain less than the tolerance. |
-| `:precision_limit` | yes | What's left to gain is lost in rounding. |
+| `:precision_limit` | yes | What's left to gain is lost in rounding, or in the model's own noise. |
 | `:stalled` | no | The derivatives promise a gain that no step delivers. Look for a wrong gradient, a kink, a noisy model or nonfinite values nearby. |
 | `:iteration_limit` | no | It took `max_iterations` steps. You can start again from its parameters. |
 
@@ -80,32 +80,43 @@ a million observations of a four-parameter curve took 1.2 s and 120 MB. 2,000 ob
 parameters took 2 s, or 0.6 s with derivatives.
 
 ## What's proved, and what's tested
-**Proved** of both calls, whatever the model returns (proved.stet, with Int observations):
-- The model and its gradient are only called with finite parameters that are within the bounds, and
-  the result's parameters are like that too.
+The proofs are of both calls, with Int observations, and start from proved.stet. What they say of a
+result leaves out a call that panics.
+
+**Proved,** whatever the model and its gradient return:
+- They're only called with finite parameters that are within the bounds, and the result's parameters
+  are like that too.
 - `loss` and `start_loss` are finite, and `loss` is never above `start_loss`. A trial is only
   accepted if its residuals are finite and its loss is lower.
 - If the model gives the same answer whenever it's asked the same question, `loss` and `start_loss`
-  are the chosen loss of the weighted residuals, at the result and at the start. The formula of each
-  loss, and adding up its terms, are only tested.
-- A fit ends if the model's calls do, and `iterations` is at most `max_iterations`.
-- A fit only says that it converged if, at its result, the undamped step promises no more than the
-  tolerance, or no one parameter promises more than a millionth of the loss plus rounding. It only
-  says `:iteration_limit` after `max_iterations` steps, and `fit_with_derivatives` never says so of
-  a result that's within the tolerance. Working out those promises is only tested.
+  are the chosen loss of the weighted residuals, at the result and at the start. Each loss's
+  formula, and adding up its terms, are only tested.
+- A fit ends if the model's calls do. `iterations` is at most `max_iterations`, and equals it if the
+  stop is `:iteration_limit`.
+- A fit only says that it converged if the point that it stops at passes one of two checks: that
+  it's within the tolerance, or that no parameter which could move promises more than a millionth of
+  the loss, plus rounding. With supplied derivatives, one that's within the tolerance always says
+  so, even on its last allowed step. The check of the tolerance, and working out the derivatives,
+  the promises and the rounding, are only tested.
 - `is_at_bound` is true of just the parameters that equal either end of their bound.
-  `undetermined()` lists just those that are `:undetectable` or `:inseparable`.
-- A parameter is `:fixed` just when its bound allows one value. One whose derivative is within ten
-  times its measured error gets no standard error.
-- Invalid options or starts are refused. Valid ones are only refused with `:residual_not_finite`,
-  `:loss_not_finite` or `:derivative_not_finite`.
+- A parameter is `:fixed` just when its bound allows one value. Otherwise it's `:undetectable` if
+  its derivative is within ten times its own error. Measuring that error is only tested.
+- `undetermined()` lists just the `:undetectable` and `:inseparable` parameters, and
+  `standard_error(j)` gives the number in a `:standard_error`, or else none.
+- Invalid options or starts are refused. Valid ones are never refused, except with
+  `:residual_not_finite`, `:loss_not_finite` or `:derivative_not_finite`. That those only come when
+  something isn't finite is only tested.
 
 **Checked on every call:** a standard error is finite and not negative, and a trial whose
 derivatives aren't finite is rejected.
 
 **Only tested:**
-- That valid input is accepted, and that nothing panics. Random, badly behaved models try these.
-- That a fit finds a minimum and gives the right reason for stopping. It's compared with five of
-  NIST's certified fits and eight of Moré, Garbow and Hillstrom's problems.
-- The standard errors, against NIST's, textbook formulas and repeated simulated experiments.
-- Which parameters are flagged.
+- That nothing panics. Random, badly behaved models try this.
+- That each loss follows its textbook formula, at scales across the whole range of floats.
+- That a fit finds a minimum. It's compared with five of NIST's certified fits and eight of Moré,
+  Garbow and Hillstrom's problems.
+- That a fit which says it converged is at a minimum. Drawn nonlinear models are judged by a
+  separate search, with and without a region where they're NaN. Kinks and crests have examples.
+- The standard errors, against NIST's, a plain version for every loss and kind of noise, and
+  repeated simulated experiments.
+- Which parameters are inseparable. The thresholds in NOTES.md are tried from both sides.
