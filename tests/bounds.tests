@@ -135,3 +135,30 @@ expect fit_line([Bound {}]) fails :wrong_bound_count
 expect fit_line([Bound {}, Bound { low: 1.0, high: -1.0 }]) fails :invalid_bound(1)
 expect fit_line([Bound { high: F64.nan() }, Bound {}]) fails :invalid_bound(0)
 expect fit_line([Bound {}, Bound { low: 1e-300 }]) fails :start_out_of_bounds(1)
+
+fn fit_rows(rows: [Row], start: [F64], options: Options, is_exact: Bool) -> Fit {
+  if not is_exact { return leastsq.fit(rows, start, row_residual, options) }
+
+  leastsq.fit_with_derivatives(
+    rows,
+    start,
+    row_residual,
+    (_, row, edit slopes) => slopes.copy_from(row.factors),
+    options,
+  )
+}
+
+// While the intercept is a little too high, the slope alone would do best to fall below 0.
+test "a trend that can't be negative is found from a start of 0" {
+  rows = List.filled_by(20, i => Row { factors: [1.0, 2000.0 + F64(i)], y: 3.0 + 0.5 * F64(i) })
+  options = Options { bounds: [Bound {}, Bound { low: 0.0 }], tolerance: 1e-4 }
+  fit = fit_rows(rows, [20.0, 0.0], options, is_exact: each(false, true))
+  expect fit.stop.is_converged and agree(fit.parameters, [-997.0, 0.5], 1e-9)
+}
+
+test "a parameter that's just inside its bound doesn't hold back one that can stand in for it" {
+  rows = [-4.0, -6.0].map(y => Row { factors: [1.0, 1.0], y })
+  options = Options { bounds: [Bound { low: 0.0 }, Bound {}] }
+  fit = fit_rows(rows, [each(1e-16, 1e-20), 0.0], options, is_exact: each(true, false))
+  expect fit.stop.is_converged and fit.loss.is_near(2.0, 1e-12) and fit.iterations < 10
+}
