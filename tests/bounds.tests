@@ -162,3 +162,51 @@ test "a parameter that's just inside its bound doesn't hold back one that can st
   fit = fit_rows(rows, [each(1e-16, 1e-20), 0.0], options, is_exact: each(true, false))
   expect fit.stop.is_converged and fit.loss.is_near(2.0, 1e-12) and fit.iterations < 10
 }
+
+// The best point has each parameter at one end of its bound or else free, so this tries every such
+// choice. The fits that it makes never meet a bound.
+fn least_loss(rows: [Row], bounds: [Bound]) -> F64 {
+  var faces: List<List<Bound>> = [[]]
+  for bound in bounds {
+    ends = [bound.low, bound.high].filter(end => end.is_finite()).map(Bound.fixed)
+    faces = faces.flat_map(face => (ends + [Bound {}]).map(choice => face + [choice]))
+  }
+
+  var least = F64.infinity()
+  for face in faces {
+    start = face.map(choice => if choice.is_fixed() { choice.low } else { 0.0 })
+    fit = fit_rows(rows, start, Options { bounds: face }, is_exact: true)
+    if every j in 0..bounds.size { bounds[j].low <= fit.parameters[j] <= bounds[j].high } {
+      least = min(least, fit.loss)
+    }
+  }
+
+  least
+}
+
+// The columns share a part that makes a narrow valley, and there may be fewer rows than columns.
+fn check_bounded_minimum(edit rng: random.Rng) {
+  count = rng.between(2, 4)
+  narrowness = 10.0.powi(rng.between(0, 6))
+  var rows = List.filled_by(rng.between(1, 8), _ => {
+    common = narrowness * rng.normal()
+    Row { factors: List.filled_by(count, _ => common + rng.normal()), y: common + rng.normal() }
+  })
+
+  rows.push(Row { factors: List.filled(count, 0.0), y: 1.0 })  // No fit is perfect.
+  bounds = List.filled_by(count, _ => Bound {
+    low: if rng.chance(0.7) { 0.0 } else { -F64.infinity() },
+    high: if rng.chance(0.3) { 1.0 } else { F64.infinity() },
+  })
+
+  start = bounds.map(_ => [0.0, 0.0, 1e-18, 0.5, 1.0][rng.below(5)])
+  tolerance = [1e-14, 1e-8, 1e-4][rng.below(3)]
+  fit = fit_rows(rows, start, Options { bounds, tolerance }, is_exact: rng.chance(0.5))
+  expect fit.stop.is_converged
+  expect fit.loss - least_loss(rows, bounds) <= (tolerance + 1e-6) * fit.loss
+}
+
+test "a bounded linear fit leaves no more than the tolerance to gain" (seed: u32) {
+  var rng = random.new(seed)
+  for _ in 0..5 { check_bounded_minimum(edit rng) }
+}
