@@ -49,7 +49,7 @@ start is outside its bounds, or if the residuals, loss or derivatives aren't fin
 | `loss` | `:squared` | Or `:huber(s)`, `:soft_l1(s)` or `:cauchy(s)`, which resist outliers. Set s to one or two times the noise in the weighted residuals. |
 | `noise` | `:from_residuals` | Standard errors are scaled by the fit's own scatter. Use `:from_weights` if each weight is exactly 1 / variance. |
 | `max_iterations` | 1000 | The most steps to take. |
-| `tolerance` | 1e-14 | Stop once another step promises less than this share of the loss. |
+| `tolerance` | 1e-14 | Stop once the best step within the bounds promises less than this share of the loss. |
 
 ## The result
 A `Fit` has `parameters`, `uncertainties`, `is_at_bound`, `loss`, `start_loss`, `iterations` and

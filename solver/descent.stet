@@ -13,9 +13,6 @@ const least_damping = 1e-30
 // Each rejection at least doubles the damping. Long before this many, a step is too short to count.
 const max_trials = 200
 
-// How often one trial is solved for as it meets bounds. A fixed limit keeps an iteration cubic.
-const max_passes = 4
-
 // A long step can lower the loss and yet strand a parameter where it has no effect, as when a rate
 // grows until its exponential vanishes. So a step that leaves a derivative with less than this
 // share of its size is refused. The minimum may really be there, so refusals are limited.
@@ -107,7 +104,7 @@ spec fn is_true_reason(
   outlook = Outlook.new(problem, point, slopes, tolerance)
   match stop {
     :within_tolerance => outlook.is_settled
-    :precision_limit => not outlook.is_settled and is_level(problem, point, slopes, outlook.moving)
+    :precision_limit => not outlook.is_settled and is_level(problem, point, slopes)
     :stalled => not outlook.is_settled
 
     // With estimated derivatives, a settled point may be a kink that a nudge could leave.
@@ -167,11 +164,7 @@ pub fn Descent.run(
       // A narrow valley is level for each parameter alone, so it also takes a finite trial to show
       // that there's nothing to gain.
       if outcome is :not_finite { return :stalled }
-      return if is_level(problem, @point, @linear, outlook.moving) {
-        :precision_limit
-      } else {
-        :stalled
-      }
+      return if is_level(problem, @point, @linear) { :precision_limit } else { :stalled }
     }
 
     @iterations += 1
@@ -244,18 +237,16 @@ fn Descent.damp_until_accepted(
 
     loss = @point.loss
     if @propose(problem, moving) is some(trial) {
-      if trial.promise > F64.epsilon() * loss {
-        outcome = @try_move(problem, trial.parameters, 0.0, residual, gradient)
-        if outcome is :accepted {
-          @damping = next_damping(@damping, (loss - @point.loss) / trial.promise)
-          return :accepted
-        }
+      if trial.promise <= F64.epsilon() * loss { break }  // More damping would promise even less.
 
-        if outcome != rejection and trial.promise > rounding_in_loss(@point, @linear) {
-          rejection = outcome
-        }
-      } else if not trial.meets_bound {
-        break  // More damping would promise even less.
+      outcome = @try_move(problem, trial.parameters, 0.0, residual, gradient)
+      if outcome is :accepted {
+        @damping = next_damping(@damping, (loss - @point.loss) / trial.promise)
+        return :accepted
+      }
+
+      if outcome != rejection and trial.promise > rounding_in_loss(@point, @linear) {
+        rejection = outcome
       }
     }
 
@@ -266,33 +257,17 @@ fn Descent.damp_until_accepted(
   rejection
 }
 
-data Trial { parameters: List<F64>, promise: F64, meets_bound: Bool }
+data Trial { parameters: List<F64>, promise: F64 }
 
-// The damped step, kept within the bounds, or none if it isn't finite. Cutting one parameter short
-// spoils the others' steps, so it's pinned at its bound and they're solved for again.
+// The damped step within the bounds, or none if it isn't finite.
 fn Descent.propose(self, problem: Problem, moving: [Int]) -> Trial? {
   claim if result is some(trial) { are_within(trial.parameters, problem.bounds) }
 
   here = @point.parameters
-  var free = copy moving, step = here.map(_ => 0.0), wanted = copy here
-  var best: Trial? = none
-  for _ in 0..max_passes {
-    @linear.complete_step(edit step, free, @damping, @scales)
-    for j in free { wanted[j] = here[j] + step[j] }
-    parameters = problem.confine(wanted) else break
-    step = List.filled_by(here.size, j => parameters[j] - here[j])
-
-    free_count = free.size
-    free.retain(j => parameters[j] == wanted[j])
-    promise = @linear.promise(step)
-    if best is none or promise > (best?.promise else promise) {
-      best = Trial { parameters, promise, meets_bound: free.size < moving.size }
-    }
-
-    if free.size == free_count { break }
-  }
-
-  best
+  move = @linear.best_move(here, problem.bounds, moving, @damping, @scales)
+  parameters = try problem.confine(move.parameters)
+  promise = @linear.promise(List.filled_by(here.size, j => parameters[j] - here[j]))
+  if promise.is_finite() { Trial { parameters, promise } } else { none }
 }
 
 // Nielsen's schedule (1999), given the share of its promise that an accepted step delivered.

@@ -1,6 +1,8 @@
 // The linear approximation of the residuals around a point, and the steps that it suggests.
 
 import math
+import ./bounded
+import ./bounds { Bound }
 import ./qr { Column, Pivoted }
 
 // Even an exact derivative is blurred by rounding, in the model and in the factorization.
@@ -64,10 +66,13 @@ pub fn Linear.new(take derivatives: List<Derivative>, residuals: [F64]) -> Linea
 pub fn Linear.separate(self, parameters: [Int]) -> Pivoted {
   claim every j in result.order { parameters.has(j) }
 
-  columns = parameters.map(j => @columns[j].map(x => x / @relative_errors[j]))
-  var pivoted = qr.pivot(columns, @target, error_margin)
+  var pivoted = qr.pivot(@in_error_units(parameters), @target, error_margin)
   pivoted.order = pivoted.order.map(k => parameters[k])
   pivoted
+}
+
+fn Linear.in_error_units(self, parameters: [Int]) -> List<Column> {
+  parameters.map(j => @columns[j].map(x => x / @relative_errors[j]))
 }
 
 // The rate at which the residuals' length falls as parameter j rises, times that length, in the
@@ -81,24 +86,49 @@ pub fn Linear.rounding(self, parameters: [F64]) -> F64 {
 
 // How much the loss should fall after a step.
 pub fn Linear.promise(self, step: [F64]) -> F64 {
-  change = @change(step)
+  var change = List.filled(@target.size, 0.0)
+  for j, column in @columns { qr.add_multiple(edit change, step[j] * @norms[j], column) }
   2.0 * math.dot(change, @target) - math.dot(change, change)
 }
 
-fn Linear.change(self, step: [F64]) -> Column {
-  var change = List.filled(@target.size, 0.0)
-  for j, column in @columns { qr.add_multiple(edit change, step[j] * @norms[j], column) }
-  change
+pub data Move {
+  parameters: List<F64>,
+  reach: F64,            // The square root of the gain.
+  redundant: List<Int>,  // These were left alone, because others could stand in for them.
 }
 
-// Sets the `moving` parameters' part of the Levenberg-Marquardt step, given the rest of it. That
-// minimizes the approximate loss plus `damping * sum((scales[j] * step[j])^2)`.
-pub fn Linear.complete_step(self, edit step: [F64], moving: [Int], damping: F64, scales: [F64]) {
-  for j in moving { step[j] = 0.0 }
-  var target = copy @target
-  qr.add_multiple(edit target, -1.0, @change(step))
+// The Levenberg-Marquardt step from `here`. It's the change in the `moving` parameters, within the
+// bounds, that minimizes the approximate loss plus `damping * sum((scales[j] * step[j])^2)`.
+pub fn Linear.best_move(
+  self,
+  here: [F64],
+  bounds: [Bound],
+  moving: [Int],
+  damping: F64 = 0.0,
+  scales: [F64] = [],
+) -> Move {
+  var columns = @in_error_units(moving), target = copy @target
+  if damping > 0.0 {
+    penalties = moving.map(j => damping.sqrt() * (scales[j] / @norms[j]) / @relative_errors[j])
+    qr.damp(edit columns, edit target, penalties)
+  }
 
-  penalties = moving.map(j => damping.sqrt() * (scales[j] / @norms[j]))
-  solution = qr.solve_damped(moving.map(j => @columns[j]), target, penalties)
-  for k, j in moving { step[j] = solution[k] / @norms[j] }
+  limits = moving.map(j => Bound {
+    low: (bounds[j].low - here[j]) * @norms[j] * @relative_errors[j],
+    high: (bounds[j].high - here[j]) * @norms[j] * @relative_errors[j],
+  })
+
+  solution = bounded.solve(columns, target, limits, error_margin)
+  var parameters = copy here, redundant = List<Int>()
+  for k, j in moving {
+    x = solution.x[k]
+    if solution.is_redundant[k] { redundant.push(j) }
+    if x != 0.0 and limits[k].touches(x) {
+      parameters[j] = if x > 0.0 { bounds[j].high } else { bounds[j].low }  // A sum could miss it.
+    } else {
+      parameters[j] += x / @relative_errors[j] / @norms[j]
+    }
+  }
+
+  Move { parameters, reach: solution.reach, redundant }
 }

@@ -27,21 +27,22 @@ simd fn reflect(edit values: [F64], normal: [F64]) {
   add_multiple(edit values, -2.0 * math.dot(normal, values), normal)
 }
 
-// Zeroes column k below the diagonal, and reflects the later columns and the target to match.
-fn eliminate(edit columns: [Column], edit target: [F64], k: Int) {
-  length = norm(columns[k][k..])
+// Zeroes column k below the diagonal, and reflects the later columns and the target to match. The
+// column must already be zero from row `end` on.
+fn eliminate(edit columns: [Column], edit target: [F64], k: Int, end: Int) {
+  length = norm(columns[k][k..end])
   if length == 0.0 { return }
 
   // This sign avoids cancellation.
   diagonal = -length.copysign(columns[k][k])
-  var normal = copy columns[k][k..]
+  var normal = copy columns[k][k..end]
   normal[0] -= diagonal
   normal_length = norm(normal)
   for edit x in normal { x /= normal_length }
 
-  for j in k + 1..columns.size { reflect(edit columns[j][k..], normal) }
-  reflect(edit target[k..], normal)
-  columns[k][k..].fill(0.0)
+  for j in k + 1..columns.size { reflect(edit columns[j][k..end], normal) }
+  reflect(edit target[k..end], normal)
+  columns[k][k..end].fill(0.0)
   columns[k][k] = diagonal
 }
 
@@ -49,7 +50,7 @@ fn eliminate(edit columns: [Column], edit target: [F64], k: Int) {
 // `columns * x` to the target changes only by a constant in its square.
 pub fn triangularize(edit columns: [Column], edit target: Column) {
   rows = min(columns.size, target.size)
-  for k in 0..rows { eliminate(edit columns, edit target, k) }
+  for k in 0..rows { eliminate(edit columns, edit target, k, target.size) }
   for edit column in columns { column = copy column[..rows] }
   target = copy target[..rows]
 }
@@ -66,50 +67,69 @@ pub fn back_substitute(triangle: [Column], target: [F64]) -> List<F64> {
   x
 }
 
-// Returns the x that minimizes |columns * x - target|^2 + sum((penalties[j] * x[j])^2).
-pub fn solve_damped(
-  take columns: List<Column>,
-  take target: Column,
-  penalties: [F64],
-) -> List<F64> {
-  require penalties.size == columns.size
+// Adds rows, so that sum((penalties[j] * x[j])^2) is added to |columns * x - target|^2.
+pub fn damp(edit columns: [Column], edit target: Column, penalties: [F64]) {
+  require penalties.size <= columns.size
 
   rows = target.size
-  for j, penalty in penalties {
-    columns[j].grow_by(penalties.size, 0.0)
-    columns[j][rows + j] = penalty
-  }
-
   target.grow_by(penalties.size, 0.0)
-  triangularize(edit columns, edit target)
-  back_substitute(columns, target)
+  for edit column in columns { column.grow_by(penalties.size, 0.0) }
+  for j, penalty in penalties { columns[j][rows + j] = penalty }
 }
 
-// The columns of a matrix, reordered so that the independent ones come first.
+// The columns of a matrix, reordered so that the ones that have been picked come first.
 pub data Pivoted {
-  order: List<Int>,  // Where each column was in the original.
-  rank: Int,
+  order: List<Int>,       // Where each column was in the original.
+  rank: Int,              // How many have been picked.
   columns: List<Column>,  // The first `rank` are triangular.
   target: Column,
 }
 
-// Repeatedly picks the column that's farthest from the span of those already picked, until none
-// is farther than `threshold`.
-pub fn pivot(take columns: List<Column>, take target: Column, threshold: F64) -> Pivoted {
-  var order = List.filled_by(columns.size, j => j), rank = 0
-  for k in 0..min(columns.size, target.size) {
-    var farthest = k, distance = 0.0
-    for j in k..columns.size {
-      remainder = norm(columns[j][k..])
-      if remainder > distance { (farthest, distance) = (j, remainder) }
+pub fn Pivoted.new(take columns: List<Column>, take target: Column) -> Pivoted {
+  Pivoted { order: List.filled_by(columns.size, j => j), rank: 0, columns, target }
+}
+
+// How far the column at position k is from the span of those that have been picked.
+pub fn Pivoted.distance(self, k: Int) -> F64 { norm(@columns[k][@rank..]) }
+
+pub fn Pivoted.pick(edit self, k: Int) {
+  @swap(@rank, k)
+  eliminate(edit @columns, edit @target, @rank, @target.size)
+  @rank += 1
+}
+
+// Undoes the pick of the column at position k, in quadratic time.
+pub fn Pivoted.put_back(edit self, k: Int) {
+  @rank -= 1
+  for i in k..@rank {
+    @swap(i, i + 1)
+    eliminate(edit @columns, edit @target, i, i + 2)
+  }
+}
+
+fn Pivoted.swap(edit self, a: Int, b: Int) {
+  @columns.swap(a, b)
+  @order.swap(a, b)
+}
+
+// Repeatedly picks the farthest column, until none is farther than `threshold`. `is_allowed` is
+// given where a column was in the original.
+pub fn Pivoted.pick_independent(edit self, threshold: F64, is_allowed: fn(Int) -> Bool) {
+  for _ in @rank..@columns.size {
+    var farthest: Int? = none, most = threshold
+    for k in @rank..@columns.size {
+      if not is_allowed(@order[k]) { continue }
+      distance = @distance(k)
+      if distance > most { (farthest, most) = (some(k), distance) }
     }
 
-    if distance <= threshold { break }
-    columns.swap(k, farthest)
-    order.swap(k, farthest)
-    eliminate(edit columns, edit target, k)
-    rank = k + 1
+    @pick(farthest else return)
   }
+}
 
-  Pivoted { order, rank, columns, target }
+// Picks the independent columns, which are farther than `threshold` from those before them.
+pub fn pivot(take columns: List<Column>, take target: Column, threshold: F64) -> Pivoted {
+  var pivoted = Pivoted.new(columns, target)
+  pivoted.pick_independent(threshold, _ => true)
+  pivoted
 }

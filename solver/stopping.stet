@@ -2,7 +2,6 @@
 
 import ./linear { Linear }
 import ./problem { Point, Problem }
-import ./qr
 
 // Where no step helps, a promise of less than this share of the squared scatter is put down to
 // noise.
@@ -16,41 +15,39 @@ pub data Outlook {
   resting: List<Int>,
 
   least_gain: F64,   // The tolerance, as an amount of loss.
-  is_settled: Bool,  // No step promises more than that.
+  is_settled: Bool,  // No step within the bounds promises more than that.
 }
 
 pub fn Outlook.new(problem: Problem, point: Point, slopes: Linear, tolerance: F64) -> Outlook {
-  separated = slopes.separate(unblocked(problem, point, slopes))
+  loose =
+    List.filled_by(point.parameters.size, j => j).filter(j => not problem.bounds[j].is_fixed())
+  detected = loose.filter(j => linear.is_informative(slopes.relative_errors[j]))
 
   // Convergence is judged by the undamped step, since a damped one can be short anywhere.
-  reachable = separated.target[..separated.rank]
+  best = slopes.best_move(point.parameters, problem.bounds, detected)
+  moving = detected.filter(j => not best.redundant.has(j))
   negligible = tolerance.sqrt() * point.scatter()
   Outlook {
-    moving: separated.order[..separated.rank],
-    resting: separated.order[separated.rank..],
+    resting: loose.filter(j => not moving.has(j)),
+    moving,
     least_gain: negligible * negligible,
-    is_settled: qr.norm(reachable) <= negligible,
+    is_settled: best.reach <= negligible,
   }
 }
 
-// The parameters that the loss isn't pressing against a bound.
-fn unblocked(problem: Problem, point: Point, slopes: Linear) -> List<Int> {
-  List.filled_by(point.parameters.size, j => j).filter(j => {
-    bound = problem.bounds[j]
-    is_unknown = not linear.is_informative(slopes.relative_errors[j])
-    not bound.is_fixed() and (is_unknown or bound.room(point.parameters[j], slopes.pull(j)) > 0.0)
-  })
-}
-
-// Says whether no parameter promises more by itself than noise could hide.
-pub fn is_level(problem: Problem, point: Point, slopes: Linear, moving: [Int]) -> Bool {
+// Says whether no parameter with a known slope promises more by itself than noise could hide.
+pub fn is_level(problem: Problem, point: Point, slopes: Linear) -> Bool {
   spec allowed = 1e-6 * (point.scatter() * point.scatter()) + rounding_in_loss(point, slopes)
-  claim result == every j in moving { lone_promise(problem, point, slopes, j) <= allowed }
+  claim result == every j, error in slopes.relative_errors {
+    if error * 10.0 < 1.0 { lone_promise(problem, point, slopes, j) <= allowed }
+  }
 
   scatter = point.scatter()
   noise = noise_share * (scatter * scatter) + rounding_in_loss(point, slopes)
-  for j in moving {
-    if not (lone_promise(problem, point, slopes, j) <= noise) { return false }
+  for j, error in slopes.relative_errors {
+    if linear.is_informative(error) and not (lone_promise(problem, point, slopes, j) <= noise) {
+      return false
+    }
   }
 
   true
