@@ -1,5 +1,7 @@
-import leastsq
-import ./models { Sample, agree, decay, decay_gradient, line, noisy_decay, samples, wobble }
+import leastsq { Bound, Fit, Options }
+import ./models {
+  Sample, agree, decay, decay_gradient, line, noisy_decay, samples, standard_errors, wobble,
+}
 
 test "estimated derivatives lead to the same fit as exact ones" {
   start = [each(0.0, 1e-300, 1.0, 1000.0), each(-0.1, 0.0, 1e-17, 3.0)]
@@ -37,6 +39,32 @@ test "a narrow peak is found far from the origin" {
     1e-7,
   )
   expect fit.stop.is_converged
+}
+
+fn fit_peak_on_slope(origin: F64) -> Fit {
+  points = samples(
+    30,
+    x => 2.0 * (-((x - 14.25) / 3.0).powi(2)).exp() + 0.05 * x + 0.01 * wobble(x),
+  ).map(s => Sample { x: origin + s.x, y: s.y })
+  start = [1.0, origin + 12.0, 5.0, 1.0, 0.1]
+  leastsq.fit(points, start, (p, s) => peak(p, s) + p[3] + p[4] * (s.x - p[1]))
+}
+
+test "a peak on a sloping baseline is the same far from the origin" {
+  near = fit_peak_on_slope(0.0)
+  far = fit_peak_on_slope(1.7e9)
+  expect far.stop.is_converged and agree([far.loss], [near.loss], 1e-6)
+  expect agree(standard_errors(far), standard_errors(near), 1e-4)
+}
+
+test "a threshold beyond all the data is undetectable, even with a bound on one side" {
+  points = samples(20, x => 1.0 + 0.1 * wobble(x))
+  options = Options { bounds: [Bound {}, Bound { high: each(50.0, 100.0) }] }
+  fit = leastsq.fit(points, [0.0, 50.0], (p, s) => p[0] + s.x * max(s.x - p[1], 0.0) - s.y, options)
+  expect fit.uncertainties[1] == :undetectable and fit.stop.is_converged
+
+  mean = leastsq.fit(points, [0.0], (p, s) => p[0] - s.y)
+  expect agree(standard_errors(fit)[..1], standard_errors(mean), 1e-6)
 }
 
 test "a line is fitted against timestamps" {
