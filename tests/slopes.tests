@@ -1,0 +1,85 @@
+// Finite differences against exact derivatives, on drawn models of one parameter. Under unit noise,
+// its standard error is one over the length of its derivatives.
+
+import leastsq { Bound, Options }
+import random
+import ./models { Sample, agree, standard_errors }
+
+type Feature = peak | wave | edge | elbow | growth | hinge | smooth_hinge
+
+// The value at t, and the slope there.
+fn Feature.at(self, t: F64) -> (F64, F64) {
+  match self {
+    :peak => ((-t * t).exp(), -2.0 * t * (-t * t).exp())
+    :wave => (t.sin(), t.cos())
+    :edge => (t.tanh(), 1.0 / t.cosh().powi(2))
+    :elbow => (t.hypot(1.0), t / t.hypot(1.0))
+    :growth => (t.exp(), t.exp())
+    :hinge => (max(t, 0.0), if t > 0.0 { 1.0 } else { 0.0 })
+    :smooth_hinge => (max(t, 0.0).powi(2), 2.0 * max(t, 0.0))
+  }
+}
+
+// A feature of width 1 on a trend. The parameter says where both are, in its own unit.
+data Curve { feature: Feature, slope: F64, bend: F64, unit: F64 }
+
+fn Curve.at(self, position: F64, x: F64) -> (F64, F64) {
+  t = x - position / @unit
+  (value, slope) = @feature.at(t)
+  (value + @slope * t + @bend * t * t, -(slope + @slope + 2.0 * @bend * t) / @unit)
+}
+
+fn power_of_ten(edit rng: random.Rng, low: F64, high: F64) -> F64 {
+  10.0.pow(low + (high - low) * rng.float())
+}
+
+fn check_slopes(
+  points: [Sample],
+  value: F64,
+  bound: Bound,
+  model: readonly fn(F64, F64) -> (F64, F64),
+) {
+  options = Options { bounds: [bound], noise: :from_weights, max_iterations: 0 }
+  estimated = leastsq.fit(points, [value], (p, s) => model(p[0], s.x).0 - s.y, options)
+  exact = leastsq.fit_with_derivatives(
+    points,
+    [value],
+    (p, s) => model(p[0], s.x).0 - s.y,
+    (p, s, edit slopes) => slopes[0] = model(p[0], s.x).1,
+    options,
+  )
+
+  if exact.uncertainties == [:undetectable] {
+    expect estimated.uncertainties == [:undetectable]
+  } else {
+    expect agree(standard_errors(estimated), standard_errors(exact), 1e-3)
+  }
+}
+
+fn check_feature(edit rng: random.Rng) {
+  curve = Curve {
+    feature: Feature.all[rng.below(Feature.all.size)],
+    slope: if rng.chance(0.3) { 0.0 } else { power_of_ten(edit rng, -2.0, 1.0) },
+    bend: if rng.chance(0.7) { 0.0 } else { power_of_ten(edit rng, -3.0, 0.0) },
+    unit: power_of_ten(edit rng, -15.0, 15.0),
+  }
+
+  origin = if rng.chance(0.2) { 0.0 } else { power_of_ten(edit rng, 0.0, 10.0) }
+  position = origin * curve.unit
+
+  // A hinge may lie beyond all the samples, and none is on its kink.
+  last = if curve.feature is :hinge | :smooth_hinge and rng.chance(0.5) { -1.25 } else { 1.25 }
+  noise = [0.0, 1e-3, 0.1][rng.below(3)]
+  points = List.filled_by(rng.between(3, 12), i => {
+    x = origin + last - 0.5 * F64(i)
+    Sample { x, y: curve.at(position, x).0 + noise * rng.normal() }
+  })
+
+  bounds = [Bound {}, Bound { low: position }, Bound { high: position + curve.unit }]
+  check_slopes(points, position, bounds[rng.below(3)], (value, x) => curve.at(value, x))
+}
+
+test "differences find the local slope of any feature, on any trend, at any origin" (seed: u32) {
+  var rng = random.new(seed)
+  for _ in 0..10 { check_feature(edit rng) }
+}
