@@ -44,6 +44,8 @@
   but seldom 0.
 - If a parameter seems to have no effect, finite differences probe it with ever longer steps, up to
   about 1e19 times its size. Give it bounds if the model can't take such values.
+- Finite differences look for the local slope of any bump or kink that's larger than rounding, and
+  than 1e-4 of the length of the residuals. A smaller one may be smoothed over as noise.
 - With finite differences, a parameter whose bounds are only a few floats apart is undetectable.
 - An outlier so large that the rest of a Huber or soft L1 loss is lost in its rounding stalls the
   fit. The Cauchy loss copes with it.

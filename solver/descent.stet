@@ -64,10 +64,7 @@ fn linearize(
     :supplied => for j, column in take problem.jacobian(point, gradient) {
       derivatives.push(Derivative.of(column) else fail FitError.derivative_not_finite(j))
     }
-    :estimated => for j in 0..point.parameters.size {
-      estimate = differences.estimate(problem, point, j, spacings.get(j), residual)
-      derivatives.push(estimate else fail FitError.derivative_not_finite(j))
-    }
+    :estimated => derivatives = differences.estimate_all(problem, point, spacings, residual)
   }
 
   Linear.new(derivatives, point.discounted_residuals())

@@ -3,9 +3,13 @@
 // No fixed rule for the step suits every model: an offset may be 1e-17 and a peak of width 1 may be
 // at 1e9. So each derivative is estimated twice, and the step is adjusted until the two agree. What
 // disagreement remains is the derivative's error, which decides what the data can determine.
+//
+// The two also agree at a step so long that it sees only a trend, and misses a peak that sits on
+// it. What gives that away is its roughness: how far the residuals at its probes are from a
+// parabola.
 
 import ./linear { Derivative, Spacing }
-import ./problem { Point, Problem }
+import ./problem { FitError, Point, Problem }
 import ./qr { Column }
 
 // Near the cube root of epsilon, which balances rounding against curvature in a well-scaled model.
@@ -20,13 +24,59 @@ const max_reused_error = 1e-6
 // How many steps are tried in each direction. They span up to 24 powers of ten.
 const max_rungs = 12
 
+// Roughness below this share of the residuals' scatter is put down to noise in the model.
+const grain_share = 1e-4
+
+// Around a perfect fit at 0, this keeps the probes clear of underflow.
+const least_grain = 1e-150
+
+// A step that's this much smoother than a longer one has got inside a feature. Noise would be as
+// rough at either.
+const smoother_share = 1e-3
+
+// A closer look divides the step by this, which isn't whole so that steps don't round alike. It has
+// enough rungs to cross all the floats.
+const closer_factor = 4.6692
+const max_closer_rungs = 1000
+
 // Where to probe, in units of the step: on both sides if possible, or else on one. The spacing is
 // uneven, since evenly spaced probes can round alike and agree on a wrong slope.
 const stencils = [[1.0, -0.618, 0.382], [1.0, 0.618, 0.382], [-1.0, -0.618, -0.382]]
 
-// Estimates the derivatives of the discounted residuals by parameter j, given the spacing that was
-// used at the previous point.
-pub fn estimate(
+// Estimates the derivatives of the discounted residuals by each parameter, given the spacings that
+// were used at the previous point, if there was one.
+pub fn estimate_all(
+  problem: Problem,
+  point: Point,
+  previous: [Spacing],
+  residual: fn([F64], Int) -> F64,
+) -> List<Derivative> {
+  var derivatives = List<Derivative>()
+  for j in 0..point.parameters.size {
+    derivative = estimate(problem, point, j, previous.get(j), residual)
+    derivatives.push(derivative else fail FitError.derivative_not_finite(j))
+  }
+
+  rounding = linear.rounding(point.parameters, derivatives.map(derivative => derivative.norm))
+  floor = Floor { rounding, grain: max(max(grain_share * point.scatter(), rounding), least_grain) }
+  for j in 0..derivatives.size {
+    if not linear.is_informative(derivatives[j].relative_error) { continue }
+    if roughness(derivatives[j]) > floor.grain {
+      look_closer(problem, point, j, edit derivatives[j], floor, residual)
+    }
+  }
+
+  derivatives
+}
+
+// The changes in the residuals that may be only rounding, and that may be only noise of any kind.
+data Floor { rounding: F64, grain: F64 }
+
+fn roughness(derivative: Derivative) -> F64 {
+  derivative.relative_error * derivative.norm * derivative.spacing.step
+}
+
+fn estimate(
   problem: Problem,
   point: Point,
   j: Int,
@@ -94,13 +144,79 @@ fn search(
   best
 }
 
+// Tries ever shorter steps, in case a rough estimate has stepped over a feature of the model.
+fn look_closer(
+  problem: Problem,
+  point: Point,
+  j: Int,
+  edit best: Derivative,
+  floor: Floor,
+  residual: fn([F64], Int) -> F64,
+) {
+  var step = best.spacing.step, shortest_known = step
+  var last_roughness = F64.infinity(), is_improving = false
+  for _ in 0..max_closer_rungs {
+    step /= closer_factor
+    Measured { derivative: trial, misfit } = measure(problem, point, j, step, residual) else return
+    if trial.norm == 0.0 {
+      if is_dead_zone(problem, point, j, shortest_known, residual) { best = trial }
+      return
+    }
+
+    is_known = linear.is_informative(trial.relative_error)
+    is_shortest = trial.spacing.step > step
+    if is_known { shortest_known = step }
+
+    // One step may round luckily, so this goes by the rougher of the last two.
+    rough = max(last_roughness, qr.norm(misfit))
+    last_roughness = qr.norm(misfit)
+    is_smoother = is_known and rough <= smoother_share * roughness(best)
+    is_inside = is_smoother and contradicts(trial, rough, best, floor)
+
+    is_improving = is_inside or (is_improving and trial.relative_error < best.relative_error)
+    if is_improving {
+      best = trial
+    } else if roughness(best) <= floor.grain or (is_smoother and rough <= floor.grain) {
+      return
+    }
+
+    if is_shortest { return }
+  }
+}
+
+// Says whether the slopes differ by more than the trial's roughness, rounding and the best one's
+// error could explain.
+fn contradicts(trial: Derivative, rough: F64, best: Derivative, floor: Floor) -> Bool {
+  blur = max(linear.error_margin * rough, floor.rounding) / trial.spacing.step
+  qr.distance(trial.column, best.column)
+    > blur + linear.error_margin * best.relative_error * best.norm
+}
+
+// Rounding and a dead zone both look flat from close up. But rounding differs at every probe,
+// whereas a dead zone puts all the far ones off by the same amount.
+fn is_dead_zone(
+  problem: Problem,
+  point: Point,
+  j: Int,
+  far_step: F64,
+  residual: fn([F64], Int) -> F64,
+) -> Bool {
+  far = measure(problem, point, j, far_step, residual) else return false
+  for share in [0.77, 0.47] {
+    nearer = measure(problem, point, j, share * far_step, residual) else return false
+    if qr.distance(nearer.misfit, far.misfit) >= smoother_share * qr.norm(far.misfit) {
+      return false
+    }
+  }
+
+  true
+}
+
 fn default_step(value: F64) -> F64 {
   // From the lower limit, the search can still climb to a step that suits a value near 1.
   relative_step * if value == 0.0 { 1.0 } else { max(value.abs(), 1e-20) }
 }
 
-// Uses the first stencil that fits the bounds and gives finite values. A parameter that has no room
-// to move has no effect, so its derivative is zero.
 fn with_step(
   problem: Problem,
   point: Point,
@@ -108,13 +224,32 @@ fn with_step(
   wanted_step: F64,
   residual: fn([F64], Int) -> F64,
 ) -> Derivative? {
+  measured = try measure(problem, point, j, wanted_step, residual)
+  measured.derivative
+}
+
+// The misfit is each residual's part of the roughness.
+data Measured { derivative: Derivative, misfit: Column }
+
+// Uses the first stencil that fits the bounds and gives finite values. A parameter that has no room
+// to move has no effect, so its derivative is zero.
+fn measure(
+  problem: Problem,
+  point: Point,
+  j: Int,
+  wanted_step: F64,
+  residual: fn([F64], Int) -> F64,
+) -> Measured? {
   value = point.parameters[j]
   bound = problem.bounds[j]
 
   // Any shorter step would round the probes together.
   shortest = max(16.0 * F64.epsilon() * value.abs(), F64.smallest_normal())
   longest = max(bound.room(value, 1.0), bound.room(value, -1.0))
-  if longest <= shortest { return Derivative.of(point.residuals.map(_ => 0.0)) }
+  if longest <= shortest {
+    zeros = point.residuals.map(_ => 0.0)
+    return Measured { derivative: try Derivative.of(zeros), misfit: zeros }
+  }
 
   step = wanted_step.clamp(shortest, longest)
   for stencil in stencils {
@@ -127,7 +262,9 @@ fn with_step(
     var disagreement = extrapolate(near, middle)
     qr.add_multiple(edit disagreement, -1.0, column)
     error = max(qr.norm(disagreement), target_error * qr.norm(column))
-    if Derivative.of(column, error, step) is some(derivative) { return derivative }
+    derivative = Derivative.of(column, error, step) else continue
+    for edit x in disagreement { x *= step }
+    return Measured { derivative, misfit: disagreement }
   }
 
   none

@@ -18,7 +18,7 @@ pub data Spacing { step: F64, relative_error: F64 }
 
 // The derivatives of all the residuals by one parameter.
 pub type Derivative {
-  column: Column,
+  pub readonly column: Column,
   pub readonly norm: F64,
   pub readonly relative_error: F64,  // At most 1, which says that nothing is known.
   pub spacing: Spacing,              // Its step is 0 if it wasn't a finite difference.
@@ -80,8 +80,8 @@ fn Linear.in_error_units(self, parameters: [Int]) -> List<Column> {
 pub fn Linear.pull(self, j: Int) -> F64 { math.dot(@columns[j], @target) }
 
 // How far rounding may move the residuals: as far as changing the parameters' last few bits would.
-pub fn Linear.rounding(self, parameters: [F64]) -> F64 {
-  math.sum_of_pairs(parameters, @norms, (value, norm) => 16.0 * F64.epsilon() * value.abs() * norm)
+pub fn rounding(parameters: [F64], norms: [F64]) -> F64 {
+  math.sum_of_pairs(parameters, norms, (value, norm) => 16.0 * F64.epsilon() * value.abs() * norm)
 }
 
 // How much the loss should fall after a step.

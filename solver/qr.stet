@@ -17,6 +17,12 @@ pub fn norm(values: [F64]) -> F64 {
   largest * math.sum_of(values, x => (x / largest) * (x / largest)).sqrt()
 }
 
+pub fn distance(a: [F64], b: [F64]) -> F64 {
+  require a.size == b.size
+
+  norm(List.filled_by(a.size, i => a[i] - b[i]))
+}
+
 pub simd fn add_multiple(edit total: [F64], factor: F64, values: [F64]) {
   require total.size == values.size
 

@@ -61,6 +61,6 @@ fn lone_promise(problem: Problem, point: Point, slopes: Linear, j: Int) -> F64 {
 }
 
 pub fn rounding_in_loss(point: Point, slopes: Linear) -> F64 {
-  shift = slopes.rounding(point.parameters)
+  shift = linear.rounding(point.parameters, slopes.norms)
   shift * (shift + 2.0 * point.scatter())
 }

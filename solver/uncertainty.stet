@@ -114,6 +114,6 @@ fn noise_level(problem: Problem, point: Point, slopes: Linear, rank: Int) -> F64
   robust_factor = mean_discount * spare / spare_curvature
 
   // Without this floor, a perfect fit would vouch for parameters that only act through rounding.
-  scatter = max(point.scatter(), slopes.rounding(point.parameters))
+  scatter = max(point.scatter(), linear.rounding(point.parameters, slopes.norms))
   robust_factor * scatter / spare.sqrt()
 }

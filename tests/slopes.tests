@@ -21,10 +21,10 @@ fn Feature.at(self, t: F64) -> (F64, F64) {
 }
 
 // A feature of width 1 on a trend. The parameter says where both are, in its own unit.
-data Curve { feature: Feature, slope: F64, bend: F64, unit: F64 }
+data Curve { feature: Feature, slope: F64, bend: F64, unit: F64, rounds_position: Bool }
 
 fn Curve.at(self, position: F64, x: F64) -> (F64, F64) {
-  t = x - position / @unit
+  t = if @rounds_position { x - position / @unit } else { (x * @unit - position) / @unit }
   (value, slope) = @feature.at(t)
   (value + @slope * t + @bend * t * t, -(slope + @slope + 2.0 * @bend * t) / @unit)
 }
@@ -37,6 +37,7 @@ fn check_slopes(
   points: [Sample],
   value: F64,
   bound: Bound,
+  tolerance: F64,
   model: readonly fn(F64, F64) -> (F64, F64),
 ) {
   options = Options { bounds: [bound], noise: :from_weights, max_iterations: 0 }
@@ -52,7 +53,7 @@ fn check_slopes(
   if exact.uncertainties == [:undetectable] {
     expect estimated.uncertainties == [:undetectable]
   } else {
-    expect agree(standard_errors(estimated), standard_errors(exact), 1e-3)
+    expect agree(standard_errors(estimated), standard_errors(exact), tolerance)
   }
 }
 
@@ -62,6 +63,7 @@ fn check_feature(edit rng: random.Rng) {
     slope: if rng.chance(0.3) { 0.0 } else { power_of_ten(edit rng, -2.0, 1.0) },
     bend: if rng.chance(0.7) { 0.0 } else { power_of_ten(edit rng, -3.0, 0.0) },
     unit: power_of_ten(edit rng, -15.0, 15.0),
+    rounds_position: rng.chance(0.5),
   }
 
   origin = if rng.chance(0.2) { 0.0 } else { power_of_ten(edit rng, 0.0, 10.0) }
@@ -76,7 +78,10 @@ fn check_feature(edit rng: random.Rng) {
   })
 
   bounds = [Bound {}, Bound { low: position }, Bound { high: position + curve.unit }]
-  check_slopes(points, position, bounds[rng.below(3)], (value, x) => curve.at(value, x))
+
+  // Probes a few floats apart can round alike, so then only the tenth in NOTES.md is promised.
+  tolerance = if curve.rounds_position and origin > 1e6 { 0.1 } else { 1e-3 }
+  check_slopes(points, position, bounds[rng.below(3)], tolerance, (value, x) => curve.at(value, x))
 }
 
 test "differences find the local slope of any feature, on any trend, at any origin" (seed: u32) {
