@@ -1,6 +1,7 @@
 import leastsq { Bound, Fit, Options }
 import ./models {
-  Sample, agree, decay, decay_gradient, line, noisy_decay, samples, standard_errors, wobble,
+  Sample, agree, decay, decay_gradient, line, line_gradient, noisy_decay, samples, standard_errors,
+  wobble,
 }
 
 test "estimated derivatives lead to the same fit as exact ones" {
@@ -65,6 +66,19 @@ test "a threshold beyond all the data is undetectable, even with a bound on one 
 
   mean = leastsq.fit(points, [0.0], (p, s) => p[0] - s.y)
   expect agree(standard_errors(fit)[..1], standard_errors(mean), 1e-6)
+}
+
+// The blank's residual is exact, so it registers a step that all the others round away.
+fn with_blank(size: F64) -> List<Sample> {
+  samples(10, x => if x == 0.0 { 0.0 } else { size * (3.0 + 2.0 * x + 0.1 * wobble(x)) })
+}
+
+test "a line is fitted to data with a blank, however small the intercept starts" {
+  (size, intercept) = each((1.0, 1e-9), (1.0, 1e-100), (1e13, 1.0), (1e13, 0.0))
+  exact = leastsq.fit_with_derivatives(with_blank(size), [intercept, 1.0], line, line_gradient)
+  fit = leastsq.fit(with_blank(size), [intercept, 1.0], line)
+  expect agree(fit.parameters, exact.parameters, 1e-7) and fit.stop.is_converged
+  expect agree(standard_errors(fit), standard_errors(exact), 1e-7)
 }
 
 test "a line is fitted against timestamps" {
