@@ -98,6 +98,15 @@ test "a model that's computed in single precision is fitted" {
   expect agree(fit.parameters, plain.parameters, 1e-4) and fit.stop.is_converged
 }
 
+test "single precision's rounding isn't mistaken for a dead zone" {
+  for count in 4..60 {
+    points = samples(count, x => if x == 0.0 { 0.0 } else { 2.1 * x + 0.1 * wobble(x) })
+    plain = leastsq.fit(points, [1.0, 1.0], line)
+    fit = leastsq.fit(points, [1.0, 1.0], (p, s) => F64(F32(p[0]) + F32(p[1]) * F32(s.x)) - s.y)
+    expect agree(standard_errors(fit), standard_errors(plain), 1e-3)
+  }
+}
+
 test "a start on a kink, or on the edge of the model's domain, moves off it" {
   points = samples(5, x => 2.0 * x)
   root = leastsq.fit(points, [0.0], (p, s) => p[0].sqrt() * s.x - s.y)

@@ -88,3 +88,34 @@ test "differences find the local slope of any feature, on any trend, at any orig
   var rng = random.new(seed)
   for _ in 0..10 { check_feature(edit rng) }
 }
+
+// Each observation rounds at its own level, and some don't depend on the parameter at all.
+data Levels { levels: List<F64>, slopes: List<F64>, is_single: Bool }
+
+fn Levels.at(self, value: F64, x: F64) -> (F64, F64) {
+  sum = @levels[Int(x)] + @slopes[Int(x)] * value
+  (if @is_single { F64(F32(sum)) } else { sum }, @slopes[Int(x)])
+}
+
+fn check_levels(edit rng: random.Rng) {
+  size = power_of_ten(edit rng, -6.0, 15.0)
+  count = rng.between(3, 12)
+  model = Levels {
+    levels: List.filled_by(count, _ => if rng.chance(0.3) { 0.0 } else { size * rng.float() }),
+    slopes: List.filled_by(count, _ => if rng.chance(0.2) { 0.0 } else { 0.1 + rng.float() }),
+    is_single: rng.chance(0.5),
+  }
+
+  value = if rng.chance(0.2) { 0.0 } else { size * power_of_ten(edit rng, -20.0, 0.0) }
+  noise = size * power_of_ten(edit rng, if model.is_single { -2.0 } else { -12.0 }, 0.0)
+  points = List.filled_by(count, i => Sample { x: F64(i), y: model.at(value, F64(i)).0 + noise })
+  bound = if rng.chance(0.5) { Bound {} } else { Bound { low: 0.0 } }
+
+  // If only one residual is rounded, its probes may round alike and hide an error of 2%.
+  check_slopes(points, value, bound, 0.03, (p, x) => model.at(p, x))
+}
+
+test "differences see every observation, however unlike their sizes are" (seed: u32) {
+  var rng = random.new(seed)
+  for _ in 0..10 { check_levels(edit rng) }
+}
