@@ -6,7 +6,7 @@
 //
 // The two also agree at a step so long that it sees only a trend, and misses a peak that sits on
 // it. What gives that away is its roughness: how far the residuals at its probes are from a
-// parabola.
+// parabola. And they agree at a step so short that only the most exact residuals register it.
 
 import ./linear { Derivative, Spacing }
 import ./problem { FitError, Point, Problem }
@@ -61,6 +61,10 @@ pub fn estimate_all(
   floor = Floor { rounding, grain: max(max(grain_share * point.scatter(), rounding), least_grain) }
   for j in 0..derivatives.size {
     if not linear.is_informative(derivatives[j].relative_error) { continue }
+    if is_faint(derivatives[j], floor) {
+      look_further(problem, point, j, edit derivatives[j], floor, residual)
+    }
+
     if roughness(derivatives[j]) > floor.grain {
       look_closer(problem, point, j, edit derivatives[j], floor, residual)
     }
@@ -74,6 +78,12 @@ data Floor { rounding: F64, grain: F64 }
 
 fn roughness(derivative: Derivative) -> F64 {
   derivative.relative_error * derivative.norm * derivative.spacing.step
+}
+
+// Says whether the step's effect is small enough for noise to hide, and shows signs of that.
+fn is_faint(derivative: Derivative, floor: Floor) -> Bool {
+  derivative.norm * derivative.spacing.step < floor.grain
+    and (derivative.column.has(0.0) or derivative.relative_error > max_reused_error)
 }
 
 fn estimate(
@@ -132,8 +142,10 @@ fn search(
         best = trial
         has_missed = false
       } else if is_close {
-        // The errors are only estimates, so one narrow miss may be chance.
-        if has_missed or error > 3.0 * best_error { break }
+        // The errors are only estimates, so one narrow miss may be chance. A step that moves the
+        // residuals by only a few floats may even be lucky by a wide margin.
+        may_be_lucky = is_growing and best_error > max_reused_error
+        if has_missed or (error > 3.0 * best_error and not may_be_lucky) { break }
         has_missed = true
       }
 
@@ -142,6 +154,32 @@ fn search(
   }
 
   best
+}
+
+// Tries a step that noise can't hide, in case a faint one only moved the most exact residuals.
+fn look_further(
+  problem: Problem,
+  point: Point,
+  j: Int,
+  edit best: Derivative,
+  floor: Floor,
+  residual: fn([F64], Int) -> F64,
+) {
+  var step = 100.0 * floor.grain / best.norm
+  for _ in 0..max_rungs {
+    if step <= best.spacing.step { return }
+    if with_step(problem, point, j, step, residual) is some(trial) {
+      if linear.is_informative(trial.relative_error) {
+        if qr.distance(best.column, trial.column) > trial.relative_error * trial.norm {
+          best = search(problem, point, j, step, residual) else trial
+        }
+
+        return
+      }
+    }
+
+    step /= 100.0
+  }
 }
 
 // Tries ever shorter steps, in case a rough estimate has stepped over a feature of the model.
@@ -153,25 +191,31 @@ fn look_closer(
   floor: Floor,
   residual: fn([F64], Int) -> F64,
 ) {
-  var step = best.spacing.step, shortest_known = step
+  var step = best.spacing.step, far_step = step
   var last_roughness = F64.infinity(), is_improving = false
   for _ in 0..max_closer_rungs {
     step /= closer_factor
     Measured { derivative: trial, misfit } = measure(problem, point, j, step, residual) else return
+    is_known = linear.is_informative(trial.relative_error)
+    has_gone_flat = loses_slopes(trial, best)
+
+    // All the probes at the far step are well beyond where any residual goes flat.
+    if is_known and not has_gone_flat { far_step = min(far_step, 10.0 * step) }
     if trial.norm == 0.0 {
-      if is_dead_zone(problem, point, j, shortest_known, residual) { best = trial }
+      if is_dead_zone(problem, point, j, far_step, residual) { best = trial }
       return
     }
 
-    is_known = linear.is_informative(trial.relative_error)
     is_shortest = trial.spacing.step > step
-    if is_known { shortest_known = step }
 
     // One step may round luckily, so this goes by the rougher of the last two.
     rough = max(last_roughness, qr.norm(misfit))
     last_roughness = qr.norm(misfit)
     is_smoother = is_known and rough <= smoother_share * roughness(best)
     is_inside = is_smoother and contradicts(trial, rough, best, floor)
+    if is_inside and has_gone_flat and not is_dead_zone(problem, point, j, far_step, residual) {
+      return
+    }
 
     is_improving = is_inside or (is_improving and trial.relative_error < best.relative_error)
     if is_improving {
@@ -190,6 +234,14 @@ fn contradicts(trial: Derivative, rough: F64, best: Derivative, floor: Floor) ->
   blur = max(linear.error_margin * rough, floor.rounding) / trial.spacing.step
   qr.distance(trial.column, best.column)
     > blur + linear.error_margin * best.relative_error * best.norm
+}
+
+// Says whether the trial left residuals unmoved in which the best one found more than its own
+// error.
+fn loses_slopes(trial: Derivative, best: Derivative) -> Bool {
+  lost =
+    List.filled_by(best.column.size, i => if trial.column[i] == 0.0 { best.column[i] } else { 0.0 })
+  qr.norm(lost) > best.relative_error * best.norm
 }
 
 // Rounding and a dead zone both look flat from close up. But rounding differs at every probe,
