@@ -27,6 +27,14 @@ test "a parameter's units don't matter, even from a start of 0" {
   expect fit.stop.is_converged
 }
 
+test "a rate in tiny units is fitted" {
+  (unit, start) = each((1e-30, 0.0), (1e-60, 1e-60))
+  plain = leastsq.fit(noisy_decay(), [1.0, 0.0], decay)
+  fit = leastsq.fit(noisy_decay(), [1.0, start], (p, s) => decay([p[0], p[1] / unit], s))
+  expect agree([fit.parameters[0], fit.parameters[1] / unit], plain.parameters, 1e-7)
+  expect fit.stop.is_converged
+}
+
 fn peak(p: [F64], s: Sample) -> F64 { p[0] * (-((s.x - p[1]) / p[2]).powi(2)).exp() - s.y }
 
 test "a narrow peak is found far from the origin" {
