@@ -62,7 +62,7 @@ fn check_feature(edit rng: random.Rng) {
     feature: Feature.all[rng.below(Feature.all.size)],
     slope: if rng.chance(0.3) { 0.0 } else { power_of_ten(edit rng, -2.0, 1.0) },
     bend: if rng.chance(0.7) { 0.0 } else { power_of_ten(edit rng, -3.0, 0.0) },
-    unit: power_of_ten(edit rng, -15.0, 15.0),
+    unit: power_of_ten(edit rng, if rng.chance(0.7) { -15.0 } else { -250.0 }, 15.0),
     rounds_position: rng.chance(0.5),
   }
 
