@@ -21,8 +21,10 @@ const target_error = 1e-10
 // With more error than this, a step is searched for at every point.
 const max_reused_error = 1e-6
 
-// How many steps are tried in each direction. They span up to 24 powers of ten.
-const max_rungs = 12
+// How many longer steps are tried. They span up to 24 powers of ten. Shorter steps can't take the
+// model anywhere new, so there are enough of those to cross all the floats.
+const max_longer_rungs = 12
+const max_shorter_rungs = 1000
 
 // Roughness below this share of the residuals' scatter is put down to noise in the model.
 const grain_share = 1e-4
@@ -34,10 +36,8 @@ const least_grain = 1e-150
 // rough at either.
 const smoother_share = 1e-3
 
-// A closer look divides the step by this, which isn't whole so that steps don't round alike. It has
-// enough rungs to cross all the floats.
+// A closer look divides the step by this, which isn't whole so that steps don't round alike.
 const closer_factor = 4.6692
-const max_closer_rungs = 1000
 
 // Where to probe, in units of the step: on both sides if possible, or else on one. The spacing is
 // uneven, since evenly spaced probes can round alike and agree on a wrong slope.
@@ -119,10 +119,12 @@ fn search(
   first_step: F64,
   residual: fn([F64], Int) -> F64,
 ) -> Derivative? {
-  var best = with_step(problem, point, j, first_step, residual)
+  first = measure(problem, point, j, first_step, residual)
+  var best = first?.derivative, is_flat = first?.is_flat() else false
   for is_growing in [false, true] {
-    var step = best?.spacing.step else first_step, is_flat = best?.norm == 0.0, has_missed = false
-    for _ in 0..max_rungs {
+    var step = best?.spacing.step else first_step, has_missed = false
+    rungs = if is_growing { max_longer_rungs } else { max_shorter_rungs }
+    for _ in 0..rungs {
       best_error = best?.relative_error else 1.0
       if best_error <= 2.0 * target_error { return best }
       if is_flat and not is_growing { break }
@@ -130,14 +132,15 @@ fn search(
       is_close = linear.is_informative(best_error)
       factor = if is_close { 10.0 } else { 100.0 }
       step = if is_growing { step * factor } else { step / factor }
-      trial = with_step(problem, point, j, step, residual) else {
-        if is_growing { break }
+      measured = measure(problem, point, j, step, residual) else {
+        if is_growing or step < shortest_step(point.parameters[j]) { break }
         continue
       }
 
+      trial = measured.derivative
       error = trial.relative_error
-      is_flat = trial.norm == 0.0
-      is_cramped = trial.spacing.step < step
+      is_flat = measured.is_flat()
+      is_last = trial.spacing.step != step  // It met a bound, or it's the shortest possible.
       if best is none or (linear.is_informative(error) and error < best_error) {
         best = trial
         has_missed = false
@@ -149,7 +152,7 @@ fn search(
         has_missed = true
       }
 
-      if is_growing and is_cramped { break }
+      if is_last { break }
     }
   }
 
@@ -165,8 +168,8 @@ fn look_further(
   floor: Floor,
   residual: fn([F64], Int) -> F64,
 ) {
-  var step = 100.0 * floor.grain / best.norm
-  for _ in 0..max_rungs {
+  var step = min(100.0 * floor.grain / best.norm, 1e19 * max(point.parameters[j].abs(), 1.0))
+  for _ in 0..max_shorter_rungs {
     if step <= best.spacing.step { return }
     if with_step(problem, point, j, step, residual) is some(trial) {
       if linear.is_informative(trial.relative_error) {
@@ -193,15 +196,16 @@ fn look_closer(
 ) {
   var step = best.spacing.step, far_step = step
   var last_roughness = F64.infinity(), is_improving = false
-  for _ in 0..max_closer_rungs {
+  for _ in 0..max_shorter_rungs {
     step /= closer_factor
-    Measured { derivative: trial, misfit } = measure(problem, point, j, step, residual) else return
+    measured = measure(problem, point, j, step, residual) else return
+    trial = measured.derivative
     is_known = linear.is_informative(trial.relative_error)
     has_gone_flat = loses_slopes(trial, best)
 
     // All the probes at the far step are well beyond where any residual goes flat.
     if is_known and not has_gone_flat { far_step = min(far_step, 10.0 * step) }
-    if trial.norm == 0.0 {
+    if measured.is_flat() {
       if is_dead_zone(problem, point, j, far_step, residual) { best = trial }
       return
     }
@@ -209,10 +213,11 @@ fn look_closer(
     is_shortest = trial.spacing.step > step
 
     // One step may round luckily, so this goes by the rougher of the last two.
-    rough = max(last_roughness, qr.norm(misfit))
-    last_roughness = qr.norm(misfit)
+    rough_here = max(qr.norm(measured.misfit), measured.blur)
+    rough = max(last_roughness, rough_here)
+    last_roughness = rough_here
     is_smoother = is_known and rough <= smoother_share * roughness(best)
-    is_inside = is_smoother and contradicts(trial, rough, best, floor)
+    is_inside = is_smoother and beats(trial, rough, best, floor)
     if is_inside and has_gone_flat and not is_dead_zone(problem, point, j, far_step, residual) {
       return
     }
@@ -228,12 +233,13 @@ fn look_closer(
   }
 }
 
-// Says whether the slopes differ by more than the trial's roughness, rounding and the best one's
-// error could explain.
-fn contradicts(trial: Derivative, rough: F64, best: Derivative, floor: Floor) -> Bool {
-  blur = max(linear.error_margin * rough, floor.rounding) / trial.spacing.step
-  qr.distance(trial.column, best.column)
-    > blur + linear.error_margin * best.relative_error * best.norm
+// Says whether the trial is surely more accurate, or differs by more than errors could explain.
+fn beats(trial: Derivative, rough: F64, best: Derivative, floor: Floor) -> Bool {
+  worst_error = max(linear.error_margin * rough, floor.rounding) / trial.spacing.step
+  best_error = best.relative_error * best.norm
+  is_sharper = best.relative_error > 2.0 * target_error and worst_error < best_error
+  is_sharper
+    or qr.distance(trial.column, best.column) > worst_error + linear.error_margin * best_error
 }
 
 // Says whether the trial left residuals unmoved in which the best one found more than its own
@@ -269,6 +275,11 @@ fn default_step(value: F64) -> F64 {
   relative_step * if value == 0.0 { 1.0 } else { max(value.abs(), 1e-20) }
 }
 
+// Any shorter step would round the probes together.
+fn shortest_step(value: F64) -> F64 {
+  max(16.0 * F64.epsilon() * value.abs(), F64.smallest_normal())
+}
+
 fn with_step(
   problem: Problem,
   point: Point,
@@ -280,8 +291,14 @@ fn with_step(
   measured.derivative
 }
 
-// The misfit is each residual's part of the roughness.
-data Measured { derivative: Derivative, misfit: Column }
+data Measured {
+  derivative: Derivative,
+  misfit: Column,  // Each residual's part of the roughness.
+  blur: F64,       // How much more roughness the probes' rounding could hide.
+}
+
+// A derivative of 0 isn't enough, since large changes can cancel.
+fn Measured.is_flat(self) -> Bool { @derivative.norm == 0.0 and @blur == 0.0 }
 
 // Uses the first stencil that fits the bounds and gives finite values. A parameter that has no room
 // to move has no effect, so its derivative is zero.
@@ -294,13 +311,11 @@ fn measure(
 ) -> Measured? {
   value = point.parameters[j]
   bound = problem.bounds[j]
-
-  // Any shorter step would round the probes together.
-  shortest = max(16.0 * F64.epsilon() * value.abs(), F64.smallest_normal())
+  shortest = shortest_step(value)
   longest = max(bound.room(value, 1.0), bound.room(value, -1.0))
   if longest <= shortest {
     zeros = point.residuals.map(_ => 0.0)
-    return Measured { derivative: try Derivative.of(zeros), misfit: zeros }
+    return Measured { derivative: try Derivative.of(zeros), misfit: zeros, blur: 0.0 }
   }
 
   step = wanted_step.clamp(shortest, longest)
@@ -313,10 +328,11 @@ fn measure(
     column = extrapolate(far, middle)
     var disagreement = extrapolate(near, middle)
     qr.add_multiple(edit disagreement, -1.0, column)
-    error = max(qr.norm(disagreement), target_error * qr.norm(column))
+    rounding = 4.0 * F64.epsilon() * max(qr.norm(far.slopes), qr.norm(middle.slopes))
+    error = max(max(qr.norm(disagreement), rounding), target_error * qr.norm(column))
     derivative = Derivative.of(column, error, step) else continue
     for edit x in disagreement { x *= step }
-    return Measured { derivative, misfit: disagreement }
+    return Measured { derivative, misfit: disagreement, blur: rounding * step }
   }
 
   none
