@@ -321,10 +321,14 @@ fn measure(
   step = wanted_step.clamp(shortest, longest)
   for stencil in stencils {
     if stencil.any(offset => step * offset.abs() > bound.room(value, offset)) { continue }
-    far = secant(problem, point, j, step * stencil[0], residual) else continue
-    middle = secant(problem, point, j, step * stencil[1], residual) else continue
-    near = secant(problem, point, j, step * stencil[2], residual) else continue
 
+    // The proof that the model stays in bounds follows each call site, so there's only one.
+    var secants = List<Secant>()
+    for offset in stencil {
+      secants.push(secant(problem, point, j, step * offset, residual) else break)
+    }
+
+    if secants is not [far, middle, near] { continue }
     column = extrapolate(far, middle)
     var disagreement = extrapolate(near, middle)
     qr.add_multiple(edit disagreement, -1.0, column)
