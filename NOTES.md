@@ -5,6 +5,10 @@
   differ. They're relative unless the caller says otherwise.
 - What of a starting guess outside its bounds? It's refused. Moving it inside would leave "never
   worse than the start" with no start to compare with.
+- Should a fit cope with data that use nearly all of a float's digits? Today the caller has to
+  center and scale them. See the rules below on rounding, weights and outliers.
+- Should a model that's noisier than rounding converge on precise data? Today it's `:stalled` if its
+  noise is over about a thousandth of the residuals, as single precision's often is.
 
 ## Rules that must always hold
 1. My fit is never worse than my starting guess, by the loss that I chose.
@@ -41,13 +45,20 @@
   noise's variance is mean(ψ(r)/r) * (m - n) * Σψ(r)² / (Σψ'(r) - n)², for m observations and n
   independent directions. With `:from_weights`, only the discount is applied.
 - The noise is never estimated as less than rounding, so a perfect fit's standard errors are tiny
-  but seldom 0.
+  but seldom 0. It also inflates those of a fit to timestamps with microsecond noise.
+- Rounding leaves out fixed parameters and the model's constants. So exact data on a large fixed
+  level can be `:stalled` at the right answer.
+- A weight that's over about 1e20 times the others hides them, and parameters that need those
+  observations are inseparable.
+- With finite differences, a breakpoint that ends exactly on an observation may be undetectable.
 - If a parameter seems to have no effect, finite differences probe it with ever longer steps, up to
-  about 1e19 times its size. Give it bounds if the model can't take such values.
+  about 1e19 times its size, or 1e19 if it's below 1. They may do the same if it has a faint effect
+  on only some observations. Give it bounds if the model can't take such values.
 - Finite differences look for the local slope of any bump or kink that's larger than rounding, and
   than 1e-4 of the length of the residuals. A smaller one may be smoothed over as noise.
 - With finite differences, a parameter whose bounds are only a few floats apart is undetectable.
 - An outlier so large that the rest of a Huber or soft L1 loss is lost in its rounding stalls the
-  fit. The Cauchy loss copes with it.
+  fit. From about 1e9 times the scale, it can already stop at `:precision_limit` a part of a
+  standard error short. The Cauchy loss copes with it.
 - The loss is a float. Residuals above about 1e154 overflow a squared loss, and those below about
   1e-160 stop the fit at `:precision_limit`. Weights can bring them into range.

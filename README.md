@@ -35,7 +35,8 @@ outlier, and a sensor calibration that gets a warning. Build it with
 
 ## Calls
 - `fit(observations, start, residual, options)` estimates derivatives by finite differences. It
-  finds its own step for each parameter, so they can be in any units.
+  finds its own step for each parameter, so they can be in any units. Only a start that's over
+  about 1e19 times too small can look undetectable, and a start of 0 counts as 1 for that.
 - `fit_with_derivatives(observations, start, residual, gradient, options)` takes yours.
   `gradient(p, observation, edit slopes)` sets `slopes[j]` to the residual's derivative by `p[j]`.
 
@@ -74,10 +75,11 @@ A `Fit` has `parameters`, `uncertainties`, `is_at_bound`, `loss`, `start_loss`, 
 and inseparable parameters. A parameter that's only poorly determined gets a large standard error.
 
 ## Cost
-With m observations and n parameters, an iteration takes O(mn² + n³) time and O(mn) memory. Finite
-differences add 3n passes over the observations, and more while they search for a step. On one core,
-a million observations of a four-parameter curve took 1.2 s and 120 MB. 2,000 observations with 500
-parameters took 2 s, or 0.6 s with derivatives.
+With m observations and n parameters, an iteration takes O(mn² + n³) time and O(mn) memory. It takes
+longer when many parameters reach or leave their bounds in one step. Finite differences add 3n
+passes over the observations, and more while they search for a step or check one. On one core, a
+million observations of a four-parameter curve took 1.4 s and 130 MB. 2,000 observations with 500
+parameters took 6 s, or 2 s with derivatives.
 
 ## What's proved, and what's tested
 The proofs are of both calls, with Int observations, and start from proved.stet. What they say of a
@@ -94,10 +96,11 @@ result leaves out a call that panics.
 - A fit ends if the model's calls do. `iterations` is at most `max_iterations`, and equals it if the
   stop is `:iteration_limit`.
 - A fit only says that it converged if the point that it stops at passes one of two checks: that
-  it's within the tolerance, or that no parameter which could move promises more than a millionth of
-  the loss, plus rounding. With supplied derivatives, one that's within the tolerance always says
-  so, even on its last allowed step. The check of the tolerance, and working out the derivatives,
-  the promises and the rounding, are only tested.
+  it's within the tolerance, or that no parameter with a known slope promises by itself more than a
+  millionth of the loss, plus rounding. With supplied derivatives, one that's within the tolerance
+  always says so, even on its last allowed step. The check of the tolerance, and working out the
+  derivatives, the promises and the rounding, are only tested. So it isn't proved that a converged
+  fit is near a minimum.
 - `is_at_bound` is true of just the parameters that equal either end of their bound.
 - A parameter is `:fixed` just when its bound allows one value. Otherwise it's `:undetectable` if
   its derivative is within ten times its own error. Measuring that error is only tested.
@@ -117,6 +120,11 @@ derivatives aren't finite is rejected.
   Garbow and Hillstrom's problems.
 - That a fit which says it converged is at a minimum. Drawn nonlinear models are judged by a
   separate search, with and without a region where they're NaN. Kinks and crests have examples.
+- That a step is the best one within the bounds. Drawn linear fits are judged against the best of
+  every face of their bounds.
+- That finite differences find the local slope. They're compared with exact derivatives on drawn
+  peaks, edges and hinges at any origin and unit, and on observations of very unlike sizes. About
+  one such feature in 100,000 is misjudged, nearly always at an origin above 1e9.
 - The standard errors, against NIST's, a plain version for every loss and kind of noise, and
   repeated simulated experiments.
 - Which parameters are inseparable. The thresholds in NOTES.md are tried from both sides.
