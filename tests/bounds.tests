@@ -165,7 +165,7 @@ test "a parameter that's just inside its bound doesn't hold back one that can st
 
 // The best point has each parameter at one end of its bound or else free, so this tries every such
 // choice. The fits that it makes never meet a bound.
-fn least_loss(rows: [Row], bounds: [Bound]) -> F64 {
+fn least_loss(rows: [Row], bounds: [Bound], handicap: fn([F64]) -> F64) -> F64 {
   var faces: List<List<Bound>> = [[]]
   for bound in bounds {
     ends = [bound.low, bound.high].filter(end => end.is_finite()).map(Bound.fixed)
@@ -177,11 +177,21 @@ fn least_loss(rows: [Row], bounds: [Bound]) -> F64 {
     start = face.map(choice => if choice.is_fixed() { choice.low } else { 0.0 })
     fit = fit_rows(rows, start, Options { bounds: face }, is_exact: true)
     if every j in 0..bounds.size { bounds[j].low <= fit.parameters[j] <= bounds[j].high } {
-      least = min(least, fit.loss)
+      least = min(least, fit.loss + handicap(fit.parameters))
     }
   }
 
   least
+}
+
+// The gain on the way to `other` that flagged derivatives could hide, if they're off by this share.
+fn hidden_gain(rows: [Row], fit: Fit, other: [F64], share: F64) -> F64 {
+  shift = math.sum_of(fit.undetermined(), j => {
+    length = math.sum_of(rows, row => row.factors[j].powi(2)).sqrt()
+    share * length * (other[j] - fit.parameters[j]).abs()
+  })
+
+  2.0 * shift * fit.loss.sqrt()
 }
 
 // The columns share a part that makes a narrow valley, and there may be fewer rows than columns.
@@ -201,9 +211,14 @@ fn check_bounded_minimum(edit rng: random.Rng) {
 
   start = bounds.map(_ => [0.0, 0.0, 1e-18, 0.5, 1.0][rng.below(5)])
   tolerance = [1e-14, 1e-8, 1e-4][rng.below(3)]
-  fit = fit_rows(rows, start, Options { bounds, tolerance }, is_exact: rng.chance(0.5))
+  is_exact = rng.chance(0.5)
+  fit = fit_rows(rows, start, Options { bounds, tolerance }, is_exact)
   expect fit.stop.is_converged
-  expect fit.loss - least_loss(rows, bounds) <= (tolerance + 1e-6) * fit.loss
+
+  // NOTES.md lets parameters be flagged as inseparable if they're this close.
+  share = if is_exact { 1e-11 } else { 1e-9 }
+  least = least_loss(rows, bounds, other => hidden_gain(rows, fit, other, share))
+  expect fit.loss - least <= (tolerance + 1e-6) * fit.loss
 }
 
 test "a bounded linear fit leaves no more than the tolerance to gain" (seed: u32) {
