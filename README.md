@@ -124,7 +124,7 @@ derivatives aren't finite is rejected.
   every face of their bounds.
 - That finite differences find the local slope. They're compared with exact derivatives on drawn
   peaks, edges and hinges at any origin and unit, and on observations of very unlike sizes. About
-  one such feature in 100,000 is misjudged, nearly always at an origin above 1e9.
+  one such feature in 100,000 is misjudged, because its probes agree by chance.
 - The standard errors, against NIST's, a plain version for every loss and kind of noise, and
   repeated simulated experiments.
 - Which parameters are inseparable. The thresholds in NOTES.md are tried from both sides.

@@ -36,6 +36,9 @@ const least_grain = 1e-150
 // rough at either.
 const smoother_share = 1e-3
 
+// A dead zone puts far probes off by amounts that are this alike, though they're rounded too.
+const dead_zone_share = 0.02
+
 // A closer look divides the step by this, which isn't whole so that steps don't round alike.
 const closer_factor = 4.6692
 
@@ -262,7 +265,7 @@ fn is_dead_zone(
   far = measure(problem, point, j, far_step, residual) else return false
   for share in [0.77, 0.47] {
     nearer = measure(problem, point, j, share * far_step, residual) else return false
-    if qr.distance(nearer.misfit, far.misfit) >= smoother_share * qr.norm(far.misfit) {
+    if qr.distance(nearer.misfit, far.misfit) >= dead_zone_share * qr.norm(far.misfit) {
       return false
     }
   }

@@ -89,6 +89,20 @@ test "differences find the local slope of any feature, on any trend, at any orig
   for _ in 0..10 { check_feature(edit rng) }
 }
 
+test "a dead zone is recognized through the rounding of a far origin" {
+  unit = 1.0367038598187909e-38
+  origin = 5678137540.003604
+  curve = Curve { feature: :smooth_hinge, slope: 0.0, bend: 0.0, unit, rounds_position: true }
+  position = origin * unit
+  points = List.filled_by(6, i => {
+    x = origin + 1.25 - 0.5 * F64(i)
+    Sample { x, y: curve.at(position, x).0 }
+  })
+
+  bound = each(Bound {}, Bound { low: position }, Bound { high: position + unit })
+  check_slopes(points, position, bound, 1e-3, (value, x) => curve.at(value, x))
+}
+
 // Each observation rounds at its own level, and some don't depend on the parameter at all.
 data Levels { levels: List<F64>, slopes: List<F64>, is_single: Bool }
 
