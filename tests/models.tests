@@ -71,3 +71,6 @@ pub fn agree(values: [F64], expected: [F64], tolerance: F64) -> Bool {
 
   true
 }
+
+// Says whether a standard error is between those of a corner's sides, to within 2%.
+pub fn is_between(error: F64, low: F64, high: F64) -> Bool { 0.98 * low <= error <= 1.02 * high }
