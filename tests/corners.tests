@@ -1,0 +1,162 @@
+// Drawn fits that end on a corner, judged by the smooth models that meet there.
+
+import leastsq { Bound, Fit, Noise, Options }
+import random
+import ./models { Sample, all_losses, is_between }
+
+table Shape   | others: List<F64> {
+  hinge       | []
+  vee         | []
+  saturation  | [0.2]
+  on_a_trend  | [0.5]
+  two_lines   | [-0.5]  // Every parameter moves the corner.
+  split_place | [0.5]   // Two parameters move it in opposite ways, and are inseparable.
+  scaled_ramp | [1.5]   // Three parameters are inseparable, and only two of them move it.
+  trough      | [2.0]   // It has two corners, which share their parameters.
+}
+
+// Parameters that put a corner at `place`. They begin with a level, a slope and a position.
+fn Shape.truth(self, level: F64, slope: F64, place: F64) -> List<F64> {
+  position = match self {
+    :hinge | :vee | :saturation | :on_a_trend => place
+    :two_lines => level + (@others[0] - slope) * place
+    :split_place => place + @others[0]
+    :scaled_ramp => place * @others[0]
+    :trough => place - @others[0]
+  }
+
+  [level, slope, position] + @others
+}
+
+// The model has a corner where either of these is 0.
+fn Shape.gaps(self, p: [F64], x: F64) -> [F64; 2] {
+  match self {
+    :hinge | :vee | :saturation | :on_a_trend => [x - p[2], 1.0]
+    :two_lines => [p[2] + p[1] * x - (p[0] + p[3] * x), 1.0]
+    :split_place => [x - p[2] + p[3], 1.0]
+    :scaled_ramp => [p[3] * x - p[2], 1.0]
+    :trough => [x - p[2] - p[3], p[2] - p[3] - x]
+  }
+}
+
+// The smooth piece of the model in which the given gaps are above 0.
+fn Shape.piece(self, p: [F64], x: F64, is_open: [Bool; 2]) -> F64 {
+  gaps = @gaps(p, x)
+  ramp = if is_open[0] { gaps[0] } else { 0.0 }
+  p[0] + match self {
+    :hinge | :split_place | :scaled_ramp => p[1] * ramp
+    :vee => p[1] * (2.0 * ramp - gaps[0])
+    :saturation => p[1] * ramp / (1.0 + p[3] * ramp)
+    :on_a_trend => p[1] * ramp + p[3] * gaps[0]
+    :two_lines => p[3] * x + ramp
+    :trough => p[1] * (ramp + if is_open[1] { gaps[1] } else { 0.0 })
+  }
+}
+
+fn Shape.at(self, p: [F64], x: F64) -> F64 {
+  gaps = @gaps(p, x)
+  @piece(p, x, [gaps[0] > 0.0, gaps[1] > 0.0])
+}
+
+// The fitted parameters are the shape's, each in a unit of its own.
+data Experiment {
+  shape: Shape,
+  units: List<F64>,
+  points: List<Sample>,
+  start: List<F64>,
+  options: Options,
+}
+
+fn Experiment.plain(self, p: [F64]) -> List<F64> { List.filled_by(p.size, j => p[j] / @units[j]) }
+
+fn Experiment.fit(self) -> Fit {
+  leastsq.fit(@points, @start, (p, s) => {
+    for j, bound in @options.bounds { expect bound.low <= p[j] <= bound.high }
+    @shape.at(@plain(p), s.x) - s.y
+  }, @options)
+}
+
+// Differences may not tell a gap that's less than this from a corner.
+const on_corner = 0.02
+
+// Describes the result once for each side, with every observation held to one smooth piece. All of
+// them have the result's own residuals.
+fn Experiment.sides(self, fit: Fit) -> List<Fit> {
+  options = Options { ..@options, bounds: [], max_iterations: 0 }
+  end = @plain(fit.parameters)
+  var sides = List<Fit>()
+  for first in [-on_corner, on_corner] {
+    for second in [-on_corner, on_corner] {
+      sides.push(
+        leastsq.fit(@points, fit.parameters, (p, s) => {
+          gaps = @shape.gaps(end, s.x)
+          is_open = [gaps[0] > first, gaps[1] > second]
+          offset = @shape.at(end, s.x) - @shape.piece(end, s.x, is_open)
+          @shape.piece(@plain(p), s.x, is_open) + offset - s.y
+        }, options)
+      )
+    }
+  }
+
+  sides
+}
+
+fn draw_experiment(edit rng: random.Rng) -> Experiment {
+  shape = Shape.all[rng.below(Shape.all.size)]
+  place = [0.0, 1.0, 7.0, -30.0, 2000.0][rng.below(5)]
+  (level, slope) = (rng.normal(), 1.0 + 2.0 * rng.float())
+  truth = shape.truth(level, slope, place)
+  noise = [0.0, 1e-5, 0.01, 0.1, 0.1][rng.below(5)]
+  var points = List<Sample>()
+  for i in -rng.between(7, 9)..rng.between(4, 9) {
+    x = place + F64(i)
+    gaps = shape.gaps(truth, x)
+
+    // A low observation draws the corner onto itself.
+    dip = if gaps.any(gap => gap.abs() < on_corner) { 3.0 * noise } else { 0.0 }
+    y = shape.at(truth, x) - dip
+    repeats = if rng.chance(0.2) { 2 } else { 1 }
+    for _ in 0..repeats { points.push(Sample { x, y: y + noise * rng.normal() }) }
+  }
+
+  units = truth.map(_ => if rng.chance(0.5) { 1.0 } else { 10.0.pow(20.0 * rng.float() - 10.0) })
+  miss = if rng.chance(0.3) { 0.0 } else { rng.float() - 0.5 }
+  guess = shape.truth(level + miss, slope + miss, place + miss)
+  start = List.filled_by(truth.size, j => guess[j] * units[j])
+  bounds = List.filled_by(truth.size, j => {
+    room = [0.0, 1e-7, 1e-3, 0.3, 10.0][rng.below(5)]
+    match rng.below(8) {
+      0 => Bound { low: (min(guess[j], truth[j]) - room) * units[j] }
+      1 => Bound { high: (max(guess[j], truth[j]) + room) * units[j] }
+      else => Bound {}
+    }
+  })
+
+  options = Options {
+    bounds,
+    weights: if rng.chance(0.5) { [] } else { points.map(_ => 10.0.pow(2.0 * rng.float() - 1.0)) },
+    loss: all_losses(max(3.0 * noise, 1e-5))[rng.below(4)],
+    noise: Noise.all[rng.below(2)],
+    max_iterations: 100,
+  }
+
+  Experiment { shape, units, points, start, options }
+}
+
+// Returns the parameters whose uncertainty isn't one that the sides allow.
+fn misjudged(fit: Fit, sides: [Fit]) -> List<Int> {
+  List.filled_by(fit.parameters.size, j => j).filter(j => {
+    errors = sides.filter_map(side => side.standard_error(j)).sorted()
+    match fit.standard_error(j) {
+      some(error) => errors.is_empty() or not is_between(error, errors[0], errors[errors.size - 1])
+      none => errors.size == sides.size
+    }
+  })
+}
+
+test "an error is between the sides', and what no side determines is flagged" (seed: u32) {
+  var rng = random.new(seed)
+  experiment = draw_experiment(edit rng)
+  fit = experiment.fit()
+  expect misjudged(fit, experiment.sides(fit)) == []
+}
