@@ -17,6 +17,8 @@
 4. A parameter that my data can't detect, or can't tell from others, is flagged and gets no
    standard error. The other parameters keep theirs.
 5. A fit always ends, and it doesn't say that it converged when it only gave up.
+6. A parameter that my data determine from both sides of a corner gets a standard error, and the
+   corner doesn't make my fit look more precise than either side does.
 
 ## Other rules
 - The loss is the plain sum over observations, with no factor of 1/2. A robust loss is applied to
@@ -50,7 +52,12 @@
   level can be `:stalled` at the right answer.
 - A weight that's over about 1e20 times the others hides them, and parameters that need those
   observations are inseparable.
-- With finite differences, a breakpoint that ends exactly on an observation may be undetectable.
+- A corner's sides only decide the flags and standard errors. They don't change where or why a fit
+  stops. Each side has its own degrees of freedom.
+- A fit that ends too near a corner for its differences to resolve counts as on it.
+- On several corners at once, two opposite sides are compared, and not every combination. If only
+  parameters at their bounds move a corner, one side is used.
+- A step or a cusp has no slope on one side, so it isn't a corner. Its parameter is usually flagged.
 - If a parameter seems to have no effect, finite differences probe it with ever longer steps, up to
   about 1e19 times its size, or 1e19 if it's below 1. They may do the same if it has a faint effect
   on only some observations. Give it bounds if the model can't take such values.

@@ -74,10 +74,20 @@ A `Fit` has `parameters`, `uncertainties`, `is_at_bound`, `loss`, `start_loss`, 
 `fit.standard_error(j)` returns the number or none, and `fit.undetermined()` lists the undetectable
 and inseparable parameters. A parameter that's only poorly determined gets a large standard error.
 
+### Corners
+A fit often ends on a corner of its model, as when the breakpoint in `max(0, x - breakpoint)` lands
+on an observation. The derivatives differ on its two sides, and `fit` gives each parameter **the
+worse of the two verdicts**. That's the larger standard error if both sides determine it, and a flag
+if only one does. A side that a bound shuts out, or all but shuts out, doesn't count. This holds
+even if the fit says `:stalled`, as it may on a corner. `fit_with_derivatives` believes your
+gradient, so it describes whichever side that gives.
+
 ## Cost
 With m observations and n parameters, an iteration takes O(mn² + n³) time and O(mn) memory. It takes
 longer when many parameters reach or leave their bounds in one step. Finite differences add 3n
-passes over the observations, and more while they search for a step or check one. On one core, a
+passes over the observations, and more while they search for a step or check one. At the end of a
+fit, looking for a corner takes about a dozen passes for each derivative that's in doubt, and one
+for each parameter at a bound. A corner that's found takes at least 18n more. On one core, a
 million observations of a four-parameter curve took 1.4 s and 130 MB. 2,000 observations with 500
 parameters took 6 s, or 2 s with derivatives.
 
@@ -103,7 +113,11 @@ result leaves out a call that panics.
   fit is near a minimum.
 - `is_at_bound` is true of just the parameters that equal either end of their bound.
 - A parameter is `:fixed` just when its bound allows one value. Otherwise it's `:undetectable` if
-  its derivative is within ten times its own error. Measuring that error is only tested.
+  its derivative, or at a corner either side's, is within ten times its own error. Measuring that
+  error is only tested.
+- Of the sides that were found at a corner, a parameter gets the verdict of one. It only gets a
+  standard error if each of them gives it one, and then it's the largest. Finding the corner and its
+  sides' derivatives is only tested. Supplied derivatives are used as they are.
 - `undetermined()` lists just the `:undetectable` and `:inseparable` parameters, and
   `standard_error(j)` gives the number in a `:standard_error`, or else none.
 - Invalid options or starts are refused. Valid ones are never refused, except with
@@ -127,4 +141,7 @@ derivatives aren't finite is rejected.
   one such feature in 100,000 is misjudged, because its probes agree by chance.
 - The standard errors, against NIST's, a plain version for every loss and kind of noise, and
   repeated simulated experiments.
+- The flags and errors at a corner. Drawn fits of eight shapes are judged by the smooth models that
+  meet there. About one in 6,000 is misjudged, mostly with a bound or a second corner close by, or
+  with exact data. A noisy model's corner can be missed, and very rarely its noise passes for one.
 - Which parameters are inseparable. The thresholds in NOTES.md are tried from both sides.

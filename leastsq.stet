@@ -3,6 +3,7 @@
 pub module
 
 import ./solver/bounds
+import ./solver/corners
 import ./solver/descent { Descent }
 import ./solver/losses
 import ./solver/problem { Derivatives, Problem }
@@ -125,9 +126,10 @@ fn solve(
   // And so it is at the result.
   proof task.keeps_loss(observation_count, options, parameters, residual)
 
+  sides = corners.sides_at(task, search.point, search.linear, residual)
   Fit {
     parameters,
-    uncertainties: uncertainty.assess(task, search.point, search.linear),
+    uncertainties: uncertainty.assess_sides(task, search.point, sides),
     is_at_bound: List.filled_by(parameters.size, j => task.bounds[j].touches(parameters[j])),
     loss: search.point.loss,
     start_loss,

@@ -19,3 +19,6 @@ pub spec fn are_within(parameters: [F64], bounds: [Bound]) -> Bool {
 pub fn Bound.room(self, value: F64, sign: F64) -> F64 {
   if sign > 0.0 { @high - value } else { value - @low }
 }
+
+// How far a value can move either way.
+pub fn Bound.least_room(self, value: F64) -> F64 { min(@high - value, value - @low) }

@@ -60,8 +60,7 @@ pub fn estimate_all(
     derivatives.push(derivative else fail FitError.derivative_not_finite(j))
   }
 
-  rounding = linear.rounding(point.parameters, derivatives.map(derivative => derivative.norm))
-  floor = Floor { rounding, grain: max(max(grain_share * point.scatter(), rounding), least_grain) }
+  floor = Floor.at(point, derivatives.map(derivative => derivative.norm))
   for j in 0..derivatives.size {
     if not linear.is_informative(derivatives[j].relative_error) { continue }
     if is_faint(derivatives[j], floor) {
@@ -77,7 +76,12 @@ pub fn estimate_all(
 }
 
 // The changes in the residuals that may be only rounding, and that may be only noise of any kind.
-data Floor { rounding: F64, grain: F64 }
+pub data Floor { rounding: F64, grain: F64 }
+
+pub fn Floor.at(point: Point, norms: [F64]) -> Floor {
+  rounding = linear.rounding(point.parameters, norms)
+  Floor { rounding, grain: max(max(grain_share * point.scatter(), rounding), least_grain) }
+}
 
 fn roughness(derivative: Derivative) -> F64 {
   derivative.relative_error * derivative.norm * derivative.spacing.step
@@ -171,7 +175,7 @@ fn look_further(
   floor: Floor,
   residual: fn([F64], Int) -> F64,
 ) {
-  var step = min(100.0 * floor.grain / best.norm, 1e19 * max(point.parameters[j].abs(), 1.0))
+  var step = min(100.0 * floor.grain / best.norm, longest_step(point.parameters[j]))
   for _ in 0..max_shorter_rungs {
     if step <= best.spacing.step { return }
     if with_step(problem, point, j, step, residual) is some(trial) {
@@ -247,7 +251,7 @@ fn beats(trial: Derivative, rough: F64, best: Derivative, floor: Floor) -> Bool 
 
 // Says whether the trial left residuals unmoved in which the best one found more than its own
 // error.
-fn loses_slopes(trial: Derivative, best: Derivative) -> Bool {
+pub fn loses_slopes(trial: Derivative, best: Derivative) -> Bool {
   lost =
     List.filled_by(best.column.size, i => if trial.column[i] == 0.0 { best.column[i] } else { 0.0 })
   qr.norm(lost) > best.relative_error * best.norm
@@ -279,11 +283,13 @@ fn default_step(value: F64) -> F64 {
 }
 
 // Any shorter step would round the probes together.
-fn shortest_step(value: F64) -> F64 {
+pub fn shortest_step(value: F64) -> F64 {
   max(16.0 * F64.epsilon() * value.abs(), F64.smallest_normal())
 }
 
-fn with_step(
+pub fn longest_step(value: F64) -> F64 { 1e19 * max(value.abs(), 1.0) }
+
+pub fn with_step(
   problem: Problem,
   point: Point,
   j: Int,
@@ -346,9 +352,9 @@ fn measure(
 }
 
 // The discounted residuals' average slopes between the point and a probe.
-data Secant { offset: F64, slopes: Column }
+pub data Secant { offset: F64, slopes: Column }
 
-fn secant(
+pub fn secant(
   problem: Problem,
   point: Point,
   j: Int,

@@ -275,6 +275,18 @@ pub fn Problem.evaluate(self, parameters: [F64], residual: fn([F64], Int) -> F64
   Point { parameters, residuals, discounts: residuals.map(r => losses.discount(@loss, r)), loss }
 }
 
+// A nearby point that keeps the center's discounts, so that their derivatives can be compared.
+pub fn Problem.evaluate_beside(
+  self,
+  center: Point,
+  parameters: [F64],
+  residual: fn([F64], Int) -> F64,
+) -> Point {
+  proved require are_within(parameters, @bounds)
+
+  Point { ..@evaluate(parameters, residual), discounts: center.discounts }
+}
+
 // The residuals of the plain least squares problem that stands in for the loss around this point.
 pub fn Point.discounted_residuals(self) -> Column {
   List.filled_by(@residuals.size, i => @discounts[i] * @residuals[i])

@@ -27,8 +27,47 @@ pub Uncertainty is Shown {
   }
 }
 
+// Gives each parameter the worst of its verdicts on the sides of a corner. A smooth point has one
+// side.
+pub fn assess_sides(problem: Problem, point: Point, sides: [Linear]) -> List<Uncertainty> {
+  require sides.size > 0
+
+  claim result.size == problem.bounds.size
+  claim every j, bound in problem.bounds { (result[j] == :fixed) == (bound.low == bound.high) }
+
+  // No side may doubt a parameter that gets an error, or give it a larger one.
+  claim every j, verdict in result {
+    if verdict is :standard_error(error) {
+      every side in sides {
+        assess(problem, point, side)[j] is :standard_error(own) and own <= error
+      }
+    }
+  }
+
+  // Every verdict is some side's, so a parameter that they all determine isn't flagged.
+  claim every j, verdict in result {
+    sides.any(side => assess(problem, point, side)[j] == verdict)
+  }
+
+  var worst = assess(problem, point, sides[0])
+  for side in sides[1..] {
+    verdicts = assess(problem, point, side)
+    worst = List.filled_by(worst.size, j => worse(worst[j], verdicts[j]))
+  }
+
+  worst
+}
+
+fn worse(a: Uncertainty, b: Uncertainty) -> Uncertainty {
+  match (a, b) {
+    (:standard_error(x), :standard_error(y)) => if x < y { b } else { a }
+    (:standard_error(_), _) | (_, :undetectable) | (:unknown_noise, :inseparable) => b
+    else => a
+  }
+}
+
 // Returns one for each parameter. A parameter that's at a bound is treated as if it could cross it.
-pub fn assess(problem: Problem, point: Point, slopes: Linear) -> List<Uncertainty> {
+fn assess(problem: Problem, point: Point, slopes: Linear) -> List<Uncertainty> {
   claim result.size == problem.bounds.size
   claim every j, bound in problem.bounds { (result[j] == :fixed) == (bound.low == bound.high) }
 

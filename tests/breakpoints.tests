@@ -32,6 +32,10 @@ test "a slope and a breakpoint on an observation are separable" {
 test "a breakpoint on an observation doesn't shrink the slope's error" {
   fit = leastsq.fit(measured(rises_at_8), start, threshold)
   check_minimum(fit, [0.9818, 2.0364, 8.0], 2.68545)
+  check_errors_at_8(fit)
+}
+
+fn check_errors_at_8(fit: Fit) {
   check_error(fit, 0, 0.1821, 0.1931)
   check_error(fit, 1, 0.2443, 0.3863)
   check_error(fit, 2, 0.2436, 0.4194)
@@ -68,4 +72,103 @@ test "a breakpoint that's bounded beyond the data is undetectable, and so is its
   fit = leastsq.fit(measured(rises_at_4), [0.0, 1.0, 15.0], threshold, options)
   expect fit.stop.is_converged and fit.uncertainties[1..] == [:undetectable, :undetectable]
   expect agree([fit.parameters[0], standard_errors(fit)[0]], [5.667, 1.558], 1e-3)
+}
+
+test "a corner gives each parameter the larger of its two errors" {
+  bound = each(Bound {}, Bound { high: 20.0 }, Bound { low: 0.0, high: 11.0 })
+  options = Options { bounds: [Bound {}, Bound {}, bound] }
+  fit = leastsq.fit(measured(rises_at_8), start, threshold, options)
+  expect agree(standard_errors(fit), [0.1931, 0.3863, 0.4194], 1e-3)
+}
+
+fn describe(parameters: [F64], bound: Bound = Bound {}) -> Fit {
+  options = Options { bounds: [Bound {}, Bound {}, bound], max_iterations: 0 }
+  leastsq.fit(measured(rises_at_8), parameters, (p, s) => {
+    expect bound.low <= p[2] <= bound.high
+    threshold(p, s)
+  }, options)
+}
+
+test "a parameter that only one side determines is flagged" {
+  // Below the first observation the breakpoint is just a second level.
+  expect describe([1.0, 2.0, 0.0]).uncertainties is [:inseparable, :standard_error(_), :inseparable]
+
+  // Above the last but one it shares one observation with the slope, and then it has none.
+  expect describe([1.0, 2.0, 10.0]).uncertainties
+    is [:standard_error(_), :inseparable, :inseparable]
+  expect describe([1.0, 2.0, 11.0], each(Bound {}, Bound { low: 0.0, high: 11.1 })).uncertainties
+    is [:standard_error(_), :undetectable, :undetectable]
+}
+
+const minimum_at_8 = [54.0 / 55.0, 112.0 / 55.0, 8.0]
+
+test "a side that a bound shuts out doesn't count" {
+  below = describe(minimum_at_8, Bound { high: 8.0 })
+  expect agree(standard_errors(below), [0.1931, 0.2443, 0.2436], 1e-3)
+  above = describe(minimum_at_8, Bound { low: 8.0 })
+  expect agree(standard_errors(above), [0.1821, 0.3863, 0.4194], 1e-3)
+}
+
+test "a corner is found between close bounds" {
+  bound = Bound { low: 8.0 - each(1e-8, 1e-4, 1.0), high: 8.0 + each(1e-8, 1e-4, 1.0) }
+  check_errors_at_8(describe(minimum_at_8, bound))
+}
+
+test "a corner is found far from the origin, and in single precision" {
+  origin = each(1e3, 1e6, 1.8e9)
+  points = measured(rises_at_8).map(s => Sample { x: origin + s.x, y: s.y })
+  far = leastsq.fit(points, [0.0, 1.0, origin + 5.5], threshold)
+  single = leastsq.fit(measured(rises_at_8), start, (p, s) => {
+    F64(F32(p[0]) + F32(p[1]) * max(0.0, F32(s.x) - F32(p[2]))) - s.y
+  })
+
+  check_errors_at_8(far)
+  check_errors_at_8(single)
+}
+
+test "a parameter that only has an effect beside the corner is still undetectable" {
+  // The amplitude would have to be negative, so it ends at 0.
+  fit = leastsq.fit(measured(rises_at_8), [each(0.0, 1e-17), 0.1], (p, s) => {
+    p[0].abs() * (p[1] * s.x).exp() + s.y
+  })
+
+  expect fit.stop.is_converged and fit.uncertainties is [:standard_error(_), :undetectable]
+}
+
+test "unused and fixed parameters stay as they are at a corner" {
+  options = Options { bounds: [Bound {}, Bound {}, Bound {}, Bound {}, Bound.fixed(1.0)] }
+  fit = leastsq.fit(
+    measured(rises_at_8),
+    [0.0, 1.0, 5.5, 1.0, 1.0],
+    (p, s) => p[4] * threshold(p, s),
+    options,
+  )
+  expect fit.uncertainties[3..] == [:undetectable, :fixed]
+  expect agree(standard_errors(fit)[..3], [0.1931, 0.3863, 0.4194], 1e-3)
+}
+
+test "supplied derivatives are believed at a corner" {
+  fit = leastsq.fit_with_derivatives(
+    measured(rises_at_8),
+    minimum_at_8,
+    threshold,
+    (p, s, edit slopes) => {
+      slopes[0] = 1.0
+      if s.x >= p[2] { (slopes[1], slopes[2]) = (s.x - p[2], -p[1]) }
+    },
+    Options { max_iterations: 0 },
+  )
+
+  expect agree(standard_errors(fit), [0.1931, 0.2443, 0.2436], 1e-3)
+}
+
+test "a corner is found where two parameters meet at their bounds" {
+  options = Options { bounds: [Bound { low: 0.0 }, Bound { low: 0.0 }], noise: :from_weights }
+  fit = leastsq.fit(
+    [0, 1],
+    [0.0, 0.0],
+    (p, i) => 1.0 + [p[0] + p[1], (p[0] - p[1]).abs()][i],
+    options,
+  )
+  expect fit.stop.is_converged and agree(standard_errors(fit), [0.5.sqrt(); 2], 1e-6)
 }

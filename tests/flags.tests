@@ -95,16 +95,22 @@ test "inseparable parameters use one degree of freedom between them" {
   expect agree(standard_errors(fit)[2..], [(1.0 / spare).sqrt()], 1e-9)
 }
 
-// The slope differs by twice `bend` across 0, so differences of any length disagree alike.
-fn describe_kink(bend: F64) -> Fit {
+fn describe_at_zero(curve: fn(F64) -> F64) -> Fit {
   options = Options { noise: :from_weights, max_iterations: 0 }
-  leastsq.fit([0.0], [0.0], (p, y) => p[0] + bend * p[0].abs() - y, options)
+  leastsq.fit([0.0], [0.0], (p, y) => curve(p[0]) - y, options)
 }
 
 test "a parameter is detected until its derivative's error is a tenth of its size" {
-  // Differences measure an error of 9.4% for the first, and 10.4% for the second.
-  expect agree(standard_errors(describe_kink(0.19)), [1.0], 0.1)
-  expect describe_kink(0.21).uncertainties == [:undetectable]
+  // These have no slope on either side, and differences of any length disagree alike. They measure
+  // an error of 9.6% for the first, and 10.4% for the second.
+  expect describe_at_zero(x => x.abs().pow(0.81).copysign(x)).standard_error(0) is not none
+  expect describe_at_zero(x => x.abs().pow(0.795).copysign(x)).uncertainties == [:undetectable]
+}
+
+test "the jump at a corner doesn't count as its derivative's error" {
+  bend = each(1e-3, 0.19, 0.21, 0.99, -0.5)
+  fit = describe_at_zero(x => x + bend * x.abs())
+  expect agree(standard_errors(fit), [1.0 / (1.0 - bend.abs())], 1e-6)
 }
 
 fn describe_faint(slope: F64, noise: Noise) -> Fit {

@@ -133,3 +133,22 @@ test "differences see every observation, however unlike their sizes are" (seed: 
   var rng = random.new(seed)
   for _ in 0..10 { check_levels(edit rng) }
 }
+
+test "single precision's rounding near a bound isn't mistaken for a corner" {
+  var rng = random.new(each(1, 8))
+  for _ in 0..10 { check_levels(edit rng) }
+}
+
+test "slopes that overflow aren't mistaken for a corner" {
+  unit = 1.8306461544352618e-239
+  origin = 4.798753534347183
+  curve = Curve { feature: :smooth_hinge, slope: 0.46, bend: 0.0, unit, rounds_position: false }
+  position = origin * unit
+  noise = 1e-3 * 1.02.powi(each(0..100))
+  points = List.filled_by(12, i => {
+    x = origin - 1.25 - 0.5 * F64(i)
+    Sample { x, y: curve.at(position, x).0 + noise }
+  })
+
+  check_slopes(points, position, Bound {}, 1e-3, (value, x) => curve.at(value, x))
+}
