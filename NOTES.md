@@ -1,14 +1,7 @@
 # Notes
 
 ## Open questions about the spec
-- Are weights relative, or exactly 1/variance? The spec doesn't say, and the standard errors
-  differ. They're relative unless the caller says otherwise.
-- What of a starting guess outside its bounds? It's refused. Moving it inside would leave "never
-  worse than the start" with no start to compare with.
-- Should a fit cope with data that use nearly all of a float's digits? Today the caller has to
-  center and scale them. See the rules below on rounding, weights and outliers.
-- Should a model that's noisier than rounding converge on precise data? Today it's `:stalled` if its
-  noise is over about a thousandth of the residuals, as single precision's often is.
+None.
 
 ## Rules that must always hold
 1. My fit is never worse than my starting guess, by the loss that I chose.
@@ -38,8 +31,9 @@
   imitate, are within 10 times their own error. That error is at least 1e-12 of their size if
   they're supplied. For finite differences it's measured, and is at least 1e-10.
 - A standard error too large for a float makes its parameter undetectable.
-- Inseparable parameters end at one of their equally good combinations, which is often one that
-  leaves some of them where they started.
+- A fit doesn't look for gains along a direction that it can't separate, so some inseparable
+  parameters often stay where they started. If they only nearly cancel, another combination of them
+  may have a far lower loss, though the fit says that it converged.
 - The degrees of freedom are the observations with a weight above 0, less the number of independent
   directions in the parameters. A parameter at a bound counts, and a fixed one doesn't.
 - Under a robust loss, standard errors follow Huber's variance, with outliers' derivatives
@@ -48,6 +42,8 @@
   independent directions. With `:from_weights`, only the discount is applied.
 - The noise is never estimated as less than rounding, so a perfect fit's standard errors are tiny
   but seldom 0. It also inflates those of a fit to timestamps with microsecond noise.
+- A model that's noisier than rounding may be `:stalled`. That happens once its noise is over about
+  a thousandth of the residuals, as single precision's often is.
 - Rounding leaves out fixed parameters and the model's constants. So exact data on a large fixed
   level can be `:stalled` at the right answer.
 - A weight that's over about 1e20 times the others hides them, and parameters that need those

@@ -52,6 +52,15 @@ start is outside its bounds, or if the residuals, loss or derivatives aren't fin
 | `max_iterations` | 1000 | The most steps to take. |
 | `tolerance` | 1e-14 | Stop once the best step within the bounds promises less than this share of the loss. |
 
+### Center and scale your data
+A fit can't cope with data that use nearly all of a float's digits, so center and scale them first.
+With timestamps near 1.8e9, fit `p[0] + p[1] * (t - 1.8e9)`, and not `p[0] + p[1] * t`.
+
+**A fit with inseparable parameters can say that it converged while it's well above the least
+loss.** On six readings a second apart, the uncentered line's parameters are inseparable, and it
+ends at a loss of 69.24. The centered one reaches 0.0377. So check `fit.undetermined()` as well as
+`fit.stop`.
+
 ## The result
 A `Fit` has `parameters`, `uncertainties`, `is_at_bound`, `loss`, `start_loss`, `iterations` and
 `stop`. It may be only a local minimum, so try other starts if it looks wrong.

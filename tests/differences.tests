@@ -96,6 +96,25 @@ test "a line is fitted against timestamps" {
   expect fit.parameters[1].is_near(centered.parameters[1], 1e-5) and fit.stop.is_converged
 }
 
+fn fit_readings(center: F64) -> Fit {
+  readings = [20.1, 21.9, 24.0, 26.1, 27.9, 30.0]
+  points = List.filled_by(6, i => Sample { x: 1.8e9 + F64(i), y: readings[i] })
+  leastsq.fit(points, [0.0, 0.0], (p, s) => p[0] + p[1] * (s.x - center) - s.y)
+}
+
+test "readings a second apart are fitted once their timestamps are centered" {
+  fit = fit_readings(1.8e9)
+  expect fit.stop.is_converged and agree(fit.parameters, [20.0286, 1.98857], 1e-5)
+  expect agree(standard_errors(fit), [0.0703, 0.02321], 1e-3)
+  expect agree([fit.loss], [0.037714], 1e-4)
+}
+
+test "without centering they're inseparable, and end at the loss that README.md warns of" {
+  fit = fit_readings(0.0)
+  expect fit.uncertainties == [:inseparable, :inseparable]
+  expect fit.stop.is_converged and agree([fit.loss], [69.24], 1e-4)
+}
+
 test "a model that's computed in single precision is fitted" {
   plain = leastsq.fit(noisy_decay(), [1.0, 1.0], decay)
   fit = leastsq.fit(
