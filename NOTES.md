@@ -12,6 +12,11 @@ None.
 5. A fit always ends, and it doesn't say that it converged when it only gave up.
 6. A parameter that my data determine from both sides of a corner gets a standard error, and the
    corner doesn't make my fit look more precise than either side does.
+7. A parameter's interval contains its fitted value and stays within its bounds. An end is never
+   called found, at the bound or open when the search only gave up.
+8. Asking for an interval or a derived value never calls my model, my derivatives or my function
+   outside my bounds. Both requests always end, and return no NaN or infinity.
+9. A value that my data can't determine never gets a standard error or an interval.
 
 ## Other rules
 - The loss is the plain sum over observations, with no factor of 1/2. A robust loss is applied to
@@ -65,3 +70,8 @@ None.
   standard error short. The Cauchy loss copes with it.
 - The loss is a float. Residuals above about 1e154 overflow a squared loss, and those below about
   1e-160 stop the fit at `:precision_limit`. Weights can bring them into range.
+- An interval's limit is the fit's loss plus the rise, q²v. Here q is the level's two-sided quantile
+  of Student's t, and v is Σψ(r)² / (Σψ'(r) - n), whose numerator is never less than rounding. With
+  `:from_weights`, q is the normal quantile and v is 1.
+- On a corner, q and v use the fewer of the sides' degrees of freedom. A derived value's error on
+  each side uses that side's own, as a parameter's does, so that the two agree.
