@@ -80,11 +80,7 @@ fn assess(problem: Problem, point: Point, slopes: Linear) -> List<Uncertainty> {
     if bound.is_fixed() { Uncertainty.fixed } else { :undetectable }
   })
 
-  detected = List.filled_by(verdicts.size, j => j).filter(j => {
-    not problem.bounds[j].is_fixed() and linear.is_informative(slopes.relative_errors[j])
-  })
-
-  separated = slopes.separate(detected)
+  separated = separate(problem, slopes)
   noise = noise_level(problem, point, slopes, separated.rank)
   for k, spread in spreads(separated) {
     j = separated.order[k]
@@ -103,6 +99,15 @@ fn assess(problem: Problem, point: Point, slopes: Linear) -> List<Uncertainty> {
   }
 
   verdicts
+}
+
+// Sorts the parameters that the data detect into independent ones and the rest.
+pub fn separate(problem: Problem, slopes: Linear) -> Pivoted {
+  detected = List.filled_by(problem.bounds.size, j => j).filter(j => {
+    not problem.bounds[j].is_fixed() and linear.is_informative(slopes.relative_errors[j])
+  })
+
+  slopes.separate(detected)
 }
 
 // For each column, the standard deviation of its coefficient under unit noise, or none if other
@@ -141,18 +146,24 @@ fn spreads(separated: Pivoted) -> List<F64?> {
 fn noise_level(problem: Problem, point: Point, slopes: Linear, rank: Int) -> F64? {
   if problem.noise is :from_weights { return 1.0 }
 
-  // The fit can always bring `rank` residuals to zero, so that many say nothing about the noise.
-  count = F64(point.residuals.size)
-  spare = count - F64(rank)
-  spare_curvature = math.sum_of(point.residuals, r => losses.curvature(problem.loss, r)) - F64(rank)
-  if spare <= 0.0 or spare_curvature <= 0.0 { return none }
+  spare = try spare_of(problem, point, rank)
 
   // Huber's (1981) variance of a robust estimate, adjusted for the discount that the derivatives
   // already have. For a squared loss this factor is 1.
-  mean_discount = (math.dot(point.discounts, point.discounts) / count).sqrt()
-  robust_factor = mean_discount * spare / spare_curvature
+  mean_discount = (math.dot(point.discounts, point.discounts) / F64(point.residuals.size)).sqrt()
+  robust_factor = mean_discount * F64(spare.degrees) / spare.curvature
 
   // Without this floor, a perfect fit would vouch for parameters that only act through rounding.
   scatter = max(point.scatter(), linear.rounding(point.parameters, slopes.norms))
-  robust_factor * scatter / spare.sqrt()
+  robust_factor * scatter / F64(spare.degrees).sqrt()
+}
+
+// The residuals that are left to show the noise: how many, and what they count for under the loss.
+pub data Spare { degrees: Int, curvature: F64 }
+
+// The fit can always bring `rank` residuals to zero, so that many say nothing about the noise.
+pub fn spare_of(problem: Problem, point: Point, rank: Int) -> Spare? {
+  degrees = point.residuals.size - rank
+  curvature = math.sum_of(point.residuals, r => losses.curvature(problem.loss, r)) - F64(rank)
+  if degrees <= 0 or curvature <= 0.0 { none } else { Spare { degrees, curvature } }
 }

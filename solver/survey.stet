@@ -1,0 +1,72 @@
+// Measures a finished fit again, for a request that needs more than its result holds.
+
+import ./bounds { are_within }
+import ./corners
+import ./descent { Descent, Stop }
+import ./linear { Linear }
+import ./problem { Derivatives, Options, Point, Problem }
+import ./quantiles
+import ./uncertainty
+
+// Why a request about a fit was refused.
+pub type RequestError = invalid_level | not_converged | limit_not_finite
+
+pub RequestError is Shown {
+  fn text(self) -> Text {
+    match self {
+      :invalid_level => "the level must be above 0 and less than 1"
+      :not_converged => "the fit hasn't converged"
+      :limit_not_finite => "the interval's limit on the loss overflows"
+    }
+  }
+}
+
+// The rise in the loss at an interval's ends is the square of these two's product.
+pub data Margin { quantile: F64, noise: F64 }
+
+pub type Survey {
+  pub readonly problem: Problem,
+  pub readonly point: Point,
+  pub readonly sides: List<Linear>,
+  pub readonly rounding: F64,    // How far rounding may move the residuals.
+  pub readonly margin: Margin?,  // None if the noise is unknown.
+}
+  claim are_within(@point.parameters, @problem.bounds)
+
+pub fn Survey.new(
+  observation_count: Size,
+  parameters: [F64],
+  stop: Stop,
+  options: Options,
+  derivatives: Derivatives,
+  level: F64,
+  residual: fn([F64], Int) -> F64,
+  gradient: fn([F64], Int, edit [F64]),
+) -> Survey {
+  if not (0.0 < level < 1.0) { fail RequestError.invalid_level }
+  if not stop.is_converged { fail RequestError.not_converged }
+
+  task = Problem.new(observation_count, parameters, options, derivatives)
+  here = Descent.new(task, parameters, residual, gradient)
+  sides = corners.sides_at(task, here.point, here.linear, residual)
+  var rank = 0, rounding = 0.0
+  for side in sides {
+    rank = max(rank, uncertainty.separate(task, side).rank)
+    rounding = max(rounding, linear.rounding(parameters, side.norms))
+  }
+
+  margin = margin_of(task, here.point, rank, rounding, level)
+  Survey { problem: task, point: here.point, sides, rounding, margin }
+}
+
+fn margin_of(task: Problem, point: Point, rank: Int, rounding: F64, level: F64) -> Margin? {
+  if task.noise is :from_weights {
+    return Margin { quantile: quantiles.normal(level), noise: 1.0 }
+  }
+
+  spare = try uncertainty.spare_of(task, point, rank)
+  Margin {
+    quantile: quantiles.student(level, spare.degrees),
+    noise: max(point.scatter(), rounding) / spare.curvature.sqrt(),
+  }
+}
