@@ -7,15 +7,21 @@ import ./solver/corners
 import ./solver/descent { Descent }
 import ./solver/losses
 import ./solver/problem { Derivatives, Problem }
+import ./solver/profiles
+import ./solver/survey { Survey }
 import ./solver/uncertainty
 
 pub type StandardError = uncertainty.StandardError
 
 pub type Bound = bounds.Bound
+pub type End = profiles.End
+pub type EndKind = profiles.EndKind
 pub type FitError = problem.FitError
+pub type Interval = profiles.Interval
 pub type Loss = losses.Loss
 pub type Noise = problem.Noise
 pub type Options = problem.Options
+pub type RequestError = survey.RequestError
 pub type Stop = descent.Stop
 pub type Uncertainty = uncertainty.Uncertainty
 
@@ -136,4 +142,66 @@ fn solve(
     stop,
     iterations: search.iterations,
   }
+}
+
+// A parameter's confidence interval, by its profile. Give it the observations, model and options
+// that the fit had. The options have no default, since forgetting them would drop the bounds.
+pub fn Fit.interval<T: Any>(
+  self,
+  parameter: Int,
+  observations: [T],
+  residual: fn([F64], T) -> F64,
+  options: Options,
+  level: F64 = 0.95,
+) -> Interval fails FitError | RequestError {
+  require 0 <= parameter < @uncertainties.size
+
+  @profile(
+    parameter,
+    observations.size,
+    options,
+    :estimated,
+    level,
+    (parameters, i) => residual(parameters, observations[i]),
+    (_, _, edit _slopes) => panic("estimated derivatives need no gradient"),
+  )
+}
+
+// The same as `interval`, for a fit by `fit_with_derivatives`.
+pub fn Fit.interval_with_derivatives<T: Any>(
+  self,
+  parameter: Int,
+  observations: [T],
+  residual: fn([F64], T) -> F64,
+  gradient: fn([F64], T, edit [F64]),
+  options: Options,
+  level: F64 = 0.95,
+) -> Interval fails FitError | RequestError {
+  require 0 <= parameter < @uncertainties.size
+
+  @profile(
+    parameter,
+    observations.size,
+    options,
+    :supplied,
+    level,
+    (parameters, i) => residual(parameters, observations[i]),
+    (parameters, i, edit slopes) => gradient(parameters, observations[i], edit slopes),
+  )
+}
+
+fn Fit.profile(
+  self,
+  parameter: Int,
+  observation_count: Size,
+  options: Options,
+  derivatives: Derivatives,
+  level: F64,
+  residual: fn([F64], Int) -> F64,
+  gradient: fn([F64], Int, edit [F64]),
+) -> Interval {
+  fitted = Survey.new(
+    observation_count, @parameters, @stop, options, derivatives, level, residual, gradient,
+  )
+  profiles.interval(fitted, parameter, @uncertainties[parameter], options, residual, gradient)
 }

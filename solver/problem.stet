@@ -192,6 +192,18 @@ pub fn Problem.new(
   Problem { rows, bounds, loss: options.loss, noise: options.noise, derivatives }
 }
 
+// The same problem, with the `held` parameters fixed where they are.
+pub fn Problem.holding(self, held: [Int], parameters: [F64]) -> Problem {
+  proved require are_within(parameters, @bounds)
+  claim are_within(parameters, result.bounds)
+
+  bounds = List.filled_by(@bounds.size, j => {
+    if held.has(j) { Bound.fixed(parameters[j]) } else { @bounds[j] }
+  })
+
+  Problem { ..self, bounds }
+}
+
 // The nearest parameters within the bounds, or none if they wouldn't be finite.
 pub fn Problem.confine(self, wanted: [F64]) -> List<F64>? {
   require wanted.size == @bounds.size

@@ -1,16 +1,13 @@
 // Thresholds whose breakpoint ends on an observation, where the model has a corner.
 
 import leastsq { Bound, Fit, Options }
-import ./models { Sample, agree, is_between, samples, standard_errors }
-
-fn threshold(p: [F64], s: Sample) -> F64 { p[0] + p[1] * max(0.0, s.x - p[2]) - s.y }
-
-fn measured(ys: [F64]) -> List<Sample> { samples(ys.size, x => ys[Int(x)]) }
+import ./models {
+  Sample, agree, is_between, measured, rises_at_8, samples, standard_errors, threshold,
+}
 
 const start = [0.0, 1.0, 5.5]
 const rises_at_4 = [0.6, 0.8, 0.7, 1.3, 0.7, 2.6, 5.4, 6.9, 9.4, 11.4, 13.0, 15.2]
 const rises_at_7 = [0.8, 1.0, 0.6, 0.1, 1.8, 0.5, 0.5, 0.5, 3.1, 5.9, 7.9, 10.3]
-const rises_at_8 = [1.1, 1.5, 0.9, 1.0, 0.2, 2.0, 0.5, 1.0, 0.5, 3.4, 4.7, 7.2]
 
 fn check_minimum(fit: Fit, parameters: [F64], loss: F64) {
   expect fit.stop.is_converged

@@ -1,0 +1,258 @@
+// A parameter's confidence interval, by its profile: the least loss with the parameter held at a
+// value, and the others refitted.
+//
+// The search walks outward in short steps, since a long one could pass over the first place where
+// the profile reaches the limit, or leave a refit in another valley.
+
+import ./differences { longest_step, shortest_step }
+import ./problem { Options }
+import ./qr
+import ./refits { Refit }
+import ./survey { RequestError, Survey }
+import ./uncertainty { Uncertainty }
+
+// These are shares of the rise. An end is promised to 1e-3, which leaves room for a refit's error.
+const found_share = 1e-4
+const refit_share = 1e-6
+const better_share = 0.01
+
+// A width is the quantile times the standard error. The search goes at least this many, and on
+// from there until a step raises the profile by less than `level_share` of its height.
+const far_widths = 1e6
+const level_share = 1e-3
+
+// A step is at most a quarter of a width, or half of the way that's been covered.
+const first_step_share = 0.25
+const step_share = 0.5
+
+// Each setback quarters the step, so after this many, length wasn't the trouble.
+const max_setbacks = 40
+
+// Enough to walk across all the floats, or to bisect them.
+const max_trials = 5000
+
+pub type EndKind =
+  | found     // The profile reaches the limit here.
+  | at_bound  // The parameter's bound came first.
+  | open      // The profile stays under the limit as far as the search goes.
+  | unknown   // The search gave up.
+
+// The value of an open or unknown end is only the farthest that was seen to be under the limit.
+pub data End { kind: EndKind, value: F64 }
+
+pub type Interval =
+  | between(End, End)      // The low end, and the high one.
+  | better_fit(List<F64>)  // These parameters beat the fit, so fit again from them.
+  | unavailable(Uncertainty)
+
+pub fn interval(
+  fitted: Survey,
+  parameter: Int,
+  verdict: Uncertainty,
+  options: Options,
+  residual: fn([F64], Int) -> F64,
+  gradient: fn([F64], Int, edit [F64]),
+) -> Interval {
+  :standard_error(error) = verdict else return :unavailable(verdict)
+  margin = fitted.margin else return :unavailable(:unknown_noise)
+  loss = fitted.point.loss
+  rise = (margin.quantile * margin.noise).powi(2)
+  if not (loss + rise).is_finite() { fail RequestError.limit_not_finite }
+
+  // A rise can be so small that these shares of it are lost in rounding.
+  last_digit = 4.0 * F64.epsilon() * loss
+  goal = Goal {
+    parameter,
+    center: fitted.point.parameters[parameter],
+    width: min(margin.quantile * error, F64.max_value()),
+    loss,
+    rise,
+    slack: max(found_share * rise, last_digit),
+    least_gain: max(better_share * rise, max(last_digit, fitted.rounding.powi(2))),
+  }
+
+  // A tolerance that suits the fit may be too loose to place an end.
+  tolerance = options.tolerance.min_ignoring_nan(refit_share * rise / (loss + rise))
+  effort = Options { max_iterations: options.max_iterations, tolerance }
+  var ends = List<End>()
+  for sign in [-1.0, 1.0] {
+    match take follow(fitted, goal, sign, effort, residual, gradient) {
+      :end(end) => ends.push(end)
+      :better_fit(parameters) => return :better_fit(parameters)
+    }
+  }
+
+  :between(ends[0], ends[1])
+}
+
+data Goal {
+  parameter: Int,
+  center: F64,
+  width: F64,
+  loss: F64,
+  rise: F64,
+  slack: F64,       // How near the limit an end has to be.
+  least_gain: F64,  // How far a refit has to beat the fit to be reported.
+}
+
+type Outcome = end(End) | better_fit(List<F64>)
+
+fn follow(
+  fitted: Survey,
+  goal: Goal,
+  sign: F64,
+  options: Options,
+  residual: fn([F64], Int) -> F64,
+  gradient: fn([F64], Int, edit [F64]),
+) -> Outcome {
+  if goal.rise <= goal.slack { return :end(End { kind: :found, value: goal.center }) }
+
+  bound = fitted.problem.bounds[goal.parameter]
+  edge = if sign > 0.0 { bound.high } else { bound.low }
+  start = Sample { value: goal.center, height: 0.0, parameters: fitted.point.parameters }
+  step = first_step(fitted, goal, sign, residual)
+  var walk = Walk { goal, sign, first_step: step, step, inside: start, behind: start }
+  for _ in 0..max_trials {
+    if walk.inside.value == edge { return :end(End { kind: :at_bound, value: edge }) }
+    if walk.has_gone_far() { return :end(End { kind: :open, value: walk.inside.value }) }
+    if walk.setbacks >= max_setbacks { break }
+
+    value = walk.next_value().clamp(bound.low, bound.high)
+    guesses = walk.guesses(value)
+    refit = refits.refit(fitted, [goal.parameter], guesses, options, residual, gradient) else {
+      walk.shorten(value)
+      continue
+    }
+
+    height = refit.point.loss - goal.loss
+    if -height > goal.least_gain { return :better_fit(refit.point.parameters) }
+    if refit.is_converged and walk.is_end(value, height) {
+      return :end(End { kind: :found, value })
+    }
+
+    // A refit that's under the limit needn't have converged, since going on could only lower it.
+    sample = Sample { value, height, parameters: refit.point.parameters }
+    if height < goal.rise {
+      walk.advance(sample)
+    } else if refit.is_converged {
+      walk.enclose(sample)
+    } else {
+      walk.shorten(value)
+    }
+  }
+
+  :end(End { kind: :unknown, value: walk.inside.value })
+}
+
+// A derivative near 0 makes the width far too large, so this also keeps to where the residuals are
+// roughly linear.
+fn first_step(fitted: Survey, goal: Goal, sign: F64, residual: fn([F64], Int) -> F64) -> F64 {
+  j = goal.parameter
+  norms = fitted.sides.map(side => side.norms[j])
+  room = fitted.problem.bounds[j].room(goal.center, sign)
+  var step = min(first_step_share * goal.width, room)
+  for _ in 0..max_trials {
+    if step <= shortest_step(goal.center) { break }
+    if differences.secant(fitted.problem, fitted.point, j, sign * step, residual) is some(secant) {
+      slope = qr.norm(secant.slopes)
+      if slope == 0.0 or norms.any(norm => 0.5 * norm <= slope <= 2.0 * norm) { break }
+    }
+
+    step /= 4.0
+  }
+
+  step
+}
+
+// A point on the profile. Its height is its loss, less the fit's.
+data Sample { value: F64, height: F64, parameters: List<F64> }
+
+// The search for one end.
+type Walk {
+  goal: Goal,
+  sign: F64,
+  first_step: F64,
+  step: F64,                // The longest that the next may be.
+  inside: Sample,           // The farthest that's under the limit.
+  behind: Sample,           // The one before it.
+  outside: Sample? = none,  // The nearest that's over the limit.
+  streak: Int = 0,          // How many samples in a row were inside, or if negative, outside.
+  setbacks: Int = 0,
+}
+
+fn Walk.distance(self) -> F64 { (@inside.value - @goal.center).abs() }
+
+fn Walk.next_float(self) -> F64 { @inside.value.nextafter(@sign * F64.max_value()) }
+
+// A profile that jumps over the limit has its end where no float is left between the two sides.
+fn Walk.is_end(self, value: F64, height: F64) -> Bool {
+  height.is_near(@goal.rise, @goal.slack) or (height > @goal.rise and value == @next_float())
+}
+
+fn Walk.has_gone_far(self) -> Bool {
+  if @outside is not none { return false }
+  if @next_float() == @inside.value { return true }
+
+  // A steep derivative makes the width far too small, and the profile may have yet to begin rising.
+  is_level = refit_share * @goal.rise < @inside.height < (1.0 + level_share) * @behind.height
+  @distance() >= far_widths * @goal.width
+    and (is_level or @distance() >= longest_step(@goal.center))
+}
+
+fn Walk.next_value(self) -> F64 {
+  var step = @step, farthest = @sign * F64.max_value()
+  if @outside is some(outside) {
+    // Its refit began farther back, and may have missed the valley that these have kept to.
+    if @streak >= 4 { return outside.value }
+
+    farthest = outside.value
+    half = (0.5 * outside.value - 0.5 * @inside.value).abs()
+    step = min(step, if @streak.abs() >= 2 { half } else { @step_to_limit(outside) })
+  } else if @inside.height > max(@behind.height, 0.0) {
+    step = min(step, @step_to_limit(@behind))
+  }
+
+  nearest = @next_float()
+  (@inside.value + @sign * step).clamp(min(nearest, farthest), max(nearest, farthest))
+}
+
+// Takes the height's square root to be a straight line through `other`, as a linear model's is.
+fn Walk.step_to_limit(self, other: Sample) -> F64 {
+  here = max(@inside.height, 0.0).sqrt()
+  share = (@goal.rise.sqrt() - here) / (max(other.height, 0.0).sqrt() - here)
+  (share * (other.value - @inside.value)).abs().min_ignoring_nan(F64.max_value())
+}
+
+// The other parameters may stay where they are, or carry on the way that they've been going.
+fn Walk.guesses(self, value: F64) -> List<List<F64>> {
+  here = @inside.parameters
+  share = (value - @inside.value) / (@inside.value - @behind.value)
+  var guesses: List<List<F64>> = [here]
+  if share.is_finite() {
+    guesses.push(
+      List.filled_by(here.size, j => here[j] + share * (here[j] - @behind.parameters[j]))
+    )
+  }
+
+  for edit guess in guesses { guess[@goal.parameter] = value }
+  guesses
+}
+
+fn Walk.advance(edit self, take sample: Sample) {
+  if @outside?.value == sample.value { @outside = none }
+  @behind = replace(edit @inside, sample)
+  @streak = max(@streak, 0) + 1
+  @step = min(2.0 * @step, max(@first_step, step_share * @distance()))
+}
+
+fn Walk.enclose(edit self, take sample: Sample) {
+  @outside = sample
+  @streak = min(@streak, 0) - 1
+}
+
+// A trial that showed nothing may only have been too long.
+fn Walk.shorten(edit self, failed: F64) {
+  @step = (0.25 * failed - 0.25 * @inside.value).abs()
+  @streak = 0
+  @setbacks += 1
+}

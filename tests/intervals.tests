@@ -1,0 +1,140 @@
+// Confidence intervals for parameters, on examples whose answers are known.
+
+import leastsq { Bound, End, EndKind, Interval, Options, RequestError }
+import ./models {
+  Sample, agree, doses, hill, hill_gradient, line, measured, near_a_line, rises_at_8, split_line,
+  threshold,
+}
+
+// Fits the model, and asks for every parameter's interval.
+fn intervals(
+  points: [Sample],
+  start: [F64],
+  model: fn([F64], Sample) -> F64,
+  options: Options = Options {},
+  level: F64 = 0.95,
+) -> List<Interval> {
+  fit = leastsq.fit(points, start, model, options)
+  List.filled_by(start.size, j => fit.interval(j, points, model, options, level))
+}
+
+fn ends(interval: Interval) -> (End, End) {
+  :between(low, high) = interval else panic("there's no interval: {interval}")
+  (low, high)
+}
+
+fn check_end(end: End, value: F64, tolerance: F64, kind: EndKind = :found) {
+  expect end.kind == kind
+  expect end.value.is_near(value, tolerance)
+}
+
+fn check_found(interval: Interval, low: F64, high: F64, tolerance: F64 = 1e-4) {
+  check_end(ends(interval).0, low, tolerance)
+  check_end(ends(interval).1, high, tolerance)
+}
+
+test "a line's intervals follow the level and the kind of noise" {
+  points = measured(near_a_line)
+  fit = leastsq.fit(points, [0.0, 0.0], line)
+  check_found(fit.interval(0, points, line, Options {}), 19.8335, 20.2237)
+  check_found(fit.interval(1, points, line, Options {}), 1.9241, 2.0530)
+  check_found(fit.interval(1, points, line, Options {}, 0.99), 1.8817, 2.0954)
+
+  known = Options { weights: points.map(_ => 100.0), noise: :from_weights }
+  check_found(intervals(points, [0.0, 0.0], line, known)[1], 1.9417, 2.0354)
+}
+
+test "an interval needs a level between 0 and 1, and a fit that has converged" {
+  points = measured(near_a_line)
+  expect intervals(
+    points,
+    [0.0, 0.0],
+    line,
+    level: each(0.0, 1.0, F64.nan()),
+  ) fails RequestError.invalid_level
+  expect intervals(points, [0.0, 0.0], line, Options {
+    max_iterations: 0,
+  }) fails RequestError.not_converged
+}
+
+test "a parameter with no standard error gets no interval, and the others keep theirs" {
+  points = measured(near_a_line)
+  split = intervals(points, [0.0, 0.0, 0.0], split_line)
+  expect split[0] == :unavailable(:inseparable) and split[2] == :unavailable(:inseparable)
+  check_found(split[1], 1.9241, 2.0530)
+
+  held = intervals(points, [20.0, 0.0], line, Options { bounds: [Bound.fixed(20.0), Bound {}] })
+  expect held[0] == :unavailable(:fixed)
+  check_found(held[1], 1.9656, 2.0271)
+
+  expect intervals(points, [0.0, 0.0, 0.0], line)[2] == :unavailable(:undetectable)
+  expect intervals(points[..2], [0.0, 0.0], line)[1] == :unavailable(:unknown_noise)
+}
+
+test "a dose-response curve's intervals are lopsided, with or without derivatives" {
+  options = Options { bounds: [Bound {}, Bound { low: 0.0 }, Bound {}] }
+  start = [100.0, 30.0, 1.0]
+  found = if each(false, true) {
+    fit = leastsq.fit_with_derivatives(doses(), start, hill, hill_gradient, options)
+    expect agree(fit.parameters, [89.919, 35.349, 1.0378], 1e-4)
+    List.filled_by(3, j => fit.interval_with_derivatives(j, doses(), hill, hill_gradient, options))
+  } else {
+    intervals(doses(), start, hill, options)
+  }
+
+  check_end(ends(found[0]).0, 65.92, 0.01)
+  check_end(ends(found[0]).1, 367.1, 0.2)
+  check_end(ends(found[1]).0, 17.19, 0.01)
+  check_end(ends(found[1]).1, 1298.0, 1.5)
+  check_found(found[2], 0.5700, 1.724, 1e-3)
+}
+
+fn saturation(p: [F64], s: Sample) -> F64 { p[0] * (s.x + 1.0) / (p[1] + s.x + 1.0) - s.y }
+
+test "a curve that hasn't begun to saturate has open ends, unless a bound closes them" {
+  points = measured([1.1, 1.8, 3.0, 3.5, 4.5])
+  positive = Bound { low: 0.0 }
+  free = intervals(points, [10.0, 10.0], saturation, Options { bounds: [positive, positive] })
+  for j, low in [9.236, 6.287] {
+    check_end(ends(free[j]).0, low, 1e-3)
+    expect ends(free[j]).1 is End { kind: :open, value } and value > 1e7
+  }
+
+  capped = Options { bounds: [Bound { low: 0.0, high: 50.0 }, positive] }
+  closed = intervals(points, [10.0, 10.0], saturation, capped)
+  expect ends(closed[0]).1 == End { kind: :at_bound, value: 50.0 }
+  check_end(ends(closed[1]).1, 55.43, 0.01)
+}
+
+test "a robust loss's intervals resist an outlier" {
+  points = measured([20.1, 21.9, 24.0, 26.1, 27.9, 30.0, 40.0, 34.1])
+  found = intervals(points, [0.0, 0.0], line, Options { loss: :huber(0.2) })
+  check_found(found[0], 19.7161, 20.2097)
+  check_found(found[1], 1.9622, 2.0864)
+}
+
+test "a breakpoint on an observation gets an interval" {
+  check_found(intervals(measured(rises_at_8), [0.0, 1.0, 5.5], threshold)[2], 7.484, 8.609, 1e-3)
+}
+
+fn root(p: [F64], s: Sample) -> F64 { p[0].sqrt() - s.y }
+
+test "an end is unknown where the model is NaN, unless a bound comes first" {
+  (bound, kind) = each((Bound {}, EndKind.unknown), (Bound { low: 0.0 }, EndKind.at_bound))
+  (low, high) =
+    ends(intervals(measured([0.5, -0.1, 0.4, 0.0]), [1.0], root, Options { bounds: [bound] })[0])
+  check_end(low, 0.0, 1e-9, kind)
+  check_end(high, 0.4468, 1e-4)
+}
+
+fn two_wells(p: [F64], s: Sample) -> F64 {
+  if s.x == 0.0 { p[0] * p[0] - 1.0 } else { (p[0] - 1.0) / 2.0 }
+}
+
+test "a better minimum is given in place of an interval" {
+  points = measured([0.0, 0.0])
+  options = Options { noise: :from_weights }
+  :better_fit(better) = intervals(points, [-1.0], two_wells, options)[0] else panic("it was missed")
+  fit = leastsq.fit(points, better, two_wells, options)
+  expect fit.start_loss < 0.8942 and agree(fit.parameters, [1.0], 1e-9)
+}
