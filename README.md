@@ -153,4 +153,5 @@ derivatives aren't finite is rejected.
 - The flags and errors at a corner. Drawn fits of eight shapes are judged by the smooth models that
   meet there. About one in 6,000 is misjudged, mostly with a bound or a second corner close by, or
   with exact data. A noisy model's corner can be missed, and very rarely its noise passes for one.
+  So can rounding, when parameters are far below 1e-20. Scale them, or supply derivatives.
 - Which parameters are inseparable. The thresholds in NOTES.md are tried from both sides.

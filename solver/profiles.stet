@@ -61,6 +61,7 @@ pub fn interval(
 
   // A rise can be so small that these shares of it are lost in rounding.
   last_digit = 4.0 * F64.epsilon() * loss
+  chance_gain = fitted.rounding * (fitted.rounding + margin.noise)
   goal = Goal {
     parameter,
     center: fitted.point.parameters[parameter],
@@ -68,7 +69,7 @@ pub fn interval(
     loss,
     rise,
     slack: max(found_share * rise, last_digit),
-    least_gain: max(better_share * rise, max(last_digit, fitted.rounding.powi(2))),
+    least_gain: max(better_share * rise, max(last_digit, chance_gain)),
   }
 
   // A tolerance that suits the fit may be too loose to place an end.
@@ -150,15 +151,17 @@ fn first_step(fitted: Survey, goal: Goal, sign: F64, residual: fn([F64], Int) ->
   j = goal.parameter
   norms = fitted.sides.map(side => side.norms[j])
   room = fitted.problem.bounds[j].room(goal.center, sign)
-  var step = min(first_step_share * goal.width, room)
+  var step = min(first_step_share * goal.width, room), probe = step
   for _ in 0..max_trials {
-    if step <= shortest_step(goal.center) { break }
-    if differences.secant(fitted.problem, fitted.point, j, sign * step, residual) is some(secant) {
-      slope = qr.norm(secant.slopes)
-      if slope == 0.0 or norms.any(norm => 0.5 * norm <= slope <= 2.0 * norm) { break }
-    }
+    // A model that swings back and forth may look linear to a few probes by chance.
+    if probe <= max(0.01 * step, shortest_step(goal.center)) { break }
+    if norms.all(norm => norm * probe <= fitted.rounding) { break }
 
-    step /= 4.0
+    secant = differences.secant(fitted.problem, fitted.point, j, sign * probe, residual)
+    is_linear = secant.map(found => qr.norm(found.slopes)) is some(slope)
+      and (slope == 0.0 or norms.any(norm => 0.5 * norm <= slope <= 2.0 * norm))
+    probe /= 4.0
+    if not is_linear { step = probe }
   }
 
   step

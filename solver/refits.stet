@@ -1,7 +1,8 @@
 // Fits again with some parameters held still.
 
 import ./descent { Descent }
-import ./problem { Options, Point }
+import ./problem { Options, Point, Problem }
+import ./stopping { Outlook }
 import ./survey { Survey }
 
 pub data Refit { point: Point, is_converged: Bool }
@@ -30,5 +31,13 @@ pub fn refit(
   }
 
   stop = search.run(task, options, residual, gradient)
-  Refit { point: search.point, is_converged: stop.is_converged }
+  is_converged = stop.is_converged or (stop is :stalled and is_rounding(search, task, fitted))
+  Refit { point: search.point, is_converged }
+}
+
+// Says whether all that's left to gain is lost in the fit's rounding. A descent leaves fixed
+// parameters out of its own, so on exact data it can stall at the right answer.
+fn is_rounding(search: Descent, task: Problem, fitted: Survey) -> Bool {
+  tolerance = (fitted.rounding / search.point.scatter()).powi(2)
+  Outlook.new(task, search.point, search.linear, tolerance).is_settled
 }

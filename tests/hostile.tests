@@ -1,6 +1,6 @@
 // The rules in NOTES.md, tried on models, bounds and data that are as awkward as possible.
 
-import leastsq { Bound, Options }
+import leastsq { Bound, Fit, Options, RequestError }
 import random
 import ./models { all_losses, textbook_cost }
 
@@ -52,8 +52,24 @@ fn check_allowed(parameters: [F64], bounds: [Bound]) {
   }
 }
 
+data Model { shapes: List<Shape>, bounds: List<Bound>, is_exact: Bool }
+
+fn Model.residual(self, p: [F64], observation: Observation) -> F64 {
+  check_allowed(p, @bounds)
+  residual_of(@shapes, p, observation)
+}
+
+// These derivatives are wrong for most shapes, which mustn't break any rule either.
+fn Model.gradient(self, p: [F64], observation: Observation, edit slopes: [F64]) {
+  check_allowed(p, @bounds)
+  for j, shape in @shapes { slopes[j] = observation.factors[j] * shape.at(p[j]) }
+}
+
 // Returns false if the fit was refused.
-fn check_random_fit(edit rng: random.Rng) -> Bool {
+fn check_random_fit(
+  edit rng: random.Rng,
+  check_more: fn(Fit, Model, [Observation], Options),
+) -> Bool {
   shapes = List.filled_by(rng.below(5), _ => Shape.all[rng.below(Shape.all.size)])
   start = shapes.map(_ => odd_number(edit rng))
   bounds = start.map(value => Bound {
@@ -75,26 +91,17 @@ fn check_random_fit(edit rng: random.Rng) -> Bool {
     max_iterations: rng.below(20),
   }
 
-  fit = (if rng.chance(0.5) {
-    leastsq.fit(observations, start, (p, observation) => {
-      check_allowed(p, bounds)
-      residual_of(shapes, p, observation)
-    }, options)
-  } else {
-    // These derivatives are wrong for most shapes, which mustn't break any rule either.
+  model = Model { shapes, bounds, is_exact: not rng.chance(0.5) }
+  fit = (if model.is_exact {
     leastsq.fit_with_derivatives(
       observations,
       start,
-      (p, observation) => {
-        check_allowed(p, bounds)
-        residual_of(shapes, p, observation)
-      },
-      (p, observation, edit slopes) => {
-        check_allowed(p, bounds)
-        for j, shape in shapes { slopes[j] = observation.factors[j] * shape.at(p[j]) }
-      },
+      (p, observation) => model.residual(p, observation),
+      (p, observation, edit slopes) => model.gradient(p, observation, edit slopes),
       options,
     )
+  } else {
+    leastsq.fit(observations, start, (p, observation) => model.residual(p, observation), options)
   }) catch e {
     expect e is :no_observations
       | :residual_not_finite(_)
@@ -114,14 +121,55 @@ fn check_random_fit(edit rng: random.Rng) -> Bool {
     if fit.standard_error(j) is some(error) { expect error.is_finite() and error >= 0.0 }
   }
 
+  check_more(fit, model, observations, options)
   true
 }
 
 test "no model makes a fit worse, leave its bounds or give a nonfinite result" (seed: u32) {
   var rng = random.new(seed), fitted = 0
   for _ in 0..40 {
-    if check_random_fit(edit rng) { fitted += 1 }
+    if check_random_fit(edit rng, (_, _, _, _) => {}) { fitted += 1 }
   }
 
   expect fitted > 0
+}
+
+fn check_intervals(fit: Fit, model: Model, observations: [Observation], options: Options) {
+  for j, bound in model.bounds {
+    interval = (if model.is_exact {
+      fit.interval_with_derivatives(
+        j,
+        observations,
+        (p, observation) => model.residual(p, observation),
+        (p, observation, edit slopes) => model.gradient(p, observation, edit slopes),
+        options,
+      )
+    } else {
+      fit.interval(j, observations, (p, observation) => model.residual(p, observation), options)
+    }) catch e {
+      expected = if fit.stop.is_converged { RequestError.limit_not_finite } else { :not_converged }
+      expect e is RequestError(refusal) and refusal == expected
+      continue
+    }
+
+    match interval {
+      :between(low, high) => {
+        check_allowed([low.value, high.value], [bound, bound])
+        expect low.value <= fit.parameters[j] <= high.value and fit.standard_error(j) is not none
+        expect low.kind != :at_bound or low.value == bound.low
+        expect high.kind != :at_bound or high.value == bound.high
+      }
+      :better_fit(better) => {
+        check_allowed(better, model.bounds)
+        expect plain_loss(model.shapes, better, observations, options) < fit.loss
+      }
+      :unavailable(reason) =>
+        expect reason == fit.uncertainties[j] and fit.standard_error(j) is none
+    }
+  }
+}
+
+test "no model makes an interval miss its fit, leave its bounds or be nonfinite" (seed: u32) {
+  var rng = random.new(seed)
+  for _ in 0..4 { _ = check_random_fit(edit rng, check_intervals) }
 }

@@ -119,6 +119,8 @@ test "a breakpoint on an observation gets an interval" {
 
 fn root(p: [F64], s: Sample) -> F64 { p[0].sqrt() - s.y }
 
+fn root_gradient(p: [F64], _s: Sample, edit slopes: [F64]) { slopes[0] = 0.5 / p[0].sqrt() }
+
 test "an end is unknown where the model is NaN, unless a bound comes first" {
   (bound, kind) = each((Bound {}, EndKind.unknown), (Bound { low: 0.0 }, EndKind.at_bound))
   (low, high) =
@@ -137,4 +139,75 @@ test "a better minimum is given in place of an interval" {
   :better_fit(better) = intervals(points, [-1.0], two_wells, options)[0] else panic("it was missed")
   fit = leastsq.fit(points, better, two_wells, options)
   expect fit.start_loss < 0.8942 and agree(fit.parameters, [1.0], 1e-9)
+}
+
+// The ends for a single residual with a noise of 1, so that the limit is where it's 1.96.
+fn ends_of_one(start: F64, bound: Bound, residual: fn(F64) -> F64) -> (End, End) {
+  options = Options { bounds: [bound], noise: :from_weights }
+  ends(intervals(measured([0.0]), [start], (p, _) => residual(p[0]), options)[0])
+}
+
+test "an end is on a hump that barely passes the limit, and not beyond it" {
+  (low, high) = ends_of_one(0.0, Bound {}, p => 1.97 * p.sin())
+  check_end(low, -1.4698, 2e-3)
+  check_end(high, 1.4698, 2e-3)
+}
+
+test "a profile that jumps over the limit ends at the jump" {
+  (low, high) = ends_of_one(1.0, Bound {}, p => if 0.0 < p < 1.5 { p - 1.0 } else { 9.0 })
+  check_end(low, 0.0, 0.0)
+  check_end(high, 1.5, 0.0)
+}
+
+test "an overlong trial isn't a reason to give up" {
+  // It's gentle until just before it becomes NaN.
+  (_, high) = ends_of_one(0.0, Bound {}, p => 0.1 * p / (1.0 - p).pow(0.25))
+  check_end(high, 1.0 - 6.776e-6, 1e-8)
+}
+
+test "a standard error that's far too large doesn't hide the nearest end" {
+  (_, high) = ends_of_one(1e-6, Bound { low: 1e-6 }, p => 2.0 * p.sin().powi(2))
+  check_end(high, 1.4288, 1e-3)
+}
+
+test "a standard error that's far too small doesn't make an end open" {
+  low = each(1e-20, 1e-200)
+  (points, options) = (measured([-1.0]), Options { bounds: [Bound { low }], noise: :from_weights })
+  fit = leastsq.fit_with_derivatives(points, [low], root, root_gradient, options)
+  (_, high) = ends(fit.interval_with_derivatives(0, points, root, root_gradient, options))
+  check_end(high, 1.4408, 1e-3)
+}
+
+test "a refit that can't converge gives an unknown end" {
+  points = measured(near_a_line)
+  fit = leastsq.fit(points, [0.0, 0.0], line)
+  (low, high) = ends(intervals(points, fit.parameters, line, Options { max_iterations: 0 })[1])
+  expect low.kind == :unknown and high.kind == :unknown
+  expect 1.9241 < low.value < fit.parameters[1] < high.value < 2.0530
+}
+
+test "a loose tolerance doesn't move an end" {
+  points = measured(near_a_line)
+  best = leastsq.fit(points, [0.0, 0.0], line).parameters
+  check_found(intervals(points, best, line, Options { tolerance: 0.5 })[1], 1.9241, 2.0530)
+}
+
+test "a rise that's lost in rounding leaves just the fitted value" {
+  tiny = intervals(measured(near_a_line), [0.0, 0.0], line, level: each(1e-7, 1e-300))
+  check_found(tiny[1], 1.988571, 1.988571, 1e-6)
+  check_found(intervals(measured([0.0, 0.0, 0.0]), [0.0, 0.0], line)[1], 0.0, 0.0, 0.0)
+}
+
+test "a limit that overflows is refused" {
+  expect intervals(
+    measured([5e153, -5e153]),
+    [0.0],
+    (p, s) => 1e150 * p[0] - s.y,
+  ) fails RequestError.limit_not_finite
+}
+
+test "every parameter of a threshold has its ends found, though refits end on corners" {
+  for interval in intervals(measured(rises_at_8), [0.0, 1.0, 5.5], threshold) {
+    expect ends(interval).0.kind == :found and ends(interval).1.kind == :found
+  }
 }
