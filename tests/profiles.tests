@@ -120,6 +120,13 @@ test "each end is where the plain profile first reaches the limit, if it does" (
   }
 }
 
+// The textbook's intercept and slope. A fit may stop a little short of them, and its profile won't.
+fn best_line(points: [Sample]) -> [F64; 2] {
+  (x, y) = (points.sum(s => s.x) / F64(points.size), points.sum(s => s.y) / F64(points.size))
+  slope = points.sum(s => (s.x - x) * (s.y - y)) / points.sum(s => (s.x - x).powi(2))
+  [y - slope * x, slope]
+}
+
 test "a line's intervals are q standard errors either side, wherever its origin is" (seed: u32) {
   var rng = random.new(seed)
   origin = [0.0, 2000.0, -1e5][rng.below(3)]
@@ -139,12 +146,12 @@ test "a line's intervals are q standard errors either side, wherever its origin 
     leastsq.fit(points, [unit, unit], line)
   }
 
-  for j, value in fit.parameters {
+  for j, value in best_line(points) {
     error = fit.standard_error(j) else panic("a line is determined")
     width = quantiles.student(0.95, points.size - 2) * error
 
     // The second part is what rounding allows.
-    slack = 5e-4 * width + 1e-15 * (value.abs() + unit) * (1.0 + origin.abs())
+    slack = 5e-4 * width + 1e-15 * (value.abs() + points.sum(s => s.y.abs())) * (1.0 + origin.abs())
     interval = if is_exact {
       fit.interval_with_derivatives(j, points, line, line_gradient, Options {})
     } else {
