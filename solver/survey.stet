@@ -9,7 +9,7 @@ import ./quantiles
 import ./uncertainty
 
 // Why a request about a fit was refused.
-pub type RequestError = invalid_level | not_converged | limit_not_finite
+pub type RequestError = invalid_level | not_converged | limit_not_finite | slope_not_finite(Int)
 
 pub RequestError is Shown {
   fn text(self) -> Text {
@@ -17,6 +17,7 @@ pub RequestError is Shown {
       :invalid_level => "the level must be above 0 and less than 1"
       :not_converged => "the fit hasn't converged"
       :limit_not_finite => "the interval's limit on the loss overflows"
+      :slope_not_finite(j) => "the function's slope by parameter {j} isn't finite at the fit"
     }
   }
 }
@@ -69,4 +70,21 @@ fn margin_of(task: Problem, point: Point, rank: Int, rounding: F64, level: F64) 
     quantile: quantiles.student(level, spare.degrees),
     noise: max(point.scatter(), rounding) / spare.curvature.sqrt(),
   }
+}
+
+// The size of the residuals, or of the noise if the weights say that it's larger.
+pub fn Survey.scatter(self) -> F64 {
+  max(@point.scatter(), if @problem.noise is :from_weights { 1.0 } else { 0.0 })
+}
+
+// A parameter's size, where 0 counts as 1.
+pub fn Survey.magnitude(self, j: Int) -> F64 {
+  if @point.parameters[j] == 0.0 { 1.0 } else { @point.parameters[j].abs() }
+}
+
+// How far parameter j alone has to move to change the residuals this much, if the data show that.
+pub fn Survey.step_for(self, j: Int, change: F64) -> F64? {
+  side = try @sides.first_where(side => linear.is_informative(side.relative_errors[j]))
+  step = change / side.norms[j]
+  if 0.0 < step < F64.infinity() { step } else { none }
 }
