@@ -4,6 +4,7 @@ pub module
 
 import ./solver/bounds
 import ./solver/corners
+import ./solver/derived
 import ./solver/descent { Descent }
 import ./solver/losses
 import ./solver/problem { Derivatives, Problem }
@@ -14,6 +15,7 @@ import ./solver/uncertainty
 pub type StandardError = uncertainty.StandardError
 
 pub type Bound = bounds.Bound
+pub type Derived = derived.Derived
 pub type End = profiles.End
 pub type EndKind = profiles.EndKind
 pub type FitError = problem.FitError
@@ -204,4 +206,62 @@ fn Fit.profile(
     observation_count, @parameters, @stop, options, derivatives, level, residual, gradient,
   )
   profiles.interval(fitted, parameter, @uncertainties[parameter], options, residual, gradient)
+}
+
+// The value of a function of the parameters, with its standard error and confidence interval. The
+// other arguments are as for `interval`.
+pub fn Fit.derive<T: Any>(
+  self,
+  function: fn([F64]) -> F64,
+  observations: [T],
+  residual: fn([F64], T) -> F64,
+  options: Options,
+  level: F64 = 0.95,
+) -> Derived fails FitError | RequestError {
+  @propagate(
+    function,
+    observations.size,
+    options,
+    :estimated,
+    level,
+    (parameters, i) => residual(parameters, observations[i]),
+    (_, _, edit _slopes) => panic("estimated derivatives need no gradient"),
+  )
+}
+
+// The same as `derive`, for a fit by `fit_with_derivatives`. The gradient is the model's.
+pub fn Fit.derive_with_derivatives<T: Any>(
+  self,
+  function: fn([F64]) -> F64,
+  observations: [T],
+  residual: fn([F64], T) -> F64,
+  gradient: fn([F64], T, edit [F64]),
+  options: Options,
+  level: F64 = 0.95,
+) -> Derived fails FitError | RequestError {
+  @propagate(
+    function,
+    observations.size,
+    options,
+    :supplied,
+    level,
+    (parameters, i) => residual(parameters, observations[i]),
+    (parameters, i, edit slopes) => gradient(parameters, observations[i], edit slopes),
+  )
+}
+
+fn Fit.propagate(
+  self,
+  function: fn([F64]) -> F64,
+  observation_count: Size,
+  options: Options,
+  derivatives: Derivatives,
+  level: F64,
+  residual: fn([F64], Int) -> F64,
+  gradient: fn([F64], Int, edit [F64]),
+) -> Derived {
+  fitted = Survey.new(
+    observation_count, @parameters, @stop, options, derivatives, level, residual, gradient,
+  )
+  derived.derive(fitted, function)
 }

@@ -73,6 +73,16 @@ pub fn back_substitute(triangle: [Column], target: [F64]) -> List<F64> {
   x
 }
 
+// The same, for the triangle's transpose.
+pub fn forward_substitute(triangle: [Column], target: [F64]) -> List<F64> {
+  var x = List<F64>()
+  for k, wanted in target {
+    x.push((wanted - math.dot(triangle[k][..k], x)) / triangle[k][k])
+  }
+
+  x
+}
+
 // Adds rows, so that sum((penalties[j] * x[j])^2) is added to |columns * x - target|^2.
 pub fn damp(edit columns: [Column], edit target: Column, penalties: [F64]) {
   require penalties.size <= columns.size

@@ -9,7 +9,12 @@ import ./quantiles
 import ./uncertainty
 
 // Why a request about a fit was refused.
-pub type RequestError = invalid_level | not_converged | limit_not_finite | slope_not_finite(Int)
+pub type RequestError =
+  | invalid_level
+  | not_converged
+  | limit_not_finite
+  | value_not_finite
+  | slope_not_finite(Int)
 
 pub RequestError is Shown {
   fn text(self) -> Text {
@@ -17,6 +22,7 @@ pub RequestError is Shown {
       :invalid_level => "the level must be above 0 and less than 1"
       :not_converged => "the fit hasn't converged"
       :limit_not_finite => "the interval's limit on the loss overflows"
+      :value_not_finite => "the function's value isn't finite at the fit"
       :slope_not_finite(j) => "the function's slope by parameter {j} isn't finite at the fit"
     }
   }

@@ -58,7 +58,7 @@ pub fn assess_sides(problem: Problem, point: Point, sides: [Linear]) -> List<Unc
   worst
 }
 
-fn worse(a: Uncertainty, b: Uncertainty) -> Uncertainty {
+pub fn worse(a: Uncertainty, b: Uncertainty) -> Uncertainty {
   match (a, b) {
     (:standard_error(x), :standard_error(y)) => if x < y { b } else { a }
     (:standard_error(_), _) | (_, :undetectable) | (:unknown_noise, :inseparable) => b
@@ -113,7 +113,7 @@ pub fn separate(problem: Problem, slopes: Linear) -> Pivoted {
 // For each column, the standard deviation of its coefficient under unit noise, or none if other
 // columns can stand in for it. An independent column's spread allows for whatever the dependent
 // ones can do together, since the pivoted columns span that too.
-fn spreads(separated: Pivoted) -> List<F64?> {
+pub fn spreads(separated: Pivoted) -> List<F64?> {
   rank = separated.rank
 
   // A spread is the length of a row of the triangle's inverse.
@@ -143,7 +143,7 @@ fn spreads(separated: Pivoted) -> List<F64?> {
 }
 
 // The standard deviation of a discounted residual, or none if the data can't show it.
-fn noise_level(problem: Problem, point: Point, slopes: Linear, rank: Int) -> F64? {
+pub fn noise_level(problem: Problem, point: Point, slopes: Linear, rank: Int) -> F64? {
   if problem.noise is :from_weights { return 1.0 }
 
   spare = try spare_of(problem, point, rank)

@@ -1,0 +1,109 @@
+// A function of the parameters, and its standard error by the linear approximation.
+
+import math
+import ./gradients { Slope }
+import ./linear { Linear, error_margin }
+import ./qr { Pivoted }
+import ./survey { RequestError, Survey }
+import ./uncertainty { StandardError, Uncertainty }
+
+pub data Derived {
+  value: F64,
+  uncertainty: Uncertainty,
+
+  // The low and high ends, if there's a standard error. They're symmetric, and ignore the bounds.
+  interval: (F64, F64)?,
+}
+
+pub fn derive(fitted: Survey, function: fn([F64]) -> F64) -> Derived {
+  value = function(fitted.point.parameters)
+  if not value.is_finite() { fail RequestError.value_not_finite }
+
+  var slopes = List<Slope>()
+  for j in 0..fitted.point.parameters.size {
+    found = gradients.one_sided(fitted, j, value, function)
+    slopes.push(
+      found.min_by(slope => slope.error) else panic("a function with no slope is refused")
+    )
+  }
+
+  var verdict = Uncertainty.standard_error(0.0)
+  for side in fitted.sides {
+    verdict = uncertainty.worse(verdict, assess(fitted, side, slopes))
+  }
+
+  describe(fitted, value, verdict)
+}
+
+fn describe(fitted: Survey, value: F64, verdict: Uncertainty) -> Derived {
+  bare = Derived { value, uncertainty: verdict, interval: none }
+  :standard_error(error) = verdict else return bare
+  margin = fitted.margin else return Derived { ..bare, uncertainty: :unknown_noise }
+  (low, high) = (value - margin.quantile * error, value + margin.quantile * error)
+  if not low.is_finite() or not high.is_finite() {
+    return Derived { ..bare, uncertainty: :undetectable }
+  }
+
+  Derived { ..bare, interval: (low, high) }
+}
+
+// The verdict of one side of the model on a function with these slopes.
+fn assess(fitted: Survey, side: Linear, slopes: [Slope]) -> Uncertainty {
+  separated = uncertainty.separate(fitted.problem, side)
+  for j, slope in slopes {
+    if slope.differs_from(Slope {}) and not separated.order.has(j) { return :undetectable }
+  }
+
+  // A parameter that's determined can't make the value any less so. Leaving those out keeps them
+  // from hiding a faint dependence on the others.
+  spreads = uncertainty.spreads(separated)
+  var doubtful = slopes.map(_ => Slope {})
+  for k, j in separated.order {
+    if spreads[k] is none { doubtful[j] = slopes[j] }
+  }
+
+  if not is_determined(side, separated, doubtful) { return :inseparable }
+  noise = uncertainty.noise_level(fitted.problem, fitted.point, side, separated.rank)
+    else return :unknown_noise
+  combination = Combination.of(side, separated, slopes)
+  error = combination.spread(separated) * (noise * combination.unit)
+  :standard_error(StandardError.of(error) else return :undetectable)
+}
+
+// These are the tests that `uncertainty.spreads` makes of a single parameter.
+fn is_determined(side: Linear, separated: Pivoted, slopes: [Slope]) -> Bool {
+  if not slopes.any(slope => slope.differs_from(Slope {})) { return true }
+
+  combination = Combination.of(side, separated, slopes)
+  (weights, errors, rank) = (combination.weights, combination.errors, separated.rank)
+  spread = combination.spread(separated)
+  for k in rank..weights.size {
+    // The value mustn't change when independent parameters stand in for a dependent one.
+    shares = qr.back_substitute(separated.columns, separated.columns[k][..rank])
+    change = weights[k] - math.dot(shares, weights[..rank])
+    blur =
+      errors[k] + math.sum_of_pairs(shares, errors[..rank], (share, error) => share.abs() * error)
+    if not (change.abs() <= error_margin * (spread + blur)) { return false }
+  }
+
+  error_margin * spread < qr.norm(weights)
+}
+
+// A function's slopes, in the order and the units of separated columns. They're also divided by
+// `unit`, which keeps them from overflowing.
+data Combination { weights: List<F64>, errors: List<F64>, unit: F64 }
+
+fn Combination.of(side: Linear, separated: Pivoted, slopes: [Slope]) -> Combination {
+  order = separated.order
+  unit = max(qr.norm(order.map(j => slopes[j].value / side.norms[j])), F64.smallest_normal())
+  Combination {
+    weights: order.map(j => slopes[j].value / side.norms[j] / unit / side.relative_errors[j]),
+    errors: order.map(j => slopes[j].error / side.norms[j] / unit / side.relative_errors[j]),
+    unit,
+  }
+}
+
+// Its standard deviation under unit noise.
+fn Combination.spread(self, separated: Pivoted) -> F64 {
+  qr.norm(qr.forward_substitute(separated.columns, @weights[..separated.rank]))
+}

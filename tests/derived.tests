@@ -1,0 +1,147 @@
+// Derived values, on examples whose answers are known.
+
+import leastsq { Bound, Derived, Options, RequestError, Uncertainty }
+import ./models {
+  Sample, agree, all_losses, decay, doses, hill, hill_gradient, line, measured, near_a_line,
+  noisy_decay, rises_at_8, split_line, threshold,
+}
+
+// Fits the model, and asks for the function's value.
+fn derive(
+  points: [Sample],
+  start: [F64],
+  model: fn([F64], Sample) -> F64,
+  function: fn([F64]) -> F64,
+  options: Options = Options {},
+  level: F64 = 0.95,
+) -> Derived {
+  leastsq.fit(points, start, model, options).derive(function, points, model, options, level)
+}
+
+fn of_three(model: fn([F64], Sample) -> F64, function: fn([F64]) -> F64) -> Derived {
+  derive(measured(near_a_line), [0.0, 0.0, 0.0], model, function)
+}
+
+fn check(found: Derived, value: F64, error: F64) {
+  expect agree([found.value], [value], 1e-4)
+  expect found.uncertainty is :standard_error(own) and agree([own], [error], 1e-4)
+}
+
+fn check_interval(found: Derived, expected: [F64]) {
+  expect found.interval is some((low, high)) and agree([low, high], expected, 3e-5)
+}
+
+fn check_no_error(found: Derived, reason: Uncertainty) {
+  expect found.uncertainty == reason and found.interval is none
+}
+
+fn at_10(p: [F64]) -> F64 { p[0] + 10.0 * p[1] }
+
+test "a prediction allows for how the parameters vary together" {
+  points = measured(near_a_line)
+  found = leastsq.fit(points, [0.0, 0.0], line).derive(at_10, points, line, Options {})
+  check(found, 39.9143, 0.17854)
+  check_interval(found, [39.4186, 40.4100])
+}
+
+test "a derived interval follows the level and the kind of noise" {
+  points = measured(near_a_line)
+  check_interval(derive(points, [0.0, 0.0], line, p => p[1], level: 0.99), [1.8817, 2.0954])
+  known = Options { weights: points.map(_ => 100.0), noise: :from_weights }
+  check_interval(derive(points, [0.0, 0.0], line, p => p[1], known), [1.9417, 2.0354])
+}
+
+test "a derived value needs a level between 0 and 1, and a fit that has converged" {
+  points = measured(near_a_line)
+  expect derive(
+    points,
+    [0.0, 0.0],
+    line,
+    at_10,
+    level: each(0.0, 1.0, F64.nan()),
+  ) fails RequestError.invalid_level
+  expect derive(points, [0.0, 0.0], line, at_10, Options {
+    max_iterations: 0,
+  }) fails RequestError.not_converged
+}
+
+test "inseparable parameters give an error only to a combination that's determined" {
+  check(of_three(split_line, p => p[0] + p[2] + 10.0 * p[1]), 39.9143, 0.17854)
+  check(of_three(split_line, p => (p[0] + p[2]).ln()), 2.99716, 0.070276 / 20.02857)
+  check_no_error(of_three(split_line, p => p[0] - p[2]), :inseparable)
+  check_no_error(of_three(split_line, p => p[0] + 1.000001 * p[2]), :inseparable)
+  check_no_error(of_three(split_line, p => p[1] + 1e-14 * p[2]), :inseparable)
+}
+
+test "a value that uses an undetectable parameter is flagged, however faintly it does" {
+  share = each(1.0, 1e-20)
+  check_no_error(of_three(line, p => at_10(p) + share * p[2]), :undetectable)
+  check(of_three(line, at_10), 39.9143, 0.17854)
+}
+
+test "fixed parameters count as exact" {
+  options = Options { bounds: [Bound.fixed(20.0), Bound {}] }
+  check(derive(measured(near_a_line), [20.0, 0.0], line, at_10, options), 39.9636, 0.11950)
+  exact = derive(measured(near_a_line), [20.0, 0.0], line, p => p[0], options)
+  check(exact, 20.0, 0.0)
+  check_interval(exact, [20.0, 20.0])
+}
+
+test "a function that returns a parameter has that parameter's standard error" {
+  options = Options { loss: each(all_losses(0.04)), noise: each(:from_residuals, :from_weights) }
+  fit = leastsq.fit(noisy_decay(), [1.0, 1.0], decay, options)
+  for j, value in fit.parameters {
+    error = fit.standard_error(j) else panic("a decay is determined")
+    check(fit.derive(p => p[j], noisy_decay(), decay, options), value, error)
+  }
+}
+
+test "with no spare observations, a derived value's noise is unknown" {
+  check_no_error(derive(measured([1.0, 3.0]), [0.0, 0.0], line, at_10), :unknown_noise)
+}
+
+test "an interval too large for a float makes its value undetectable" {
+  points = measured([-1.0, 2.0, -1.0])
+  check_no_error(derive(points, [0.0, 0.0], line, p => 1e308 * p[1].tanh()), :undetectable)
+}
+
+fn of_doses(is_exact: Bool, function: fn([F64]) -> F64) -> Derived {
+  options = Options { bounds: [Bound {}, Bound { low: 0.0 }, Bound {}] }
+  start = [100.0, 30.0, 1.0]
+  if not is_exact { return derive(doses(), start, hill, function, options) }
+  fit = leastsq.fit_with_derivatives(doses(), start, hill, hill_gradient, options)
+  fit.derive_with_derivatives(function, doses(), hill, hill_gradient, options)
+}
+
+test "a dose-response curve gives an EC90 and a prediction, with or without derivatives" {
+  is_exact = each(false, true)
+  check(of_doses(is_exact, p => p[1] * 9.0.pow(1.0 / p[2])), 293.65, 252.85)
+  prediction = of_doses(is_exact, p => hill(p, Sample { x: 50.0, y: 0.0 }))
+  check(prediction, 52.963, 2.8152)
+  check_interval(prediction, [45.726, 60.200])
+}
+
+test "a function whose value or slope isn't finite is refused" {
+  points = measured([0.5, -0.1, 0.4, 0.0])
+  expect derive(
+    points,
+    [1.0],
+    (p, s) => p[0].sqrt() - s.y,
+    p => (p[0] - 1.0).sqrt(),
+  ) fails RequestError.value_not_finite
+
+  positive = Options { bounds: [Bound { low: 0.0 }] }
+  expect derive(
+    points,
+    [1.0],
+    (p, s) => p[0] + s.y,
+    p => p[0].sqrt(),
+    positive,
+  ) fails RequestError.slope_not_finite(0)
+}
+
+fn threshold_at(x: F64) -> Derived {
+  derive(measured(rises_at_8), [0.0, 1.0, 5.5], threshold, p => threshold(p, Sample { x, y: 0.0 }))
+}
+
+test "on a corner, the worse side decides" { check(threshold_at(12.0), 9.1273, 0.8344) }
