@@ -134,7 +134,7 @@ fn solve(
   // And so it is at the result.
   proof task.keeps_loss(observation_count, options, parameters, residual)
 
-  sides = corners.sides_at(task, search.point, search.linear, residual)
+  sides = corners.sides_at(task, search.point, search.linear, residual).map(side => side.slopes)
   Fit {
     parameters,
     uncertainties: uncertainty.assess_sides(task, search.point, sides),
@@ -263,5 +263,5 @@ fn Fit.propagate(
   fitted = Survey.new(
     observation_count, @parameters, @stop, options, derivatives, level, residual, gradient,
   )
-  derived.derive(fitted, function)
+  derived.derive(fitted, @uncertainties, function)
 }

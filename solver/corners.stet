@@ -26,17 +26,25 @@ const target_drift = 1e-3
 // Beside a corner, a difference's step is this share of the way out, so that it can't cross back.
 const step_share = 0.03
 
+pub data Side {
+  slopes: Linear,
+  shift: List<F64>,  // It leads off the corner onto this side. With no corner, it's all 0.
+}
+
 // Returns the linear approximation on each side of the corner, or just `slopes` if there's none.
 pub fn sides_at(
   problem: Problem,
   point: Point,
   slopes: Linear,
   residual: fn([F64], Int) -> F64,
-) -> List<Linear> {
+) -> List<Side> {
   claim result.size > 0
-  claim if problem.derivatives is :supplied { result.size == 1 and identical(result[0], slopes) }
+  claim if problem.derivatives is :supplied {
+    result.size == 1 and identical(result[0].slopes, slopes)
+  }
 
-  if problem.derivatives is :supplied { return [slopes] }
+  smooth = Side { slopes, shift: point.parameters.map(_ => 0.0) }
+  if problem.derivatives is :supplied { return [smooth] }
   site = Site { problem, point, slopes, floor: Floor.at(point, slopes.norms) }
   count = point.parameters.size
   var across = List.filled(count, 0.0), steps = List.filled_by(count, j => site.step_beside(j))
@@ -54,16 +62,17 @@ pub fn sides_at(
     shifts = [inward]
   }
 
-  var found = List<Linear>()
+  var found = List<Side>()
   for shift in shifts {
-    found.push(sides.linearize(problem, point, shift, steps, site.floor, residual) else continue)
+    beside = sides.linearize(problem, point, shift, steps, site.floor, residual) else continue
+    found.push(Side { slopes: beside, shift })
   }
 
-  if found.is_empty() { [slopes] } else { found }
+  if found.is_empty() { [smooth] } else { found }
 }
 
 // Scales each parameter's shift differently. Equal ones could cancel, and run along a corner.
-fn uneven(j: Int) -> F64 { 0.6 + 0.4 * F64(2 * j + 1).sin() }
+pub fn uneven(j: Int) -> F64 { 0.6 + 0.4 * F64(2 * j + 1).sin() }
 
 // Where the fit ended, and what its differences found there.
 type Site { problem: read Problem, point: read Point, slopes: read Linear, floor: Floor }

@@ -15,21 +15,19 @@ pub data Derived {
   interval: (F64, F64)?,
 }
 
-pub fn derive(fitted: Survey, function: fn([F64]) -> F64) -> Derived {
+// `verdicts` are the fit's, of its parameters.
+pub fn derive(fitted: Survey, verdicts: [Uncertainty], function: fn([F64]) -> F64) -> Derived {
   value = function(fitted.point.parameters)
   if not value.is_finite() { fail RequestError.value_not_finite }
 
-  var slopes = List<Slope>()
-  for j in 0..fitted.point.parameters.size {
-    found = gradients.one_sided(fitted, j, value, function)
-    slopes.push(
-      found.min_by(slope => slope.error) else panic("a function with no slope is refused")
-    )
-  }
+  choices = gradients.measure(fitted, value, function)
+  if inherit(verdicts, choices) is some(inherited) { return describe(fitted, value, inherited) }
 
   var verdict = Uncertainty.standard_error(0.0)
   for side in fitted.sides {
-    verdict = uncertainty.worse(verdict, assess(fitted, side, slopes))
+    for slopes in gradients.on_side(fitted, side, choices, function) {
+      verdict = uncertainty.worse(verdict, assess(fitted, side.slopes, slopes))
+    }
   }
 
   describe(fitted, value, verdict)
@@ -47,11 +45,24 @@ fn describe(fitted: Survey, value: F64, verdict: Uncertainty) -> Derived {
   Derived { ..bare, interval: (low, high) }
 }
 
+// The verdict that follows from a single parameter's, if there is one. The survey's differences may
+// take other steps than the fit's did, and mustn't contradict what the fit said.
+fn inherit(verdicts: [Uncertainty], choices: [List<Slope>]) -> Uncertainty? {
+  used = List.filled_by(choices.size, j => j).filter(j => choices[j].any(slope => slope.is_clear()))
+  if used.any(j => verdicts[j] == :undetectable) { return :undetectable }
+
+  [j] = used else return none
+  if gradients.is_kink(choices[j]) { return none }
+  :standard_error(error) = verdicts[j] else return verdicts[j]
+  slope = try choices[j].min_by(slope => slope.error)
+  :standard_error(StandardError.of(slope.value.abs() * error) else return :undetectable)
+}
+
 // The verdict of one side of the model on a function with these slopes.
 fn assess(fitted: Survey, side: Linear, slopes: [Slope]) -> Uncertainty {
   separated = uncertainty.separate(fitted.problem, side)
   for j, slope in slopes {
-    if slope.differs_from(Slope {}) and not separated.order.has(j) { return :undetectable }
+    if slope.is_clear() and not separated.order.has(j) { return :undetectable }
   }
 
   // A parameter that's determined can't make the value any less so. Leaving those out keeps them
@@ -72,7 +83,7 @@ fn assess(fitted: Survey, side: Linear, slopes: [Slope]) -> Uncertainty {
 
 // These are the tests that `uncertainty.spreads` makes of a single parameter.
 fn is_determined(side: Linear, separated: Pivoted, slopes: [Slope]) -> Bool {
-  if not slopes.any(slope => slope.differs_from(Slope {})) { return true }
+  if not slopes.any(slope => slope.is_clear()) { return true }
 
   combination = Combination.of(side, separated, slopes)
   (weights, errors, rank) = (combination.weights, combination.errors, separated.rank)

@@ -4,6 +4,7 @@
 // whereas here there's one value, whose slope is often exactly 0. But one value is cheap, so this
 // tries a whole ladder of steps on each side.
 
+import ./corners { Side }
 import ./differences { longest_step, shortest_step }
 import ./linear { error_margin }
 import ./survey { RequestError, Survey }
@@ -20,12 +21,37 @@ const least_relative_error = 1e-10
 
 pub data Slope { value: F64 = 0.0, error: F64 = 0.0 }
 
-pub fn Slope.differs_from(self, other: Slope) -> Bool {
+pub fn Slope.is_clear(self) -> Bool { @value.abs() > error_margin * @error }
+
+fn Slope.differs_from(self, other: Slope) -> Bool {
   (@value - other.value).abs() > error_margin * (@error + other.error)
 }
 
-// The slope by parameter j on each side that has one. `value` is the function's, at the fit.
-pub fn one_sided(fitted: Survey, j: Int, value: F64, function: fn([F64]) -> F64) -> List<Slope> {
+// For each parameter, the slope on each side that has one. `value` is the function's, at the fit.
+pub fn measure(fitted: Survey, value: F64, function: fn([F64]) -> F64) -> List<List<Slope>> {
+  here = fitted.point.parameters
+  var nearby_change = 0.0, choices = List<List<Slope>>()
+  for j in 0..here.size {
+    for share in [100.0, -100.0] {
+      found = secant(fitted, here, value, j, share * resolution(fitted, j), function) else continue
+      nearby_change = max(nearby_change, found.change())
+    }
+  }
+
+  for j in 0..here.size {
+    choices.push(one_sided(fitted, j, value, nearby_change, function))
+  }
+
+  choices
+}
+
+fn one_sided(
+  fitted: Survey,
+  j: Int,
+  value: F64,
+  nearby_change: F64,
+  function: fn([F64]) -> F64,
+) -> List<Slope> {
   (bound, center) = (fitted.problem.bounds[j], fitted.point.parameters[j])
   if bound.is_fixed() { return [Slope {}] }
 
@@ -35,13 +61,67 @@ pub fn one_sided(fitted: Survey, j: Int, value: F64, function: fn([F64]) -> F64)
     // A side that a bound all but shuts out doesn't count.
     if bound.room(center, sign) < min(fine, bound.room(center, -sign)) { continue }
 
-    secants = ladder(fitted, j, sign, value, function)
-    if diverges(secants, fine) { fail RequestError.slope_not_finite(j) }
+    var secants = ladder(fitted, j, sign, value, function)
+    if diverges(secants, nearby_change) { fail RequestError.slope_not_finite(j) }
+
+    // A fit that counts as on a corner may be a hair to one side, so short steps wouldn't cross it.
+    if fitted.sides.any(side => side.shift[j] != 0.0) {
+      secants.truncate(max(secants.count(found => found.offset.abs() >= fine), window_size))
+    }
+
     slopes.push(best_estimate(secants, fine) else continue)
   }
 
   if slopes.is_empty() { fail RequestError.slope_not_finite(j) }
   slopes
+}
+
+// The function's gradients on a side of the model, given each parameter's one-sided slopes. There
+// are two, in case the function has a corner of its own.
+//
+// Where several parameters move a corner, a mixture of their slopes belongs to neither side. So
+// each is chosen by what it is at one point beside the corner.
+pub fn on_side(
+  fitted: Survey,
+  side: Side,
+  choices: [List<Slope>],
+  function: fn([F64]) -> F64,
+) -> List<List<Slope>> {
+  here = fitted.point.parameters
+  var found = List<List<Slope>>()
+  for sign in [1.0, -1.0] {
+    var shift = copy side.shift, gradient = List<Slope>()
+    for j, slopes in choices {
+      if shift[j] == 0.0 and is_kink(slopes) {
+        shift[j] = sign * corners.uneven(j) * resolution(fitted, j)
+      }
+    }
+
+    wanted = List.filled_by(here.size, j => here[j] + shift[j])
+    for j, slopes in choices {
+      guide = if is_kink(slopes) { slope_beside(fitted, wanted, j, function) } else { none }
+      chosen = slopes.min_by(slope => if guide is some(near) {
+        (slope.value - near).abs()
+      } else {
+        slope.error
+      })
+
+      gradient.push(chosen else panic("a function with no slope is refused"))
+    }
+
+    found.push(gradient)
+  }
+
+  found
+}
+
+pub fn is_kink(slopes: [Slope]) -> Bool { slopes is [ahead, behind] and ahead.differs_from(behind) }
+
+// A rough slope at a point near the fit, by a step that's too short to lead back there.
+fn slope_beside(fitted: Survey, wanted: [F64], j: Int, function: fn([F64]) -> F64) -> F64? {
+  beside = try fitted.problem.confine(wanted)
+  offset = 0.03 * (fitted.point.parameters[j] - beside[j])
+  secant(fitted, beside, function(beside), j, offset, function)?.slope
 }
 
 // A change in the parameter that's far too small for the data to show. What a function does within
@@ -114,7 +194,7 @@ fn ladder(
 }
 
 // At a cusp or a jump, secants grow by a steady factor for as long as rounding lets them be seen.
-fn diverges(secants: [Secant], fine: F64) -> Bool {
+fn diverges(secants: [Secant], nearby_change: F64) -> Bool {
   clear = secants.filter(found => found.rounding < 1e-3 * found.slope.abs())
   if clear.size < window_size { return false }
   last = clear.last_items(window_size)
@@ -122,8 +202,7 @@ fn diverges(secants: [Secant], fine: F64) -> Bool {
   is_steady = growths.all(growth => growth > 1.05 and growth.is_near(growths[0], 0.05 * growths[0]))
 
   // A function that rounds coarsely is all jumps, but each is a small part of what it does nearby.
-  nearby = clear.last_where(found => found.offset.abs() >= 100.0 * fine) else clear[0]
-  is_rounding = growths[0] > 0.9 * rung_factor and last[0].change() < 0.1 * nearby.change()
+  is_rounding = growths[0] > 0.9 * rung_factor and last[0].change() < 0.1 * nearby_change
   is_steady and not is_rounding
 }
 
@@ -136,7 +215,7 @@ fn best_estimate(secants: [Secant], fine: F64) -> Slope? {
     trial = estimate(secants[k..k + window_size]) else continue
     if best is some(longer) and trial.differs_from(longer) {
       // The longer steps passed over a feature. If it's too fine to matter, their slope stands.
-      if secants[k].offset.abs() >= fine or not longer.differs_from(Slope {}) { best = trial }
+      if secants[k].offset.abs() >= fine or not longer.is_clear() { best = trial }
     } else if trial.error < (best?.error else F64.infinity()) {
       best = trial
     }

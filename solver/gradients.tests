@@ -15,10 +15,10 @@ fn slopes_at(center: F64, error: F64, bound: Bound, function: fn(F64) -> F64) ->
     (_, _, edit slopes) => { slopes[0] = 1.0 / error },
   )
 
-  one_sided(fitted, 0, function(center), p => {
+  measure(fitted, function(center), p => {
     expect bound.low <= p[0] <= bound.high
     function(p[0])
-  })
+  })[0]
 }
 
 type Shape = growth | logarithm | peak | edge | wave | pole | hinge | bump_on_trend
@@ -84,4 +84,8 @@ test "a cusp, a jump or a lone finite value has no slope" {
 
 test "a fixed parameter is never moved" {
   expect slopes_at(0.0, 0.1, Bound.fixed(0.0), p => p.sqrt()) == [Slope {}]
+}
+
+test "a kink that's a hair away isn't a jump" {
+  expect slopes_at(1.0, 0.1, Bound {}, p => max(p - 1.0 + 1e-15, 0.0))[0].value.is_near(1.0, 1e-9)
 }

@@ -149,7 +149,7 @@ fn follow(
 // roughly linear.
 fn first_step(fitted: Survey, goal: Goal, sign: F64, residual: fn([F64], Int) -> F64) -> F64 {
   j = goal.parameter
-  norms = fitted.sides.map(side => side.norms[j])
+  norms = fitted.sides.map(side => side.slopes.norms[j])
   room = fitted.problem.bounds[j].room(goal.center, sign)
   var step = min(first_step_share * goal.width, room), probe = step
   for _ in 0..max_trials {

@@ -1,9 +1,9 @@
 // Measures a finished fit again, for a request that needs more than its result holds.
 
 import ./bounds { are_within }
-import ./corners
+import ./corners { Side }
 import ./descent { Descent, Stop }
-import ./linear { Linear }
+import ./linear
 import ./problem { Derivatives, Options, Point, Problem }
 import ./quantiles
 import ./uncertainty
@@ -34,7 +34,7 @@ pub data Margin { quantile: F64, noise: F64 }
 pub type Survey {
   pub readonly problem: Problem,
   pub readonly point: Point,
-  pub readonly sides: List<Linear>,
+  pub readonly sides: List<Side>,
   pub readonly rounding: F64,    // How far rounding may move the residuals.
   pub readonly margin: Margin?,  // None if the noise is unknown.
 }
@@ -58,8 +58,8 @@ pub fn Survey.new(
   sides = corners.sides_at(task, here.point, here.linear, residual)
   var rank = 0, rounding = 0.0
   for side in sides {
-    rank = max(rank, uncertainty.separate(task, side).rank)
-    rounding = max(rounding, linear.rounding(parameters, side.norms))
+    rank = max(rank, uncertainty.separate(task, side.slopes).rank)
+    rounding = max(rounding, linear.rounding(parameters, side.slopes.norms))
   }
 
   margin = margin_of(task, here.point, rank, rounding, level)
@@ -90,7 +90,7 @@ pub fn Survey.magnitude(self, j: Int) -> F64 {
 
 // How far parameter j alone has to move to change the residuals this much, if the data show that.
 pub fn Survey.step_for(self, j: Int, change: F64) -> F64? {
-  side = try @sides.first_where(side => linear.is_informative(side.relative_errors[j]))
-  step = change / side.norms[j]
+  side = try @sides.first_where(side => linear.is_informative(side.slopes.relative_errors[j]))
+  step = change / side.slopes.norms[j]
   if 0.0 < step < F64.infinity() { step } else { none }
 }

@@ -160,3 +160,40 @@ test "an error is between the sides', and what no side determines is flagged" (s
   fit = experiment.fit()
   expect misjudged(fit, experiment.sides(fit)) == []
 }
+
+fn Experiment.error_of(self, fit: Fit, function: fn([F64]) -> F64) -> F64? {
+  found = fit.derive(function, @points, (p, s) => @shape.at(@plain(p), s.x) - s.y, @options)
+  if found.uncertainty is :standard_error(error) { error } else { none }
+}
+
+test "a function that returns a parameter gets its verdict on a corner too" (seed: u32) {
+  var rng = random.new(seed)
+  experiment = draw_experiment(edit rng)
+  fit = experiment.fit()
+  if not fit.stop.is_converged { return }
+
+  j = rng.below(fit.parameters.size)
+  (own, found) = (fit.standard_error(j), experiment.error_of(fit, p => p[j]))
+  expect match (own, found) {
+    (some(expected), some(error)) => error.is_near(expected, 1e-9 * expected)
+    else => own == found
+  }
+}
+
+// The few that aren't are on the corner itself, with inseparable parameters (see README.md).
+test "nearly all predictions at an observation get an error, even if no parameter does" {
+  var rng = random.new(1), judged = 0, flagged = 0
+  for _ in 0..200 {
+    experiment = draw_experiment(edit rng)
+    fit = experiment.fit()
+    if not fit.stop.is_converged or fit.uncertainties.has(:unknown_noise) { continue }
+
+    x = experiment.points[rng.below(experiment.points.size)].x
+    judged += 1
+    if experiment.error_of(fit, p => experiment.shape.at(experiment.plain(p), x)) is none {
+      flagged += 1
+    }
+  }
+
+  expect judged >= 100 and flagged <= 1
+}

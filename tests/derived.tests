@@ -145,3 +145,32 @@ fn threshold_at(x: F64) -> Derived {
 }
 
 test "on a corner, the worse side decides" { check(threshold_at(12.0), 9.1273, 0.8344) }
+
+test "a function that shares the model's corner is judged on the same side as the model" {
+  // This is the error at the end of a line through the last four points.
+  check(threshold_at(8.0), 0.98182, (0.7 * 2.68545 / 9.0).sqrt())
+  check(threshold_at(7.0), 0.98182, 0.19313)
+}
+
+test "a function with a corner of its own gets its worse side's error" {
+  points = measured(near_a_line)
+  fit = leastsq.fit(points, [0.0, 0.0], line)
+  sign = each(1.0, -1.0)
+  excess =
+    fit.derive(p => max(sign * (at_10(p) - at_10(fit.parameters)), 0.0), points, line, Options {})
+  check(excess, 0.0, 0.17854)
+}
+
+test "where a corner's sides have different degrees of freedom, both requests use the fewer" {
+  // Beyond the last observation, the breakpoint is undetectable. So the sides have 3 degrees and 4.
+  points = measured([1.1, 0.9, 1.2, 1.0, 0.8])
+  options = Options { bounds: [Bound {}, Bound.fixed(1.0), Bound {}] }
+  fit = leastsq.fit(points, [1.0, 1.0, 4.0], threshold, options)
+  reach = 3.18245 * (0.1 / 3.0).sqrt()
+  check_interval(fit.derive(p => p[0], points, threshold, options), [
+    1.0 - reach / 2.0,
+    1.0 + reach / 2.0,
+  ])
+  expect fit.interval(0, points, threshold, options) is :between(_, high)
+    and high.value.is_near(1.0 + reach / 5.0.sqrt(), 1e-4)
+}
