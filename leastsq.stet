@@ -263,5 +263,5 @@ fn Fit.propagate(
   fitted = Survey.new(
     observation_count, @parameters, @stop, options, derivatives, level, residual, gradient,
   )
-  derived.derive(fitted, @uncertainties, function)
+  derived.derive(fitted, @uncertainties, options, function, residual, gradient)
 }

@@ -5,7 +5,9 @@ import ./gradients { Slope }
 import ./linear { Linear, error_margin }
 import ./qr { Pivoted }
 import ./survey { RequestError, Survey }
+import ./twins
 import ./uncertainty { StandardError, Uncertainty }
+import ./problem { Options }
 
 pub data Derived {
   value: F64,
@@ -16,18 +18,26 @@ pub data Derived {
 }
 
 // `verdicts` are the fit's, of its parameters.
-pub fn derive(fitted: Survey, verdicts: [Uncertainty], function: fn([F64]) -> F64) -> Derived {
-  value = function(fitted.point.parameters)
+pub fn derive(
+  fitted: Survey,
+  verdicts: [Uncertainty],
+  options: Options,
+  function: fn([F64]) -> F64,
+  residual: fn([F64], Int) -> F64,
+  gradient: fn([F64], Int, edit [F64]),
+) -> Derived {
+  here = fitted.point.parameters
+  value = function(here)
   if not value.is_finite() { fail RequestError.value_not_finite }
 
   choices = gradients.measure(fitted, value, function)
-  if inherit(verdicts, choices) is some(inherited) { return describe(fitted, value, inherited) }
-
-  var verdict = Uncertainty.standard_error(0.0)
-  for side in fitted.sides {
-    for slopes in gradients.on_side(fitted, side, choices, function) {
-      verdict = uncertainty.worse(verdict, assess(fitted, side.slopes, slopes))
-    }
+  var verdict = inherit(verdicts, choices) else assess_sides(fitted, choices, function)
+  if verdict is :standard_error(error) {
+    sizes = choices.map(slopes => slopes.sum(slope => slope.value.abs()))
+    rounding = F64.epsilon() * value.abs() + linear.rounding(here, sizes)
+    flag =
+      twins.find(fitted, value, error, rounding, verdicts, options, function, residual, gradient)
+    verdict = flag else verdict
   }
 
   describe(fitted, value, verdict)
@@ -56,6 +66,17 @@ fn inherit(verdicts: [Uncertainty], choices: [List<Slope>]) -> Uncertainty? {
   :standard_error(error) = verdicts[j] else return verdicts[j]
   slope = try choices[j].min_by(slope => slope.error)
   :standard_error(StandardError.of(slope.value.abs() * error) else return :undetectable)
+}
+
+fn assess_sides(fitted: Survey, choices: [List<Slope>], function: fn([F64]) -> F64) -> Uncertainty {
+  var worst = Uncertainty.standard_error(0.0)
+  for side in fitted.sides {
+    for slopes in gradients.on_side(fitted, side, choices, function) {
+      worst = uncertainty.worse(worst, assess(fitted, side.slopes, slopes))
+    }
+  }
+
+  worst
 }
 
 // The verdict of one side of the model on a function with these slopes.

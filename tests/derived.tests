@@ -174,3 +174,24 @@ test "where a corner's sides have different degrees of freedom, both requests us
   expect fit.interval(0, points, threshold, options) is :between(_, high)
     and high.value.is_near(1.0 + reach / 5.0.sqrt(), 1e-4)
 }
+
+test "a value is flagged even where it has no slope along the direction that the data miss" {
+  check_no_error(of_three(line, p => p[2] * p[2]), :undetectable)
+  check_no_error(of_three(line, p => at_10(p) * p[2].cos()), :undetectable)
+  check_no_error(derive(measured(near_a_line), [0.0; 4], line, p => p[2] * p[3]), :undetectable)
+  check_no_error(derive(measured([0.0; 4]), [0.0; 3], line, p => p[2] * p[2]), :undetectable)
+
+  gap = of_three(split_line, p => p[0] - p[2]).value
+  check_no_error(of_three(split_line, p => p[1] + (p[0] - p[2] - gap).powi(2)), :inseparable)
+}
+
+test "a combination that's determined gets an error, though the direction that it ignores curves" {
+  found = derive(
+    measured(near_a_line),
+    [1.0, 1.0, 1.0],
+    (p, s) => p[0] * p[2] + p[1] * s.x - s.y,
+    p => p[0] * p[2] + 10.0 * p[1],
+  )
+
+  check(found, 39.9143, 0.17854)
+}

@@ -173,3 +173,37 @@ test "no model makes an interval miss its fit, leave its bounds or be nonfinite"
   var rng = random.new(seed)
   for _ in 0..4 { _ = check_random_fit(edit rng, check_intervals) }
 }
+
+// The function is the residual of an observation, which may be one that has no weight.
+fn check_derived(fit: Fit, model: Model, observations: [Observation], options: Options) {
+  found = (if model.is_exact {
+    fit.derive_with_derivatives(
+      p => model.residual(p, observations[0]),
+      observations,
+      (p, observation) => model.residual(p, observation),
+      (p, observation, edit slopes) => model.gradient(p, observation, edit slopes),
+      options,
+    )
+  } else {
+    fit.derive(
+      p => model.residual(p, observations[0]),
+      observations,
+      (p, observation) => model.residual(p, observation),
+      options,
+    )
+  }) catch e {
+    expect e is RequestError(:not_converged | :value_not_finite | :slope_not_finite(_))
+    return
+  }
+
+  expect found.value.is_finite()
+  expect (found.interval is not none) == (found.uncertainty is :standard_error(_))
+  if found.interval is some((low, high)) {
+    expect low.is_finite() and high.is_finite() and low <= found.value <= high
+  }
+}
+
+test "no model or function makes a derived value leave its bounds or be nonfinite" (seed: u32) {
+  var rng = random.new(seed)
+  for _ in 0..4 { _ = check_random_fit(edit rng, check_derived) }
+}
