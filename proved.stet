@@ -1,6 +1,6 @@
 // The package's rules, proved of its public functions. Users don't import this file.
 
-import ./leastsq { Fit, Options }
+import ./leastsq { Bound, Derived, End, Fit, Interval, Options }
 import ./solver/losses
 
 // Stands for any model. A proof assumes nothing about what a port answers, so it covers a model
@@ -8,6 +8,7 @@ import ./solver/losses
 pub port Model {
   residual(parameters: [F64], observation: Int) -> F64
   slope(parameters: [F64], observation: Int, parameter: Int) -> F64
+  function(parameters: [F64]) -> F64
 }
 
 spec fn is_allowed(parameters: [F64], start: [F64], options: Options) -> Bool {
@@ -126,5 +127,119 @@ pub fn fit_any_formula_with_derivatives(
       for j in 0..slopes.size { slopes[j] = Model.slope(p, observation, j) }
     },
     options,
+  )
+}
+
+spec fn are_sound_ends(low: End, high: End, fit: Fit, parameter: Int, options: Options) -> Bool {
+  bound = options.bounds.get(parameter) else Bound {}
+  fit.parameters.get(parameter) is some(fitted)
+    and bound.low <= low.value <= fitted <= high.value <= bound.high
+    and low.value.is_finite()
+    and high.value.is_finite()
+    and (low.kind is not :at_bound or low.value == bound.low)
+    and (high.kind is not :at_bound or high.value == bound.high)
+}
+
+spec fn is_sound_interval(interval: Interval, fit: Fit, parameter: Int, options: Options) -> Bool {
+  has_error = fit.uncertainties.get(parameter) is some(:standard_error(_))
+  match interval {
+    :between(low, high) => has_error and are_sound_ends(low, high, fit, parameter, options)
+    :better_fit(parameters) => has_error and is_allowed(parameters, fit.parameters, options)
+    :unavailable(reason) => if has_error {
+      reason == :unknown_noise
+    } else {
+      fit.uncertainties.get(parameter) == reason
+    }
+  }
+}
+
+pub fn interval_of_any_model(
+  fit: Fit,
+  parameter: Int,
+  observations: [Int],
+  options: Options,
+  level: F64,
+) -> Interval {
+  require 0 <= parameter < fit.uncertainties.size
+
+  claim before Model.residual(parameters, _) { is_allowed(parameters, fit.parameters, options) }
+  claim if succeeds { is_sound_interval(result, fit, parameter, options) }
+  claim if succeeds { 0.0 < level < 1.0 and fit.stop.is_converged }
+  claim terminates
+
+  fit.interval(
+    parameter,
+    observations,
+    (p, observation) => Model.residual(p, observation),
+    options,
+    level,
+  )
+}
+
+pub fn interval_of_any_model_with_derivatives(
+  fit: Fit,
+  parameter: Int,
+  observations: [Int],
+  options: Options,
+  level: F64,
+) -> Interval {
+  require 0 <= parameter < fit.uncertainties.size
+
+  claim before Model.residual(parameters, _) { is_allowed(parameters, fit.parameters, options) }
+  claim before Model.slope(parameters, _, _) { is_allowed(parameters, fit.parameters, options) }
+  claim if succeeds { is_sound_interval(result, fit, parameter, options) }
+  claim if succeeds { 0.0 < level < 1.0 and fit.stop.is_converged }
+  claim terminates
+
+  fit.interval_with_derivatives(
+    parameter,
+    observations,
+    (p, observation) => Model.residual(p, observation),
+    (p, observation, edit slopes) => {
+      for j in 0..slopes.size { slopes[j] = Model.slope(p, observation, j) }
+    },
+    options,
+    level,
+  )
+}
+
+pub fn derive_any_value(fit: Fit, observations: [Int], options: Options, level: F64) -> Derived {
+  claim before Model.residual(parameters, _) { is_allowed(parameters, fit.parameters, options) }
+  claim before Model.function(parameters) { is_allowed(parameters, fit.parameters, options) }
+  claim if succeeds { result.is_sound() }
+  claim if succeeds { 0.0 < level < 1.0 and fit.stop.is_converged }
+  claim terminates
+
+  fit.derive(
+    p => Model.function(p),
+    observations,
+    (p, observation) => Model.residual(p, observation),
+    options,
+    level,
+  )
+}
+
+pub fn derive_any_value_with_derivatives(
+  fit: Fit,
+  observations: [Int],
+  options: Options,
+  level: F64,
+) -> Derived {
+  claim before Model.residual(parameters, _) { is_allowed(parameters, fit.parameters, options) }
+  claim before Model.slope(parameters, _, _) { is_allowed(parameters, fit.parameters, options) }
+  claim before Model.function(parameters) { is_allowed(parameters, fit.parameters, options) }
+  claim if succeeds { result.is_sound() }
+  claim if succeeds { 0.0 < level < 1.0 and fit.stop.is_converged }
+  claim terminates
+
+  fit.derive_with_derivatives(
+    p => Model.function(p),
+    observations,
+    (p, observation) => Model.residual(p, observation),
+    (p, observation, edit slopes) => {
+      for j in 0..slopes.size { slopes[j] = Model.slope(p, observation, j) }
+    },
+    options,
+    level,
   )
 }

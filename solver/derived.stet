@@ -17,6 +17,14 @@ pub data Derived {
   interval: (F64, F64)?,
 }
 
+// Every number is finite, and there's an interval just when the value has an error.
+pub spec fn Derived.is_sound(self) -> Bool {
+  @value.is_finite() and match @interval {
+    some((low, high)) => @uncertainty is :standard_error(_) and low.is_finite() and high.is_finite()
+    none => @uncertainty is not :standard_error(_)
+  }
+}
+
 // `verdicts` are the fit's, of its parameters.
 pub fn derive(
   fitted: Survey,
@@ -26,6 +34,8 @@ pub fn derive(
   residual: fn([F64], Int) -> F64,
   gradient: fn([F64], Int, edit [F64]),
 ) -> Derived {
+  claim if succeeds { result.is_sound() }
+
   here = fitted.point.parameters
   value = function(here)
   if not value.is_finite() { fail RequestError.value_not_finite }

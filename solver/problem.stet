@@ -196,6 +196,9 @@ pub fn Problem.new(
 pub fn Problem.holding(self, held: [Int], parameters: [F64]) -> Problem {
   proved require are_within(parameters, @bounds)
   claim are_within(parameters, result.bounds)
+  claim every j, bound in result.bounds {
+    @bounds[j].low <= bound.low and bound.high <= @bounds[j].high
+  }
 
   bounds = List.filled_by(@bounds.size, j => {
     if held.has(j) { Bound.fixed(parameters[j]) } else { @bounds[j] }

@@ -4,10 +4,11 @@
 // The search walks outward in short steps, since a long one could pass over the first place where
 // the profile reaches the limit, or leave a refit in another valley.
 
+import ./bounds { Bound, are_within }
 import ./differences { longest_step, shortest_step }
 import ./problem { Options }
 import ./qr
-import ./refits { Refit }
+import ./refits
 import ./survey { RequestError, Survey }
 import ./uncertainty { Uncertainty }
 
@@ -40,6 +41,16 @@ pub type EndKind =
 // The value of an open or unknown end is only the farthest that was seen to be under the limit.
 pub data End { kind: EndKind, value: F64 }
 
+// Says whether an end lies between the fitted value and the bound, in the direction of `sign`.
+spec fn End.is_toward(self, sign: F64, center: F64, bound: Bound) -> Bool {
+  @value.is_finite()
+    and if sign > 0.0 {
+      center <= @value <= bound.high and (@kind is not :at_bound or @value == bound.high)
+    } else {
+      bound.low <= @value <= center and (@kind is not :at_bound or @value == bound.low)
+    }
+}
+
 pub type Interval =
   | between(End, End)      // The low end, and the high one.
   | better_fit(List<F64>)  // These parameters beat the fit, so fit again from them.
@@ -53,6 +64,21 @@ pub fn interval(
   residual: fn([F64], Int) -> F64,
   gradient: fn([F64], Int, edit [F64]),
 ) -> Interval {
+  require 0 <= parameter < fitted.problem.bounds.size
+
+  spec center = fitted.point.parameters[parameter]
+  spec bound = fitted.problem.bounds[parameter]
+  claim if succeeds {
+    match result {
+      :between(low, high) =>
+        low.is_toward(-1.0, center, bound) and high.is_toward(1.0, center, bound)
+      :better_fit(parameters) => are_within(parameters, fitted.problem.bounds)
+      :unavailable(reason) => verdict is not :standard_error(_) or reason == :unknown_noise
+    }
+  }
+
+  claim if verdict is not :standard_error(_) { succeeds and result == :unavailable(verdict) }
+
   :standard_error(error) = verdict else return :unavailable(verdict)
   margin = fitted.margin else return :unavailable(:unknown_noise)
   loss = fitted.point.loss
@@ -75,15 +101,15 @@ pub fn interval(
   // A tolerance that suits the fit may be too loose to place an end.
   tolerance = options.tolerance.min_ignoring_nan(refit_share * rise / (loss + rise))
   effort = Options { max_iterations: options.max_iterations, tolerance }
-  var ends = List<End>()
-  for sign in [-1.0, 1.0] {
-    match take follow(fitted, goal, sign, effort, residual, gradient) {
-      :end(end) => ends.push(end)
-      :better_fit(parameters) => return :better_fit(parameters)
-    }
+  low = match take follow(fitted, goal, -1.0, effort, residual, gradient) {
+    :end(end) => end
+    :better_fit(parameters) => return :better_fit(parameters)
   }
 
-  :between(ends[0], ends[1])
+  match take follow(fitted, goal, 1.0, effort, residual, gradient) {
+    :end(high) => :between(low, high)
+    :better_fit(parameters) => :better_fit(parameters)
+  }
 }
 
 data Goal {
@@ -106,6 +132,25 @@ fn follow(
   residual: fn([F64], Int) -> F64,
   gradient: fn([F64], Int, edit [F64]),
 ) -> Outcome {
+  proved require 0 <= goal.parameter < fitted.problem.bounds.size
+  proved require goal.center == fitted.point.parameters[goal.parameter]
+  claim match result {
+    :end(end) => end.is_toward(sign, goal.center, fitted.problem.bounds[goal.parameter])
+    :better_fit(parameters) => are_within(parameters, fitted.problem.bounds)
+  }
+
+  // An end is only found by a refit that converged, and that came up to the limit.
+  claim if result is :end(End { kind: :found, .. }) and not (goal.rise <= goal.slack) {
+    last refits.refit returned some(refit)
+      and refit.is_converged
+      and (refit.point.loss - goal.loss > goal.rise
+        or (refit.point.loss - goal.loss).is_near(goal.rise, goal.slack))
+  }
+
+  claim if result is :end(End { kind: :open, value }) {
+    (value - goal.center).abs() >= 1e6 * goal.width or value == sign * F64.max_value()
+  }
+
   if goal.rise <= goal.slack { return :end(End { kind: :found, value: goal.center }) }
 
   bound = fitted.problem.bounds[goal.parameter]
@@ -114,11 +159,18 @@ fn follow(
   step = first_step(fitted, goal, sign, residual)
   var walk = Walk { goal, sign, first_step: step, step, inside: start, behind: start }
   for _ in 0..max_trials {
+    invariant End { kind: :unknown, value: walk.inside.value }.is_toward(sign, goal.center, bound)
+
     if walk.inside.value == edge { return :end(End { kind: :at_bound, value: edge }) }
     if walk.has_gone_far() { return :end(End { kind: :open, value: walk.inside.value }) }
     if walk.setbacks >= max_setbacks { break }
 
     value = walk.next_value().clamp(bound.low, bound.high)
+    is_outward = if sign > 0.0 { value >= goal.center } else { value <= goal.center }
+    if not is_outward or not value.is_finite() {
+      panic("a walk takes finite steps away from the fit")
+    }
+
     guesses = walk.guesses(value)
     refit = refits.refit(fitted, [goal.parameter], guesses, options, residual, gradient) else {
       walk.shorten(value)
@@ -194,7 +246,7 @@ fn Walk.is_end(self, value: F64, height: F64) -> Bool {
 
 fn Walk.has_gone_far(self) -> Bool {
   if @outside is not none { return false }
-  if @next_float() == @inside.value { return true }
+  if @inside.value == @sign * F64.max_value() { return true }
 
   // A steep derivative makes the width far too small, and the profile may have yet to begin rising.
   is_level = refit_share * @goal.rise < @inside.height < (1.0 + level_share) * @behind.height

@@ -1,5 +1,6 @@
 // Fits again with some parameters held still.
 
+import ./bounds { are_within }
 import ./descent { Descent }
 import ./problem { Options, Point, Problem }
 import ./stopping { Outlook }
@@ -17,8 +18,12 @@ pub fn refit(
   residual: fn([F64], Int) -> F64,
   gradient: fn([F64], Int, edit [F64]),
 ) -> Refit? {
+  claim if result is some(found) { are_within(found.point.parameters, fitted.problem.bounds) }
+
   var best: Point? = none
   for guess in guesses {
+    invariant if best is some(point) { are_within(point.parameters, fitted.problem.bounds) }
+
     parameters = fitted.problem.confine(guess) else continue
     point = fitted.problem.evaluate(parameters, residual) catch _ { continue }
     if point.loss < (best?.loss else F64.infinity()) { best = point }

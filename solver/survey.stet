@@ -1,6 +1,6 @@
 // Measures a finished fit again, for a request that needs more than its result holds.
 
-import ./bounds { are_within }
+import ./bounds { Bound, are_within }
 import ./corners { Side }
 import ./descent { Descent, Stop }
 import ./linear
@@ -50,6 +50,16 @@ pub fn Survey.new(
   residual: fn([F64], Int) -> F64,
   gradient: fn([F64], Int, edit [F64]),
 ) -> Survey {
+  claim if succeeds { 0.0 < level < 1.0 and stop.is_converged }
+  claim if succeeds { identical(result.point.parameters, parameters) }
+  claim if succeeds {
+    if options.bounds.is_empty() {
+      every bound in result.problem.bounds { bound == Bound {} }
+    } else {
+      identical(result.problem.bounds, options.bounds)
+    }
+  }
+
   if not (0.0 < level < 1.0) { fail RequestError.invalid_level }
   if not stop.is_converged { fail RequestError.not_converged }
 
