@@ -203,9 +203,10 @@ fn Fit.profile(
   gradient: fn([F64], Int, edit [F64]),
 ) -> Interval {
   fitted = Survey.new(
-    observation_count, @parameters, @stop, options, derivatives, level, residual, gradient,
+    observation_count, @parameters, @uncertainties, @stop, options, derivatives, level, residual,
+    gradient,
   )
-  profiles.interval(fitted, parameter, @uncertainties[parameter], options, residual, gradient)
+  profiles.interval(fitted, parameter, options, residual, gradient)
 }
 
 // The value of a function of the parameters, with its standard error and confidence interval. The
@@ -261,7 +262,8 @@ fn Fit.propagate(
   gradient: fn([F64], Int, edit [F64]),
 ) -> Derived {
   fitted = Survey.new(
-    observation_count, @parameters, @stop, options, derivatives, level, residual, gradient,
+    observation_count, @parameters, @uncertainties, @stop, options, derivatives, level, residual,
+    gradient,
   )
-  derived.derive(fitted, @uncertainties, options, function, residual, gradient)
+  derived.derive(fitted, options, function, residual, gradient)
 }

@@ -25,10 +25,8 @@ pub spec fn Derived.is_sound(self) -> Bool {
   }
 }
 
-// `verdicts` are the fit's, of its parameters.
 pub fn derive(
   fitted: Survey,
-  verdicts: [Uncertainty],
   options: Options,
   function: fn([F64]) -> F64,
   residual: fn([F64], Int) -> F64,
@@ -41,12 +39,11 @@ pub fn derive(
   if not value.is_finite() { fail RequestError.value_not_finite }
 
   choices = gradients.measure(fitted, value, function)
-  var verdict = inherit(verdicts, choices) else assess_sides(fitted, choices, function)
+  var verdict = inherit(fitted.verdicts, choices) else assess_sides(fitted, choices, function)
   if verdict is :standard_error(error) {
     sizes = choices.map(slopes => slopes.sum(slope => slope.value.abs()))
     rounding = F64.epsilon() * value.abs() + linear.rounding(here, sizes)
-    flag =
-      twins.find(fitted, value, error, rounding, verdicts, options, function, residual, gradient)
+    flag = twins.find(fitted, value, error, rounding, options, function, residual, gradient)
     verdict = flag else verdict
   }
 

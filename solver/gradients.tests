@@ -7,6 +7,7 @@ fn slopes_at(center: F64, error: F64, bound: Bound, function: fn(F64) -> F64) ->
   fitted = Survey.new(
     1,
     [center],
+    [:standard_error(error)],
     :within_tolerance,
     Options { bounds: [bound], noise: :from_weights },
     :supplied,

@@ -59,13 +59,13 @@ pub type Interval =
 pub fn interval(
   fitted: Survey,
   parameter: Int,
-  verdict: Uncertainty,
   options: Options,
   residual: fn([F64], Int) -> F64,
   gradient: fn([F64], Int, edit [F64]),
 ) -> Interval {
-  require 0 <= parameter < fitted.problem.bounds.size
+  require 0 <= parameter < fitted.problem.bounds.size and parameter < fitted.verdicts.size
 
+  spec verdict = fitted.verdicts[parameter]
   spec center = fitted.point.parameters[parameter]
   spec bound = fitted.problem.bounds[parameter]
   claim if succeeds {
@@ -79,7 +79,8 @@ pub fn interval(
 
   claim if verdict is not :standard_error(_) { succeeds and result == :unavailable(verdict) }
 
-  :standard_error(error) = verdict else return :unavailable(verdict)
+  :standard_error(error) =
+    fitted.verdicts[parameter] else return :unavailable(fitted.verdicts[parameter])
   margin = fitted.margin else return :unavailable(:unknown_noise)
   loss = fitted.point.loss
   rise = (margin.quantile * margin.noise).powi(2)

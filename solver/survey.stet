@@ -6,7 +6,7 @@ import ./descent { Descent, Stop }
 import ./linear
 import ./problem { Derivatives, Options, Point, Problem }
 import ./quantiles
-import ./uncertainty
+import ./uncertainty { Uncertainty }
 
 // Why a request about a fit was refused.
 pub type RequestError =
@@ -34,6 +34,7 @@ pub data Margin { quantile: F64, noise: F64 }
 pub type Survey {
   pub readonly problem: Problem,
   pub readonly point: Point,
+  pub readonly verdicts: List<Uncertainty>,  // What the fit said of its parameters.
   pub readonly sides: List<Side>,
   pub readonly rounding: F64,    // How far rounding may move the residuals.
   pub readonly margin: Margin?,  // None if the noise is unknown.
@@ -43,6 +44,7 @@ pub type Survey {
 pub fn Survey.new(
   observation_count: Size,
   parameters: [F64],
+  verdicts: [Uncertainty],
   stop: Stop,
   options: Options,
   derivatives: Derivatives,
@@ -51,7 +53,10 @@ pub fn Survey.new(
   gradient: fn([F64], Int, edit [F64]),
 ) -> Survey {
   claim if succeeds { 0.0 < level < 1.0 and stop.is_converged }
-  claim if succeeds { identical(result.point.parameters, parameters) }
+  claim if succeeds {
+    identical(result.point.parameters, parameters) and identical(result.verdicts, verdicts)
+  }
+
   claim if succeeds {
     if options.bounds.is_empty() {
       every bound in result.problem.bounds { bound == Bound {} }
@@ -72,8 +77,13 @@ pub fn Survey.new(
     rounding = max(rounding, linear.rounding(parameters, side.slopes.norms))
   }
 
+  // A noisy model's differences may detect by luck a parameter that the fit's didn't.
+  if sides.size == 1 {
+    rank = min(rank, verdicts.count(verdict => verdict is not :undetectable))
+  }
+
   margin = margin_of(task, here.point, rank, rounding, level)
-  Survey { problem: task, point: here.point, sides, rounding, margin }
+  Survey { problem: task, point: here.point, verdicts, sides, rounding, margin }
 }
 
 fn margin_of(task: Problem, point: Point, rank: Int, rounding: F64, level: F64) -> Margin? {

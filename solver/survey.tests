@@ -6,6 +6,7 @@ fn survey_line(count: Size, p: [F64], options: Options, level: F64, stop: Stop) 
   Survey.new(
     count,
     p,
+    p.map(_ => Uncertainty.standard_error(1.0)),
     stop,
     options,
     :estimated,

@@ -24,7 +24,6 @@ pub fn find(
   value: F64,
   error: F64,
   rounding: F64,
-  verdicts: [Uncertainty],
   options: Options,
   function: fn([F64]) -> F64,
   residual: fn([F64], Int) -> F64,
@@ -34,7 +33,7 @@ pub fn find(
   here = fitted.point.parameters
   var moved = List<Int>()
   for reason in [Uncertainty.undetectable, :inseparable] {
-    more = free_parameters(fitted, verdicts, reason)
+    more = free_parameters(fitted, reason)
     if more.is_empty() { continue }
 
     moved.extend(more)
@@ -54,7 +53,7 @@ pub fn find(
 
       // Parameters that have a standard error keep it, so what they do alone doesn't count.
       flagged_only = List.filled_by(here.size, j => {
-        if verdicts[j] is :standard_error(_) { here[j] } else { twin.parameters[j] }
+        if fitted.verdicts[j] is :standard_error(_) { here[j] } else { twin.parameters[j] }
       })
 
       explained = 100.0 * (error * ((gap + fitted.rounding) / noise) + rounding)
@@ -70,8 +69,8 @@ pub fn find(
 }
 
 // The parameters with this flag that can be moved at will, while the others make up for it.
-fn free_parameters(fitted: Survey, verdicts: [Uncertainty], flag: Uncertainty) -> List<Int> {
-  flagged = List.filled_by(verdicts.size, j => j).filter(j => verdicts[j] == flag)
+fn free_parameters(fitted: Survey, flag: Uncertainty) -> List<Int> {
+  flagged = List.filled_by(fitted.verdicts.size, j => j).filter(j => fitted.verdicts[j] == flag)
   if flagged.is_empty() or flag is :undetectable { return flagged }
 
   separated = uncertainty.separate(fitted.problem, fitted.sides[0].slopes)

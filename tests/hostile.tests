@@ -1,6 +1,6 @@
 // The rules in NOTES.md, tried on models, bounds and data that are as awkward as possible.
 
-import leastsq { Bound, Fit, Options, RequestError }
+import leastsq { Bound, Fit, FitError, Options, RequestError }
 import random
 import ./models { all_losses, textbook_cost }
 
@@ -134,6 +134,11 @@ test "no model makes a fit worse, leave its bounds or give a nonfinite result" (
   expect fitted > 0
 }
 
+// A request takes differences afresh, and they can overflow where the fit's longer ones didn't.
+fn check_overflow(refusal: FitError, model: Model) {
+  expect refusal is :derivative_not_finite(_) and not model.is_exact
+}
+
 fn check_intervals(fit: Fit, model: Model, observations: [Observation], options: Options) {
   for j, bound in model.bounds {
     interval = (if model.is_exact {
@@ -148,7 +153,11 @@ fn check_intervals(fit: Fit, model: Model, observations: [Observation], options:
       fit.interval(j, observations, (p, observation) => model.residual(p, observation), options)
     }) catch e {
       expected = if fit.stop.is_converged { RequestError.limit_not_finite } else { :not_converged }
-      expect e is RequestError(refusal) and refusal == expected
+      match e {
+        RequestError(refusal) => expect refusal == expected
+        FitError(refusal) => check_overflow(refusal, model)
+      }
+
       continue
     }
 
@@ -192,7 +201,12 @@ fn check_derived(fit: Fit, model: Model, observations: [Observation], options: O
       options,
     )
   }) catch e {
-    expect e is RequestError(:not_converged | :value_not_finite | :slope_not_finite(_))
+    match e {
+      RequestError(refusal) =>
+        expect refusal is :not_converged | :value_not_finite | :slope_not_finite(_)
+      FitError(refusal) => check_overflow(refusal, model)
+    }
+
     return
   }
 
@@ -206,4 +220,14 @@ fn check_derived(fit: Fit, model: Model, observations: [Observation], options: O
 test "no model or function makes a derived value leave its bounds or be nonfinite" (seed: u32) {
   var rng = random.new(seed)
   for _ in 0..4 { _ = check_random_fit(edit rng, check_derived) }
+}
+
+test "requests cope with a model that's pure noise, whose differences don't repeat" {
+  // The first is detected by luck, and the second overflows.
+  seed = each(1609672192, 1928493529)
+  var rng = random.new(seed), again = random.new(seed)
+  for _ in 0..4 {
+    _ = check_random_fit(edit rng, check_intervals)
+    _ = check_random_fit(edit again, check_derived)
+  }
 }
