@@ -8,7 +8,7 @@ import ./bounds { Bound, are_within }
 import ./differences { longest_step, shortest_step }
 import ./problem { Options }
 import ./qr
-import ./refits
+import ./refits { Refit }
 import ./survey { RequestError, Survey }
 import ./uncertainty { Uncertainty }
 
@@ -25,6 +25,9 @@ const level_share = 1e-3
 // A step is at most a quarter of a width, or half of the way that's been covered.
 const first_step_share = 0.25
 const step_share = 0.5
+
+// In widths, how far the other parameters are thrown for each refit at an end.
+const throws = [0.0, 1.0, -1.0]
 
 // Each setback quarters the step, so after this many, length wasn't the trouble.
 const max_setbacks = 40
@@ -142,7 +145,7 @@ fn follow(
 
   // An end is only found by a refit that converged, and that came up to the limit.
   claim if result is :end(End { kind: :found, .. }) and not (goal.rise <= goal.slack) {
-    last refits.refit returned some(refit)
+    last best_refit returned some(refit)
       and refit.is_converged
       and (refit.point.loss - goal.loss > goal.rise
         or (refit.point.loss - goal.loss).is_near(goal.rise, goal.slack))
@@ -172,8 +175,7 @@ fn follow(
       panic("a walk takes finite steps away from the fit")
     }
 
-    guesses = walk.guesses(value)
-    refit = refits.refit(fitted, [goal.parameter], guesses, options, residual, gradient) else {
+    refit = best_refit(fitted, walk, value, options, residual, gradient) else {
       walk.shorten(value)
       continue
     }
@@ -196,6 +198,47 @@ fn follow(
   }
 
   :end(End { kind: :unknown, value: walk.inside.value })
+}
+
+// A refit can stick on a corner, or keep to a valley after the next one has become lower. So one
+// that would end the search is tried again, with the other parameters thrown to either side.
+fn best_refit(
+  fitted: Survey,
+  walk: Walk,
+  value: F64,
+  options: Options,
+  residual: fn([F64], Int) -> F64,
+  gradient: fn([F64], Int, edit [F64]),
+) -> Refit? {
+  goal = walk.goal
+  var best: Refit? = none
+  for throw in throws {
+    guesses = if best is some(found) {
+      if not found.is_converged or not walk.is_end(value, found.point.loss - goal.loss) { break }
+      [thrown(fitted, goal.parameter, found.point.parameters, throw)]
+    } else {
+      walk.guesses(value)
+    }
+
+    refit = refits.refit(fitted, [goal.parameter], guesses, options, residual, gradient)
+    to_beat = (best?.point.loss else F64.infinity()) - 2.0 * goal.slack
+    if refit is some(trial) and trial.point.loss < to_beat { best = trial }
+    if best is none { break }
+  }
+
+  best
+}
+
+// Moves each parameter but the held one by up to this many of its own widths.
+fn thrown(fitted: Survey, held: Int, parameters: [F64], widths: F64) -> List<F64> {
+  var moved = copy parameters
+  for j, verdict in fitted.verdicts {
+    if j != held and verdict is :standard_error(error) and fitted.margin is some(margin) {
+      moved[j] += widths * margin.quantile * error
+    }
+  }
+
+  moved
 }
 
 // A derivative near 0 makes the width far too large, so this also keeps to where the residuals are
@@ -295,7 +338,11 @@ fn Walk.guesses(self, value: F64) -> List<List<F64>> {
 }
 
 fn Walk.advance(edit self, take sample: Sample) {
-  if @outside?.value == sample.value { @outside = none }
+  // A fall may mean a lower valley, which the sample outside knew nothing of.
+  if @outside?.value == sample.value or sample.height < @inside.height - @goal.slack {
+    @outside = none
+  }
+
   @behind = replace(edit @inside, sample)
   @streak = max(@streak, 0) + 1
   @step = min(2.0 * @step, max(@first_step, step_share * @distance()))

@@ -3,7 +3,7 @@
 import leastsq { Bound, End, Fit, Noise, Options }
 import random
 import ../solver/quantiles
-import ./models { Sample, all_losses, line, line_gradient, textbook_cost }
+import ./models { Sample, all_losses, line, line_gradient, samples, textbook_cost, threshold }
 
 type Shape = decay | logistic | peak | saturation | wave
 
@@ -161,5 +161,36 @@ test "a line's intervals are q standard errors either side, wherever its origin 
     :between(low, high) = interval else panic("no interval")
     expect low.kind == :found and high.kind == :found
     expect low.value.is_near(value - width, slack) and high.value.is_near(value + width, slack)
+  }
+}
+
+// A threshold's least loss with its level or its slope held, over a fine grid of breakpoints.
+fn threshold_profile(points: [Sample], held: Int, value: F64) -> F64 {
+  var least = F64.infinity()
+  for k in 2000..4000 {
+    place = F64(k) / 500.0
+    ramps = points.map(s => Sample { ..s, x: max(0.0, s.x - place) })
+    p = if held == 0 {
+      [value, ramps.sum(s => (s.y - value) * s.x) / ramps.sum(s => s.x * s.x), place]
+    } else {
+      [ramps.sum(s => s.y - value * s.x) / F64(points.size), value, place]
+    }
+
+    least = min(least, points.sum(s => threshold(p, s).powi(2)))
+  }
+
+  least
+}
+
+test "an end doesn't come early because a refit stuck on a corner, or in a higher valley" {
+  var rng = random.new(each(309, 312, 349, 376, 408, 471))
+  points = samples(12, x => 1.0 + 2.0 * max(0.0, x - 6.0) + 0.5 * rng.normal())
+  fit = leastsq.fit(points, [0.0, 1.0, 5.5], threshold)
+  rise = quantiles.student(0.95, 9).powi(2) * fit.loss / 9.0
+  held = each(0, 1)
+  :between(low, high) = fit.interval(held, points, threshold, Options {}) else panic("no interval")
+  for end in [low, high] {
+    expect end.kind == :found
+    expect threshold_profile(points, held, end.value).is_near(fit.loss + rise, 1e-3 * rise)
   }
 }
