@@ -75,3 +75,16 @@ None.
   `:from_weights`, q is the normal quantile and v is 1.
 - On a corner, q and v use the fewer of the sides' degrees of freedom. A derived value's error on
   each side uses that side's own, as a parameter's does, so that the two agree.
+- A refit gets the fit's `max_iterations`, and a tighter tolerance if an end needs one. One that
+  stalls with only rounding left to gain counts as converged.
+- A refit isn't reported as a better fit if rounding could explain its gain. That only matters for
+  data that are nearly exact, or a level near 0.
+- A profile that jumps over the limit has its end found at the jump. If the rise is lost in the
+  loss's last digits, both ends are found at the fitted value.
+- If the model isn't finite at a bound itself, an end that gets that far is unknown. A step may pass
+  over a narrow gap where it isn't finite.
+- A derived value is also flagged if it has no slope along a direction that the data miss, but
+  changes when the flagged parameters move that way by up to half their size, as c² does at 0.
+- A derived interval too large for a float makes its value undetectable.
+- A function with a corner of its own at the fit gets its worse side's error. One with a cusp or a
+  jump there is refused, unless the jump is small enough to pass for its rounding.

@@ -1,6 +1,7 @@
 # leastsq
 Fits any parametric model to observations by Levenberg-Marquardt, with weights, bounds, robust
-losses, standard errors, and warnings about parameters that the data can't determine.
+losses, standard errors, confidence intervals, and warnings about parameters that the data can't
+determine.
 
 Add it to a Stet program with `stet add DIR lab/leastsq`, where DIR is this folder.
 
@@ -91,6 +92,79 @@ if only one does. A side that a bound shuts out, or all but shuts out, doesn't c
 even if the fit says `:stalled`, as it may on a corner. `fit_with_derivatives` believes your
 gradient, so it describes whichever side that gives.
 
+## Confidence intervals
+A fit that has converged can give an interval for a parameter, or for any function of them.
+
+```stet
+data Well { dose: F64, response: F64 }
+
+// The parameters are the top, the EC50 and the steepness.
+fn hill(p: [F64], well: Well) -> F64 { p[0] / (1.0 + (p[1] / well.dose).pow(p[2])) - well.response }
+
+fn main() {
+  responses = [4.0, 1.0, 12.0, 13.0, 31.0, 38.0, 62.0, 70.0]
+  wells = List.filled_by(responses.size, i => Well { dose: 2.0.powi(i), response: responses[i] })
+  options = Options { bounds: [Bound {}, Bound { low: 0.0 }, Bound {}] }
+  fit = leastsq.fit(wells, [100.0, 30.0, 1.0], hill, options)
+
+  match fit.interval(1, wells, hill, options) {
+    :between(low, high) => for end in [low, high] {
+      Console.print("EC50 end: {end.value.to_fixed(0)}, {end.kind}")
+    }
+    :better_fit(parameters) => Console.print("Fit again from {parameters}")
+    :unavailable(reason) => Console.print("No interval: {reason}")
+  }
+
+  ec90 = fit.derive(p => p[1] * 9.0.pow(1.0 / p[2]), wells, hill, options)
+  if ec90.interval is some((low, high)) {
+    Console.print("EC90: {ec90.value.to_fixed(0)}, from {low.to_fixed(0)} to {high.to_fixed(0)}")
+  } else {
+    Console.print("No error for the EC90: {ec90.uncertainty}")
+  }
+}
+```
+
+This is demo/intervals.stet. The EC50 is 35, and its ends are found at 17 and 1297. The EC90 is 294,
+from -356 to 944.
+
+Give both requests **the same observations, model and options as the fit,** or `Options {}` if it
+had none. A last argument sets the level, which is 0.95 by default. `interval_with_derivatives` and
+`derive_with_derivatives` take the model's gradient after its residual.
+
+They fail with a `RequestError` if the level isn't strictly between 0 and 1, if the fit hasn't
+converged, if the limit below overflows, or if the function's value or slopes at the fit aren't
+finite. They fail with a `FitError` if a new fit couldn't start from this one's parameters.
+
+### A parameter's interval
+The *profile* is the least loss with the parameter held at a value, and the others refitted within
+their bounds. `interval` follows it outward to a *limit*, which is the fit's loss plus a *rise* of
+q²v. Here q is the level's quantile of Student's t, and v is the noise's variance (see NOTES.md).
+
+| An end's `kind` | Its `value` |
+|-|-|
+| `:found` | Where the profile first reaches the limit, to within 0.1% of the rise, or as near as rounding allows. |
+| `:at_bound` | The parameter's bound, which came first. |
+| `:open` | Only how far the search went, with the profile still under the limit. |
+| `:unknown` | Only how far the search got before it gave up. The model wasn't finite, or refits ended above the limit without converging, as they may on a corner. |
+
+**The search goes a million times q standard errors** before it calls an end open, even if there's
+a bound beyond that. Unless the profile has risen and leveled off by then, it goes on until it has,
+or to 1e19 times the parameter's size (1e19 if that's below 1). Give bounds if the model can't take
+such values. The search is local, so it can miss a narrow hump or a separate valley.
+
+If a refit beats the fit's loss by over 1% of the rise, you get `:better_fit` instead. A parameter
+with no standard error gets `:unavailable`, with the same reason.
+
+### A derived value
+`derive` gives a `value`, an `uncertainty` like a parameter's, and an `interval` of q standard
+errors either side. **That interval is symmetric and ignores bounds,** which is how the EC90's goes
+below 0. **Making the value a parameter gives a better one:** write the model in terms of the EC90,
+and ask for its `interval`.
+
+Fixed parameters count as exact. A value that changes along a direction that the data can't detect
+or separate is flagged, and gets no error. One that only uses a combination that they determine gets
+an error, even if its parameters are flagged. On a corner, the worse side decides.
+
 ## Cost
 With m observations and n parameters, an iteration takes O(mn² + n³) time and O(mn) memory. It takes
 longer when many parameters reach or leave their bounds in one step. Finite differences add 3n
@@ -100,9 +174,18 @@ for each parameter at a bound. A corner that's found takes at least 18n more. On
 million observations of a four-parameter curve took 1.4 s and 130 MB. 2,000 observations with 500
 parameters took 6 s, or 2 s with derivatives.
 
+Each request first measures the model's derivatives again, which costs about one iteration.
+- An `interval` takes about 12 refits if the model is nearly linear, and a few dozen if it isn't.
+  An open end takes about 40, and an unknown one up to about 100. Most refits need only a few
+  iterations. An end is given up after 5,000 trials, of up to three refits each. For fits of the two
+  sizes above, one interval took 10 s and 57 s, and at most 180 MB.
+- `derive` calls your function about 100 times for each parameter, and a few hundred for one that it
+  ignores. If any parameter is flagged, it also makes up to eight refits. For those two fits, it
+  took 0.4 s and 2.6 s.
+
 ## What's proved, and what's tested
-The proofs are of both calls, with Int observations, and start from proved.stet. What they say of a
-result leaves out a call that panics.
+The proofs are of fits and requests, with or without derivatives. They use Int observations, and
+start from proved.stet. What they say of a result leaves out a call that panics.
 
 **Proved,** whatever the model and its gradient return:
 - They're only called with finite parameters that are within the bounds, and the result's parameters
@@ -133,8 +216,22 @@ result leaves out a call that panics.
   `:residual_not_finite`, `:loss_not_finite` or `:derivative_not_finite`. That those only come when
   something isn't finite is only tested.
 
+**Proved of `interval` and `derive`,** whatever the model, its gradient and your function return:
+- All three are only called with finite parameters that are within the bounds, and a request ends if
+  those calls do.
+- A bad level or a fit that hasn't converged is refused. That others are accepted is only tested.
+- An end that's `:at_bound` equals its bound, and the parameters of a `:better_fit` are finite and
+  within theirs. A parameter with no standard error gets no interval, and the same reason.
+- An end is only `:found` after a refit that counts as converged has come up to the limit or passed
+  it, or if the rise is lost in rounding. It's only `:open` a million times q standard errors away,
+  or at the largest float. Working out that distance, the limit and how near to come, judging a
+  refit converged, and that the profile is under the limit on the way, are only tested.
+- A derived value and its interval are finite, and it has an interval just when it has an error.
+
 **Checked on every call:** a standard error is finite and not negative, and a trial whose
-derivatives aren't finite is rejected.
+derivatives aren't finite is rejected. Each value that an interval tries is finite, and on its own
+side of the fit. Given that, it's proved that the interval is finite, contains the fitted value and
+stays within the bounds.
 
 **Only tested:**
 - That nothing panics. Random, badly behaved models try this.
@@ -155,3 +252,10 @@ derivatives aren't finite is rejected.
   with exact data. A noisy model's corner can be missed, and very rarely its noise passes for one.
   So can rounding, when parameters are far below 1e-20. Scale them, or supply derivatives.
 - Which parameters are inseparable. The thresholds in NOTES.md are tried from both sides.
+- The quantiles, against tables and a separate formula.
+- That an end is where the profile first reaches the limit. Drawn curves are judged by a plain
+  profile. On drawn thresholds, 3 of 1,892 ends came up to 3% of the rise early, since a lower valley
+  was missed. For fits that end on a corner, about one interval in 30 has an unknown end.
+- A derived value's slopes, error and flag. Drawn models with redundant parameters are judged by the
+  same models without them. About one in 500 predictions from drawn fits on a corner is flagged
+  needlessly. Those are at the corner itself, with inseparable parameters.
