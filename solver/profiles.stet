@@ -105,15 +105,21 @@ pub fn interval(
   // A tolerance that suits the fit may be too loose to place an end.
   tolerance = options.tolerance.min_ignoring_nan(refit_share * rise / (loss + rise))
   effort = Options { max_iterations: options.max_iterations, tolerance }
-  low = match take follow(fitted, goal, -1.0, effort, residual, gradient) {
-    :end(end) => end
-    :better_fit(parameters) => return :better_fit(parameters)
+
+  // The proof that the model stays in bounds follows each call site, so there's only one.
+  var ends = List<End>()
+  for k in 0..2 {
+    invariant ends.size == k
+    invariant if k > 0 { ends[0].is_toward(-1.0, center, bound) }
+    invariant if k > 1 { ends[1].is_toward(1.0, center, bound) }
+
+    match take follow(fitted, goal, if k == 0 { -1.0 } else { 1.0 }, effort, residual, gradient) {
+      :end(end) => ends.push(end)
+      :better_fit(parameters) => return :better_fit(parameters)
+    }
   }
 
-  match take follow(fitted, goal, 1.0, effort, residual, gradient) {
-    :end(high) => :between(low, high)
-    :better_fit(parameters) => :better_fit(parameters)
-  }
+  :between(ends[0], ends[1])
 }
 
 data Goal {
