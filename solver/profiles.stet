@@ -111,7 +111,7 @@ pub fn interval(
   for k in 0..2 {
     invariant ends.size == k
     invariant if k > 0 { ends[0].is_toward(-1.0, center, bound) }
-    invariant if k > 1 { ends[1].is_toward(1.0, center, bound) }
+    invariant if k > 1 { ends[1].is_toward(1.0, center, bound) }  // The high end comes second.
 
     match take follow(fitted, goal, if k == 0 { -1.0 } else { 1.0 }, effort, residual, gradient) {
       :end(end) => ends.push(end)
@@ -169,6 +169,7 @@ fn follow(
   step = first_step(fitted, goal, sign, residual)
   var walk = Walk { goal, sign, first_step: step, step, inside: start, behind: start }
   for _ in 0..max_trials {
+    // Wherever it gives up, it's between the fit and the bound.
     invariant End { kind: :unknown, value: walk.inside.value }.is_toward(sign, goal.center, bound)
 
     if walk.inside.value == edge { return :end(End { kind: :at_bound, value: edge }) }

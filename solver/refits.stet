@@ -22,6 +22,7 @@ pub fn refit(
 
   var best: Point? = none
   for guess in guesses {
+    // Only a guess that's been confined is ever kept.
     invariant if best is some(point) { are_within(point.parameters, fitted.problem.bounds) }
 
     parameters = fitted.problem.confine(guess) else continue
