@@ -1,0 +1,69 @@
+// Fits that start on a corner, or a few floats from one.
+
+import leastsq { Bound, Fit, Options }
+import ./models { Sample, agree, measured, rises_at_8, standard_errors, threshold }
+
+// These products miss the round numbers, so the seventh is 0.6000000000000001.
+fn in_tenths(ys: [F64]) -> List<Sample> { measured(ys).map(s => Sample { ..s, x: 0.1 * s.x }) }
+
+const readings = [1.2, 1.1, 0.8, 0.8, 1.2, 1.6, 1.9, 4.4, 6.2, 8.7, 10.1, 12.1]
+
+fn check_minimum(fit: Fit, parameters: [F64], loss: F64) {
+  expect fit.stop.is_converged
+  expect agree(fit.parameters, parameters, 5e-5) and agree([fit.loss], [loss], 5e-5)
+}
+
+test "a breakpoint moves on from a round guess" {
+  points = in_tenths(readings)
+  fit = leastsq.fit(points, [0.0, 10.0, each(0.6, 0.3, 0.7)], threshold)
+  check_minimum(fit, [1.1167, 20.171, 0.54677], 0.83652)
+  expect agree(standard_errors(fit), [0.12446, 0.72878, 0.014006], 5e-5)
+
+  :between(low, high) = fit.interval(2, points, threshold, Options {}) else panic("no interval")
+  expect low.kind == :found and high.kind == :found
+  expect agree([low.value, high.value], [0.5129, 0.5766], 1e-4)
+}
+
+test "a breakpoint moves on with weights, bounds and a robust loss" {
+  options = Options {
+    weights: List.filled(12, 4.0),
+    bounds: [Bound {}, Bound { low: 0.0 }, Bound { low: 0.1, high: 1.0 }],
+    loss: :huber(0.5),
+  }
+
+  fit = leastsq.fit(in_tenths(readings), [0.0, 10.0, 0.6], threshold, options)
+  check_minimum(fit, [1.0833, 20.050, 0.54505], 2.8657)
+}
+
+test "a breakpoint moves on from every float near an observation" {
+  points = measured([1.0, 0.8, 1.0, 1.2, 0.8, 0.9, 1.0, 1.5, 3.2, 5.4, 7.0, 9.0])
+  gap = 7.0.nextafter(8.0) - 7.0
+  for floats in -300..=300 {
+    fit = leastsq.fit(points, [1.2, 2.0, 7.0 + F64(floats) * gap], threshold)
+    check_minimum(fit, [0.95714, 1.8800, 6.7325], 0.18114)
+  }
+}
+
+test "a sensor's knee moves on from a round guess" {
+  points = in_tenths([0.1, 0.9, 2.1, 3.0, 3.9, 4.6, 4.4, 4.5, 4.6, 4.4])
+  fit = leastsq.fit(points, [10.0, 0.6], (p, s) => p[0] * min(s.x, p[1]) - s.y)
+  check_minimum(fit, [9.9000, 0.45455], 0.077000)
+  expect agree(standard_errors(fit), [0.17912, 0.0093421], 5e-5)
+}
+
+test "a breakpoint stays where its bound shuts out the way down" {
+  options = Options { bounds: [Bound {}, Bound {}, Bound { low: 0.6 }] }
+  fit = leastsq.fit(in_tenths(readings), [0.0, 10.0, 0.6], (p, s) => {
+    expect p[2] >= 0.6
+    threshold(p, s)
+  }, options)
+
+  check_minimum(fit, [1.3759, 22.393, 0.6], 2.5065)
+}
+
+test "a breakpoint stays on a corner that's the minimum" {
+  start = [0.0, 1.0, each(7.999999999999999, 8.000000000000005)]
+  fit = leastsq.fit(measured(rises_at_8), start, threshold)
+  check_minimum(fit, [0.98182, 2.0364, 8.0], 2.6855)
+  expect agree(standard_errors(fit), [0.1931, 0.3863, 0.4194], 3e-4)
+}
