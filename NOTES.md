@@ -17,6 +17,8 @@ None.
 8. Asking for an interval or a derived value never calls my model, my derivatives or my function
    outside my bounds. Both requests always end, and return no NaN or infinity.
 9. A value that my data can't determine never gets a standard error or an interval.
+10. A fit without supplied derivatives never says that it converged on or beside a corner when a
+    small move off it, within my bounds, clearly lowers the loss.
 
 ## Other rules
 - The loss is the plain sum over observations, with no factor of 1/2. A robust loss is applied to
@@ -27,8 +29,12 @@ None.
 - Rounding is what changing every parameter by 16 epsilons would do to all the residuals together.
   So one huge parameter, or a robust scale below the residuals' last digit, can stop a fit at
   `:precision_limit` while there's still something to gain.
-- Where differences show no slope, as at a kink, the fit tries one difference step either way. It
-  goes on if that gains 1e-14 of the loss, however loose the tolerance is.
+- Where differences show no slope, as at a kink, the fit tries short moves either way, and on a
+  corner it tries steps off it and along it. It goes on if one gains more than rounding and 1e-14 of
+  the loss, however loose the tolerance is. The refits behind an interval do the same.
+- A level stretch counts as beside a corner if it ends within a move that changes the residuals by
+  0.3% of their length. For a parameter with no effect, that's 1e-4 of its size, or of 1 if it's
+  smaller. Farther away, it's a plateau.
 - Convergence is judged by first derivatives, and supplied ones are believed. So a fit can converge
   on a crest or a plateau, and a wrong gradient can make it converge at a bound or in a narrow
   valley.
@@ -53,11 +59,14 @@ None.
   level can be `:stalled` at the right answer.
 - A weight that's over about 1e20 times the others hides them, and parameters that need those
   observations are inseparable.
-- A corner's sides only decide the flags and standard errors. They don't change where or why a fit
-  stops. Each side has its own degrees of freedom.
+- If no step from a corner helps, and its sides agree on none that promises more than a millionth of
+  the loss plus rounding, it's a minimum. The parameters that move it then count as having no slope
+  in the reason for stopping.
+- Each side of a corner has its own degrees of freedom.
 - A fit that ends too near a corner for its differences to resolve counts as on it.
-- On several corners at once, two opposite sides are compared, and not every combination. If only
-  parameters at their bounds move a corner, one side is used.
+- On several corners at once, the errors compare two opposite sides, and not every combination. If
+  only parameters at their bounds move a corner, they use one side. The search for a way down
+  measures up to eight.
 - A step or a cusp has no slope on one side, so it isn't a corner. Its parameter is usually flagged.
 - If a parameter seems to have no effect, finite differences probe it with ever longer steps, up to
   about 1e19 times its size, or 1e19 if it's below 1. They may do the same if it has a faint effect

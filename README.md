@@ -86,11 +86,15 @@ and inseparable parameters. A parameter that's only poorly determined gets a lar
 
 ### Corners
 A fit often ends on a corner of its model, as when the breakpoint in `max(0, x - breakpoint)` lands
-on an observation. The derivatives differ on its two sides, and `fit` gives each parameter **the
-worse of the two verdicts**. That's the larger standard error if both sides determine it, and a flag
-if only one does. A side that a bound shuts out, or all but shuts out, doesn't count. This holds
-even if the fit says `:stalled`, as it may on a corner. `fit_with_derivatives` believes your
-gradient, so it describes whichever side that gives.
+on an observation. **It only stays there if it finds no way down.** On a corner or beside one, `fit`
+tries each side that the bounds allow, and moving along the corner. So a round guess, or an earlier
+fit's result, is a fine start. A corner that's the minimum counts as converged, though a few stall.
+
+The derivatives differ on a corner's two sides, and `fit` gives each parameter **the worse of the
+two verdicts**. That's the larger standard error if both sides determine it, and a flag if only one
+does. A side that a bound shuts out, or all but shuts out, doesn't count. This holds even if the fit
+says `:stalled`. `fit_with_derivatives` believes your gradient, so it follows and describes
+whichever side that gives.
 
 ## Confidence intervals
 A fit that has converged can give an interval for a parameter, or for any function of them.
@@ -168,11 +172,14 @@ an error, even if its parameters are flagged. On a corner, the worse side decide
 ## Cost
 With m observations and n parameters, an iteration takes O(mn² + n³) time and O(mn) memory. It takes
 longer when many parameters reach or leave their bounds in one step. Finite differences add 3n
-passes over the observations, and more while they search for a step or check one. At the end of a
-fit, looking for a corner takes about a dozen passes for each derivative that's in doubt, and one
-for each parameter at a bound. A corner that's found takes at least 18n more. On one core, a
+passes over the observations, and more while they search for a step or check one. On one core, a
 million observations of a four-parameter curve took 1.4 s and 130 MB. 2,000 observations with 500
 parameters took 6 s, or 2 s with derivatives.
+
+A fit looks for a corner before it stops, and again for its errors. That costs nothing if its
+differences are accurate. Otherwise it takes about a dozen passes for each derivative that's in
+doubt, one for each parameter at a bound, and 2n if any are inseparable. A corner that's found takes
+at least 18n more. Many at once are slow: a fit that ended on eight took about a million passes.
 
 Each request first measures the model's derivatives again, which costs about one iteration.
 - An `interval` takes about 12 refits if the model is nearly linear, and a few dozen if it isn't.
@@ -200,9 +207,10 @@ start from proved.stet. What they say of a result leaves out a call that panics.
 - A fit only says that it converged if the point that it stops at passes one of two checks: that
   it's within the tolerance, or that no parameter with a known slope promises by itself more than a
   millionth of the loss, plus rounding. With supplied derivatives, one that's within the tolerance
-  always says so, even on its last allowed step. The check of the tolerance, and working out the
-  derivatives, the promises and the rounding, are only tested. So it isn't proved that a converged
-  fit is near a minimum.
+  always says so, even on its last allowed step. Neither check counts the parameters that move a
+  corner which has been judged a minimum. That judgment, the check of the tolerance, and working out
+  the derivatives, the promises and the rounding, are only tested. So it isn't proved that a
+  converged fit is near a minimum.
 - `is_at_bound` is true of just the parameters that equal either end of their bound.
 - A parameter is `:fixed` just when its bound allows one value. Otherwise it's `:undetectable` if
   its derivative, or at a corner either side's, is within ten times its own error. Measuring that
@@ -240,6 +248,10 @@ stays within the bounds.
   Garbow and Hillstrom's problems.
 - That a fit which says it converged is at a minimum. Drawn nonlinear models are judged by a
   separate search, with and without a region where they're NaN. Kinks and crests have examples.
+- That a fit leaves a corner when the loss falls beside it or along it. Drawn fits of nine shapes,
+  started on or near a corner, are judged by a separate search. About one in 20,000 converges or
+  stalls with over a millionth of its loss still to gain nearby, nearly always in a model with
+  several corners. About one in 600 runs out of iterations.
 - That a step is the best one within the bounds. Drawn linear fits are judged against the best of
   every face of their bounds.
 - That finite differences find the local slope. They're compared with exact derivatives on drawn
@@ -254,8 +266,8 @@ stays within the bounds.
 - Which parameters are inseparable. The thresholds in NOTES.md are tried from both sides.
 - The quantiles, against tables and a separate formula.
 - That an end is where the profile first reaches the limit. Drawn curves are judged by a plain
-  profile. On drawn thresholds, 3 of 1,892 ends came up to 3% of the rise early, since a lower valley
-  was missed. For fits that end on a corner, about one interval in 30 has an unknown end.
+  profile. On drawn thresholds, 3 of 1,940 ends came up to 3% of the rise early, since a lower valley
+  was missed. Of 413 intervals for drawn fits on a corner, one had an unknown end.
 - A derived value's slopes, error and flag. Drawn models with redundant parameters are judged by the
   same models without them. About one in 500 predictions from drawn fits on a corner is flagged
   needlessly. Those are at the corner itself, with inseparable parameters.

@@ -1,8 +1,8 @@
-// Finds whether a fit has ended on a corner of its model, such as a breakpoint that lies on an
+// Finds whether a fit has come to a corner of its model, such as a breakpoint that lies on an
 // observation, and which ways lead off it.
 //
 // A difference across a corner blends two slopes, and takes the jump between them for its own
-// error. That's enough to steer a fit, but not to say what the data determine. A corner is known
+// error. So it can't say whether a fit should stop, or what the data determine. A corner is known
 // by a jump that's the same at any step. Curvature's would grow with the step, and that of noise
 // would shrink.
 
@@ -69,6 +69,16 @@ pub fn sides_at(
   }
 
   if found.is_empty() { [smooth] } else { found }
+}
+
+// Says whether any difference is as rough as one across a corner. It makes no calls of the model.
+pub fn is_suspected(problem: Problem, point: Point, slopes: Linear) -> Bool {
+  site = Site { problem, point, slopes, floor: Floor.at(point, slopes.norms) }
+  for j, norm in slopes.norms {
+    if norm > 0.0 and not site.is_smooth(j) { return true }
+  }
+
+  false
 }
 
 // Scales each parameter's shift differently. Equal ones could cancel, and run along a corner.

@@ -1,8 +1,11 @@
 // The Levenberg-Marquardt iteration.
 
 import ./bounds { are_within }
+import ./corners
 import ./differences
+import ./exits
 import ./linear { Derivative, Linear, Spacing }
+import ./nudges
 import ./problem { FitError, Options, Point, Problem }
 import ./stopping { Outlook, is_level, rounding_in_loss }
 
@@ -23,6 +26,12 @@ const max_refusals = 20
 // It's taken if it gains this share of the loss.
 const kink_share = 1e-14
 
+// Steps can creep along a corner and never fail, so a fit looks for one after this many.
+const creep_iterations = 50
+
+// A parameter whose whole effect is under this share of the scatter has only a sliver of one.
+const sliver_share = 1e-6
+
 pub table Stop     | is_converged: Bool | reason: Str {
   within_tolerance | true               | "another step would gain less than the tolerance"
   precision_limit  | true               | "what's left to gain is lost in rounding"
@@ -35,13 +44,20 @@ claim every stop: Stop {
 }
 
 // What came of trying to move.
-type Outcome = accepted | no_gain | not_finite
+type Outcome =
+  | accepted
+  | no_gain
+  | not_finite
+  | cornered(List<Int>)  // It's on a corner that's a minimum, and these parameters move it.
 
 // The best point so far, and what's known about its surroundings.
 pub type Descent {
   pub readonly point: Point,
   pub readonly linear: Linear,
   pub readonly iterations: Int = 0,
+
+  // How far rounding may move the residuals, for a caller who knows the fixed parameters' part.
+  pub known_rounding: F64 = 0.0,
 
   // The largest norm that each derivative has had (Moré, 1978). A parameter whose derivative fades
   // would otherwise take ever longer steps.
@@ -140,28 +156,32 @@ pub fn Descent.run(
     decreases options.max_iterations - @iterations
 
     outlook = Outlook.new(problem, @point, @linear, options.tolerance)
-    if @iterations >= options.max_iterations {
-      if not outlook.is_settled { return :iteration_limit }
+    is_spent = @iterations >= options.max_iterations
+    if is_spent and not outlook.is_settled { return :iteration_limit }
 
-      // A kink looks settled too. No step is left, so a copy finds out whether one would help.
-      var onward = copy self
-      could_go_on = onward.nudge(problem, outlook, residual, gradient)
-      return if could_go_on { :iteration_limit } else { :within_tolerance }
-    }
-
-    outcome = if outlook.is_settled {
-      Outcome.no_gain
-    } else {
-      @step(problem, outlook.moving, residual, gradient)
-    }
-
-    if outcome is not :accepted and not @nudge(problem, outlook, residual, gradient) {
+    // A kink looks settled too. So even with no step left, this tries one, and then takes it back.
+    kept = if is_spent { some(copy self) } else { none }
+    outcome = @advance(problem, outlook, residual, gradient)
+    if outcome is not :accepted {
       if outlook.is_settled { return :within_tolerance }
+
+      // A difference may have found one side's slope, whose promise ends at the corner.
+      if outcome is :cornered(across) {
+        @linear.forget_slopes(across)
+        if Outlook.new(problem, @point, @linear, options.tolerance).is_settled {
+          return :within_tolerance
+        }
+      }
 
       // A narrow valley is level for each parameter alone, so it also takes a finite trial to show
       // that there's nothing to gain.
       if outcome is :not_finite { return :stalled }
       return if is_level(problem, @point, @linear) { :precision_limit } else { :stalled }
+    }
+
+    if kept is some(before) {
+      self = before
+      return :iteration_limit
     }
 
     @iterations += 1
@@ -178,6 +198,66 @@ spec fn Descent.follows(self, before: Descent, has_moved: Bool, problem: Problem
     }
 }
 
+type Tactic = step | nudge | leave_corner
+
+// Moves by the first tactic that helps.
+fn Descent.advance(
+  edit self,
+  problem: Problem,
+  outlook: Outlook,
+  residual: fn([F64], Int) -> F64,
+  gradient: fn([F64], Int, edit [F64]),
+) -> Outcome {
+  claim @follows(old self, result is :accepted, problem)
+  claim if result is :accepted {
+    identical(@point.loss, problem.loss_at(@point.parameters, residual))
+  }
+
+  claim if outlook.is_settled and problem.derivatives is :supplied { result is not :accepted }
+
+  var outcome = Outcome.no_gain
+  for tactic in @tactics(problem, outlook) {
+    // It hasn't moved yet.
+    invariant @follows(old self, false, problem) and outcome is not :accepted
+
+    if tactic is :step and outcome is :cornered(_) { continue }  // It could only creep.
+    tried = match tactic {
+      :step => @step(problem, outlook.moving, residual, gradient)
+      :nudge => if @nudge(problem, outlook, residual, gradient) { :accepted } else { :no_gain }
+      :leave_corner => @leave_corner(problem, residual, gradient)
+    }
+
+    if tried is :accepted { return :accepted }
+    if outcome is :no_gain { outcome = tried }
+  }
+
+  outcome
+}
+
+fn Descent.tactics(self, problem: Problem, outlook: Outlook) -> List<Tactic> {
+  // Supplied derivatives are believed, and residuals that are only rounding would seem to have
+  // corners everywhere.
+  if problem.derivatives is :supplied or @point.scatter() <= @known_rounding {
+    return if outlook.is_settled { [] } else { [:step] }
+  }
+
+  if outlook.is_settled { return [:nudge, :leave_corner] }
+  if @may_be_snagged(problem) { return [:leave_corner, :step, :nudge] }
+  [:step, :nudge, :leave_corner]
+}
+
+// Says whether to look for a corner before the next step. Just beside one, a parameter may have
+// only a sliver of an effect, and a step would make it huge rather than leave the corner.
+fn Descent.may_be_snagged(self, problem: Problem) -> Bool {
+  sliver = sliver_share * @point.scatter()
+  var is_due = (@iterations + 1) % creep_iterations == 0
+  for j, value in @point.parameters {
+    if 0.0 < value.abs() * @linear.norms[j] < sliver { is_due = true }
+  }
+
+  is_due and corners.is_suspected(problem, @point, @linear)
+}
+
 // Takes a step in the `moving` parameters, unless no damping gives one that helps.
 fn Descent.step(
   edit self,
@@ -191,25 +271,33 @@ fn Descent.step(
     identical(@point.loss, problem.loss_at(@point.parameters, residual))
   }
 
-  if @damp_until_accepted(problem, moving, residual, gradient) is :accepted { return :accepted }
+  // The proof that the model stays in bounds follows each call site, so there's only one.
+  var outcome = Outcome.no_gain
+  for attempt in 0..3 {
+    // It hasn't moved yet.
+    invariant @follows(old self, false, problem) and outcome is not :accepted
 
-  // The damping or the scales may have been too large for any step to register.
-  @refusals_left = 0
-  @damping = least_damping
-  @scales = @linear.norms
-  outcome = @damp_until_accepted(problem, moving, residual, gradient)
-  if outcome is :accepted { return :accepted }
-
-  // Or a parameter with almost no effect may ruin every trial by leaping far away. Damping each
-  // one's relative change holds it back, and lets the others move.
-  @damping = least_damping
-  for j, value in @point.parameters {
-    if value != 0.0 {
-      @scales[j] = max(@scales[j], @point.loss.sqrt() / value.abs())
+    if attempt == 1 {
+      // The damping or the scales may have been too large for any step to register.
+      @refusals_left = 0
+      @damping = least_damping
+      @scales = @linear.norms
+    } else if attempt == 2 {
+      // Or a parameter with almost no effect may ruin every trial by leaping far away. Damping each
+      // one's relative change holds it back, and lets the others move.
+      @damping = least_damping
+      for j, value in @point.parameters {
+        if value != 0.0 {
+          @scales[j] = max(@scales[j], @point.loss.sqrt() / value.abs())
+        }
+      }
     }
+
+    tried = @damp_until_accepted(problem, moving, residual, gradient)
+    if tried is :accepted { return :accepted }
+    if attempt == 1 { outcome = tried }
   }
 
-  if @damp_until_accepted(problem, moving, residual, gradient) is :accepted { return :accepted }
   @scales = @linear.norms
   @damping = first_damping
   outcome
@@ -274,7 +362,7 @@ fn next_damping(damping: F64, delivered: F64) -> F64 {
 }
 
 // At a kink, such as |x| or sqrt(x) at 0, differences give no usable slope although the loss may
-// fall to one side. So this tries each resting parameter one difference step either way.
+// fall to one side. So this tries each doubtful parameter by itself, either way.
 fn Descent.nudge(
   edit self,
   problem: Problem,
@@ -287,14 +375,12 @@ fn Descent.nudge(
     identical(@point.loss, problem.loss_at(@point.parameters, residual))
   }
 
-  if problem.derivatives is :supplied { return false }
-
   // A gain that's only rounding would keep a redundant parameter wandering.
   rounding = rounding_in_loss(@point, @linear)
-  for j in outlook.resting {
+  for nudge in nudges.list(@point, @linear, outlook) {
     invariant @follows(old self, false, problem)  // It hasn't moved yet.
 
-    has_slope = linear.is_informative(@linear.relative_errors[j])
+    has_slope = linear.is_informative(@linear.relative_errors[nudge.parameter])
     least_gain = if has_slope {
       outlook.least_gain
     } else {
@@ -306,13 +392,37 @@ fn Descent.nudge(
       invariant @follows(old self, false, problem)  // It hasn't moved yet.
 
       var wanted = copy @point.parameters
-      wanted[j] += direction * @linear.spacings[j].step
+      wanted[nudge.parameter] += direction * nudge.length
       trial = problem.confine(wanted) else continue
       if @try_move(problem, trial, needed_gain, residual, gradient) is :accepted { return true }
     }
   }
 
   false
+}
+
+// Moves by the derivatives on each side of a corner, if it's on one.
+fn Descent.leave_corner(
+  edit self,
+  problem: Problem,
+  residual: fn([F64], Int) -> F64,
+  gradient: fn([F64], Int, edit [F64]),
+) -> Outcome {
+  claim @follows(old self, result is :accepted, problem)
+  claim if result is :accepted {
+    identical(@point.loss, problem.loss_at(@point.parameters, residual))
+  }
+
+  needed_gain = max(kink_share * @point.loss, rounding_in_loss(@point, @linear))
+  match exits.find(problem, @point, @linear, needed_gain, residual) {
+    :lower(parameters) => {
+      trial = problem.confine(parameters) else return :not_finite
+      @refusals_left = 0  // A derivative may well vanish on the lower side.
+      @try_move(problem, trial, needed_gain, residual, gradient)
+    }
+    :bottom(across) => :cornered(across)
+    :not_found => :no_gain
+  }
 }
 
 // Moves to the trial only if it lowers the loss by more than `needed_gain`, and everything about

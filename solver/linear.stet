@@ -132,3 +132,64 @@ pub fn Linear.best_move(
 
   Move { parameters, reach: solution.reach, redundant }
 }
+
+// It allows the steps whose dot product with it isn't negative.
+pub type Wall = List<F64>
+
+// Crossing a wall counts this many times as much as a residual, which leaves a breach that's lost
+// in rounding.
+const wall_weight = 1e7
+
+// A move counts this much, so that one with no effect on this side is no longer than a wall needs.
+const move_weight = 1e-6
+
+// The change in the `moving` parameters that minimizes the approximate loss, within the walls and
+// the bounds. Their scales must be above 0, but their derivatives needn't be.
+pub fn Linear.best_step_within(
+  self,
+  walls: [Wall],
+  here: [F64],
+  bounds: [Bound],
+  moving: [Int],
+  scales: [F64],
+) -> List<F64> {
+  normals = walls.map(wall => moving.map(j => wall[j] / scales[j])).filter(n => qr.norm(n) > 0.0)
+  var columns = moving.map(j => @columns[j].map(x => x * (@norms[j] / scales[j])))
+  for k, edit column in columns {
+    column = normals.map(normal => wall_weight * (normal[k] / qr.norm(normal))) + column
+  }
+
+  var target = normals.map(_ => 0.0) + @target
+  var limits = moving.map(j => Bound {
+    low: (bounds[j].low - here[j]) * scales[j],
+    high: (bounds[j].high - here[j]) * scales[j],
+  })
+
+  // Each wall's row has an unknown of its own, which takes up any distance on the allowed side.
+  for k in 0..normals.size {
+    columns.push(List.filled_by(target.size, i => if i == k { -wall_weight } else { 0.0 }))
+    limits.push(Bound { low: 0.0 })
+  }
+
+  qr.damp(edit columns, edit target, moving.map(_ => move_weight))
+  solution = bounded.solve(columns, target, limits, 0.0)
+  var step = here.map(_ => 0.0)
+  for k, j in moving { step[j] = solution.x[k] / scales[j] }
+  step
+}
+
+// Records that these parameters have no one slope, as on a corner.
+pub fn Linear.forget_slopes(edit self, parameters: [Int]) {
+  for j in parameters { @relative_errors[j] = 1.0 }
+}
+
+// Leaves out each derivative that's lost in its error. Beside a corner, one that should be 0 may
+// have been measured across it instead.
+pub fn Linear.known_part(self) -> Linear {
+  var known = copy self
+  for j, error in @relative_errors {
+    if not is_informative(error) { known.norms[j] = 0.0 }
+  }
+
+  known
+}

@@ -207,8 +207,8 @@ fn follow(
   :end(End { kind: :unknown, value: walk.inside.value })
 }
 
-// A refit can stick on a corner, or keep to a valley after the next one has become lower. So one
-// that would end the search is tried again, with the other parameters thrown to either side.
+// A refit can keep to a valley after the next one has become lower. So one that would end the
+// search is tried again, with the other parameters thrown to either side.
 fn best_refit(
   fitted: Survey,
   walk: Walk,

@@ -36,6 +36,7 @@ pub fn refit(
     return Refit { point: start, is_converged: false }
   }
 
+  search.known_rounding = fitted.rounding
   stop = search.run(task, options, residual, gradient)
   is_converged = stop.is_converged or (stop is :stalled and is_rounding(search, task, fitted))
   Refit { point: search.point, is_converged }

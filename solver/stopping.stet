@@ -42,8 +42,7 @@ pub fn is_level(problem: Problem, point: Point, slopes: Linear) -> Bool {
     if error * 10.0 < 1.0 { lone_promise(problem, point, slopes, j) <= allowed }
   }
 
-  scatter = point.scatter()
-  noise = noise_share * (scatter * scatter) + rounding_in_loss(point, slopes)
+  noise = noise_in_loss(point, slopes)
   for j, error in slopes.relative_errors {
     if linear.is_informative(error) and not (lone_promise(problem, point, slopes, j) <= noise) {
       return false
@@ -58,6 +57,11 @@ fn lone_promise(problem: Problem, point: Point, slopes: Linear, j: Int) -> F64 {
   pull = slopes.pull(j)
   distance = min(pull.abs(), problem.bounds[j].room(point.parameters[j], pull) * slopes.norms[j])
   distance * (2.0 * pull.abs() - distance)
+}
+
+pub fn noise_in_loss(point: Point, slopes: Linear) -> F64 {
+  scatter = point.scatter()
+  noise_share * (scatter * scatter) + rounding_in_loss(point, slopes)
 }
 
 pub fn rounding_in_loss(point: Point, slopes: Linear) -> F64 {

@@ -67,3 +67,47 @@ test "a breakpoint stays on a corner that's the minimum" {
   check_minimum(fit, [0.98182, 2.0364, 8.0], 2.6855)
   expect agree(standard_errors(fit), [0.1931, 0.3863, 0.4194], 3e-4)
 }
+
+test "a guess that the fit could leave hasn't converged when the steps run out" {
+  points = in_tenths(readings)
+  held = Options { bounds: [Bound {}, Bound {}, Bound.fixed(0.6)] }
+  stuck = leastsq.fit(points, [0.0, 10.0, 0.6], threshold, held).parameters
+  expect leastsq.fit(points, stuck, threshold, Options { max_iterations: 0 }).stop
+    == :iteration_limit
+}
+
+test "a breakpoint moves on at any tolerance" {
+  options = Options { tolerance: each(0.0, 1e-6, 1e-2) }
+  fit = leastsq.fit(in_tenths(readings), [0.0, 10.0, 0.6], threshold, options)
+  expect fit.stop.is_converged and agree([fit.loss], [0.83652], 5e-5 + options.tolerance)
+}
+
+// Below the first observation the loss is level. Just below the last, a huge slope would fit it.
+test "a breakpoint moves on from either end of the data" {
+  guess = each(-1e-7, -1e-17, 1.1 - 1e-15)
+  fit = leastsq.fit(in_tenths(readings), [0.0, 10.0, guess], threshold)
+  check_minimum(fit, [1.1167, 20.171, 0.54677], 0.83652)
+}
+
+test "a breakpoint just beyond the data moves in, at least to the nearest local minimum" {
+  fit = leastsq.fit(in_tenths(readings), [0.0, 10.0, 1.1 + each(1e-15, 1e-7)], threshold)
+
+  // That's between the last two observations. Staying beyond them leaves a loss of 184.
+  expect fit.stop.is_converged and fit.parameters[2] < 1.1 and fit.loss < 115.768
+}
+
+test "a fit leaves a corner that only two parameters together can" {
+  bound = each(Bound {}, Bound { low: 0.0 })
+  points = measured([0.0, 2.0, 4.0, 5.0, 5.0])
+  options = Options { bounds: [bound, bound] }
+  fit = leastsq.fit(points, [0.0, 0.0], (p, s) => min(p[0], p[1]) * s.x - s.y, options)
+  expect fit.stop.is_converged and agree([fit.loss], [2.5], 1e-9)
+}
+
+test "a fit converges on a minimum whose corner every parameter moves" {
+  fit = leastsq.fit(measured(rises_at_8), [0.0, 1.0, -5.5], (p, s) => {
+    max(p[0], p[1] * s.x + p[2]) - s.y
+  })
+
+  check_minimum(fit, [0.98182, 2.0364, -15.309], 2.6855)
+}
