@@ -125,6 +125,12 @@ test "a model that's computed in single precision is fitted" {
   expect agree(fit.parameters, plain.parameters, 1e-4) and fit.stop.is_converged
 }
 
+test "a model in single precision converges on precise data" {
+  points = samples(each(5, 6, 13, 17), x => 5.0 * (-0.3 * x).exp() + 0.002 * wobble(x))
+  fit = leastsq.fit(points, [1.0, 1.0], (p, s) => F64(F32(p[0]) * F32(-p[1] * s.x).exp()) - s.y)
+  expect fit.stop.is_converged
+}
+
 test "single precision's rounding isn't mistaken for a dead zone" {
   for count in 4..60 {
     points = samples(count, x => if x == 0.0 { 0.0 } else { 2.1 * x + 0.1 * wobble(x) })
