@@ -95,10 +95,6 @@ fn Site.step_for(self, j: Int, change: F64) -> F64 {
   min(change / @slopes.norms[j], longest_step(@point.parameters[j]))
 }
 
-fn Site.roughness(self, j: Int) -> F64 {
-  @slopes.relative_errors[j] * @slopes.norms[j] * @slopes.spacings[j].step
-}
-
 fn Site.room(self, j: Int) -> F64 { @problem.bounds[j].least_room(@point.parameters[j]) }
 
 // The sign of the way that has more room.
@@ -115,7 +111,10 @@ fn Site.least_step(self, j: Int) -> F64 { @step_for(j, 1e3 * @floor.rounding) }
 // calls. A small error isn't enough. The step may have shrunk until its probes rounded alike, or
 // grown until the corner was lost in a trend, or until a bound kept them all on one side.
 fn Site.is_smooth(self, j: Int) -> Bool {
-  if @slopes.spacings[j].step < @least_step(j) or @roughness(j) > @floor.grain { return false }
+  if @slopes.spacings[j].step < @least_step(j) or @slopes.roughness(j) > @floor.grain {
+    return false
+  }
+
   error = @slopes.relative_errors[j]
   if @room(j) <= @least_step(j) { return error <= smooth_error_at_bound }
   error <= smooth_error and not @is_one_sided(j)
@@ -128,7 +127,7 @@ fn Site.step_across(self, j: Int, residual: fn([F64], Int) -> F64) -> F64? {
 
   // A corner has to show between these changes. Any that's farther off didn't spoil the difference.
   least = max(0.01 * @floor.grain, 100.0 * @floor.rounding)
-  most = max(1e3 * max(@floor.grain, @roughness(j)), 1e5 * @floor.rounding)
+  most = max(1e3 * max(@floor.grain, @slopes.roughness(j)), 1e5 * @floor.rounding)
 
   // Close bounds must still leave room for a few steps to compare.
   latest_start = longest / rung_factor.powi(3)

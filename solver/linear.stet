@@ -79,6 +79,9 @@ fn Linear.in_error_units(self, parameters: [Int]) -> List<Column> {
 // units of the column. Its square is the most that moving j alone could take off the loss.
 pub fn Linear.pull(self, j: Int) -> F64 { math.dot(@columns[j], @target) }
 
+// How far the residuals at a difference's probes were from a parabola.
+pub fn Linear.roughness(self, j: Int) -> F64 { @relative_errors[j] * @norms[j] * @spacings[j].step }
+
 // How far rounding may move the residuals: as far as changing the parameters' last few bits would.
 pub fn rounding(parameters: [F64], norms: [F64]) -> F64 {
   math.sum_of_pairs(parameters, norms, (value, norm) => 16.0 * F64.epsilon() * value.abs() * norm)

@@ -27,6 +27,11 @@ pub fn list(point: Point, slopes: Linear, outlook: Outlook) -> List<Nudge> {
   is_flat = outlook.resting.any(j => linear.is_informative(slopes.relative_errors[j]))
   rounding = linear.rounding(point.parameters, slopes.norms)
   scatter = point.scatter()
+
+  // The model's noise shows in every difference. At a minimum, a nudge that changes the residuals
+  // this much costs more than that noise could give back.
+  noise = outlook.moving.map(j => slopes.roughness(j)).min() else 0.0
+  least_change = (2.0 * noise * scatter).sqrt()
   for j in outlook.resting + outlook.moving {
     (norm, error) = (slopes.norms[j], slopes.relative_errors[j])
     is_clear = error <= clear_error and norm * slopes.spacings[j].step >= clear_change * rounding
@@ -34,7 +39,8 @@ pub fn list(point: Point, slopes: Linear, outlook: Outlook) -> List<Nudge> {
       nudges.push(Nudge { parameter: j, length: idle_length(point.parameters[j]) })
     } else if is_flat or not is_clear {
       for share in shares.first_items(if error > rough_error { shares.size } else { 1 }) {
-        nudges.push(Nudge { parameter: j, length: share * scatter / norm })
+        nudges.push(Nudge { parameter: j, length: max(share * scatter, least_change) / norm })
+        if share * scatter <= least_change { break }
       }
     }
   }
