@@ -218,3 +218,13 @@ test "a fit of new data moves on from where an earlier fit ended" (seed: u32) {
   fit = experiment.fit()
   if fit.stop is not :iteration_limit { experiment.check_minimum(fit) }
 }
+
+fn check_seed(seed: u32) {
+  var rng = random.new(seed)
+  experiment = draw_experiment(edit rng)
+  fit = experiment.fit()
+  expect fit.stop.is_converged
+  experiment.check_minimum(fit)
+}
+
+test "a fit doesn't stall at a bound when a corner is halfway to the other" { check_seed(6926) }

@@ -35,8 +35,10 @@ test "a breakpoint moves on with weights, bounds and a robust loss" {
   check_minimum(fit, [1.0833, 20.050, 0.54505], 2.8657)
 }
 
+const rises_before_7 = [1.0, 0.8, 1.0, 1.2, 0.8, 0.9, 1.0, 1.5, 3.2, 5.4, 7.0, 9.0]
+
 test "a breakpoint moves on from every float near an observation" {
-  points = measured([1.0, 0.8, 1.0, 1.2, 0.8, 0.9, 1.0, 1.5, 3.2, 5.4, 7.0, 9.0])
+  points = measured(rises_before_7)
   gap = 7.0.nextafter(8.0) - 7.0
   for floats in -300..=300 {
     fit = leastsq.fit(points, [1.2, 2.0, 7.0 + F64(floats) * gap], threshold)
@@ -59,6 +61,14 @@ test "a breakpoint stays where its bound shuts out the way down" {
   }, options)
 
   check_minimum(fit, [1.3759, 22.393, 0.6], 2.5065)
+}
+
+test "a breakpoint that's bounded evenly around a round guess gets its own side's error" {
+  room = each(1e-5, 1e-4, 1e-3)
+  options = Options { bounds: [Bound {}, Bound {}, Bound { low: 6.0 - room, high: 6.0 + room }] }
+  fit = leastsq.fit(measured(rises_before_7), [1.2, 2.0, 6.0], threshold, options)
+  expect fit.stop.is_converged and fit.parameters[2] == 6.0 + room
+  expect agree(standard_errors(fit)[2..], [0.3137], 2e-3)
 }
 
 test "a breakpoint stays on a corner that's the minimum" {
