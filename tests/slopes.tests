@@ -3,7 +3,7 @@
 
 import leastsq { Bound, Options }
 import random
-import ./models { Sample, agree, standard_errors }
+import ./models { Sample, agree, samples, standard_errors }
 
 type Feature = peak | wave | edge | elbow | growth | hinge | smooth_hinge
 
@@ -87,6 +87,19 @@ fn check_feature(edit rng: random.Rng) {
 test "differences find the local slope of any feature, on any trend, at any origin" (seed: u32) {
   var rng = random.new(seed)
   for _ in 0..10 { check_feature(edit rng) }
+}
+
+test "differences at a bound find its side's slope, wherever a corner is within them" (seed: u32) {
+  var rng = random.new(seed)
+  corner = F64(rng.between(2, 8))
+  width = power_of_ten(edit rng, -5.0, -1.0)
+  below = width * F64(rng.between(1, 11)) / 12.0
+  bound = Bound { low: corner - below, high: corner - below + width }
+  level = power_of_ten(edit rng, 0.0, 4.0)
+  points = samples(12, x => level + max(0.0, x - corner) + 0.1 * rng.normal())
+  check_slopes(points, each(bound.low, bound.high), bound, 1e-3, (value, x) => {
+    (level + max(0.0, x - value), if x > value { -1.0 } else { 0.0 })
+  })
 }
 
 test "a dead zone is recognized through the rounding of a far origin" {
