@@ -46,6 +46,10 @@ const closer_factor = 4.6692
 // uneven, since evenly spaced probes can round alike and agree on a wrong slope.
 const stencils = [[1.0, -0.618, 0.382], [1.0, 0.618, 0.382], [-1.0, -0.618, -0.382]]
 
+// A one-sided stencil agrees on a wrong slope if a corner is just halfway along it. Bounds are
+// often centered on a corner, so a step stops a little short of the far one.
+const room_share = 0.9973
+
 // Estimates the derivatives of the discounted residuals by each parameter, given the spacings that
 // were used at the previous point, if there was one.
 pub fn estimate_all(
@@ -321,7 +325,7 @@ fn measure(
   value = point.parameters[j]
   bound = problem.bounds[j]
   shortest = shortest_step(value)
-  longest = max(bound.room(value, 1.0), bound.room(value, -1.0))
+  longest = room_share * max(bound.room(value, 1.0), bound.room(value, -1.0))
   if longest <= shortest {
     zeros = point.residuals.map(_ => 0.0)
     return Measured { derivative: try Derivative.of(zeros), misfit: zeros, blur: 0.0 }
