@@ -219,6 +219,23 @@ test "a fit of new data moves on from where an earlier fit ended" (seed: u32) {
   if fit.stop is not :iteration_limit { experiment.check_minimum(fit) }
 }
 
+test "a fit on several corners moves on when a bound leaves only one way off them" (seed: u32) {
+  var rng = random.new(seed), experiment = draw_experiment(edit rng)
+  while experiment.shape is not :trough | :tent { experiment = draw_experiment(edit rng) }
+
+  // With only noise to fit, and the best level and slope for it, the corners are often a minimum.
+  for edit s in experiment.points { s.y = rng.normal() }
+  here = experiment.start
+  experiment.options.bounds = [Bound {}, Bound {}, Bound.fixed(here[2]), Bound.fixed(here[3])]
+  experiment.start = experiment.fit().parameters
+
+  held = each(2, 3)
+  experiment.options.bounds = here.map(_ => Bound {})
+  experiment.options.bounds[held] = each(Bound { low: here[held] }, Bound { high: here[held] })
+  fit = experiment.fit()
+  if fit.stop is not :iteration_limit { experiment.check_minimum(fit) }
+}
+
 fn check_seed(seed: u32) {
   var rng = random.new(seed)
   experiment = draw_experiment(edit rng)
