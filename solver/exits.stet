@@ -57,8 +57,8 @@ pub fn find(
 
     // A step that fails may have led onto a side that isn't known yet.
     if corner.add_side([agreed], residual) { continue }
-    if corner.sides.size == found.size { break }
 
+    // So may one that the sides don't agree on, since a parameter at its bound can hide a corner.
     others = corner.other_steps()
     corner.try_steps(others, residual)
     if corner.gain() > needed_gain or not corner.add_side(others, residual) { break }
@@ -124,8 +124,9 @@ fn Corner.agreed_step(self) -> Step {
 // Where a corner is a ridge, the loss falls by whichever side promises more, so they needn't agree.
 // And however many corners meet, the parameters that don't move them are free to gain.
 fn Corner.other_steps(self) -> List<Step> {
-  var steps: List<Step> = [@best_step(0, [], held: @across)]
+  var steps = List<Step>()
   for k in 0..@sides.size {
+    steps.push(@best_step(k, [], held: @across))
     steps.push(@best_step(k, []))
     if @sides.size > 2 { steps.append(@walls(k).map(wall => @best_step(k, [wall]))) }
   }
