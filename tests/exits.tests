@@ -247,3 +247,7 @@ fn check_seed(seed: u32) {
 test "a fit doesn't stall at a bound when a corner is halfway to the other" { check_seed(6926) }
 
 test "a tent whose peak is at a bound moves one of its feet" { check_seed(each(57352, 555983)) }
+
+test "a huge slope on a sliver doesn't hold another breakpoint on its corner" {
+  check_seed(956425688)
+}
