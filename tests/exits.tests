@@ -236,6 +236,20 @@ test "a fit on several corners moves on when a bound leaves only one way off the
   if fit.stop is not :iteration_limit { experiment.check_minimum(fit) }
 }
 
+test "a fit moves on when a sliver beyond its corner fits the last observation" (seed: u32) {
+  var rng = random.new(seed), experiment = draw_experiment(edit rng)
+  while experiment.shape is not :hinge | :split_place { experiment = draw_experiment(edit rng) }
+
+  last = experiment.points.last() else panic("there are observations")
+  sliver = last.x * 10.0.pow(3.0 * rng.float() - 15.0)
+  experiment.start = experiment.shape.placed(rng.normal(), last.y / sliver, last.x - sliver)
+  experiment.units = experiment.start.map(_ => 1.0)
+  experiment.options.bounds = experiment.start.map(_ => Bound {})
+  experiment.options.bounds[1] = each(Bound {}, Bound.fixed(experiment.start[1]))
+  fit = experiment.fit()
+  if fit.stop is not :iteration_limit { experiment.check_minimum(fit) }
+}
+
 fn check_seed(seed: u32) {
   var rng = random.new(seed)
   experiment = draw_experiment(edit rng)
