@@ -31,7 +31,8 @@ None.
   `:precision_limit` while there's still something to gain.
 - Where differences show no slope, as at a kink, the fit tries short moves either way, and on a
   corner it tries steps off it and along it. It goes on if one gains more than rounding and 1e-14 of
-  the loss, however loose the tolerance is. The refits behind an interval do the same.
+  the loss, however loose the tolerance is. On a corner, a hundred-millionth of the loss is always
+  enough, even if rounding is more. The refits behind an interval do the same.
 - A level stretch counts as beside a corner if it ends within a move that changes the residuals by
   0.3% of their length. For a parameter with no effect, that's 1e-4 of its size, or of 1 if it's
   smaller. Farther away, it's a plateau.

@@ -26,6 +26,10 @@ const max_refusals = 20
 // It's taken if it gains this share of the loss.
 const kink_share = 1e-14
 
+// Beside a corner, a huge slope can make the estimate of rounding larger than the loss. So a way
+// down that gains this share of the squared scatter is taken, whatever that estimate is.
+const clear_share = 1e-8
+
 // Steps can creep along a corner and never fail, so a fit looks for one after this many.
 const creep_iterations = 50
 
@@ -413,7 +417,8 @@ fn Descent.leave_corner(
     identical(@point.loss, problem.loss_at(@point.parameters, residual))
   }
 
-  needed_gain = max(kink_share * @point.loss, rounding_in_loss(@point, @linear))
+  rounding = min(rounding_in_loss(@point, @linear), clear_share * @point.scatter().powi(2))
+  needed_gain = max(kink_share * @point.loss, rounding)
   match exits.find(problem, @point, @linear, needed_gain, residual) {
     :lower(parameters) => {
       trial = problem.confine(parameters) else return :not_finite
