@@ -29,13 +29,16 @@ None.
 - Rounding is what changing every parameter by 16 epsilons would do to all the residuals together.
   So one huge parameter, or a robust scale below the residuals' last digit, can stop a fit at
   `:precision_limit` while there's still something to gain.
+- A breakpoint a few floats short of the last observation may get a slope near 1e14, which fits that
+  one alone. Other differences can then step over corners, and the fit can converge too soon.
 - Where differences show no slope, as at a kink, the fit tries short moves either way, and on a
   corner it tries steps off it and along it. It goes on if one gains more than rounding and 1e-14 of
   the loss, however loose the tolerance is. On a corner, a hundred-millionth of the loss is always
   enough, even if rounding is more. The refits behind an interval do the same.
 - A level stretch counts as beside a corner if it ends within a move that changes the residuals by
   0.3% of their length. For a parameter with no effect, that's 1e-4 of its size, or of 1 if it's
-  smaller. Farther away, it's a plateau.
+  smaller. Farther away, it's a plateau. A noisy model's moves are longer, so that its noise can't
+  pass for a gain.
 - Convergence is judged by first derivatives, and supplied ones are believed. So a fit can converge
   on a crest or a plateau, and a wrong gradient can make it converge at a bound or in a narrow
   valley.

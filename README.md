@@ -179,7 +179,8 @@ parameters took 6 s, or 2 s with derivatives.
 A fit looks for a corner before it stops, and again for its errors. That costs nothing if its
 differences are accurate. Otherwise it takes about a dozen passes for each derivative that's in
 doubt, one for each parameter at a bound, and 2n if any are inseparable. A corner that's found takes
-at least 18n more. Many at once are slow: a fit that ended on eight took about a million passes.
+at least 18n more. A threshold that ended on one with a million observations took 16 s and 180 MB.
+Many at once can be slow: a fit that ended on eight took about a million passes.
 
 Each request first measures the model's derivatives again, which costs about one iteration.
 - An `interval` takes about 12 refits if the model is nearly linear, and a few dozen if it isn't.
@@ -249,9 +250,10 @@ stays within the bounds.
 - That a fit which says it converged is at a minimum. Drawn nonlinear models are judged by a
   separate search, with and without a region where they're NaN. Kinks and crests have examples.
 - That a fit leaves a corner when the loss falls beside it or along it. Drawn fits of nine shapes,
-  started on or near a corner, are judged by a separate search. About one in 20,000 converges or
-  stalls with over a millionth of its loss still to gain nearby, nearly always in a model with
-  several corners. About one in 600 runs out of iterations.
+  started on or near a corner, are judged by a separate search. About one in 50,000 converges, and
+  one in 80,000 stalls, with over a millionth of its loss still to gain nearby. Most have several
+  corners, a slope near 1e14, or a local minimum just behind a low ridge. In single precision, about
+  one in 7,000 leaves over 1e-4 of its loss. About one in 800 runs out of iterations.
 - That a step is the best one within the bounds. Drawn linear fits are judged against the best of
   every face of their bounds.
 - That finite differences find the local slope. They're compared with exact derivatives on drawn
