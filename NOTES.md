@@ -13,7 +13,8 @@ None.
 6. A parameter that my data determine from both sides of a corner gets a standard error, and the
    corner doesn't make my fit look more precise than either side does.
 7. A parameter's interval contains its fitted value and stays within its bounds. An end is never
-   called found, at the bound or open when the search only gave up.
+   called found, at the bound or open when the search only gave up, or found because it ran out of
+   floating-point range. README.md gives the limit for an overflow that my model hides.
 8. Asking for an interval or a derived value never calls my model, my derivatives or my function
    outside my bounds. Both requests always end, and return no NaN or infinity.
 9. A value that my data can't determine never gets a standard error or an interval.
@@ -94,6 +95,12 @@ None.
   data that are nearly exact, or a level near 0.
 - A profile that jumps over the limit has its end found at the jump. If the rise is lost in the
   loss's last digits, both ends are found at the fitted value.
+- A parameter's range runs from its fitted size to where it would overflow or underflow, and spans
+  at most 308 powers of ten either way. A refit is out of range once a parameter that has an effect
+  has used 95% of those powers, unless it has a bound within the range, or rests at 0 or on a bound
+  just short of it. Growth is counted from at least 1e-200, and shrinking from at most 1e200.
+- Out of range, the search goes on while its trials stay under the limit, so it may still reach the
+  parameter's own bound. The first that doesn't makes the end unknown.
 - If the model isn't finite at a bound itself, an end that gets that far is unknown. A step may pass
   over a narrow gap where it isn't finite.
 - A derived value is also flagged if it has no slope along a direction that the data miss, but

@@ -149,15 +149,29 @@ q²v. Here q is the level's quantile of Student's t, and v is the noise's varian
 | `:found` | Where the profile first reaches the limit, to within 0.1% of the rise, or as near as rounding allows. |
 | `:at_bound` | The parameter's bound, which came first. |
 | `:open` | Only how far the search went, with the profile still under the limit. |
-| `:unknown` | Only how far the search got before it gave up. The model wasn't finite, or refits ended above the limit without converging, as they may on a corner. |
+| `:unknown` | Only how far the search got before it gave up. Another parameter or the model ran out of floating-point range, the model wasn't finite, or refits ended above the limit without converging, as they may on a corner. |
 
 **The search goes a million times q standard errors** before it calls an end open, even if there's
 a bound beyond that. Unless the profile has risen and leveled off by then, it goes on until it has,
 or to 1e19 times the parameter's size (1e19 if that's below 1). Give bounds if the model can't take
 such values. The search is local, so it can miss a narrow hump or a separate valley.
 
-If a refit beats the fit's loss by over 1% of the rise, you get `:better_fit` instead. A parameter
-with no standard error gets `:unavailable`, with the same reason.
+If a refit that's in range beats the fit's loss by over 1% of the rise, you get `:better_fit`
+instead. A parameter with no standard error gets `:unavailable`, with the same reason.
+
+### Running out of range
+If your doses stop short of the plateau, the log EC50's profile stays level while the top grows
+without limit. That end is `:unknown`. A model can overflow and still return a finite number, as
+`top / (1 + exp(t))` does, which can't be told from a real rise. So there's one rule: **no end is
+found once a refit has made another parameter about 1e293 times larger or smaller than it was in
+the fit,** or has brought it near overflow or underflow itself. NOTES.md has the exact range. If a
+bound will stop that parameter first, the end that it sets is found, however far out it is.
+
+**The rule has a limit on each side.** An end that the data really set beyond that range is unknown.
+And a model that overflows, underflows or rounds its curve away sooner, and stays finite, can still
+get a false `:found` end there, or a false `:better_fit`. That happens if it works in single
+precision, computes `10^m` by itself, or has the log of the top as its parameter. With such a model,
+bound the parameter that you ask about, well short of the overflow. Its end is then `:at_bound`.
 
 ### A derived value
 `derive` gives a `value`, an `uncertainty` like a parameter's, and an `interval` of q standard
@@ -231,10 +245,11 @@ start from proved.stet. What they say of a result leaves out a call that panics.
 - A bad level or a fit that hasn't converged is refused. That others are accepted is only tested.
 - An end that's `:at_bound` equals its bound, and the parameters of a `:better_fit` are finite and
   within theirs. A parameter with no standard error gets no interval, and the same reason.
-- An end is only `:found` after a refit that counts as converged has come up to the limit or passed
-  it, or if the rise is lost in rounding. It's only `:open` a million times q standard errors away,
-  or at the largest float. Working out that distance, the limit and how near to come, judging a
-  refit converged, and that the profile is under the limit on the way, are only tested.
+- An end is only `:found` after a refit that counts as converged and in range has come up to the
+  limit or passed it, or if the rise is lost in rounding. It's only `:open` a million times q
+  standard errors away, or at the largest float. Working out that distance, the limit and how near
+  to come, judging a refit converged or in range, and that the profile is under the limit on the
+  way, are only tested.
 - A derived value and its interval are finite, and it has an interval just when it has an error.
 
 **Checked on every call:** a standard error is finite and not negative, and a trial whose
@@ -270,6 +285,9 @@ stays within the bounds.
 - That an end is where the profile first reaches the limit. Drawn curves are judged by a plain
   profile. On drawn thresholds, 3 of 1,940 ends came up to 3% of the rise early, since a lower valley
   was missed. Of 413 intervals for drawn fits on a corner, one had an unknown end.
+- That an end is unknown when the search runs out of range. Drawn partial curves, in units from
+  1e-100 to 1e100, are judged by a profile that can't overflow. About one in 13,000 has an end found
+  too early, because a refit made the curve a step and missed a lower valley.
 - A derived value's slopes, error and flag. Drawn models with redundant parameters are judged by the
   same models without them. About one in 500 predictions from drawn fits on a corner is flagged
   needlessly. Those are at the corner itself, with inseparable parameters.

@@ -39,7 +39,7 @@ pub type EndKind =
   | found     // The profile reaches the limit here.
   | at_bound  // The parameter's bound came first.
   | open      // The profile stays under the limit as far as the search goes.
-  | unknown   // The search gave up.
+  | unknown   // The search gave up, or ran out of floating-point range.
 
 // The value of an open or unknown end is only the farthest that was seen to be under the limit.
 pub data End { kind: EndKind, value: F64 }
@@ -149,10 +149,11 @@ fn follow(
     :better_fit(parameters) => are_within(parameters, fitted.problem.bounds)
   }
 
-  // An end is only found by a refit that converged, and that came up to the limit.
+  // An end is only found by a refit that converged within range, and that came up to the limit.
   claim if result is :end(End { kind: :found, .. }) and not (goal.rise <= goal.slack) {
     last best_refit returned some(refit)
       and refit.is_converged
+      and not refit.is_out_of_range
       and (refit.point.loss - goal.loss > goal.rise
         or (refit.point.loss - goal.loss).is_near(goal.rise, goal.slack))
   }
@@ -182,22 +183,34 @@ fn follow(
       panic("a walk takes finite steps away from the fit")
     }
 
+    // Out of range, the walk may yet reach a bound. But its first trial that isn't under the limit
+    // ends it, since no rise from there can be believed.
     refit = best_refit(fitted, walk, value, options, residual, gradient) else {
+      if walk.inside.is_out_of_range { break }
       walk.shorten(value)
       continue
     }
 
     height = refit.point.loss - goal.loss
-    if -height > goal.least_gain { return :better_fit(refit.point.parameters) }
-    if refit.is_converged and walk.is_end(value, height) {
-      return :end(End { kind: :found, value })
+    if -height > goal.least_gain and not refit.is_out_of_range {
+      return :better_fit(refit.point.parameters)
     }
 
+    if walk.inside.is_out_of_range and height >= goal.rise { break }
+    is_believed = refit.is_converged and not refit.is_out_of_range
+    if is_believed and walk.is_end(value, height) { return :end(End { kind: :found, value }) }
+
     // A refit that's under the limit needn't have converged, since going on could only lower it.
-    sample = Sample { value, height, parameters: refit.point.parameters }
+    sample = Sample {
+      value,
+      height,
+      parameters: refit.point.parameters,
+      is_out_of_range: refit.is_out_of_range,
+    }
+
     if height < goal.rise {
       walk.advance(sample)
-    } else if refit.is_converged {
+    } else if is_believed {
       walk.enclose(sample)
     } else {
       walk.shorten(value)
@@ -271,7 +284,7 @@ fn first_step(fitted: Survey, goal: Goal, sign: F64, residual: fn([F64], Int) ->
 }
 
 // A point on the profile. Its height is its loss, less the fit's.
-data Sample { value: F64, height: F64, parameters: List<F64> }
+data Sample { value: F64, height: F64, parameters: List<F64>, is_out_of_range: Bool = false }
 
 // The search for one end.
 type Walk {

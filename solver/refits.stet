@@ -3,10 +3,12 @@
 import ./bounds { are_within }
 import ./descent { Descent }
 import ./problem { Options, Point, Problem }
+import ./ranges
 import ./stopping { Outlook }
 import ./survey { Survey }
 
-pub data Refit { point: Point, is_converged: Bool }
+// One that's out of range only shows that the loss can be this low, even if it has converged.
+pub data Refit { point: Point, is_converged: Bool, is_out_of_range: Bool = false }
 
 // Begins at whichever guess has the least loss, and keeps the `held` parameters there. Returns none
 // if the model isn't finite at any of them.
@@ -39,7 +41,18 @@ pub fn refit(
   search.known_rounding = fitted.rounding
   stop = search.run(task, options, residual, gradient)
   is_converged = stop.is_converged or (stop is :stalled and is_rounding(search, task, fitted))
-  Refit { point: search.point, is_converged }
+  Refit { point: search.point, is_converged, is_out_of_range: is_out_of_range(search, fitted) }
+}
+
+// A parameter with no effect may be anywhere, so it doesn't count. Nor does a held one, whose
+// derivative is 0 too.
+fn is_out_of_range(search: Descent, fitted: Survey) -> Bool {
+  for j, value in search.point.parameters {
+    if search.linear.norms[j] == 0.0 { continue }
+    if ranges.has_run_out(fitted.magnitude(j), value, fitted.problem.bounds[j]) { return true }
+  }
+
+  false
 }
 
 // Says whether all that's left to gain is lost in the fit's rounding. A descent leaves fixed

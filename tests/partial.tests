@@ -42,7 +42,7 @@ fn ask(
 
 fn check_end(end: End, value: F64, kind: EndKind = :found) {
   expect end.kind == kind
-  expect end.value.is_near(value, 1e-3 * max(1.0, 0.1 * value.abs()))
+  expect end.value.is_near(value, 1e-3)
 }
 
 fn Answer.check_no_ceiling(self, lowest: F64) {
@@ -81,6 +81,24 @@ test "a bound on the top gives the midpoint a ceiling" {
   answer = ask(plate(partial_ys), rising, dose_response, Options { bounds })
   check_end(answer.low, -5.422)
   check_end(answer.high, -4.443)
+}
+
+test "it does so however far out it is, unless it's only the largest float" {
+  (high, kind) = each<(F64, EndKind)>((1e100, :found), (1e305, :found), (F64.max_value(), :unknown))
+  bounds = [Bound {}, Bound { high }, Bound {}, Bound {}]
+  expect ask(plate(partial_ys), rising, dose_response, Options { bounds }).high.kind == kind
+}
+
+test "the data may set an end long after the profile has leveled off" {
+  // An extra observation starts to count once the midpoint passes 400.
+  points = plate(partial_ys) + [Sample { x: 400.0, y: 0.0 }]
+  is_jump = each(false, true)
+  answer = ask(points, rising, (p, s) => {
+    if s.x < 0.0 { return dose_response(p, s) }
+    if is_jump and p[2] > s.x { 100.0 } else { max(p[2] - s.x, 0.0) }
+  })
+
+  check_end(answer.high, if is_jump { 400.0 } else { 402.416 })
 }
 
 test "a bound on the midpoint is its end" {
