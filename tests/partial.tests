@@ -120,3 +120,9 @@ test "running out of range doesn't take long" {
   expect ask(plate(partial_ys), rising, dose_response).passes < 100_000
   expect ask(measured(early_ys), [100.0, 8.0, 1.0], growth).passes < 100_000
 }
+
+test "nor does it when the model becomes infinite, and its parameters stay small" {
+  answer = ask(measured(early_ys), [4.6, 8.0, 1.0], (p, s) => growth([p[0].exp(), p[1], p[2]], s))
+  answer.check_no_ceiling(6.875)
+  expect answer.passes < 100_000
+}
