@@ -5,8 +5,11 @@ import leastsq { Bound, End, Options }
 import random
 import ./models { Sample, all_losses, samples, textbook_cost }
 
-// The first parameter is the capacity, which overflows, or its reciprocal, which underflows.
-type Form = plain | reciprocal
+// How the first parameter gives the capacity.
+type Form =
+  | plain       // It overflows.
+  | reciprocal  // It underflows.
+  | logarithm   // It stays small, and the model becomes infinite.
 
 // The other parameters are the midpoint times `sign`, and the rate.
 data Experiment {
@@ -22,6 +25,7 @@ fn Form.parameter(self, capacity: F64) -> F64 {
   match self {
     :plain => capacity
     :reciprocal => 1.0 / capacity
+    :logarithm => capacity.ln()
   }
 }
 
@@ -33,6 +37,7 @@ fn Experiment.predict(self, p: [F64], x: F64) -> F64 {
   match @form {
     :plain => p[0] * @share(p, x)
     :reciprocal => @share(p, x) / p[0]
+    :logarithm => p[0].exp() * @share(p, x)
   }
 }
 
@@ -41,6 +46,7 @@ fn Experiment.gradient(self, p: [F64], x: F64, edit slopes: [F64]) {
   by_first = match @form {
     :plain => @share(p, x)
     :reciprocal => -y / p[0]
+    :logarithm => y
   }
 
   by_exponent = -y * (1.0 - @share(p, x))
@@ -52,7 +58,10 @@ const last_x = 8.0
 
 fn draw_experiment(edit rng: random.Rng) -> Experiment {
   form = Form.all[rng.below(Form.all.size)]
-  unit = if rng.chance(0.3) { 1.0 } else { 10.0.pow(200.0 * rng.float() - 100.0) }
+  var unit = if rng.chance(0.3) { 1.0 } else { 10.0.pow(200.0 * rng.float() - 100.0) }
+
+  // In smaller units its share would overflow first, which is the limit that README.md gives.
+  if form is :logarithm { unit = 10.0.pow(3.0 + 97.0 * rng.float()) }
   midpoint = last_x + 1.0 + rng.normal()
   points = samples(9, x => {
     unit * (100.0 / (1.0 + (0.6 * (midpoint - x)).exp()) + 2.0 * rng.normal())
@@ -62,8 +71,8 @@ fn draw_experiment(edit rng: random.Rng) -> Experiment {
   powers = 3.0 + (297.0 - 2.0 * max(unit.log10(), 0.0)) * rng.float()
   most = if rng.chance(0.3) { unit * 10.0.pow(powers) } else { F64.infinity() }
   bound = match form {
-    :plain => Bound { high: most }
-    :reciprocal => Bound { low: 1.0 / most }
+    :plain | :logarithm => Bound { high: form.parameter(most) }
+    :reciprocal => Bound { low: form.parameter(most) }
   }
 
   options = Options {
@@ -113,12 +122,14 @@ fn Experiment.profile(self, midpoint: F64) -> F64 {
 // The square of the normal quantile at 95%.
 const rise = 3.841459
 
-fn Experiment.check(self, is_exact: Bool) {
+// Returns how many times an interval without derivatives called the model.
+fn Experiment.check(self, is_exact: Bool) -> Int {
   start = [@form.parameter(100.0 * @unit), @sign * last_x, 0.6]
   fit = leastsq.fit(@points, start, (p, s) => @predict(p, s.x) - s.y, @options)
 
   // A fit may already be far up the valley, where its midpoint means nothing.
-  if not fit.stop.is_converged or @sign * fit.parameters[1] > 3.0 * last_x { return }
+  if not fit.stop.is_converged or @sign * fit.parameters[1] > 3.0 * last_x { return 0 }
+  var calls = 0
   interval = if is_exact {
     fit.interval_with_derivatives(
       1,
@@ -128,7 +139,10 @@ fn Experiment.check(self, is_exact: Bool) {
       @options,
     )
   } else {
-    fit.interval(1, @points, (p, s) => @predict(p, s.x) - s.y, @options)
+    fit.interval(1, @points, (p, s) => {
+      calls += 1
+      @predict(p, s.x) - s.y
+    }, @options)
   }
 
   match interval {
@@ -136,6 +150,8 @@ fn Experiment.check(self, is_exact: Bool) {
     :better_fit(p) => expect @profile(@sign * p[1]) < fit.loss
     :unavailable(reason) => expect reason == fit.uncertainties[1]
   }
+
+  calls
 }
 
 fn Experiment.check_end(self, end: End, loss: F64) {
@@ -153,5 +169,17 @@ fn Experiment.check_end(self, end: End, loss: F64) {
 
 test "a far end is found just where the profile really reaches the limit" (seed: u32) {
   var rng = random.new(seed)
-  draw_experiment(edit rng).check(is_exact: rng.chance(0.3))
+  _ = draw_experiment(edit rng).check(is_exact: rng.chance(0.3))
+}
+
+// One whose refits creep along the edge of the range calls the model about ten million times.
+test "a search that runs out of range soon ends, however it does so" {
+  form = each(Form.all)
+  var rng = random.new(1), calls = List<Int>()
+  while calls.size < 20 {
+    experiment = draw_experiment(edit rng)
+    if experiment.form == form { calls.push(experiment.check(is_exact: false)) }
+  }
+
+  expect calls.sum() / calls.size < 1_500_000
 }
