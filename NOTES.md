@@ -90,7 +90,8 @@ None.
 - On a corner, q and v use the fewer of the sides' degrees of freedom. A derived value's error on
   each side uses that side's own, as a parameter's does, so that the two agree.
 - A refit gets the fit's `max_iterations`, and a tighter tolerance if an end needs one. One that
-  stalls with only rounding left to gain counts as converged.
+  stalls with only rounding left to gain counts as converged. One whose steps aren't finite stalls
+  without trying short moves, unless it may be on a corner.
 - A refit isn't reported as a better fit if rounding could explain its gain. That only matters for
   data that are nearly exact, or a level near 0.
 - A profile that jumps over the limit has its end found at the jump. If the rise is lost in the

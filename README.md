@@ -200,7 +200,8 @@ Each request first measures the model's derivatives again, which costs about one
 - An `interval` takes about 12 refits if the model is nearly linear, and a few dozen if it isn't.
   An open end takes about 40, and an unknown one up to about 100. Most refits need only a few
   iterations. An end is given up after 5,000 trials, of up to three refits each. For fits of the two
-  sizes above, one interval took 10 s and 57 s, and at most 180 MB.
+  sizes above, one interval took 10 s and 57 s, and at most 180 MB. An end that runs out of range
+  costs far more: about 60,000 passes over the observations, or 0.06 s for a plate of nine.
 - `derive` calls your function about 100 times for each parameter, and a few hundred for one that it
   ignores. If any parameter is flagged, it also makes up to eight refits. For those two fits, it
   took 0.4 s and 2.6 s.

@@ -63,6 +63,10 @@ pub type Descent {
   // How far rounding may move the residuals, for a caller who knows the fixed parameters' part.
   pub known_rounding: F64 = 0.0,
 
+  // Where steps aren't finite, nudges can creep along the edge for every iteration that's left, and
+  // still not converge. That's worth little to a caller who makes many descents.
+  pub stops_at_edge: Bool = false,
+
   // The largest norm that each derivative has had (Moré, 1978). A parameter whose derivative fades
   // would otherwise take ever longer steps.
   scales: List<F64>,
@@ -225,6 +229,12 @@ fn Descent.advance(
     invariant @follows(old self, false, problem) and outcome is not :accepted
 
     if tactic is :step and outcome is :cornered(_) { continue }  // It could only creep.
+    if tactic is :nudge and outcome is :not_finite and @stops_at_edge {
+      has_no_corner =
+        outlook.resting.is_empty() and not corners.is_suspected(problem, @point, @linear)
+      if has_no_corner { continue }
+    }
+
     tried = match tactic {
       :step => @step(problem, outlook.moving, residual, gradient)
       :nudge => if @nudge(problem, outlook, residual, gradient) { :accepted } else { :no_gain }

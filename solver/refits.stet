@@ -39,6 +39,7 @@ pub fn refit(
   }
 
   search.known_rounding = fitted.rounding
+  search.stops_at_edge = true
   stop = search.run(task, options, residual, gradient)
   is_converged = stop.is_converged or (stop is :stalled and is_rounding(search, task, fitted))
   Refit { point: search.point, is_converged, is_out_of_range: is_out_of_range(search, fitted) }
