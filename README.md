@@ -169,7 +169,7 @@ bound will stop that parameter first, the end that it sets is found, however far
 
 **The rule has a limit on each side.** An end that the data really set beyond that range is unknown.
 And a model that overflows, underflows or rounds its curve away sooner, and stays finite, can still
-get a false `:found` end there, or a false `:better_fit`. That happens if it works in single
+get a false `:found` end there, or a false `:better_fit`. That can happen if it works in single
 precision, computes `10^m` by itself, or has the log of the top as its parameter. With such a model,
 bound the parameter that you ask about, well short of the overflow. Its end is then `:at_bound`.
 
