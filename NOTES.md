@@ -1,7 +1,13 @@
 # Notes
 
 ## Open questions about the spec
-None.
+- **On a corner, may the covariance matrix's diagonal be above the squared standard errors?** The
+  ticket asks for the squares. But usually no matrix with that diagonal gives every weighted sum at
+  least the variance that each side does. Rule 6 is read as asking for that, so the diagonal gives
+  way. If it's enough never to look more precise than the better side, the diagonal could be exact.
+- **Should a fit with a flagged parameter get part of a matrix?** The ticket asks for a row for each
+  parameter, and rules 4 and 9 allow no number in that one. A filter can't use a matrix with gaps,
+  so asking fails, and names the parameter.
 
 ## Rules that must always hold
 1. My fit is never worse than my starting guess, by the loss that I chose.
@@ -20,6 +26,9 @@ None.
 9. A value that my data can't determine never gets a standard error or an interval.
 10. A fit without supplied derivatives never says that it converged on or beside a corner when a
     small move off it, within my bounds, clearly lowers the loss.
+11. The covariance matrix is exactly symmetric, and gives no weighted sum of my parameters a negative
+    variance, beyond rounding.
+12. Asking for that matrix always ends, and never calls my model or my derivatives outside my bounds.
 
 ## Other rules
 - The loss is the plain sum over observations, with no factor of 1/2. A robust loss is applied to
@@ -109,3 +118,9 @@ None.
 - A derived interval too large for a float makes its value undetectable.
 - A function with a corner of its own at the fit gets its worse side's error. One with a cusp or a
   jump there is refused, unless the jump is small enough to pass for its rounding.
+- The covariance matrix takes its variances from the fit's standard errors, and its correlations
+  from derivatives that are measured again. If those flag a parameter that the fit didn't, as a
+  noisy model's may, asking fails.
+- On a corner, of the matrices that give no weighted sum less variance than either side does, it's
+  the one with the least total variance, with each parameter in units of its standard error.
+- A standard error of exactly 0, which only a perfect fit has, gives a row and a column of 0.
