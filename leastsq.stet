@@ -4,6 +4,7 @@ pub module
 
 import ./solver/bounds
 import ./solver/corners
+import ./solver/covariance
 import ./solver/derived
 import ./solver/descent { Descent }
 import ./solver/losses
@@ -266,4 +267,45 @@ fn Fit.propagate(
     gradient,
   )
   derived.derive(fitted, options, function, residual, gradient)
+}
+
+// The parameters' covariance matrix, row by row. Its diagonal holds their squared standard errors,
+// or more on a corner. A fixed parameter's row and column are 0, and it fails if any other has no
+// standard error. The arguments are as for `interval`.
+pub fn Fit.covariance<T: Any>(
+  self,
+  observations: [T],
+  residual: fn([F64], T) -> F64,
+  options: Options,
+) -> List<List<F64>> fails FitError | RequestError {
+  covariance.measure(
+    observations.size,
+    @parameters,
+    @uncertainties,
+    @stop,
+    options,
+    :estimated,
+    (parameters, i) => residual(parameters, observations[i]),
+    (_, _, edit _slopes) => panic("estimated derivatives need no gradient"),
+  )
+}
+
+// The same as `covariance`, for a fit by `fit_with_derivatives`.
+pub fn Fit.covariance_with_derivatives<T: Any>(
+  self,
+  observations: [T],
+  residual: fn([F64], T) -> F64,
+  gradient: fn([F64], T, edit [F64]),
+  options: Options,
+) -> List<List<F64>> fails FitError | RequestError {
+  covariance.measure(
+    observations.size,
+    @parameters,
+    @uncertainties,
+    @stop,
+    options,
+    :supplied,
+    (parameters, i) => residual(parameters, observations[i]),
+    (parameters, i, edit slopes) => gradient(parameters, observations[i], edit slopes),
+  )
 }

@@ -15,6 +15,8 @@ pub type RequestError =
   | limit_not_finite
   | value_not_finite
   | slope_not_finite(Int)
+  | no_standard_error(Int, Uncertainty)
+  | variance_out_of_range(Int)
 
 pub RequestError is Shown {
   fn text(self) -> Text {
@@ -24,6 +26,8 @@ pub RequestError is Shown {
       :limit_not_finite => "the interval's limit on the loss overflows"
       :value_not_finite => "the function's value isn't finite at the fit"
       :slope_not_finite(j) => "the function's slope by parameter {j} isn't finite at the fit"
+      :no_standard_error(j, reason) => "parameter {j} has no standard error: {reason}"
+      :variance_out_of_range(j) => "parameter {j}'s variance is too large or too small for a float"
     }
   }
 }

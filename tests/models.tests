@@ -98,3 +98,13 @@ pub fn agree(values: [F64], expected: [F64], tolerance: F64) -> Bool {
 
 // Says whether a standard error is between those of a corner's sides, to within 2%.
 pub fn is_between(error: F64, low: F64, high: F64) -> Bool { 0.98 * low <= error <= 1.02 * high }
+
+// The variance that a covariance matrix gives a weighted sum of the parameters.
+pub fn variance_of(matrix: [List<F64>], weights: [F64]) -> F64 {
+  var total = 0.0
+  for j, row in matrix {
+    for k, entry in row { total += weights[j] * entry * weights[k] }
+  }
+
+  total
+}
