@@ -88,7 +88,10 @@ fn in_units(shape: [Column], errors: [F64]) -> List<List<F64>> {
   matrix = List.filled_by(errors.size, j => List.filled_by(errors.size, k => {
     (first, last) = (min(j, k), max(j, k))
     scale = errors[first] * errors[last]
-    if scale == 0.0 { 0.0 } else { scale * shape[first][last] }
+    if scale == 0.0 { return 0.0 }
+
+    // An envelope's rounding can leave a variance just short of the squared error.
+    if j == k { max(scale, scale * shape[j][j]) } else { scale * shape[first][last] }
   }))
 
   // A variance that underflows would pass for exact, or be too small for its covariances.

@@ -1,8 +1,9 @@
 // Drawn fits that end on a corner, judged by the smooth models that meet there.
 
 import leastsq { Bound, Fit, Noise, Options }
+import math
 import random
-import ./models { Sample, all_losses, is_between }
+import ./models { Sample, all_losses, check_covariance, is_between, variance_of }
 
 table Shape   | others: List<F64> {
   hinge       | []
@@ -196,4 +197,38 @@ test "nearly all predictions at an observation get an error, even if no paramete
   }
 
   expect judged >= 100 and flagged <= 1
+}
+
+fn check_matrix(seed: u32) {
+  var rng = random.new(seed)
+  experiment = draw_experiment(edit rng)
+  fit = experiment.fit()
+  if not fit.stop.is_converged { return }
+  if fit.uncertainties.any(verdict => verdict is not :standard_error(_) | :fixed) { return }
+
+  matrix = fit.covariance(
+    experiment.points,
+    (p, s) => experiment.shape.at(experiment.plain(p), s.x) - s.y,
+    experiment.options,
+  )
+
+  check_covariance(matrix)
+  errors = List.filled_by(matrix.size, j => fit.standard_error(j) else 0.0)
+  for j, error in errors { expect error * error <= matrix[j][j] }
+  for _ in 0..3 {
+    weights = errors.map(error => if error == 0.0 { 1.0 } else { rng.normal() / error })
+    worse = experiment.error_of(fit, p => {
+      math.dot(weights, List.filled_by(p.size, j => p[j] - fit.parameters[j]))
+    }) else panic("every parameter is determined")
+
+    expect variance_of(matrix, weights).sqrt() >= 0.98 * worse
+  }
+}
+
+test "a covariance matrix gives no weighted sum less error than its worse side" (seed: u32) {
+  check_matrix(seed)
+}
+
+test "a corner's rounding can't leave a covariance matrix short of the squared errors" {
+  check_matrix(3808543877)
 }

@@ -2,7 +2,7 @@
 
 import leastsq { Bound, Fit, FitError, Options, RequestError }
 import random
-import ./models { all_losses, textbook_cost }
+import ./models { all_losses, check_covariance, textbook_cost }
 
 const odd_numbers = [0.0, 1.0, -1.0, 0.5, 3.0, 5e-324, 1e-300, -1e-17, 1e9, -1e150, 1e308, -1e308]
 
@@ -220,6 +220,51 @@ fn check_derived(fit: Fit, model: Model, observations: [Observation], options: O
 test "no model or function makes a derived value leave its bounds or be nonfinite" (seed: u32) {
   var rng = random.new(seed)
   for _ in 0..4 { _ = check_random_fit(edit rng, check_derived) }
+}
+
+fn check_matrix(fit: Fit, model: Model, observations: [Observation], options: Options) {
+  matrix = (if model.is_exact {
+    fit.covariance_with_derivatives(
+      observations,
+      (p, observation) => model.residual(p, observation),
+      (p, observation, edit slopes) => model.gradient(p, observation, edit slopes),
+      options,
+    )
+  } else {
+    fit.covariance(observations, (p, observation) => model.residual(p, observation), options)
+  }) catch e {
+    match e {
+      RequestError(refusal) => check_refusal(refusal, fit, model)
+      FitError(refusal) => check_overflow(refusal, model)
+    }
+
+    return
+  }
+
+  check_covariance(matrix)
+  expect matrix.size == fit.parameters.size and fit.stop.is_converged
+  for j, row in matrix {
+    if fit.standard_error(j) is some(error) {
+      expect if model.is_exact { row[j] == error * error } else { row[j] >= error * error }
+    } else {
+      expect fit.uncertainties[j] == :fixed and row.all(entry => entry == 0.0)
+    }
+  }
+}
+
+fn check_refusal(refusal: RequestError, fit: Fit, model: Model) {
+  expect match refusal {
+    :not_converged => not fit.stop.is_converged
+    :no_standard_error(j, reason) => reason == fit.uncertainties[j] or not model.is_exact
+    :variance_out_of_range(j) =>
+      fit.standard_error(j) is some(error) and not (2e-154 < error < 1e153)
+    else => false
+  }
+}
+
+test "no model makes a covariance matrix unsound, or its request leave the bounds" (seed: u32) {
+  var rng = random.new(seed)
+  for _ in 0..20 { _ = check_random_fit(edit rng, check_matrix) }
 }
 
 test "requests cope with a model that's pure noise, whose differences don't repeat" {

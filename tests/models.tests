@@ -1,6 +1,7 @@
 // Models and data that several test files share.
 
 import leastsq { Fit, Loss }
+import math
 
 pub data Sample { x: F64, y: F64 }
 
@@ -107,4 +108,27 @@ pub fn variance_of(matrix: [List<F64>], weights: [F64]) -> F64 {
   }
 
   total
+}
+
+// Rule 11 in NOTES.md. In units of each standard deviation, Cholesky's method only succeeds if no
+// weighted sum has a variance below minus the allowance for rounding.
+pub fn check_covariance(matrix: [List<F64>]) {
+  var factor = List<List<F64>>()
+  for j, row in matrix {
+    expect row.size == matrix.size and row.all(entry => entry.is_finite()) and row[j] >= 0.0
+    var own = List<F64>()
+    for k in 0..=j {
+      expect row[k].bits() == matrix[k][j].bits()
+      scaled = if row[k] == 0.0 { 0.0 } else { row[k] / row[j].sqrt() / matrix[k][k].sqrt() }
+      if k < j {
+        own.push((scaled - math.dot(own, factor[k][..k])) / factor[k][k])
+      } else {
+        left = scaled + 1e-14 - math.dot(own, own)
+        expect left > 0.0
+        own.push(left.sqrt())
+      }
+    }
+
+    factor.push(own)
+  }
 }

@@ -1,6 +1,7 @@
-// Standard errors against a plain version, which solves a line's normal equations by hand.
+// Standard errors and covariances against a plain version, which solves a line's normal equations
+// by hand.
 
-import leastsq { Bound, Loss, Noise, Options }
+import leastsq { Bound, Loss, Noise, Options, RequestError }
 import random
 import ./models { Sample, agree, all_losses, line, line_gradient, standard_errors }
 
@@ -17,8 +18,8 @@ fn weight_and_curvature(loss: Loss, r: F64) -> (F64, F64) {
   }
 }
 
-// The standard errors that NOTES.md gives for a line, or none if the noise is unknown.
-fn plain_errors(points: [Sample], p: [F64], options: Options) -> List<F64>? {
+// The covariance matrix that NOTES.md gives for a line, or none if the noise is unknown.
+fn plain_matrix(points: [Sample], p: [F64], options: Options) -> List<List<F64>>? {
   var count = 0.0, discounts = 0.0, pulls = 0.0, curvatures = 0.0
   var ones = 0.0, xs = 0.0, squares = 0.0
   for i, s in points {
@@ -41,12 +42,11 @@ fn plain_errors(points: [Sample], p: [F64], options: Options) -> List<F64>? {
     variance = discounts / count * (count - 2.0) * pulls / (curvatures - 2.0).powi(2)
   }
 
-  determinant = ones * squares - xs * xs
-  [(variance * squares / determinant).sqrt(), (variance * ones / determinant).sqrt()]
+  factor = variance / (ones * squares - xs * xs)
+  [[factor * squares, -factor * xs], [-factor * xs, factor * ones]]
 }
 
-test "standard errors are the plain version's, for every loss and kind of noise" (seed: u32) {
-  var rng = random.new(seed)
+fn draw_line(edit rng: random.Rng) -> (List<Sample>, Options) {
   points = List.filled_by(rng.between(2, 12), i => {
     Sample { x: F64(i), y: F64(i) + rng.normal() * if rng.chance(0.2) { 10.0 } else { 1.0 } }
   })
@@ -55,19 +55,49 @@ test "standard errors are the plain version's, for every loss and kind of noise"
 
   // A parameter that ends at a bound still uses a degree of freedom.
   bounds = [Bound { low: if rng.chance(0.3) { 0.0 } else { -F64.infinity() } }, Bound {}]
+  (points, Options { weights, bounds })
+}
+
+test "standard errors are the plain version's, for every loss and kind of noise" (seed: u32) {
+  var rng = random.new(seed)
+  (points, drawn) = draw_line(edit rng)
   for loss in all_losses(0.3 + 2.0 * rng.float()) {
     for noise in Noise.all {
-      options = Options { weights, bounds, loss, noise, max_iterations: rng.below(20) }
+      options = Options { ..drawn, loss, noise, max_iterations: rng.below(20) }
       fit = if rng.chance(0.5) {
         leastsq.fit(points, [1.0, 0.5], line, options)
       } else {
         leastsq.fit_with_derivatives(points, [1.0, 0.5], line, line_gradient, options)
       }
 
-      if plain_errors(points, fit.parameters, options) is some(errors) {
-        expect agree(standard_errors(fit), errors, 1e-6)
+      if plain_matrix(points, fit.parameters, options) is some(matrix) {
+        expect agree(standard_errors(fit), [matrix[0][0].sqrt(), matrix[1][1].sqrt()], 1e-6)
       } else {
         expect fit.uncertainties == [:unknown_noise, :unknown_noise]
+      }
+    }
+  }
+}
+
+test "covariances are the plain version's, for every loss and kind of noise" (seed: u32) {
+  var rng = random.new(seed)
+  (points, drawn) = draw_line(edit rng)
+  for loss in all_losses(0.3 + 2.0 * rng.float()) {
+    for noise in Noise.all {
+      options = Options { ..drawn, loss, noise }
+      fit = leastsq.fit(points, [1.0, 0.5], line, options)
+      if not fit.stop.is_converged { continue }
+
+      if plain_matrix(points, fit.parameters, options) is some(expected) {
+        found = fit.covariance(points, line, options)
+        supplied = fit.covariance_with_derivatives(points, line, line_gradient, options)
+        expect agree(found[0] + found[1], expected[0] + expected[1], 2e-6)
+        expect agree(supplied[0] + supplied[1], expected[0] + expected[1], 2e-6)
+      } else {
+        expect fit.covariance(points, line, options) fails RequestError.no_standard_error(
+          0,
+          :unknown_noise,
+        )
       }
     }
   }
