@@ -120,7 +120,8 @@
   jump there is refused, unless the jump is small enough to pass for its rounding.
 - The covariance matrix takes its variances from the fit's standard errors, and its correlations
   from derivatives that are measured again. If those flag a parameter that the fit didn't, as a
-  noisy model's may, asking fails.
+  noisy model's may, asking fails. If they're accurate and an error differs by over 2%, they've found
+  another side of a corner. The matrix is then theirs, with no variance below the fit's.
 - On a corner, of the matrices that give no weighted sum less variance than either side does, it's
   the one with the least total variance, with each parameter in units of its standard error.
 - A standard error of exactly 0, which only a perfect fit has, gives a row and a column of 0.

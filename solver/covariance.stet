@@ -4,11 +4,14 @@ import math
 import ./corners
 import ./descent { Descent, Stop }
 import ./envelope
-import ./linear { Linear }
+import ./linear { Linear, error_margin }
 import ./problem { Derivatives, Options, Point, Problem }
 import ./qr { Column }
 import ./survey { RequestError }
 import ./uncertainty { Uncertainty }
+
+// Standard errors that are closer than this share may come from the same side of a corner.
+const same_share = 0.02
 
 // `verdicts` and `stop` are the fit's. The variances come from those verdicts, because differences
 // may take other steps here than the fit's did, and mustn't contradict what it said.
@@ -28,7 +31,25 @@ pub fn measure(
   errors = errors_of(verdicts)
   here = Descent.new(task, parameters, residual, gradient)
   sides = corners.sides_at(task, here.point, here.linear, residual).map(side => side.slopes)
-  in_units(shape_of(task, here.point, sides), errors)
+  shape = Shape.of(task, here.point, sides)
+
+  // One side's errors with another's correlations could look more precise than both.
+  is_other_side = derivatives is :estimated and contradicts(task, sides, shape.errors, errors)
+  in_units(shape.matrix, if is_other_side { shape.errors } else { errors }, errors)
+}
+
+// Says whether the errors that were measured again differ from the fit's by more than noise in the
+// derivatives explains. That happens when a bound all but shuts out a side of a corner, and only
+// one set of differences finds it.
+fn contradicts(task: Problem, sides: [Linear], measured: [F64], errors: [F64]) -> Bool {
+  if every j in 0..errors.size { measured[j].is_near(errors[j], same_share * errors[j]) } {
+    return false
+  }
+
+  sides.all(side => {
+    spreads = uncertainty.spreads(uncertainty.separate(task, side))
+    spreads.all(spread => spread is some(blur) and error_margin * blur < same_share)
+  })
 }
 
 // Each parameter's standard error, where a fixed one's is 0.
@@ -45,25 +66,28 @@ fn errors_of(verdicts: [Uncertainty]) -> List<F64> {
   errors
 }
 
-// The matrix with each parameter in units of its standard error, so that nothing can overflow.
-fn shape_of(task: Problem, point: Point, sides: [Linear]) -> List<Column> {
-  var errors = List<List<F64>>()
+// A covariance matrix with each parameter in units of its standard error, where nothing overflows.
+data Shape { matrix: List<Column>, errors: List<F64> }
+
+fn Shape.of(task: Problem, point: Point, sides: [Linear]) -> Shape {
+  var by_side = List<List<F64>>()
   for k in 0..sides.size {
-    errors.push(errors_of(uncertainty.assess_sides(task, point, sides[k..k + 1])))
+    by_side.push(errors_of(uncertainty.assess_sides(task, point, sides[k..k + 1])))
   }
 
-  var shape = List<Column>()
-  for k, side in sides {
-    shares = List.filled_by(errors[k].size, j => {
-      worst = errors.map(own => own[j]).max() else panic("there's always a side")
-      if errors[k][j] == worst { 1.0 } else { errors[k][j] / worst }
-    })
+  errors = List.filled_by(point.parameters.size, j => {
+    by_side.map(own => own[j]).max() else panic("there's always a side")
+  })
 
-    own = of_side(task, side, shares)
-    shape = if k == 0 { own } else { envelope.of(shape, own) }
+  var matrix = List<Column>()
+  for k, own in by_side {
+    shares =
+      List.filled_by(own.size, j => if own[j] == errors[j] { 1.0 } else { own[j] / errors[j] })
+    one = of_side(task, sides[k], shares)
+    matrix = if k == 0 { one } else { envelope.of(matrix, one) }
   }
 
-  shape
+  Shape { matrix, errors }
 }
 
 // The matrix with this side's correlations, and the given standard errors. Its entries are the dot
@@ -83,15 +107,14 @@ fn of_side(task: Problem, side: Linear, errors: [F64]) -> List<Column> {
   }))
 }
 
-// Puts a shape in the caller's units. Only one triangle is read, so the result is symmetric.
-fn in_units(shape: [Column], errors: [F64]) -> List<List<F64>> {
+// Multiplies a shape by its units, and leaves no variance below the square of the fit's error.
+// Only one triangle is read, so the result is symmetric.
+fn in_units(shape: [Column], units: [F64], errors: [F64]) -> List<List<F64>> {
   matrix = List.filled_by(errors.size, j => List.filled_by(errors.size, k => {
+    if errors[j] == 0.0 or errors[k] == 0.0 { return 0.0 }
     (first, last) = (min(j, k), max(j, k))
-    scale = errors[first] * errors[last]
-    if scale == 0.0 { return 0.0 }
-
-    // An envelope's rounding can leave a variance just short of the squared error.
-    if j == k { max(scale, scale * shape[j][j]) } else { scale * shape[first][last] }
+    entry = units[first] * units[last] * shape[first][last]
+    if j == k { max(entry, errors[j] * errors[j]) } else { entry }
   }))
 
   // A variance that underflows would pass for exact, or be too small for its covariances.

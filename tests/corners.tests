@@ -232,3 +232,8 @@ test "a covariance matrix gives no weighted sum less error than its worse side" 
 test "a corner's rounding can't leave a covariance matrix short of the squared errors" {
   check_matrix(3808543877)
 }
+
+// In these, a bound all but shuts one side out.
+test "a covariance matrix covers a side that the fit's own differences missed" {
+  check_matrix(each(199, 2662, 13406, 17644))
+}
