@@ -22,13 +22,26 @@ pub fn of(a: [Column], b: [Column]) -> List<Column> {
   }
 
   // Each axis adds a multiple of its own square, so none can make a variance negative.
-  for axis in principal_axes(gaps) {
+  for axis in principal_axes(condense(gaps)) {
     length = qr.norm(axis)
     if length == 0.0 { continue }
     for j, x in axis { qr.add_multiple(edit total[j], x / length, axis) }
   }
 
   total.map(column => column.map(x => 0.5 * x))
+}
+
+// Columns whose squares add up to the same as a symmetric matrix's. These are usually few, and
+// nearly perpendicular already, which spares most of the rotations.
+fn condense(take matrix: List<Column>) -> List<Column> {
+  zeros = matrix.map(_ => 0.0)
+  pivoted = qr.pivot(matrix, zeros, 16.0 * F64.epsilon())
+  var columns = List.filled(pivoted.rank, zeros)
+  for k, j in pivoted.order {
+    for i, edit column in columns { column[j] = pivoted.columns[k][i] }
+  }
+
+  columns
 }
 
 // The matrix's left singular vectors, each as long as its singular value. Pairs of columns are
