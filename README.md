@@ -1,7 +1,7 @@
 # leastsq
 Fits any parametric model to observations by Levenberg-Marquardt, with weights, bounds, robust
-losses, standard errors, confidence intervals, and warnings about parameters that the data can't
-determine.
+losses, standard errors, a covariance matrix, confidence intervals, and warnings about parameters
+that the data can't determine.
 
 Add it to a Stet program with `stet add DIR lab/leastsq`, where DIR is this folder.
 
@@ -183,6 +183,49 @@ Fixed parameters count as exact. A value that changes along a direction that the
 or separate is flagged, and gets no error. One that only uses a combination that they determine gets
 an error, even if its parameters are flagged. On a corner, the worse side decides.
 
+## The covariance matrix
+A fit that has converged can say how its parameters vary together, as a tracking filter needs.
+
+```stet
+data Reading { x: F64, y: F64 }
+
+fn line(p: [F64], reading: Reading) -> F64 { p[0] + p[1] * reading.x - reading.y }
+
+fn main() {
+  ys = [1.1, 2.9, 5.2, 6.8, 9.1, 10.9]
+  readings = List.filled_by(ys.size, i => Reading { x: F64(i), y: ys[i] })
+  fit = leastsq.fit(readings, [0.0, 0.0], line)
+
+  matrix = fit.covariance(readings, line, Options {})
+  for row in matrix { Console.print(row.map(entry => entry.to_fixed(5)).join(" ")) }
+
+  variance = matrix[0][0] + 2.0 * 3.0 * matrix[0][1] + 3.0 * 3.0 * matrix[1][1]
+  Console.print("Error of the line at 3: {variance.sqrt().to_fixed(4)}")
+}
+```
+
+This is demo/covariance.stet. The rows are `0.01452 -0.00396` and `-0.00396 0.00158`, and the error
+at 3 is 0.0708. As for an interval, give it **the same observations, model and options as the fit.**
+`covariance_with_derivatives` takes the model's gradient after its residual.
+
+There's a row and a column for each parameter, in your order and units. It's the same approximation
+as the standard errors, and the diagonal holds their squares. A fixed parameter's row and column are
+0, and one that only ended at a bound counts as free. The matrix is exactly symmetric, and gives no
+weighted sum a negative variance, beyond rounding. If two parameters are all but inseparable, that
+rounding can swamp the variance of their best-known sum, so center your data, or use `derive`.
+
+| It fails with | When |
+|-|-|
+| `RequestError.not_converged` | The fit hasn't converged. |
+| `RequestError.no_standard_error(j, reason)` | Parameter j is undetectable or inseparable, or the noise is unknown. To get a matrix for the rest, hold it with `Bound.fixed` and fit again. They then take it as exact. |
+| `RequestError.variance_out_of_range(j)` | A float can't hold parameter j's variance, because its standard error is above about 1e154, or below about 1e-154 and not 0. Change its units. |
+| A `FitError` | A new fit couldn't start from this one's parameters. |
+
+**On a corner, the diagonal can be above the squared standard errors.** Each side has its own
+matrix, and `covariance` gives every weighted sum at least the variance of its worse side. That
+usually takes a wider diagonal. On drawn corners, the error that grew most typically grew by 2%, and
+by over 17% in one of 100. `covariance_with_derivatives` describes the side that your gradient gives.
+
 ## Cost
 With m observations and n parameters, an iteration takes O(mn² + n³) time and O(mn) memory. It takes
 longer when many parameters reach or leave their bounds in one step. Finite differences add 3n
@@ -205,6 +248,9 @@ Each request first measures the model's derivatives again, which costs about one
 - `derive` calls your function about 100 times for each parameter, and a few hundred for one that it
   ignores. If any parameter is flagged, it also makes up to eight refits. For those two fits, it
   took 0.4 s and 2.6 s.
+- `covariance` calls the model no more after that, and takes O(n³) time. In all, it takes about as
+  long as `derive`, or a little less: 0.2 s and 1.9 s for those two sizes, on a machine where `derive`
+  took the same.
 
 ## What's proved, and what's tested
 The proofs are of fits and requests, with or without derivatives. They use Int observations, and

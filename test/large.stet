@@ -1,4 +1,4 @@
-// Fits many observations, and many parameters, with the built package, and asks for intervals.
+// Fits many observations, and many parameters, with the built package, and makes each request.
 
 import leastsq { Bound, Fit, Options }
 import math
@@ -31,6 +31,15 @@ fn check_requests(fit: Fit, rows: [Row], options: Options) {
   }
 }
 
+// The sum of all the parameters uses every entry of the matrix.
+fn check_covariance(fit: Fit, rows: [Row], options: Options) {
+  error = fit.covariance(rows, neuron, options).sum(row => row.sum()).sqrt()
+  derived = fit.derive(p => p.sum(), rows, neuron, options).uncertainty
+  if not (derived is :standard_error(expected) and error.is_near(expected, 1e-6 * expected)) {
+    panic("the matrix gives the sum an error of {error}, and as a derived value it has {derived}")
+  }
+}
+
 fn fit_neuron(edit rng: random.Rng, row_count: Int, parameter_count: Int) {
   truth = List.filled_by(parameter_count, _ => rng.float() / F64(parameter_count).sqrt())
   rows = List.filled_by(row_count, _ => {
@@ -43,6 +52,7 @@ fn fit_neuron(edit rng: random.Rng, row_count: Int, parameter_count: Int) {
   fit = leastsq.fit(rows, start, neuron, options)
   check(fit, truth)
   check_requests(fit, rows, options)
+  check_covariance(fit, rows, options)
 }
 
 fn main() {
