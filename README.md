@@ -217,7 +217,7 @@ rounding can swamp the variance of their best-known sum, so center your data, or
 | It fails with | When |
 |-|-|
 | `RequestError.not_converged` | The fit hasn't converged. |
-| `RequestError.no_standard_error(j, reason)` | Parameter j is undetectable or inseparable, or the noise is unknown. To get a matrix for the rest, hold it with `Bound.fixed` and fit again. They then take it as exact. |
+| `RequestError.no_standard_error(j, reason)` | The noise is unknown, or parameter j is undetectable or inseparable. To get a matrix for the other parameters, hold that one with `Bound.fixed` and fit again. They then take it as exact. |
 | `RequestError.variance_out_of_range(j)` | A float can't hold parameter j's variance, because its standard error is above about 1e154, or below about 1e-154 and not 0. Change its units. |
 | A `FitError` | A new fit couldn't start from this one's parameters. |
 
@@ -248,9 +248,8 @@ Each request first measures the model's derivatives again, which costs about one
 - `derive` calls your function about 100 times for each parameter, and a few hundred for one that it
   ignores. If any parameter is flagged, it also makes up to eight refits. For those two fits, it
   took 0.4 s and 2.6 s.
-- `covariance` calls the model no more after that, and takes O(n³) time. In all, it takes about as
-  long as `derive`, or a little less: 0.2 s and 1.9 s for those two sizes, on a machine where `derive`
-  took the same.
+- `covariance` makes no more calls of the model, and adds O(n³) time. At those two sizes, and on a
+  corner with 400 parameters, it took about as long in all as `derive`.
 
 ## What's proved, and what's tested
 The proofs are of fits and requests, with or without derivatives. They use Int observations, and
@@ -299,10 +298,19 @@ start from proved.stet. What they say of a result leaves out a call that panics.
   way, are only tested.
 - A derived value and its interval are finite, and it has an interval just when it has an error.
 
-**Checked on every call:** a standard error is finite and not negative, and a trial whose
-derivatives aren't finite is rejected. Each value that an interval tries is finite, and on its own
-side of the fit. Given that, it's proved that the interval is finite, contains the fitted value and
-stays within the bounds.
+**Proved of `covariance`,** whatever the model and its gradient return:
+- They're only called with finite parameters that are within the bounds, and the request ends if
+  those calls do.
+- It's refused if the fit hasn't converged, or if a parameter that isn't fixed has no standard
+  error. That others are accepted is only tested.
+- The matrix has a row and a column for each parameter, and is exactly symmetric. A fixed
+  parameter's are 0, and no variance is below the square of its standard error. That it's no larger
+  away from a corner, and what the other entries are, are only tested.
+
+**Checked on every call:** a standard error is finite and not negative, a covariance matrix is
+finite, and a trial whose derivatives aren't finite is rejected. Each value that an interval tries
+is finite, and on its own side of the fit. Given that, it's proved that the interval is finite,
+contains the fitted value and stays within the bounds.
 
 **Only tested:**
 - That nothing panics. Random, badly behaved models try this.
@@ -338,3 +346,10 @@ stays within the bounds.
 - A derived value's slopes, error and flag. Drawn models with redundant parameters are judged by the
   same models without them. About one in 500 predictions from drawn fits on a corner is flagged
   needlessly. Those are at the corner itself, with inseparable parameters.
+- A covariance matrix's entries, against a plain version for every loss and kind of noise, and the
+  normal equations of drawn linear fits. About one single-precision fit in 10,000 is refused
+  needlessly, because the request takes its noise for a corner, and so flags a parameter.
+- That the matrix gives no weighted sum a negative variance, beyond 1e-14 in units of the standard
+  errors. It's tried on those drawn fits, on badly behaved models and on corners.
+- That on a corner it covers the worse side. For 14,502 drawn fits, no sum's error was over 0.5%
+  below its error as a derived value.

@@ -243,3 +243,54 @@ pub fn derive_any_value_with_derivatives(
     level,
   )
 }
+
+spec fn is_sound_matrix(matrix: [List<F64>], fit: Fit) -> Bool {
+  count = fit.uncertainties.size
+  matrix.size == count and every row in matrix { row.size == count } and every j in 0..count {
+    every k in 0..count {
+      matrix[j][k].is_finite() and identical(matrix[j][k], matrix[k][j])
+    }
+  }
+}
+
+// No parameter looks more precise than the fit said, and one with no error is only there if it's
+// fixed.
+spec fn keeps_verdicts(matrix: [List<F64>], fit: Fit) -> Bool {
+  every j, verdict in fit.uncertainties {
+    match verdict {
+      :standard_error(error) => matrix[j][j] >= error * error
+      :fixed => every entry in matrix[j] { entry == 0.0 }
+      else => false
+    }
+  }
+}
+
+pub fn covariance_of_any_model(fit: Fit, observations: [Int], options: Options) -> List<List<F64>> {
+  claim before Model.residual(parameters, _) { is_allowed(parameters, fit.parameters, options) }
+  claim if succeeds { is_sound_matrix(result, fit) and keeps_verdicts(result, fit) }
+  claim if succeeds { fit.stop.is_converged }
+  claim terminates
+
+  fit.covariance(observations, (p, observation) => Model.residual(p, observation), options)
+}
+
+pub fn covariance_of_any_model_with_derivatives(
+  fit: Fit,
+  observations: [Int],
+  options: Options,
+) -> List<List<F64>> {
+  claim before Model.residual(parameters, _) { is_allowed(parameters, fit.parameters, options) }
+  claim before Model.slope(parameters, _, _) { is_allowed(parameters, fit.parameters, options) }
+  claim if succeeds { is_sound_matrix(result, fit) and keeps_verdicts(result, fit) }
+  claim if succeeds { fit.stop.is_converged }
+  claim terminates
+
+  fit.covariance_with_derivatives(
+    observations,
+    (p, observation) => Model.residual(p, observation),
+    (p, observation, edit slopes) => {
+      for j in 0..slopes.size { slopes[j] = Model.slope(p, observation, j) }
+    },
+    options,
+  )
+}

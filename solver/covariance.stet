@@ -54,6 +54,16 @@ fn contradicts(task: Problem, sides: [Linear], measured: [F64], errors: [F64]) -
 
 // Each parameter's standard error, where a fixed one's is 0.
 fn errors_of(verdicts: [Uncertainty]) -> List<F64> {
+  claim if succeeds {
+    result.size == verdicts.size and every j, verdict in verdicts {
+      match verdict {
+        :standard_error(error) => identical(result[j], error)
+        :fixed => result[j] == 0.0
+        else => false
+      }
+    }
+  }
+
   var errors = List<F64>()
   for j, verdict in verdicts {
     errors.push(match verdict {
@@ -110,6 +120,28 @@ fn of_side(task: Problem, side: Linear, errors: [F64]) -> List<Column> {
 // Multiplies a shape by its units, and leaves no variance below the square of the fit's error.
 // Only one triangle is read, so the result is symmetric.
 fn in_units(shape: [Column], units: [F64], errors: [F64]) -> List<List<F64>> {
+  claim if succeeds {
+    result.size == errors.size and every row in result { row.size == errors.size }
+  }
+
+  claim if succeeds {
+    every j in 0..errors.size {
+      every k in 0..errors.size {
+        result[j][k].is_finite() and identical(result[j][k], result[k][j])
+      }
+    }
+  }
+
+  claim if succeeds {
+    every j, error in errors {
+      if error == 0.0 {
+        every entry in result[j] { entry == 0.0 }
+      } else {
+        not (result[j][j] < error * error)
+      }
+    }
+  }
+
   matrix = List.filled_by(errors.size, j => List.filled_by(errors.size, k => {
     if errors[j] == 0.0 or errors[k] == 0.0 { return 0.0 }
     (first, last) = (min(j, k), max(j, k))
