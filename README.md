@@ -347,8 +347,8 @@ contains the fitted value and stays within the bounds.
   same models without them. About one in 500 predictions from drawn fits on a corner is flagged
   needlessly. Those are at the corner itself, with inseparable parameters.
 - A covariance matrix's entries, against a plain version for every loss and kind of noise, and the
-  normal equations of drawn linear fits. About one single-precision fit in 10,000 is refused
-  needlessly, because the request takes its noise for a corner, and so flags a parameter.
+  normal equations of drawn linear fits. Of 19,952 fits in single precision, two were refused
+  needlessly, because the request took their noise for a corner, and so flagged a parameter.
 - That the matrix gives no weighted sum a negative variance, beyond 1e-14 in units of the standard
   errors. It's tried on those drawn fits, on badly behaved models and on corners.
 - That on a corner it covers the worse side. For 14,502 drawn fits, no sum's error was over 0.5%
