@@ -252,60 +252,73 @@ Each request first measures the model's derivatives again, which costs about one
   corner with 400 parameters, it took about as long in all as `derive`.
 
 ## What's proved, and what's tested
-The proofs are of fits and requests, with or without derivatives. They use Int observations, and
-start from proved.stet. What they say of a result leaves out a call that panics.
+The proofs cover fits and requests, with or without derivatives, whatever your model, gradient and
+function return. proved.stet states most of them, for Int observations. They have three limits:
+- They say nothing of the result of a call that panics.
+- They don't show that a fit is near a minimum, or that an error or an interval has the right size.
+  That's only tested, and REVIEWS.md has cases where it's wrong.
+- A rule marked † is proved of the inner step that decides it. That the step is given the right
+  numbers, and that its answer reaches you unchanged, is only tested.
 
-**Proved,** whatever the model and its gradient return:
-- They're only called with finite parameters that are within the bounds, and the result's parameters
-  are like that too.
+**Proved of a fit:**
+- Your model and gradient are only called with finite parameters that are within the bounds. The
+  result's parameters are finite and within them too.
 - `loss` and `start_loss` are finite, and `loss` is never above `start_loss`. A trial is only
   accepted if its residuals are finite and its loss is lower.
-- If the model gives the same answer whenever it's asked the same question, `loss` and `start_loss`
-  are the chosen loss of the weighted residuals, at the result and at the start. Each loss's
-  formula, and adding up its terms, are only tested.
+- If the model always gives the same answer to the same question, `loss` and `start_loss` are the
+  chosen loss of the weighted residuals, at the result and at the start. Each loss's formula, and
+  adding up its terms, are only tested.
 - A fit ends if the model's calls do. `iterations` is at most `max_iterations`, and equals it if the
   stop is `:iteration_limit`.
-- A fit only says that it converged if the point that it stops at passes one of two checks: that
-  it's within the tolerance, or that no parameter with a known slope promises by itself more than a
-  millionth of the loss, plus rounding. With supplied derivatives, one that's within the tolerance
-  always says so, even on its last allowed step. Neither check counts the parameters that move a
-  corner which has been judged a minimum. That judgment, the check of the tolerance, and working out
-  the derivatives, the promises and the rounding, are only tested. So it isn't proved that a
-  converged fit is near a minimum.
+- † A fit only says that it converged if it passes one of two checks where it stops. Either it's
+  within the tolerance, or no single parameter's slope promises to gain more than a millionth of the
+  loss, plus rounding. Both checks skip a parameter whose slope is unknown, or that moves a corner
+  which was judged a minimum. That judgment, and the checks' arithmetic, are only tested.
+- † With supplied derivatives, a fit that's within the tolerance says so, even on its last step.
 - `is_at_bound` is true of just the parameters that equal either end of their bound.
-- A parameter is `:fixed` just when its bound allows one value. Otherwise it's `:undetectable` if
-  its derivative, or at a corner either side's, is within ten times its own error. Measuring that
-  error is only tested.
-- Of the sides that were found at a corner, a parameter gets the verdict of one. It only gets a
-  standard error if each of them gives it one, and then it's the largest. Finding the corner and its
-  sides' derivatives is only tested. Supplied derivatives are used as they are.
+- A parameter is `:fixed` just when its bound allows one value.
+- † A parameter gets no standard error unless its derivative is over ten times that derivative's own
+  error. Measuring that error is only tested.
+- † On a corner, a parameter only gets a standard error if each side that was measured gives it one,
+  and then it gets the largest. Otherwise it gets one side's reason. Finding and measuring the sides
+  is only tested. **At most two are measured,** so on several corners at once, errors and the
+  covariance matrix can look too precise. Supplied derivatives count as a single side.
 - `undetermined()` lists just the `:undetectable` and `:inseparable` parameters, and
   `standard_error(j)` gives the number in a `:standard_error`, or else none.
 - Invalid options or starts are refused. Valid ones are never refused, except with
   `:residual_not_finite`, `:loss_not_finite` or `:derivative_not_finite`. That those only come when
   something isn't finite is only tested.
 
-**Proved of `interval` and `derive`,** whatever the model, its gradient and your function return:
-- All three are only called with finite parameters that are within the bounds, and a request ends if
-  those calls do.
-- A bad level or a fit that hasn't converged is refused. That others are accepted is only tested.
-- An end that's `:at_bound` equals its bound, and the parameters of a `:better_fit` are finite and
-  within theirs. A parameter with no standard error gets no interval, and the same reason.
-- An end is only `:found` after a refit that counts as converged and in range has come up to the
-  limit or passed it, or if the rise is lost in rounding. It's only `:open` a million times q
-  standard errors away, or at the largest float. Working out that distance, the limit and how near
-  to come, judging a refit converged or in range, and that the profile is under the limit on the
-  way, are only tested.
-- A derived value and its interval are finite, and it has an interval just when it has an error.
+**Proved of every request** (`interval`, `derive` and `covariance`):
+- Your model, gradient and function are only called with finite parameters that are within the
+  bounds. **Those are the bounds that you give the request.** Nothing checks that its options or
+  observations are the fit's.
+- It ends if those calls do.
+- It's refused if the fit hasn't converged, or if it takes a level and that isn't between 0 and 1.
+  That a good request is accepted is only tested.
 
-**Proved of `covariance`,** whatever the model and its gradient return:
-- They're only called with finite parameters that are within the bounds, and the request ends if
-  those calls do.
-- It's refused if the fit hasn't converged, or if a parameter that isn't fixed has no standard
-  error. That others are accepted is only tested.
+**Proved of `interval`:**
+- A parameter with no standard error gets no interval, and the same reason.
+- An end that's `:at_bound` equals its bound.
+- The parameters of a `:better_fit` are finite and within their bounds. That they're better is only
+  tested.
+- † An end is only `:found` after a refit has reached the limit, and was judged converged and in
+  range, or if the rise is lost in rounding. **That doesn't prove that the profile reaches the limit
+  there,** since a refit can stop short of the least loss. A peak on a free baseline can get a false
+  end for its width that way.
+- † An end is only `:open` at least a million times q standard errors away, or at the largest float.
+  That the profile stays under the limit on the way is only tested.
+
+**Proved of `derive`:** the value and its interval are finite, and there's an interval just when
+there's an error. **The error's size is only tested.** A function that rounds its answer or stops
+iterating early, even at a hundredth of the true error, can get an error of 0.
+
+**Proved of `covariance`:**
+- It's refused if a parameter that isn't fixed has no standard error.
 - The matrix has a row and a column for each parameter, and is exactly symmetric. A fixed
-  parameter's are 0, and no variance is below the square of its standard error. That it's no larger
-  away from a corner, and what the other entries are, are only tested.
+  parameter's row and column are 0.
+- No parameter's variance is below the square of its standard error. **That no weighted sum gets a
+  negative variance is only tested,** as are the entries' values.
 
 **Checked on every call:** a standard error is finite and not negative, a covariance matrix is
 finite, and a trial whose derivatives aren't finite is rejected. Each value that an interval tries
