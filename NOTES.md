@@ -23,7 +23,8 @@
    floating-point range. README.md gives the limit for an overflow that my model hides.
 8. Asking for an interval or a derived value never calls my model, my derivatives or my function
    outside my bounds. Both requests always end, and return no NaN or infinity.
-9. A value that my data can't determine never gets a standard error or an interval.
+9. A value that my data can't determine never gets a standard error or an interval, and one that my
+   noisy data leave uncertain is never called exact.
 10. A fit without supplied derivatives never says that it converged on or beside a corner when a
     small move off it, within my bounds, clearly lowers the loss.
 11. The covariance matrix is exactly symmetric, and gives no weighted sum of my parameters a negative
@@ -118,6 +119,13 @@
 - A derived interval too large for a float makes its value undetectable.
 - A function with a corner of its own at the fit gets its worse side's error. One with a cusp or a
   jump there is refused, unless the jump is small enough to pass for its rounding.
+- A function counts as rounded if it's flat at the fit, and then jumps within a parameter's standard
+  error, by over 1e-5 of its own. Its slopes are taken across many jumps, and it's refused if they
+  could be off by a tenth of its error. A lone jump of that size is refused too.
+- A function is refused as flat if moving a parameter by its standard error, whichever way, changes
+  it 1,000 times as much as all its slopes say. With no slope, any change beyond its last digits is
+  enough, and a smaller one becomes its error. An inseparable parameter is moved by the error that
+  it would have if the others were fixed.
 - The covariance matrix takes its variances from the fit's standard errors, and its correlations
   from derivatives that are measured again. If those flag a parameter that the fit didn't, as a
   noisy model's may, asking fails. If they're accurate and an error differs by over 2%, they've found

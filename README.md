@@ -183,6 +183,14 @@ Fixed parameters count as exact. A value that changes along a direction that the
 or separate is flagged, and gets no error. One that only uses a combination that they determine gets
 an error, even if its parameters are flagged. On a corner, the worse side decides.
 
+**If moving a parameter by its standard error, within its bounds, changes your value, it never gets
+an error of 0.** A function that rounds, or stops iterating early, gets about the unrounded one's
+error. One that's too coarse for that, or is flat at the fit and changes nearby, fails with
+`RequestError.no_usable_slope(j)`. Two limits remain. A value that no such move changes still counts
+as exact, even if a longer move or several together would change it. And a flat part can go unseen
+beside one that has a slope: `round(b) + b` gets b's error, and `a + min(b, 1)` gets a's if b is
+above 1.
+
 ## The covariance matrix
 A fit that has converged can say how its parameters vary together, as a tracking filter needs.
 
@@ -246,8 +254,8 @@ Each request first measures the model's derivatives again, which costs about one
   sizes above, one interval took 10 s and 57 s, and at most 180 MB. An end that runs out of range
   costs far more: about 60,000 passes over the observations, or 0.06 s for a plate of nine.
 - `derive` calls your function about 100 times for each parameter, and a few hundred for one that it
-  ignores. If any parameter is flagged, it also makes up to eight refits. For those two fits, it
-  took 0.4 s and 2.6 s.
+  ignores or rounds. If any parameter is flagged, it also makes up to eight refits. For those two
+  fits, it took 0.4 s and 2.6 s.
 - `covariance` makes no more calls of the model, and adds O(n³) time. At those two sizes, and on a
   corner with 400 parameters, it took about as long in all as `derive`.
 
@@ -310,8 +318,7 @@ function return. proved.stet states most of them, for Int observations. They hav
   That the profile stays under the limit on the way is only tested.
 
 **Proved of `derive`:** the value and its interval are finite, and there's an interval just when
-there's an error. **The error's size is only tested.** A function that rounds its answer or stops
-iterating early, even at a hundredth of the true error, can get an error of 0.
+there's an error. **The error's size is only tested,** and so is the rule for an error of 0.
 
 **Proved of `covariance`:**
 - It's refused if a parameter that isn't fixed has no standard error.
@@ -359,6 +366,8 @@ contains the fitted value and stays within the bounds.
 - A derived value's slopes, error and flag. Drawn models with redundant parameters are judged by the
   same models without them. About one in 500 predictions from drawn fits on a corner is flagged
   needlessly. Those are at the corner itself, with inseparable parameters.
+- That a rounded or bisected value gets within 10% of the unrounded one's error, or none. All of
+  200,000 drawn values did.
 - A covariance matrix's entries, against a plain version for every loss and kind of noise, and the
   normal equations of drawn linear fits. Of 19,952 fits in single precision, two were refused
   needlessly, because the request took their noise for a corner, and so flagged a parameter.

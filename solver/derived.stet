@@ -4,10 +4,20 @@ import math
 import ./gradients { Slope }
 import ./linear { Linear, error_margin }
 import ./qr { Pivoted }
+import ./stairs
 import ./survey { RequestError, Survey }
 import ./twins
 import ./uncertainty { StandardError, Uncertainty }
 import ./problem { Options }
+
+// A stair that's under this share of a value's error doesn't spoil its slopes.
+const fine_share = 1e-5
+
+// A staircase is refused if its slopes' errors could add up to this share of its own.
+const blur_share = 0.1
+
+// A function is all but flat if it changes this many times as much as its slopes say.
+const flat_factor = 1e3
 
 pub data Derived {
   value: F64,
@@ -38,16 +48,56 @@ pub fn derive(
   value = function(here)
   if not value.is_finite() { fail RequestError.value_not_finite }
 
-  choices = gradients.measure(fitted, value, function)
+  var choices = gradients.measure(fitted, value, function)
   var verdict = inherit(fitted.verdicts, choices) else assess_sides(fitted, choices, function)
+  sizes = choices.map(slopes => slopes.sum(slope => slope.value.abs()))
+  rounding = F64.epsilon() * value.abs() + linear.rounding(here, sizes)
   if verdict is :standard_error(error) {
-    sizes = choices.map(slopes => slopes.sum(slope => slope.value.abs()))
-    rounding = F64.epsilon() * value.abs() + linear.rounding(here, sizes)
-    flag = twins.find(fitted, value, error, rounding, options, function, residual, gradient)
-    verdict = flag else verdict
+    stair = stairs.tallest(fitted, value, function)
+    if stair.height > max(fine_share * error, error_margin * rounding) {
+      choices = stairs.measure(fitted, value, stair, function)
+      verdict = assess_sides(fitted, choices, function)
+      if verdict is :standard_error(own)
+          and stairs.blur(fitted, stair, choices) > blur_share * own {
+        fail RequestError.no_usable_slope(stair.parameter)
+      }
+    }
   }
 
-  describe(fitted, value, verdict)
+  :standard_error(error) = verdict else return describe(fitted, value, verdict)
+  flag = twins.find(fitted, value, error, rounding, options, function, residual, gradient)
+  describe(fitted, value, flag else :standard_error(vouch(fitted, value, error, choices, function)))
+}
+
+// Refuses an error that's next to nothing only because the function is flat at the fit.
+fn vouch(
+  fitted: Survey,
+  value: F64,
+  error: StandardError,
+  choices: [List<Slope>],
+  function: fn([F64]) -> F64,
+) -> StandardError {
+  var expected = 0.0, vouched = error
+  for j, slopes in choices {
+    for slope in slopes.filter(slope => slope.is_clear()) {
+      expected += slope.value.abs() * fitted.reach(j)
+    }
+  }
+
+  last_digits = error_margin * F64.epsilon() * value.abs()
+  for j in 0..choices.size {
+    changes = stairs.changes_over_reach(fitted, value, j, function)
+    if error == 0.0 or expected == 0.0 {
+      // A constant such as 3b / b may still change in its last digits.
+      if not changes.all(change => change <= last_digits) { fail RequestError.no_usable_slope(j) }
+      vouched = max(vouched, changes.max() else 0.0)
+    } else if changes.filter(change => change.is_finite()).min() is some(least) {
+      // Just one side won't do, since a steep curve such as exp(b) outruns its slope there too.
+      if least > max(flat_factor * expected, last_digits) { fail RequestError.no_usable_slope(j) }
+    }
+  }
+
+  vouched
 }
 
 fn describe(fitted: Survey, value: F64, verdict: Uncertainty) -> Derived {

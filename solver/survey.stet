@@ -15,6 +15,7 @@ pub type RequestError =
   | limit_not_finite
   | value_not_finite
   | slope_not_finite(Int)
+  | no_usable_slope(Int)
   | no_standard_error(Int, Uncertainty)
   | variance_out_of_range(Int)
 
@@ -26,6 +27,8 @@ pub RequestError is Shown {
       :limit_not_finite => "the interval's limit on the loss overflows"
       :value_not_finite => "the function's value isn't finite at the fit"
       :slope_not_finite(j) => "the function's slope by parameter {j} isn't finite at the fit"
+      :no_usable_slope(j) =>
+        "the function changes with parameter {j}, but is too flat or coarse to give an error"
       :no_standard_error(j, reason) => "parameter {j} has no standard error: {reason}"
       :variance_out_of_range(j) => "parameter {j}'s variance is too large or too small for a float"
     }
@@ -117,4 +120,14 @@ pub fn Survey.step_for(self, j: Int, change: F64) -> F64? {
   side = try @sides.first_where(side => linear.is_informative(side.slopes.relative_errors[j]))
   step = change / side.slopes.norms[j]
   if 0.0 < step < F64.infinity() { step } else { none }
+}
+
+// How far the noise leaves a parameter uncertain, if the data limit it. An inseparable one is taken
+// by itself.
+pub fn Survey.reach(self, j: Int) -> F64 {
+  match @verdicts[j] {
+    :standard_error(error) => error
+    :inseparable => @step_for(j, @margin?.noise else 0.0) else 0.0
+    :undetectable | :fixed | :unknown_noise => 0.0
+  }
 }

@@ -202,8 +202,10 @@ fn check_derived(fit: Fit, model: Model, observations: [Observation], options: O
     )
   }) catch e {
     match e {
-      RequestError(refusal) =>
-        expect refusal is :not_converged | :value_not_finite | :slope_not_finite(_)
+      RequestError(refusal) => expect refusal is :not_converged
+        | :value_not_finite
+        | :slope_not_finite(_)
+        | :no_usable_slope(_)
       FitError(refusal) => check_overflow(refusal, model)
     }
 

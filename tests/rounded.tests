@@ -1,6 +1,6 @@
 // Derived values whose functions are flat at the fit, because they round or stop iterating early.
 
-import leastsq { Bound, Derived, Fit, Options }
+import leastsq { Bound, Derived, Fit, Options, RequestError }
 import random
 import ./models { Sample, agree, decay, line, line_gradient, measured, samples }
 
@@ -42,6 +42,28 @@ test "a formula keeps its error, and a value that the noise can't change is exac
   check(of_line(p => (7.0 - p[0]) / p[1]), 3.006, 0.03585, 2e-4)
   check(of_line(_ => 5.0), 5.0, 0.0, 0.0)
   check(of_line(p => min(p[1], 1.0)), 1.0, 0.0, 0.0)
+}
+
+test "a value that's too flat or coarse for an error is refused, and its parameter is named" {
+  kind = each(0..5)
+  expect of_line(p => {
+    [
+      min(p[1], 1.96),
+      (p[1] - 1.97714286).powi(2),
+      if p[1] > 2.0 { 1.0 } else { 0.0 },
+      p[0] + if p[1] > 2.0 { 1.0 } else { 0.0 },
+      round_to(0.001, p[1]) + 1e-9 * p[1],
+    ][kind]
+  }) fails RequestError.no_usable_slope(1)
+}
+
+test "a value keeps its error if only a part is flat, or if it curves steeply" {
+  check(of_line(p => p[0] + min(p[1], 1.96)), 3.017, 0.12049, 2e-4)
+  check(of_line(p => (500.0 * (p[1] - 1.977142857)).exp()), 1.0, 500.0 * 0.039795, 2e-4)
+}
+
+test "a constant that only changes in its last digits isn't refused" {
+  expect of_line(p => 3.0 * p[1] / p[1]).uncertainty is :standard_error(error) and error < 1e-14
 }
 
 // A decay whose amplitude may be split between the first parameter and a third.
@@ -128,9 +150,9 @@ test "however a value is rounded, it gets about the unrounded one's error or non
   // This is the rounding, as a share of the error.
   coarseness = 10.0.pow(-0.5 - 7.0 * rng.float())
   share = coarseness * expected / quantity.of(fitted)
-  match experiment.error_of(p => method.of(quantity, share, fitted, p)) {
-    some(error) => expect agree([error], [expected], 0.1)
-    none => expect coarseness > 1e-3
+  expect match experiment.error_of(p => method.of(quantity, share, fitted, p)) {
+    some(error) => agree([error], [expected], 0.1)
+    none => coarseness > 1e-3
   }
 }
 
@@ -157,7 +179,8 @@ test "a value that changes within a standard error is never called exact" (seed:
   error = experiment.error_of(p => flat.at(sign * (p[j] - center) / unit, edge))
   if experiment.is_uncertain(p => flat.at(sign * (p[j] - center) / unit, edge)) {
     expect (error else 1.0) > 0.01
-  } else {
+  } else if flat is :floor | :hole {
+    // A jump that's farther off may be refused too, or give a staircase's error.
     expect error == 0.0
   }
 }
