@@ -2,7 +2,8 @@
 // effect to speak of, though the data may want it back when another one moves.
 
 import leastsq { End, Interval, Options }
-import ./models { Sample, agree, decay, decay_gradient, measured }
+import random
+import ./models { Sample, agree, decay, decay_gradient, measured, samples }
 
 fn on_baseline(p: [F64], s: Sample) -> F64 { decay(p, s) + p[2].exp() }
 
@@ -34,4 +35,98 @@ test "it does so with supplied derivatives too" {
     fit.interval_with_derivatives(1, points, on_baseline, on_baseline_gradient, Options {}),
     [0.3824, 0.4493],
   )
+}
+
+table Form    | start: F64 {
+  logarithm   | 0.0
+  log_inverse | 0.0
+  softplus    | 0.0
+  logistic    | 0.0
+  reciprocal  | 1.0
+  square      | 0.0  // It has no slope there, so it stays.
+  clamped     | -1.0
+}
+
+// The baseline, and its slope. Each form can give any baseline from 0 to 5.
+fn Form.at(self, c: F64) -> (F64, F64) {
+  share = 1.0 / (1.0 + (-c).exp())
+  match self {
+    :logarithm => (c.exp(), c.exp())
+    :log_inverse => (10.0.pow(-c), -(10.0.ln()) * 10.0.pow(-c))
+    :softplus => (c.exp().log1p(), share)
+    :logistic => (5.0 * share, 5.0 * share * (1.0 - share))
+    :reciprocal => (1.0 / (c * c), -2.0 / (c * c * c))
+    :square => (c * c, 2.0 * c)
+    :clamped => (max(c, 0.0), if c > 0.0 { 1.0 } else { 0.0 })
+  }
+}
+
+// The third parameter has a unit of its own.
+data Model { form: Form, unit: F64 }
+
+fn Model.residual(self, p: [F64], s: Sample) -> F64 { decay(p, s) + @form.at(p[2] / @unit).0 }
+
+fn Model.gradient(self, p: [F64], s: Sample, edit slopes: [F64]) {
+  decay_gradient(p, s, edit slopes)
+  slopes[2] = @form.at(p[2] / @unit).1 / @unit
+}
+
+// The least loss at this rate, by the textbook's line, with a baseline of at least 0.
+fn profile(points: [Sample], rate: F64) -> F64 {
+  shapes = points.map(s => Sample { ..s, x: (-rate * s.x).exp() })
+  (x, y) = (shapes.sum(s => s.x) / F64(points.size), shapes.sum(s => s.y) / F64(points.size))
+  slope = shapes.sum(s => (s.x - x) * (s.y - y)) / shapes.sum(s => (s.x - x).powi(2))
+  baseline = max(y - slope * x, 0.0)
+  amplitude = shapes.sum(s => s.x * (s.y - baseline)) / shapes.sum(s => s.x * s.x)
+  shapes.sum(s => (amplitude * s.x + baseline - s.y).powi(2))
+}
+
+// The square of the normal quantile at 95%.
+const rise = 3.841459
+
+test "however a baseline is kept positive, an end is where the profile has it" (seed: u32) {
+  var rng = random.new(seed)
+  form = Form.all[rng.below(Form.all.size)]
+  model = Model {
+    form,
+    unit: if rng.chance(0.5) { 1.0 } else { 10.0.pow(12.0 * rng.float() - 6.0) },
+  }
+
+  noise = [1e-4, 0.02, 0.2][rng.below(3)]
+  points = samples(8, x => 10.0 * (-0.4 * x).exp() + noise * rng.normal())
+  options = Options { weights: points.map(_ => noise.powi(-2)), noise: :from_weights }
+  start = [10.0, 0.5, form.start * model.unit]
+  fit = leastsq.fit_with_derivatives(
+    points,
+    start,
+    (p, s) => model.residual(p, s),
+    (p, s, edit slopes) => model.gradient(p, s, edit slopes),
+    options,
+  )
+
+  if not fit.stop.is_converged { return }
+  interval = if rng.chance(0.5) {
+    fit.interval(1, points, (p, s) => model.residual(p, s), options)
+  } else {
+    fit.interval_with_derivatives(
+      1,
+      points,
+      (p, s) => model.residual(p, s),
+      (p, s, edit slopes) => model.gradient(p, s, edit slopes),
+      options,
+    )
+  }
+
+  match interval {
+    :between(low, high) => for end in [low, high] {
+      height = profile(points, end.value) / (noise * noise) - fit.loss
+      expect if end.kind == :found {
+        height.is_near(rise, 1e-3 * rise)
+      } else {
+        end.kind == :unknown and height < rise
+      }
+    }
+    :better_fit(p) => expect points.sum(s => (model.residual(p, s) / noise).powi(2)) < fit.loss
+    :unavailable(_) => panic("a rate is determined")
+  }
 }
