@@ -19,8 +19,8 @@
 6. A parameter that my data determine from both sides of a corner gets a standard error, and the
    corner doesn't make my fit look more precise than either side does.
 7. A parameter's interval contains its fitted value and stays within its bounds. An end is never
-   called found, at the bound or open when the search only gave up, or found because it ran out of
-   floating-point range. README.md gives the limit for an overflow that my model hides.
+   called found, at the bound or open when the search only gave up. It's only called found where my
+   data set it, apart from the limits that README.md names.
 8. Asking for an interval or a derived value never calls my model, my derivatives or my function
    outside my bounds. Both requests always end, and return no NaN or infinity.
 9. A value that my data can't determine never gets a standard error or an interval, and one that my
@@ -102,6 +102,8 @@
 - A refit gets the fit's `max_iterations`, and a tighter tolerance if an end needs one. One that
   stalls with only rounding left to gain counts as converged. One whose steps aren't finite stalls
   without trying short moves, unless it may be on a corner.
+- A parameter that's woken for an end is moved until it changes the residuals by between 0.1% and
+  10% of the noise. If the refit from there beats the fit, that's reported as a better fit.
 - A refit isn't reported as a better fit if rounding could explain its gain. That only matters for
   data that are nearly exact, or a level near 0.
 - A profile that jumps over the limit has its end found at the jump. If the rise is lost in the

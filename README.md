@@ -156,6 +156,11 @@ a bound beyond that. Unless the profile has risen and leveled off by then, it go
 or to 1e19 times the parameter's size (1e19 if that's below 1). Give bounds if the model can't take
 such values. The search is local, so it can miss a narrow hump or a separate valley.
 
+**A parameter that has lost its effect is woken before an end is found,** as c is in a baseline of
+`exp(c)` that has gone to 0. It's moved either way, as far as that same 1e19, and refitted from where
+its effect begins. An end can still come too early if that takes two parameters at once, as with the
+rate of a term whose amplitude is 0, or if the effect is only in a narrow range, as a lost peak's is.
+
 If a refit that's in range beats the fit's loss by over 1% of the rise, you get `:better_fit`
 instead. A parameter with no standard error gets `:unavailable`, with the same reason.
 
@@ -250,9 +255,10 @@ Many at once can be slow: a fit that ended on eight took about a million passes.
 Each request first measures the model's derivatives again, which costs about one iteration.
 - An `interval` takes about 12 refits if the model is nearly linear, and a few dozen if it isn't.
   An open end takes about 40, and an unknown one up to about 100. Most refits need only a few
-  iterations. An end is given up after 5,000 trials, of up to three refits each. For fits of the two
-  sizes above, one interval took 10 s and 57 s, and at most 180 MB. An end that runs out of range
-  costs far more: about 60,000 passes over the observations, or 0.06 s for a plate of nine.
+  iterations. An end is given up after 5,000 trials, of up to three refits each, and two more for each
+  parameter that's woken. For fits of the two sizes above, one interval took 10 s and 57 s, and at
+  most 180 MB. An end that runs out of range costs far more: about 60,000 passes over the
+  observations, or 0.06 s for a plate of nine.
 - `derive` calls your function about 100 times for each parameter, and a few hundred for one that it
   ignores or rounds. If any parameter is flagged, it also makes up to eight refits. For those two
   fits, it took 0.4 s and 2.6 s.
@@ -360,6 +366,8 @@ contains the fitted value and stays within the bounds.
 - That an end is where the profile first reaches the limit. Drawn curves are judged by a plain
   profile. On drawn thresholds, 3 of 1,940 ends came up to 3% of the rise early, since a lower valley
   was missed. Of 413 intervals for drawn fits on a corner, one had an unknown end.
+- That a vanished baseline is woken. Of 100,000 ends for drawn decays, with seven ways to keep the
+  baseline positive, none was found early, and 29 were unknown.
 - That an end is unknown when the search runs out of range. Drawn partial curves, in units from
   1e-100 to 1e100, are judged by a profile that can't overflow. About one in 13,000 has an end found
   too early, because a refit made the curve a step and missed a lower valley.

@@ -6,6 +6,7 @@
 
 import ./bounds { Bound, are_within }
 import ./differences { longest_step, shortest_step }
+import ./dormant
 import ./problem { Options }
 import ./qr
 import ./refits { Refit }
@@ -25,9 +26,6 @@ const level_share = 1e-3
 // A step is at most a quarter of a width, or half of the way that's been covered.
 const first_step_share = 0.25
 const step_share = 0.5
-
-// In widths, how far the other parameters are thrown for each refit at an end.
-const throws = [0.0, 1.0, -1.0]
 
 // Each setback quarters the step, so after this many, length wasn't the trouble.
 const max_setbacks = 40
@@ -96,6 +94,7 @@ pub fn interval(
     parameter,
     center: fitted.point.parameters[parameter],
     width: min(margin.quantile * error, F64.max_value()),
+    noise: margin.noise,
     loss,
     rise,
     slack: max(found_share * rise, last_digit),
@@ -126,6 +125,7 @@ data Goal {
   parameter: Int,
   center: F64,
   width: F64,
+  noise: F64,
   loss: F64,
   rise: F64,
   slack: F64,       // How near the limit an end has to be.
@@ -220,8 +220,12 @@ fn follow(
   :end(End { kind: :unknown, value: walk.inside.value })
 }
 
-// A refit can keep to a valley after the next one has become lower. So one that would end the
-// search is tried again, with the other parameters thrown to either side.
+// Where a refit begins. The numbers are signs, and the index of a parameter.
+type Start = on_walk | thrown(F64) | woken(Int, F64)
+
+// A refit can keep to a valley after the next one has become lower, or leave a parameter dormant.
+// So one that would end the search is tried again, with the other parameters thrown to either side,
+// and with each dormant one woken.
 fn best_refit(
   fitted: Survey,
   walk: Walk,
@@ -231,11 +235,26 @@ fn best_refit(
   gradient: fn([F64], Int, edit [F64]),
 ) -> Refit? {
   goal = walk.goal
+  var starts: List<Start> = [:on_walk, :thrown(1.0), :thrown(-1.0)]
+  for j in 0..fitted.verdicts.size {
+    if j != goal.parameter { starts.extend([:woken(j, 1.0), :woken(j, -1.0)]) }
+  }
+
   var best: Refit? = none
-  for throw in throws {
+  for start in starts {
     guesses = if best is some(found) {
       if not found.is_converged or not walk.is_end(value, found.point.loss - goal.loss) { break }
-      [thrown(fitted, goal.parameter, found.point.parameters, throw)]
+      match start {
+        :on_walk => panic("the walk's own guesses come first")
+        :thrown(sign) => [thrown(fitted, goal.parameter, found.point.parameters, sign)]
+        :woken(j, sign) => {
+          slopes = found.slopes else break
+          [
+            dormant.wake(fitted.problem, found.point, slopes, j, sign, goal.noise, residual)
+              else continue,
+          ]
+        }
+      }
     } else {
       walk.guesses(value)
     }

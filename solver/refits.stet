@@ -2,13 +2,19 @@
 
 import ./bounds { are_within }
 import ./descent { Descent }
+import ./linear { Linear }
 import ./problem { Options, Point, Problem }
 import ./ranges
 import ./stopping { Outlook }
 import ./survey { Survey }
 
 // One that's out of range only shows that the loss can be this low, even if it has converged.
-pub data Refit { point: Point, is_converged: Bool, is_out_of_range: Bool = false }
+pub data Refit {
+  point: Point,
+  slopes: Linear? = none,  // None if they aren't finite.
+  is_converged: Bool,
+  is_out_of_range: Bool = false,
+}
 
 // Begins at whichever guess has the least loss, and keeps the `held` parameters there. Returns none
 // if the model isn't finite at any of them.
@@ -42,7 +48,12 @@ pub fn refit(
   search.stops_at_edge = true
   stop = search.run(task, options, residual, gradient)
   is_converged = stop.is_converged or (stop is :stalled and is_rounding(search, task, fitted))
-  Refit { point: search.point, is_converged, is_out_of_range: is_out_of_range(search, fitted) }
+  Refit {
+    point: search.point,
+    slopes: search.linear,
+    is_converged,
+    is_out_of_range: is_out_of_range(search, fitted),
+  }
 }
 
 // A parameter with no effect may be anywhere, so it doesn't count. Nor does a held one, whose

@@ -1,0 +1,83 @@
+// Wakes a parameter that has lost its effect, as c has in exp(c) when it's far below 0.
+//
+// A refit sees no slope there, so it converges even if the data now want the effect back.
+
+import ./differences { longest_step }
+import ./linear { Linear }
+import ./problem { Point, Problem }
+import ./qr
+
+// These are shares of the noise. A woken parameter changes the residuals by between the two, which
+// gives it a slope and leaves the refit in its valley.
+const least_share = 1e-3
+const most_share = 0.1
+
+// The ratio of one probe's distance to the last.
+const rung_factor = 100.0
+
+// Enough to cross all the floats, and then to bisect them.
+const max_probes = 2500
+
+// Says whether a refit could follow the parameter's slope in the direction of `sign`. Few need a
+// call of the model to show that.
+fn is_awake(
+  problem: Problem,
+  point: Point,
+  slopes: Linear,
+  j: Int,
+  sign: F64,
+  noise: F64,
+  residual: fn([F64], Int) -> F64,
+) -> Bool {
+  if not linear.is_informative(slopes.relative_errors[j]) { return false }
+
+  (value, norm) = (point.parameters[j], slopes.norms[j])
+
+  // A rough difference may have found its slope beyond the end of a dead zone.
+  is_local = slopes.roughness(j) < least_share * noise
+  if is_local and value.abs() * norm >= most_share * noise { return true }
+
+  step = sign * least_share * noise / norm
+  secant = differences.secant(problem, point, j, step, residual) else return false
+  0.5 * norm <= qr.norm(secant.slopes) <= 2.0 * norm
+}
+
+// Moves a dormant parameter in the direction of `sign`, until it begins to have an effect. Returns
+// none if it isn't dormant, or never does.
+pub fn wake(
+  problem: Problem,
+  point: Point,
+  slopes: Linear,
+  j: Int,
+  sign: F64,
+  noise: F64,
+  residual: fn([F64], Int) -> F64,
+) -> List<F64>? {
+  start = point.parameters[j]
+  if problem.bounds[j].room(start, sign) == 0.0 { return none }
+  if is_awake(problem, point, slopes, j, sign, noise, residual) { return none }
+
+  var quiet = start, loud: F64? = none, woken: List<F64>? = none
+
+  // One way, the first probe is at 0, where most parameters have an effect.
+  var step = if start == 0.0 { 1.0 } else { start.abs() }
+  for _ in 0..max_probes {
+    var wanted = copy point.parameters
+    wanted[j] = if loud is some(far) { 0.5 * quiet + 0.5 * far } else { start + sign * step }
+    probe = problem.confine(wanted) else break
+    if probe[j] == quiet or probe[j] == loud or step > longest_step(start) { break }
+
+    change = qr.distance(problem.residuals(probe, residual), point.residuals)
+    if change < least_share * noise {
+      quiet = probe[j]
+      if loud is none { step *= rung_factor }
+      continue
+    }
+
+    loud = probe[j]
+    if change.is_finite() { woken = probe }
+    if change <= most_share * noise { break }
+  }
+
+  woken
+}
