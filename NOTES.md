@@ -56,6 +56,10 @@
 - A parameter is flagged when its derivatives, or the part of them that other parameters can't
   imitate, are within 10 times their own error. That error is at least 1e-12 of their size if
   they're supplied. For finite differences it's measured, and is at least 1e-10.
+- Once the loss has underflowed, a parameter is undetectable if further steps would shrink the
+  residuals 1e8 times, and its derivatives 1e4 times. Those steps aren't part of the result. In a
+  perfect fit with supplied derivatives, it's undetectable if its derivatives halve or double over a
+  move that should change the residuals by ten times their rounding.
 - A standard error too large for a float makes its parameter undetectable.
 - A fit doesn't look for gains along a direction that it can't separate, so some inseparable
   parameters often stay where they started. If they only nearly cancel, another combination of them

@@ -84,6 +84,16 @@ A `Fit` has `parameters`, `uncertainties`, `is_at_bound`, `loss`, `start_loss`, 
 `fit.standard_error(j)` returns the number or none, and `fit.undetermined()` lists the undetectable
 and inseparable parameters. A parameter that's only poorly determined gets a large standard error.
 
+### Blank data
+If every response is 0, or is one level that a baseline takes up, an amplitude goes to 0 and every
+shape fits. **The shape's parameters, such as an EC50 or a rate, are then undetectable.** Real data
+in tiny units keep their errors. Residuals below about 1e-160 can't be fitted, though, so an
+interval's ends are `:unknown` there. Scale such data, or give them weights.
+
+This only covers a fit that's perfect. If noise or other observations leave any residual, those
+parameters get large errors instead. They may also keep an error if the shape makes itself level, as
+a rate of 0 does, or with supplied derivatives, if it's linear in them and the level isn't 0.
+
 ### Corners
 A fit often ends on a corner of its model, as when the breakpoint in `max(0, x - breakpoint)` lands
 on an observation. **It only stays there if it finds no way down.** On a corner or beside one, `fit`
@@ -361,6 +371,8 @@ contains the fitted value and stays within the bounds.
   meet there. About one in 6,000 is misjudged, mostly with a bound or a second corner close by, or
   with exact data. A noisy model's corner can be missed, and very rarely its noise passes for one.
   So can rounding, when parameters are far below 1e-20. Scale them, or supply derivatives.
+- That blank data flag a shape's parameters, and real data in units down to 1e-250 don't. Each was
+  tried on 40,000 drawn curves. About one in 350 of the blank ones made its shape level instead.
 - Which parameters are inseparable. The thresholds in NOTES.md are tried from both sides.
 - The quantiles, against tables and a separate formula.
 - That an end is where the profile first reaches the limit. Drawn curves are judged by a plain

@@ -8,6 +8,7 @@ import ./solver/covariance
 import ./solver/derived
 import ./solver/descent { Descent }
 import ./solver/losses
+import ./solver/phantoms
 import ./solver/problem { Derivatives, Problem }
 import ./solver/profiles
 import ./solver/survey { Survey }
@@ -135,7 +136,9 @@ fn solve(
   // And so it is at the result.
   proof task.keeps_loss(observation_count, options, parameters, residual)
 
-  sides = corners.sides_at(task, search.point, search.linear, residual).map(side => side.slopes)
+  var sides = corners.sides_at(task, search.point, search.linear, residual).map(side => side.slopes)
+  unreal = phantoms.find(task, search.point, search.linear, residual, gradient)
+  for edit side in sides { side.forget_slopes(unreal) }
   Fit {
     parameters,
     uncertainties: uncertainty.assess_sides(task, search.point, sides),

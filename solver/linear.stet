@@ -61,6 +61,11 @@ pub fn Linear.new(take derivatives: List<Derivative>, residuals: [F64]) -> Linea
   Linear { columns, target, norms, relative_errors, spacings }
 }
 
+// The parameters whose derivatives stand out from their errors.
+pub fn Linear.detected(self) -> List<Int> {
+  List.filled_by(@norms.size, j => j).filter(j => is_informative(@relative_errors[j]))
+}
+
 // Sorts the given parameters into those that the derivatives can tell apart, and the rest. The
 // result's order holds parameter indexes, and each of its columns is in units of its own error.
 pub fn Linear.separate(self, parameters: [Int]) -> Pivoted {

@@ -312,3 +312,7 @@ pub fn Point.discounted_residuals(self) -> Column {
 pub fn Point.scatter(self) -> F64 {
   qr.norm(List.filled_by(@residuals.size, i => @discounts[i] * (@discounts[i] * @residuals[i])))
 }
+
+// Says whether the residuals aren't 0, but are too small for their squares to keep a float's
+// digits.
+pub fn Point.has_underflowed(self) -> Bool { 0.0 < @scatter() < F64.smallest_normal().sqrt() }

@@ -27,6 +27,9 @@ const level_share = 1e-3
 const first_step_share = 0.25
 const step_share = 0.5
 
+// A step whose reach is within this share of the scatter would leave next to nothing of it.
+const perfect_share = 1e-12
+
 // Each setback quarters the step, so after this many, length wasn't the trouble.
 const max_setbacks = 40
 
@@ -162,6 +165,10 @@ fn follow(
     (value - goal.center).abs() >= 1e6 * goal.width or value == sign * F64.max_value()
   }
 
+  if is_too_small_to_follow(fitted, goal) {
+    return :end(End { kind: :unknown, value: goal.center })
+  }
+
   if goal.rise <= goal.slack { return :end(End { kind: :found, value: goal.center }) }
 
   bound = fitted.problem.bounds[goal.parameter]
@@ -218,6 +225,19 @@ fn follow(
   }
 
   :end(End { kind: :unknown, value: walk.inside.value })
+}
+
+// Says whether the noise is real, but its square underflows, so that no loss can show the profile.
+// A fit that one more step would make perfect has no noise.
+fn is_too_small_to_follow(fitted: Survey, goal: Goal) -> Bool {
+  (point, problem) = (fitted.point, fitted.problem)
+  if found_share * goal.noise * goal.noise > 0.0 or point.scatter() <= fitted.rounding {
+    return false
+  }
+
+  slopes = fitted.sides[0].slopes
+  move = slopes.best_move(point.parameters, problem.bounds, slopes.detected())
+  move.reach < (1.0 - perfect_share) * point.scatter()
 }
 
 // Where a refit begins. The numbers are signs, and the index of a parameter.

@@ -3,8 +3,8 @@
 import leastsq { Bound, End, Fit, Noise, Options, RequestError }
 import random
 import ./models {
-  Sample, agree, all_losses, decay, decay_gradient, doses, hill, hill_gradient, measured,
-  standard_errors,
+  Sample, agree, all_losses, decay, decay_gradient, doses, hill, hill_gradient, line, measured,
+  peak, peak_gradient, standard_errors,
 }
 
 const positive_ec50 = Options { bounds: [Bound {}, Bound { low: 0.0 }, Bound {}] }
@@ -41,6 +41,19 @@ test "real data in tiny units keep their errors and ends" {
   expect fit.interval(1, points, hill, positive_ec50)
       is :between(End { kind: :found, value: low }, End { kind: :found, value: high })
     and agree([low, high], [17.2, 1297.0], 2e-3)
+}
+
+test "a line is determined by blank data, and its ends are at 0" {
+  points = measured([0.0; 6])
+  fit = leastsq.fit(points, [3.0, 0.2], line)
+  expect fit.undetermined() == []
+  expect fit.interval(1, points, line, Options {}) is :between(low, high)
+    and [low, high].all(end => end.kind == :found and end.value.abs() < 1e-150)
+}
+
+test "a peak of no height on a level has no place or width, though its derivatives aren't 0" {
+  fit = leastsq.fit_with_derivatives(measured([5.0; 8]), [10.0, 3.0, 2.0, 1.0], peak, peak_gradient)
+  expect fit.undetermined() == [1, 2]
 }
 
 type Shape = decay | saturation | peak | trend
@@ -111,7 +124,10 @@ test "level data determine no shape, whatever the model and options are" (seed: 
   }
 
   fit = curve.fit(points, start, options, is_exact: rng.chance(0.5))
-  expect not fit.stop.is_converged or fit.undetermined().has(1)
+
+  // A shape can also make itself level, as a rate of 0 does. README.md gives that limit too.
+  is_level = fit.undetermined() == [0, 2] and fit.parameters[1].abs() < 1e-6 * curve.unit
+  expect not fit.stop.is_converged or fit.undetermined().has(1) or is_level
 }
 
 test "data with a signal determine its shape, and no end is exact, in any units" (seed: u32) {

@@ -51,6 +51,17 @@ pub fn decay_gradient(p: [F64], s: Sample, edit slopes: [F64]) {
   slopes[1] = -p[0] * s.x * slopes[0]
 }
 
+// Its parameters are the height, the place, the width and the baseline.
+pub fn peak(p: [F64], s: Sample) -> F64 {
+  p[0] * (-0.5 * ((s.x - p[1]) / p[2]).powi(2)).exp() + p[3] - s.y
+}
+
+pub fn peak_gradient(p: [F64], s: Sample, edit slopes: [F64]) {
+  t = (s.x - p[1]) / p[2]
+  shape = (-0.5 * t * t).exp()
+  slopes.copy_from([shape, p[0] * shape * t / p[2], p[0] * shape * t * t / p[2], 1.0])
+}
+
 pub fn noisy_decay() -> List<Sample> { samples(20, x => 5.0 * (-0.3 * x).exp() + 0.05 * wobble(x)) }
 
 pub fn all_losses(scale: F64) -> List<Loss> {
