@@ -118,6 +118,10 @@
   just short of it. Growth is counted from at least 1e-200, and shrinking from at most 1e200.
 - Out of range, the search goes on while its trials stay under the limit, so it may still reach the
   parameter's own bound. The first that doesn't makes the end unknown.
+- A refit that would place an end, and has merged parameters, is repeated from 3% nearer the fit and
+  3% farther from it. The end is unknown if either changes the loss by over 1e-4 of the rise, unless
+  one is exactly level and the other goes up. So a decay on a free baseline that a line would fit
+  has an unknown end for its rate just above a bound of 0.
 - If the model isn't finite at a bound itself, an end that gets that far is unknown. A step may pass
   over a narrow gap where it isn't finite.
 - A derived value is also flagged if it has no slope along a direction that the data miss, but

@@ -159,7 +159,7 @@ q²v. Here q is the level's quantile of Student's t, and v is the noise's varian
 | `:found` | Where the profile first reaches the limit, to within 0.1% of the rise, or as near as rounding allows. |
 | `:at_bound` | The parameter's bound, which came first. |
 | `:open` | Only how far the search went, with the profile still under the limit. |
-| `:unknown` | Only how far the search got before it gave up. Another parameter or the model ran out of floating-point range, the model wasn't finite, or refits ended above the limit without converging, as they may on a corner. |
+| `:unknown` | Only how far the search got before it gave up. Another parameter or the model ran out of floating-point range or precision, the model wasn't finite, or refits ended above the limit without converging, as they may on a corner. |
 
 **The search goes a million times q standard errors** before it calls an end open, even if there's
 a bound beyond that. Unless the profile has risen and leveled off by then, it goes on until it has,
@@ -187,6 +187,13 @@ And a model that overflows, underflows or rounds its curve away sooner, and stay
 get a false `:found` end there, or a false `:better_fit`. That can happen if it works in single
 precision, computes `10^m` by itself, or has the log of the top as its parameter. With such a model,
 bound the parameter that you ask about, well short of the overflow. Its end is then `:at_bound`.
+
+### Running out of precision
+If a parabola fits your peak, its width's profile stays level while its height and baseline grow,
+until a refit can't tell them apart. That end is `:unknown` too, even if there's a bound beyond it.
+**No end is found by a refit that has merged parameters which the fit could separate,** unless the
+loss is level along the valley that they form. An end can still come early if that valley falls too
+gently to show (see NOTES.md), or if the fit itself is already far along it.
 
 ### A derived value
 `derive` gives a `value`, an `uncertainty` like a parameter's, and an `interval` of q standard
@@ -266,7 +273,7 @@ Each request first measures the model's derivatives again, which costs about one
 - An `interval` takes about 12 refits if the model is nearly linear, and a few dozen if it isn't.
   An open end takes about 40, and an unknown one up to about 100. Most refits need only a few
   iterations. An end is given up after 5,000 trials, of up to three refits each, and two more for each
-  parameter that's woken. For fits of the two sizes above, one interval took 10 s and 57 s, and at
+  parameter that's woken or if any have merged. For fits of the two sizes above, one interval took 10 s and 57 s, and at
   most 180 MB. An end that runs out of range costs far more: about 60,000 passes over the
   observations, or 0.06 s for a plate of nine.
 - `derive` calls your function about 100 times for each parameter, and a few hundred for one that it
@@ -327,9 +334,9 @@ function return. proved.stet states most of them, for Int observations. They hav
 - The parameters of a `:better_fit` are finite and within their bounds. That they're better is only
   tested.
 - † An end is only `:found` after a refit has reached the limit, and was judged converged and in
-  range, or if the rise is lost in rounding. **That doesn't prove that the profile reaches the limit
-  there,** since a refit can stop short of the least loss. A peak on a free baseline can get a false
-  end for its width that way.
+  range, and wasn't caught stopping on a slope between merged parameters, or if the rise is lost in
+  rounding. **That doesn't prove that the profile reaches the limit there,** since a refit can stop
+  short of the least loss.
 - † An end is only `:open` at least a million times q standard errors away, or at the largest float.
   That the profile stays under the limit on the way is only tested.
 
@@ -383,6 +390,9 @@ contains the fitted value and stays within the bounds.
 - That an end is unknown when the search runs out of range. Drawn partial curves, in units from
   1e-100 to 1e100, are judged by a profile that can't overflow. About one in 13,000 has an end found
   too early, because a refit made the curve a step and missed a lower valley.
+- That an end is unknown when the search runs out of precision. Drawn peaks are judged by a profile
+  that loses no digits. Of 44,000 ends for their widths, 6,100 were unknown and none was found early.
+  Of 15,000 for their places, two were unknown, and one came 2% of the rise early.
 - A derived value's slopes, error and flag. Drawn models with redundant parameters are judged by the
   same models without them. About one in 500 predictions from drawn fits on a corner is flagged
   needlessly. Those are at the corner itself, with inseparable parameters.

@@ -30,6 +30,9 @@ const step_share = 0.5
 // A step whose reach is within this share of the scatter would leave next to nothing of it.
 const perfect_share = 1e-12
 
+// A slide along a valley is this share of the way that a refit has come from the fit.
+const slide_share = 0.03
+
 // Each setback quarters the step, so after this many, length wasn't the trouble.
 const max_setbacks = 40
 
@@ -40,7 +43,7 @@ pub type EndKind =
   | found     // The profile reaches the limit here.
   | at_bound  // The parameter's bound came first.
   | open      // The profile stays under the limit as far as the search goes.
-  | unknown   // The search gave up, or ran out of floating-point range.
+  | unknown   // The search gave up, or ran out of floating-point range or precision.
 
 // The value of an open or unknown end is only the farthest that was seen to be under the limit.
 pub data End { kind: EndKind, value: F64 }
@@ -152,11 +155,13 @@ fn follow(
     :better_fit(parameters) => are_within(parameters, fitted.problem.bounds)
   }
 
-  // An end is only found by a refit that converged within range, and that came up to the limit.
+  // An end is only found by a refit that converged within range, wasn't blind, and came up to the
+  // limit.
   claim if result is :end(End { kind: :found, .. }) and not (goal.rise <= goal.slack) {
     last best_refit returned some(refit)
       and refit.is_converged
       and not refit.is_out_of_range
+      and not refit.is_blind
       and (refit.point.loss - goal.loss > goal.rise
         or (refit.point.loss - goal.loss).is_near(goal.rise, goal.slack))
   }
@@ -203,7 +208,7 @@ fn follow(
       return :better_fit(refit.point.parameters)
     }
 
-    if walk.inside.is_out_of_range and height >= goal.rise { break }
+    if refit.is_blind or (walk.inside.is_out_of_range and height >= goal.rise) { break }
     is_believed = refit.is_converged and not refit.is_out_of_range
     if is_believed and walk.is_end(value, height) { return :end(End { kind: :found, value }) }
 
@@ -240,12 +245,45 @@ fn is_too_small_to_follow(fitted: Survey, goal: Goal) -> Bool {
   move.reach < (1.0 - perfect_share) * point.scatter()
 }
 
-// Where a refit begins. The numbers are signs, and the index of a parameter.
-type Start = on_walk | thrown(F64) | woken(Int, F64)
+// A way to check a refit that would end the search, by starting it again from somewhere else. Each
+// F64 is a sign.
+type Retry =
+  | thrown(F64)      // It may have kept to a valley after the next one became lower.
+  | woken(Int, F64)  // It may have left this parameter dormant.
+  | slid(F64)        // If it has merged parameters, their valley may not be as level as it seemed.
 
-// A refit can keep to a valley after the next one has become lower, or leave a parameter dormant.
-// So one that would end the search is tried again, with the other parameters thrown to either side,
-// and with each dormant one woken.
+fn retries(parameter_count: Int, held: Int) -> List<Retry> {
+  var all: List<Retry> = [:thrown(1.0), :thrown(-1.0)]
+  for j in 0..parameter_count {
+    if j != held { all.extend([:woken(j, 1.0), :woken(j, -1.0)]) }
+  }
+
+  all.extend([:slid(1.0), :slid(-1.0)])
+  all
+}
+
+// Returns none if the refit gives no cause for this retry.
+fn Retry.guess(
+  self,
+  fitted: Survey,
+  goal: Goal,
+  refit: Refit,
+  residual: fn([F64], Int) -> F64,
+) -> List<F64>? {
+  parameters = refit.point.parameters
+  match self {
+    :thrown(sign) => thrown(fitted, goal.parameter, parameters, sign)
+    :woken(j, sign) =>
+      dormant.wake(fitted.problem, refit.point, try refit.slopes, j, sign, goal.noise, residual)
+    :slid(sign) => if refit.has_merged(fitted) {
+      slid(fitted, goal.parameter, parameters, sign)
+    } else {
+      none
+    }
+  }
+}
+
+// Refits at this value, and goes on to each retry for as long as the result would end the search.
 fn best_refit(
   fitted: Survey,
   walk: Walk,
@@ -255,37 +293,39 @@ fn best_refit(
   gradient: fn([F64], Int, edit [F64]),
 ) -> Refit? {
   goal = walk.goal
-  var starts: List<Start> = [:on_walk, :thrown(1.0), :thrown(-1.0)]
-  for j in 0..fitted.verdicts.size {
-    if j != goal.parameter { starts.extend([:woken(j, 1.0), :woken(j, -1.0)]) }
-  }
+  checks = retries(fitted.verdicts.size, goal.parameter)
+  var best: Refit? = none, slides = List<F64>()
 
-  var best: Refit? = none
-  for start in starts {
+  // The proof that the model stays in bounds follows each call site, so there's only one.
+  for k in 0..=checks.size {
     guesses = if best is some(found) {
       if not found.is_converged or not walk.is_end(value, found.point.loss - goal.loss) { break }
-      match start {
-        :on_walk => panic("the walk's own guesses come first")
-        :thrown(sign) => [thrown(fitted, goal.parameter, found.point.parameters, sign)]
-        :woken(j, sign) => {
-          slopes = found.slopes else break
-          [
-            dormant.wake(fitted.problem, found.point, slopes, j, sign, goal.noise, residual)
-              else continue,
-          ]
-        }
-      }
+      guess = checks[k - 1].guess(fitted, goal, found, residual) else continue
+      [guess]
     } else {
       walk.guesses(value)
     }
 
     refit = refits.refit(fitted, [goal.parameter], guesses, options, residual, gradient)
-    to_beat = (best?.point.loss else F64.infinity()) - 2.0 * goal.slack
-    if refit is some(trial) and trial.point.loss < to_beat { best = trial }
+    change = (refit?.point.loss else F64.infinity()) - (best?.point.loss else F64.infinity())
+    if k > 0 and checks[k - 1] is :slid(_) {
+      slides.push(change)
+    } else if change < -2.0 * goal.slack {
+      best = refit
+    }
+
     if best is none { break }
   }
 
+  if edit best is some(found) { found.is_blind = not is_level_valley(slides, goal.slack) }
   best
+}
+
+// Takes how much each slide changed the loss. A valley that's exactly level may end just beside the
+// refit, and then one of them goes up.
+fn is_level_valley(changes: [F64], slack: F64) -> Bool {
+  least = changes.min() else return true
+  changes.all(change => change.abs() <= slack) or least.abs() <= 1e-3 * slack
 }
 
 // Moves each parameter but the held one by up to this many of its own widths.
@@ -298,6 +338,14 @@ fn thrown(fitted: Survey, held: Int, parameters: [F64], widths: F64) -> List<F64
   }
 
   moved
+}
+
+// Moves each parameter but the held one a little farther from the fit, or back toward it.
+fn slid(fitted: Survey, held: Int, parameters: [F64], sign: F64) -> List<F64> {
+  List.filled_by(parameters.size, j => {
+    share = if j == held { 0.0 } else { sign * slide_share }
+    parameters[j] + share * (parameters[j] - fitted.point.parameters[j])
+  })
 }
 
 // A derivative near 0 makes the width far too large, so this also keeps to where the residuals are

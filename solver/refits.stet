@@ -7,6 +7,7 @@ import ./problem { Options, Point, Problem }
 import ./ranges
 import ./stopping { Outlook }
 import ./survey { Survey }
+import ./uncertainty
 
 // One that's out of range only shows that the loss can be this low, even if it has converged.
 pub data Refit {
@@ -14,6 +15,10 @@ pub data Refit {
   slopes: Linear? = none,  // None if they aren't finite.
   is_converged: Bool,
   is_out_of_range: Bool = false,
+
+  // The loss changes along a direction that it couldn't separate, and so never moved in. That's
+  // only checked for one that would end a search.
+  is_blind: Bool = false,
 }
 
 // Begins at whichever guess has the least loss, and keeps the `held` parameters there. Returns none
@@ -72,4 +77,16 @@ fn is_out_of_range(search: Descent, fitted: Survey) -> Bool {
 fn is_rounding(search: Descent, task: Problem, fitted: Survey) -> Bool {
   tolerance = (fitted.rounding / search.point.scatter()).powi(2)
   Outlook.new(task, search.point, search.linear, tolerance).is_settled
+}
+
+// Says whether it can't tell apart some parameters that the fit could.
+pub fn Refit.has_merged(self, fitted: Survey) -> Bool {
+  slopes = @slopes else return false
+  count = dependent_count(fitted, slopes)
+  fitted.sides.any(side => dependent_count(fitted, side.slopes) < count)
+}
+
+fn dependent_count(fitted: Survey, slopes: Linear) -> Int {
+  separated = uncertainty.separate(fitted.problem, slopes)
+  separated.order.size - separated.rank
 }

@@ -114,7 +114,7 @@ fn least(from: F64, to: F64, function: fn(F64) -> F64) -> F64 {
 // The profile of the place or the width.
 fn Experiment.profile(self, parameter: Int, value: F64) -> F64 {
   if parameter == 1 {
-    return least(1e-9, 0.8, sharpness => @least_loss(value, 1.0 / sharpness))
+    return least(1e-9, 1.2, sharpness => @least_loss(value, 1.0 / sharpness))
   }
 
   least(3.0, 5.0, place => @least_loss(place, min(@form.width(value).0.abs(), 1e30)))
@@ -136,7 +136,8 @@ test "a place's or a width's end is found just where its profile reaches the lim
   fit = leastsq.fit(points, guess, (p, s) => experiment.residual(p, s), options)
   if not fit.stop.is_converged or not fit.undetermined().is_empty() { return }
 
-  j = if rng.chance(0.3) { 1 } else { 2 }
+  // At a given place, a wave's width has more valleys than the plain profile can search.
+  j = if rng.chance(0.4) and shape != :wave { 1 } else { 2 }
   interval = if rng.chance(0.5) {
     fit.interval(j, points, (p, s) => experiment.residual(p, s), options)
   } else {
