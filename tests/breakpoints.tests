@@ -1,6 +1,6 @@
 // Thresholds whose breakpoint ends on an observation, where the model has a corner.
 
-import leastsq { Bound, Fit, Options }
+import leastsq { Bound, Fit, Options, RequestError }
 import ./models {
   Sample, agree, is_between, measured, rises_at_8, samples, standard_errors, threshold,
 }
@@ -168,4 +168,45 @@ test "a corner is found where two parameters meet at their bounds" {
     options,
   )
   expect fit.stop.is_converged and agree(standard_errors(fit), [0.5.sqrt(); 2], 1e-6)
+}
+
+fn by_abs(p: [F64], s: Sample) -> F64 {
+  p[0] + p[1] * (s.x - p[2] + (s.x - p[2]).abs()) / 2.0 - s.y
+}
+
+fn check_both_sides(ys: [F64], parameters: [F64], errors: [F64]) {
+  fit = leastsq.fit(measured(ys), start, by_abs)
+  expect fit.stop.is_converged and agree(fit.parameters, parameters, 1e-4)
+  expect agree(standard_errors(fit), errors, 1e-3)
+  matrix = fit.covariance(measured(ys), by_abs, Options {})
+  for j, error in errors { expect matrix[j][j].sqrt() >= 0.999 * error }
+}
+
+test "a breakpoint that stops a hair short of an observation gets the worse side's errors" {
+  check_both_sides(
+    [0.7, 1.3, 0.2, 0.3, 0.7, 0.9, 1.5, 0.4, 3.1, 5.1, 6.2, 8.5],
+    [0.8, 1.93, 7.0],
+    [0.1792, 0.2120, 0.3131],
+  )
+
+  check_both_sides(
+    [-0.2, 1.3, 1.2, 1.0, 2.0, 0.7, 0.8, 2.8, 5.5, 7.1, 9.1, 10.7],
+    [1.0, 2.0, 6.0],
+    [0.2396, 0.1856, 0.3271],
+  )
+}
+
+fn two_thresholds(p: [F64], s: Sample) -> F64 {
+  p[0] + p[1] * max(0.0, s.x - p[2]) + p[3] * max(0.0, s.x - p[4]) - s.y
+}
+
+test "a parameter that's inseparable a hair away is flagged" {
+  points = measured([0.8, 1.1, 0.9, 1.4, 3.2, 3.8, 5.2, 7.6])
+  fit = leastsq.fit(points, [1.0, 1.0, 2.0, 1.0, 5.0], two_thresholds)
+  expect fit.stop.is_converged and agree([fit.loss], [0.2867], 2e-4)
+  expect fit.parameters[4].is_near(6.0, 1e-7) and fit.undetermined() == [3, 4]
+  expect fit.covariance(points, two_thresholds, Options {}) fails RequestError.no_standard_error(
+    3,
+    :inseparable,
+  )
 }
