@@ -162,6 +162,33 @@ test "an error is between the sides', and what no side determines is flagged" (s
   expect misjudged(fit, experiment.sides(fit)) == []
 }
 
+// Each parameter's standard error after a fit from `start`, or infinity if it has none.
+fn Experiment.errors_from(self, start: [F64], max_iterations: Size) -> List<F64> {
+  fit = Experiment { ..self, start, options: Options { ..@options, max_iterations } }.fit()
+  List.filled_by(start.size, j => fit.standard_error(j) else F64.infinity())
+}
+
+test "a hair from a corner, no parameter looks more precise than on it" (seed: u32) {
+  var rng = random.new(seed)
+  drawn = draw_experiment(edit rng)
+  experiment = Experiment { ..drawn, options: Options { ..drawn.options, bounds: [] } }
+
+  // The third parameter moves every shape's first gap, which this closes at the nearest
+  // observation.
+  var corner = copy experiment.fit().parameters
+  plain = experiment.plain(corner)
+  gaps = experiment.points.map(s => experiment.shape.gaps(plain, s.x)[0])
+  gap = gaps.min_by(gap => gap.abs()) else panic("there are observations")
+  corner[2] += (if experiment.shape is :two_lines { -gap } else { gap }) * experiment.units[2]
+  expected = experiment.errors_from(corner, 0)
+  if not expected[2].is_finite() { return }
+
+  var beside = copy corner
+  sign = if rng.chance(0.5) { 1.0 } else { -1.0 }
+  beside[2] += sign * 10.0.pow(-6.0 - 4.0 * rng.float()) * expected[2]
+  for j, error in experiment.errors_from(beside, 0) { expect error >= 0.98 * expected[j] }
+}
+
 fn Experiment.error_of(self, fit: Fit, function: fn([F64]) -> F64) -> F64? {
   found = fit.derive(function, @points, (p, s) => @shape.at(@plain(p), s.x) - s.y, @options)
   if found.uncertainty is :standard_error(error) { error } else { none }
