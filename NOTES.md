@@ -17,7 +17,8 @@
    standard error. The other parameters keep theirs.
 5. A fit always ends, and it doesn't say that it converged when it only gave up.
 6. A parameter that my data determine from both sides of a corner gets a standard error, and the
-   corner doesn't make my fit look more precise than either side does.
+   corner doesn't make my fit look more precise than either side does. Stopping a hair from a
+   corner never makes it look more precise than stopping on it.
 7. A parameter's interval contains its fitted value and stays within its bounds. An end is never
    called found, at the bound or open when the search only gave up. It's only called found where my
    data set it, apart from the limits that README.md names.
@@ -82,7 +83,8 @@
   the loss plus rounding, it's a minimum. The parameters that move it then count as having no slope
   in the reason for stopping.
 - Each side of a corner has its own degrees of freedom.
-- A fit that ends too near a corner for its differences to resolve counts as on it.
+- A fit counts as on a corner if it ends too near for its differences to resolve, or within about
+  1e-5 of a standard error. That decides its errors, and doesn't change where it stops.
 - On several corners at once, the errors compare two opposite sides, and not every combination. If
   only parameters at their bounds move a corner, they use one side. The search for a way down
   measures up to eight.

@@ -106,6 +106,11 @@ does. A side that a bound shuts out, or all but shuts out, doesn't count. This h
 says `:stalled`. `fit_with_derivatives` believes your gradient, so it follows and describes
 whichever side that gives.
 
+**A fit within a millionth of a standard error of a corner counts as on it,** for its errors and for
+every request. That needs `fit`, since a gradient is believed there too. The distance is measured by
+the errors of the side that the fit is on, with room for the other side's to be five times as large.
+On several corners at once, only two sides are compared, and a hair can change which two.
+
 ## Confidence intervals
 A fit that has converged can give an interval for a parameter, or for any function of them.
 
@@ -265,9 +270,10 @@ parameters took 6 s, or 2 s with derivatives.
 
 A fit looks for a corner before it stops, and again for its errors. That costs nothing if its
 differences are accurate. Otherwise it takes about a dozen passes for each derivative that's in
-doubt, one for each parameter at a bound, and 2n if any are inseparable. A corner that's found takes
-at least 18n more. A threshold that ended on one with a million observations took 16 s and 180 MB.
-Many at once can be slow: a fit that ended on eight took about a million passes.
+doubt, one for each parameter at a bound, and 2n if any are inseparable. Its errors take two more for each
+parameter that's poorly determined, in case a corner is a hair away. A corner that's found takes at
+least 18n more. A threshold that ended on one with a million observations took 16 s and 180 MB. Many
+at once can be slow: a fit that ended on eight took about a million passes.
 
 Each request first measures the model's derivatives again, which costs about one iteration.
 - An `interval` takes about 12 refits if the model is nearly linear, and a few dozen if it isn't.
@@ -378,6 +384,7 @@ contains the fitted value and stays within the bounds.
   meet there. About one in 6,000 is misjudged, mostly with a bound or a second corner close by, or
   with exact data. A noisy model's corner can be missed, and very rarely its noise passes for one.
   So can rounding, when parameters are far below 1e-20. Scale them, or supply derivatives.
+- That a fit a hair from a corner looks no more precise than on it. Of 97,000 drawn fits, two did.
 - That blank data flag a shape's parameters, and real data in units down to 1e-250 don't. Each was
   tried on 40,000 drawn curves. About one in 350 of the blank ones made its shape level instead.
 - Which parameters are inseparable. The thresholds in NOTES.md are tried from both sides.

@@ -136,7 +136,8 @@ fn solve(
   // And so it is at the result.
   proof task.keeps_loss(observation_count, options, parameters, residual)
 
-  var sides = corners.sides_at(task, search.point, search.linear, residual).map(side => side.slopes)
+  var sides =
+    corners.sides_near(task, search.point, search.linear, residual).map(side => side.slopes)
   unreal = phantoms.find(task, search.point, search.linear, residual, gradient)
   for edit side in sides { side.forget_slopes(unreal) }
   Fit {

@@ -11,6 +11,7 @@ import ./linear { Linear }
 import ./problem { Point, Problem }
 import ./qr { Column }
 import ./sides { max_rungs, rung_factor }
+import ./uncertainty
 
 // A derivative that's this accurate hasn't crossed a corner that matters. One at a bound shows
 // less of a corner, since all its probes may be beyond it.
@@ -26,17 +27,52 @@ const target_drift = 1e-3
 // Beside a corner, a difference's step is this share of the way out, so that it can't cross back.
 const step_share = 0.03
 
+// A corner within a millionth of a standard error counts. This is measured by one side's error,
+// which may be several times less than the other's.
+const hair_share = 1e-5
+
+// Within a hair, a smooth model's slopes seldom change by this share, and a corner that changes
+// them less hardly changes the errors.
+const least_bend = 1e-3
+
 pub data Side {
   slopes: Linear,
   shift: List<F64>,  // It leads off the corner onto this side. With no corner, it's all 0.
 }
 
+// The sides that decide a fit's errors. A corner that's only a hair away counts too.
+pub fn sides_near(
+  problem: Problem,
+  point: Point,
+  slopes: Linear,
+  residual: fn([F64], Int) -> F64,
+) -> List<Side> {
+  claim result.size > 0
+
+  sides_at(problem, point, slopes, residual, hairs_of(problem, point, slopes))
+}
+
+// How far off a corner may be, in each parameter. One with no error goes by its effect alone.
+fn hairs_of(problem: Problem, point: Point, slopes: Linear) -> List<F64> {
+  if problem.derivatives is :supplied { return [] }
+
+  noise = if problem.noise is :from_weights { 1.0 } else { point.scatter() }
+  verdicts = uncertainty.assess_sides(problem, point, [slopes])
+  List.filled_by(verdicts.size, j => match verdicts[j] {
+    :standard_error(error) => hair_share * error
+    :inseparable | :unknown_noise => hair_share * noise / slopes.norms[j]
+    :undetectable | :fixed => 0.0
+  })
+}
+
 // Returns the linear approximation on each side of the corner, or just `slopes` if there's none.
+// Without `hairs`, a corner only counts if it's near enough to spoil a difference.
 pub fn sides_at(
   problem: Problem,
   point: Point,
   slopes: Linear,
   residual: fn([F64], Int) -> F64,
+  hairs: [F64] = [],
 ) -> List<Side> {
   claim result.size > 0
   claim if problem.derivatives is :supplied {
@@ -45,11 +81,11 @@ pub fn sides_at(
 
   smooth = Side { slopes, shift: point.parameters.map(_ => 0.0) }
   if problem.derivatives is :supplied { return [smooth] }
-  site = Site { problem, point, slopes, floor: Floor.at(point, slopes.norms) }
+  site = Site { problem, point, slopes, floor: Floor.at(point, slopes.norms), hairs }
   count = point.parameters.size
   var across = List.filled(count, 0.0), steps = List.filled_by(count, j => site.step_beside(j))
   for j in 0..count {
-    if site.is_smooth(j) { continue }
+    if site.is_smooth(j) and not site.bends_within_hair(j, residual) { continue }
     step = site.step_across(j, residual) else continue
     across[j] = uneven(j) * step
     steps[j] = max(steps[j], step_share * step)
@@ -85,7 +121,13 @@ pub fn is_suspected(problem: Problem, point: Point, slopes: Linear) -> Bool {
 pub fn uneven(j: Int) -> F64 { 0.6 + 0.4 * F64(2 * j + 1).sin() }
 
 // Where the fit ended, and what its differences found there.
-type Site { problem: read Problem, point: read Point, slopes: read Linear, floor: Floor }
+type Site {
+  problem: read Problem,
+  point: read Point,
+  slopes: read Linear,
+  floor: Floor,
+  hairs: List<F64> = [],
+}
 
 // A change in the residuals that's still local: a tenth of their scatter, unless rounding needs
 // more.
@@ -94,6 +136,8 @@ fn Site.ample_change(self) -> F64 { max(1e3 * @floor.grain, 1e11 * @floor.roundi
 fn Site.step_for(self, j: Int, change: F64) -> F64 {
   min(change / @slopes.norms[j], longest_step(@point.parameters[j]))
 }
+
+fn Site.hair(self, j: Int) -> F64 { @hairs.get(j) else 0.0 }
 
 fn Site.room(self, j: Int) -> F64 { @problem.bounds[j].least_room(@point.parameters[j]) }
 
@@ -120,6 +164,13 @@ fn Site.is_smooth(self, j: Int) -> Bool {
   error <= smooth_error and not @is_one_sided(j)
 }
 
+// An accurate difference only rules out the corners that its step reached.
+fn Site.bends_within_hair(self, j: Int, residual: fn([F64], Int) -> F64) -> Bool {
+  if @slopes.spacings[j].step >= @hair(j) { return false }
+  found = @straddle(j, @hair(j), residual) else return false
+  found.is_clear and qr.norm(found.jump) > least_bend * @slopes.norms[j]
+}
+
 // Tries ever longer steps either way, and returns the one that shows a corner best, if any does.
 fn Site.step_across(self, j: Int, residual: fn([F64], Int) -> F64) -> F64? {
   value = @point.parameters[j]
@@ -128,6 +179,9 @@ fn Site.step_across(self, j: Int, residual: fn([F64], Int) -> F64) -> F64? {
   // A corner has to show between these changes. Any that's farther off didn't spoil the difference.
   least = max(0.01 * @floor.grain, 100.0 * @floor.rounding)
   most = max(1e3 * max(@floor.grain, @slopes.roughness(j)), 1e5 * @floor.rounding)
+
+  // Until the steps are this long, a corner that's a hair away has a jump that's still growing.
+  beyond_hair = 100.0 * @hair(j)
 
   // Close bounds must still leave room for a few steps to compare.
   latest_start = longest / rung_factor.powi(3)
@@ -145,13 +199,14 @@ fn Site.step_across(self, j: Int, residual: fn([F64], Int) -> F64) -> F64? {
         drift_to_beat = max(drift, target_drift)
       } else if best is not none and drift >= max_drift {
         break
-      } else if step > @slopes.spacings[j].step and is_curvature(before, found.jump) {
+      } else if step > max(@slopes.spacings[j].step, beyond_hair)
+          and is_curvature(before, found.jump) {
         break
       }
     }
 
     enough = if best is none { most } else { @ample_change() }
-    if found.change > enough { break }
+    if found.change > max(enough, rung_factor * beyond_hair * @slopes.norms[j]) { break }
     last_jump = found.jump
 
     // Hurry past steps that have next to no effect.

@@ -30,7 +30,7 @@ pub fn measure(
   task = Problem.new(observation_count, parameters, options, derivatives)
   errors = errors_of(verdicts)
   here = Descent.new(task, parameters, residual, gradient)
-  sides = corners.sides_at(task, here.point, here.linear, residual).map(side => side.slopes)
+  sides = corners.sides_near(task, here.point, here.linear, residual).map(side => side.slopes)
   shape = Shape.of(task, here.point, sides)
 
   // One side's errors with another's correlations could look more precise than both.

@@ -77,7 +77,7 @@ pub fn Survey.new(
 
   task = Problem.new(observation_count, parameters, options, derivatives)
   here = Descent.new(task, parameters, residual, gradient)
-  sides = corners.sides_at(task, here.point, here.linear, residual)
+  sides = corners.sides_near(task, here.point, here.linear, residual)
   var rank = 0, rounding = 0.0
   for side in sides {
     rank = max(rank, uncertainty.separate(task, side.slopes).rank)

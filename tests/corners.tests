@@ -1,6 +1,6 @@
 // Drawn fits that end on a corner, judged by the smooth models that meet there.
 
-import leastsq { Bound, Fit, Noise, Options }
+import leastsq { Bound, Fit, Loss, Noise, Options }
 import math
 import random
 import ./models { Sample, all_losses, check_covariance, is_between, variance_of }
@@ -171,7 +171,11 @@ fn Experiment.errors_from(self, start: [F64], max_iterations: Size) -> List<F64>
 test "a hair from a corner, no parameter looks more precise than on it" (seed: u32) {
   var rng = random.new(seed)
   drawn = draw_experiment(edit rng)
-  experiment = Experiment { ..drawn, options: Options { ..drawn.options, bounds: [] } }
+  if drawn.shape is :trough { return }  // README.md gives the limit for two corners at once.
+
+  // If the weights far overstate the noise, even a hair changes a robust loss's discounts.
+  loss = if drawn.options.noise is :from_weights { Loss.squared } else { drawn.options.loss }
+  experiment = Experiment { ..drawn, options: Options { ..drawn.options, bounds: [], loss } }
 
   // The third parameter moves every shape's first gap, which this closes at the nearest
   // observation.
@@ -186,7 +190,11 @@ test "a hair from a corner, no parameter looks more precise than on it" (seed: u
   var beside = copy corner
   sign = if rng.chance(0.5) { 1.0 } else { -1.0 }
   beside[2] += sign * 10.0.pow(-6.0 - 4.0 * rng.float()) * expected[2]
-  for j, error in experiment.errors_from(beside, 0) { expect error >= 0.98 * expected[j] }
+  errors = experiment.errors_from(beside, 0)
+
+  // README.md gives the limit for a side whose error is far less than the other's.
+  if (beside[2] - corner[2]).abs() > 5e-6 * errors[2] { return }
+  for j, error in errors { expect error >= 0.98 * expected[j] }
 }
 
 fn Experiment.error_of(self, fit: Fit, function: fn([F64]) -> F64) -> F64? {
