@@ -3,14 +3,18 @@
 // A refit sees no slope there, so it converges even if the data now want the effect back.
 
 import ./differences { longest_step }
-import ./linear { Linear }
-import ./problem { Point, Problem }
+import ./linear { Linear, error_margin }
+import ./problem { Point }
 import ./qr
+import ./survey { Survey }
 
 // These are shares of the noise. A woken parameter changes the residuals by between the two, which
 // gives it a slope and leaves the refit in its valley.
 const least_share = 1e-3
 const most_share = 0.1
+
+// A difference with more error than this may have found its slope beyond the end of a dead zone.
+const rough_error = 1e-3
 
 // The ratio of one probe's distance to the last.
 const rung_factor = 100.0
@@ -18,44 +22,45 @@ const rung_factor = 100.0
 // Enough to cross all the floats, and then to bisect them.
 const max_probes = 2500
 
+// On exact data, this keeps the least change that counts well clear of rounding.
+fn noise_of(fitted: Survey) -> F64 {
+  max(fitted.margin?.noise else 0.0, error_margin * fitted.rounding / least_share)
+}
+
 // Says whether a refit could follow the parameter's slope in the direction of `sign`. Few need a
 // call of the model to show that.
 fn is_awake(
-  problem: Problem,
+  fitted: Survey,
   point: Point,
   slopes: Linear,
   j: Int,
   sign: F64,
-  noise: F64,
   residual: fn([F64], Int) -> F64,
 ) -> Bool {
   if not linear.is_informative(slopes.relative_errors[j]) { return false }
 
-  (value, norm) = (point.parameters[j], slopes.norms[j])
-
-  // A rough difference may have found its slope beyond the end of a dead zone.
-  is_local = slopes.roughness(j) < least_share * noise
+  (value, norm, noise) = (point.parameters[j], slopes.norms[j], noise_of(fitted))
+  is_local = slopes.relative_errors[j] < rough_error
   if is_local and value.abs() * norm >= most_share * noise { return true }
 
   step = sign * least_share * noise / norm
-  secant = differences.secant(problem, point, j, step, residual) else return false
+  secant = differences.secant(fitted.problem, point, j, step, residual) else return false
   0.5 * norm <= qr.norm(secant.slopes) <= 2.0 * norm
 }
 
 // Moves a dormant parameter in the direction of `sign`, until it begins to have an effect. Returns
 // none if it isn't dormant, or never does.
 pub fn wake(
-  problem: Problem,
+  fitted: Survey,
   point: Point,
   slopes: Linear,
   j: Int,
   sign: F64,
-  noise: F64,
   residual: fn([F64], Int) -> F64,
 ) -> List<F64>? {
-  start = point.parameters[j]
+  (problem, start, noise) = (fitted.problem, point.parameters[j], noise_of(fitted))
   if problem.bounds[j].room(start, sign) == 0.0 { return none }
-  if is_awake(problem, point, slopes, j, sign, noise, residual) { return none }
+  if is_awake(fitted, point, slopes, j, sign, residual) { return none }
 
   var quiet = start, loud: F64? = none, woken: List<F64>? = none
 

@@ -274,7 +274,7 @@ fn Retry.guess(
   match self {
     :thrown(sign) => thrown(fitted, goal.parameter, parameters, sign)
     :woken(j, sign) =>
-      dormant.wake(fitted.problem, refit.point, try refit.slopes, j, sign, goal.noise, residual)
+      dormant.wake(fitted, refit.point, try refit.slopes, j, sign, residual)
     :slid(sign) => if refit.has_merged(fitted) {
       slid(fitted, goal.parameter, parameters, sign)
     } else {

@@ -2,6 +2,7 @@
 // effect to speak of, though the data may want it back when another one moves.
 
 import leastsq { End, Interval, Options }
+import math
 import random
 import ./models { Sample, agree, decay, decay_gradient, measured, samples }
 
@@ -35,6 +36,20 @@ test "it does so with supplied derivatives too" {
     fit.interval_with_derivatives(1, points, on_baseline, on_baseline_gradient, Options {}),
     [0.3824, 0.4493],
   )
+}
+
+test "exact data don't make a parameter seem dormant, and its interval slow" {
+  var rng = random.new(1)
+  truth = List.filled_by(12, _ => 0.2 * rng.normal())
+  rows = List.filled_by(40, _ => truth.map(_ => rng.normal()))
+  fit = leastsq.fit(rows, truth, (p, row) => math.dot(p, row).tanh() - math.dot(truth, row).tanh())
+  var calls = 0
+  _ = fit.interval(0, rows, (p, row) => {
+    calls += 1
+    math.dot(p, row).tanh() - math.dot(truth, row).tanh()
+  }, Options {})
+
+  expect calls / rows.size < 6000
 }
 
 table Form    | start: F64 {
