@@ -145,3 +145,14 @@ test "however a baseline is kept positive, an end is where the profile has it" (
     :unavailable(_) => panic("a rate is determined")
   }
 }
+
+test "a value that a vanished baseline leaves open isn't called exact" {
+  points = measured([9.9, 6.6, 4.6, 2.7, 2.1, 1.3, 0.9, 0.5])
+  fit = leastsq.fit(points, [10.0, 0.4, each(-30.0, -1e4, -1e10)], on_baseline)
+  expect fit.derive(p => p[2].exp(), points, on_baseline, Options {}).uncertainty == :undetectable
+  late =
+    fit.derive(p => on_baseline(p, Sample { x: 100.0, y: 0.0 }), points, on_baseline, Options {})
+  expect late.uncertainty == :undetectable
+  expect fit.derive(_ => 5.0, points, on_baseline, Options {}).uncertainty == :standard_error(0.0)
+  expect fit.derive(p => p[0] / p[1], points, on_baseline, Options {}).interval is not none
+}
