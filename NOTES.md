@@ -127,7 +127,8 @@
 - If the model isn't finite at a bound itself, an end that gets that far is unknown. A step may pass
   over a narrow gap where it isn't finite.
 - A derived value is also flagged if it has no slope along a direction that the data miss, but
-  changes when the flagged parameters move that way by up to half their size, as c² does at 0.
+  changes when the flagged parameters move that way by up to half their size, as c² does at 0. So
+  is one that changes by over its error when an undetectable parameter is woken, as exp(c) does.
 - A derived interval too large for a float makes its value undetectable.
 - A function with a corner of its own at the fit gets its worse side's error. One with a cusp or a
   jump there is refused, unless the jump is small enough to pass for its rounding.

@@ -283,8 +283,8 @@ Each request first measures the model's derivatives again, which costs about one
   most 180 MB. An end that runs out of range costs far more: about 60,000 passes over the
   observations, or 0.06 s for a plate of nine.
 - `derive` calls your function about 100 times for each parameter, and a few hundred for one that it
-  ignores or rounds. If any parameter is flagged, it also makes up to eight refits. For those two
-  fits, it took 0.4 s and 2.6 s.
+  ignores or rounds. If any parameter is flagged, it also makes up to eight refits, and a few dozen
+  passes for each that's undetectable. For those two fits, it took 0.4 s and 2.6 s.
 - `covariance` makes no more calls of the model, and adds O(n³) time. At those two sizes, and on a
   corner with 400 parameters, it took about as long in all as `derive`.
 

@@ -273,8 +273,7 @@ fn Retry.guess(
   parameters = refit.point.parameters
   match self {
     :thrown(sign) => thrown(fitted, goal.parameter, parameters, sign)
-    :woken(j, sign) =>
-      dormant.wake(fitted, refit.point, try refit.slopes, j, sign, residual)
+    :woken(j, sign) => dormant.wake(fitted, refit.point, try refit.slopes, j, sign, residual)
     :slid(sign) => if refit.has_merged(fitted) {
       slid(fitted, goal.parameter, parameters, sign)
     } else {
