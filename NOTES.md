@@ -1,13 +1,11 @@
 # Notes
 
 ## Open questions about the spec
-- **On a corner, may the covariance matrix's diagonal be above the squared standard errors?** The
-  ticket asks for the squares. But usually no matrix with that diagonal gives every weighted sum at
-  least the variance that each side does. Rule 6 is read as asking for that, so the diagonal gives
-  way. If it's enough never to look more precise than the better side, the diagonal could be exact.
-- **Should a fit with a flagged parameter get part of a matrix?** The ticket asks for a row for each
-  parameter, and rules 4 and 9 allow no number in that one. A filter can't use a matrix with gaps,
-  so asking fails, and names the parameter.
+- **Should a hair from a corner count with supplied derivatives too?** The ticket doesn't say. A
+  gradient is believed, and gives one side even on the corner itself, so rule 6 only covers `fit`.
+- **Should a partly flat function be refused?** With b just above 1, `a + min(b, 1)` gets a's error,
+  though b may move it too. That error isn't 0, so it stays, as a prediction beside a breakpoint
+  does.
 
 ## Rules that must always hold
 1. My fit is never worse than my starting guess, by the loss that I chose.
@@ -28,16 +26,18 @@
    noisy data leave uncertain is never called exact.
 10. A fit without supplied derivatives never says that it converged on or beside a corner when a
     small move off it, within my bounds, clearly lowers the loss.
-11. The covariance matrix is exactly symmetric, and gives no weighted sum of my parameters a negative
-    variance, beyond rounding.
-12. Asking for that matrix always ends, and never calls my model or my derivatives outside my bounds.
+11. The covariance matrix is exactly symmetric, and gives no weighted sum of my parameters a
+    negative variance, beyond rounding.
+12. Asking for that matrix always ends, and never calls my model or my derivatives outside my
+    bounds.
 
 ## Other rules
 - The loss is the plain sum over observations, with no factor of 1/2. A robust loss is applied to
   sqrt(weight) * residual.
 - When no step helps, the stop is `:precision_limit` if no parameter alone promises more than a
   millionth of the loss plus rounding, and the shortest trial that promised more than rounding was
-  finite. Otherwise it's `:stalled`. Under a robust loss, an outlier counts only as much as it pulls.
+  finite. Otherwise it's `:stalled`. Under a robust loss, an outlier counts only as much as it
+  pulls.
 - Rounding is what changing every parameter by 16 epsilons would do to all the residuals together.
   So one huge parameter, or a robust scale below the residuals' last digit, can stop a fit at
   `:precision_limit` while there's still something to gain.
@@ -141,8 +141,8 @@
   it would have if the others were fixed.
 - The covariance matrix takes its variances from the fit's standard errors, and its correlations
   from derivatives that are measured again. If those flag a parameter that the fit didn't, as a
-  noisy model's may, asking fails. If they're accurate and an error differs by over 2%, they've found
-  another side of a corner. The matrix is then theirs, with no variance below the fit's.
+  noisy model's may, asking fails. If they're accurate and an error differs by over 2%, they've
+  found another side of a corner. The matrix is then theirs, with no variance below the fit's.
 - On a corner, of the matrices that give no weighted sum less variance than either side does, it's
   the one with the least total variance, with each parameter in units of its standard error.
 - A standard error of exactly 0, which only a perfect fit has, gives a row and a column of 0.

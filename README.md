@@ -36,8 +36,9 @@ outlier, and a sensor calibration that gets a warning. Build it with
 
 ## Calls
 - `fit(observations, start, residual, options)` estimates derivatives by finite differences. It
-  finds its own step for each parameter, so they can be in any units. Only a start that's over
-  about 1e19 times too small can look undetectable, and a start of 0 counts as 1 for that.
+  finds its own step for each parameter, so they can be in any units (but see Other limits). Only a
+  start that's over about 1e19 times too small can look undetectable, and a start of 0 counts as 1
+  for that.
 - `fit_with_derivatives(observations, start, residual, gradient, options)` takes yours.
   `gradient(p, observation, edit slopes)` sets `slopes[j]` to the residual's derivative by `p[j]`.
 
@@ -61,6 +62,14 @@ With timestamps near 1.8e9, fit `p[0] + p[1] * (t - 1.8e9)`, and not `p[0] + p[1
 loss.** On six readings a second apart, the uncentered line's parameters are inseparable, and it
 ends at a loss of 69.24. The centered one reaches 0.0377. So check `fit.undetermined()` as well as
 `fit.stop`.
+
+### Other limits
+- **Begin near your data's scale.** Though parameters can be in any units, Michaelis-Menten on
+  picomolar doses from [1, 1] ends flagged, far from the least loss.
+- **A model that saturates can be slow.** A clamped one can take minutes with a hundred parameters.
+- **A squared parameter can stall at 0.** To keep a value positive, a bound is better.
+- **A huge weight doesn't pin a point.** At about 1e20 times the others, it hides them.
+- **All-or-nothing data can give an error that's far too small.** Ask for the `interval` too.
 
 ## The result
 A `Fit` has `parameters`, `uncertainties`, `is_at_bound`, `loss`, `start_loss`, `iterations` and
@@ -152,7 +161,8 @@ had none. A last argument sets the level, which is 0.95 by default. `interval_wi
 
 They fail with a `RequestError` if the level isn't strictly between 0 and 1, if the fit hasn't
 converged, if the limit below overflows, or if the function's value or slopes at the fit aren't
-finite. They fail with a `FitError` if a new fit couldn't start from this one's parameters.
+finite or usable. They fail with a `FitError` if a new fit couldn't start from this one's
+parameters.
 
 ### A parameter's interval
 The *profile* is the least loss with the parameter held at a value, and the others refitted within
@@ -172,9 +182,10 @@ or to 1e19 times the parameter's size (1e19 if that's below 1). Give bounds if t
 such values. The search is local, so it can miss a narrow hump or a separate valley.
 
 **A parameter that has lost its effect is woken before an end is found,** as c is in a baseline of
-`exp(c)` that has gone to 0. It's moved either way, as far as that same 1e19, and refitted from where
-its effect begins. An end can still come too early if that takes two parameters at once, as with the
-rate of a term whose amplitude is 0, or if the effect is only in a narrow range, as a lost peak's is.
+`exp(c)` that has gone to 0. It's moved either way, as far as that same 1e19, and refitted from
+where its effect begins. An end can still come too early if that takes two parameters at once, as
+with the rate of a term whose amplitude is 0, or if the effect is only in a narrow range, as a lost
+peak's is.
 
 If a refit that's in range beats the fit's loss by over 1% of the rise, you get `:better_fit`
 instead. A parameter with no standard error gets `:unavailable`, with the same reason.
@@ -259,7 +270,8 @@ rounding can swamp the variance of their best-known sum, so center your data, or
 **On a corner, the diagonal can be above the squared standard errors.** Each side has its own
 matrix, and `covariance` gives every weighted sum at least the variance of its worse side. That
 usually takes a wider diagonal. On drawn corners, the error that grew most typically grew by 2%, and
-by over 17% in one of 100. `covariance_with_derivatives` describes the side that your gradient gives.
+by over 17% in one of 100. `covariance_with_derivatives` describes the side that your gradient
+gives.
 
 ## Cost
 With m observations and n parameters, an iteration takes O(mn² + n³) time and O(mn) memory. It takes
@@ -268,20 +280,20 @@ passes over the observations, and more while they search for a step or check one
 million observations of a four-parameter curve took 1.4 s and 130 MB. 2,000 observations with 500
 parameters took 6 s, or 2 s with derivatives.
 
-A fit looks for a corner before it stops, and again for its errors. That costs nothing if its
+A fit looks for a corner before it stops, and again for its errors. That costs little if its
 differences are accurate. Otherwise it takes about a dozen passes for each derivative that's in
-doubt, one for each parameter at a bound, and 2n if any are inseparable. Its errors take two more for each
-parameter that's poorly determined, in case a corner is a hair away. A corner that's found takes at
-least 18n more. A threshold that ended on one with a million observations took 16 s and 180 MB. Many
-at once can be slow: a fit that ended on eight took about a million passes.
+doubt, one for each parameter at a bound, and 2n if any are inseparable. Its errors take two more
+for each parameter that's poorly determined, in case a corner is a hair away. A corner that's found
+takes at least 18n more. A threshold that ended on one with a million observations took 16 s and 180
+MB. Many at once can be slow: a fit that ended on eight took about a million passes.
 
 Each request first measures the model's derivatives again, which costs about one iteration.
-- An `interval` takes about 12 refits if the model is nearly linear, and a few dozen if it isn't.
-  An open end takes about 40, and an unknown one up to about 100. Most refits need only a few
-  iterations. An end is given up after 5,000 trials, of up to three refits each, and two more for each
-  parameter that's woken or if any have merged. For fits of the two sizes above, one interval took 10 s and 57 s, and at
-  most 180 MB. An end that runs out of range costs far more: about 60,000 passes over the
-  observations, or 0.06 s for a plate of nine.
+- An `interval` takes about 12 refits if the model is nearly linear, and a few dozen if it isn't. An
+  open end takes about 40, and an unknown one up to about 100. Most refits need only a few
+  iterations. An end is given up after 5,000 trials, of up to three refits each, and two more for
+  each parameter that's woken or if any have merged. For fits of the two sizes above, one interval
+  took 10 s and 57 s, and at most 180 MB. An end that runs out of range costs far more: about 60,000
+  passes over the observations, or 0.06 s for a plate of nine.
 - `derive` calls your function about 100 times for each parameter, and a few hundred for one that it
   ignores or rounds. If any parameter is flagged, it also makes up to eight refits, and a few dozen
   passes for each that's undetectable. For those two fits, it took 0.4 s and 2.6 s.
@@ -293,7 +305,7 @@ The proofs cover fits and requests, with or without derivatives, whatever your m
 function return. proved.stet states most of them, for Int observations. They have three limits:
 - They say nothing of the result of a call that panics.
 - They don't show that a fit is near a minimum, or that an error or an interval has the right size.
-  That's only tested, and REVIEWS.md has cases where it's wrong.
+  That's only tested, and the limits above are cases where it's wrong.
 - A rule marked † is proved of the inner step that decides it. That the step is given the right
   numbers, and that its answer reaches you unchanged, is only tested.
 
@@ -339,9 +351,9 @@ function return. proved.stet states most of them, for Int observations. They hav
 - An end that's `:at_bound` equals its bound.
 - The parameters of a `:better_fit` are finite and within their bounds. That they're better is only
   tested.
-- † An end is only `:found` after a refit has reached the limit, and was judged converged and in
-  range, and wasn't caught stopping on a slope between merged parameters, or if the rise is lost in
-  rounding. **That doesn't prove that the profile reaches the limit there,** since a refit can stop
+- † Unless the rise is lost in rounding, an end is only `:found` after a refit has reached the
+  limit, and was judged converged, in range and not out of precision. Those judgments are only
+  tested. **That doesn't prove that the profile reaches the limit there,** since a refit can stop
   short of the least loss.
 - † An end is only `:open` at least a million times q standard errors away, or at the largest float.
   That the profile stays under the limit on the way is only tested.
@@ -390,16 +402,16 @@ contains the fitted value and stays within the bounds.
 - Which parameters are inseparable. The thresholds in NOTES.md are tried from both sides.
 - The quantiles, against tables and a separate formula.
 - That an end is where the profile first reaches the limit. Drawn curves are judged by a plain
-  profile. On drawn thresholds, 3 of 1,940 ends came up to 3% of the rise early, since a lower valley
-  was missed. Of 413 intervals for drawn fits on a corner, one had an unknown end.
+  profile. On drawn thresholds, 3 of 1,940 ends came up to 3% of the rise early, since a lower
+  valley was missed. Of 413 intervals for drawn fits on a corner, one had an unknown end.
 - That a vanished baseline is woken. Of 100,000 ends for drawn decays, with seven ways to keep the
   baseline positive, none was found early, and 29 were unknown.
 - That an end is unknown when the search runs out of range. Drawn partial curves, in units from
   1e-100 to 1e100, are judged by a profile that can't overflow. About one in 13,000 has an end found
   too early, because a refit made the curve a step and missed a lower valley.
 - That an end is unknown when the search runs out of precision. Drawn peaks are judged by a profile
-  that loses no digits. Of 44,000 ends for their widths, 6,100 were unknown and none was found early.
-  Of 15,000 for their places, two were unknown, and one came 2% of the rise early.
+  that loses no digits. Of 44,000 ends for their widths, 6,100 were unknown and none was found
+  early. Of 15,000 for their places, two were unknown, and one came 2% of the rise early.
 - A derived value's slopes, error and flag. Drawn models with redundant parameters are judged by the
   same models without them. About one in 500 predictions from drawn fits on a corner is flagged
   needlessly. Those are at the corner itself, with inseparable parameters.

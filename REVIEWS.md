@@ -1,4 +1,6 @@
 # Reviews
+These are records of the code as it was. Bugs 1 to 4 and gap 4 have been fixed since, and the owner
+has settled the rest as limits.
 
 ## 2027-01-07, of aba4233
 **Tried,** through callers that aren't committed:
