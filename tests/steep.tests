@@ -2,9 +2,10 @@
 // error.
 
 import leastsq { Bound, Derived, Fit, Options, RequestError }
+import random
 import ./models {
-  Sample, agree, decay, decay_gradient, hill, hill_gradient, line, line_gradient, measured,
-  standard_errors,
+  Sample, agree, decay, decay_gradient, hill, hill_gradient, line, line_gradient, measured, samples,
+  standard_errors, variance_of,
 }
 
 table Model | start: [F64] {
@@ -125,4 +126,93 @@ test "with no bounds too, a flat value is refused, and a partly flat one isn't" 
   expect free.derive(p => (p[1] - 1.97714).powi(2)) fails RequestError.no_usable_slope(1)
   expect free.derive(p => max(p[1], 2.0)) fails RequestError.no_usable_slope(1)
   check(free.derive(p => p[0] + min(p[1], 1.97)), 3.027, 0.1205)
+}
+
+// Judges a value by the covariance matrix, and the gradient that it has on paper.
+fn Experiment.check_error(self, function: fn([F64]) -> F64, gradient: [F64]) {
+  matrix = @fit.covariance(@points, (p, s) => @model.residual(p, s), @options)
+  expect @derive(function).uncertainty is :standard_error(error)
+    and agree([error], [variance_of(matrix, gradient).sqrt()], 1e-3)
+}
+
+test "any steep plate's effective doses get their usual errors" (seed: u32) {
+  var rng = random.new(seed)
+  truth = [100.0, 3.0.pow(2.0 + 3.0 * rng.float()), 3.0 + 5.0 * rng.float()]
+  responses =
+    List.filled_by(8, i => hill(truth, Sample { x: 3.0.powi(i), y: 0.0 }) + 4.0 * rng.normal())
+  steep = plate(responses, rng.chance(0.5), least_steepness: [0.5, 0.3, 0.02][rng.below(3)])
+  if not steep.fit.stop.is_converged or not steep.fit.undetermined().is_empty() { return }
+
+  (odds, fitted) = ([4.0, 9.0, 99.0][rng.below(3)], steep.fit.parameters)
+  dose = dose_at(odds, fitted)
+  gradient = [0.0, dose / fitted[1], -dose * odds.ln() / fitted[2].powi(2)]
+  steep.check_error(p => dose_at(odds, p), gradient)
+}
+
+// A noisy line whose slope is free, or else ends on a bound at either side.
+fn draw_line(edit rng: random.Rng) -> Experiment {
+  noise = 10.0.pow(-1.0 - 2.0 * rng.float())
+  (slope, bound) =
+    [(1.0, Bound {}), (1.5, Bound { high: 1.0 }), (0.5, Bound { low: 1.0 })][rng.below(3)]
+  points = samples(8, x => slope * x + noise * rng.normal())
+  Experiment.new(:line, points, [Bound {}, bound], rng.chance(0.5))
+}
+
+// How many standard errors the line's slope has moved, counted away from its bound.
+fn Experiment.moved(self, p: [F64]) -> F64 {
+  error = @fit.standard_error(1) else panic("a line is determined")
+  (p[1] - @fit.parameters[1]) / if @options.bounds[1].high == 1.0 { -error } else { error }
+}
+
+type Curve = exponential | sinh | valley | cubic | sigmoid | pole | root_pole
+
+// Each is smooth, with a slope of 1 at 0, and leaves that line at about this width. The poles are
+// just over 1 away, and the nearer for a smaller width.
+fn Curve.at(self, t: F64, width: F64) -> F64 {
+  (u, pole) = (t / width, 1.0 + width.powi(4))
+  match self {
+    :exponential => width * u.exp()
+    :sinh => width * u.sinh()
+    :valley => width * (u + 1.0).cosh() / 1.0.sinh()
+    :cubic => t + width * u.powi(3)
+    :sigmoid => width * 30.0.exp() / (1.0 + (30.0 - u).exp())
+    :pole => pole * pole / (pole - t)
+    :root_pole => 2.0 * pole * (pole / (pole - t)).sqrt()
+  }
+}
+
+test "a smooth value gets its usual error, however steeply it curves" (seed: u32) {
+  var rng = random.new(seed)
+  experiment = draw_line(edit rng)
+  (curve, width) = (Curve.all[rng.below(Curve.all.size)], 10.0.pow(-3.0 * rng.float()))
+  unit = 10.0.pow(20.0 * rng.float() - 10.0)
+  found = experiment.derive(p => unit * curve.at(experiment.moved(p), width))
+  expect found.uncertainty is :standard_error(error) and agree([error], [unit], 1e-3)
+}
+
+type Flat = bowl | cubic | dead_zone | step | stairs
+
+// Each is flat at 0, and has risen by at least 0.2 at 1, either way.
+fn Flat.at(self, t: F64, edge: F64) -> F64 {
+  match self {
+    :bowl => t * t
+    :cubic => t.powi(3)
+    :dead_zone => max(t.abs() - edge, 0.0)
+    :step => if t.abs() > edge { 1.0 } else { 0.0 }
+    :stairs => edge * (t / edge).round()
+  }
+}
+
+test "a faint slope doesn't make a flat or coarse value look precise" (seed: u32) {
+  var rng = random.new(seed)
+  experiment = draw_line(edit rng)
+  (flat, edge) = (Flat.all[rng.below(Flat.all.size)], 0.8 * 10.0.pow(-2.0 * rng.float()))
+  tilt = 10.0.pow(-7.0 - 5.0 * rng.float())
+
+  // Before a jump, the faint part may itself curve.
+  width = if flat is :step | :stairs and rng.chance(0.5) { 0.3 } else { 1e3 }
+  expect experiment.derive(p => {
+    t = experiment.moved(p)
+    flat.at(t, edge) + tilt * Curve.sinh.at(t, width)
+  }) fails RequestError.no_usable_slope(1)
 }
