@@ -30,6 +30,8 @@
     negative variance, beyond rounding.
 12. Asking for that matrix always ends, and never calls my model or my derivatives outside my
     bounds.
+13. A smooth value with a real slope, which my data determine, gets its error even if a parameter is
+    on its bound.
 
 ## Other rules
 - The loss is the plain sum over observations, with no factor of 1/2. A robust loss is applied to
@@ -136,9 +138,12 @@
   error, by over 1e-5 of its own. Its slopes are taken across many jumps, and it's refused if they
   could be off by a tenth of its error. A lone jump of that size is refused too.
 - A function is refused as flat if moving a parameter by its standard error, whichever way, changes
-  it 1,000 times as much as all its slopes say. With no slope, any change beyond its last digits is
-  enough, and a smaller one becomes its error. An inseparable parameter is moved by the error that
-  it would have if the others were fixed.
+  it over 1,000 times as much as all its slopes say, unless it's a steep curve. With no slope, any
+  change beyond its last digits is enough, and a smaller one becomes its error. An inseparable
+  parameter is moved by the error that it would have if the others were fixed.
+- A steep curve follows its slopes for at least 1/2,000 of that move, as far as the bounds allow it.
+  It then leaves them with no kink, and has no jump before it's 500 times as far off as they say. A
+  pole isn't a jump.
 - The covariance matrix takes its variances from the fit's standard errors, and its correlations
   from derivatives that are measured again. If those flag a parameter that the fit didn't, as a
   noisy model's may, asking fails. If they're accurate and an error differs by over 2%, they've

@@ -221,6 +221,11 @@ Fixed parameters count as exact. A value that changes along a direction that the
 or separate is flagged, and gets no error. One that only uses a combination that they determine gets
 an error, even if its parameters are flagged. On a corner, the worse side decides.
 
+**A smooth value with a real slope gets its usual error,** whether or not a parameter is on its
+bound, and however steeply it curves farther off. The error only describes that slope, so a steep
+value may move much more than it says. A slope is real if it holds for about 1/2,000 of a standard
+error. So a parabola counts as flat if the fit is within about half that of its vertex.
+
 **If moving a parameter by its standard error, within its bounds, changes your value, it never gets
 an error of 0.** A function that rounds, or stops iterating early, gets about the unrounded one's
 error. One that's too coarse for that, or is flat at the fit and changes nearby, fails with
@@ -295,8 +300,9 @@ Each request first measures the model's derivatives again, which costs about one
   took 10 s and 57 s, and at most 180 MB. An end that runs out of range costs far more: about 60,000
   passes over the observations, or 0.06 s for a plate of nine.
 - `derive` calls your function about 100 times for each parameter, and a few hundred for one that it
-  ignores or rounds. If any parameter is flagged, it also makes up to eight refits, and a few dozen
-  passes for each that's undetectable. For those two fits, it took 0.4 s and 2.6 s.
+  ignores, rounds or curves steeply with. If any parameter is flagged, it also makes up to eight
+  refits, and a few dozen passes for each that's undetectable. For those two fits, it took 0.4 s and
+  2.6 s.
 - `covariance` makes no more calls of the model, and adds O(n³) time. At those two sizes, and on a
   corner with 400 parameters, it took about as long in all as `derive`.
 
@@ -415,6 +421,9 @@ contains the fitted value and stays within the bounds.
 - A derived value's slopes, error and flag. Drawn models with redundant parameters are judged by the
   same models without them. About one in 500 predictions from drawn fits on a corner is flagged
   needlessly. Those are at the corner itself, with inseparable parameters.
+- That a steep value gets its usual error, on a bound or off it. All of 100,000 drawn curves did,
+  and so did the effective doses of drawn steep plates. Of 100,000 flat or coarse values with a
+  faint slope added, all were refused.
 - That a rounded or bisected value gets within 10% of the unrounded one's error, or none. All of
   200,000 drawn values did.
 - A covariance matrix's entries, against a plain version for every loss and kind of noise, and the

@@ -1,6 +1,7 @@
 // A function of the parameters, and its standard error by the linear approximation.
 
 import math
+import ./curves
 import ./gradients { Slope }
 import ./linear { Linear, error_margin }
 import ./qr { Pivoted }
@@ -16,7 +17,7 @@ const fine_share = 1e-5
 // A staircase is refused if its slopes' errors could add up to this share of its own.
 const blur_share = 0.1
 
-// A function is all but flat if it changes this many times as much as its slopes say.
+// A function that changes this many times as much as its slopes say is all but flat, or else steep.
 const flat_factor = 1e3
 
 pub data Derived {
@@ -92,8 +93,11 @@ fn vouch(
       if not changes.all(change => change <= last_digits) { fail RequestError.no_usable_slope(j) }
       vouched = max(vouched, changes.max() else 0.0)
     } else if changes.filter(change => change.is_finite()).min() is some(least) {
-      // Just one side won't do, since a steep curve such as exp(b) outruns its slope there too.
-      if least > max(flat_factor * expected, last_digits) { fail RequestError.no_usable_slope(j) }
+      // A function that keeps near its slopes on one side is at most partly flat.
+      outruns_slopes = least > max(flat_factor * expected, last_digits)
+      if outruns_slopes and not curves.is_curve(fitted, value, j, choices, function) {
+        fail RequestError.no_usable_slope(j)
+      }
     }
   }
 

@@ -127,9 +127,9 @@ pub fn changes_over_reach(
 }
 
 // How far a parameter moved within its bounds, and how that changed the value.
-data Probe { offset: F64 = 0.0, change: F64 = 0.0 }
+pub data Probe { offset: F64 = 0.0, change: F64 = 0.0 }
 
-fn probe(fitted: Survey, value: F64, j: Int, offset: F64, function: fn([F64]) -> F64) -> Probe {
+pub fn probe(fitted: Survey, value: F64, j: Int, offset: F64, function: fn([F64]) -> F64) -> Probe {
   here = fitted.point.parameters
   var wanted = copy here
   wanted[j] = (here[j] + offset).clamp(-F64.max_value(), F64.max_value())

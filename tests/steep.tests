@@ -74,6 +74,11 @@ const steep_responses = [5.0, -4.0, 2.0, 42.0, 96.0, 95.0, 93.0, 96.0]
 // The dose at which the response has these odds of the top, which are 9 for the EC90.
 fn dose_at(odds: F64, p: [F64]) -> F64 { p[1] * odds.pow(1.0 / p[2]) }
 
+fn dose_gradient(odds: F64, p: [F64]) -> [F64; 3] {
+  dose = dose_at(odds, p)
+  [0.0, dose / p[1], -dose * odds.ln() / p[2].powi(2)]
+}
+
 // Its slope ends on its bound of 0, with an error of 0.05255.
 fn level_line(is_exact: Bool) -> Experiment {
   points = measured([3.1, 2.8, 3.2, 2.7, 3.0, 2.8])
@@ -97,7 +102,19 @@ test "a plate whose steepness ends on its bound gives its EC90 an error" {
   check(steep.derive(p => dose_at(4.0, p)), 37.32, 13.56)
 }
 
-test "so does one that rises at a higher dose" {
+test "so does its EC10, which passes a pole if the steepness has no low bound" {
+  steep = plate(steep_responses, each(false, true), least_steepness: each(0.3, -F64.infinity()))
+  steep.check_error(p => dose_at(1.0 / 9.0, p), dose_gradient(1.0 / 9.0, steep.fit.parameters))
+}
+
+test "its EC90 gets about that error when it's rounded, unless that's too coarse" {
+  steep = plate(steep_responses, each(false, true))
+  found = steep.derive(p => (1000.0 * dose_at(9.0, p)).round() / 1000.0)
+  expect found.uncertainty is :standard_error(error) and agree([error], [23.84], 0.1)
+  expect steep.derive(p => (dose_at(9.0, p) / 10.0).round()) fails RequestError.no_usable_slope(_)
+}
+
+test "a steep plate that rises at a higher dose gives its EC90 an error too" {
   steep = plate([-4.0, 4.0, 0.0, -3.0, 51.0, 100.0, 95.0, 96.0], each(false, true))
   expect agree(steep.fit.parameters, [97.11, 79.39, 5.0], 5e-4)
   check(steep.derive(p => dose_at(9.0, p)), 123.2, 62.53)
@@ -119,6 +136,11 @@ test "a value that's flat at a bound is refused, and one with a slope or a const
   expect level.derive(p => max(0.0, p[1] - 0.01)) fails RequestError.no_usable_slope(1)
   check(level.derive(p => p[0] + 3.0 * p[1]), 2.933, 0.09352)
   check(level.derive(_ => 5.0), 5.0, 0.0)
+}
+
+test "an exponential that takes off late isn't taken for a kink" {
+  level = level_line(each(false, true))
+  check(level.derive(p => 1.0 + p[1] + (2e4 * (p[1] - 0.03)).exp()), 1.0, 0.05255)
 }
 
 test "with no bounds too, a flat value is refused, and a partly flat one isn't" {
@@ -143,10 +165,8 @@ test "any steep plate's effective doses get their usual errors" (seed: u32) {
   steep = plate(responses, rng.chance(0.5), least_steepness: [0.5, 0.3, 0.02][rng.below(3)])
   if not steep.fit.stop.is_converged or not steep.fit.undetermined().is_empty() { return }
 
-  (odds, fitted) = ([4.0, 9.0, 99.0][rng.below(3)], steep.fit.parameters)
-  dose = dose_at(odds, fitted)
-  gradient = [0.0, dose / fitted[1], -dose * odds.ln() / fitted[2].powi(2)]
-  steep.check_error(p => dose_at(odds, p), gradient)
+  odds = [4.0, 9.0, 99.0][rng.below(3)]
+  steep.check_error(p => dose_at(odds, p), dose_gradient(odds, steep.fit.parameters))
 }
 
 // A noisy line whose slope is free, or else ends on a bound at either side.
@@ -164,14 +184,15 @@ fn Experiment.moved(self, p: [F64]) -> F64 {
   (p[1] - @fit.parameters[1]) / if @options.bounds[1].high == 1.0 { -error } else { error }
 }
 
-type Curve = exponential | sinh | valley | cubic | sigmoid | pole | root_pole
+type Curve = exponential | late | sinh | valley | cubic | sigmoid | pole | root_pole
 
-// Each is smooth, with a slope of 1 at 0, and leaves that line at about this width. The poles are
-// just over 1 away, and the nearer for a smaller width.
+// Each is smooth, with a slope of 1 at 0, and leaves that line within about this width. The late
+// one only begins to at 0.6. The poles are just over 1 away, and the nearer for a smaller width.
 fn Curve.at(self, t: F64, width: F64) -> F64 {
   (u, pole) = (t / width, 1.0 + width.powi(4))
   match self {
     :exponential => width * u.exp()
+    :late => t + width * ((u - 0.6 / width).exp() - u * (-0.6 / width).exp())
     :sinh => width * u.sinh()
     :valley => width * (u + 1.0).cosh() / 1.0.sinh()
     :cubic => t + width * u.powi(3)
