@@ -13,6 +13,8 @@ fn on_baseline_gradient(p: [F64], s: Sample, edit slopes: [F64]) {
   slopes[2] = p[2].exp()
 }
 
+fn on_clamped_baseline(p: [F64], s: Sample) -> F64 { decay(p, s) + max(p[2], 0.0) }
+
 fn check_found(interval: Interval, expected: [F64]) {
   expect interval is :between(End { kind: :found, value: low }, End { kind: :found, value: high })
     and agree([low, high], expected, 5e-4)
@@ -25,6 +27,12 @@ test "a baseline that has vanished comes back where it lowers the profile" {
   expect fit.stop.is_converged and fit.uncertainties[2] == :undetectable
   check_found(fit.interval(1, points, on_baseline, Options {}), [0.3608, 0.4359])
   check_found(fit.interval(0, points, on_baseline, Options {}), [9.383, 10.19])
+}
+
+test "so does one that's clamped at 0" {
+  points = measured([9.9, 6.6, 4.6, 3.3, 2.0, 1.4, 1.2, 0.5])
+  fit = leastsq.fit(points, [10.0, 0.5, -1.0], on_clamped_baseline)
+  check_found(fit.interval(1, points, on_clamped_baseline, Options {}), [0.3608, 0.4359])
 }
 
 test "it does so with supplied derivatives too" {
