@@ -110,6 +110,9 @@
 - A refit gets the fit's `max_iterations`, and a tighter tolerance if an end needs one. One that
   stalls with only rounding left to gain counts as converged. One whose steps aren't finite stalls
   without trying short moves, unless it may be on a corner.
+- A parameter isn't woken just because a refit ends on a corner that it moves. If the fit detected
+  it, it's awake in each direction where a short move has between half and twice the effect that its
+  slope says.
 - A parameter that's woken for an end is moved until it changes the residuals by between 0.1% and
   10% of the noise. If the refit from there beats the fit, that's reported as a better fit.
 - A refit isn't reported as a better fit if rounding could explain its gain. That only matters for

@@ -66,7 +66,8 @@ ends at a loss of 69.24. The centered one reaches 0.0377. So check `fit.undeterm
 ### Other limits
 - **Begin near your data's scale.** Though parameters can be in any units, Michaelis-Menten on
   picomolar doses from [1, 1] ends flagged, far from the least loss.
-- **A model that saturates can be slow.** A clamped one can take minutes with a hundred parameters.
+- **A model that saturates can be slow.** A clamped one can take minutes with a hundred parameters,
+  and its intervals are slow too (see Cost).
 - **A squared parameter can stall at 0.** To keep a value positive, a bound is better.
 - **A huge weight doesn't pin a point.** At about 1e20 times the others, it hides them.
 - **All-or-nothing data can give an error that's far too small.** Ask for the `interval` too.
@@ -299,6 +300,9 @@ Each request first measures the model's derivatives again, which costs about one
   each parameter that's woken or if any have merged. For fits of the two sizes above, one interval
   took 10 s and 57 s, and at most 180 MB. An end that runs out of range costs far more: about 60,000
   passes over the observations, or 0.06 s for a plate of nine.
+- Refits that end on a corner are slow, though a corner alone doesn't get a parameter woken. For a
+  clamped sensor with 20 readings for each input, an interval took up to 0.3 s with 10 inputs and
+  2.5 s with 15. With 30, it can take over a minute.
 - `derive` calls your function about 100 times for each parameter, and a few hundred for one that it
   ignores, rounds or curves steeply with. If any parameter is flagged, it also makes up to eight
   refits, and a few dozen passes for each that's undetectable. For those two fits, it took 0.4 s and
@@ -412,6 +416,7 @@ contains the fitted value and stays within the bounds.
   valley was missed. Of 413 intervals for drawn fits on a corner, one had an unknown end.
 - That a vanished baseline is woken. Of 100,000 ends for drawn decays, with seven ways to keep the
   baseline positive, none was found early, and 29 were unknown.
+- That a corner doesn't make a sensor's gains seem dormant. The tests count its intervals' passes.
 - That an end is unknown when the search runs out of range. Drawn partial curves, in units from
   1e-100 to 1e100, are judged by a profile that can't overflow. About one in 13,000 has an end found
   too early, because a refit made the curve a step and missed a lower valley.

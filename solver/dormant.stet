@@ -37,7 +37,10 @@ fn is_awake(
   sign: F64,
   residual: fn([F64], Int) -> F64,
 ) -> Bool {
-  if not linear.is_informative(slopes.relative_errors[j]) { return false }
+  // On a corner, a parameter has no one slope, but a refit tries each side. So unless the fit saw
+  // no effect either, the probe below decides.
+  has_slope = linear.is_informative(slopes.relative_errors[j])
+  if not has_slope and fitted.verdicts[j] is :undetectable { return false }
 
   (value, norm, noise) = (point.parameters[j], slopes.norms[j], noise_of(fitted))
   is_local = slopes.relative_errors[j] < rough_error
