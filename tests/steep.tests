@@ -63,9 +63,14 @@ fn Experiment.derive(self, function: fn([F64]) -> F64) -> Derived {
   )
 }
 
-fn plate(responses: [F64], is_exact: Bool, least_steepness: F64 = 0.3) -> Experiment {
+fn plate(
+  responses: [F64],
+  is_exact: Bool,
+  least_steepness: F64 = 0.3,
+  most_steepness: F64 = 5.0,
+) -> Experiment {
   wells = measured(responses).map(s => Sample { ..s, x: 3.0.pow(s.x) })
-  bounds = [Bound {}, Bound { low: 0.0 }, Bound { low: least_steepness, high: 5.0 }]
+  bounds = [Bound {}, Bound { low: 0.0 }, Bound { low: least_steepness, high: most_steepness }]
   Experiment.new(:plate, wells, bounds, is_exact)
 }
 
@@ -148,6 +153,18 @@ test "with no bounds too, a flat value is refused, and a partly flat one isn't" 
   expect free.derive(p => (p[1] - 1.97714).powi(2)) fails RequestError.no_usable_slope(1)
   expect free.derive(p => max(p[1], 2.0)) fails RequestError.no_usable_slope(1)
   check(free.derive(p => p[0] + min(p[1], 1.97)), 3.027, 0.1205)
+}
+
+test "a value that depends on an undetectable steepness gets no error" {
+  responses = each(
+    [-3.0, -5.0, 1.0, -4.0, 51.0, 105.0, 100.0, 107.0],
+    [6.6, 10.1, -2.7, -6.6, -4.6, 87.8, 99.8, 103.9],
+  )
+
+  sheer = plate(responses, false, least_steepness: -F64.infinity(), most_steepness: 20.0)
+  expect sheer.fit.uncertainties[2] == :undetectable
+  expect sheer.derive(p => p[0] / p[2]).uncertainty == :undetectable
+  expect sheer.derive(p => 10.0.pow(-3.0 * p[2])).uncertainty == :undetectable
 }
 
 // Judges a value by the covariance matrix, and the gradient that it has on paper.
