@@ -174,16 +174,39 @@ fn Experiment.check_error(self, function: fn([F64]) -> F64, gradient: [F64]) {
     and agree([error], [variance_of(matrix, gradient).sqrt()], 1e-3)
 }
 
+fn draw_responses(edit rng: random.Rng) -> List<F64> {
+  truth = [100.0, 3.0.pow(2.0 + 3.0 * rng.float()), 3.0 + 5.0 * rng.float()]
+  List.filled_by(8, i => hill(truth, Sample { x: 3.0.powi(i), y: 0.0 }) + 4.0 * rng.normal())
+}
+
 test "any steep plate's effective doses get their usual errors" (seed: u32) {
   var rng = random.new(seed)
-  truth = [100.0, 3.0.pow(2.0 + 3.0 * rng.float()), 3.0 + 5.0 * rng.float()]
-  responses =
-    List.filled_by(8, i => hill(truth, Sample { x: 3.0.powi(i), y: 0.0 }) + 4.0 * rng.normal())
+  responses = draw_responses(edit rng)
   steep = plate(responses, rng.chance(0.5), least_steepness: [0.5, 0.3, 0.02][rng.below(3)])
   if not steep.fit.stop.is_converged or not steep.fit.undetermined().is_empty() { return }
 
   odds = [4.0, 9.0, 99.0][rng.below(3)]
   steep.check_error(p => dose_at(odds, p), dose_gradient(odds, steep.fit.parameters))
+}
+
+test "a value is never surer than the steepness that it depends on" (seed: u32) {
+  var rng = random.new(seed)
+  responses = draw_responses(edit rng)
+  (least, most) = ([0.3, -F64.infinity()][rng.below(2)], [20.0, F64.infinity()][rng.below(2)])
+  sheer = plate(responses, false, least, most)
+  (top, steepness) = (sheer.fit.parameters[0], sheer.fit.parameters[2])
+  top_error = sheer.fit.standard_error(0) else return
+  for power in [1, 2, 8] {
+    found = sheer.derive(p => p[0] / p[2].powi(power)) catch _ { continue }
+    :standard_error(error) = found.uncertainty else continue
+
+    // The top can make up for no more of the steepness's error than its own. A steepness that's
+    // only just inseparable may leave the value an error, but a huge one.
+    expect error / found.value >= match sheer.fit.standard_error(2) {
+      some(own) => 0.9 * F64(power) * own / steepness - top_error / top
+      none => 1000.0
+    }
+  }
 }
 
 // A noisy line whose slope is free, or else ends on a bound at either side.
