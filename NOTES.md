@@ -135,6 +135,8 @@
   changes when the flagged parameters move that way by up to half their size, as c² does at 0. So
   is one that changes by over its error when an undetectable parameter is woken, as exp(c) does.
 - A derived interval too large for a float makes its value undetectable.
+- On a corner, a function's slopes are taken by steps that are long enough to cross it. If those
+  show no slope on either side, the shortest steps decide.
 - A function with a corner of its own at the fit gets its worse side's error. One with a cusp or a
   jump there is refused, unless the jump is small enough to pass for its rounding.
 - A function counts as rounded if it's flat at the fit, and then jumps within a parameter's standard

@@ -71,6 +71,8 @@ ends at a loss of 69.24. The centered one reaches 0.0377. So check `fit.undeterm
 - **A squared parameter can stall at 0.** To keep a value positive, a bound is better.
 - **A huge weight doesn't pin a point.** At about 1e20 times the others, it hides them.
 - **All-or-nothing data can give an error that's far too small.** Ask for the `interval` too.
+- **A parameter that the data barely see may be flagged instead of getting a huge error,** and so
+  may the values that depend on it. That takes an error over about 100,000 times its own size.
 
 ## The result
 A `Fit` has `parameters`, `uncertainties`, `is_at_bound`, `loss`, `start_loss`, `iterations` and
@@ -429,6 +431,8 @@ contains the fitted value and stays within the bounds.
 - That a steep value gets its usual error, on a bound or off it. All of 100,000 drawn curves did,
   and so did the effective doses of drawn steep plates. Of 100,000 flat or coarse values with a
   faint slope added, all were refused.
+- That a value looks no surer than a parameter that it depends on, on plates whose steepness the
+  data barely see.
 - That a rounded or bisected value gets within 10% of the unrounded one's error, or none. All of
   200,000 drawn values did.
 - A covariance matrix's entries, against a plain version for every loss and kind of noise, and the

@@ -56,24 +56,27 @@ fn one_sided(
   if bound.is_fixed() { return [Slope {}] }
 
   fine = resolution(fitted, j)
-  var slopes = List<Slope>()
+  var slopes = List<Slope>(), beyond = List<Slope>()
   for sign in [1.0, -1.0] {
     // A side that a bound all but shuts out doesn't count.
     if bound.room(center, sign) < min(fine, bound.room(center, -sign)) { continue }
 
-    var secants = ladder(fitted, j, sign, value, function)
+    secants = ladder(fitted, j, sign, value, function)
     if diverges(secants, nearby_change) { fail RequestError.slope_not_finite(j) }
+
+    slopes.push(best_estimate(secants, fine) else continue)
 
     // A fit that counts as on a corner may be a hair to one side, so short steps wouldn't cross it.
     if fitted.sides.any(side => side.shift[j] != 0.0) {
-      secants.truncate(max(secants.count(found => found.offset.abs() >= fine), window_size))
+      long_count = max(secants.count(found => found.offset.abs() >= fine), window_size)
+      beyond.push(best_estimate(secants.first_items(long_count), fine) else continue)
     }
-
-    slopes.push(best_estimate(secants, fine) else continue)
   }
 
   if slopes.is_empty() { fail RequestError.slope_not_finite(j) }
-  slopes
+
+  // But if the data barely see the parameter, long steps can pass over all that the function does.
+  if beyond.any(slope => slope.is_clear()) { beyond } else { slopes }
 }
 
 // The function's gradients on a side of the model, given each parameter's one-sided slopes. There

@@ -158,7 +158,7 @@ test "with no bounds too, a flat value is refused, and a partly flat one isn't" 
 test "a value that depends on an undetectable steepness gets no error" {
   responses = each(
     [-3.0, -5.0, 1.0, -4.0, 51.0, 105.0, 100.0, 107.0],
-    [6.6, 10.1, -2.7, -6.6, -4.6, 87.8, 99.8, 103.9],
+    [-4.0, -1.0, 4.0, 24.0, 100.0, 99.0, 99.0, 100.0],
   )
 
   sheer = plate(responses, false, least_steepness: -F64.infinity(), most_steepness: 20.0)
