@@ -1,11 +1,11 @@
 # Notes
 
 ## Open questions about the spec
-- **Should a hair from a corner count with supplied derivatives too?** The ticket doesn't say. A
-  gradient is believed, and gives one side even on the corner itself, so rule 6 only covers `fit`.
-- **Should a partly flat function be refused?** With b just above 1, `a + min(b, 1)` gets a's error,
-  though b may move it too. That error isn't 0, so it stays, as a prediction beside a breakpoint
-  does.
+- **Should a parameter that the data barely see keep its huge error?** If that's over about 100,000
+  times its size, a hair of it spans the whole curve, and a smooth model can count as on a corner.
+  With a Hill curve's steepness at most 20, the responses -3, -5, 1, -4, 51, 105, 100, 107 at doses
+  1, 3, ..., 2187 leave it undetectable. The flag stays, since the ticket keeps other answers as
+  they are.
 
 ## Rules that must always hold
 1. My fit is never worse than my starting guess, by the loss that I chose.
@@ -86,7 +86,8 @@
   in the reason for stopping.
 - Each side of a corner has its own degrees of freedom.
 - A fit counts as on a corner if it ends too near for its differences to resolve, or within about
-  1e-5 of a standard error. That decides its errors, and doesn't change where it stops.
+  1e-5 of a standard error. That decides its errors, and doesn't change where it stops. With supplied
+  derivatives it never does, since the gradient is believed.
 - On several corners at once, the errors compare two opposite sides, and not every combination. If
   only parameters at their bounds move a corner, they use one side. The search for a way down
   measures up to eight.
@@ -146,6 +147,7 @@
   it over 1,000 times as much as all its slopes say, unless it's a steep curve. With no slope, any
   change beyond its last digits is enough, and a smaller one becomes its error. An inseparable
   parameter is moved by the error that it would have if the others were fixed.
+- A partly flat function, such as a + min(b, 1), isn't refused.
 - A steep curve follows its slopes for at least 1/2,000 of that move, as far as the bounds allow it.
   It then leaves them with no kink, and has no jump before it's 500 times as far off as they say. A
   pole isn't a jump.
