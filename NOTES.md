@@ -86,8 +86,8 @@
   in the reason for stopping.
 - Each side of a corner has its own degrees of freedom.
 - A fit counts as on a corner if it ends too near for its differences to resolve, or within about
-  1e-5 of a standard error. That decides its errors, and doesn't change where it stops. With supplied
-  derivatives it never does, since the gradient is believed.
+  1e-5 of a standard error. That decides its errors, and doesn't change where it stops. With
+  supplied derivatives it never does, since the gradient is believed.
 - On several corners at once, the errors compare two opposite sides, and not every combination. If
   only parameters at their bounds move a corner, they use one side. The search for a way down
   measures up to eight.
@@ -147,10 +147,10 @@
   it over 1,000 times as much as all its slopes say, unless it's a steep curve. With no slope, any
   change beyond its last digits is enough, and a smaller one becomes its error. An inseparable
   parameter is moved by the error that it would have if the others were fixed.
-- A partly flat function, such as a + min(b, 1), isn't refused.
 - A steep curve follows its slopes for at least 1/2,000 of that move, as far as the bounds allow it.
   It then leaves them with no kink, and has no jump before it's 500 times as far off as they say. A
   pole isn't a jump.
+- A partly flat function, such as a + min(b, 1), isn't refused.
 - The covariance matrix takes its variances from the fit's standard errors, and its correlations
   from derivatives that are measured again. If those flag a parameter that the fit didn't, as a
   noisy model's may, asking fails. If they're accurate and an error differs by over 2%, they've
