@@ -69,7 +69,10 @@ ends at a loss of 69.24. The centered one reaches 0.0377. So check `fit.undeterm
 - **A model that saturates can be slow.** A clamped one can take minutes with a hundred parameters,
   and its intervals are slow too (see Cost).
 - **A squared parameter can stall at 0.** To keep a value positive, a bound is better.
-- **A huge weight doesn't pin a point.** At about 1e20 times the others, it hides them.
+- **A huge weight doesn't pin a point.** At about 1e20 times the others, it hides them, and the
+  parameters that need those observations are inseparable.
+- **The loss is a float.** Residuals above about 1e154 overflow a squared loss, and those below
+  about 1e-160 stop the fit at `:precision_limit`. Weights can bring them into range.
 - **All-or-nothing data can give an error that's far too small.** Ask for the `interval` too.
 - **A parameter that the data barely see may be flagged instead of getting a huge error,** and so
   may the values that depend on it. That takes an error over about 100,000 times its own size.

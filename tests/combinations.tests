@@ -1,4 +1,4 @@
-// Rule 9 in NOTES.md. A drawn model has more parameters than its data can determine, and is judged
+// Rule 6 in NOTES.md. A drawn model has more parameters than its data can determine, and is judged
 // by the same model with just the combinations that they do.
 
 import leastsq { Bound, Noise, Options }

@@ -121,7 +121,7 @@ pub fn variance_of(matrix: [List<F64>], weights: [F64]) -> F64 {
   total
 }
 
-// Rule 11 in NOTES.md. In units of each standard deviation, Cholesky's method only succeeds if no
+// Rule 10 in NOTES.md. In units of each standard deviation, Cholesky's method only succeeds if no
 // weighted sum has a variance below minus the allowance for rounding.
 pub fn check_covariance(matrix: [List<F64>]) {
   var factor = List<List<F64>>()
