@@ -6,10 +6,10 @@
 
 import ./bounds { Bound, are_within }
 import ./differences { longest_step, shortest_step }
-import ./dormant
 import ./problem { Options }
 import ./qr
 import ./refits { Refit }
+import ./retries
 import ./survey { RequestError, Survey }
 import ./uncertainty { Uncertainty }
 
@@ -29,9 +29,6 @@ const step_share = 0.5
 
 // A step whose reach is within this share of the scatter would leave next to nothing of it.
 const perfect_share = 1e-12
-
-// A slide along a valley is this share of the way that a refit has come from the fit.
-const slide_share = 0.03
 
 // Each setback quarters the step, so after this many, length wasn't the trouble.
 const max_setbacks = 40
@@ -158,12 +155,12 @@ fn follow(
   // An end is only found by a refit that converged within range, wasn't blind, and came up to the
   // limit.
   claim if result is :end(End { kind: :found, .. }) and not (goal.rise <= goal.slack) {
-    last best_refit returned some(refit)
-      and refit.is_converged
-      and not refit.is_out_of_range
-      and not refit.is_blind
-      and (refit.point.loss - goal.loss > goal.rise
-        or (refit.point.loss - goal.loss).is_near(goal.rise, goal.slack))
+    last best_refit returned some(trial)
+      and trial.refit.is_converged
+      and not trial.refit.is_out_of_range
+      and not trial.is_blind
+      and (trial.refit.point.loss - goal.loss > goal.rise
+        or (trial.refit.point.loss - goal.loss).is_near(goal.rise, goal.slack))
   }
 
   claim if result is :end(End { kind: :open, value }) {
@@ -197,18 +194,19 @@ fn follow(
 
     // Out of range, the walk may yet reach a bound. But its first trial that isn't under the limit
     // ends it, since no rise from there can be believed.
-    refit = best_refit(fitted, walk, value, options, residual, gradient) else {
+    trial = best_refit(fitted, walk, value, options, residual, gradient) else {
       if walk.inside.is_out_of_range { break }
       walk.shorten(value)
       continue
     }
 
+    refit = trial.refit
     height = refit.point.loss - goal.loss
     if -height > goal.least_gain and not refit.is_out_of_range {
       return :better_fit(refit.point.parameters)
     }
 
-    if refit.is_blind or (walk.inside.is_out_of_range and height >= goal.rise) { break }
+    if trial.is_blind or (walk.inside.is_out_of_range and height >= goal.rise) { break }
     is_believed = refit.is_converged and not refit.is_out_of_range
     if is_believed and walk.is_end(value, height) { return :end(End { kind: :found, value }) }
 
@@ -245,44 +243,12 @@ fn is_too_small_to_follow(fitted: Survey, goal: Goal) -> Bool {
   move.reach < (1.0 - perfect_share) * point.scatter()
 }
 
-// A way to check a refit that would end the search, by starting it again from somewhere else. Each
-// F64 is a sign.
-type Retry =
-  | thrown(F64)      // It may have kept to a valley after the next one became lower.
-  | woken(Int, F64)  // It may have left this parameter dormant.
-  | slid(F64)        // If it has merged parameters, their valley may not be as level as it seemed.
+// A refit, once it's been through any retries. A blind one only seems to have converged, since the
+// loss changes along a direction that it couldn't separate, and so never moved in.
+data Trial { refit: Refit, is_blind: Bool }
 
-fn retries(parameter_count: Int, held: Int) -> List<Retry> {
-  var all: List<Retry> = [:thrown(1.0), :thrown(-1.0)]
-  for j in 0..parameter_count {
-    if j != held { all.extend([:woken(j, 1.0), :woken(j, -1.0)]) }
-  }
-
-  all.extend([:slid(1.0), :slid(-1.0)])
-  all
-}
-
-// Returns none if the refit gives no cause for this retry.
-fn Retry.guess(
-  self,
-  fitted: Survey,
-  goal: Goal,
-  refit: Refit,
-  residual: fn([F64], Int) -> F64,
-) -> List<F64>? {
-  parameters = refit.point.parameters
-  match self {
-    :thrown(sign) => thrown(fitted, goal.parameter, parameters, sign)
-    :woken(j, sign) => dormant.wake(fitted, refit.point, try refit.slopes, j, sign, residual)
-    :slid(sign) => if refit.has_merged(fitted) {
-      slid(fitted, goal.parameter, parameters, sign)
-    } else {
-      none
-    }
-  }
-}
-
-// Refits at this value, and goes on to each retry for as long as the result would end the search.
+// Refits at this value, and only spends retries on a result that would end the search. Returns none
+// if the model isn't finite there.
 fn best_refit(
   fitted: Survey,
   walk: Walk,
@@ -290,61 +256,23 @@ fn best_refit(
   options: Options,
   residual: fn([F64], Int) -> F64,
   gradient: fn([F64], Int, edit [F64]),
-) -> Refit? {
-  goal = walk.goal
-  checks = retries(fitted.verdicts.size, goal.parameter)
-  var best: Refit? = none, slides = List<F64>()
+) -> Trial? {
+  (held, slack) = (walk.goal.parameter, walk.goal.slack)
+  first = try refits.refit(fitted, [held], walk.guesses(value), options, residual, gradient)
+  refit = retries.improve(
+    fitted,
+    held,
+    first,
+    slack,
+    found => walk.would_end(value, found),
+    options,
+    residual,
+    gradient,
+  )
 
-  // The proof that the model stays in bounds follows each call site, so there's only one.
-  for k in 0..=checks.size {
-    guesses = if best is some(found) {
-      if not found.is_converged or not walk.is_end(value, found.point.loss - goal.loss) { break }
-      guess = checks[k - 1].guess(fitted, goal, found, residual) else continue
-      [guess]
-    } else {
-      walk.guesses(value)
-    }
-
-    refit = refits.refit(fitted, [goal.parameter], guesses, options, residual, gradient)
-    change = (refit?.point.loss else F64.infinity()) - (best?.point.loss else F64.infinity())
-    if k > 0 and checks[k - 1] is :slid(_) {
-      slides.push(change)
-    } else if change < -2.0 * goal.slack {
-      best = refit
-    }
-
-    if best is none { break }
-  }
-
-  if edit best is some(found) { found.is_blind = not is_level_valley(slides, goal.slack) }
-  best
-}
-
-// Takes how much each slide changed the loss. A valley that's exactly level may end just beside the
-// refit, and then one of them goes up.
-fn is_level_valley(changes: [F64], slack: F64) -> Bool {
-  least = changes.min() else return true
-  changes.all(change => change.abs() <= slack) or least.abs() <= 1e-3 * slack
-}
-
-// Moves each parameter but the held one by up to this many of its own widths.
-fn thrown(fitted: Survey, held: Int, parameters: [F64], widths: F64) -> List<F64> {
-  var moved = copy parameters
-  for j, verdict in fitted.verdicts {
-    if j != held and verdict is :standard_error(error) and fitted.margin is some(margin) {
-      moved[j] += widths * margin.quantile * error
-    }
-  }
-
-  moved
-}
-
-// Moves each parameter but the held one a little farther from the fit, or back toward it.
-fn slid(fitted: Survey, held: Int, parameters: [F64], sign: F64) -> List<F64> {
-  List.filled_by(parameters.size, j => {
-    share = if j == held { 0.0 } else { sign * slide_share }
-    parameters[j] + share * (parameters[j] - fitted.point.parameters[j])
-  })
+  is_blind = walk.would_end(value, refit)
+    and retries.is_blind(fitted, held, refit, slack, options, residual, gradient)
+  Trial { refit, is_blind }
 }
 
 // A derivative near 0 makes the width far too large, so this also keeps to where the residuals are
@@ -392,6 +320,10 @@ fn Walk.next_float(self) -> F64 { @inside.value.nextafter(@sign * F64.max_value(
 // A profile that jumps over the limit has its end where no float is left between the two sides.
 fn Walk.is_end(self, value: F64, height: F64) -> Bool {
   height.is_near(@goal.rise, @goal.slack) or (height > @goal.rise and value == @next_float())
+}
+
+fn Walk.would_end(self, value: F64, refit: Refit) -> Bool {
+  refit.is_converged and @is_end(value, refit.point.loss - @goal.loss)
 }
 
 fn Walk.has_gone_far(self) -> Bool {

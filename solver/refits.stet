@@ -15,10 +15,6 @@ pub data Refit {
   slopes: Linear? = none,  // None if they aren't finite.
   is_converged: Bool,
   is_out_of_range: Bool = false,
-
-  // The loss changes along a direction that it couldn't separate, and so never moved in. That's
-  // only checked for one that would end a search.
-  is_blind: Bool = false,
 }
 
 // Begins at whichever guess has the least loss, and keeps the `held` parameters there. Returns none
