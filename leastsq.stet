@@ -13,13 +13,14 @@ import ./solver/problem { Derivatives, Problem }
 import ./solver/profiles
 import ./solver/survey { Survey }
 import ./solver/uncertainty
+import ./solver/walks
 
 pub type StandardError = uncertainty.StandardError
 
 pub type Bound = bounds.Bound
 pub type Derived = derived.Derived
-pub type End = profiles.End
-pub type EndKind = profiles.EndKind
+pub type End = walks.End
+pub type EndKind = walks.EndKind
 pub type FitError = problem.FitError
 pub type Interval = profiles.Interval
 pub type Loss = losses.Loss
