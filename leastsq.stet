@@ -283,7 +283,7 @@ pub fn Fit.covariance<T: Any>(
   residual: fn([F64], T) -> F64,
   options: Options,
 ) -> List<List<F64>> fails FitError | RequestError {
-  covariance.measure(
+  covariance.matrix_of(
     observations.size,
     @parameters,
     @uncertainties,
@@ -303,7 +303,7 @@ pub fn Fit.covariance_with_derivatives<T: Any>(
   gradient: fn([F64], T, edit [F64]),
   options: Options,
 ) -> List<List<F64>> fails FitError | RequestError {
-  covariance.measure(
+  covariance.matrix_of(
     observations.size,
     @parameters,
     @uncertainties,

@@ -1,8 +1,7 @@
 // The parameters' covariance matrix, by the linear approximation that gives their standard errors.
 
 import math
-import ./corners
-import ./descent { Descent, Stop }
+import ./descent { Stop }
 import ./envelope
 import ./linear { Linear, error_margin }
 import ./problem { Derivatives, Options, Point, Problem }
@@ -15,7 +14,7 @@ const same_share = 0.02
 
 // `verdicts` and `stop` are the fit's. The variances come from those verdicts, because differences
 // may take other steps here than the fit's did, and mustn't contradict what it said.
-pub fn measure(
+pub fn matrix_of(
   observation_count: Size,
   parameters: [F64],
   verdicts: [Uncertainty],
@@ -25,13 +24,11 @@ pub fn measure(
   residual: fn([F64], Int) -> F64,
   gradient: fn([F64], Int, edit [F64]),
 ) -> List<List<F64>> {
-  if not stop.is_converged { fail RequestError.not_converged }
-
-  task = Problem.new(observation_count, parameters, options, derivatives)
+  task = survey.pose(observation_count, parameters, stop, options, derivatives)
   errors = errors_of(verdicts)
-  here = Descent.new(task, parameters, residual, gradient)
-  sides = corners.sides_near(task, here.point, here.linear, residual).map(side => side.slopes)
-  shape = Shape.of(task, here.point, sides)
+  (point, found) = survey.measure(task, parameters, residual, gradient)
+  sides = found.map(side => side.slopes)
+  shape = Shape.of(task, point, sides)
 
   // One side's errors with another's correlations could look more precise than both.
   is_other_side = derivatives is :estimated and contradicts(task, sides, shape.errors, errors)

@@ -1,12 +1,12 @@
 // The Levenberg-Marquardt iteration.
 
+import ./approximation
 import ./bounds { are_within }
 import ./corners
-import ./differences
 import ./exits
-import ./linear { Derivative, Linear, Spacing }
+import ./linear { Linear }
 import ./nudges
-import ./problem { FitError, Options, Point, Problem }
+import ./problem { Options, Point, Problem }
 import ./stopping { Outlook, is_level, rounding_in_loss }
 
 // Damping is relative to the square of each parameter's scale.
@@ -74,26 +74,6 @@ pub type Descent {
   refusals_left: Size = max_refusals,
 }
 
-fn linearize(
-  problem: Problem,
-  point: Point,
-  spacings: [Spacing],
-  residual: fn([F64], Int) -> F64,
-  gradient: fn([F64], Int, edit [F64]),
-) -> Linear {
-  proved require are_within(point.parameters, problem.bounds)
-
-  var derivatives = List<Derivative>()
-  match problem.derivatives {
-    :supplied => for j, column in take problem.jacobian(point, gradient) {
-      derivatives.push(Derivative.of(column) else fail FitError.derivative_not_finite(j))
-    }
-    :estimated => derivatives = differences.estimate_all(problem, point, spacings, residual)
-  }
-
-  Linear.new(derivatives, point.discounted_residuals())
-}
-
 pub fn Descent.new(
   problem: Problem,
   start: [F64],
@@ -110,8 +90,7 @@ pub fn Descent.new(
     identical(result.point.loss, problem.loss_at(start, residual))
   }
 
-  point = problem.evaluate(start, residual)
-  linear = linearize(problem, point, [], residual, gradient)
+  (point, linear) = approximation.at(problem, start, residual, gradient)
   Descent { point, scales: linear.norms, linear }
 }
 
@@ -461,7 +440,7 @@ fn Descent.try_move(
 
   point = problem.evaluate(trial, residual) catch _ { return :not_finite }
   if point.loss >= @point.loss or @point.loss - point.loss <= needed_gain { return :no_gain }
-  next = linearize(problem, point, @linear.spacings, residual, gradient) catch _ {
+  next = approximation.around(problem, point, @linear.spacings, residual, gradient) catch _ {
     return :not_finite
   }
 

@@ -1,4 +1,5 @@
 import random
+import ./approximation
 import ./descent { Descent }
 import ./problem { Options, Problem }
 
@@ -30,12 +31,12 @@ test "at a smooth minimum, nudges hardly ever gain by the model's noise" {
 
 fn gains_by_a_nudge(count: Size, parameters: [F64], residual: fn([F64], Int) -> F64) -> Bool {
   task = Problem.new(count, parameters, Options {}, :estimated)
-  here = Descent.new(task, parameters, residual, (_, _, edit _slopes) => {})
-  for nudge in list(here.point, here.linear, Outlook.new(task, here.point, here.linear, 0.0)) {
+  (point, slopes) = approximation.at(task, parameters, residual, (_, _, edit _slopes) => {})
+  for nudge in list(point, slopes, Outlook.new(task, point, slopes, 0.0)) {
     for direction in [1.0, -1.0] {
       var moved = copy parameters
       moved[nudge.parameter] += direction * nudge.length
-      if task.evaluate(moved, residual).loss < here.point.loss { return true }
+      if task.evaluate(moved, residual).loss < point.loss { return true }
     }
   }
 

@@ -4,7 +4,7 @@
 // shape's derivatives and the residuals are then both in proportion to what's left of it, so the
 // standard errors look ordinary. Size alone can't tell that from real data in tiny units.
 
-import ./descent { Descent }
+import ./approximation
 import ./linear { Linear, error_margin }
 import ./problem { Point, Problem }
 import ./qr
@@ -53,10 +53,13 @@ fn faded(
   for _ in 0..max_steps {
     move = latest.best_move(here, problem.bounds, latest.detected())
     parameters = problem.confine(move.parameters) else break
-    next = Descent.new(problem, parameters, residual, gradient) catch _ { break }
-    if not (next.point.scatter() < scatter) { break }
+    (next, next_slopes) = approximation.at(problem, parameters, residual, gradient) catch _ {
+      break
+    }
 
-    (here, latest, scatter) = (parameters, next.linear, next.point.scatter())
+    if not (next.scatter() < scatter) { break }
+
+    (here, latest, scatter) = (parameters, next_slopes, next.scatter())
     if scatter <= vanished_share * point.scatter() {
       return slopes.detected().filter(j => latest.norms[j] < faded_share * slopes.norms[j])
     }

@@ -1,8 +1,9 @@
 // Measures a finished fit again, for a request that needs more than its result holds.
 
+import ./approximation
 import ./bounds { Bound, are_within }
 import ./corners { Side }
-import ./descent { Descent, Stop }
+import ./descent { Stop }
 import ./linear
 import ./problem { Derivatives, Options, Point, Problem }
 import ./quantiles
@@ -35,9 +36,37 @@ pub RequestError is Shown {
   }
 }
 
+// Every request begins with `pose` and then `measure`. They're apart so that a request can be
+// refused in between, before it has called the model.
+pub fn pose(
+  observation_count: Size,
+  parameters: [F64],
+  stop: Stop,
+  options: Options,
+  derivatives: Derivatives,
+) -> Problem {
+  if not stop.is_converged { fail RequestError.not_converged }
+  Problem.new(observation_count, parameters, options, derivatives)
+}
+
+// The fit's residuals, and its derivatives on each side that decides its errors.
+pub fn measure(
+  task: Problem,
+  parameters: [F64],
+  residual: fn([F64], Int) -> F64,
+  gradient: fn([F64], Int, edit [F64]),
+) -> (Point, List<Side>) {
+  proved require are_within(parameters, task.bounds)
+
+  (point, slopes) = approximation.at(task, parameters, residual, gradient)
+  sides = corners.sides_near(task, point, slopes, residual)
+  (point, sides)
+}
+
 // The rise in the loss at an interval's ends is the square of these two's product.
 pub data Margin { quantile: F64, noise: F64 }
 
+// A measured fit, with what an interval or a derived value needs to know of its noise.
 pub type Survey {
   pub readonly problem: Problem,
   pub readonly point: Point,
@@ -73,11 +102,9 @@ pub fn Survey.new(
   }
 
   if not (0.0 < level < 1.0) { fail RequestError.invalid_level }
-  if not stop.is_converged { fail RequestError.not_converged }
 
-  task = Problem.new(observation_count, parameters, options, derivatives)
-  here = Descent.new(task, parameters, residual, gradient)
-  sides = corners.sides_near(task, here.point, here.linear, residual)
+  task = pose(observation_count, parameters, stop, options, derivatives)
+  (point, sides) = measure(task, parameters, residual, gradient)
   var rank = 0, rounding = 0.0
   for side in sides {
     rank = max(rank, uncertainty.separate(task, side.slopes).rank)
@@ -89,8 +116,8 @@ pub fn Survey.new(
     rank = min(rank, verdicts.count(verdict => verdict is not :undetectable))
   }
 
-  margin = margin_of(task, here.point, rank, rounding, level)
-  Survey { problem: task, point: here.point, verdicts, sides, rounding, margin }
+  margin = margin_of(task, point, rank, rounding, level)
+  Survey { problem: task, point, verdicts, sides, rounding, margin }
 }
 
 fn margin_of(task: Problem, point: Point, rank: Int, rounding: F64, level: F64) -> Margin? {

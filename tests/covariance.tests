@@ -113,6 +113,17 @@ test "a parameter with no standard error is named, with its reason" {
     == "parameter 2 has no standard error: the data can't detect it"
 }
 
+test "that refusal comes after one for the options, and before any call of the model" {
+  points = measured(rising)
+  fit = leastsq.fit(points, [0.0; 3], line)
+  expect fit.covariance(points, line, Options { weights: [1.0] }) fails FitError.wrong_weight_count
+  expect fit.covariance(
+    points,
+    (_, _) => panic("it was called"),
+    Options {},
+  ) fails RequestError.no_standard_error(2, :undetectable)
+}
+
 test "fixing a parameter that the data can't detect gives the others their matrix" {
   options = Options { bounds: [Bound {}, Bound {}, Bound.fixed(0.0)] }
   check(
