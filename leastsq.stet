@@ -7,6 +7,7 @@ import ./solver/corners
 import ./solver/covariance
 import ./solver/derived
 import ./solver/descent { Descent }
+import ./solver/indexes { indexes_where }
 import ./solver/losses
 import ./solver/phantoms
 import ./solver/problem { Derivatives, Problem }
@@ -66,9 +67,7 @@ pub fn Fit.undetermined(self) -> List<Int> {
     result.has(j) == (verdict == :undetectable or verdict == :inseparable)
   }
 
-  List
-    .filled_by(@uncertainties.size, j => j)
-    .filter(j => { @uncertainties[j] is :undetectable | :inseparable })
+  indexes_where(@uncertainties.size, j => { @uncertainties[j] is :undetectable | :inseparable })
 }
 
 // Looks for the parameters that minimize the loss, beginning at `start`. A residual is usually the

@@ -7,6 +7,7 @@
 // would shrink.
 
 import ./differences { Floor, Secant, longest_step, shortest_step }
+import ./indexes { indexes_where }
 import ./linear { Linear }
 import ./problem { Point, Problem }
 import ./qr { Column }
@@ -290,9 +291,7 @@ fn Site.step_beside(self, j: Int) -> F64 {
 // on different sides of a corner. If they have, this returns a shift away from the bounds.
 fn Site.shift_from_bounds(self, residual: fn([F64], Int) -> F64) -> List<F64>? {
   here = @point.parameters
-  held = List.filled_by(here.size, j => j).filter(j => {
-    @is_one_sided(j) and linear.is_informative(@slopes.relative_errors[j])
-  })
+  held = indexes_where(here.size, j => { @is_one_sided(j) and @slopes.has_slope(j) })
 
   if held.size < 2 { return none }
   change = 0.01 * @ample_change()

@@ -3,6 +3,7 @@
 import math
 import ./curves
 import ./gradients { Slope }
+import ./indexes { indexes_where }
 import ./linear { Linear, error_margin }
 import ./qr { Pivoted }
 import ./stairs
@@ -119,7 +120,7 @@ fn describe(fitted: Survey, value: F64, verdict: Uncertainty) -> Derived {
 // The verdict that follows from a single parameter's, if there is one. The survey's differences may
 // take other steps than the fit's did, and mustn't contradict what the fit said.
 fn inherit(verdicts: [Uncertainty], choices: [List<Slope>]) -> Uncertainty? {
-  used = List.filled_by(choices.size, j => j).filter(j => choices[j].any(slope => slope.is_clear()))
+  used = indexes_where(choices.size, j => choices[j].any(slope => slope.is_clear()))
   if used.any(j => verdicts[j] == :undetectable) { return :undetectable }
 
   [j] = used else return none

@@ -373,8 +373,7 @@ fn Descent.nudge(
   for nudge in nudges.list(@point, @linear, outlook) {
     invariant @follows(old self, false, problem)  // It hasn't moved yet.
 
-    has_slope = linear.is_informative(@linear.relative_errors[nudge.parameter])
-    least_gain = if has_slope {
+    least_gain = if @linear.has_slope(nudge.parameter) {
       outlook.least_gain
     } else {
       min(outlook.least_gain, kink_share * @point.loss)
@@ -460,8 +459,7 @@ fn Descent.try_move(
 
 fn has_collapsed(before: Linear, after: Linear) -> Bool {
   for j, norm in before.norms {
-    was_detected = linear.is_informative(before.relative_errors[j])
-    if was_detected and after.norms[j] < collapse_share * norm { return true }
+    if before.has_slope(j) and after.norms[j] < collapse_share * norm { return true }
   }
 
   false

@@ -39,8 +39,7 @@ fn is_awake(
 ) -> Bool {
   // On a corner, a parameter has no one slope, but a refit tries each side. So unless the fit saw
   // no effect either, the probe below decides.
-  has_slope = linear.is_informative(slopes.relative_errors[j])
-  if not has_slope and fitted.verdicts[j] is :undetectable { return false }
+  if not slopes.has_slope(j) and fitted.verdicts[j] is :undetectable { return false }
 
   (value, norm, noise) = (point.parameters[j], slopes.norms[j], noise_of(fitted))
   is_local = slopes.relative_errors[j] < rough_error

@@ -5,6 +5,7 @@
 
 import ./corners { Side }
 import ./differences { Floor }
+import ./indexes { indexes_where }
 import ./linear { Linear, Wall }
 import ./nudges
 import ./problem { Point, Problem }
@@ -37,7 +38,7 @@ pub fn find(
   residual: fn([F64], Int) -> F64,
 ) -> Exit {
   found = corners.sides_at(problem, point, slopes, residual)
-  across = List.filled_by(point.parameters.size, j => j).filter(j => found[0].shift[j] != 0.0)
+  across = indexes_where(point.parameters.size, j => found[0].shift[j] != 0.0)
   if across.is_empty() {
     return leave_bounds(problem, point, slopes, needed_gain, residual)
   }
@@ -136,8 +137,8 @@ fn Corner.other_steps(self) -> List<Step> {
 
 fn Corner.best_step(self, side: Int, walls: [Wall], held: [Int] = []) -> Step {
   here = @point.parameters
-  moving = List.filled_by(here.size, j => j).filter(j => {
-    not held.has(j) and @sides.any(known => linear.is_informative(known.slopes.relative_errors[j]))
+  moving = indexes_where(here.size, j => {
+    not held.has(j) and @sides.any(known => known.slopes.has_slope(j))
   })
 
   change = @sides[side].slopes.best_step_within(walls, here, @problem.bounds, moving, @scales())

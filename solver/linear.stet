@@ -3,6 +3,7 @@
 import math
 import ./bounded
 import ./bounds { Bound }
+import ./indexes { indexes_where }
 import ./qr { Column, Pivoted }
 
 // Even an exact derivative is blurred by rounding, in the model and in the factorization.
@@ -61,9 +62,12 @@ pub fn Linear.new(take derivatives: List<Derivative>, residuals: [F64]) -> Linea
   Linear { columns, target, norms, relative_errors, spacings }
 }
 
-// The parameters whose derivatives stand out from their errors.
-pub fn Linear.detected(self) -> List<Int> {
-  List.filled_by(@norms.size, j => j).filter(j => is_informative(@relative_errors[j]))
+// Says whether parameter j's derivative stands out from its error.
+pub fn Linear.has_slope(self, j: Int) -> Bool { is_informative(@relative_errors[j]) }
+
+// The parameters that are free to move, and have a slope.
+pub fn Linear.detected(self, bounds: [Bound]) -> List<Int> {
+  indexes_where(bounds.size, j => not bounds[j].is_fixed() and @has_slope(j))
 }
 
 // Sorts the given parameters into those that the derivatives can tell apart, and the rest. The

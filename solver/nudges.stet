@@ -24,7 +24,7 @@ pub fn list(point: Point, slopes: Linear, outlook: Outlook) -> List<Nudge> {
   var nudges = outlook.resting.map(j => Nudge { parameter: j, length: slopes.spacings[j].step })
 
   // Inseparable parameters leave a fit anywhere on a level floor, which may end just beside it.
-  is_flat = outlook.resting.any(j => linear.is_informative(slopes.relative_errors[j]))
+  is_flat = outlook.resting.any(j => slopes.has_slope(j))
   rounding = linear.rounding(point.parameters, slopes.norms)
   scatter = point.scatter()
 

@@ -30,10 +30,11 @@ pub fn find(
   if problem.derivatives is :estimated or not (point.scatter() < rounding) { return [] }
 
   // Moving them all at once clears most fits. Their drifts can offset each other, so it asks more.
-  if drift(problem, point, slopes, slopes.detected(), residual, gradient) < 1.001 { return [] }
+  detected = slopes.detected(problem.bounds)
+  if drift(problem, point, slopes, detected, residual, gradient) < 1.001 { return [] }
 
   var found = List<Int>()
-  for j in slopes.detected() {
+  for j in detected {
     if drift(problem, point, slopes, [j], residual, gradient) > 2.0 { found.push(j) }
   }
 
@@ -51,7 +52,7 @@ fn faded(
 ) -> List<Int> {
   var here = copy point.parameters, latest = copy slopes, scatter = point.scatter()
   for _ in 0..max_steps {
-    move = latest.best_move(here, problem.bounds, latest.detected())
+    move = latest.best_move(here, problem.bounds, latest.detected(problem.bounds))
     parameters = problem.confine(move.parameters) else break
     (next, next_slopes) = approximation.at(problem, parameters, residual, gradient) catch _ {
       break
@@ -61,7 +62,8 @@ fn faded(
 
     (here, latest, scatter) = (parameters, next_slopes, next.scatter())
     if scatter <= vanished_share * point.scatter() {
-      return slopes.detected().filter(j => latest.norms[j] < faded_share * slopes.norms[j])
+      detected = slopes.detected(problem.bounds)
+      return detected.filter(j => latest.norms[j] < faded_share * slopes.norms[j])
     }
   }
 

@@ -1,5 +1,6 @@
 // What's left to gain at a point, which decides whether a fit that stops there has converged.
 
+import ./indexes { indexes_where }
 import ./linear { Linear }
 import ./problem { Point, Problem }
 
@@ -19,17 +20,17 @@ pub data Outlook {
 }
 
 pub fn Outlook.new(problem: Problem, point: Point, slopes: Linear, tolerance: F64) -> Outlook {
-  loose =
-    List.filled_by(point.parameters.size, j => j).filter(j => not problem.bounds[j].is_fixed())
-  detected = loose.filter(j => linear.is_informative(slopes.relative_errors[j]))
+  detected = slopes.detected(problem.bounds)
 
   // Convergence is judged by the undamped step, since a damped one can be short anywhere.
   best = slopes.best_move(point.parameters, problem.bounds, detected)
   moving = detected.filter(j => not best.redundant.has(j))
+  resting =
+    indexes_where(problem.bounds.size, j => not problem.bounds[j].is_fixed() and not moving.has(j))
   negligible = tolerance.sqrt() * point.scatter()
   Outlook {
-    resting: loose.filter(j => not moving.has(j)),
     moving,
+    resting,
     least_gain: negligible * negligible,
     is_settled: best.reach <= negligible,
   }

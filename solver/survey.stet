@@ -144,7 +144,7 @@ pub fn Survey.magnitude(self, j: Int) -> F64 {
 
 // How far parameter j alone has to move to change the residuals this much, if the data show that.
 pub fn Survey.step_for(self, j: Int, change: F64) -> F64? {
-  side = try @sides.first_where(side => linear.is_informative(side.slopes.relative_errors[j]))
+  side = try @sides.first_where(side => side.slopes.has_slope(j))
   step = change / side.slopes.norms[j]
   if 0.0 < step < F64.infinity() { step } else { none }
 }

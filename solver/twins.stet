@@ -5,6 +5,7 @@
 
 import ./corners
 import ./dormant
+import ./indexes { indexes_where }
 import ./problem { Options }
 import ./qr
 import ./refits
@@ -98,7 +99,7 @@ fn changes_on_waking(
 
 // The parameters with this flag that can be moved at will, while the others make up for it.
 fn free_parameters(fitted: Survey, flag: Uncertainty) -> List<Int> {
-  flagged = List.filled_by(fitted.verdicts.size, j => j).filter(j => fitted.verdicts[j] == flag)
+  flagged = indexes_where(fitted.verdicts.size, j => fitted.verdicts[j] == flag)
   if flagged.is_empty() or flag is :undetectable { return flagged }
 
   separated = uncertainty.separate(fitted.problem, fitted.sides[0].slopes)

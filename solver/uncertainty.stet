@@ -103,11 +103,7 @@ fn assess(problem: Problem, point: Point, slopes: Linear) -> List<Uncertainty> {
 
 // Sorts the parameters that the data detect into independent ones and the rest.
 pub fn separate(problem: Problem, slopes: Linear) -> Pivoted {
-  detected = List.filled_by(problem.bounds.size, j => j).filter(j => {
-    not problem.bounds[j].is_fixed() and linear.is_informative(slopes.relative_errors[j])
-  })
-
-  slopes.separate(detected)
+  slopes.separate(slopes.detected(problem.bounds))
 }
 
 // For each column, the standard deviation of its coefficient under unit noise, or none if other

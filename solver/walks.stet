@@ -197,7 +197,7 @@ fn is_too_small_to_follow(fitted: Survey, goal: Goal) -> Bool {
   }
 
   slopes = fitted.sides[0].slopes
-  move = slopes.best_move(point.parameters, problem.bounds, slopes.detected())
+  move = slopes.best_move(point.parameters, problem.bounds, slopes.detected(problem.bounds))
   move.reach < (1.0 - perfect_share) * point.scatter()
 }
 
