@@ -22,3 +22,9 @@ pub fn Bound.room(self, value: F64, sign: F64) -> F64 {
 
 // How far a value can move either way.
 pub fn Bound.least_room(self, value: F64) -> F64 { min(@high - value, value - @low) }
+
+// The sign of the direction in which a value has more room. With no bounds, it's always a tie.
+pub fn Bound.roomier_way(self, value: F64, if_tied: F64) -> F64 {
+  (above, below) = (@room(value, 1.0), @room(value, -1.0))
+  if above > below { 1.0 } else if above < below { -1.0 } else { if_tied }
+}

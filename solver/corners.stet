@@ -142,9 +142,8 @@ fn Site.hair(self, j: Int) -> F64 { @hairs.get(j) else 0.0 }
 
 fn Site.room(self, j: Int) -> F64 { @problem.bounds[j].least_room(@point.parameters[j]) }
 
-// The sign of the way that has more room.
 fn Site.inward(self, j: Int) -> F64 {
-  if @problem.bounds[j].room(@point.parameters[j], 1.0) > @room(j) { 1.0 } else { -1.0 }
+  @problem.bounds[j].roomier_way(@point.parameters[j], if_tied: -1.0)
 }
 
 fn Site.is_one_sided(self, j: Int) -> Bool { @slopes.spacings[j].step > @room(j) }

@@ -84,7 +84,7 @@ fn leave_bounds(
   for j, value in point.parameters {
     (bound, length) = (problem.bounds[j], nudges.idle_length(value))
     if slopes.norms[j] == 0.0 and not bound.is_fixed() and bound.least_room(value) < length {
-      inward[j] = if bound.room(value, 1.0) > bound.least_room(value) { length } else { -length }
+      inward[j] = bound.roomier_way(value, if_tied: -1.0) * length
     }
   }
 

@@ -83,8 +83,7 @@ fn drift(
   change = error_margin * linear.rounding(point.parameters, slopes.norms)
   var wanted = copy point.parameters
   for j in moving {
-    bound = problem.bounds[j]
-    sign = if bound.room(wanted[j], 1.0) >= bound.room(wanted[j], -1.0) { 1.0 } else { -1.0 }
+    sign = problem.bounds[j].roomier_way(wanted[j], if_tied: 1.0)
     wanted[j] += sign * change / slopes.norms[j]
   }
 
