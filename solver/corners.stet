@@ -11,7 +11,7 @@ import ./indexes { indexes_where }
 import ./linear { Linear }
 import ./problem { Point, Problem }
 import ./qr { Column }
-import ./sides { max_rungs, rung_factor }
+import ./sides { corner_ratio, max_rungs }
 import ./uncertainty
 
 // A derivative that's this accurate hasn't crossed a corner that matters. One at a bound shows
@@ -184,7 +184,7 @@ fn Site.step_across(self, j: Int, residual: fn([F64], Int) -> F64) -> F64? {
   beyond_hair = 100.0 * @hair(j)
 
   // Close bounds must still leave room for a few steps to compare.
-  latest_start = longest / rung_factor.powi(3)
+  latest_start = longest / corner_ratio.powi(3)
   start = min(min(@slopes.spacings[j].step, @step_for(j, least)), latest_start)
   var step = max(start, shortest_step(value))
   var last_jump: Column? = none, best: F64? = none, best_jump = 0.0, drift_to_beat = max_drift
@@ -194,7 +194,7 @@ fn Site.step_across(self, j: Int, residual: fn([F64], Int) -> F64) -> F64? {
     if found.is_clear and last_jump is some(before) {
       drift = drift_of(before, found.jump)
       if drift < drift_to_beat {
-        best = step / rung_factor
+        best = step / corner_ratio
         best_jump = qr.norm(found.jump)
         drift_to_beat = max(drift, target_drift)
       } else if best is not none and drift >= max_drift {
@@ -206,15 +206,15 @@ fn Site.step_across(self, j: Int, residual: fn([F64], Int) -> F64) -> F64? {
     }
 
     enough = if best is none { most } else { @ample_change() }
-    if found.change > max(enough, rung_factor * beyond_hair * @slopes.norms[j]) { break }
+    if found.change > max(enough, corner_ratio * beyond_hair * @slopes.norms[j]) { break }
     last_jump = found.jump
 
     // Hurry past steps that have next to no effect.
-    step = max(step * rung_factor, min(step * min(least / found.change, 1e5), latest_start))
+    step = max(step * corner_ratio, min(step * min(least / found.change, 1e5), latest_start))
   }
 
   chosen = try best
-  was_cramped = rung_factor * chosen > @room(j)
+  was_cramped = corner_ratio * chosen > @room(j)
   if was_cramped and not @trusts_cramped_probe(j, chosen, best_jump, residual) { return none }
   chosen
 }
@@ -275,7 +275,7 @@ fn Site.trusts_cramped_probe(
 fn drift_of(before: [F64], jump: [F64]) -> F64 { qr.distance(before, jump) / qr.norm(jump) }
 
 fn is_curvature(before: [F64], jump: [F64]) -> Bool {
-  drift_of(before.map(x => rung_factor * x), jump) < max_drift
+  drift_of(before.map(x => corner_ratio * x), jump) < max_drift
 }
 
 // A step for differences beside a corner. The parameter's own may have grown or shrunk to suit it.
@@ -299,7 +299,7 @@ fn Site.shift_from_bounds(self, residual: fn([F64], Int) -> F64) -> List<F64>? {
 
   // Across a corner, what the parameters do together isn't the sum of what each does alone.
   var jumps = List<Column>()
-  for share in [1.0 / rung_factor, 1.0] {
+  for share in [1.0 / corner_ratio, 1.0] {
     together = try sides.beside(@problem, @point, inward, share, residual)
     var excess = together.discounted_residuals()
     qr.add_multiple(edit excess, -1.0, @point.discounted_residuals())

@@ -10,7 +10,7 @@ import ./survey { RequestError }
 import ./uncertainty { Uncertainty }
 
 // Standard errors that are closer than this share may come from the same side of a corner.
-const same_share = 0.02
+const same_side_share = 0.02
 
 // `verdicts` and `stop` are the fit's. The variances come from those verdicts, because differences
 // may take other steps here than the fit's did, and mustn't contradict what it said.
@@ -39,13 +39,13 @@ pub fn matrix_of(
 // derivatives explains. That happens when a bound all but shuts out a side of a corner, and only
 // one set of differences finds it.
 fn contradicts(task: Problem, sides: [Linear], measured: [F64], errors: [F64]) -> Bool {
-  if every j in 0..errors.size { measured[j].is_near(errors[j], same_share * errors[j]) } {
+  if every j in 0..errors.size { measured[j].is_near(errors[j], same_side_share * errors[j]) } {
     return false
   }
 
   sides.all(side => {
     spreads = uncertainty.spreads(uncertainty.separate(task, side))
-    spreads.all(spread => spread is some(blur) and error_margin * blur < same_share)
+    spreads.all(spread => spread is some(blur) and error_margin * blur < same_side_share)
   })
 }
 

@@ -17,7 +17,7 @@ const most_share = 0.1
 const rough_error = 1e-3
 
 // The ratio of one probe's distance to the last.
-const rung_factor = 100.0
+const probe_ratio = 100.0
 
 // Enough to cross all the floats, and then to bisect them.
 const max_probes = 2500
@@ -77,7 +77,7 @@ pub fn wake(
     change = qr.distance(problem.residuals(probe, residual), point.residuals)
     if change < least_share * noise {
       quiet = probe[j]
-      if loud is none { step *= rung_factor }
+      if loud is none { step *= probe_ratio }
       continue
     }
 

@@ -10,7 +10,7 @@ import ./linear { error_margin }
 import ./survey { RequestError, Survey }
 
 // The ratio of one step to the next. It isn't whole, so that steps don't round alike.
-const rung_factor = 2.3129
+const ladder_ratio = 2.3129
 const max_rungs = 2000  // Enough to cross all the floats.
 
 // An estimate takes three secants, and three more show how far off it is.
@@ -183,13 +183,13 @@ fn ladder(
   for _ in 0..max_rungs {
     if secant(fitted, here, value, j, sign * step, function) is some(found) {
       has_gone_flat = found.slope == 0.0 and secants.size >= window_size
-      if has_gone_flat and step < fine / rung_factor.powi(window_size) { break }
+      if has_gone_flat and step < fine / ladder_ratio.powi(window_size) { break }
       secants.push(found)
     } else {
       secants.clear()
     }
 
-    step /= rung_factor
+    step /= ladder_ratio
     if step < shortest { break }
   }
 
@@ -205,7 +205,7 @@ fn diverges(secants: [Secant], nearby_change: F64) -> Bool {
   is_steady = growths.all(growth => growth > 1.05 and growth.is_near(growths[0], 0.05 * growths[0]))
 
   // A function that rounds coarsely is all jumps, but each is a small part of what it does nearby.
-  is_rounding = growths[0] > 0.9 * rung_factor and last[0].change() < 0.1 * nearby_change
+  is_rounding = growths[0] > 0.9 * ladder_ratio and last[0].change() < 0.1 * nearby_change
   is_steady and not is_rounding
 }
 

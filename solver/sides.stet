@@ -10,8 +10,9 @@ import ./linear { Derivative, Linear }
 import ./problem { Point, Problem }
 import ./qr
 
-// The ratio of one step to the next. It isn't whole, so that steps don't round alike.
-pub const rung_factor = 7.389
+// The ratio of one step to the next, on or beside a corner. It isn't whole, so that steps don't
+// round alike.
+pub const corner_ratio = 7.389
 pub const max_rungs = 100
 
 // An extrapolated derivative that's this accurate ends the search.
@@ -80,7 +81,7 @@ fn search(
   room = problem.bounds[j].least_room(path[2].parameters[j])
   var best: Derivative? = none, has_worsened = false
   for rung in 0..max_rungs {
-    step = first_step / rung_factor.powi(rung)
+    step = first_step / corner_ratio.powi(rung)
     trial = extrapolate(problem, path, j, step, residual) else continue
     if best is some(longer) {
       // Noise makes steps ever worse, until they seem exact because it hides part of their effect.

@@ -17,7 +17,7 @@ import ./uncertainty { Uncertainty }
 const move_shares = [0.5, -0.5, 0.01, -0.01]
 
 // The data can't tell apart residuals that differ by less than this share of the noise.
-const same_share = 1e-3
+const twin_share = 1e-3
 
 // Returns why the value is undetermined, if a twin shows that. `error` is its standard error, and
 // `rounding` is how far rounding may move it.
@@ -51,7 +51,7 @@ pub fn find(
 
       twin = refits.refit(fitted, moved, [guess], options, residual, gradient)?.point else continue
       gap = qr.distance(twin.residuals, fitted.point.residuals)
-      if gap > max(same_share * noise, fitted.rounding) { continue }
+      if gap > max(twin_share * noise, fitted.rounding) { continue }
 
       // Parameters that have a standard error keep it, so what they do alone doesn't count.
       flagged_only = List.filled_by(here.size, j => {
