@@ -2,7 +2,7 @@
 // standard error. But a curve follows them at first, and then leaves them gradually.
 
 import ./gradients { Slope }
-import ./stairs
+import ./probes { probe }
 import ./survey { Survey }
 
 // A curve follows its slopes for at least this share of a move. A parabola does so for twice the
@@ -37,7 +37,7 @@ pub fn is_curve(
 
   pace = expected / fitted.reach(j)
   for (sign, slope) in [(1.0, choices[j][0]), (-1.0, choices[j][choices[j].size - 1])] {
-    end = stairs.probe(fitted, value, j, sign * fitted.reach(j), function)
+    end = probe(fitted, value, j, sign * fitted.reach(j), function)
     if end.offset == 0.0 or not end.change.is_finite() { continue }
 
     tangent = Tangent { fitted, value, parameter: j, move: end.offset, slope: slope.value, pace }
@@ -74,7 +74,7 @@ fn Tangent.is_left_smoothly(self, function: fn([F64]) -> F64) -> Bool {
 // How far off the line the function is at this share of the move, in units of what all its slopes
 // say of the change.
 fn Tangent.drift(self, share: F64, function: fn([F64]) -> F64) -> F64 {
-  there = stairs.probe(@fitted, @value, @parameter, share * @move, function)
+  there = probe(@fitted, @value, @parameter, share * @move, function)
   (there.change / there.offset - @slope).abs() / @pace
 }
 

@@ -5,12 +5,13 @@ import ./curves
 import ./gradients { Slope }
 import ./indexes { indexes_where }
 import ./linear { Linear, error_margin }
+import ./probes
+import ./problem { Options }
 import ./qr { Pivoted }
 import ./stairs
 import ./survey { RequestError, Survey }
 import ./twins
 import ./uncertainty { StandardError, Uncertainty }
-import ./problem { Options }
 
 // A stair that's under this share of a value's error doesn't spoil its slopes.
 const fine_share = 1e-5
@@ -88,7 +89,7 @@ fn vouch(
 
   last_digits = error_margin * F64.epsilon() * value.abs()
   for j in 0..choices.size {
-    changes = stairs.changes_over_reach(fitted, value, j, function)
+    changes = probes.changes_over_reach(fitted, value, j, function)
     if error == 0.0 or expected == 0.0 {
       // A constant such as 3b / b may still change in its last digits.
       if not changes.all(change => change <= last_digits) { fail RequestError.no_usable_slope(j) }

@@ -7,6 +7,7 @@
 import ./corners { Side }
 import ./differences { longest_step, shortest_step }
 import ./linear { error_margin }
+import ./probes
 import ./survey { RequestError, Survey }
 
 // The ratio of one step to the next. It isn't whole, so that steps don't round alike.
@@ -147,14 +148,10 @@ fn secant(
   wanted_offset: F64,
   function: fn([F64]) -> F64,
 ) -> Secant? {
-  var wanted = copy from
-  wanted[j] += wanted_offset
-  probe = try fitted.problem.confine(wanted)
-  offset = probe[j] - from[j]
-  there = function(probe)
-  slope = (there - value) / offset
-  rounding = 4.0 * F64.epsilon() * max(there.abs(), value.abs()) / offset.abs()
-  if slope.is_finite() { Secant { offset, slope, rounding } } else { none }
+  there = try probes.read_at(fitted, from, j, from[j] + wanted_offset, function)
+  slope = (there.value - value) / there.offset
+  rounding = 4.0 * F64.epsilon() * max(there.value.abs(), value.abs()) / there.offset.abs()
+  if slope.is_finite() { Secant { offset: there.offset, slope, rounding } } else { none }
 }
 
 // Secants at ever shorter steps. None of them reaches over a probe that wasn't finite.

@@ -3,6 +3,7 @@
 
 import ./differences { shortest_step }
 import ./gradients { Slope }
+import ./probes { probe }
 import ./survey { Survey }
 
 // These are shares of a parameter's reach. A function is flat if the first move doesn't change it,
@@ -108,32 +109,4 @@ pub fn blur(fitted: Survey, stair: Stair, choices: [List<Slope>]) -> F64 {
   var total = if choices[stair.parameter][0].is_clear() { 0.0 } else { stair.height }
   for j, slopes in choices { total += slopes[0].error * fitted.reach(j) }
   total
-}
-
-// How much the value changes when a parameter moves by its reach, each way that its bound allows.
-pub fn changes_over_reach(
-  fitted: Survey,
-  value: F64,
-  j: Int,
-  function: fn([F64]) -> F64,
-) -> List<F64> {
-  var changes = List<F64>()
-  for sign in [1.0, -1.0] {
-    end = probe(fitted, value, j, sign * fitted.reach(j), function)
-    if end.offset != 0.0 { changes.push(end.change.abs()) }
-  }
-
-  changes
-}
-
-// How far a parameter moved within its bounds, and how that changed the value.
-pub data Probe { offset: F64 = 0.0, change: F64 = 0.0 }
-
-pub fn probe(fitted: Survey, value: F64, j: Int, offset: F64, function: fn([F64]) -> F64) -> Probe {
-  here = fitted.point.parameters
-  var wanted = copy here
-  wanted[j] = (here[j] + offset).clamp(-F64.max_value(), F64.max_value())
-  moved = fitted.problem.confine(wanted) else return Probe {}
-  if moved[j] == here[j] { return Probe {} }
-  Probe { offset: moved[j] - here[j], change: function(moved) - value }
 }
