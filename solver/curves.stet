@@ -1,7 +1,7 @@
 // Tells a steep curve from a function that's flat at the fit. Both far outrun their slopes within a
 // standard error. But a curve follows them at first, and then leaves them gradually.
 
-import ./gradients { Slope }
+import ./gradients { OneSided }
 import ./probes { probe }
 import ./survey { Survey }
 
@@ -25,18 +25,18 @@ pub fn is_curve(
   fitted: Survey,
   value: F64,
   j: Int,
-  choices: [List<Slope>],
+  one_sided: [OneSided],
   function: fn([F64]) -> F64,
 ) -> Bool {
   // Each parameter counts once, so that a bound which shuts out a side makes no difference.
   var expected = 0.0
-  for k, slopes in choices {
+  for k, slopes in one_sided {
     total = slopes.filter(slope => slope.is_clear()).sum(slope => slope.value.abs())
     expected += total / F64(slopes.size) * fitted.reach(k)
   }
 
   pace = expected / fitted.reach(j)
-  for (sign, slope) in [(1.0, choices[j][0]), (-1.0, choices[j][choices[j].size - 1])] {
+  for (sign, slope) in [(1.0, one_sided[j][0]), (-1.0, one_sided[j][one_sided[j].size - 1])] {
     end = probe(fitted, value, j, sign * fitted.reach(j), function)
     if end.offset == 0.0 or not end.change.is_finite() { continue }
 

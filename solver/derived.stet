@@ -2,7 +2,7 @@
 
 import math
 import ./curves
-import ./gradients { Slope }
+import ./gradients { OneSided, Slope }
 import ./indexes { indexes_where }
 import ./linear { Linear, error_margin }
 import ./probes
@@ -51,17 +51,17 @@ pub fn derive(
   value = function(here)
   if not value.is_finite() { fail RequestError.value_not_finite }
 
-  var choices = gradients.measure(fitted, value, function)
-  var verdict = inherit(fitted.verdicts, choices) else assess_sides(fitted, choices, function)
-  sizes = choices.map(slopes => slopes.sum(slope => slope.value.abs()))
+  var one_sided = gradients.measure(fitted, value, function)
+  var verdict = inherit(fitted.verdicts, one_sided) else assess_sides(fitted, one_sided, function)
+  sizes = one_sided.map(slopes => slopes.sum(slope => slope.value.abs()))
   rounding = F64.epsilon() * value.abs() + linear.rounding(here, sizes)
   if verdict is :standard_error(error) {
     stair = stairs.tallest(fitted, value, function)
     if stair.height > max(fine_share * error, error_margin * rounding) {
-      choices = stairs.measure(fitted, value, stair, function)
-      verdict = assess_sides(fitted, choices, function)
+      one_sided = stairs.measure(fitted, value, stair, function)
+      verdict = assess_sides(fitted, one_sided, function)
       if verdict is :standard_error(own)
-          and stairs.blur(fitted, stair, choices) > blur_share * own {
+          and stairs.blur(fitted, stair, one_sided) > blur_share * own {
         fail RequestError.no_usable_slope(stair.parameter)
       }
     }
@@ -69,7 +69,11 @@ pub fn derive(
 
   :standard_error(error) = verdict else return describe(fitted, value, verdict)
   flag = twins.find(fitted, value, error, rounding, options, function, residual, gradient)
-  describe(fitted, value, flag else :standard_error(vouch(fitted, value, error, choices, function)))
+  describe(
+    fitted,
+    value,
+    flag else :standard_error(vouch(fitted, value, error, one_sided, function)),
+  )
 }
 
 // Refuses an error that's next to nothing only because the function is flat at the fit.
@@ -77,18 +81,18 @@ fn vouch(
   fitted: Survey,
   value: F64,
   error: StandardError,
-  choices: [List<Slope>],
+  one_sided: [OneSided],
   function: fn([F64]) -> F64,
 ) -> StandardError {
   var expected = 0.0, vouched = error
-  for j, slopes in choices {
+  for j, slopes in one_sided {
     for slope in slopes.filter(slope => slope.is_clear()) {
       expected += slope.value.abs() * fitted.reach(j)
     }
   }
 
   last_digits = error_margin * F64.epsilon() * value.abs()
-  for j in 0..choices.size {
+  for j in 0..one_sided.size {
     changes = probes.changes_over_reach(fitted, value, j, function)
     if error == 0.0 or expected == 0.0 {
       // A constant such as 3b / b may still change in its last digits.
@@ -97,7 +101,7 @@ fn vouch(
     } else if changes.filter(change => change.is_finite()).min() is some(least) {
       // A function that keeps near its slopes on one side is at most partly flat.
       outruns_slopes = least > max(flat_factor * expected, last_digits)
-      if outruns_slopes and not curves.is_curve(fitted, value, j, choices, function) {
+      if outruns_slopes and not curves.is_curve(fitted, value, j, one_sided, function) {
         fail RequestError.no_usable_slope(j)
       }
     }
@@ -120,21 +124,21 @@ fn describe(fitted: Survey, value: F64, verdict: Uncertainty) -> Derived {
 
 // The verdict that follows from a single parameter's, if there is one. The survey's differences may
 // take other steps than the fit's did, and mustn't contradict what the fit said.
-fn inherit(verdicts: [Uncertainty], choices: [List<Slope>]) -> Uncertainty? {
-  used = indexes_where(choices.size, j => choices[j].any(slope => slope.is_clear()))
+fn inherit(verdicts: [Uncertainty], one_sided: [OneSided]) -> Uncertainty? {
+  used = indexes_where(one_sided.size, j => one_sided[j].any(slope => slope.is_clear()))
   if used.any(j => verdicts[j] == :undetectable) { return :undetectable }
 
   [j] = used else return none
-  if gradients.is_kink(choices[j]) { return none }
+  if gradients.is_kink(one_sided[j]) { return none }
   :standard_error(error) = verdicts[j] else return verdicts[j]
-  slope = try choices[j].min_by(slope => slope.error)
+  slope = try one_sided[j].min_by(slope => slope.error)
   :standard_error(StandardError.of(slope.value.abs() * error) else return :undetectable)
 }
 
-fn assess_sides(fitted: Survey, choices: [List<Slope>], function: fn([F64]) -> F64) -> Uncertainty {
+fn assess_sides(fitted: Survey, one_sided: [OneSided], function: fn([F64]) -> F64) -> Uncertainty {
   var worst = Uncertainty.standard_error(0.0)
   for side in fitted.sides {
-    for slopes in gradients.on_side(fitted, side, choices, function) {
+    for slopes in gradients.on_side(fitted, side, one_sided, function) {
       worst = uncertainty.worse(worst, assess(fitted, side.slopes, slopes))
     }
   }

@@ -28,10 +28,14 @@ fn Slope.differs_from(self, other: Slope) -> Bool {
   (@value - other.value).abs() > error_margin * (@error + other.error)
 }
 
-// For each parameter, the slope on each side that has one. `value` is the function's, at the fit.
-pub fn measure(fitted: Survey, value: F64, function: fn([F64]) -> F64) -> List<List<Slope>> {
+// The slopes by one parameter: the one above the fit and then the one below it, or just one of them
+// if the other side has none. A fixed parameter or a staircase has one that stands for both.
+pub type OneSided = List<Slope>
+
+// Returns each parameter's slopes. `value` is the function's, at the fit.
+pub fn measure(fitted: Survey, value: F64, function: fn([F64]) -> F64) -> List<OneSided> {
   here = fitted.point.parameters
-  var nearby_change = 0.0, choices = List<List<Slope>>()
+  var nearby_change = 0.0, one_sided = List<OneSided>()
   for j in 0..here.size {
     for share in [100.0, -100.0] {
       found = secant(fitted, here, value, j, share * resolution(fitted, j), function) else continue
@@ -40,19 +44,19 @@ pub fn measure(fitted: Survey, value: F64, function: fn([F64]) -> F64) -> List<L
   }
 
   for j in 0..here.size {
-    choices.push(one_sided(fitted, j, value, nearby_change, function))
+    one_sided.push(measure_parameter(fitted, j, value, nearby_change, function))
   }
 
-  choices
+  one_sided
 }
 
-fn one_sided(
+fn measure_parameter(
   fitted: Survey,
   j: Int,
   value: F64,
   nearby_change: F64,
   function: fn([F64]) -> F64,
-) -> List<Slope> {
+) -> OneSided {
   (bound, center) = (fitted.problem.bounds[j], fitted.point.parameters[j])
   if bound.is_fixed() { return [Slope {}] }
 
@@ -80,29 +84,29 @@ fn one_sided(
   if beyond.any(slope => slope.is_clear()) { beyond } else { slopes }
 }
 
-// The function's gradients on a side of the model, given each parameter's one-sided slopes. There
-// are two, in case the function has a corner of its own.
+// The function's gradients on a side of the model. There are two, in case the function has a corner
+// of its own.
 //
 // Where several parameters move a corner, a mixture of their slopes belongs to neither side. So
 // each is chosen by what it is at one point beside the corner.
 pub fn on_side(
   fitted: Survey,
   side: Side,
-  choices: [List<Slope>],
+  one_sided: [OneSided],
   function: fn([F64]) -> F64,
 ) -> List<List<Slope>> {
   here = fitted.point.parameters
   var found = List<List<Slope>>()
   for sign in [1.0, -1.0] {
     var shift = copy side.shift, gradient = List<Slope>()
-    for j, slopes in choices {
+    for j, slopes in one_sided {
       if shift[j] == 0.0 and is_kink(slopes) {
         shift[j] = sign * corners.uneven(j) * resolution(fitted, j)
       }
     }
 
     wanted = List.filled_by(here.size, j => here[j] + shift[j])
-    for j, slopes in choices {
+    for j, slopes in one_sided {
       guide = if is_kink(slopes) { slope_beside(fitted, wanted, j, function) } else { none }
       chosen = slopes.min_by(slope => if guide is some(near) {
         (slope.value - near).abs()

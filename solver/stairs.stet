@@ -2,7 +2,7 @@
 // from close up are 0 or erratic, though the data leave it as uncertain as the unrounded function.
 
 import ./differences { shortest_step }
-import ./gradients { Slope }
+import ./gradients { OneSided, Slope }
 import ./probes { probe }
 import ./survey { Survey }
 
@@ -59,13 +59,13 @@ pub fn measure(
   value: F64,
   stair: Stair,
   function: fn([F64]) -> F64,
-) -> List<List<Slope>> {
-  var choices = List<List<Slope>>()
+) -> List<OneSided> {
+  var one_sided = List<OneSided>()
   for j in 0..fitted.verdicts.size {
-    choices.push([slope_across(fitted, value, stair.height, j, function) else Slope {}])
+    one_sided.push([slope_across(fitted, value, stair.height, j, function) else Slope {}])
   }
 
-  choices
+  one_sided
 }
 
 // Takes the longest steps over which the staircase is straight.
@@ -104,9 +104,9 @@ fn slope_across(
 }
 
 // The most that the errors in those slopes could add to the value's error, or take from it.
-pub fn blur(fitted: Survey, stair: Stair, choices: [List<Slope>]) -> F64 {
+pub fn blur(fitted: Survey, stair: Stair, one_sided: [OneSided]) -> F64 {
   // A jump with no slope to go with it isn't one of many, and the slopes say nothing of it.
-  var total = if choices[stair.parameter][0].is_clear() { 0.0 } else { stair.height }
-  for j, slopes in choices { total += slopes[0].error * fitted.reach(j) }
+  var total = if one_sided[stair.parameter][0].is_clear() { 0.0 } else { stair.height }
+  for j, slopes in one_sided { total += slopes[0].error * fitted.reach(j) }
   total
 }
