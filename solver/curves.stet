@@ -20,23 +20,16 @@ const jump_drift = 500.0
 const halving_count = 60
 
 // Says whether the function curves smoothly away from its slopes as parameter j moves by its reach,
-// each way that its bound allows and its value stays finite.
+// each way that its bound allows and its value stays finite. `pace` is as in Tangent.
 pub fn is_curve(
   fitted: Survey,
   value: F64,
   j: Int,
-  one_sided: [OneSided],
+  slopes: OneSided,
+  pace: F64,
   function: fn([F64]) -> F64,
 ) -> Bool {
-  // Each parameter counts once, so that a bound which shuts out a side makes no difference.
-  var expected = 0.0
-  for k, slopes in one_sided {
-    total = slopes.filter(slope => slope.is_clear()).sum(slope => slope.value.abs())
-    expected += total / F64(slopes.size) * fitted.reach(k)
-  }
-
-  pace = expected / fitted.reach(j)
-  for (sign, slope) in [(1.0, one_sided[j][0]), (-1.0, one_sided[j][one_sided[j].size - 1])] {
+  for (sign, slope) in [(1.0, slopes[0]), (-1.0, slopes[slopes.size - 1])] {
     end = probe(fitted, value, j, sign * fitted.reach(j), function)
     if end.offset == 0.0 or not end.change.is_finite() { continue }
 

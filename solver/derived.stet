@@ -1,14 +1,14 @@
 // A function of the parameters, and its standard error by the linear approximation.
 
 import math
-import ./curves
+import ./dormant
+import ./flatness
 import ./gradients { OneSided, Slope }
 import ./indexes { indexes_where }
 import ./linear { Linear, error_margin }
-import ./probes
 import ./problem { Options }
 import ./qr { Pivoted }
-import ./stairs
+import ./stairs { Stair }
 import ./survey { RequestError, Survey }
 import ./twins
 import ./uncertainty { StandardError, Uncertainty }
@@ -18,9 +18,6 @@ const fine_share = 1e-5
 
 // A staircase is refused if its slopes' errors could add up to this share of its own.
 const blur_share = 0.1
-
-// A function that changes this many times as much as its slopes say is all but flat, or else steep.
-const flat_factor = 1e3
 
 pub data Derived {
   value: F64,
@@ -47,67 +44,80 @@ pub fn derive(
 ) -> Derived {
   claim if succeeds { result.is_sound() }
 
-  here = fitted.point.parameters
-  value = function(here)
+  value = function(fitted.point.parameters)
   if not value.is_finite() { fail RequestError.value_not_finite }
 
-  var one_sided = gradients.measure(fitted, value, function)
-  var verdict = inherit(fitted.verdicts, one_sided) else assess_sides(fitted, one_sided, function)
-  sizes = one_sided.map(slopes => slopes.sum(slope => slope.value.abs()))
-  rounding = F64.epsilon() * value.abs() + linear.rounding(here, sizes)
-  if verdict is :standard_error(error) {
-    stair = stairs.tallest(fitted, value, function)
-    if stair.height > max(fine_share * error, error_margin * rounding) {
-      one_sided = stairs.measure(fitted, value, stair, function)
-      verdict = assess_sides(fitted, one_sided, function)
-      if verdict is :standard_error(own)
-          and stairs.blur(fitted, stair, one_sided) > blur_share * own {
-        fail RequestError.no_usable_slope(stair.parameter)
-      }
-    }
+  // First the slopes give a verdict. They're taken from close up, unless that shows a staircase.
+  close_up = Estimate.close_up(fitted, value, function)
+  rounding = close_up.rounding(fitted, value)
+  estimate = match close_up.spoiling_stair(fitted, value, rounding, function) {
+    some(stair) => Estimate.across_stairs(fitted, value, stair, function)
+    none => close_up
   }
 
-  :standard_error(error) = verdict else return describe(fitted, value, verdict)
-  flag = twins.find(fitted, value, error, rounding, options, function, residual, gradient)
-  describe(
-    fitted,
-    value,
-    flag else :standard_error(vouch(fitted, value, error, one_sided, function)),
-  )
+  :standard_error(error) = estimate.verdict else return describe(fitted, value, estimate.verdict)
+
+  // Then it's flagged if it changes with a move that the data can't see, though its slopes don't.
+  if twins.find(fitted, value, error, rounding, options, function, residual, gradient)
+      is some(flag) {
+    return describe(fitted, value, flag)
+  }
+
+  if dormant.changes_on_waking(fitted, value, error + rounding, function, residual) {
+    return describe(fitted, value, :undetectable)
+  }
+
+  // Last, the error has to account for what the function does within each parameter's own.
+  match flatness.judge(fitted, value, error, estimate.one_sided, function) {
+    :sloped => describe(fitted, value, :standard_error(error))
+    :constant(change) => describe(fitted, value, :standard_error(max(error, change)))
+    :flat(j) => fail RequestError.no_usable_slope(j)
+  }
 }
 
-// Refuses an error that's next to nothing only because the function is flat at the fit.
-fn vouch(
+// A function's slopes by each parameter, and what they alone say of its value.
+data Estimate { one_sided: List<OneSided>, verdict: Uncertainty }
+
+fn Estimate.close_up(fitted: Survey, value: F64, function: fn([F64]) -> F64) -> Estimate {
+  one_sided = gradients.measure(fitted, value, function)
+  verdict = inherit(fitted.verdicts, one_sided) else assess_sides(fitted, one_sided, function)
+  Estimate { one_sided, verdict }
+}
+
+// How far rounding may move the value.
+fn Estimate.rounding(self, fitted: Survey, value: F64) -> F64 {
+  sizes = @one_sided.map(slopes => slopes.sum(slope => slope.value.abs()))
+  F64.epsilon() * value.abs() + linear.rounding(fitted.point.parameters, sizes)
+}
+
+// The tallest stair near the fit, if it's tall enough to have spoiled this estimate's error.
+fn Estimate.spoiling_stair(
+  self,
   fitted: Survey,
   value: F64,
-  error: StandardError,
-  one_sided: [OneSided],
+  rounding: F64,
   function: fn([F64]) -> F64,
-) -> StandardError {
-  var expected = 0.0, vouched = error
-  for j, slopes in one_sided {
-    for slope in slopes.filter(slope => slope.is_clear()) {
-      expected += slope.value.abs() * fitted.reach(j)
-    }
+) -> Stair? {
+  :standard_error(error) = @verdict else return none
+  stair = stairs.tallest(fitted, value, function)
+  if stair.height > max(fine_share * error, error_margin * rounding) { stair } else { none }
+}
+
+// Refuses a staircase that's too coarse to give an error.
+fn Estimate.across_stairs(
+  fitted: Survey,
+  value: F64,
+  stair: Stair,
+  function: fn([F64]) -> F64,
+) -> Estimate {
+  one_sided = stairs.measure(fitted, value, stair, function)
+  verdict = assess_sides(fitted, one_sided, function)
+  if verdict is :standard_error(error)
+      and stairs.blur(fitted, stair, one_sided) > blur_share * error {
+    fail RequestError.no_usable_slope(stair.parameter)
   }
 
-  last_digits = error_margin * F64.epsilon() * value.abs()
-  for j in 0..one_sided.size {
-    changes = probes.changes_over_reach(fitted, value, j, function)
-    if error == 0.0 or expected == 0.0 {
-      // A constant such as 3b / b may still change in its last digits.
-      if not changes.all(change => change <= last_digits) { fail RequestError.no_usable_slope(j) }
-      vouched = max(vouched, changes.max() else 0.0)
-    } else if changes.filter(change => change.is_finite()).min() is some(least) {
-      // A function that keeps near its slopes on one side is at most partly flat.
-      outruns_slopes = least > max(flat_factor * expected, last_digits)
-      if outruns_slopes and not curves.is_curve(fitted, value, j, one_sided, function) {
-        fail RequestError.no_usable_slope(j)
-      }
-    }
-  }
-
-  vouched
+  Estimate { one_sided, verdict }
 }
 
 fn describe(fitted: Survey, value: F64, verdict: Uncertainty) -> Derived {

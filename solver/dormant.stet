@@ -88,3 +88,25 @@ pub fn wake(
 
   woken
 }
+
+// Says whether waking an undetectable parameter changes a derived value by more than its `error`,
+// while the residuals stay within the noise. That may take a far longer move than a twin's.
+pub fn changes_on_waking(
+  fitted: Survey,
+  value: F64,
+  error: F64,
+  function: fn([F64]) -> F64,
+  residual: fn([F64], Int) -> F64,
+) -> Bool {
+  noise = fitted.positive_noise() else return false
+  for j in fitted.flagged(:undetectable) {
+    for sign in [1.0, -1.0] {
+      woken = wake(fitted, fitted.point, fitted.sides[0].slopes, j, sign, residual) else continue
+      parameters = fitted.problem.confine(woken) else continue
+      gap = qr.distance(fitted.problem.residuals(parameters, residual), fitted.point.residuals)
+      if gap <= noise and (function(parameters) - value).abs() > error { return true }
+    }
+  }
+
+  false
+}

@@ -4,6 +4,7 @@ import ./approximation
 import ./bounds { Bound, are_within }
 import ./corners { Side }
 import ./descent { Stop }
+import ./indexes { indexes_where }
 import ./linear
 import ./problem { Derivatives, Options, Point, Problem }
 import ./quantiles
@@ -135,6 +136,14 @@ fn margin_of(task: Problem, point: Point, rank: Int, rounding: F64, level: F64) 
 // The size of the residuals, or of the noise if the weights say that it's larger.
 pub fn Survey.scatter(self) -> F64 {
   max(@point.scatter(), if @problem.noise is :from_weights { 1.0 } else { 0.0 })
+}
+
+// The noise, if it's known, kept above the 0 that a perfect fit's can be.
+pub fn Survey.positive_noise(self) -> F64? { max(try @margin?.noise, F64.smallest_normal()) }
+
+// The parameters that the fit gave this flag.
+pub fn Survey.flagged(self, flag: Uncertainty) -> List<Int> {
+  indexes_where(@verdicts.size, j => @verdicts[j] == flag)
 }
 
 // A parameter's size, where 0 counts as 1.

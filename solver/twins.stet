@@ -4,8 +4,6 @@
 // often 0. There c² has no slope, and would seem to be known exactly.
 
 import ./corners
-import ./dormant
-import ./indexes { indexes_where }
 import ./problem { Options }
 import ./qr
 import ./refits
@@ -31,7 +29,7 @@ pub fn find(
   residual: fn([F64], Int) -> F64,
   gradient: fn([F64], Int, edit [F64]),
 ) -> Uncertainty? {
-  noise = max(try fitted.margin?.noise, F64.smallest_normal())  // A perfect fit's can be 0.
+  noise = try fitted.positive_noise()
   here = fitted.point.parameters
   var moved = List<Int>()
   for reason in [Uncertainty.undetectable, :inseparable] {
@@ -67,39 +65,12 @@ pub fn find(
     }
   }
 
-  if changes_on_waking(fitted, value, error + rounding, noise, function, residual) {
-    return :undetectable
-  }
-
   none
-}
-
-// A dormant parameter may have to move much farther than its own size. Says whether the value then
-// changes by more than its error allows, for the little that the residuals do.
-fn changes_on_waking(
-  fitted: Survey,
-  value: F64,
-  error: F64,
-  noise: F64,
-  function: fn([F64]) -> F64,
-  residual: fn([F64], Int) -> F64,
-) -> Bool {
-  for j in free_parameters(fitted, :undetectable) {
-    for sign in [1.0, -1.0] {
-      woken =
-        dormant.wake(fitted, fitted.point, fitted.sides[0].slopes, j, sign, residual) else continue
-      parameters = fitted.problem.confine(woken) else continue
-      gap = qr.distance(fitted.problem.residuals(parameters, residual), fitted.point.residuals)
-      if gap <= noise and (function(parameters) - value).abs() > error { return true }
-    }
-  }
-
-  false
 }
 
 // The parameters with this flag that can be moved at will, while the others make up for it.
 fn free_parameters(fitted: Survey, flag: Uncertainty) -> List<Int> {
-  flagged = indexes_where(fitted.verdicts.size, j => fitted.verdicts[j] == flag)
+  flagged = fitted.flagged(flag)
   if flagged.is_empty() or flag is :undetectable { return flagged }
 
   separated = uncertainty.separate(fitted.problem, fitted.sides[0].slopes)
