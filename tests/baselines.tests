@@ -4,6 +4,7 @@
 import leastsq { End, Interval, Options }
 import math
 import random
+import ./calls { supplied_if }
 import ./models { Sample, agree, decay, decay_gradient, measured, samples }
 
 fn on_baseline(p: [F64], s: Sample) -> F64 { decay(p, s) + p[2].exp() }
@@ -128,17 +129,14 @@ test "however a baseline is kept positive, an end is where the profile has it" (
   )
 
   if not fit.stop.is_converged { return }
-  interval = if rng.chance(0.5) {
-    fit.interval(1, points, (p, s) => model.residual(p, s), options)
-  } else {
-    fit.interval_with_derivatives(
-      1,
-      points,
-      (p, s) => model.residual(p, s),
-      (p, s, edit slopes) => model.gradient(p, s, edit slopes),
-      options,
-    )
-  }
+  interval = supplied_if(not rng.chance(0.5)).interval(
+    fit,
+    1,
+    points,
+    (p, s) => model.residual(p, s),
+    (p, s, edit slopes) => model.gradient(p, s, edit slopes),
+    options,
+  )
 
   match interval {
     :between(low, high) => for end in [low, high] {

@@ -2,6 +2,7 @@
 
 import leastsq { Bound, End, Fit, Noise, Options, RequestError }
 import random
+import ./calls { Derivatives, supplied_if }
 import ./models {
   Sample, agree, all_losses, decay, decay_gradient, doses, hill, hill_gradient, line, measured,
   peak, peak_gradient, standard_errors,
@@ -10,8 +11,7 @@ import ./models {
 const positive_ec50 = Options { bounds: [Bound {}, Bound { low: 0.0 }, Bound {}] }
 
 fn fit_hill(points: [Sample], start: [F64]) -> Fit {
-  if each(false, true) { return leastsq.fit(points, start, hill, positive_ec50) }
-  leastsq.fit_with_derivatives(points, start, hill, hill_gradient, positive_ec50)
+  each(Derivatives.all).fit(points, start, hill, hill_gradient, positive_ec50)
 }
 
 test "blank data determine no EC50 or steepness, from any start" {
@@ -29,8 +29,7 @@ test "blank data determine no EC50 or steepness, from any start" {
 
 test "blank data determine no rate" {
   (points, start) = (measured([0.0; 6]), [10.0, 0.5])
-  expect leastsq.fit(points, start, decay).undetermined() == [1]
-  expect leastsq.fit_with_derivatives(points, start, decay, decay_gradient).undetermined() == [1]
+  expect each(Derivatives.all).fit(points, start, decay, decay_gradient).undetermined() == [1]
 }
 
 test "real data in tiny units keep their errors and ends" {
@@ -82,12 +81,14 @@ fn Curve.gradient(self, p: [F64], x: F64, edit slopes: [F64]) {
   slopes[1] = p[0].powi(@power) * slope / @unit
 }
 
-fn Curve.fit(self, points: [Sample], start: [F64], options: Options, is_exact: Bool) -> Fit {
-  if not is_exact {
-    return leastsq.fit(points, start, (p, s) => @at(p, s.x) - s.y, options)
-  }
-
-  leastsq.fit_with_derivatives(
+fn Curve.fit(
+  self,
+  points: [Sample],
+  start: [F64],
+  options: Options,
+  derivatives: Derivatives,
+) -> Fit {
+  derivatives.fit(
     points,
     start,
     (p, s) => @at(p, s.x) - s.y,
@@ -123,7 +124,7 @@ test "level data determine no shape, whatever the model and options are" (seed: 
     noise: Noise.all[rng.below(2)],
   }
 
-  fit = curve.fit(points, start, options, is_exact: rng.chance(0.5))
+  fit = curve.fit(points, start, options, supplied_if(rng.chance(0.5)))
 
   // A shape can also make itself level, as a rate of 0 does. README.md gives that limit too.
   is_level = fit.undetermined() == [0, 2] and fit.parameters[1].abs() < 1e-6 * curve.unit
@@ -139,7 +140,7 @@ test "data with a signal determine its shape, and no end is exact, in any units"
     Sample { x: F64(i + 1), y: curve.at(truth, F64(i + 1)) + 0.02 * size * rng.normal() }
   })
 
-  fit = curve.fit(points, truth, Options {}, is_exact: true)
+  fit = curve.fit(points, truth, Options {}, :supplied)
   expect fit.undetermined() == []
   if not fit.stop.is_converged { return }
 

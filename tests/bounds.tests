@@ -1,35 +1,32 @@
 import leastsq { Bound, Fit, Options }
 import math
 import random
-import ./models { Sample, agree, decay, decay_gradient, line, line_gradient, noisy_decay, samples }
+import ./calls { Derivatives, supplied_if }
+import ./models {
+  Row, Sample, agree, decay, decay_gradient, line, line_gradient, noisy_decay, row_gradient,
+  row_residual, samples,
+}
 
 fn check_within(parameters: [F64], bounds: [Bound]) {
   for j, bound in bounds { expect bound.low <= parameters[j] <= bound.high }
 }
 
-// Fits the decay, and checks the parameters of every call that's made of the model.
-fn watched_fit(start: [F64], bounds: [Bound], is_exact: Bool) -> Fit {
-  options = Options { bounds }
-  if not is_exact {
-    return leastsq.fit(noisy_decay(), start, (p, s) => {
-      check_within(p, bounds)
-      decay(p, s)
-    }, options)
-  }
-
-  leastsq.fit_with_derivatives(
-    noisy_decay(),
-    start,
-    (p, s) => {
-      check_within(p, bounds)
-      decay(p, s)
-    },
-    (p, s, edit slopes) => {
-      check_within(p, bounds)
-      decay_gradient(p, s, edit slopes)
-    },
-    options,
-  )
+// Fits the decay each way, and checks the parameters of every call that's made of the model.
+fn watched_fit(start: [F64], bounds: [Bound]) -> Fit {
+  each(Derivatives.all)
+    .fit(
+      noisy_decay(),
+      start,
+      (p, s) => {
+        check_within(p, bounds)
+        decay(p, s)
+      },
+      (p, s, edit slopes) => {
+        check_within(p, bounds)
+        decay_gradient(p, s, edit slopes)
+      },
+      Options { bounds },
+    )
 }
 
 // The best amplitude for a given rate is a linear problem.
@@ -39,11 +36,7 @@ fn best_amplitude(rate: F64) -> F64 {
 }
 
 test "a parameter stops exactly at its bound, and the other adapts" {
-  fit = watched_fit(
-    [1.0, each(0.0, 0.1, 0.2)],
-    [Bound {}, Bound { low: 0.0, high: 0.2 }],
-    each(false, true),
-  )
+  fit = watched_fit([1.0, each(0.0, 0.1, 0.2)], [Bound {}, Bound { low: 0.0, high: 0.2 }])
   expect fit.parameters[1] == 0.2 and fit.stop.is_converged
   expect fit.parameters[0].is_near(best_amplitude(0.2), 1e-6)
 }
@@ -58,23 +51,23 @@ test "a parameter is at its bound only if it's exactly at either end" {
 test "a start on a bound moves inward" {
   free = leastsq.fit(noisy_decay(), [1.0, 1.0], decay)
   bounds = [Bound { low: 0.0, high: 9.0 }, Bound { low: 0.0, high: 2.0 }]
-  fit = watched_fit([each(0.0, 9.0), each(0.0, 2.0)], bounds, each(false, true))
+  fit = watched_fit([each(0.0, 9.0), each(0.0, 2.0)], bounds)
   expect agree(fit.parameters, free.parameters, 1e-7) and fit.stop.is_converged
 }
 
 test "bounds may be equal, or narrower than any difference step" {
   high = each(0.2, 0.2.nextafter(1.0), 0.2 + 1e-14, 0.2 + 1e-9)
-  fit = watched_fit([1.0, 0.2], [Bound {}, Bound { low: 0.2, high }], each(false, true))
+  fit = watched_fit([1.0, 0.2], [Bound {}, Bound { low: 0.2, high }])
   expect fit.parameters[0].is_near(best_amplitude(0.2), 1e-6) and fit.stop.is_converged
 }
 
 test "a bound may be as narrow as the smallest float" {
-  fit = watched_fit([1.0, 0.0], [Bound {}, Bound { low: 0.0, high: 5e-324 }], each(false, true))
+  fit = watched_fit([1.0, 0.0], [Bound {}, Bound { low: 0.0, high: 5e-324 }])
   expect fit.parameters[0].is_near(best_amplitude(0.0), 1e-6) and fit.stop.is_converged
 }
 
 test "with every parameter fixed, the result is the start" {
-  fit = watched_fit([1.0, 0.2], [Bound.fixed(1.0), Bound.fixed(0.2)], each(false, true))
+  fit = watched_fit([1.0, 0.2], [Bound.fixed(1.0), Bound.fixed(0.2)])
   expect fit.parameters == [1.0, 0.2] and fit.iterations == 0 and fit.stop.is_converged
 }
 
@@ -92,10 +85,6 @@ test "a fixed parameter's derivative is ignored" {
   )
   expect agree(fit.parameters, [0.0, 2.0], 1e-12)
 }
-
-data Row { factors: List<F64>, y: F64 }
-
-fn row_residual(p: [F64], row: Row) -> F64 { math.dot(p, row.factors) - row.y }
 
 // A linear problem is convex, so a point where no parameter can go downhill is the best there is.
 test "a bounded linear fit reaches the true minimum" (seed: u32) {
@@ -136,30 +125,19 @@ expect fit_line([Bound {}, Bound { low: 1.0, high: -1.0 }]) fails :invalid_bound
 expect fit_line([Bound { high: F64.nan() }, Bound {}]) fails :invalid_bound(0)
 expect fit_line([Bound {}, Bound { low: 1e-300 }]) fails :start_out_of_bounds(1)
 
-fn fit_rows(rows: [Row], start: [F64], options: Options, is_exact: Bool) -> Fit {
-  if not is_exact { return leastsq.fit(rows, start, row_residual, options) }
-
-  leastsq.fit_with_derivatives(
-    rows,
-    start,
-    row_residual,
-    (_, row, edit slopes) => slopes.copy_from(row.factors),
-    options,
-  )
-}
-
 // While the intercept is a little too high, the slope alone would do best to fall below 0.
 test "a trend that can't be negative is found from a start of 0" {
   rows = List.filled_by(20, i => Row { factors: [1.0, 2000.0 + F64(i)], y: 3.0 + 0.5 * F64(i) })
   options = Options { bounds: [Bound {}, Bound { low: 0.0 }], tolerance: 1e-4 }
-  fit = fit_rows(rows, [20.0, 0.0], options, is_exact: each(false, true))
+  fit = each(Derivatives.all).fit(rows, [20.0, 0.0], row_residual, row_gradient, options)
   expect fit.stop.is_converged and agree(fit.parameters, [-997.0, 0.5], 1e-9)
 }
 
 test "a parameter that's just inside its bound doesn't hold back one that can stand in for it" {
   rows = [-4.0, -6.0].map(y => Row { factors: [1.0, 1.0], y })
   options = Options { bounds: [Bound { low: 0.0 }, Bound {}] }
-  fit = fit_rows(rows, [each(1e-16, 1e-20), 0.0], options, is_exact: each(true, false))
+  start = [each(1e-16, 1e-20), 0.0]
+  fit = each(Derivatives.all).fit(rows, start, row_residual, row_gradient, options)
   expect fit.stop.is_converged and fit.loss.is_near(2.0, 1e-12) and fit.iterations < 10
 }
 
@@ -175,7 +153,8 @@ fn least_loss(rows: [Row], bounds: [Bound], handicap: fn([F64]) -> F64) -> F64 {
   var least = F64.infinity()
   for face in faces {
     start = face.map(choice => if choice.is_fixed() { choice.low } else { 0.0 })
-    fit = fit_rows(rows, start, Options { bounds: face }, is_exact: true)
+    options = Options { bounds: face }
+    fit = leastsq.fit_with_derivatives(rows, start, row_residual, row_gradient, options)
     if every j in 0..bounds.size { bounds[j].low <= fit.parameters[j] <= bounds[j].high } {
       least = min(least, fit.loss + handicap(fit.parameters))
     }
@@ -211,12 +190,12 @@ fn check_bounded_minimum(edit rng: random.Rng) {
 
   start = bounds.map(_ => [0.0, 0.0, 1e-18, 0.5, 1.0][rng.below(5)])
   tolerance = [1e-14, 1e-8, 1e-4][rng.below(3)]
-  is_exact = rng.chance(0.5)
-  fit = fit_rows(rows, start, Options { bounds, tolerance }, is_exact)
+  derivatives = supplied_if(rng.chance(0.5))
+  fit = derivatives.fit(rows, start, row_residual, row_gradient, Options { bounds, tolerance })
   expect fit.stop.is_converged
 
   // NOTES.md lets parameters be flagged as inseparable if they're this close.
-  share = if is_exact { 1e-11 } else { 1e-9 }
+  share = if derivatives is :supplied { 1e-11 } else { 1e-9 }
   least = least_loss(rows, bounds, other => hidden_gain(rows, fit, other, share))
   expect fit.loss - least <= (tolerance + 1e-6) * fit.loss
 }

@@ -1,6 +1,7 @@
 // Covariance matrices, on examples whose answers are known.
 
 import leastsq { Bound, FitError, Options, RequestError }
+import ./calls { Derivatives }
 import ./models {
   Sample, agree, decay, decay_gradient, line, line_gradient, measured, rises_at_8, split_line,
   standard_errors, threshold, variance_of,
@@ -23,9 +24,9 @@ fn ask_each_way(
   gradient: fn([F64], Sample, edit [F64]),
   options: Options = Options {},
 ) -> Answer {
-  if each(false, true) { return ask(ys, start, model, options) }
-  fit = leastsq.fit_with_derivatives(measured(ys), start, model, gradient, options)
-  matrix = fit.covariance_with_derivatives(measured(ys), model, gradient, options)
+  derivatives = each(Derivatives.all)
+  fit = derivatives.fit(measured(ys), start, model, gradient, options)
+  matrix = derivatives.covariance(fit, measured(ys), model, gradient, options)
   Answer { parameters: fit.parameters, matrix }
 }
 

@@ -1,6 +1,7 @@
 // Derived values, on examples whose answers are known.
 
 import leastsq { Bound, Derived, Options, RequestError, Uncertainty }
+import ./calls { Derivatives }
 import ./models {
   Sample, agree, all_losses, decay, doses, hill, hill_gradient, line, measured, near_a_line,
   noisy_decay, rises_at_8, split_line, threshold,
@@ -105,18 +106,16 @@ test "an interval too large for a float makes its value undetectable" {
   check_no_error(derive(points, [0.0, 0.0], line, p => 1e308 * p[1].tanh()), :undetectable)
 }
 
-fn of_doses(is_exact: Bool, function: fn([F64]) -> F64) -> Derived {
+fn of_doses(derivatives: Derivatives, function: fn([F64]) -> F64) -> Derived {
   options = Options { bounds: [Bound {}, Bound { low: 0.0 }, Bound {}] }
-  start = [100.0, 30.0, 1.0]
-  if not is_exact { return derive(doses(), start, hill, function, options) }
-  fit = leastsq.fit_with_derivatives(doses(), start, hill, hill_gradient, options)
-  fit.derive_with_derivatives(function, doses(), hill, hill_gradient, options)
+  fit = derivatives.fit(doses(), [100.0, 30.0, 1.0], hill, hill_gradient, options)
+  derivatives.derive(fit, function, doses(), hill, hill_gradient, options)
 }
 
 test "a dose-response curve gives an EC90 and a prediction, with or without derivatives" {
-  is_exact = each(false, true)
-  check(of_doses(is_exact, p => p[1] * 9.0.pow(1.0 / p[2])), 293.65, 252.85)
-  prediction = of_doses(is_exact, p => hill(p, Sample { x: 50.0, y: 0.0 }))
+  derivatives = each(Derivatives.all)
+  check(of_doses(derivatives, p => p[1] * 9.0.pow(1.0 / p[2])), 293.65, 252.85)
+  prediction = of_doses(derivatives, p => hill(p, Sample { x: 50.0, y: 0.0 }))
   check(prediction, 52.963, 2.8152)
   check_interval(prediction, [45.726, 60.200])
 }

@@ -3,6 +3,7 @@
 
 import leastsq { Bound, Fit, Options }
 import random
+import ./calls { Derivatives, supplied_if }
 import ./models { Sample, all_losses, textbook_cost }
 
 type Shape = decay | wave | logistic | peak | saturation
@@ -57,12 +58,8 @@ type Obstacle =
   | backward_slope(Int)  // The derivative by this parameter has the wrong sign.
   | wall(Int, F64)       // The model is NaN if this parameter is farther than this from its start.
 
-fn Experiment.fit(self, is_exact: Bool, obstacle: Obstacle = :clear) -> Fit {
-  if not is_exact {
-    return leastsq.fit(@points, @start, (p, s) => @residual(p, s, obstacle), @options)
-  }
-
-  leastsq.fit_with_derivatives(
+fn Experiment.fit(self, derivatives: Derivatives, obstacle: Obstacle = :clear) -> Fit {
+  derivatives.fit(
     @points,
     @start,
     (p, s) => @residual(p, s, obstacle),
@@ -122,16 +119,16 @@ fn Experiment.check_minimum(self, fit: Fit) {
 test "a drawn fit that says it converged is at a minimum" (seed: u32) {
   var rng = random.new(seed)
   experiment = draw_experiment(edit rng)
-  fit = experiment.fit(is_exact: rng.chance(0.5))
+  fit = experiment.fit(supplied_if(rng.chance(0.5)))
   if fit.stop.is_converged { experiment.check_minimum(fit) }
 }
 
 // A solver that never said it had converged would pass the other tests here.
 test "nearly all drawn fits converge" {
-  is_exact = each(false, true)
+  derivatives = each(Derivatives.all)
   var rng = random.new(1), converged = 0
   for _ in 0..100 {
-    if draw_experiment(edit rng).fit(is_exact).stop.is_converged { converged += 1 }
+    if draw_experiment(edit rng).fit(derivatives).stop.is_converged { converged += 1 }
   }
 
   expect converged >= 95
@@ -159,7 +156,7 @@ fn check_backward_slope(seed: u32) {
   var rng = random.new(seed), experiment = draw_experiment(edit rng)
   j = rng.below(experiment.start.size)
   experiment.options.bounds[j] = Bound {}
-  fit = experiment.fit(is_exact: true, obstacle: :backward_slope(j))
+  fit = experiment.fit(:supplied, obstacle: :backward_slope(j))
   expect not fit.stop.is_converged
     or experiment.promise(fit.parameters, j) <= 1.1e-6 * fit.loss + perfect_loss
 }
@@ -174,27 +171,27 @@ test "a drawn fit that's held back by nonfinite values doesn't say that it conve
   var rng = random.new(seed)
   experiment = draw_experiment(edit rng)
   wall = Obstacle.wall(rng.below(experiment.start.size), 1e-3 + rng.float())
-  fit = experiment.fit(is_exact: rng.chance(0.5), obstacle: wall)
+  fit = experiment.fit(supplied_if(rng.chance(0.5)), obstacle: wall)
   if not fit.stop.is_converged { return }
   experiment.check_minimum(fit)
 
   // Moving one parameter at a time can't follow a narrow valley, but a fit with no wall can.
-  freed = Experiment { ..experiment, start: fit.parameters }.fit(is_exact: true)
+  freed = Experiment { ..experiment, start: fit.parameters }.fit(:supplied)
   expect fit.loss - freed.loss <= 1e-6 * fit.loss + perfect_loss
 }
 
 test "max_iterations cuts a drawn fit short, and changes nothing else" (seed: u32) {
   var rng = random.new(seed), experiment = draw_experiment(edit rng)
-  is_exact = rng.chance(0.5)
-  whole = experiment.fit(is_exact)
+  derivatives = supplied_if(rng.chance(0.5))
+  whole = experiment.fit(derivatives)
   if whole.iterations > 0 {
     experiment.options.max_iterations = rng.below(whole.iterations)
-    cut = experiment.fit(is_exact)
+    cut = experiment.fit(derivatives)
     expect cut.stop == :iteration_limit and cut.loss > whole.loss
   }
 
   if whole.stop is :within_tolerance {
     experiment.options.max_iterations = whole.iterations
-    expect experiment.fit(is_exact) == whole
+    expect experiment.fit(derivatives) == whole
   }
 }

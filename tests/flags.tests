@@ -2,20 +2,16 @@
 
 import leastsq { Bound, Fit, Noise, Options }
 import math
+import ./calls { Derivatives }
 import ./models { agree, standard_errors }
 
 // Describes a linear model at 0 under unit noise. Each row is one residual's derivatives, and
 // differences find them exactly, so their error is the least that NOTES.md allows.
-fn describe(rows: [[F64; 3]], is_exact: Bool) -> Fit {
+fn describe(rows: [[F64; 3]], derivatives: Derivatives) -> Fit {
   options = Options { noise: :from_weights, max_iterations: 0 }
-  start = [0.0; 3]
-  if not is_exact {
-    return leastsq.fit(rows, start, (p, row) => math.dot(p, row), options)
-  }
-
-  leastsq.fit_with_derivatives(
+  derivatives.fit(
     rows,
-    start,
+    [0.0; 3],
     (p, row) => math.dot(p, row),
     (_, row, edit slopes) => slopes.copy_from(row),
     options,
@@ -23,53 +19,57 @@ fn describe(rows: [[F64; 3]], is_exact: Bool) -> Fit {
 }
 
 // Ten times the least error of a derivative.
-fn threshold(is_exact: Bool) -> F64 {
-  if is_exact { 1e-11 } else { 1e-9 }
+fn threshold(derivatives: Derivatives) -> F64 {
+  if derivatives is :supplied { 1e-11 } else { 1e-9 }
 }
 
 // The first two parameters' derivatives are this angle apart, and the second has its own unit.
-fn describe_pair(angle: F64, unit: F64, is_exact: Bool) -> Fit {
-  describe([[1.0, unit, 0.0], [0.0, angle * unit, 0.0], [0.0, 0.0, 4.0]], is_exact)
+fn describe_pair(angle: F64, unit: F64, derivatives: Derivatives) -> Fit {
+  describe([[1.0, unit, 0.0], [0.0, angle * unit, 0.0], [0.0, 0.0, 4.0]], derivatives)
 }
 
 test "parameters that are close but separable get their large standard errors" {
-  is_exact = each(false, true)
-  angle = threshold(is_exact) * each(1.05, 10.0, 1e3, 1e6)
+  derivatives = each(Derivatives.all)
+  angle = threshold(derivatives) * each(1.05, 10.0, 1e3, 1e6)
   unit = each(1.0, 1e-30, 1e30)
-  fit = describe_pair(angle, unit, is_exact)
+  fit = describe_pair(angle, unit, derivatives)
   expect agree(standard_errors(fit), [1.0.hypot(1.0 / angle), 1.0 / angle / unit, 0.25], 1e-6)
   expect fit.undetermined() == []
 }
 
 test "parameters that are any closer are inseparable, and the others keep their errors" {
-  is_exact = each(false, true)
-  fit = describe_pair(threshold(is_exact) * each(0.95, 0.1, 0.0), each(1.0, 1e-30, 1e30), is_exact)
+  derivatives = each(Derivatives.all)
+  fit = describe_pair(
+    threshold(derivatives) * each(0.95, 0.1, 0.0),
+    each(1.0, 1e-30, 1e30),
+    derivatives,
+  )
   expect fit.uncertainties[..2] == [:inseparable, :inseparable] and fit.undetermined() == [0, 1]
   expect agree(standard_errors(fit)[2..], [0.25], 1e-9)
 }
 
 test "a small part in a dependency is flagged once it's beyond the derivatives' error" {
-  is_exact = each(false, true)
+  derivatives = each(Derivatives.all)
   (share, flagged) = each((1.05, 3), (0.95, 2))
 
   // The second parameter's derivatives are the first's, and this much of the third's.
-  part = share * threshold(is_exact)
-  fit = describe([[1.0, 1.0, 0.0], [0.0, part, 1.0], [0.0, 0.0, 0.0]], is_exact)
+  part = share * threshold(derivatives)
+  fit = describe([[1.0, 1.0, 0.0], [0.0, part, 1.0], [0.0, 0.0, 0.0]], derivatives)
   expect fit.undetermined() == [0, 1, 2][..flagged]
 }
 
 test "a parameter that two others can imitate together is flagged, wherever it's listed" {
-  is_exact = each(false, true)
+  derivatives = each(Derivatives.all)
 
   // The blend is 0.85 thresholds from the other two, though each of them is 1.2 from the rest.
   blend = each(0..3)
-  columns = [[1.0, 0.0, 0.0], [1.0, 1.0, 0.0], [1.0, -1.0, 1.7 * threshold(is_exact)]]
+  columns = [[1.0, 0.0, 0.0], [1.0, 1.0, 0.0], [1.0, -1.0, 1.7 * threshold(derivatives)]]
   var rows = [[0.0; 3]; 3]
   for j, column in columns {
     for i, x in column { rows[i][(blend + j) % 3] = x }
   }
 
-  expect describe(rows, is_exact).uncertainties[blend] == :inseparable
+  expect describe(rows, derivatives).uncertainties[blend] == :inseparable
 }
 
 test "two separate dependencies are both flagged" {

@@ -2,7 +2,8 @@
 
 import leastsq { Bound, Fit, FitError, Options, RequestError }
 import random
-import ./models { all_losses, check_covariance, textbook_cost }
+import ./calls { Derivatives, supplied_if }
+import ./models { Row, all_losses, check_covariance, textbook_cost }
 
 const odd_numbers = [0.0, 1.0, -1.0, 0.5, 3.0, 5e-324, 1e-300, -1e-17, 1e9, -1e150, 1e308, -1e308]
 
@@ -27,15 +28,13 @@ fn Shape.at(self, x: F64) -> F64 {
   }
 }
 
-data Observation { factors: List<F64>, y: F64 }
-
-fn residual_of(shapes: [Shape], p: [F64], observation: Observation) -> F64 {
+fn residual_of(shapes: [Shape], p: [F64], observation: Row) -> F64 {
   var total = -observation.y
   for j, shape in shapes { total += observation.factors[j] * shape.at(p[j]) }
   total
 }
 
-fn plain_loss(shapes: [Shape], p: [F64], observations: [Observation], options: Options) -> F64 {
+fn plain_loss(shapes: [Shape], p: [F64], observations: [Row], options: Options) -> F64 {
   var total = 0.0
   for i, weight in options.weights {
     if weight == 0.0 { continue }
@@ -52,24 +51,21 @@ fn check_allowed(parameters: [F64], bounds: [Bound]) {
   }
 }
 
-data Model { shapes: List<Shape>, bounds: List<Bound>, is_exact: Bool }
+data Model { shapes: List<Shape>, bounds: List<Bound>, derivatives: Derivatives }
 
-fn Model.residual(self, p: [F64], observation: Observation) -> F64 {
+fn Model.residual(self, p: [F64], observation: Row) -> F64 {
   check_allowed(p, @bounds)
   residual_of(@shapes, p, observation)
 }
 
 // These derivatives are wrong for most shapes, which mustn't break any rule either.
-fn Model.gradient(self, p: [F64], observation: Observation, edit slopes: [F64]) {
+fn Model.gradient(self, p: [F64], observation: Row, edit slopes: [F64]) {
   check_allowed(p, @bounds)
   for j, shape in @shapes { slopes[j] = observation.factors[j] * shape.at(p[j]) }
 }
 
 // Returns false if the fit was refused.
-fn check_random_fit(
-  edit rng: random.Rng,
-  check_more: fn(Fit, Model, [Observation], Options),
-) -> Bool {
+fn check_random_fit(edit rng: random.Rng, check_more: fn(Fit, Model, [Row], Options)) -> Bool {
   shapes = List.filled_by(rng.below(5), _ => Shape.all[rng.below(Shape.all.size)])
   start = shapes.map(_ => odd_number(edit rng))
   bounds = start.map(value => Bound {
@@ -77,7 +73,7 @@ fn check_random_fit(
     high: if rng.chance(0.5) { value + odd_number(edit rng).abs() } else { F64.infinity() },
   })
 
-  observations = List.filled_by(rng.between(1, 6), _ => Observation {
+  observations = List.filled_by(rng.between(1, 6), _ => Row {
     factors: shapes.map(_ => odd_number(edit rng)),
     y: odd_number(edit rng),
   })
@@ -91,18 +87,14 @@ fn check_random_fit(
     max_iterations: rng.below(20),
   }
 
-  model = Model { shapes, bounds, is_exact: not rng.chance(0.5) }
-  fit = (if model.is_exact {
-    leastsq.fit_with_derivatives(
-      observations,
-      start,
-      (p, observation) => model.residual(p, observation),
-      (p, observation, edit slopes) => model.gradient(p, observation, edit slopes),
-      options,
-    )
-  } else {
-    leastsq.fit(observations, start, (p, observation) => model.residual(p, observation), options)
-  }) catch e {
+  model = Model { shapes, bounds, derivatives: supplied_if(not rng.chance(0.5)) }
+  fit = model.derivatives.fit(
+    observations,
+    start,
+    (p, observation) => model.residual(p, observation),
+    (p, observation, edit slopes) => model.gradient(p, observation, edit slopes),
+    options,
+  ) catch e {
     expect e is :no_observations
       | :residual_not_finite(_)
       | :loss_not_finite
@@ -136,22 +128,19 @@ test "no model makes a fit worse, leave its bounds or give a nonfinite result" (
 
 // A request takes differences afresh, and they can overflow where the fit's longer ones didn't.
 fn check_overflow(refusal: FitError, model: Model) {
-  expect refusal is :derivative_not_finite(_) and not model.is_exact
+  expect refusal is :derivative_not_finite(_) and model.derivatives is :estimated
 }
 
-fn check_intervals(fit: Fit, model: Model, observations: [Observation], options: Options) {
+fn check_intervals(fit: Fit, model: Model, observations: [Row], options: Options) {
   for j, bound in model.bounds {
-    interval = (if model.is_exact {
-      fit.interval_with_derivatives(
-        j,
-        observations,
-        (p, observation) => model.residual(p, observation),
-        (p, observation, edit slopes) => model.gradient(p, observation, edit slopes),
-        options,
-      )
-    } else {
-      fit.interval(j, observations, (p, observation) => model.residual(p, observation), options)
-    }) catch e {
+    interval = model.derivatives.interval(
+      fit,
+      j,
+      observations,
+      (p, observation) => model.residual(p, observation),
+      (p, observation, edit slopes) => model.gradient(p, observation, edit slopes),
+      options,
+    ) catch e {
       expected = if fit.stop.is_converged { RequestError.limit_not_finite } else { :not_converged }
       match e {
         RequestError(refusal) => expect refusal == expected
@@ -184,23 +173,15 @@ test "no model makes an interval miss its fit, leave its bounds or be nonfinite"
 }
 
 // The function is the residual of an observation, which may be one that has no weight.
-fn check_derived(fit: Fit, model: Model, observations: [Observation], options: Options) {
-  found = (if model.is_exact {
-    fit.derive_with_derivatives(
-      p => model.residual(p, observations[0]),
-      observations,
-      (p, observation) => model.residual(p, observation),
-      (p, observation, edit slopes) => model.gradient(p, observation, edit slopes),
-      options,
-    )
-  } else {
-    fit.derive(
-      p => model.residual(p, observations[0]),
-      observations,
-      (p, observation) => model.residual(p, observation),
-      options,
-    )
-  }) catch e {
+fn check_derived(fit: Fit, model: Model, observations: [Row], options: Options) {
+  found = model.derivatives.derive(
+    fit,
+    p => model.residual(p, observations[0]),
+    observations,
+    (p, observation) => model.residual(p, observation),
+    (p, observation, edit slopes) => model.gradient(p, observation, edit slopes),
+    options,
+  ) catch e {
     match e {
       RequestError(refusal) => expect refusal is :not_converged
         | :value_not_finite
@@ -224,17 +205,14 @@ test "no model or function makes a derived value leave its bounds or be nonfinit
   for _ in 0..4 { _ = check_random_fit(edit rng, check_derived) }
 }
 
-fn check_matrix(fit: Fit, model: Model, observations: [Observation], options: Options) {
-  matrix = (if model.is_exact {
-    fit.covariance_with_derivatives(
-      observations,
-      (p, observation) => model.residual(p, observation),
-      (p, observation, edit slopes) => model.gradient(p, observation, edit slopes),
-      options,
-    )
-  } else {
-    fit.covariance(observations, (p, observation) => model.residual(p, observation), options)
-  }) catch e {
+fn check_matrix(fit: Fit, model: Model, observations: [Row], options: Options) {
+  matrix = model.derivatives.covariance(
+    fit,
+    observations,
+    (p, observation) => model.residual(p, observation),
+    (p, observation, edit slopes) => model.gradient(p, observation, edit slopes),
+    options,
+  ) catch e {
     match e {
       RequestError(refusal) => check_refusal(refusal, fit, model)
       FitError(refusal) => check_overflow(refusal, model)
@@ -247,7 +225,11 @@ fn check_matrix(fit: Fit, model: Model, observations: [Observation], options: Op
   expect matrix.size == fit.parameters.size and fit.stop.is_converged
   for j, row in matrix {
     if fit.standard_error(j) is some(error) {
-      expect if model.is_exact { row[j] == error * error } else { row[j] >= error * error }
+      expect if model.derivatives is :supplied {
+        row[j] == error * error
+      } else {
+        row[j] >= error * error
+      }
     } else {
       expect fit.uncertainties[j] == :fixed and row.all(entry => entry == 0.0)
     }
@@ -257,7 +239,8 @@ fn check_matrix(fit: Fit, model: Model, observations: [Observation], options: Op
 fn check_refusal(refusal: RequestError, fit: Fit, model: Model) {
   expect match refusal {
     :not_converged => not fit.stop.is_converged
-    :no_standard_error(j, reason) => reason == fit.uncertainties[j] or not model.is_exact
+    :no_standard_error(j, reason) =>
+      reason == fit.uncertainties[j] or model.derivatives is :estimated
     :variance_out_of_range(j) =>
       fit.standard_error(j) is some(error) and not (2e-154 < error < 1e153)
     else => false

@@ -1,6 +1,7 @@
 // Confidence intervals for parameters, on examples whose answers are known.
 
 import leastsq { Bound, End, EndKind, Interval, Options, RequestError }
+import ./calls { Derivatives }
 import ./models {
   Sample, agree, doses, hill, hill_gradient, line, measured, near_a_line, rises_at_8, split_line,
   threshold,
@@ -73,15 +74,12 @@ test "a parameter with no standard error gets no interval, and the others keep t
 
 test "a dose-response curve's intervals are lopsided, with or without derivatives" {
   options = Options { bounds: [Bound {}, Bound { low: 0.0 }, Bound {}] }
-  start = [100.0, 30.0, 1.0]
-  found = if each(false, true) {
-    fit = leastsq.fit_with_derivatives(doses(), start, hill, hill_gradient, options)
-    expect agree(fit.parameters, [89.919, 35.349, 1.0378], 1e-4)
-    List.filled_by(3, j => fit.interval_with_derivatives(j, doses(), hill, hill_gradient, options))
-  } else {
-    intervals(doses(), start, hill, options)
-  }
+  derivatives = each(Derivatives.all)
+  fit = derivatives.fit(doses(), [100.0, 30.0, 1.0], hill, hill_gradient, options)
+  expect agree(fit.parameters, [89.919, 35.349, 1.0378], 1e-4)
 
+  found =
+    List.filled_by(3, j => derivatives.interval(fit, j, doses(), hill, hill_gradient, options))
   check_end(ends(found[0]).0, 65.92, 0.01)
   check_end(ends(found[0]).1, 367.1, 0.2)
   check_end(ends(found[1]).0, 17.19, 0.01)

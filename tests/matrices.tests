@@ -3,11 +3,9 @@
 import leastsq { Bound, Options, RequestError }
 import math
 import random
-import ./models { check_covariance, decay, decay_gradient, noisy_decay, samples, standard_errors }
-
-data Row { factors: List<F64>, y: F64 }
-
-fn linear(p: [F64], row: Row) -> F64 { math.dot(p, row.factors) - row.y }
+import ./models {
+  Row, check_covariance, decay, decay_gradient, noisy_decay, row_residual, samples, standard_errors,
+}
 
 test "a covariance matrix inverts the normal equations, in any order and units" (seed: u32) {
   var rng = random.new(seed)
@@ -19,8 +17,8 @@ test "a covariance matrix inverts the normal equations, in any order and units" 
 
   bounds = units.map(unit => if rng.chance(0.2) { Bound.fixed(unit) } else { Bound {} })
   options = Options { bounds }
-  fit = leastsq.fit(rows, units, linear, options)
-  matrix = fit.covariance(rows, linear, options)
+  fit = leastsq.fit(rows, units, row_residual, options)
+  matrix = fit.covariance(rows, row_residual, options)
   check_covariance(matrix)
 
   free = List.filled_by(units.size, j => j).filter(j => not bounds[j].is_fixed())

@@ -62,6 +62,13 @@ pub fn peak_gradient(p: [F64], s: Sample, edit slopes: [F64]) {
   slopes.copy_from([shape, p[0] * shape * t / p[2], p[0] * shape * t * t / p[2], 1.0])
 }
 
+// An observation of a linear model, with a factor for each parameter.
+pub data Row { factors: List<F64>, y: F64 }
+
+pub fn row_residual(p: [F64], row: Row) -> F64 { math.dot(p, row.factors) - row.y }
+
+pub fn row_gradient(_p: [F64], row: Row, edit slopes: [F64]) { slopes.copy_from(row.factors) }
+
 pub fn noisy_decay() -> List<Sample> { samples(20, x => 5.0 * (-0.3 * x).exp() + 0.05 * wobble(x)) }
 
 pub fn all_losses(scale: F64) -> List<Loss> {

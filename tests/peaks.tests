@@ -3,6 +3,7 @@
 
 import leastsq { Bound, End, Fit, Options }
 import random
+import ./calls { Derivatives, supplied_if }
 import ./models { Sample, agree, measured, peak, peak_gradient, samples }
 
 const start = [10.0, 4.0, 2.0, 2.0]
@@ -13,14 +14,9 @@ data Answer { fit: Fit, low: End, high: End }
 
 fn ask(ys: [F64], parameter: Int, width: Bound = Bound {}) -> Answer {
   (points, options) = (measured(ys), Options { bounds: [Bound {}, Bound {}, width, Bound {}] })
-  (fit, interval) = if each(false, true) {
-    fit = leastsq.fit_with_derivatives(points, start, peak, peak_gradient, options)
-    (fit, fit.interval_with_derivatives(parameter, points, peak, peak_gradient, options))
-  } else {
-    fit = leastsq.fit(points, start, peak, options)
-    (fit, fit.interval(parameter, points, peak, options))
-  }
-
+  derivatives = each(Derivatives.all)
+  fit = derivatives.fit(points, start, peak, peak_gradient, options)
+  interval = derivatives.interval(fit, parameter, points, peak, peak_gradient, options)
   :between(low, high) = interval else panic("there's no interval: {interval}")
   Answer { fit, low, high }
 }
@@ -138,17 +134,14 @@ test "a place's or a width's end is found just where its profile reaches the lim
 
   // At a given place, a wave's width has more valleys than the plain profile can search.
   j = if rng.chance(0.4) and shape != :wave { 1 } else { 2 }
-  interval = if rng.chance(0.5) {
-    fit.interval(j, points, (p, s) => experiment.residual(p, s), options)
-  } else {
-    fit.interval_with_derivatives(
-      j,
-      points,
-      (p, s) => experiment.residual(p, s),
-      (p, s, edit slopes) => experiment.gradient(p, s, edit slopes),
-      options,
-    )
-  }
+  interval = supplied_if(not rng.chance(0.5)).interval(
+    fit,
+    j,
+    points,
+    (p, s) => experiment.residual(p, s),
+    (p, s, edit slopes) => experiment.gradient(p, s, edit slopes),
+    options,
+  )
 
   :between(low, high) = interval else panic("there's no interval: {interval}")
   for end in [low, high] {

@@ -3,6 +3,7 @@
 import leastsq { Bound, End, Fit, Noise, Options }
 import random
 import ../solver/quantiles
+import ./calls { supplied_if }
 import ./models { Sample, all_losses, line, line_gradient, samples, textbook_cost, threshold }
 
 type Shape = decay | logistic | peak | saturation | wave
@@ -139,25 +140,15 @@ test "a line's intervals are q standard errors either side, wherever its origin 
   })
 
   // In such tiny units, `fit` itself now and then takes rounding for a corner (see README.md).
-  is_exact = unit < 1e-20
-  fit = if is_exact {
-    leastsq.fit_with_derivatives(points, [unit, unit], line, line_gradient)
-  } else {
-    leastsq.fit(points, [unit, unit], line)
-  }
-
+  derivatives = supplied_if(unit < 1e-20)
+  fit = derivatives.fit(points, [unit, unit], line, line_gradient)
   for j, value in best_line(points) {
     error = fit.standard_error(j) else panic("a line is determined")
     width = quantiles.student(0.95, points.size - 2) * error
 
     // The second part is what rounding allows.
     slack = 5e-4 * width + 1e-15 * (value.abs() + points.sum(s => s.y.abs())) * (1.0 + origin.abs())
-    interval = if is_exact {
-      fit.interval_with_derivatives(j, points, line, line_gradient, Options {})
-    } else {
-      fit.interval(j, points, line, Options {})
-    }
-
+    interval = derivatives.interval(fit, j, points, line, line_gradient)
     :between(low, high) = interval else panic("no interval")
     expect low.kind == :found and high.kind == :found
     expect low.value.is_near(value - width, slack) and high.value.is_near(value + width, slack)

@@ -3,6 +3,7 @@
 
 import leastsq { Bound, End, Options }
 import random
+import ./calls { Derivatives, supplied_if }
 import ./models { Sample, all_losses, samples, textbook_cost }
 
 // How the first parameter gives the capacity.
@@ -122,28 +123,25 @@ fn Experiment.profile(self, midpoint: F64) -> F64 {
 // The square of the normal quantile at 95%.
 const rise = 3.841459
 
-// Returns how many times an interval without derivatives called the model.
-fn Experiment.check(self, is_exact: Bool) -> Int {
+// Returns how many times the interval called the model.
+fn Experiment.check(self, derivatives: Derivatives) -> Int {
   start = [@form.parameter(100.0 * @unit), @sign * last_x, 0.6]
   fit = leastsq.fit(@points, start, (p, s) => @predict(p, s.x) - s.y, @options)
 
   // A fit may already be far up the valley, where its midpoint means nothing.
   if not fit.stop.is_converged or @sign * fit.parameters[1] > 3.0 * last_x { return 0 }
   var calls = 0
-  interval = if is_exact {
-    fit.interval_with_derivatives(
-      1,
-      @points,
-      (p, s) => @predict(p, s.x) - s.y,
-      (p, s, edit slopes) => @gradient(p, s.x, edit slopes),
-      @options,
-    )
-  } else {
-    fit.interval(1, @points, (p, s) => {
+  interval = derivatives.interval(
+    fit,
+    1,
+    @points,
+    (p, s) => {
       calls += 1
       @predict(p, s.x) - s.y
-    }, @options)
-  }
+    },
+    (p, s, edit slopes) => @gradient(p, s.x, edit slopes),
+    @options,
+  )
 
   match interval {
     :between(low, high) => @check_end(if @sign > 0.0 { high } else { low }, fit.loss)
@@ -169,7 +167,7 @@ fn Experiment.check_end(self, end: End, loss: F64) {
 
 test "a far end is found just where the profile really reaches the limit" (seed: u32) {
   var rng = random.new(seed)
-  _ = draw_experiment(edit rng).check(is_exact: rng.chance(0.3))
+  _ = draw_experiment(edit rng).check(supplied_if(rng.chance(0.3)))
 }
 
 // One whose refits creep along the edge of the range calls the model about ten million times.
@@ -178,7 +176,7 @@ test "a search that runs out of range soon ends, however it does so" {
   var rng = random.new(1), calls = List<Int>()
   while calls.size < 20 {
     experiment = draw_experiment(edit rng)
-    if experiment.form == form { calls.push(experiment.check(is_exact: false)) }
+    if experiment.form == form { calls.push(experiment.check(:estimated)) }
   }
 
   expect calls.sum() / calls.size < 1_500_000

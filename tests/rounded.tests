@@ -2,17 +2,15 @@
 
 import leastsq { Bound, Derived, Fit, Options, RequestError }
 import random
+import ./calls { Derivatives }
 import ./models { Sample, agree, decay, line, line_gradient, measured, samples }
 
 // The line's parameters are 1.057 ± 0.12 and 1.977 ± 0.04.
 fn of_line(function: fn([F64]) -> F64) -> Derived {
   points = measured([1.1, 2.9, 5.2, 6.8, 9.1, 10.9])
-  if each(false, true) {
-    return leastsq.fit(points, [0.0, 0.0], line).derive(function, points, line, Options {})
-  }
-
-  fit = leastsq.fit_with_derivatives(points, [0.0, 0.0], line, line_gradient)
-  fit.derive_with_derivatives(function, points, line, line_gradient, Options {})
+  derivatives = each(Derivatives.all)
+  fit = derivatives.fit(points, [0.0, 0.0], line, line_gradient)
+  derivatives.derive(fit, function, points, line, line_gradient)
 }
 
 fn check(found: Derived, value: F64, error: F64, tolerance: F64) {

@@ -3,6 +3,7 @@
 
 import leastsq { Bound, Derived, Fit, Options, RequestError }
 import random
+import ./calls { Derivatives, supplied_if }
 import ./models {
   Sample, agree, decay, decay_gradient, hill, hill_gradient, line, line_gradient, measured, samples,
   standard_errors, variance_of,
@@ -30,31 +31,35 @@ fn Model.gradient(self, p: [F64], s: Sample, edit slopes: [F64]) {
   }
 }
 
-data Experiment { model: Model, points: List<Sample>, options: Options, is_exact: Bool, fit: Fit }
+data Experiment {
+  model: Model,
+  points: List<Sample>,
+  options: Options,
+  derivatives: Derivatives,
+  fit: Fit,
+}
 
-fn Experiment.new(model: Model, points: [Sample], bounds: [Bound], is_exact: Bool) -> Experiment {
+fn Experiment.new(
+  model: Model,
+  points: [Sample],
+  bounds: [Bound],
+  derivatives: Derivatives,
+) -> Experiment {
   options = Options { bounds }
-  fit = if is_exact {
-    leastsq.fit_with_derivatives(
-      points,
-      model.start,
-      (p, s) => model.residual(p, s),
-      (p, s, edit slopes) => model.gradient(p, s, edit slopes),
-      options,
-    )
-  } else {
-    leastsq.fit(points, model.start, (p, s) => model.residual(p, s), options)
-  }
+  fit = derivatives.fit(
+    points,
+    model.start,
+    (p, s) => model.residual(p, s),
+    (p, s, edit slopes) => model.gradient(p, s, edit slopes),
+    options,
+  )
 
-  Experiment { model, points, options, is_exact, fit }
+  Experiment { model, points, options, derivatives, fit }
 }
 
 fn Experiment.derive(self, function: fn([F64]) -> F64) -> Derived {
-  if not @is_exact {
-    return @fit.derive(function, @points, (p, s) => @model.residual(p, s), @options)
-  }
-
-  @fit.derive_with_derivatives(
+  @derivatives.derive(
+    @fit,
     function,
     @points,
     (p, s) => @model.residual(p, s),
@@ -65,13 +70,13 @@ fn Experiment.derive(self, function: fn([F64]) -> F64) -> Derived {
 
 fn plate(
   responses: [F64],
-  is_exact: Bool,
+  derivatives: Derivatives,
   least_steepness: F64 = 0.3,
   most_steepness: F64 = 5.0,
 ) -> Experiment {
   wells = measured(responses).map(s => Sample { ..s, x: 3.0.pow(s.x) })
   bounds = [Bound {}, Bound { low: 0.0 }, Bound { low: least_steepness, high: most_steepness }]
-  Experiment.new(:plate, wells, bounds, is_exact)
+  Experiment.new(:plate, wells, bounds, derivatives)
 }
 
 const steep_responses = [5.0, -4.0, 2.0, 42.0, 96.0, 95.0, 93.0, 96.0]
@@ -85,9 +90,9 @@ fn dose_gradient(odds: F64, p: [F64]) -> [F64; 3] {
 }
 
 // Its slope ends on its bound of 0, with an error of 0.05255.
-fn level_line(is_exact: Bool) -> Experiment {
+fn level_line(derivatives: Derivatives) -> Experiment {
   points = measured([3.1, 2.8, 3.2, 2.7, 3.0, 2.8])
-  Experiment.new(:line, points, [Bound {}, Bound { low: 0.0 }], is_exact)
+  Experiment.new(:line, points, [Bound {}, Bound { low: 0.0 }], derivatives)
 }
 
 fn check(found: Derived, value: F64, error: F64) {
@@ -96,7 +101,7 @@ fn check(found: Derived, value: F64, error: F64) {
 }
 
 test "a plate whose steepness ends on its bound gives its EC90 an error" {
-  steep = plate(steep_responses, each(false, true), least_steepness: each(0.3, 0.5, 0.01))
+  steep = plate(steep_responses, each(Derivatives.all), least_steepness: each(0.3, 0.5, 0.01))
   expect agree(steep.fit.parameters, [95.12, 28.29, 5.0], 5e-4)
   expect agree(standard_errors(steep.fit), [1.769, 1.728, 5.552], 5e-4)
 
@@ -108,34 +113,38 @@ test "a plate whose steepness ends on its bound gives its EC90 an error" {
 }
 
 test "so does its EC10, which passes a pole if the steepness has no low bound" {
-  steep = plate(steep_responses, each(false, true), least_steepness: each(0.3, -F64.infinity()))
+  steep = plate(steep_responses, each(Derivatives.all), least_steepness: each(0.3, -F64.infinity()))
   steep.check_error(p => dose_at(1.0 / 9.0, p), dose_gradient(1.0 / 9.0, steep.fit.parameters))
 }
 
 test "its EC90 gets about that error when it's rounded, unless that's too coarse" {
-  steep = plate(steep_responses, each(false, true))
+  steep = plate(steep_responses, each(Derivatives.all))
   found = steep.derive(p => (1000.0 * dose_at(9.0, p)).round() / 1000.0)
   expect found.uncertainty is :standard_error(error) and agree([error], [23.84], 0.1)
   expect steep.derive(p => (dose_at(9.0, p) / 10.0).round()) fails RequestError.no_usable_slope(_)
 }
 
 test "a steep plate that rises at a higher dose gives its EC90 an error too" {
-  steep = plate([-4.0, 4.0, 0.0, -3.0, 51.0, 100.0, 95.0, 96.0], each(false, true))
+  steep = plate([-4.0, 4.0, 0.0, -3.0, 51.0, 100.0, 95.0, 96.0], each(Derivatives.all))
   expect agree(steep.fit.parameters, [97.11, 79.39, 5.0], 5e-4)
   check(steep.derive(p => dose_at(9.0, p)), 123.2, 62.53)
 }
 
 test "a decay whose rate ends on its bound gives its half-life and area errors" {
   points = measured([10.2, -0.6, 0.9, -0.8, 0.7, -0.5])
-  fast =
-    Experiment.new(:decay, points, [Bound {}, Bound { low: 1e-4, high: 5.0 }], each(false, true))
+  fast = Experiment.new(
+    :decay,
+    points,
+    [Bound {}, Bound { low: 1e-4, high: 5.0 }],
+    each(Derivatives.all),
+  )
   expect agree(fast.fit.parameters, [10.20, 5.0], 5e-4)
   check(fast.derive(p => 2.0.ln() / p[1]), 0.1386, 0.3276)
   check(fast.derive(p => p[0] / p[1]), 2.039, 4.821)
 }
 
 test "a value that's flat at a bound is refused, and one with a slope or a constant isn't" {
-  level = level_line(each(false, true))
+  level = level_line(each(Derivatives.all))
   expect level.fit.parameters[1] == 0.0 and agree(standard_errors(level.fit)[1..], [0.05255], 5e-4)
   expect level.derive(p => p[1] * p[1]) fails RequestError.no_usable_slope(1)
   expect level.derive(p => max(0.0, p[1] - 0.01)) fails RequestError.no_usable_slope(1)
@@ -144,12 +153,12 @@ test "a value that's flat at a bound is refused, and one with a slope or a const
 }
 
 test "an exponential that takes off late isn't taken for a kink" {
-  level = level_line(each(false, true))
+  level = level_line(each(Derivatives.all))
   check(level.derive(p => 1.0 + p[1] + (2e4 * (p[1] - 0.03)).exp()), 1.0, 0.05255)
 }
 
 test "with no bounds too, a flat value is refused, and a partly flat one isn't" {
-  free = Experiment.new(:line, measured([1.1, 2.9, 5.2, 6.8, 9.1, 10.9]), [], each(false, true))
+  free = Experiment.new(:line, measured([1.1, 2.9, 5.2, 6.8, 9.1, 10.9]), [], each(Derivatives.all))
   expect free.derive(p => (p[1] - 1.97714).powi(2)) fails RequestError.no_usable_slope(1)
   expect free.derive(p => max(p[1], 2.0)) fails RequestError.no_usable_slope(1)
   check(free.derive(p => p[0] + min(p[1], 1.97)), 3.027, 0.1205)
@@ -161,7 +170,7 @@ test "a value that depends on an undetectable steepness gets no error" {
     [-4.0, -1.0, 4.0, 24.0, 100.0, 99.0, 99.0, 100.0],
   )
 
-  sheer = plate(responses, false, least_steepness: -F64.infinity(), most_steepness: 20.0)
+  sheer = plate(responses, :estimated, least_steepness: -F64.infinity(), most_steepness: 20.0)
   expect sheer.fit.uncertainties[2] == :undetectable
   expect sheer.derive(p => p[0] / p[2]).uncertainty == :undetectable
   expect sheer.derive(p => 10.0.pow(-3.0 * p[2])).uncertainty == :undetectable
@@ -182,7 +191,8 @@ fn draw_responses(edit rng: random.Rng) -> List<F64> {
 test "any steep plate's effective doses get their usual errors" (seed: u32) {
   var rng = random.new(seed)
   responses = draw_responses(edit rng)
-  steep = plate(responses, rng.chance(0.5), least_steepness: [0.5, 0.3, 0.02][rng.below(3)])
+  derivatives = supplied_if(rng.chance(0.5))
+  steep = plate(responses, derivatives, least_steepness: [0.5, 0.3, 0.02][rng.below(3)])
   if not steep.fit.stop.is_converged or not steep.fit.undetermined().is_empty() { return }
 
   odds = [4.0, 9.0, 99.0][rng.below(3)]
@@ -193,7 +203,7 @@ test "a value is never surer than the steepness that it depends on" (seed: u32) 
   var rng = random.new(seed)
   responses = draw_responses(edit rng)
   (least, most) = ([0.3, -F64.infinity()][rng.below(2)], [20.0, F64.infinity()][rng.below(2)])
-  sheer = plate(responses, false, least, most)
+  sheer = plate(responses, :estimated, least, most)
   (top, steepness) = (sheer.fit.parameters[0], sheer.fit.parameters[2])
   top_error = sheer.fit.standard_error(0) else return
   for power in [1, 2, 8] {
@@ -215,7 +225,7 @@ fn draw_line(edit rng: random.Rng) -> Experiment {
   (slope, bound) =
     [(1.0, Bound {}), (1.5, Bound { high: 1.0 }), (0.5, Bound { low: 1.0 })][rng.below(3)]
   points = samples(8, x => slope * x + noise * rng.normal())
-  Experiment.new(:line, points, [Bound {}, bound], rng.chance(0.5))
+  Experiment.new(:line, points, [Bound {}, bound], supplied_if(rng.chance(0.5)))
 }
 
 // How many standard errors the line's slope has moved, counted away from its bound.

@@ -1,23 +1,20 @@
 // Rule 5 in NOTES.md: a fit doesn't say that it converged when it only gave up.
 
 import leastsq { Bound, Fit, Options, Stop }
+import ./calls { Derivatives }
 import ./models { Sample, decay, decay_gradient, line, line_gradient, noisy_decay, samples, wobble }
 
-fn fit_decay(is_exact: Bool, max_iterations: Size) -> Fit {
+fn fit_decay(derivatives: Derivatives, max_iterations: Size) -> Fit {
   options = Options { max_iterations, tolerance: 1e-8 }
-  if not is_exact {
-    return leastsq.fit(noisy_decay(), [1.0, 1.0], decay, options)
-  }
-
-  leastsq.fit_with_derivatives(noisy_decay(), [1.0, 1.0], decay, decay_gradient, options)
+  derivatives.fit(noisy_decay(), [1.0, 1.0], decay, decay_gradient, options)
 }
 
 test "a fit that's settled on its last allowed step has converged" {
-  is_exact = each(false, true)
-  unlimited = fit_decay(is_exact, 1000)
+  derivatives = each(Derivatives.all)
+  unlimited = fit_decay(derivatives, 1000)
   expect unlimited.stop == :within_tolerance
-  expect fit_decay(is_exact, unlimited.iterations) == unlimited
-  expect fit_decay(is_exact, unlimited.iterations - 1).stop == :iteration_limit
+  expect fit_decay(derivatives, unlimited.iterations) == unlimited
+  expect fit_decay(derivatives, unlimited.iterations - 1).stop == :iteration_limit
 }
 
 test "a fit that runs out of steps on a kink or a crest hasn't converged" {

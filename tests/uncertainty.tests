@@ -1,27 +1,16 @@
-import leastsq { Bound, Fit, Loss, Options }
+import leastsq { Bound, Loss, Options }
 import math
 import random
+import ./calls { Derivatives, supplied_if }
 import ./models {
-  Sample, agree, decay, decay_gradient, line, line_gradient, noisy_decay, samples, standard_errors,
-  wobble,
+  Row, Sample, agree, decay, decay_gradient, line, line_gradient, noisy_decay, row_gradient,
+  row_residual, samples, standard_errors, wobble,
 }
 
 fn noisy_line() -> List<Sample> { samples(12, x => 1.0 + 2.0 * x + wobble(x)) }
 
-// Fits with the gradient, and then again with estimated derivatives.
-fn fit_each_way(
-  points: [Sample],
-  start: [F64],
-  residual: fn([F64], Sample) -> F64,
-  gradient: fn([F64], Sample, edit [F64]),
-  options: Options = Options {},
-) -> Fit {
-  if each(false, true) { return leastsq.fit(points, start, residual, options) }
-  leastsq.fit_with_derivatives(points, start, residual, gradient, options)
-}
-
 test "a line's standard errors follow the textbook formulas" {
-  fit = fit_each_way(noisy_line(), [0.0, 0.0], line, line_gradient)
+  fit = each(Derivatives.all).fit(noisy_line(), [0.0, 0.0], line, line_gradient)
 
   // For x from 0 to 11, the mean is 5.5 and the squared deviations add up to 143.
   variance = fit.loss / 10.0
@@ -33,26 +22,26 @@ test "a line's standard errors follow the textbook formulas" {
 test "relative weights can be rescaled, and a weight of 0 adds no degree of freedom" {
   plain = leastsq.fit(noisy_line()[..10], [0.0, 0.0], line)
   options = Options { weights: List.filled(10, each(1e-30, 1e30)) + [0.0, 0.0] }
-  fit = fit_each_way(noisy_line(), [0.0, 0.0], line, line_gradient, options)
+  fit = each(Derivatives.all).fit(noisy_line(), [0.0, 0.0], line, line_gradient, options)
   expect agree(standard_errors(fit), standard_errors(plain), 1e-9)
 }
 
 test "exact weights set the noise, even with no observation to spare" {
   two = samples(2, x => 1.0 + x)
-  relative = fit_each_way(two, [0.0, 0.0], line, line_gradient)
+  relative = each(Derivatives.all).fit(two, [0.0, 0.0], line, line_gradient)
   expect relative.uncertainties == [:unknown_noise, :unknown_noise]
     and relative.undetermined() == []
 
   options = Options { weights: [1.0 / 9.0, 1.0 / 16.0], noise: :from_weights }
   expect agree(
-    standard_errors(fit_each_way(two, [0.0, 0.0], line, line_gradient, options)),
+    standard_errors(each(Derivatives.all).fit(two, [0.0, 0.0], line, line_gradient, options)),
     [3.0, 5.0],
     1e-9,
   )
 }
 
 test "an unused parameter is undetectable, and changes nothing else" {
-  fit = fit_each_way(noisy_line(), [0.0, 0.0, 7.0], line, line_gradient)
+  fit = each(Derivatives.all).fit(noisy_line(), [0.0, 0.0, 7.0], line, line_gradient)
   expect fit.uncertainties[2] == :undetectable and fit.undetermined() == [2]
   expect fit.parameters[2] == 7.0
   expect agree(
@@ -63,7 +52,7 @@ test "an unused parameter is undetectable, and changes nothing else" {
 }
 
 test "two factors of one amplitude are inseparable, and the rate keeps its standard error" {
-  fit = fit_each_way(
+  fit = each(Derivatives.all).fit(
     noisy_decay(),
     [1.0, 1.0, each(1e-9, 2.0, 1e9)],
     (p, s) => decay([p[0] * p[2], p[1]], s),
@@ -78,8 +67,6 @@ test "two factors of one amplitude are inseparable, and the rate keeps its stand
   expect fit.undetermined() == [0, 2] and fit.standard_error(0) is none
   expect agree([standard_errors(fit)[1], fit.loss], [standard_errors(plain)[1], plain.loss], 1e-6)
 }
-
-data Row { factors: List<F64>, y: F64 }
 
 fn check_random_dependency(seed: u32) {
   var rng = random.new(seed)
@@ -98,16 +85,7 @@ fn check_random_dependency(seed: u32) {
   })
 
   start = units.map(_ => 0.0)
-  fit = if rng.chance(0.5) {
-    leastsq.fit(rows, start, (p, row) => math.dot(p, row.factors) - row.y)
-  } else {
-    leastsq.fit_with_derivatives(
-      rows,
-      start,
-      (p, row) => math.dot(p, row.factors) - row.y,
-      (_, row, edit slopes) => slopes.copy_from(row.factors),
-    )
-  }
+  fit = supplied_if(not rng.chance(0.5)).fit(rows, start, row_residual, row_gradient)
 
   // Leaving the last column out changes nothing for the columns that it isn't made from.
   reduced = leastsq.fit(rows, start[1..], (p, row) => math.dot(p, row.factors[..count - 1]) - row.y)
@@ -131,25 +109,20 @@ test "one lucky error estimate doesn't end the search for a difference step" {
 
 test "a line isn't determined by samples at one x" {
   points = noisy_line()[..each(1, 2, 12)].map(s => Sample { x: 3.0, y: s.y })
-  fit = fit_each_way(points, [0.0, 0.0], line, line_gradient)
+  fit = each(Derivatives.all).fit(points, [0.0, 0.0], line, line_gradient)
   expect fit.uncertainties == [:inseparable, :inseparable] and fit.stop.is_converged
 }
 
 test "a rate is undetectable once its amplitude is held at 0" {
   options = Options { bounds: [Bound { high: 0.0 }, Bound {}] }
-  fit = fit_each_way(
-    samples(9, x => 1.0 + 0.5 * wobble(x)),
-    [0.0, 0.1],
-    decay,
-    decay_gradient,
-    options,
-  )
+  fit = each(Derivatives.all)
+    .fit(samples(9, x => 1.0 + 0.5 * wobble(x)), [0.0, 0.1], decay, decay_gradient, options)
   expect fit.is_at_bound == [true, false]
   expect fit.standard_error(0) is not none and fit.uncertainties[1] == :undetectable
 }
 
 test "a perfect fit to flat data doesn't vouch for a rate" {
-  fit = fit_each_way(
+  fit = each(Derivatives.all).fit(
     samples(9, _ => 4.0),
     [1.0, 0.5, 1.0],
     (p, s) => decay(p, s) + p[2],
@@ -165,7 +138,7 @@ test "a perfect fit to flat data doesn't vouch for a rate" {
 
 test "a fixed parameter has no error, and uses no degree of freedom" {
   options = Options { bounds: [Bound.fixed(1.0), Bound {}] }
-  fit = fit_each_way(noisy_line(), [1.0, 0.0], line, line_gradient, options)
+  fit = each(Derivatives.all).fit(noisy_line(), [1.0, 0.0], line, line_gradient, options)
   expect fit.uncertainties[0] == :fixed and fit.undetermined() == []
 
   // The squares from 0 to 11 add up to 506.

@@ -3,6 +3,7 @@
 
 import leastsq { Bound, Loss, Noise, Options, RequestError }
 import random
+import ./calls { supplied_if }
 import ./models { Sample, agree, all_losses, line, line_gradient, standard_errors }
 
 // Half the cost's first derivative, divided by r, and half its second derivative.
@@ -64,12 +65,7 @@ test "standard errors are the plain version's, for every loss and kind of noise"
   for loss in all_losses(0.3 + 2.0 * rng.float()) {
     for noise in Noise.all {
       options = Options { ..drawn, loss, noise, max_iterations: rng.below(20) }
-      fit = if rng.chance(0.5) {
-        leastsq.fit(points, [1.0, 0.5], line, options)
-      } else {
-        leastsq.fit_with_derivatives(points, [1.0, 0.5], line, line_gradient, options)
-      }
-
+      fit = supplied_if(not rng.chance(0.5)).fit(points, [1.0, 0.5], line, line_gradient, options)
       if plain_matrix(points, fit.parameters, options) is some(matrix) {
         expect agree(standard_errors(fit), [matrix[0][0].sqrt(), matrix[1][1].sqrt()], 1e-6)
       } else {

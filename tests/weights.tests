@@ -1,4 +1,5 @@
 import leastsq { Fit, Options }
+import ./calls { Derivatives }
 import ./models { Sample, agree, decay, decay_gradient, line, noisy_decay, samples }
 
 test "a constant's fit is the weighted mean" {
@@ -14,12 +15,7 @@ test "a whole weight is the same as that many copies" {
   expected = leastsq.fit(repeated, [1.0, 1.0], decay)
 
   options = Options { weights: List.filled_by(points.size, i => F64(i % 4)) }
-  fit = if each(false, true) {
-    leastsq.fit(points, [1.0, 1.0], decay, options)
-  } else {
-    leastsq.fit_with_derivatives(points, [1.0, 1.0], decay, decay_gradient, options)
-  }
-
+  fit = each(Derivatives.all).fit(points, [1.0, 1.0], decay, decay_gradient, options)
   expect agree(fit.parameters, expected.parameters, 1e-7) and fit.loss.is_near(expected.loss, 1e-12)
 }
 
