@@ -113,7 +113,7 @@ pub fn follow(
   // An end is only found by a refit that converged within range, wasn't blind, and came up to the
   // limit.
   claim if result is :end(End { kind: :found, .. }) and not (goal.rise <= goal.slack) {
-    last best_refit returned some(trial)
+    last retries.best_refit returned some(trial)
       and trial.refit.is_converged
       and not trial.refit.is_out_of_range
       and not trial.is_blind
@@ -152,7 +152,16 @@ pub fn follow(
 
     // Out of range, the walk may yet reach a bound. But its first trial that isn't under the limit
     // ends it, since no rise from there can be believed.
-    trial = best_refit(fitted, walk, value, options, residual, gradient) else {
+    trial = retries.best_refit(
+      fitted,
+      goal.parameter,
+      walk.guesses(value),
+      goal.slack,
+      refit => walk.would_end(value, refit),
+      options,
+      residual,
+      gradient,
+    ) else {
       if walk.inside.is_out_of_range { break }
       walk.shorten(value)
       continue
@@ -199,38 +208,6 @@ fn is_too_small_to_follow(fitted: Survey, goal: Goal) -> Bool {
   slopes = fitted.sides[0].slopes
   move = slopes.best_move(point.parameters, problem.bounds, slopes.detected(problem.bounds))
   move.reach < (1.0 - perfect_share) * point.scatter()
-}
-
-// A refit, once it's been through any retries. A blind one only seems to have converged, since the
-// loss changes along a direction that it couldn't separate, and so never moved in.
-data Trial { refit: Refit, is_blind: Bool }
-
-// Refits at this value, and only spends retries on a result that would end the search. Returns none
-// if the model isn't finite there.
-fn best_refit(
-  fitted: Survey,
-  walk: Walk,
-  value: F64,
-  options: Options,
-  residual: fn([F64], Int) -> F64,
-  gradient: fn([F64], Int, edit [F64]),
-) -> Trial? {
-  (held, slack) = (walk.goal.parameter, walk.goal.slack)
-  first = try refits.refit(fitted, [held], walk.guesses(value), options, residual, gradient)
-  refit = retries.improve(
-    fitted,
-    held,
-    first,
-    slack,
-    found => walk.would_end(value, found),
-    options,
-    residual,
-    gradient,
-  )
-
-  is_blind = walk.would_end(value, refit)
-    and retries.is_blind(fitted, held, refit, slack, options, residual, gradient)
-  Trial { refit, is_blind }
 }
 
 // A derivative near 0 makes the width far too large, so this also keeps to where the residuals are
