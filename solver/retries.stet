@@ -42,7 +42,7 @@ pub fn best_refit(
   // follows each call site, and gives up if each kind has its own.
   for attempt in attempts(fitted.verdicts.size, held) {
     guesses: List<List<F64>> = match attempt {
-      :first => first_guesses
+      :first => copy first_guesses
       :retry(retry) => [retry.guess(fitted, held, try best, residual) else continue]
       :slide(sign) => [slid(fitted, held, try best, sign) else continue]
     }
