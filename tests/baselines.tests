@@ -1,10 +1,11 @@
 // Intervals of decays whose baseline is kept positive by a transform. Near 0 its parameter has no
 // effect to speak of, though the data may want it back when another one moves.
 
-import leastsq { End, Interval, Options }
+import leastsq { Options }
 import math
 import random
 import ./calls { supplied_if }
+import ./checks { Tolerance, check_found }
 import ./models { Sample, agree, decay, decay_gradient, measured, samples }
 
 fn on_baseline(p: [F64], s: Sample) -> F64 { decay(p, s) + p[2].exp() }
@@ -16,24 +17,21 @@ fn on_baseline_gradient(p: [F64], s: Sample, edit slopes: [F64]) {
 
 fn on_clamped_baseline(p: [F64], s: Sample) -> F64 { decay(p, s) + max(p[2], 0.0) }
 
-fn check_found(interval: Interval, expected: [F64]) {
-  expect interval is :between(End { kind: :found, value: low }, End { kind: :found, value: high })
-    and agree([low, high], expected, 5e-4)
-}
+const four_digits = Tolerance.relative(5e-4)
 
 test "a baseline that has vanished comes back where it lowers the profile" {
   points = measured([9.9, 6.6, 4.6, 3.3, 2.0, 1.4, 1.2, 0.5])
   fit = leastsq.fit(points, [10.0, 0.5, 0.0], on_baseline)
   expect agree(fit.parameters[..2] + [fit.loss], [9.858, 0.3832, 0.1420], 5e-4)
   expect fit.stop.is_converged and fit.uncertainties[2] == :undetectable
-  check_found(fit.interval(1, points, on_baseline, Options {}), [0.3608, 0.4359])
-  check_found(fit.interval(0, points, on_baseline, Options {}), [9.383, 10.19])
+  check_found(fit.interval(1, points, on_baseline, Options {}), 0.3608, 0.4359, four_digits)
+  check_found(fit.interval(0, points, on_baseline, Options {}), 9.383, 10.19, four_digits)
 }
 
 test "so does one that's clamped at 0" {
   points = measured([9.9, 6.6, 4.6, 3.3, 2.0, 1.4, 1.2, 0.5])
   fit = leastsq.fit(points, [10.0, 0.5, -1.0], on_clamped_baseline)
-  check_found(fit.interval(1, points, on_clamped_baseline, Options {}), [0.3608, 0.4359])
+  check_found(fit.interval(1, points, on_clamped_baseline, Options {}), 0.3608, 0.4359, four_digits)
 }
 
 test "it does so with supplied derivatives too" {
@@ -43,7 +41,9 @@ test "it does so with supplied derivatives too" {
   expect fit.stop.is_converged and fit.uncertainties[2] == :undetectable
   check_found(
     fit.interval_with_derivatives(1, points, on_baseline, on_baseline_gradient, Options {}),
-    [0.3824, 0.4493],
+    0.3824,
+    0.4493,
+    four_digits,
   )
 }
 

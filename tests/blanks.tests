@@ -1,8 +1,9 @@
 // Data with no signal in them. The amplitude goes to 0, and then every shape fits.
 
-import leastsq { Bound, End, Fit, Noise, Options, RequestError }
+import leastsq { Bound, Fit, Noise, Options, RequestError }
 import random
 import ./calls { Derivatives, supplied_if }
+import ./checks { check_found }
 import ./models {
   Sample, agree, all_losses, decay, decay_gradient, doses, hill, hill_gradient, line, measured,
   peak, peak_gradient, standard_errors,
@@ -37,9 +38,7 @@ test "real data in tiny units keep their errors and ends" {
   fit = fit_hill(points, [1e-98, 30.0, 1.0])
   expect fit.undetermined() == []
   expect agree([fit.parameters[1], standard_errors(fit)[1]], [35.35, 15.73], 5e-4)
-  expect fit.interval(1, points, hill, positive_ec50)
-      is :between(End { kind: :found, value: low }, End { kind: :found, value: high })
-    and agree([low, high], [17.2, 1297.0], 2e-3)
+  check_found(fit.interval(1, points, hill, positive_ec50), 17.2, 1297.0, :relative(2e-3))
 }
 
 test "a line is determined by blank data, and its ends are at 0" {

@@ -2,9 +2,10 @@
 
 import leastsq { Bound, Derived, Options, RequestError, Uncertainty }
 import ./calls { Derivatives }
+import ./checks { check_derived, check_derived_interval }
 import ./models {
-  Sample, agree, all_losses, decay, doses, hill, hill_gradient, line, measured, near_a_line,
-  noisy_decay, rises_at_8, split_line, threshold,
+  Sample, all_losses, decay, doses, hill, hill_gradient, line, measured, near_a_line, noisy_decay,
+  rises_at_8, split_line, threshold,
 }
 
 // Fits the model, and asks for the function's value.
@@ -23,14 +24,8 @@ fn of_three(model: fn([F64], Sample) -> F64, function: fn([F64]) -> F64) -> Deri
   derive(measured(near_a_line), [0.0, 0.0, 0.0], model, function)
 }
 
-fn check(found: Derived, value: F64, error: F64) {
-  expect agree([found.value], [value], 1e-4)
-  expect found.uncertainty is :standard_error(own) and agree([own], [error], 1e-4)
-}
-
-fn check_interval(found: Derived, expected: [F64]) {
-  expect found.interval is some((low, high)) and agree([low, high], expected, 3e-5)
-}
+const tolerance = 1e-4
+const end_tolerance = 3e-5
 
 fn check_no_error(found: Derived, reason: Uncertainty) {
   expect found.uncertainty == reason and found.interval is none
@@ -41,15 +36,17 @@ fn at_10(p: [F64]) -> F64 { p[0] + 10.0 * p[1] }
 test "a prediction allows for how the parameters vary together" {
   points = measured(near_a_line)
   found = leastsq.fit(points, [0.0, 0.0], line).derive(at_10, points, line, Options {})
-  check(found, 39.9143, 0.17854)
-  check_interval(found, [39.4186, 40.4100])
+  check_derived(found, 39.9143, 0.17854, tolerance)
+  check_derived_interval(found, 39.4186, 40.4100, end_tolerance)
 }
 
 test "a derived interval follows the level and the kind of noise" {
   points = measured(near_a_line)
-  check_interval(derive(points, [0.0, 0.0], line, p => p[1], level: 0.99), [1.8817, 2.0954])
+  at_99 = derive(points, [0.0, 0.0], line, p => p[1], level: 0.99)
+  check_derived_interval(at_99, 1.8817, 2.0954, end_tolerance)
   known = Options { weights: points.map(_ => 100.0), noise: :from_weights }
-  check_interval(derive(points, [0.0, 0.0], line, p => p[1], known), [1.9417, 2.0354])
+  by_weights = derive(points, [0.0, 0.0], line, p => p[1], known)
+  check_derived_interval(by_weights, 1.9417, 2.0354, end_tolerance)
 }
 
 test "a derived value needs a level between 0 and 1, and a fit that has converged" {
@@ -67,8 +64,9 @@ test "a derived value needs a level between 0 and 1, and a fit that has converge
 }
 
 test "inseparable parameters give an error only to a combination that's determined" {
-  check(of_three(split_line, p => p[0] + p[2] + 10.0 * p[1]), 39.9143, 0.17854)
-  check(of_three(split_line, p => (p[0] + p[2]).ln()), 2.99716, 0.070276 / 20.02857)
+  check_derived(of_three(split_line, p => p[0] + p[2] + 10.0 * p[1]), 39.9143, 0.17854, tolerance)
+  logarithm = of_three(split_line, p => (p[0] + p[2]).ln())
+  check_derived(logarithm, 2.99716, 0.070276 / 20.02857, tolerance)
   check_no_error(of_three(split_line, p => p[0] - p[2]), :inseparable)
   check_no_error(of_three(split_line, p => p[0] + 1.000001 * p[2]), :inseparable)
   check_no_error(of_three(split_line, p => p[1] + 1e-14 * p[2]), :inseparable)
@@ -77,15 +75,16 @@ test "inseparable parameters give an error only to a combination that's determin
 test "a value that uses an undetectable parameter is flagged, however faintly it does" {
   share = each(1.0, 1e-20)
   check_no_error(of_three(line, p => at_10(p) + share * p[2]), :undetectable)
-  check(of_three(line, at_10), 39.9143, 0.17854)
+  check_derived(of_three(line, at_10), 39.9143, 0.17854, tolerance)
 }
 
 test "fixed parameters count as exact" {
   options = Options { bounds: [Bound.fixed(20.0), Bound {}] }
-  check(derive(measured(near_a_line), [20.0, 0.0], line, at_10, options), 39.9636, 0.11950)
+  prediction = derive(measured(near_a_line), [20.0, 0.0], line, at_10, options)
+  check_derived(prediction, 39.9636, 0.11950, tolerance)
   exact = derive(measured(near_a_line), [20.0, 0.0], line, p => p[0], options)
-  check(exact, 20.0, 0.0)
-  check_interval(exact, [20.0, 20.0])
+  check_derived(exact, 20.0, 0.0, tolerance)
+  check_derived_interval(exact, 20.0, 20.0, end_tolerance)
 }
 
 test "a function that returns a parameter has that parameter's standard error" {
@@ -93,7 +92,7 @@ test "a function that returns a parameter has that parameter's standard error" {
   fit = leastsq.fit(noisy_decay(), [1.0, 1.0], decay, options)
   for j, value in fit.parameters {
     error = fit.standard_error(j) else panic("a decay is determined")
-    check(fit.derive(p => p[j], noisy_decay(), decay, options), value, error)
+    check_derived(fit.derive(p => p[j], noisy_decay(), decay, options), value, error, tolerance)
   }
 }
 
@@ -114,10 +113,10 @@ fn of_doses(derivatives: Derivatives, function: fn([F64]) -> F64) -> Derived {
 
 test "a dose-response curve gives an EC90 and a prediction, with or without derivatives" {
   derivatives = each(Derivatives.all)
-  check(of_doses(derivatives, p => p[1] * 9.0.pow(1.0 / p[2])), 293.65, 252.85)
+  check_derived(of_doses(derivatives, p => p[1] * 9.0.pow(1.0 / p[2])), 293.65, 252.85, tolerance)
   prediction = of_doses(derivatives, p => hill(p, Sample { x: 50.0, y: 0.0 }))
-  check(prediction, 52.963, 2.8152)
-  check_interval(prediction, [45.726, 60.200])
+  check_derived(prediction, 52.963, 2.8152, tolerance)
+  check_derived_interval(prediction, 45.726, 60.200, end_tolerance)
 }
 
 test "a function whose value or slope isn't finite is refused" {
@@ -143,12 +142,14 @@ fn threshold_at(x: F64) -> Derived {
   derive(measured(rises_at_8), [0.0, 1.0, 5.5], threshold, p => threshold(p, Sample { x, y: 0.0 }))
 }
 
-test "on a corner, the worse side decides" { check(threshold_at(12.0), 9.1273, 0.8344) }
+test "on a corner, the worse side decides" {
+  check_derived(threshold_at(12.0), 9.1273, 0.8344, tolerance)
+}
 
 test "a function that shares the model's corner is judged on the same side as the model" {
   // This is the error at the end of a line through the last four points.
-  check(threshold_at(8.0), 0.98182, (0.7 * 2.68545 / 9.0).sqrt())
-  check(threshold_at(7.0), 0.98182, 0.19313)
+  check_derived(threshold_at(8.0), 0.98182, (0.7 * 2.68545 / 9.0).sqrt(), tolerance)
+  check_derived(threshold_at(7.0), 0.98182, 0.19313, tolerance)
 }
 
 test "a function with a corner of its own gets its worse side's error" {
@@ -157,7 +158,7 @@ test "a function with a corner of its own gets its worse side's error" {
   sign = each(1.0, -1.0)
   excess =
     fit.derive(p => max(sign * (at_10(p) - at_10(fit.parameters)), 0.0), points, line, Options {})
-  check(excess, 0.0, 0.17854)
+  check_derived(excess, 0.0, 0.17854, tolerance)
 }
 
 test "where a corner's sides have different degrees of freedom, both requests use the fewer" {
@@ -166,10 +167,8 @@ test "where a corner's sides have different degrees of freedom, both requests us
   options = Options { bounds: [Bound {}, Bound.fixed(1.0), Bound {}] }
   fit = leastsq.fit(points, [1.0, 1.0, 4.0], threshold, options)
   reach = 3.18245 * (0.1 / 3.0).sqrt()
-  check_interval(fit.derive(p => p[0], points, threshold, options), [
-    1.0 - reach / 2.0,
-    1.0 + reach / 2.0,
-  ])
+  level = fit.derive(p => p[0], points, threshold, options)
+  check_derived_interval(level, 1.0 - reach / 2.0, 1.0 + reach / 2.0, end_tolerance)
   expect fit.interval(0, points, threshold, options) is :between(_, high)
     and high.value.is_near(1.0 + reach / 5.0.sqrt(), 1e-4)
 }
@@ -192,5 +191,5 @@ test "a combination that's determined gets an error, though the direction that i
     p => p[0] * p[2] + 10.0 * p[1],
   )
 
-  check(found, 39.9143, 0.17854)
+  check_derived(found, 39.9143, 0.17854, tolerance)
 }

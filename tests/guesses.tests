@@ -1,6 +1,7 @@
 // Fits that start on a corner, or a few floats from one.
 
-import leastsq { Bound, Fit, Options }
+import leastsq { Bound, Options }
+import ./checks { check_found, check_minimum }
 import ./models { Sample, agree, measured, rises_at_8, standard_errors, threshold }
 
 // These products miss the round numbers, so the seventh is 0.6000000000000001.
@@ -8,20 +9,14 @@ fn in_tenths(ys: [F64]) -> List<Sample> { measured(ys).map(s => Sample { ..s, x:
 
 const readings = [1.2, 1.1, 0.8, 0.8, 1.2, 1.6, 1.9, 4.4, 6.2, 8.7, 10.1, 12.1]
 
-fn check_minimum(fit: Fit, parameters: [F64], loss: F64) {
-  expect fit.stop.is_converged
-  expect agree(fit.parameters, parameters, 5e-5) and agree([fit.loss], [loss], 5e-5)
-}
+const five_digits = 5e-5
 
 test "a breakpoint moves on from a round guess" {
   points = in_tenths(readings)
   fit = leastsq.fit(points, [0.0, 10.0, each(0.6, 0.3, 0.7)], threshold)
-  check_minimum(fit, [1.1167, 20.171, 0.54677], 0.83652)
+  check_minimum(fit, [1.1167, 20.171, 0.54677], 0.83652, five_digits)
   expect agree(standard_errors(fit), [0.12446, 0.72878, 0.014006], 5e-5)
-
-  :between(low, high) = fit.interval(2, points, threshold, Options {}) else panic("no interval")
-  expect low.kind == :found and high.kind == :found
-  expect agree([low.value, high.value], [0.5129, 0.5766], 1e-4)
+  check_found(fit.interval(2, points, threshold, Options {}), 0.5129, 0.5766, :relative(1e-4))
 }
 
 test "a breakpoint moves on with weights, bounds and a robust loss" {
@@ -32,7 +27,7 @@ test "a breakpoint moves on with weights, bounds and a robust loss" {
   }
 
   fit = leastsq.fit(in_tenths(readings), [0.0, 10.0, 0.6], threshold, options)
-  check_minimum(fit, [1.0833, 20.050, 0.54505], 2.8657)
+  check_minimum(fit, [1.0833, 20.050, 0.54505], 2.8657, five_digits)
 }
 
 const rises_before_7 = [1.0, 0.8, 1.0, 1.2, 0.8, 0.9, 1.0, 1.5, 3.2, 5.4, 7.0, 9.0]
@@ -42,14 +37,14 @@ test "a breakpoint moves on from every float near an observation" {
   gap = 7.0.nextafter(8.0) - 7.0
   for floats in -300..=300 {
     fit = leastsq.fit(points, [1.2, 2.0, 7.0 + F64(floats) * gap], threshold)
-    check_minimum(fit, [0.95714, 1.8800, 6.7325], 0.18114)
+    check_minimum(fit, [0.95714, 1.8800, 6.7325], 0.18114, five_digits)
   }
 }
 
 test "a sensor's knee moves on from a round guess" {
   points = in_tenths([0.1, 0.9, 2.1, 3.0, 3.9, 4.6, 4.4, 4.5, 4.6, 4.4])
   fit = leastsq.fit(points, [10.0, 0.6], (p, s) => p[0] * min(s.x, p[1]) - s.y)
-  check_minimum(fit, [9.9000, 0.45455], 0.077000)
+  check_minimum(fit, [9.9000, 0.45455], 0.077000, five_digits)
   expect agree(standard_errors(fit), [0.17912, 0.0093421], 5e-5)
 }
 
@@ -60,7 +55,7 @@ test "a breakpoint stays where its bound shuts out the way down" {
     threshold(p, s)
   }, options)
 
-  check_minimum(fit, [1.3759, 22.393, 0.6], 2.5065)
+  check_minimum(fit, [1.3759, 22.393, 0.6], 2.5065, five_digits)
 }
 
 test "a breakpoint that's bounded evenly around a round guess gets its own side's error" {
@@ -74,7 +69,7 @@ test "a breakpoint that's bounded evenly around a round guess gets its own side'
 test "a breakpoint stays on a corner that's the minimum" {
   start = [0.0, 1.0, each(7.999999999999999, 8.000000000000005)]
   fit = leastsq.fit(measured(rises_at_8), start, threshold)
-  check_minimum(fit, [0.98182, 2.0364, 8.0], 2.6855)
+  check_minimum(fit, [0.98182, 2.0364, 8.0], 2.6855, five_digits)
   expect agree(standard_errors(fit), [0.1931, 0.3863, 0.4194], 3e-4)
 }
 
@@ -96,7 +91,7 @@ test "a breakpoint moves on at any tolerance" {
 test "a breakpoint moves on from either end of the data" {
   guess = each(-1e-7, -1e-17, 1.1 - 1e-15)
   fit = leastsq.fit(in_tenths(readings), [0.0, 10.0, guess], threshold)
-  check_minimum(fit, [1.1167, 20.171, 0.54677], 0.83652)
+  check_minimum(fit, [1.1167, 20.171, 0.54677], 0.83652, five_digits)
 }
 
 test "a breakpoint just beyond the data moves in, at least to the nearest local minimum" {
@@ -119,5 +114,5 @@ test "a fit converges on a minimum whose corner every parameter moves" {
     max(p[0], p[1] * s.x + p[2]) - s.y
   })
 
-  check_minimum(fit, [0.98182, 2.0364, -15.309], 2.6855)
+  check_minimum(fit, [0.98182, 2.0364, -15.309], 2.6855, five_digits)
 }

@@ -2,6 +2,7 @@
 // grows without limit, so the search runs out of floating-point range.
 
 import leastsq { Bound, End, EndKind, Options }
+import ./checks { Tolerance, check_end, ends }
 import ./models { Sample, agree, measured }
 
 // Its parameters are the bottom, the top, the log EC50 and the steepness.
@@ -36,17 +37,14 @@ fn ask(
     model(p, s)
   }, options)
 
-  :between(low, high) = interval else panic("there's no interval: {interval}")
+  (low, high) = ends(interval)
   Answer { parameters: fit.parameters, loss: fit.loss, low, high, passes: calls / points.size }
 }
 
-fn check_end(end: End, value: F64, kind: EndKind = :found) {
-  expect end.kind == kind
-  expect end.value.is_near(value, 1e-3)
-}
+const three_places = Tolerance.absolute(1e-3)
 
 fn Answer.check_no_ceiling(self, lowest: F64) {
-  check_end(@low, lowest)
+  check_end(@low, lowest, three_places)
   expect @high.kind == :unknown
   expect @high.value.is_finite() and @high.value > @parameters[@parameters.size - 2]
 }
@@ -79,8 +77,8 @@ test "so has an early growth curve's" {
 test "a bound on the top gives the midpoint a ceiling" {
   bounds = [Bound {}, Bound { low: 0.0, high: 200.0 }, Bound {}, Bound {}]
   answer = ask(plate(partial_ys), rising, dose_response, Options { bounds })
-  check_end(answer.low, -5.422)
-  check_end(answer.high, -4.443)
+  check_end(answer.low, -5.422, three_places)
+  check_end(answer.high, -4.443, three_places)
 }
 
 test "it does so however far out it is, unless it's only the largest float" {
@@ -98,22 +96,22 @@ test "the data may set an end long after the profile has leveled off" {
     if is_jump and p[2] > s.x { 100.0 } else { max(p[2] - s.x, 0.0) }
   })
 
-  check_end(answer.high, if is_jump { 400.0 } else { 402.416 })
+  check_end(answer.high, if is_jump { 400.0 } else { 402.416 }, three_places)
 }
 
 test "a bound on the midpoint is its end" {
   high = each(0.0, 400.0, 470.0)
   bounds = [Bound {}, Bound {}, Bound { low: -12.0, high }, Bound {}]
   answer = ask(plate(partial_ys), rising, dose_response, Options { bounds })
-  check_end(answer.low, -5.422)
+  check_end(answer.low, -5.422, three_places)
   expect answer.high == End { kind: :at_bound, value: high }
 }
 
 test "a full curve's midpoint has both ends found" {
   answer = ask(plate([1.0, 2.0, 10.0, 23.0, 52.0, 75.0, 92.0, 96.0, 99.0]), rising, dose_response)
   expect answer.parameters[2].is_near(-7.017, 1e-3)
-  check_end(answer.low, -7.077)
-  check_end(answer.high, -6.957)
+  check_end(answer.low, -7.077, three_places)
+  check_end(answer.high, -6.957, three_places)
 }
 
 test "running out of range doesn't take long" {

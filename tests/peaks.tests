@@ -4,6 +4,7 @@
 import leastsq { Bound, End, Fit, Options }
 import random
 import ./calls { Derivatives, supplied_if }
+import ./checks { check_end, ends }
 import ./models { Sample, agree, measured, peak, peak_gradient, samples }
 
 const start = [10.0, 4.0, 2.0, 2.0]
@@ -17,18 +18,14 @@ fn ask(ys: [F64], parameter: Int, width: Bound = Bound {}) -> Answer {
   derivatives = each(Derivatives.all)
   fit = derivatives.fit(points, start, peak, peak_gradient, options)
   interval = derivatives.interval(fit, parameter, points, peak, peak_gradient, options)
-  :between(low, high) = interval else panic("there's no interval: {interval}")
+  (low, high) = ends(interval)
   Answer { fit, low, high }
-}
-
-fn check_found(end: End, value: F64) {
-  expect end.kind == :found and agree([end.value], [value], 5e-4)
 }
 
 test "a peak that a parabola fits has no high end for its width" {
   answer = ask(broad, 2)
   expect agree([answer.fit.parameters[2], answer.fit.loss], [2.884, 1.460], 5e-4)
-  check_found(answer.low, 1.800)
+  check_end(answer.low, 1.800, :relative(5e-4))
   expect answer.high.kind is :open | :unknown
 }
 
@@ -40,8 +37,8 @@ test "nor is one found short of a far bound" {
 test "a peak that no parabola fits has both ends found" {
   answer = ask([4.3, 7.4, 9.1, 11.3, 12.2, 11.0, 8.6, 7.0, 4.5], 2)
   expect agree([answer.fit.parameters[2]], [2.665], 5e-4)
-  check_found(answer.low, 1.863)
-  check_found(answer.high, 11.80)
+  check_end(answer.low, 1.863, :relative(5e-4))
+  check_end(answer.high, 11.80, :relative(5e-4))
 }
 
 type Shape = bell | lorentzian | wave
@@ -143,7 +140,7 @@ test "a place's or a width's end is found just where its profile reaches the lim
     options,
   )
 
-  :between(low, high) = interval else panic("there's no interval: {interval}")
+  (low, high) = ends(interval)
   for end in [low, high] {
     height = experiment.profile(j, end.value) - fit.loss
     if end.kind == :found {

@@ -3,6 +3,7 @@
 import leastsq { Bound, Derived, Fit, Options, RequestError }
 import random
 import ./calls { Derivatives }
+import ./checks { check_derived }
 import ./models { Sample, agree, decay, line, line_gradient, measured, samples }
 
 // The line's parameters are 1.057 ± 0.12 and 1.977 ± 0.04.
@@ -11,11 +12,6 @@ fn of_line(function: fn([F64]) -> F64) -> Derived {
   derivatives = each(Derivatives.all)
   fit = derivatives.fit(points, [0.0, 0.0], line, line_gradient)
   derivatives.derive(fit, function, points, line, line_gradient)
-}
-
-fn check(found: Derived, value: F64, error: F64, tolerance: F64) {
-  expect agree([found.value], [value], 2e-4)
-  expect found.uncertainty is :standard_error(own) and agree([own], [error], tolerance)
 }
 
 // Where a rising function reaches 0.
@@ -32,14 +28,16 @@ fn bisect(from: F64, to: F64, tolerance: F64, function: fn(F64) -> F64) -> F64 {
 fn round_to(grain: F64, value: F64) -> F64 { grain * (value / grain).round() }
 
 test "a value that's bisected or rounded gets about the unrounded one's error" {
-  check(of_line(p => bisect(0.0, 10.0, 0.001, x => p[0] + p[1] * x - 7.0)), 3.006, 0.03585, 0.1)
-  check(of_line(p => round_to(0.001, p[0] + 3.0 * p[1])), 6.989, 0.07082, 0.1)
+  crossing = of_line(p => bisect(0.0, 10.0, 0.001, x => p[0] + p[1] * x - 7.0))
+  check_derived(crossing, 3.006, 0.03585, 2e-4, error_tolerance: 0.1)
+  prediction = of_line(p => round_to(0.001, p[0] + 3.0 * p[1]))
+  check_derived(prediction, 6.989, 0.07082, 2e-4, error_tolerance: 0.1)
 }
 
 test "a formula keeps its error, and a value that the noise can't change is exact" {
-  check(of_line(p => (7.0 - p[0]) / p[1]), 3.006, 0.03585, 2e-4)
-  check(of_line(_ => 5.0), 5.0, 0.0, 0.0)
-  check(of_line(p => min(p[1], 1.0)), 1.0, 0.0, 0.0)
+  check_derived(of_line(p => (7.0 - p[0]) / p[1]), 3.006, 0.03585, 2e-4)
+  check_derived(of_line(_ => 5.0), 5.0, 0.0, 2e-4, error_tolerance: 0.0)
+  check_derived(of_line(p => min(p[1], 1.0)), 1.0, 0.0, 2e-4, error_tolerance: 0.0)
 }
 
 test "a value that's too flat or coarse for an error is refused, and its parameter is named" {
@@ -56,8 +54,8 @@ test "a value that's too flat or coarse for an error is refused, and its paramet
 }
 
 test "a value keeps its error if only a part is flat, or if it curves steeply" {
-  check(of_line(p => p[0] + min(p[1], 1.96)), 3.017, 0.12049, 2e-4)
-  check(of_line(p => (500.0 * (p[1] - 1.977142857)).exp()), 1.0, 500.0 * 0.039795, 2e-4)
+  check_derived(of_line(p => p[0] + min(p[1], 1.96)), 3.017, 0.12049, 2e-4)
+  check_derived(of_line(p => (500.0 * (p[1] - 1.977142857)).exp()), 1.0, 500.0 * 0.039795, 2e-4)
 }
 
 test "a constant that only changes in its last digits isn't refused" {

@@ -4,6 +4,7 @@
 import leastsq { Bound, Derived, Fit, Options, RequestError }
 import random
 import ./calls { Derivatives, supplied_if }
+import ./checks { check_derived, check_derived_interval }
 import ./models {
   Sample, agree, decay, decay_gradient, hill, hill_gradient, line, line_gradient, measured, samples,
   standard_errors, variance_of,
@@ -95,21 +96,18 @@ fn level_line(derivatives: Derivatives) -> Experiment {
   Experiment.new(:line, points, [Bound {}, Bound { low: 0.0 }], derivatives)
 }
 
-fn check(found: Derived, value: F64, error: F64) {
-  expect found.uncertainty is :standard_error(own)
-    and agree([found.value, own], [value, error], 5e-4)
-}
+const four_digits = 5e-4
 
 test "a plate whose steepness ends on its bound gives its EC90 an error" {
   steep = plate(steep_responses, each(Derivatives.all), least_steepness: each(0.3, 0.5, 0.01))
-  expect agree(steep.fit.parameters, [95.12, 28.29, 5.0], 5e-4)
-  expect agree(standard_errors(steep.fit), [1.769, 1.728, 5.552], 5e-4)
+  expect agree(steep.fit.parameters, [95.12, 28.29, 5.0], four_digits)
+  expect agree(standard_errors(steep.fit), [1.769, 1.728, 5.552], four_digits)
 
   ec90 = steep.derive(p => dose_at(9.0, p))
-  check(ec90, 43.90, 23.84)
-  expect ec90.interval is some((low, high)) and agree([low, high], [-17.38, 105.2], 5e-4)
-  check(steep.derive(p => dose_at(99.0, p)), 70.91, 76.24)
-  check(steep.derive(p => dose_at(4.0, p)), 37.32, 13.56)
+  check_derived(ec90, 43.90, 23.84, four_digits)
+  check_derived_interval(ec90, -17.38, 105.2, four_digits)
+  check_derived(steep.derive(p => dose_at(99.0, p)), 70.91, 76.24, four_digits)
+  check_derived(steep.derive(p => dose_at(4.0, p)), 37.32, 13.56, four_digits)
 }
 
 test "so does its EC10, which passes a pole if the steepness has no low bound" {
@@ -126,8 +124,8 @@ test "its EC90 gets about that error when it's rounded, unless that's too coarse
 
 test "a steep plate that rises at a higher dose gives its EC90 an error too" {
   steep = plate([-4.0, 4.0, 0.0, -3.0, 51.0, 100.0, 95.0, 96.0], each(Derivatives.all))
-  expect agree(steep.fit.parameters, [97.11, 79.39, 5.0], 5e-4)
-  check(steep.derive(p => dose_at(9.0, p)), 123.2, 62.53)
+  expect agree(steep.fit.parameters, [97.11, 79.39, 5.0], four_digits)
+  check_derived(steep.derive(p => dose_at(9.0, p)), 123.2, 62.53, four_digits)
 }
 
 test "a decay whose rate ends on its bound gives its half-life and area errors" {
@@ -138,30 +136,36 @@ test "a decay whose rate ends on its bound gives its half-life and area errors" 
     [Bound {}, Bound { low: 1e-4, high: 5.0 }],
     each(Derivatives.all),
   )
-  expect agree(fast.fit.parameters, [10.20, 5.0], 5e-4)
-  check(fast.derive(p => 2.0.ln() / p[1]), 0.1386, 0.3276)
-  check(fast.derive(p => p[0] / p[1]), 2.039, 4.821)
+  expect agree(fast.fit.parameters, [10.20, 5.0], four_digits)
+  check_derived(fast.derive(p => 2.0.ln() / p[1]), 0.1386, 0.3276, four_digits)
+  check_derived(fast.derive(p => p[0] / p[1]), 2.039, 4.821, four_digits)
 }
 
 test "a value that's flat at a bound is refused, and one with a slope or a constant isn't" {
   level = level_line(each(Derivatives.all))
-  expect level.fit.parameters[1] == 0.0 and agree(standard_errors(level.fit)[1..], [0.05255], 5e-4)
+  expect level.fit.parameters[1] == 0.0
+    and agree(standard_errors(level.fit)[1..], [0.05255], four_digits)
   expect level.derive(p => p[1] * p[1]) fails RequestError.no_usable_slope(1)
   expect level.derive(p => max(0.0, p[1] - 0.01)) fails RequestError.no_usable_slope(1)
-  check(level.derive(p => p[0] + 3.0 * p[1]), 2.933, 0.09352)
-  check(level.derive(_ => 5.0), 5.0, 0.0)
+  check_derived(level.derive(p => p[0] + 3.0 * p[1]), 2.933, 0.09352, four_digits)
+  check_derived(level.derive(_ => 5.0), 5.0, 0.0, four_digits)
 }
 
 test "an exponential that takes off late isn't taken for a kink" {
   level = level_line(each(Derivatives.all))
-  check(level.derive(p => 1.0 + p[1] + (2e4 * (p[1] - 0.03)).exp()), 1.0, 0.05255)
+  check_derived(
+    level.derive(p => 1.0 + p[1] + (2e4 * (p[1] - 0.03)).exp()),
+    1.0,
+    0.05255,
+    four_digits,
+  )
 }
 
 test "with no bounds too, a flat value is refused, and a partly flat one isn't" {
   free = Experiment.new(:line, measured([1.1, 2.9, 5.2, 6.8, 9.1, 10.9]), [], each(Derivatives.all))
   expect free.derive(p => (p[1] - 1.97714).powi(2)) fails RequestError.no_usable_slope(1)
   expect free.derive(p => max(p[1], 2.0)) fails RequestError.no_usable_slope(1)
-  check(free.derive(p => p[0] + min(p[1], 1.97)), 3.027, 0.1205)
+  check_derived(free.derive(p => p[0] + min(p[1], 1.97)), 3.027, 0.1205, four_digits)
 }
 
 test "a value that depends on an undetectable steepness gets no error" {
