@@ -5,8 +5,9 @@ import leastsq { Options }
 import math
 import random
 import ./calls { supplied_if }
-import ./checks { Tolerance, check_found }
-import ./models { Sample, agree, decay, decay_gradient, measured, samples }
+import ./checks { Tolerance, agree, check_found }
+import ./models { Sample, decay, decay_gradient, measured, samples }
+import ./textbook { best_line, normal_rise }
 
 fn on_baseline(p: [F64], s: Sample) -> F64 { decay(p, s) + p[2].exp() }
 
@@ -98,15 +99,10 @@ fn Model.gradient(self, p: [F64], s: Sample, edit slopes: [F64]) {
 // The least loss at this rate, by the textbook's line, with a baseline of at least 0.
 fn profile(points: [Sample], rate: F64) -> F64 {
   shapes = points.map(s => Sample { ..s, x: (-rate * s.x).exp() })
-  (x, y) = (shapes.sum(s => s.x) / F64(points.size), shapes.sum(s => s.y) / F64(points.size))
-  slope = shapes.sum(s => (s.x - x) * (s.y - y)) / shapes.sum(s => (s.x - x).powi(2))
-  baseline = max(y - slope * x, 0.0)
+  baseline = max(best_line(shapes)[0], 0.0)
   amplitude = shapes.sum(s => s.x * (s.y - baseline)) / shapes.sum(s => s.x * s.x)
   shapes.sum(s => (amplitude * s.x + baseline - s.y).powi(2))
 }
-
-// The square of the normal quantile at 95%.
-const rise = 3.841459
 
 test "however a baseline is kept positive, an end is where the profile has it" (seed: u32) {
   var rng = random.new(seed)
@@ -142,9 +138,9 @@ test "however a baseline is kept positive, an end is where the profile has it" (
     :between(low, high) => for end in [low, high] {
       height = profile(points, end.value) / (noise * noise) - fit.loss
       expect if end.kind == :found {
-        height.is_near(rise, 1e-3 * rise)
+        height.is_near(normal_rise, 1e-3 * normal_rise)
       } else {
-        end.kind == :unknown and height < rise
+        end.kind == :unknown and height < normal_rise
       }
     }
     :better_fit(p) => expect points.sum(s => (model.residual(p, s) / noise).powi(2)) < fit.loss

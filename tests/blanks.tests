@@ -3,10 +3,10 @@
 import leastsq { Bound, Fit, Noise, Options, RequestError }
 import random
 import ./calls { Derivatives, supplied_if }
-import ./checks { check_found }
+import ./checks { agree, check_found, standard_errors }
 import ./models {
-  Sample, agree, all_losses, decay, decay_gradient, doses, hill, hill_gradient, line, measured,
-  peak, peak_gradient, standard_errors,
+  Sample, all_losses, decay, decay_gradient, doses, hill, hill_gradient, line, measured, peak,
+  peak_gradient,
 }
 
 const positive_ec50 = Options { bounds: [Bound {}, Bound { low: 0.0 }, Bound {}] }

@@ -2,9 +2,10 @@ import leastsq { Bound, Fit, Options }
 import math
 import random
 import ./calls { Derivatives, supplied_if }
+import ./checks { agree }
 import ./models {
-  Row, Sample, agree, decay, decay_gradient, line, line_gradient, noisy_decay, row_gradient,
-  row_residual, samples,
+  Row, Sample, decay, decay_gradient, line, line_gradient, noisy_decay, row_gradient, row_residual,
+  samples,
 }
 
 fn check_within(parameters: [F64], bounds: [Bound]) {

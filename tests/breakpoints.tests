@@ -1,10 +1,8 @@
 // Thresholds whose breakpoint ends on an observation, where the model has a corner.
 
 import leastsq { Bound, Fit, Options, RequestError }
-import ./checks { check_minimum }
-import ./models {
-  Sample, agree, is_between, measured, rises_at_8, samples, standard_errors, threshold,
-}
+import ./checks { agree, check_minimum, is_between, standard_errors }
+import ./models { Sample, measured, rises_at_8, samples, threshold }
 
 const start = [0.0, 1.0, 5.5]
 const rises_at_4 = [0.6, 0.8, 0.7, 1.3, 0.7, 2.6, 5.4, 6.9, 9.4, 11.4, 13.0, 15.2]

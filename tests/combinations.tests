@@ -3,7 +3,8 @@
 
 import leastsq { Bound, Noise, Options }
 import random
-import ./models { agree, all_losses, decay, decay_gradient, samples }
+import ./checks { agree }
+import ./models { all_losses, decay, decay_gradient, samples }
 
 type Pairing = sum | product | ratio | length
 

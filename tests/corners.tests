@@ -3,7 +3,8 @@
 import leastsq { Bound, Fit, Loss, Noise, Options }
 import math
 import random
-import ./models { Sample, all_losses, check_covariance, is_between, variance_of }
+import ./checks { check_covariance, is_between, variance_of }
+import ./models { Sample, all_losses }
 
 table Shape   | others: List<F64> {
   hinge       | []

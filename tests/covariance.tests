@@ -2,9 +2,9 @@
 
 import leastsq { Bound, FitError, Options, RequestError }
 import ./calls { Derivatives }
+import ./checks { agree, standard_errors, variance_of }
 import ./models {
-  Sample, agree, decay, decay_gradient, line, line_gradient, measured, rises_at_8, split_line,
-  standard_errors, threshold, variance_of,
+  Sample, decay, decay_gradient, line, line_gradient, measured, rises_at_8, split_line, threshold,
 }
 
 const rising = [1.1, 2.9, 5.2, 6.8, 9.1, 10.9]

@@ -1,5 +1,6 @@
 import leastsq { Options, fit_with_derivatives }
-import ./models { Sample, agree, decay, decay_gradient, line, line_gradient, noisy_decay, samples }
+import ./checks { agree }
+import ./models { Sample, decay, decay_gradient, line, line_gradient, noisy_decay, samples }
 
 test "a line through three points has the textbook intercept and slope" {
   points = [Sample { x: 0.0, y: 6.0 }, Sample { x: 1.0, y: 0.0 }, Sample { x: 2.0, y: 0.0 }]

@@ -1,8 +1,6 @@
 import leastsq { Bound, Fit, Options }
-import ./models {
-  Sample, agree, decay, decay_gradient, line, line_gradient, noisy_decay, samples, standard_errors,
-  wobble,
-}
+import ./checks { agree, standard_errors }
+import ./models { Sample, decay, decay_gradient, line, line_gradient, noisy_decay, samples, wobble }
 
 test "estimated derivatives lead to the same fit as exact ones" {
   start = [each(0.0, 1e-300, 1.0, 1000.0), each(-0.1, 0.0, 1e-17, 3.0)]

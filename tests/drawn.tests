@@ -4,7 +4,8 @@
 import leastsq { Bound, Fit, Options }
 import random
 import ./calls { Derivatives, supplied_if }
-import ./models { Sample, all_losses, textbook_cost }
+import ./models { Sample, all_losses }
+import ./textbook { textbook_cost }
 
 type Shape = decay | wave | logistic | peak | saturation
 

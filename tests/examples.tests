@@ -3,9 +3,9 @@
 import leastsq { Bound, End, Options, RequestError }
 import ./calls { Derivatives }
 import ./checks {
-  check_derived, check_derived_interval, check_end, check_found, check_minimum, ends,
+  agree, check_derived, check_derived_interval, check_end, check_found, check_minimum, ends,
 }
-import ./models { Sample, agree, hill, hill_gradient, line, line_gradient, measured }
+import ./models { Sample, hill, hill_gradient, line, line_gradient, measured }
 
 const four_digits = 5e-4
 

@@ -3,7 +3,8 @@
 
 import leastsq { Bound, Fit, Options }
 import random
-import ./models { Sample, all_losses, textbook_cost }
+import ./models { Sample, all_losses }
+import ./textbook { textbook_cost }
 
 type Shape =
   | hinge

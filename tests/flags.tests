@@ -3,7 +3,7 @@
 import leastsq { Bound, Fit, Noise, Options }
 import math
 import ./calls { Derivatives }
-import ./models { agree, standard_errors }
+import ./checks { agree, standard_errors }
 
 // Describes a linear model at 0 under unit noise. Each row is one residual's derivatives, and
 // differences find them exactly, so their error is the least that NOTES.md allows.

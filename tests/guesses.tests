@@ -1,8 +1,8 @@
 // Fits that start on a corner, or a few floats from one.
 
 import leastsq { Bound, Options }
-import ./checks { check_found, check_minimum }
-import ./models { Sample, agree, measured, rises_at_8, standard_errors, threshold }
+import ./checks { agree, check_found, check_minimum, standard_errors }
+import ./models { Sample, measured, rises_at_8, threshold }
 
 // These products miss the round numbers, so the seventh is 0.6000000000000001.
 fn in_tenths(ys: [F64]) -> List<Sample> { measured(ys).map(s => Sample { ..s, x: 0.1 * s.x }) }

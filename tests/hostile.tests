@@ -3,7 +3,9 @@
 import leastsq { Bound, Fit, FitError, Options, RequestError }
 import random
 import ./calls { Derivatives, supplied_if }
-import ./models { Row, all_losses, check_covariance, textbook_cost }
+import ./checks { check_covariance }
+import ./models { Row, all_losses }
+import ./textbook { textbook_cost }
 
 const odd_numbers = [0.0, 1.0, -1.0, 0.5, 3.0, 5e-324, 1e-300, -1e-17, 1e9, -1e150, 1e308, -1e308]
 

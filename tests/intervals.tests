@@ -2,9 +2,9 @@
 
 import leastsq { Bound, End, EndKind, Interval, Options, RequestError }
 import ./calls { Derivatives }
-import ./checks { Tolerance, check_end, check_found, ends }
+import ./checks { Tolerance, agree, check_end, check_found, ends }
 import ./models {
-  Sample, agree, doses, hill, hill_gradient, line, measured, near_a_line, rises_at_8, split_line,
+  Sample, doses, hill, hill_gradient, line, measured, near_a_line, rises_at_8, split_line,
   threshold,
 }
 

@@ -3,9 +3,8 @@
 import leastsq { Bound, Options, RequestError }
 import math
 import random
-import ./models {
-  Row, check_covariance, decay, decay_gradient, noisy_decay, row_residual, samples, standard_errors,
-}
+import ./checks { check_covariance, standard_errors }
+import ./models { Row, decay, decay_gradient, noisy_decay, row_residual, samples }
 
 test "a covariance matrix inverts the normal equations, in any order and units" (seed: u32) {
   var rng = random.new(seed)

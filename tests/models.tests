@@ -1,6 +1,6 @@
 // Models and data that several test files share.
 
-import leastsq { Fit, Loss }
+import leastsq { Loss }
 import math
 
 pub data Sample { x: F64, y: F64 }
@@ -73,80 +73,4 @@ pub fn noisy_decay() -> List<Sample> { samples(20, x => 5.0 * (-0.3 * x).exp() +
 
 pub fn all_losses(scale: F64) -> List<Loss> {
   [:squared, :huber(scale), :soft_l1(scale), :cauchy(scale)]
-}
-
-// The losses as a textbook writes them: the scale squared, times a function of r / scale. Where
-// that ratio is extreme, this is the formula's limit, which is right to the last digit.
-pub fn textbook_cost(loss: Loss, r: F64) -> F64 {
-  scale = match loss {
-    :squared => return r * r
-    :huber(s) | :soft_l1(s) | :cauchy(s) => s
-  }
-
-  z = r.abs() / scale
-  if z < 1e-20 { return r * r }
-  if z > 1e20 {
-    if loss is :cauchy(_) { return scale * (scale * (2.0 * (r.abs().ln() - scale.ln()))) }
-    return 2.0 * (scale * r.abs())
-  }
-
-  at_scale_1 = match loss {
-    :squared => z * z
-    :huber(_) => if z <= 1.0 { z * z } else { 2.0 * z - 1.0 }
-    :soft_l1(_) => 2.0 * (0.5 * (z * z).log1p()).expm1()
-    :cauchy(_) => (z * z).log1p()
-  }
-
-  scale * (scale * at_scale_1)
-}
-
-// NaN stands for a parameter that has none, so that it agrees with nothing.
-pub fn standard_errors(fit: Fit) -> List<F64> {
-  List.filled_by(fit.parameters.size, j => fit.standard_error(j) else F64.nan())
-}
-
-// Says whether each value is within a relative tolerance of the one expected.
-pub fn agree(values: [F64], expected: [F64], tolerance: F64) -> Bool {
-  if values.size != expected.size { return false }
-  for j, value in values {
-    if not value.is_near(expected[j], tolerance * expected[j].abs()) { return false }
-  }
-
-  true
-}
-
-// Says whether a standard error is between those of a corner's sides, to within 2%.
-pub fn is_between(error: F64, low: F64, high: F64) -> Bool { 0.98 * low <= error <= 1.02 * high }
-
-// The variance that a covariance matrix gives a weighted sum of the parameters.
-pub fn variance_of(matrix: [List<F64>], weights: [F64]) -> F64 {
-  var total = 0.0
-  for j, row in matrix {
-    for k, entry in row { total += weights[j] * entry * weights[k] }
-  }
-
-  total
-}
-
-// Rule 10 in NOTES.md. In units of each standard deviation, Cholesky's method only succeeds if no
-// weighted sum has a variance below minus the allowance for rounding.
-pub fn check_covariance(matrix: [List<F64>]) {
-  var factor = List<List<F64>>()
-  for j, row in matrix {
-    expect row.size == matrix.size and row.all(entry => entry.is_finite()) and row[j] >= 0.0
-    var own = List<F64>()
-    for k in 0..=j {
-      expect row[k].bits() == matrix[k][j].bits()
-      scaled = if row[k] == 0.0 { 0.0 } else { row[k] / row[j].sqrt() / matrix[k][k].sqrt() }
-      if k < j {
-        own.push((scaled - math.dot(own, factor[k][..k])) / factor[k][k])
-      } else {
-        left = scaled + 1e-14 - math.dot(own, own)
-        expect left > 0.0
-        own.push(left.sqrt())
-      }
-    }
-
-    factor.push(own)
-  }
 }

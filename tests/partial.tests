@@ -2,8 +2,8 @@
 // grows without limit, so the search runs out of floating-point range.
 
 import leastsq { Bound, End, EndKind, Options }
-import ./checks { Tolerance, check_end, ends }
-import ./models { Sample, agree, measured }
+import ./checks { Tolerance, agree, check_end, ends }
+import ./models { Sample, measured }
 
 // Its parameters are the bottom, the top, the log EC50 and the steepness.
 fn dose_response(p: [F64], s: Sample) -> F64 {

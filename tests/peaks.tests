@@ -4,8 +4,9 @@
 import leastsq { Bound, End, Fit, Options }
 import random
 import ./calls { Derivatives, supplied_if }
-import ./checks { check_end, ends }
-import ./models { Sample, agree, measured, peak, peak_gradient, samples }
+import ./checks { agree, check_end, ends }
+import ./models { Sample, line, measured, peak, peak_gradient, samples }
+import ./textbook { best_line, least_between, normal_rise }
 
 const start = [10.0, 4.0, 2.0, 2.0]
 const broad = [4.1, 7.2, 8.4, 10.5, 12.0, 11.5, 9.1, 6.7, 3.9]
@@ -88,33 +89,18 @@ fn Experiment.gradient(self, p: [F64], s: Sample, edit slopes: [F64]) {
 // The least loss with this place and width, by the textbook's line.
 fn Experiment.least_loss(self, place: F64, width: F64) -> F64 {
   drops = @points.map(s => Sample { ..s, x: @shape.drop((s.x - place) / width).0 })
-  (x, y) = (drops.sum(s => s.x) / F64(drops.size), drops.sum(s => s.y) / F64(drops.size))
-  height = drops.sum(s => (s.x - x) * (s.y - y)) / drops.sum(s => (s.x - x).powi(2))
-  drops.sum(s => ((height * (s.x - x) + y - s.y) / @noise).powi(2))
-}
-
-// The least of a function with one valley, by a ternary search.
-fn least(from: F64, to: F64, function: fn(F64) -> F64) -> F64 {
-  var low = from, high = to
-  for _ in 0..30 {
-    (left, right) = (0.55 * low + 0.45 * high, 0.45 * low + 0.55 * high)
-    if function(left) < function(right) { high = right } else { low = left }
-  }
-
-  function(low)
+  best = best_line(drops)
+  drops.sum(s => (line(best, s) / @noise).powi(2))
 }
 
 // The profile of the place or the width.
 fn Experiment.profile(self, parameter: Int, value: F64) -> F64 {
   if parameter == 1 {
-    return least(1e-9, 1.2, sharpness => @least_loss(value, 1.0 / sharpness))
+    return least_between(1e-9, 1.2, 30, sharpness => @least_loss(value, 1.0 / sharpness))
   }
 
-  least(3.0, 5.0, place => @least_loss(place, min(@form.width(value).0.abs(), 1e30)))
+  least_between(3.0, 5.0, 30, place => @least_loss(place, min(@form.width(value).0.abs(), 1e30)))
 }
-
-// The square of the normal quantile at 95%.
-const rise = 3.841459
 
 test "a place's or a width's end is found just where its profile reaches the limit" (seed: u32) {
   var rng = random.new(seed)
@@ -144,10 +130,10 @@ test "a place's or a width's end is found just where its profile reaches the lim
   for end in [low, high] {
     height = experiment.profile(j, end.value) - fit.loss
     if end.kind == :found {
-      expect height.is_near(rise, 1e-3 * rise)
+      expect height.is_near(normal_rise, 1e-3 * normal_rise)
     } else {
       // Only a width that's on its way to a parabola may have no end.
-      expect j == 2 and form.width(end.value).0.abs() > 1e3 and height < 1.001 * rise
+      expect j == 2 and form.width(end.value).0.abs() > 1e3 and height < 1.001 * normal_rise
     }
   }
 }

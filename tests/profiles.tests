@@ -4,7 +4,8 @@ import leastsq { Bound, End, Fit, Noise, Options }
 import random
 import ../solver/quantiles
 import ./calls { supplied_if }
-import ./models { Sample, all_losses, line, line_gradient, samples, textbook_cost, threshold }
+import ./models { Sample, all_losses, line, line_gradient, samples, threshold }
+import ./textbook { best_line, least_between, textbook_cost }
 
 type Shape = decay | logistic | peak | saturation | wave
 
@@ -67,13 +68,7 @@ fn Experiment.loss_at(self, p: [F64]) -> F64 {
 
 // The least loss at this rate, by a ternary search of the amplitude.
 fn Experiment.profile(self, rate: F64) -> F64 {
-  var low = 0.0, high = @options.bounds[0].high
-  for _ in 0..50 {
-    (left, right) = (0.55 * low + 0.45 * high, 0.45 * low + 0.55 * high)
-    if @loss_at([left, rate]) < @loss_at([right, rate]) { high = right } else { low = left }
-  }
-
-  @loss_at([low, rate])
+  least_between(0.0, @options.bounds[0].high, 50, amplitude => @loss_at([amplitude, rate]))
 }
 
 // The formula in NOTES.md, with ψ and ψ' taken from differences of the cost.
@@ -121,13 +116,6 @@ test "each end is where the plain profile first reaches the limit, if it does" (
   }
 }
 
-// The textbook's intercept and slope. A fit may stop a little short of them, and its profile won't.
-fn best_line(points: [Sample]) -> [F64; 2] {
-  (x, y) = (points.sum(s => s.x) / F64(points.size), points.sum(s => s.y) / F64(points.size))
-  slope = points.sum(s => (s.x - x) * (s.y - y)) / points.sum(s => (s.x - x).powi(2))
-  [y - slope * x, slope]
-}
-
 test "a line's intervals are q standard errors either side, wherever its origin is" (seed: u32) {
   var rng = random.new(seed)
   origin = [0.0, 2000.0, -1e5][rng.below(3)]
@@ -142,6 +130,8 @@ test "a line's intervals are q standard errors either side, wherever its origin 
   // In such tiny units, `fit` itself now and then takes rounding for a corner (see README.md).
   derivatives = supplied_if(unit < 1e-20)
   fit = derivatives.fit(points, [unit, unit], line, line_gradient)
+
+  // A fit may stop a little short of the best line, and its profile won't.
   for j, value in best_line(points) {
     error = fit.standard_error(j) else panic("a line is determined")
     width = quantiles.student(0.95, points.size - 2) * error

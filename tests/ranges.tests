@@ -4,7 +4,8 @@
 import leastsq { Bound, End, Options }
 import random
 import ./calls { Derivatives, supplied_if }
-import ./models { Sample, all_losses, samples, textbook_cost }
+import ./models { Sample, all_losses, samples }
+import ./textbook { least_between, normal_rise, textbook_cost }
 
 // How the first parameter gives the capacity.
 type Form =
@@ -90,13 +91,8 @@ fn draw_experiment(edit rng: random.Rng) -> Experiment {
 fn least(to: F64, function: fn(F64) -> F64) -> F64 {
   spacing = to / 40.0
   best = List.filled_by(41, i => function(F64(i) * spacing)).find_min_by(y => y) else 0
-  var low = max(F64(best - 1) * spacing, 0.0), high = min(F64(best + 1) * spacing, to)
-  for _ in 0..30 {
-    (left, right) = (0.55 * low + 0.45 * high, 0.45 * low + 0.55 * high)
-    if function(left) <= function(right) { high = right } else { low = left }
-  }
-
-  function(low)
+  (low, high) = (max(F64(best - 1) * spacing, 0.0), min(F64(best + 1) * spacing, to))
+  least_between(low, high, 30, function)
 }
 
 // This is ln(1 + exp(t)).
@@ -119,9 +115,6 @@ fn Experiment.profile(self, midpoint: F64) -> F64 {
     })
   })
 }
-
-// The square of the normal quantile at 95%.
-const rise = 3.841459
 
 // Returns how many times the interval called the model.
 fn Experiment.check(self, derivatives: Derivatives) -> Int {
@@ -157,10 +150,10 @@ fn Experiment.check_end(self, end: End, loss: F64) {
   height = @profile(midpoint) - loss
   if end.kind == :found {
     // Where the best curve is a step, the profile jumps as the step passes an observation.
-    is_jump = @points.any(s => midpoint.is_near(s.x, 1e-6)) and height > rise
-    expect is_jump or height.is_near(rise, 1e-3 * rise)
+    is_jump = @points.any(s => midpoint.is_near(s.x, 1e-6)) and height > normal_rise
+    expect is_jump or height.is_near(normal_rise, 1e-3 * normal_rise)
   } else {
-    expect end.kind == :unknown and height < rise
+    expect end.kind == :unknown and height < normal_rise
     expect @most == F64.infinity() and midpoint > 100.0
   }
 }

@@ -2,7 +2,8 @@
 
 import leastsq { Fit, Options }
 import math { tau }
-import ./models { Sample, agree, standard_errors }
+import ./checks { agree, standard_errors }
+import ./models { Sample }
 
 fn paired(xs: [F64], ys: [F64]) -> List<Sample> {
   List.filled_by(xs.size, i => Sample { x: xs[i], y: ys[i] })

@@ -1,6 +1,8 @@
 import leastsq { Loss, Options }
 import random
-import ./models { agree, all_losses, decay, decay_gradient, noisy_decay, textbook_cost }
+import ./checks { agree }
+import ./models { all_losses, decay, decay_gradient, noisy_decay }
+import ./textbook { textbook_cost }
 
 fn offset(p: [F64], y: F64) -> F64 { p[0] - y }
 

@@ -3,8 +3,8 @@
 import leastsq { Bound, Derived, Fit, Options, RequestError }
 import random
 import ./calls { Derivatives }
-import ./checks { check_derived }
-import ./models { Sample, agree, decay, line, line_gradient, measured, samples }
+import ./checks { agree, check_derived }
+import ./models { Sample, decay, line, line_gradient, measured, samples }
 
 // The line's parameters are 1.057 ± 0.12 and 1.977 ± 0.04.
 fn of_line(function: fn([F64]) -> F64) -> Derived {

@@ -4,7 +4,7 @@
 import leastsq { Bound, End, Fit, Interval, Options }
 import math
 import random
-import ./models { agree }
+import ./checks { agree }
 
 data Reading { inputs: List<F64>, y: F64 }
 

@@ -3,7 +3,8 @@
 
 import leastsq { Bound, Options }
 import random
-import ./models { Sample, agree, samples, standard_errors }
+import ./checks { agree, standard_errors }
+import ./models { Sample, samples }
 
 type Feature = peak | wave | edge | elbow | growth | hinge | smooth_hinge
 

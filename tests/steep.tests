@@ -4,10 +4,9 @@
 import leastsq { Bound, Derived, Fit, Options, RequestError }
 import random
 import ./calls { Derivatives, supplied_if }
-import ./checks { check_derived, check_derived_interval }
+import ./checks { agree, check_derived, check_derived_interval, standard_errors, variance_of }
 import ./models {
-  Sample, agree, decay, decay_gradient, hill, hill_gradient, line, line_gradient, measured, samples,
-  standard_errors, variance_of,
+  Sample, decay, decay_gradient, hill, hill_gradient, line, line_gradient, measured, samples,
 }
 
 table Model | start: [F64] {

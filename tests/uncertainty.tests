@@ -2,9 +2,10 @@ import leastsq { Bound, Loss, Options }
 import math
 import random
 import ./calls { Derivatives, supplied_if }
+import ./checks { agree, standard_errors }
 import ./models {
-  Row, Sample, agree, decay, decay_gradient, line, line_gradient, noisy_decay, row_gradient,
-  row_residual, samples, standard_errors, wobble,
+  Row, Sample, decay, decay_gradient, line, line_gradient, noisy_decay, row_gradient, row_residual,
+  samples, wobble,
 }
 
 fn noisy_line() -> List<Sample> { samples(12, x => 1.0 + 2.0 * x + wobble(x)) }

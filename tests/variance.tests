@@ -4,7 +4,8 @@
 import leastsq { Bound, Loss, Noise, Options, RequestError }
 import random
 import ./calls { supplied_if }
-import ./models { Sample, agree, all_losses, line, line_gradient, standard_errors }
+import ./checks { agree, standard_errors }
+import ./models { Sample, all_losses, line, line_gradient }
 
 // Half the cost's first derivative, divided by r, and half its second derivative.
 fn weight_and_curvature(loss: Loss, r: F64) -> (F64, F64) {

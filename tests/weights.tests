@@ -1,6 +1,7 @@
 import leastsq { Fit, Options }
 import ./calls { Derivatives }
-import ./models { Sample, agree, decay, decay_gradient, line, noisy_decay, samples }
+import ./checks { agree }
+import ./models { Sample, decay, decay_gradient, line, noisy_decay, samples }
 
 test "a constant's fit is the weighted mean" {
   fit = leastsq.fit([1.0, 5.0], [0.0], (p, y) => p[0] - y, Options { weights: [3.0, 1.0] })
