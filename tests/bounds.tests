@@ -2,14 +2,10 @@ import leastsq { Bound, Fit, Options }
 import math
 import random
 import ./calls { Derivatives, supplied_if }
-import ./checks { agree }
+import ./checks { agree, check_allowed }
 import ./models {
   Row, Sample, decay, decay_gradient, line, line_gradient, noisy_decay, row_gradient, row_residual,
   samples,
-}
-
-fn check_within(parameters: [F64], bounds: [Bound]) {
-  for j, bound in bounds { expect bound.low <= parameters[j] <= bound.high }
 }
 
 // Fits the decay each way, and checks the parameters of every call that's made of the model.
@@ -19,11 +15,11 @@ fn watched_fit(start: [F64], bounds: [Bound]) -> Fit {
       noisy_decay(),
       start,
       (p, s) => {
-        check_within(p, bounds)
+        check_allowed(p, bounds)
         decay(p, s)
       },
       (p, s, edit slopes) => {
-        check_within(p, bounds)
+        check_allowed(p, bounds)
         decay_gradient(p, s, edit slopes)
       },
       Options { bounds },
@@ -102,7 +98,7 @@ test "a bounded linear fit reaches the true minimum" (seed: u32) {
     rows,
     bounds.map(_ => 0.0),
     (p, row) => {
-      check_within(p, bounds)
+      check_allowed(p, bounds)
       row_residual(p, row)
     },
     Options { bounds },

@@ -1,6 +1,6 @@
 // Checks that several test files share. Each caller gives its own tolerance.
 
-import leastsq { Derived, End, EndKind, Fit, Interval }
+import leastsq { Bound, Derived, End, EndKind, Fit, Interval }
 import math
 
 // NaN stands for a parameter that has none, so that it agrees with nothing.
@@ -29,6 +29,14 @@ pub fn variance_of(matrix: [List<F64>], weights: [F64]) -> F64 {
   }
 
   total
+}
+
+// Rule 2 in NOTES.md.
+pub fn check_allowed(parameters: [F64], bounds: [Bound]) {
+  expect parameters.size == bounds.size
+  for j, value in parameters {
+    expect value.is_finite() and bounds[j].low <= value <= bounds[j].high
+  }
 }
 
 // Both tolerances are relative, and the first serves for the loss too unless it has its own.

@@ -4,6 +4,7 @@ import leastsq { Bound, Fit, Loss, Noise, Options }
 import math
 import random
 import ./checks { check_covariance, is_between, variance_of }
+import ./experiments { Curve, Experiment }
 import ./models { Sample, all_losses }
 
 table Shape   | others: List<F64> {
@@ -55,27 +56,11 @@ fn Shape.piece(self, p: [F64], x: F64, is_open: [Bool; 2]) -> F64 {
   }
 }
 
-fn Shape.at(self, p: [F64], x: F64) -> F64 {
-  gaps = @gaps(p, x)
-  @piece(p, x, [gaps[0] > 0.0, gaps[1] > 0.0])
-}
-
-// The fitted parameters are the shape's, each in a unit of its own.
-data Experiment {
-  shape: Shape,
-  units: List<F64>,
-  points: List<Sample>,
-  start: List<F64>,
-  options: Options,
-}
-
-fn Experiment.plain(self, p: [F64]) -> List<F64> { List.filled_by(p.size, j => p[j] / @units[j]) }
-
-fn Experiment.fit(self) -> Fit {
-  leastsq.fit(@points, @start, (p, s) => {
-    for j, bound in @options.bounds { expect bound.low <= p[j] <= bound.high }
-    @shape.at(@plain(p), s.x) - s.y
-  }, @options)
+Shape is Curve {
+  fn at(self, p: [F64], x: F64) -> F64 {
+    gaps = @gaps(p, x)
+    @piece(p, x, [gaps[0] > 0.0, gaps[1] > 0.0])
+  }
 }
 
 // Differences may not tell a gap that's less than this from a corner.
@@ -83,18 +68,18 @@ const on_corner = 0.02
 
 // Describes the result once for each side, with every observation held to one smooth piece. All of
 // them have the result's own residuals.
-fn Experiment.sides(self, fit: Fit) -> List<Fit> {
-  options = Options { ..@options, bounds: [], max_iterations: 0 }
-  end = @plain(fit.parameters)
+fn sides_of(experiment: Experiment<Shape>, fit: Fit) -> List<Fit> {
+  options = Options { ..experiment.options, bounds: [], max_iterations: 0 }
+  end = experiment.plain(fit.parameters)
   var sides = List<Fit>()
   for first in [-on_corner, on_corner] {
     for second in [-on_corner, on_corner] {
       sides.push(
-        leastsq.fit(@points, fit.parameters, (p, s) => {
-          gaps = @shape.gaps(end, s.x)
+        leastsq.fit(experiment.points, fit.parameters, (p, s) => {
+          gaps = experiment.shape.gaps(end, s.x)
           is_open = [gaps[0] > first, gaps[1] > second]
-          offset = @shape.at(end, s.x) - @shape.piece(end, s.x, is_open)
-          @shape.piece(@plain(p), s.x, is_open) + offset - s.y
+          offset = experiment.shape.at(end, s.x) - experiment.shape.piece(end, s.x, is_open)
+          experiment.shape.piece(experiment.plain(p), s.x, is_open) + offset - s.y
         }, options)
       )
     }
@@ -103,7 +88,7 @@ fn Experiment.sides(self, fit: Fit) -> List<Fit> {
   sides
 }
 
-fn draw_experiment(edit rng: random.Rng) -> Experiment {
+fn draw_experiment(edit rng: random.Rng) -> Experiment<Shape> {
   shape = Shape.all[rng.below(Shape.all.size)]
   place = [0.0, 1.0, 7.0, -30.0, 2000.0][rng.below(5)]
   (level, slope) = (rng.normal(), 1.0 + 2.0 * rng.float())
@@ -160,12 +145,13 @@ test "an error is between the sides', and what no side determines is flagged" (s
   var rng = random.new(seed)
   experiment = draw_experiment(edit rng)
   fit = experiment.fit()
-  expect misjudged(fit, experiment.sides(fit)) == []
+  expect misjudged(fit, sides_of(experiment, fit)) == []
 }
 
 // Each parameter's standard error after a fit from `start`, or infinity if it has none.
-fn Experiment.errors_from(self, start: [F64], max_iterations: Size) -> List<F64> {
-  fit = Experiment { ..self, start, options: Options { ..@options, max_iterations } }.fit()
+fn errors_from(experiment: Experiment<Shape>, start: [F64], max_iterations: Size) -> List<F64> {
+  options = Options { ..experiment.options, max_iterations }
+  fit = Experiment { ..experiment, start, options }.fit()
   List.filled_by(start.size, j => fit.standard_error(j) else F64.infinity())
 }
 
@@ -185,21 +171,22 @@ test "a hair from a corner, no parameter looks more precise than on it" (seed: u
   gaps = experiment.points.map(s => experiment.shape.gaps(plain, s.x)[0])
   gap = gaps.min_by(gap => gap.abs()) else panic("there are observations")
   corner[2] += (if experiment.shape is :two_lines { -gap } else { gap }) * experiment.units[2]
-  expected = experiment.errors_from(corner, 0)
+  expected = errors_from(experiment, corner, 0)
   if not expected[2].is_finite() { return }
 
   var beside = copy corner
   sign = if rng.chance(0.5) { 1.0 } else { -1.0 }
   beside[2] += sign * 10.0.pow(-6.0 - 4.0 * rng.float()) * expected[2]
-  errors = experiment.errors_from(beside, 0)
+  errors = errors_from(experiment, beside, 0)
 
   // README.md gives the limit for a side whose error is far less than the other's.
   if (beside[2] - corner[2]).abs() > 5e-6 * errors[2] { return }
   for j, error in errors { expect error >= 0.98 * expected[j] }
 }
 
-fn Experiment.error_of(self, fit: Fit, function: fn([F64]) -> F64) -> F64? {
-  found = fit.derive(function, @points, (p, s) => @shape.at(@plain(p), s.x) - s.y, @options)
+fn error_of(experiment: Experiment<Shape>, fit: Fit, function: fn([F64]) -> F64) -> F64? {
+  found =
+    fit.derive(function, experiment.points, (p, s) => experiment.residual(p, s), experiment.options)
   if found.uncertainty is :standard_error(error) { error } else { none }
 }
 
@@ -210,7 +197,7 @@ test "a function that returns a parameter gets its verdict on a corner too" (see
   if not fit.stop.is_converged { return }
 
   j = rng.below(fit.parameters.size)
-  (own, found) = (fit.standard_error(j), experiment.error_of(fit, p => p[j]))
+  (own, found) = (fit.standard_error(j), error_of(experiment, fit, p => p[j]))
   expect match (own, found) {
     (some(expected), some(error)) => error.is_near(expected, 1e-9 * expected)
     else => own == found
@@ -227,7 +214,7 @@ test "nearly all predictions at an observation get an error, even if no paramete
 
     x = experiment.points[rng.below(experiment.points.size)].x
     judged += 1
-    if experiment.error_of(fit, p => experiment.shape.at(experiment.plain(p), x)) is none {
+    if error_of(experiment, fit, p => experiment.shape.at(experiment.plain(p), x)) is none {
       flagged += 1
     }
   }
@@ -242,18 +229,14 @@ fn check_matrix(seed: u32) {
   if not fit.stop.is_converged { return }
   if fit.uncertainties.any(verdict => verdict is not :standard_error(_) | :fixed) { return }
 
-  matrix = fit.covariance(
-    experiment.points,
-    (p, s) => experiment.shape.at(experiment.plain(p), s.x) - s.y,
-    experiment.options,
-  )
-
+  matrix =
+    fit.covariance(experiment.points, (p, s) => experiment.residual(p, s), experiment.options)
   check_covariance(matrix)
   errors = List.filled_by(matrix.size, j => fit.standard_error(j) else 0.0)
   for j, error in errors { expect error * error <= matrix[j][j] }
   for _ in 0..3 {
     weights = errors.map(error => if error == 0.0 { 1.0 } else { rng.normal() / error })
-    worse = experiment.error_of(fit, p => {
+    worse = error_of(experiment, fit, p => {
       math.dot(weights, List.filled_by(p.size, j => p[j] - fit.parameters[j]))
     }) else panic("every parameter is determined")
 

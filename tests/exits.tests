@@ -3,6 +3,7 @@
 
 import leastsq { Bound, Fit, Options }
 import random
+import ./experiments { Curve, Experiment }
 import ./models { Sample, all_losses }
 import ./textbook { textbook_cost }
 
@@ -29,17 +30,19 @@ fn Shape.placed(self, level: F64, slope: F64, place: F64) -> List<F64> {
   }
 }
 
-fn Shape.at(self, p: [F64], x: F64) -> F64 {
-  match self {
-    :hinge => p[0] + p[1] * max(0.0, x - p[2])
-    :vee => p[0] + p[1] * (x - p[2]).abs()
-    :knee => p[0] + p[1] * min(x, p[2])
-    :ceiling => min(p[0] * (p[1] * x).exp(), p[2])
-    :two_lines => max(p[0] + p[3] * x, p[2] + p[1] * x)
-    :split_place => p[0] + p[1] * max(0.0, x - p[2] + p[3])
-    :two_hinges => p[0] + p[1] * max(0.0, x - p[2]) + p[3] * max(0.0, x - p[4])
-    :trough => p[0] + p[1] * max(0.0, (x - p[2]).abs() - p[3])
-    :tent => p[0] + p[1] * max(0.0, p[3] - (x - p[2]).abs())
+Shape is Curve {
+  fn at(self, p: [F64], x: F64) -> F64 {
+    match self {
+      :hinge => p[0] + p[1] * max(0.0, x - p[2])
+      :vee => p[0] + p[1] * (x - p[2]).abs()
+      :knee => p[0] + p[1] * min(x, p[2])
+      :ceiling => min(p[0] * (p[1] * x).exp(), p[2])
+      :two_lines => max(p[0] + p[3] * x, p[2] + p[1] * x)
+      :split_place => p[0] + p[1] * max(0.0, x - p[2] + p[3])
+      :two_hinges => p[0] + p[1] * max(0.0, x - p[2]) + p[3] * max(0.0, x - p[4])
+      :trough => p[0] + p[1] * max(0.0, (x - p[2]).abs() - p[3])
+      :tent => p[0] + p[1] * max(0.0, p[3] - (x - p[2]).abs())
+    }
   }
 }
 
@@ -55,33 +58,15 @@ fn Shape.gaps(self, p: [F64], x: F64) -> List<F64> {
   }
 }
 
-// The fitted parameters are the shape's, each in a unit of its own.
-data Experiment {
-  shape: Shape,
-  units: List<F64>,
-  points: List<Sample>,
-  start: List<F64>,
-  options: Options,
-}
-
-fn Experiment.plain(self, p: [F64]) -> List<F64> { List.filled_by(p.size, j => p[j] / @units[j]) }
-
-fn Experiment.is_allowed(self, p: [F64]) -> Bool {
-  for j, bound in @options.bounds {
+fn is_allowed(experiment: Experiment<Shape>, p: [F64]) -> Bool {
+  for j, bound in experiment.options.bounds {
     if not (bound.low <= p[j] <= bound.high) { return false }
   }
 
   true
 }
 
-fn Experiment.fit(self) -> Fit {
-  leastsq.fit(@points, @start, (p, s) => {
-    expect @is_allowed(p)
-    @shape.at(@plain(p), s.x) - s.y
-  }, @options)
-}
-
-fn draw_experiment(edit rng: random.Rng) -> Experiment {
+fn draw_experiment(edit rng: random.Rng) -> Experiment<Shape> {
   shape = Shape.all[rng.below(Shape.all.size)]
   first = [0.0, -4.0, 10.0][rng.below(3)]
   (level, slope, place) = (rng.normal(), 1.0 + 2.0 * rng.float(), first + 3.0 + 3.0 * rng.float())
@@ -122,25 +107,25 @@ fn draw_experiment(edit rng: random.Rng) -> Experiment {
   Experiment { shape, units, points, start, options }
 }
 
-fn Experiment.loss_at(self, parameters: [F64]) -> F64 {
-  p = @plain(parameters)
+fn loss_at(experiment: Experiment<Shape>, parameters: [F64]) -> F64 {
   var total = 0.0
-  for i, s in @points {
-    total += textbook_cost(@options.loss, @options.weights[i].sqrt() * (@shape.at(p, s.x) - s.y))
+  for i, s in experiment.points {
+    weighted = experiment.options.weights[i].sqrt() * experiment.residual(parameters, s)
+    total += textbook_cost(experiment.options.loss, weighted)
   }
 
   total
 }
 
 // Each parameter alone, and each pair in the ratio that runs along a nearby corner.
-fn Experiment.directions(self, p: [F64]) -> List<List<F64>> {
+fn directions_at(experiment: Experiment<Shape>, p: [F64]) -> List<List<F64>> {
   axes = List.filled_by(p.size, j => List.filled_by(p.size, k => if k == j { 1.0 } else { 0.0 }))
   var directions = copy axes
-  for s in @points {
-    for which, gap in @shape.gaps(p, s.x) {
+  for s in experiment.points {
+    for which, gap in experiment.shape.gaps(p, s.x) {
       if gap.abs() > 1e-3 { continue }
       normal = axes.map(axis => {
-        @shape.gaps(List.filled_by(p.size, j => p[j] + 1e-7 * axis[j]), s.x)[which] - gap
+        experiment.shape.gaps(List.filled_by(p.size, j => p[j] + 1e-7 * axis[j]), s.x)[which] - gap
       })
 
       for j in 0..p.size {
@@ -159,20 +144,22 @@ fn Experiment.directions(self, p: [F64]) -> List<List<F64>> {
 }
 
 // The most that the loss falls after a small move within the bounds.
-fn Experiment.gain_nearby(self, parameters: [F64]) -> F64 {
-  here = @loss_at(parameters)
+fn gain_nearby(experiment: Experiment<Shape>, parameters: [F64]) -> F64 {
+  here = loss_at(experiment, parameters)
   var gain = 0.0
-  for direction in @directions(@plain(parameters)) {
+  for direction in directions_at(experiment, experiment.plain(parameters)) {
     for sign in [1.0, -1.0] {
       for share in [1e-6, 1e-5, 1e-4, 1e-3] {
         length = share * here.sqrt()
         moved = List.filled_by(parameters.size, j => {
-          parameters[j] + sign * length * direction[j] * @units[j]
+          parameters[j] + sign * length * direction[j] * experiment.units[j]
         })
 
         // Beyond a rise or a plateau is another minimum's ground.
-        if not @is_allowed(moved) or @loss_at(moved) >= here * (1.0 - 1e-12) { break }
-        gain = max(gain, here - @loss_at(moved))
+        if not is_allowed(experiment, moved) { break }
+        there = loss_at(experiment, moved)
+        if there >= here * (1.0 - 1e-12) { break }
+        gain = max(gain, here - there)
       }
     }
   }
@@ -183,8 +170,8 @@ fn Experiment.gain_nearby(self, parameters: [F64]) -> F64 {
 // The data's own rounding leaves a loss of less than this.
 const perfect_loss = 1e-20
 
-fn Experiment.check_minimum(self, fit: Fit) {
-  expect @gain_nearby(fit.parameters) <= 1e-7 * fit.loss + perfect_loss
+fn check_no_way_down(experiment: Experiment<Shape>, fit: Fit) {
+  expect gain_nearby(experiment, fit.parameters) <= 1e-7 * fit.loss + perfect_loss
 }
 
 test "a drawn fit doesn't converge or stall where a small move lowers the loss" (seed: u32) {
@@ -192,7 +179,7 @@ test "a drawn fit doesn't converge or stall where a small move lowers the loss" 
   experiment = draw_experiment(edit rng)
   fit = experiment.fit()
   expect fit.loss <= fit.start_loss
-  if fit.stop is not :iteration_limit { experiment.check_minimum(fit) }
+  if fit.stop is not :iteration_limit { check_no_way_down(experiment, fit) }
 }
 
 // A solver that always ran out of steps would pass the test above.
@@ -217,7 +204,7 @@ test "a fit of new data moves on from where an earlier fit ended" (seed: u32) {
   }
 
   fit = experiment.fit()
-  if fit.stop is not :iteration_limit { experiment.check_minimum(fit) }
+  if fit.stop is not :iteration_limit { check_no_way_down(experiment, fit) }
 }
 
 test "a fit on several corners moves on when a bound leaves only one way off them" (seed: u32) {
@@ -234,7 +221,7 @@ test "a fit on several corners moves on when a bound leaves only one way off the
   experiment.options.bounds = here.map(_ => Bound {})
   experiment.options.bounds[held] = each(Bound { low: here[held] }, Bound { high: here[held] })
   fit = experiment.fit()
-  if fit.stop is not :iteration_limit { experiment.check_minimum(fit) }
+  if fit.stop is not :iteration_limit { check_no_way_down(experiment, fit) }
 }
 
 test "a fit moves on when a sliver beyond its corner fits the last observation" (seed: u32) {
@@ -248,7 +235,7 @@ test "a fit moves on when a sliver beyond its corner fits the last observation" 
   experiment.options.bounds = experiment.start.map(_ => Bound {})
   experiment.options.bounds[1] = each(Bound {}, Bound.fixed(experiment.start[1]))
   fit = experiment.fit()
-  if fit.stop is not :iteration_limit { experiment.check_minimum(fit) }
+  if fit.stop is not :iteration_limit { check_no_way_down(experiment, fit) }
 }
 
 fn check_seed(seed: u32) {
@@ -256,7 +243,7 @@ fn check_seed(seed: u32) {
   experiment = draw_experiment(edit rng)
   fit = experiment.fit()
   expect fit.stop.is_converged
-  experiment.check_minimum(fit)
+  check_no_way_down(experiment, fit)
 }
 
 test "a fit doesn't stall at a bound when a corner is halfway to the other" { check_seed(6926) }

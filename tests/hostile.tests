@@ -3,7 +3,7 @@
 import leastsq { Bound, Fit, FitError, Options, RequestError }
 import random
 import ./calls { Derivatives, supplied_if }
-import ./checks { check_covariance }
+import ./checks { check_allowed, check_covariance }
 import ./models { Row, all_losses }
 import ./textbook { textbook_cost }
 
@@ -44,13 +44,6 @@ fn plain_loss(shapes: [Shape], p: [F64], observations: [Row], options: Options) 
   }
 
   total
-}
-
-fn check_allowed(parameters: [F64], bounds: [Bound]) {
-  expect parameters.size == bounds.size
-  for j, value in parameters {
-    expect value.is_finite() and bounds[j].low <= value <= bounds[j].high
-  }
 }
 
 data Model { shapes: List<Shape>, bounds: List<Bound>, derivatives: Derivatives }
