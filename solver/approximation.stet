@@ -13,6 +13,7 @@ pub fn at(
   gradient: fn([F64], Int, edit [F64]),
 ) -> (Point, Linear) {
   proved require are_within(parameters, problem.bounds)
+  claim if succeeds { identical(result.0.parameters, parameters) }
 
   point = problem.evaluate(parameters, residual)
   slopes = around(problem, point, [], residual, gradient)

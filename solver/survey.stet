@@ -58,6 +58,9 @@ pub fn measure(
   gradient: fn([F64], Int, edit [F64]),
 ) -> (Point, List<Side>) {
   proved require are_within(parameters, task.bounds)
+  claim if succeeds {
+    identical(result.0.parameters, parameters) and result.1.size > 0
+  }
 
   (point, slopes) = approximation.at(task, parameters, residual, gradient)
   sides = corners.sides_near(task, point, slopes, residual)
